@@ -1,9 +1,18 @@
-// Who may do what. Everyone at the garage can read everything, so only changes depend on a role.
+// Who may do what. Everyone at the garage can read the board, so only changes depend on a role.
 import server/http
 
-// These are the roles of server/members, where a higher one includes the lower ones.
-pub const dispatcher_role = 1
-pub const manager_role = 2
+// A rank is a role of server/members, where a higher one includes the lower ones.
+pub table Role | rank: Int {
+  driver       | 0
+  dispatcher   | 1
+  manager      | 2
+}
+
+pub fn Role.of_rank(rank: Int) -> Role {
+  Role.all.first_where(role => role.rank == rank) else panic("accounts only get these ranks")
+}
 
 // A dispatcher, or the manager.
 pub type Dispatcher = http.Staff<Text>
+
+pub fn may_dispatch(rank: Int) -> Bool { rank >= Role.dispatcher.rank }

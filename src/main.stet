@@ -9,7 +9,7 @@ import server/config
 import server/http
 import server/members
 import server/saved_state
-import ./access
+import ./access { Role }
 import ./accounts
 import ./garage_routes
 import ./state { database }
@@ -32,14 +32,14 @@ fn main() {
 
   http_config = http.Config {
     max_body: 262_144,
-    staff_role: access.dispatcher_role,
+    staff_role: Role.dispatcher.rank,
     logged_params: ["id"],  // The log shows each write's :id, so it mustn't be a secret.
   }
 
   // Check the settings first, since opening the data may upgrade it, and that can't be undone.
   http_config.validate(host)
   with saved_state.Store = database.open() {
-    members.add_admin_from_env("MANAGER_NAME", "MANAGER_PASSWORD", database, access.manager_role)
+    members.add_admin_from_env("MANAGER_NAME", "MANAGER_PASSWORD", database, Role.manager.rank)
     cores.each(config.core_count(port), _ => {
       http.serve(
         host,

@@ -19,7 +19,7 @@ pub State is saved_state.Stored {
 
     tx.guard_rule(
       "only a dispatcher sets up the garage",
-      tx.role >= access.dispatcher_role or has_same_setup(before, after),
+      access.may_dispatch(tx.role) or has_same_setup(before, after),
     )
 
     tx.guard_rule(
