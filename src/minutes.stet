@@ -1,0 +1,27 @@
+// The board keeps time in whole minutes since 1970 UTC. So a night run, or a rest across a change
+// of the clocks, needs no special case.
+
+const ms_per_minute = 60_000
+const last_minute = 4_223_371_679  // the end of the year 9999
+
+pub type Minute = Int where 0 <= it <= last_minute
+
+// From the minute `start` up to the minute `end`, which isn't included.
+pub data Span { start: Minute, end: Minute } where start <= end
+
+pub fn Span.length(self) -> Size { @end - @start }
+
+pub fn Span.overlap(self, other: Span) -> Span? {
+  (start, end) = (max(@start, other.start), min(@end, other.end))
+  if start < end { Span { start, end } } else { none }
+}
+
+// A time that a caller sends.
+pub type WholeMinute = Moment
+  where it.ms() % ms_per_minute == 0 and 0 <= it.ms() / ms_per_minute <= last_minute,
+    "must be a whole minute, in 1970 or later"
+
+// Seconds are dropped.
+pub fn of(moment: Moment) -> Minute { Minute(moment.ms() / ms_per_minute) }
+
+pub fn to_moment(minute: Minute) -> Moment { Moment.from_ms(minute * ms_per_minute) }

@@ -1,0 +1,96 @@
+// What a run's bus does, and where its drivers can change over.
+import server/store
+import ./minutes { Minute, Span }
+import ./stops { Name }
+
+const max_run_minutes = 24 * 60
+const max_trips = 100
+const max_handovers = 48
+
+// A stop, at a time when the bus is there.
+pub data Point { stop: Name, at: Minute }
+
+pub data Trip { name: Name, from: Point, to: Point }
+
+// `points` is the run's start, each handover, and its end. The part of a run from one point to the
+// next is a *leg*, which is the least that a driver can be given.
+pub type Timetable { pub readonly trips: List<Trip>, pub readonly points: List<Point> }
+  claim @points.size >= 2
+  // allow(slow-guard): a run has at most `max_handovers` handovers.
+  claim every j in 0..@points.size {
+    every i in 0..j { @points[i].at < @points[j].at }
+  }
+
+pub Timetable is store.Row
+
+// The legs between two of a timetable's points, which are given by their positions.
+pub data Legs { from: Size, to: Size } where from < to
+
+pub table Fault          | message: Literal {
+  no_trips               | "A run needs at least one trip."
+  too_large              | "A run can have at most 100 trips and 48 handovers."
+  trip_ends_too_soon     | "Each trip has to arrive after it departs."
+  trips_overlap          | "Each trip has to depart once the one before it has arrived."
+  trips_not_joined       | "Each trip has to depart from the stop where the one before it arrived."
+  run_too_long           | "A run can't last more than 24 hours."
+  handovers_out_of_order | "Handovers have to be in order, after the run's start and before its end."
+  handover_misses_bus    | "A handover between trips has to be at the stop where the bus waits."
+}
+
+pub fn Timetable.new(take trips: List<Trip>, handovers: [Point]) -> Timetable {
+  claim if succeeds {
+    result.trips == old trips
+      and result.points
+        == [result.trips[0].from] + handovers + [result.trips[result.trips.size - 1].to]
+  }
+
+  if trips.is_empty() { fail Fault.no_trips }
+  if trips.size > max_trips or handovers.size > max_handovers { fail Fault.too_large }
+  check_trips(trips)
+  var points: List<Point> = [trips[0].from]
+  points.extend(handovers)
+  points.push(trips[trips.size - 1].to)
+
+  if not is_in_order(points) { fail Fault.handovers_out_of_order }
+  if points[points.size - 1].at - points[0].at > max_run_minutes { fail Fault.run_too_long }
+  if handovers.any(handover => misses_bus(handover, trips)) { fail Fault.handover_misses_bus }
+  Timetable { trips, points }
+}
+
+fn check_trips(trips: [Trip]) {
+  for i, trip in trips {
+    if trip.to.at <= trip.from.at { fail Fault.trip_ends_too_soon }
+    if i == 0 { continue }
+    if trip.from.at < trips[i - 1].to.at { fail Fault.trips_overlap }
+    if trip.from.stop != trips[i - 1].to.stop { fail Fault.trips_not_joined }
+  }
+}
+
+fn is_in_order(points: [Point]) -> Bool {
+  every j in 0..points.size {
+    every i in 0..j { points[i].at < points[j].at }
+  }
+}
+
+// Trips don't list the stops on their way, so a handover during one is taken on trust.
+fn misses_bus(handover: Point, trips: [Trip]) -> Bool {
+  next = trips.first_where(trip => handover.at < trip.to.at) else return true
+  is_waiting = handover.at <= next.from.at
+  is_waiting and handover.stop != next.from.stop
+}
+
+pub fn Timetable.whole(self) -> Legs { Legs { from: 0, to: @points.size - 1 } }
+
+pub fn Timetable.span_of(self, legs: Legs) -> Span {
+  Span { start: @points[legs.from].at, end: @points[legs.to].at }
+}
+
+pub fn Timetable.span(self) -> Span { @span_of(@whole()) }
+
+pub fn Trip.span(self) -> Span { Span { start: @from.at, end: @to.at } }
+
+// When the bus is on a trip during these legs. The rest of their time is layover.
+pub fn Timetable.driving(self, legs: Legs) -> List<Span> {
+  span = @span_of(legs)
+  @trips.filter_map(trip => trip.span().overlap(span))
+}
