@@ -4,7 +4,7 @@
 const ms_per_minute = 60_000
 const last_minute = 4_223_371_679  // the end of the year 9999
 
-pub type Minute = Int where 0 <= it <= last_minute
+pub type Minute = Int where -last_minute <= it <= last_minute
 
 // From the minute `start` up to the minute `end`, which isn't included.
 pub data Span { start: Minute, end: Minute } where start <= end

@@ -1,0 +1,131 @@
+// The garage's driving and rest limits, and whether a day's work keeps to them.
+import json { Json }
+import ./minutes { Minute, Span }
+
+pub type LimitMinutes = Int where 1 <= it <= 24 * 60
+
+pub data Limits is Json {
+  max_driving_minutes: LimitMinutes,        // on trips, in one shift
+  max_minutes_without_break: LimitMinutes,  // from the end of one break to the start of the next
+  min_break_minutes: LimitMinutes,          // A shorter pause isn't a break.
+  max_shift_minutes: LimitMinutes,          // from signing in to being back at the garage
+  min_rest_minutes: LimitMinutes,           // between shifts
+}
+
+// These apply until a dispatcher sets the garage's own.
+pub const usual_limits: Limits = Limits {
+  max_driving_minutes: 9 * 60,
+  max_minutes_without_break: 5 * 60 + 30,
+  min_break_minutes: 30,
+  max_shift_minutes: 13 * 60,
+  min_rest_minutes: 11 * 60,
+}
+
+// When a driver's shift starts and ends, and when their last one ended.
+pub data Hours { start: Minute, end: Minute, last_end: Minute? }
+
+// One piece of work. The driver `leaves` the garage or their last stop at the latest minute that
+// they can, and could be `back_by` at the garage if they went straight there afterward.
+pub data Stint { leaves: Minute, on_bus: Span, driving: List<Span>, back_by: Minute }
+  where leaves <= on_bus.start and on_bus.end <= back_by
+
+pub fn Stint.driving_minutes(self) -> Int { @driving.sum(span => span.end - span.start) }
+
+// Whether a driver who works these hours may do these stints, in this order.
+pub fn Limits.allow(self, hours: Hours, stints: [Stint]) -> Bool {
+  claim result
+    == (stints.is_empty()
+      or ((if hours.last_end is some(last_end) { hours.start - last_end >= @min_rest_minutes })
+        and (every stint in stints {
+          hours.start <= stint.leaves
+            and stint.back_by <= hours.end
+            and stint.back_by - hours.start <= @max_shift_minutes
+        })
+        and (every i in 1..stints.size { stints[i - 1].on_bus.end <= stints[i].leaves })
+        and stints.sum(stint => stint.driving.sum(span => span.end - span.start))
+          <= @max_driving_minutes
+        and has_enough_breaks(self, spells_of_work(stints))))
+
+  // Nobody is ever on two buses at once.
+  claim if result {
+    every j in 0..stints.size {
+      every i in 0..j { stints[i].on_bus.end <= stints[j].on_bus.start }
+    }
+  }
+
+  if stints.is_empty() { return true }
+  back_by = min(hours.end, hours.start + @max_shift_minutes)
+  @is_rested(hours)
+    and follow_one_another(stints, hours.start)
+    and stints.all(stint => stint.back_by <= back_by)
+    and stints.sum(stint => stint.driving_minutes()) <= @max_driving_minutes
+    and @allow_spells(spells_of_work(stints))
+}
+
+pub fn Limits.is_rested(self, hours: Hours) -> Bool {
+  last_end = hours.last_end else return true
+  last_end + @min_rest_minutes <= hours.start
+}
+
+fn follow_one_another(stints: [Stint], start: Minute) -> Bool {
+  var free_from = start
+  for at, stint in stints {
+    invariant free_from == if at == 0 { start } else { stints[at - 1].on_bus.end }
+    invariant start <= free_from
+    invariant every i in 0..at {
+      start <= stints[i].leaves and stints[i].on_bus.end <= free_from
+    }
+
+    invariant every j in 0..at {
+      every i in 0..j { stints[i].on_bus.end <= stints[j].leaves }
+    }
+
+    if stint.leaves < free_from { return false }
+    free_from = stint.on_bus.end
+  }
+
+  true
+}
+
+// Traveling to a bus isn't driving, but nor is it a break.
+fn spells_of_work(stints: [Stint]) -> List<Span> {
+  var spells = List<Span>()
+  for stint in stints {
+    travel = Span { start: stint.leaves, end: stint.on_bus.start }
+    if travel.length() > 0 { spells.push(travel) }
+    spells.extend(stint.driving)
+  }
+
+  spells
+}
+
+spec fn follows_break(limits: Limits, spells: [Span], i: Int) -> Bool {
+  not (0 < i < spells.size) or spells[i].start - spells[i - 1].end >= limits.min_break_minutes
+}
+
+// Work that goes on for too long after a break has another break in it.
+spec fn has_enough_breaks(limits: Limits, spells: [Span]) -> Bool {
+  every last in 0..spells.size {
+    every first in 0..=last {
+      if follows_break(limits, spells, first)
+          and spells[last].end - spells[first].start > limits.max_minutes_without_break {
+        any i in first + 1..=last { follows_break(limits, spells, i) }
+      }
+    }
+  }
+}
+
+fn Limits.allow_spells(self, spells: [Span]) -> Bool {
+  claim result == has_enough_breaks(self, spells)
+
+  var first: Size = 0
+  for at, spell in spells {
+    invariant (first < at or first == 0) and follows_break(self, spells, first)
+    invariant every i in first + 1..at { not follows_break(self, spells, i) }
+
+    if at > 0 and spell.start - spells[at - 1].end >= @min_break_minutes { first = at }
+    if spell.end - spells[first].start > @max_minutes_without_break { return false }
+  }
+
+  true
+}
