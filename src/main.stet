@@ -12,11 +12,13 @@ import server/saved_state
 import ./access { Role }
 import ./accounts
 import ./garage_routes
+import ./run_routes
 import ./state { database }
 
 fn add_routes(edit router: http.Router<Text>) {
   accounts.add_routes(edit router)
   garage_routes.add_routes(edit router)
+  run_routes.add_routes(edit router)
   router.health("/healthz", () => true)
 }
 

@@ -74,3 +74,83 @@ test "an account is disabled, or its password reset, only by someone of a higher
     expect log_in("dee").get("/accounts").status() == 200
   })
 }
+
+// A scene begins just after 09:00 on this day.
+fn at(time: Str) -> Text { "2027-03-01T{time}:00Z" }
+
+fn point_json(stop: Str, time: Str) -> Text {
+  json.object().put("stop", stop).put("at", at(time)).finish()
+}
+
+// A bus that leaves Central on each hour and is back after 50 minutes. Drivers can change over as
+// it leaves.
+fn run_json(name: Str, first_hour: Int, hours: Int) -> Text {
+  var trips = List<Text>(), handovers = List<Text>()
+  for hour in first_hour..first_hour + hours {
+    from = point_json("Central", "{hour.zero_pad(2)}:00")
+    to = point_json("Central", "{hour.zero_pad(2)}:50")
+    trips.push("\{\"name\":\"loop {hour}\",\"from\":{from},\"to\":{to}}")
+    if hour > first_hour { handovers.push(from) }
+  }
+
+  "\{\"name\":\"{name}\",\"trips\":[{trips.join(",")}],\"handovers\":[{handovers.join(",")}]}"
+}
+
+// Adds Central, ten minutes from the garage, and returns the manager.
+fn open_garage() -> TestClient {
+  meg = log_in("meg")
+  expect meg.put("/stops/Central", `{"minutes_from_garage":10}`).status() == 200
+  meg
+}
+
+fn limits_json(max_driving: Int) -> Text {
+  json.object()
+    .put("max_driving_minutes", max_driving)
+    .put("max_minutes_without_break", 330)
+    .put("min_break_minutes", 30)
+    .put("max_shift_minutes", 780)
+    .put("min_rest_minutes", 660)
+    .finish()
+}
+
+test "a dispatcher sets the limits, and everyone can read them" with scenarios {
+  with_server(() => {
+    meg = open_garage()
+    ann = hire(meg, "ann")
+    expect ann.get("/garage").int_at("limits.max_driving_minutes") == 540
+    expect ann.put("/limits", limits_json(600)).status() == 403
+    expect meg.put("/limits", limits_json(0)).status() == 400
+    expect meg.put("/limits", limits_json(480)).status() == 200
+    expect ann.get("/garage").int_at("limits.max_driving_minutes") == 480
+    expect ann.get("/garage").int_at("stops.Central.minutes_from_garage") == 10
+  })
+}
+
+test "a run is posted as one piece, and its times may have any offset" with scenarios {
+  with_server(() => {
+    meg = open_garage()
+    posted = meg.post("/runs", run_json("41", 10, 3).replace("T10:00:00Z", "T05:00:00-05:00"))
+    expect posted.status() == 201
+
+    run = hire(meg, "ann").get("/runs/{posted.text_at("id")}")
+    expect run.int_at("trips.size") == 3 and run.int_at("handovers.size") == 2
+    expect run.int_at("pieces.size") == 1
+    expect run.json_at("pieces.0.from") == point_json("Central", "10:00")
+    expect run.json_at("pieces.0.to") == point_json("Central", "12:50")
+  })
+}
+
+test "a run that can't be right is refused" with scenarios {
+  with_server(() => {
+    meg = open_garage()
+    run = run_json("41", 10, 3)
+    expect meg.post("/runs", run.replace("Central", "Zoo")).text_at("error") == "unknown_stop"
+    expect meg.post("/runs", run.replace("10:50", "11:10")).text_at("error") == "trips_overlap"
+    expect meg.post("/runs", run.replace("10:50:00", "10:50:30")).status() == 400
+    expect meg.post("/runs", run_json("41", 6, 3)).text_at("error") == "run_is_over"
+
+    expect meg.post("/runs", run).status() == 201
+    expect meg.post("/runs", run_json("41", 12, 3)).text_at("error") == "already_posted"
+    expect meg.post("/runs", run.replace("03-01", "03-02")).status() == 201
+  })
+}

@@ -1,6 +1,8 @@
 // The board keeps time in whole minutes since 1970 UTC. So a night run, or a rest across a change
 // of the clocks, needs no special case.
 
+import time { Timestamp }
+
 const ms_per_minute = 60_000
 const last_minute = 4_223_371_679  // the end of the year 9999
 
@@ -24,4 +26,6 @@ pub type WholeMinute = Moment
 // Seconds are dropped.
 pub fn of(moment: Moment) -> Minute { Minute(moment.ms() / ms_per_minute) }
 
-pub fn to_moment(minute: Minute) -> Moment { Moment.from_ms(minute * ms_per_minute) }
+pub fn timestamp(minute: Minute) -> Timestamp {
+  Timestamp.of(Moment.from_ms(minute * ms_per_minute))
+}

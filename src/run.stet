@@ -3,6 +3,7 @@ import server/store
 import ./stops { Name }
 import ./timetable { Legs, Point, Timetable }
 
+pub type RunId = Text
 pub type ShiftId = Text
 
 // Only each leg's holder is stored, and the pieces are worked out from those. So there's no way to

@@ -15,8 +15,6 @@ pub data Stop is Json { minutes_from_garage: TravelMinutes, minutes_to: DirectTi
 
 pub type Stops = Map<Text, Stop>
 
-pub fn is_known(stops: Stops, name: Str) -> Bool { name == garage or stops.has(name) }
-
 // A direct time serves for both directions, unless the other stop gives its own. Without one, the
 // driver goes by way of the garage.
 pub fn travel_minutes(stops: Stops, from: Str, to: Str) -> Size {

@@ -1,4 +1,5 @@
 // What a run's bus does, and where its drivers can change over.
+import error
 import server/store
 import ./minutes { Minute, Span }
 import ./stops { Name }
@@ -26,7 +27,7 @@ pub Timetable is store.Row
 // The legs between two of a timetable's points, which are given by their positions.
 pub data Legs { from: Size, to: Size } where from < to
 
-pub table Fault          | message: Literal {
+pub table Fault          | message: error.Sentence {
   no_trips               | "A run needs at least one trip."
   too_large              | "A run can have at most 100 trips and 48 handovers."
   trip_ends_too_soon     | "Each trip has to arrive after it departs."
