@@ -1,5 +1,8 @@
 // Who may do what. Everyone at the garage can read the board, so only changes depend on a role.
+import error
 import server/http
+import server/members { Member }
+import server/saved_state { Tx }
 
 // A rank is a role of server/members, where a higher one includes the lower ones.
 pub table Role | rank: Int {
@@ -16,3 +19,9 @@ pub fn Role.of_rank(rank: Int) -> Role {
 pub type Dispatcher = http.Staff<Text>
 
 pub fn may_dispatch(rank: Int) -> Bool { rank >= Role.dispatcher.rank }
+
+// The driver that a change is made for. A dispatcher who also drives needs a second account.
+pub fn driver(tx: Tx) -> Member {
+  if tx.role != Role.driver.rank { fail error.forbidden("Only a driver can do that.") }
+  tx.members.get(tx.user_id) else panic("a caller is a member")
+}

@@ -1,12 +1,15 @@
 // Each thing that a dispatcher or a driver can do, as a change to the State. A refusal may come
 // after an edit, so these have to run in a transaction.
+import ./limits { Hours }
 import ./minutes { Minute }
 import ./refusal { refuse }
-import ./run { Run, RunId }
+import ./run { Run, RunId, ShiftId }
+import ./shift { Shift }
 import ./state { State }
 import ./stops
 
 const max_unfinished_runs = 300
+const max_drivers = 300  // on duty at once
 
 pub fn post_run(edit state: State, now: Minute, id: RunId, take run: Run) {
   span = run.timetable.span()
@@ -27,4 +30,34 @@ pub fn post_run(edit state: State, now: Minute, id: RunId, take run: Run) {
   }
 
   state.runs.insert(id, run)
+}
+
+// Without `until`, the driver stays for as long as the limits allow.
+pub fn sign_in(
+  edit state: State,
+  now: Minute,
+  id: ShiftId,
+  driver_id: Str,
+  driver_name: Str,
+  until: Minute?,
+) {
+  last = state.latest_shift(driver_id).map(last_id => state.shift(last_id))
+  if last is some(shift) and shift.is_on_duty(now) { refuse(:already_signed_in) }
+
+  latest_end = now + state.limits.max_shift_minutes
+  end = until else latest_end
+  if not (now < end <= latest_end) { refuse(:bad_shift_end) }
+
+  hours = Hours { start: now, end, last_end: last?.hours.end }
+  if not state.limits.is_rested(hours) { refuse(:not_rested) }
+  if state.shifts.all_by(it => it.end).after(now).count() >= max_drivers {
+    refuse(:too_many_drivers)
+  }
+
+  state.shifts.insert(id, Shift { driver_id, driver_name, hours, turn: last_turn(state, now) + 1 })
+}
+
+// The turn of whoever is at the back of the rotation.
+fn last_turn(state: State, now: Minute) -> Int {
+  state.shifts.all_by(it => it.end).after(now).map(row => row.value().turn).max() else 0
 }

@@ -11,6 +11,7 @@ import server/members
 import server/saved_state
 import ./access { Role }
 import ./accounts
+import ./driver_routes
 import ./garage_routes
 import ./run_routes
 import ./state { database }
@@ -19,6 +20,7 @@ fn add_routes(edit router: http.Router<Text>) {
   accounts.add_routes(edit router)
   garage_routes.add_routes(edit router)
   run_routes.add_routes(edit router)
+  driver_routes.add_routes(edit router)
   router.health("/healthz", () => true)
 }
 

@@ -1,6 +1,6 @@
 // These tests run the real server on a simulated network, disk and clock.
 import json
-import server/scenarios { Reply, TestClient, anonymous, as_user, kill, start }
+import server/scenarios { Reply, TestClient, anonymous, as_user, kill, start, wait }
 
 fn with_server(scene: fn()) {
   scenarios.run(main, settings: ["MANAGER_NAME=meg", "MANAGER_PASSWORD=meg password"], scene)
@@ -152,5 +152,35 @@ test "a run that can't be right is refused" with scenarios {
     expect meg.post("/runs", run).status() == 201
     expect meg.post("/runs", run_json("41", 12, 3)).text_at("error") == "already_posted"
     expect meg.post("/runs", run.replace("03-01", "03-02")).status() == 201
+  })
+}
+
+fn sign_in_until(driver: TestClient, time: Str) -> Reply {
+  driver.post("/shift", json.object().put("until", at(time)).finish())
+}
+
+test "a driver signs in once, for no longer than the limits allow" with scenarios {
+  with_server(() => {
+    meg = open_garage()
+    ann = hire(meg, "ann")
+    expect ann.get("/shift").status() == 404
+    expect meg.post("/shift", "\{}").status() == 403
+    expect sign_in_until(ann, "09:00").text_at("error") == "bad_shift_end"
+    expect sign_in_until(ann, "22:01").text_at("error") == "bad_shift_end"
+
+    expect ann.post("/shift", "\{}").text_at("until") == at("22:00")
+    expect sign_in_until(ann, "12:00").text_at("error") == "already_signed_in"
+    expect ann.get("/shift").text_at("from") == at("09:00")
+  })
+}
+
+test "a driver rests between shifts" with scenarios {
+  with_server(() => {
+    ann = hire(open_garage(), "ann")
+    expect sign_in_until(ann, "10:00").status() == 201
+    wait(11h + 59m)
+    expect ann.post("/shift", "\{}").text_at("error") == "not_rested"
+    wait(1m)
+    expect ann.post("/shift", "\{}").text_at("from") == at("21:00")
   })
 }

@@ -3,7 +3,8 @@ import server/saved_state { Tx }
 import server/store
 import ./access
 import ./limits { Limits, usual_limits }
-import ./run { Run, RunId }
+import ./run { Run, RunId, ShiftId }
+import ./shift { Shift }
 import ./stops { Stop }
 
 pub data RunIndexes { end: store.Index<Int> }
@@ -12,15 +13,33 @@ pub RunIndexes is store.Indexes<RunId, Run> {
   fn add_keys(edit self, _id: RunId, run: Run) { @end.add(run.timetable.span().end) }
 }
 
+pub data ShiftIndexes { end: store.Index<Int>, driver_and_start: store.Index<(Text, Int)> }
+
+pub ShiftIndexes is store.Indexes<ShiftId, Shift> {
+  fn add_keys(edit self, _id: ShiftId, shift: Shift) {
+    @end.add(shift.hours.end)
+    @driver_and_start.add_unique((shift.driver_id, shift.hours.start))
+  }
+}
+
 pub type State {
   pub limits: Limits = usual_limits,
   pub stops: store.Table<Text, Stop> = store.Table(),
   pub runs: store.Table<RunId, Run, store.InMemory, RunIndexes> = store.Table(),
+  pub shifts: store.Table<ShiftId, Shift, store.InMemory, ShiftIndexes> = store.Table(),
 }
 
 pub State is store.Tables
 
 pub const database = saved_state.Database<State>.new()
+
+pub fn State.shift(self, id: Str) -> Shift {
+  @shifts.get(id) else panic("no shift is ever removed")
+}
+
+pub fn State.latest_shift(self, driver_id: Str) -> ShiftId? {
+  @shifts.all_by(it => it.driver_and_start).under(driver_id).reversed().limit(1).keys().first()
+}
 
 pub State is saved_state.Stored {
   keeps_members = true
@@ -28,7 +47,7 @@ pub State is saved_state.Stored {
   // This runs after every change, whichever route made it. If a rule is broken, nothing is saved.
   fn rules(before: State, after: State, edit tx: Tx) {
     // A new table won't compile until it's listed here.
-    State { limits: _, stops: _, runs: _ } = after
+    State { limits: _, stops: _, runs: _, shifts: _ } = after
 
     tx.guard_rule(
       "only a dispatcher sets up the garage",
@@ -47,9 +66,31 @@ pub State is saved_state.Stored {
         else => access.may_dispatch(tx.role)
       }),
     )
+
+    tx.guard_rule(
+      "a driver signs in only for themselves, and only after their rest",
+      after.shifts.all_changes(before.shifts, (_, old_shift, new_shift) => {
+        (none, some(shift)) = (old_shift, new_shift) else return true
+        shift.driver_id == tx.user_id and follows_rest(before, shift)
+      }),
+    )
+
+    tx.guard_rule(
+      "a shift is never removed, moved or given to another driver",
+      after.shifts.all_changes(before.shifts, (_, old_shift, new_shift) => {
+        was = old_shift else return true
+        shift = new_shift else return false
+        shift.driver_id == was.driver_id and shift.hours == was.hours
+      }),
+    )
   }
 }
 
 fn has_same_setup(before: State, after: State) -> Bool {
   after.limits == before.limits and after.stops.all_changes(before.stops, (_, _, _) => false)
+}
+
+fn follows_rest(before: State, shift: Shift) -> Bool {
+  last_end = before.latest_shift(shift.driver_id).map(id => before.shift(id).hours.end)
+  shift.hours.last_end == last_end and before.limits.is_rested(shift.hours)
 }

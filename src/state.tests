@@ -1,22 +1,28 @@
 // These tests break each rule in `State.rules` on purpose. The routes never do, so nothing else
 // would notice if a rule were weakened or removed.
 
-import ./samples { hourly_loop }
+import ./limits { Hours }
+import ./samples { hour, hourly_loop }
 
 const driver = 0
 const dispatcher = 1
+
+fn shift_of(driver_id: Str, start: Int, end: Int, last_end: Int? = none) -> Shift {
+  Shift { driver_id, driver_name: driver_id, hours: Hours { start, end, last_end }, turn: 0 }
+}
 
 fn starting_state() -> State {
   var state = State {}
   state.stops.put("Central", Stop { minutes_from_garage: 10 })
   state.runs.put("41", Run("41", hourly_loop(6, 8)))
+  state.shifts.put("ann", shift_of("ann", hour(5), hour(18)))
   state
 }
 
-// Returns the name of the rule that stops someone in this role from making the edit, or else "".
+// Returns the name of the rule that stops Ann, in this role, from making the edit, or else "".
 fn broken_rule(role: Int, make_edit: fn(edit State)) -> Text {
   before = starting_state()
-  var after = copy before, tx = saved_state.fake_tx("someone", Moment.epoch(), role)
+  var after = copy before, tx = saved_state.fake_tx("ann", Moment.epoch(), role)
   make_edit(edit after)
   saved_state.run_rules(before, after, edit tx)
   tx.broken_rule.map(rule => "{rule.text()}") else ""
@@ -40,4 +46,29 @@ test "only a dispatcher posts or cancels a run, and its timetable never changes"
   expect broken_rule(driver, state => state.runs.put("42", other)) == rule
   expect broken_rule(driver, state => state.runs.remove("41")) == rule
   expect broken_rule(dispatcher, state => state.runs.put("41", other)) == rule
+}
+
+test "a driver signs in only for themselves, and only after their rest" {
+  rule = "a driver signs in only for themselves, and only after their rest"
+  rested = shift_of("ann", hour(29), hour(35), hour(18))
+  expect broken_rule(driver, state => state.shifts.put("next", rested)) == ""
+
+  shift = each(
+    shift_of("ann", hour(28, 59), hour(35), hour(18)),
+    shift_of("ann", hour(20), hour(25)),
+    shift_of("bo", hour(20), hour(25)),
+  )
+  expect broken_rule(driver, state => state.shifts.put("next", shift)) == rule
+}
+
+test "a shift is never removed, moved or given to another driver" {
+  rule = "a shift is never removed, moved or given to another driver"
+  expect broken_rule(dispatcher, state => state.shifts.remove("ann")) == rule
+
+  shift = each(
+    shift_of("bo", hour(5), hour(18)),
+    shift_of("ann", hour(6), hour(18)),
+    shift_of("ann", hour(5), hour(19)),
+  )
+  expect broken_rule(dispatcher, state => state.shifts.put("ann", shift)) == rule
 }

@@ -1,8 +1,9 @@
 // What callers are shown.
 import json { Json }
 import time { Timestamp }
-import ./minutes
-import ./run { Piece, Run, RunId }
+import ./minutes { Minute }
+import ./run { Piece, Run, RunId, ShiftId }
+import ./state { State }
 import ./timetable { Point, Trip }
 
 pub data PointView is Json { stop: Text, at: Timestamp }
@@ -39,5 +40,20 @@ pub fn run_view(id: RunId, run: Run) -> RunView {
     trips: run.timetable.trips.map(trip_view),
     handovers: points[1..points.size - 1].map(point_view),
     pieces: run.pieces().map(piece_view),
+  }
+}
+
+pub data DriverView is Json { id: Text, name: Text }
+
+pub data DayView { driver: DriverView, is_on_duty: Bool, from: Timestamp, until: Timestamp }
+pub DayView is Json { writes_null = true }
+
+pub fn day_view(state: State, now: Minute, id: ShiftId) -> DayView {
+  shift = state.shift(id)
+  DayView {
+    driver: DriverView { id: shift.driver_id, name: shift.driver_name },
+    is_on_duty: shift.is_on_duty(now),
+    from: minutes.timestamp(shift.hours.start),
+    until: minutes.timestamp(shift.hours.end),
   }
 }

@@ -1,0 +1,33 @@
+// The routes that a driver uses during a shift.
+import error
+import json { Json }
+import server/http { Created, Reply, Request, Response, SignedIn }
+import server/verbs { Verbs }
+import ./access
+import ./dispatch
+import ./minutes { WholeMinute }
+import ./state { database }
+import ./views { DayView }
+
+pub fn add_routes(edit router: http.Router<Text>) {
+  router.write("POST /shift", sign_in)
+  router.read("GET /shift", show)
+}
+
+data SignIn is Json { until: WholeMinute? }
+
+fn sign_in(caller: SignedIn<Text>, request: Request, sent: SignIn) -> Response {
+  database.write(request, caller, (state, tx) => {
+    (driver, now, id) = (access.driver(tx), minutes.of(tx.now), tx.new_id())
+    dispatch.sign_in(edit state, now, id, driver.id, driver.name, sent.until.map(minutes.of))
+    Created(views.day_view(state, now, id)).respond()
+  })
+}
+
+// Shows the caller's latest shift, even if it has ended.
+fn show(caller: SignedIn<Text>, request: Request) -> DayView {
+  now = minutes.of(Clock.now())
+  database.read(request, state => {
+    views.day_view(state, now, error.found(state.latest_shift(caller.id)))
+  })
+}
