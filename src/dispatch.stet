@@ -15,7 +15,7 @@ pub fn post_run(edit state: State, now: Minute, id: RunId, take run: Run) {
   span = run.timetable.span()
   if span.end <= now { refuse(:run_is_over) }
   for point in run.timetable.points {
-    if point.stop != stops.garage and not state.stops.has(point.stop) { refuse(:unknown_stop) }
+    if point.stop != stops.garage_stop and not state.stops.has(point.stop) { refuse(:unknown_stop) }
   }
 
   for row in state.runs.all_by(it => it.end).after(span.start) {

@@ -36,7 +36,7 @@ fn put_limits(caller: Dispatcher, request: Request, limits: Limits) -> Response 
 }
 
 fn put_stop(caller: Dispatcher, request: Request, name: Name, stop: Stop) -> Response {
-  error.check(name != stops.garage, "The garage is always a stop, and can't be changed.")
+  error.check(name != stops.garage_stop, "The garage is always a stop, and can't be changed.")
   database.write(request, caller, (state, _) => {
     error.check(
       stop.minutes_to.all((other, _) => other != name and state.stops.has(other)),

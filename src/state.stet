@@ -2,15 +2,20 @@
 import server/saved_state { Tx }
 import server/store
 import ./access
+import ./day { Day, Duty, Garage }
 import ./limits { Limits, usual_limits }
+import ./minutes { Minute }
 import ./run { Run, RunId, ShiftId }
 import ./shift { Shift }
 import ./stops { Stop }
 
-pub data RunIndexes { end: store.Index<Int> }
+pub data RunIndexes { end: store.Index<Int>, holder: store.Index<ShiftId> }
 
 pub RunIndexes is store.Indexes<RunId, Run> {
-  fn add_keys(edit self, _id: RunId, run: Run) { @end.add(run.timetable.span().end) }
+  fn add_keys(edit self, _id: RunId, run: Run) {
+    @end.add(run.timetable.span().end)
+    for shift_id in Set.of(run.holders.filter_map(holder => holder)) { @holder.add(shift_id) }
+  }
 }
 
 pub data ShiftIndexes { end: store.Index<Int>, driver_and_start: store.Index<(Text, Int)> }
@@ -39,6 +44,26 @@ pub fn State.shift(self, id: Str) -> Shift {
 
 pub fn State.latest_shift(self, driver_id: Str) -> ShiftId? {
   @shifts.all_by(it => it.driver_and_start).under(driver_id).reversed().limit(1).keys().first()
+}
+
+pub fn State.garage(self) -> Garage { Garage { limits: @limits, stops: @stops.all().to_map() } }
+
+// A driver's day isn't stored, so it can't disagree with the runs.
+pub fn State.day(self, shift_id: Str) -> Day {
+  var duties = List<Duty>()
+  for row in @runs.all_with_key(it => it.holder, shift_id) {
+    run = row.value()
+    for piece in run.pieces() {
+      if piece.holder == shift_id { duties.push(Duty(row.key(), run.timetable, piece.legs)) }
+    }
+  }
+
+  duties.sort_by(duty => duty.from.at)
+  Day { hours: @shift(shift_id).hours, duties }
+}
+
+pub fn State.unfinished_shifts(self, now: Minute) -> List<ShiftId> {
+  @shifts.all_by(it => it.end).after(now).keys()
 }
 
 pub State is saved_state.Stored {
@@ -83,6 +108,11 @@ pub State is saved_state.Stored {
         shift.driver_id == was.driver_id and shift.hours == was.hours
       }),
     )
+
+    tx.guard_rule(
+      "nobody is assigned beyond the limits",
+      changed_days_are_within_limits(before, after, minutes.of(tx.now)),
+    )
   }
 }
 
@@ -93,4 +123,35 @@ fn has_same_setup(before: State, after: State) -> Bool {
 fn follows_rest(before: State, shift: Shift) -> Bool {
   last_end = before.latest_shift(shift.driver_id).map(id => before.shift(id).hours.end)
   shift.hours.last_end == last_end and before.limits.is_rested(shift.hours)
+}
+
+// New limits or travel times bear on every shift that hasn't ended.
+fn changed_days_are_within_limits(before: State, after: State, now: Minute) -> Bool {
+  garage = after.garage()
+  if not has_same_setup(before, after)
+      and not after.unfinished_shifts(now).all(id => after.day(id).is_within_limits(garage)) {
+    return false
+  }
+
+  after.shifts.all_changes(before.shifts, (id, was, shift) => {
+    shift is none or shift?.hours == was?.hours or after.day(id).is_within_limits(garage)
+  })
+    and after.runs.all_changes(before.runs, (_, old_run, new_run) => {
+      changed_holders(old_run, new_run).all(id => after.day(id).is_within_limits(garage))
+    })
+}
+
+// Those who gained or lost a leg. Losing one can break a limit too, as when it was the driver's
+// ride to their next piece.
+fn changed_holders(old_run: Run?, new_run: Run?) -> Set<ShiftId> {
+  (were, are) = (old_run?.holders else [], new_run?.holders else [])
+  var changed = Set<ShiftId>()
+  for leg in 0..max(were.size, are.size) {
+    (old_holder, new_holder) = (were.get(leg) else none, are.get(leg) else none)
+    if old_holder != new_holder {
+      changed.extend([old_holder, new_holder].filter_map(id => id))
+    }
+  }
+
+  changed
 }

@@ -3,6 +3,7 @@
 
 import ./limits { Hours }
 import ./samples { hour, hourly_loop }
+import ./timetable { Legs }
 
 const driver = 0
 const dispatcher = 1
@@ -11,11 +12,18 @@ fn shift_of(driver_id: Str, start: Int, end: Int, last_end: Int? = none) -> Shif
   Shift { driver_id, driver_name: driver_id, hours: Hours { start, end, last_end }, turn: 0 }
 }
 
+fn hold(edit state: State, run_id: Str, from: Int, to: Int, holder: ShiftId?) {
+  expect state.runs.update(run_id, run => run.set_holder(Legs { from, to }, holder))
+}
+
+// Ann is on duty from 05:00 to 18:00, and holds the first two hours of a run from 06:00 to 13:50.
 fn starting_state() -> State {
   var state = State {}
   state.stops.put("Central", Stop { minutes_from_garage: 10 })
+  state.stops.put("Harbor", Stop { minutes_from_garage: 20 })
   state.runs.put("41", Run("41", hourly_loop(6, 8)))
   state.shifts.put("ann", shift_of("ann", hour(5), hour(18)))
+  hold(edit state, "41", 0, 2, "ann")
   state
 }
 
@@ -37,7 +45,7 @@ test "only a dispatcher sets up the garage" {
     == "only a dispatcher sets up the garage"
 }
 
-expect broken_rule(dispatcher, state => state.stops.remove("Central")) == "a stop is never removed"
+expect broken_rule(dispatcher, state => state.stops.remove("Harbor")) == "a stop is never removed"
 
 test "only a dispatcher posts or cancels a run, and its timetable never changes" {
   rule = "only a dispatcher posts or cancels a run, and its timetable never changes"
@@ -71,4 +79,19 @@ test "a shift is never removed, moved or given to another driver" {
     shift_of("ann", hour(5), hour(19)),
   )
   expect broken_rule(dispatcher, state => state.shifts.put("ann", shift)) == rule
+}
+
+test "nobody is assigned beyond the limits" {
+  rule = "nobody is assigned beyond the limits"
+  expect broken_rule(driver, state => hold(edit state, "41", 2, 5, "ann")) == ""
+  expect broken_rule(driver, state => hold(edit state, "41", 2, 6, "ann")) == rule
+  expect broken_rule(dispatcher, state => state.limits.max_driving_minutes = 100) == ""
+  expect broken_rule(dispatcher, state => state.limits.max_driving_minutes = 99) == rule
+
+  far = Stop { minutes_from_garage: 61 }
+  expect broken_rule(dispatcher, state => state.stops.put("Central", far)) == rule
+  expect broken_rule(dispatcher, state => {
+    state.runs.put("42", Run("42", hourly_loop(7, 1)))
+    hold(edit state, "42", 0, 1, "ann")
+  }) == rule
 }

@@ -2,7 +2,7 @@
 import json { Json }
 
 // Drivers sign in here, and come back here at the end of a shift.
-pub const garage = "garage"
+pub const garage_stop = "garage"
 
 pub const max_stops = 500
 const max_direct_times = 50
@@ -30,6 +30,6 @@ fn direct_minutes(stops: Stops, from: Str, to: Str) -> TravelMinutes? {
 }
 
 fn minutes_from_garage(stops: Stops, name: Str) -> TravelMinutes {
-  if name == garage { return 0 }
+  if name == garage_stop { return 0 }
   stops.get(name)?.minutes_from_garage else panic("runs use known stops, and none is ever removed")
 }

@@ -1,0 +1,65 @@
+// A driver's day: the pieces that they hold, and the travel between them.
+import ./limits { Hours, Limits, Stint }
+import ./minutes { Minute, Span }
+import ./run { RunId }
+import ./stops { Stops, garage_stop, travel_minutes }
+import ./timetable { Legs, Point, Timetable }
+
+pub data Garage { limits: Limits, stops: Stops }
+
+// Some legs of a run, as one driver would work them.
+pub data Duty { run_id: RunId, legs: Legs, from: Point, to: Point, driving: List<Span> }
+
+pub fn Duty.new(run_id: Str, timetable: Timetable, legs: Legs) -> Duty {
+  Duty {
+    run_id,
+    legs,
+    from: timetable.points[legs.from],
+    to: timetable.points[legs.to],
+    driving: timetable.driving(legs),
+  }
+}
+
+fn Duty.stint(self, stops: Stops, coming_from: Str) -> Stint {
+  Stint {
+    leaves: @from.at - travel_minutes(stops, coming_from, @from.stop),
+    on_bus: Span { start: @from.at, end: @to.at },
+    driving: @driving,
+    back_by: @to.at + travel_minutes(stops, @to.stop, garage_stop),
+  }
+}
+
+// The duties are in order of their starts. A driver waits at the garage until the first, and after
+// that wherever the last one ended.
+pub data Day { hours: Hours, duties: List<Duty> }
+
+pub fn Day.stints(self, stops: Stops) -> List<Stint> {
+  List.filled_by(@duties.size, i => @duties[i].stint(stops, @stop_before(i)))
+}
+
+fn Day.stop_before(self, position: Size) -> Str {
+  if position == 0 { garage_stop } else { @duties[position - 1].to.stop }
+}
+
+pub fn Day.is_within_limits(self, garage: Garage) -> Bool {
+  garage.limits.allow(@hours, @stints(garage.stops))
+}
+
+fn Day.position_for(self, duty: Duty) -> Size {
+  @duties.count(held => held.from.at <= duty.from.at)
+}
+
+pub fn Day.plus(self, take duty: Duty) -> Day {
+  var day = copy self
+  day.duties.insert(@position_for(duty), duty)
+  day
+}
+
+// The last minute at which the driver could set out for a duty that they don't yet hold.
+pub fn Day.leave_time(self, stops: Stops, duty: Duty) -> Minute {
+  duty.from.at - travel_minutes(stops, @stop_before(@position_for(duty)), duty.from.stop)
+}
+
+pub fn Day.has_room_for(self, garage: Garage, now: Minute, duty: Duty) -> Bool {
+  now <= @leave_time(garage.stops, duty) and @plus(duty).is_within_limits(garage)
+}
