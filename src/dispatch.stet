@@ -4,7 +4,7 @@ import ./limits { Hours }
 import ./minutes { Minute }
 import ./refusal { refuse }
 import ./run { Run, RunId, ShiftId }
-import ./shift { Shift }
+import ./shift { Offer, Shift }
 import ./state { State }
 import ./stops
 
@@ -60,4 +60,37 @@ pub fn sign_in(
 // The turn of whoever is at the back of the rotation.
 fn last_turn(state: State, now: Minute) -> Int {
   state.shifts.all_by(it => it.end).after(now).map(row => row.value().turn).max() else 0
+}
+
+pub fn shift_on_duty(state: State, now: Minute, driver_id: Str) -> ShiftId {
+  id = state.latest_shift(driver_id) else refuse(:not_signed_in)
+  if not state.shift(id).is_on_duty(now) { refuse(:not_signed_in) }
+  id
+}
+
+// A driver only ever answers their own offer, so all that are made here can share `offer_id`.
+pub fn ask(edit state: State, now: Minute, shift_id: Str, offer_id: Str) {
+  if state.shift(shift_id).standing(now) is :away { end_turn(edit state, now, shift_id) }
+
+  board = state.board(now)
+  asker = board.drivers.find_where(driver => driver.id == shift_id) else panic("they're on duty")
+  for proposal in board.proposals(asker) {
+    offer = Offer {
+      id: offer_id,
+      run_id: board.runs[proposal.run].id,
+      legs: proposal.legs,
+      answer_by: board.answer_by(proposal),
+    }
+
+    state.edit_shift(board.drivers[proposal.driver].id, shift => shift.offer = offer)
+  }
+}
+
+// Clears a driver's offer, and sends them to the back of the rotation.
+fn end_turn(edit state: State, now: Minute, shift_id: Str) {
+  turn = last_turn(state, now) + 1
+  state.edit_shift(shift_id, shift => {
+    shift.offer = none
+    shift.turn = turn
+  })
 }

@@ -2,16 +2,19 @@
 import error
 import json { Json }
 import server/http { Created, Reply, Request, Response, SignedIn }
+import server/saved_state { Tx }
 import server/verbs { Verbs }
 import ./access
 import ./dispatch
-import ./minutes { WholeMinute }
-import ./state { database }
+import ./minutes { Minute, WholeMinute }
+import ./run { ShiftId }
+import ./state { database, State }
 import ./views { DayView }
 
 pub fn add_routes(edit router: http.Router<Text>) {
   router.write("POST /shift", sign_in)
   router.read("GET /shift", show)
+  router.write("POST /shift/ask", ask)
 }
 
 data SignIn is Json { until: WholeMinute? }
@@ -30,4 +33,18 @@ fn show(caller: SignedIn<Text>, request: Request) -> DayView {
   database.read(request, state => {
     views.day_view(state, now, error.found(state.latest_shift(caller.id)))
   })
+}
+
+fn ask(caller: SignedIn<Text>, request: Request) -> Response {
+  database.write(request, caller, (state, tx) => {
+    (now, shift_id) = own_shift(state, tx)
+    dispatch.ask(edit state, now, shift_id, tx.new_id())
+    http.json_of(200, views.day_view(state, now, shift_id))
+  })
+}
+
+// The minute of a change, and the shift of the driver who is making it.
+fn own_shift(state: State, tx: Tx) -> (Minute, ShiftId) {
+  now = minutes.of(tx.now)
+  (now, dispatch.shift_on_duty(state, now, access.driver(tx).id))
 }

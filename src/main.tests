@@ -184,3 +184,32 @@ test "a driver rests between shifts" with scenarios {
     expect ann.post("/shift", "\{}").text_at("from") == at("21:00")
   })
 }
+
+fn on_standby(meg: TestClient, name: Str, until: Str = "22:00") -> TestClient {
+  driver = hire(meg, name)
+  expect sign_in_until(driver, until).status() == 201
+  driver
+}
+
+fn post_run(meg: TestClient, name: Str, first_hour: Int, hours: Int) -> Text {
+  meg.post("/runs", run_json(name, first_hour, hours)).text_at("id")
+}
+
+fn ask(driver: TestClient) -> Reply { driver.post("/shift/ask", "") }
+
+test "a driver who asks for work is told what it is, and when to set out" with scenarios {
+  with_server(() => {
+    meg = open_garage()
+    expect ask(hire(meg, "bo")).text_at("error") == "not_signed_in"
+    ann = on_standby(meg, "ann")
+    expect ask(ann).json_at("offer") == "null"
+
+    run_id = post_run(meg, "41", 10, 3)
+    day = ask(ann)
+    expect day.text_at("standing") == "deciding" and day.text_at("offer.answer_by") == at("09:05")
+    expect day.text_at("offer.work.run_id") == run_id
+    expect day.json_at("offer.work.is_whole_run") == "true"
+    expect day.text_at("offer.work.leave_by") == at("09:50")
+    expect day.int_at("offer.work.driving_minutes") == 150
+  })
+}

@@ -11,6 +11,7 @@ pub table Refusal   | status: u16 | message: error.Sentence {
   bad_shift_end     | 400         | "A shift has to end later than now, and within the garage's longest shift."
   not_rested        | 409         | "You haven't rested for long enough since your last shift."
   too_many_drivers  | 409         | "Too many drivers are on duty."
+  not_signed_in     | 409         | "That needs the driver to be signed in."
 }
 
 pub fn refuse(refusal: Refusal) -> never {

@@ -1,8 +1,27 @@
 // One driver's time on standby, from signing in until they're off duty.
 import ./limits { Hours }
 import ./minutes { Minute }
+import ./run { RunId }
+import ./timetable { Legs }
+
+// Work that's kept for a driver through the minute `answer_by`. The run doesn't change unless they
+// accept it.
+pub data Offer { id: Text, run_id: RunId, legs: Legs, answer_by: Minute }
 
 // Of two drivers, the one whose `turn` is lower is ahead in the rotation.
-pub data Shift { driver_id: Text, driver_name: Text, hours: Hours, turn: Int }
+pub data Shift { driver_id: Text, driver_name: Text, hours: Hours, turn: Int, offer: Offer? = none }
 
-pub fn Shift.is_on_duty(self, now: Minute) -> Bool { now < @hours.end }
+// A driver who lets an offer lapse is `away` until they next ask for work.
+pub type Standing = ready | deciding | away | off_duty
+
+pub fn Shift.standing(self, now: Minute) -> Standing {
+  if now >= @hours.end { return :off_duty }
+  offer = @offer else return :ready
+  if now <= offer.answer_by { :deciding } else { :away }
+}
+
+pub fn Shift.is_on_duty(self, now: Minute) -> Bool { @standing(now) is not :off_duty }
+
+pub fn Shift.live_offer(self, now: Minute) -> Offer? {
+  if @standing(now) is :deciding { @offer } else { none }
+}

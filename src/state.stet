@@ -2,6 +2,7 @@
 import server/saved_state { Tx }
 import server/store
 import ./access
+import ./board { Board, Posted, Standby }
 import ./day { Day, Duty, Garage }
 import ./limits { Limits, usual_limits }
 import ./minutes { Minute }
@@ -42,6 +43,12 @@ pub fn State.shift(self, id: Str) -> Shift {
   @shifts.get(id) else panic("no shift is ever removed")
 }
 
+pub fn State.edit_shift(edit self, id: Str, change: fn(edit Shift)) {
+  if not @shifts.update(id, change) { panic("no shift is ever removed") }
+}
+
+pub fn State.run(self, id: Str) -> Run { @runs.get(id) else panic("a run that's in use is stored") }
+
 pub fn State.latest_shift(self, driver_id: Str) -> ShiftId? {
   @shifts.all_by(it => it.driver_and_start).under(driver_id).reversed().limit(1).keys().first()
 }
@@ -64,6 +71,17 @@ pub fn State.day(self, shift_id: Str) -> Day {
 
 pub fn State.unfinished_shifts(self, now: Minute) -> List<ShiftId> {
   @shifts.all_by(it => it.end).after(now).keys()
+}
+
+pub fn State.board(self, now: Minute) -> Board {
+  var drivers = @unfinished_shifts(now).map(id => Standby { id, shift: @shift(id), day: @day(id) })
+  drivers.retain(driver => driver.shift.is_on_duty(now))
+  drivers.sort_by(driver => driver.shift.turn)
+
+  var runs =
+    @runs.all_by(it => it.end).after(now).map(row => Posted { id: row.key(), run: row.value() })
+  runs.sort_by(posted => (posted.run.timetable.span().start, posted.id[..]))
+  Board { now, garage: @garage(), drivers, runs }
 }
 
 pub State is saved_state.Stored {

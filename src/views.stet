@@ -1,9 +1,12 @@
 // What callers are shown.
 import json { Json }
 import time { Timestamp }
+import ./day { Day, Duty }
 import ./minutes { Minute }
 import ./run { Piece, Run, RunId, ShiftId }
+import ./shift { Offer, Standing }
 import ./state { State }
+import ./stops { Stops }
 import ./timetable { Point, Trip }
 
 pub data PointView is Json { stop: Text, at: Timestamp }
@@ -45,15 +48,58 @@ pub fn run_view(id: RunId, run: Run) -> RunView {
 
 pub data DriverView is Json { id: Text, name: Text }
 
-pub data DayView { driver: DriverView, is_on_duty: Bool, from: Timestamp, until: Timestamp }
+// A piece, as its driver sees it.
+pub data WorkView is Json {
+  run_id: RunId,
+  run_name: Text,
+  is_whole_run: Bool,
+  leave_by: Timestamp,
+  from: PointView,
+  to: PointView,
+  driving_minutes: Int,
+}
+
+fn work_view(state: State, duty: Duty, leaves: Minute) -> WorkView {
+  run = state.run(duty.run_id)
+  WorkView {
+    run_id: duty.run_id,
+    run_name: run.name,
+    is_whole_run: duty.legs == run.timetable.whole(),
+    leave_by: minutes.timestamp(leaves),
+    from: point_view(duty.from),
+    to: point_view(duty.to),
+    driving_minutes: duty.driving.sum(span => span.length()),
+  }
+}
+
+pub data OfferView is Json { id: Text, answer_by: Timestamp, work: WorkView }
+
+fn offer_view(state: State, stops: Stops, day: Day, offer: Offer) -> OfferView {
+  duty = Duty(offer.run_id, state.run(offer.run_id).timetable, offer.legs)
+  OfferView {
+    id: offer.id,
+    answer_by: minutes.timestamp(offer.answer_by),
+    work: work_view(state, duty, day.leave_time(stops, duty)),
+  }
+}
+
+pub data DayView {
+  driver: DriverView,
+  standing: Standing,
+  from: Timestamp,
+  until: Timestamp,
+  offer: OfferView?,
+}
+
 pub DayView is Json { writes_null = true }
 
 pub fn day_view(state: State, now: Minute, id: ShiftId) -> DayView {
-  shift = state.shift(id)
+  (shift, day, stops) = (state.shift(id), state.day(id), state.garage().stops)
   DayView {
     driver: DriverView { id: shift.driver_id, name: shift.driver_name },
-    is_on_duty: shift.is_on_duty(now),
+    standing: shift.standing(now),
     from: minutes.timestamp(shift.hours.start),
     until: minutes.timestamp(shift.hours.end),
+    offer: shift.live_offer(now).map(offer => offer_view(state, stops, day, offer)),
   }
 }
