@@ -2,7 +2,7 @@
 import ./day { Day, Duty, Garage }
 import ./minutes { Minute }
 import ./run { Run, RunId, ShiftId }
-import ./shift { Shift }
+import ./shift { Offer, Shift }
 import ./timetable { Legs }
 
 const offer_minutes = 5
@@ -21,7 +21,9 @@ pub fn Posted.whole(self) -> Legs { @run.timetable.whole() }
 pub fn Posted.duty(self, legs: Legs) -> Duty { Duty(@id, @run.timetable, legs) }
 
 fn Board.can_take(self, driver: Standby, posted: Posted, legs: Legs) -> Bool {
-  posted.run.is_open(legs) and driver.day.has_room_for(@garage, @now, posted.duty(legs))
+  not driver.shift.declined.has(posted.id)
+    and posted.run.is_open(legs)
+    and driver.day.has_room_for(@garage, @now, posted.duty(legs))
 }
 
 // The legs of a run that drivers are deciding about.
@@ -71,4 +73,14 @@ fn Board.next_in_rotation(self, posted: Posted, is_free: [Bool]) -> Size? {
 pub fn Board.answer_by(self, proposal: Proposal) -> Minute {
   duty = @runs[proposal.run].duty(proposal.legs)
   min(@now + offer_minutes, @drivers[proposal.driver].day.leave_time(@garage.stops, duty))
+}
+
+// Whether an offer that was made earlier could still be made now.
+pub fn Board.stands_by(self, driver: Standby, offer: Offer) -> Bool {
+  posted = @runs.first_where(each => each.id == offer.run_id) else return false
+  @can_take(driver, posted, offer.legs)
+}
+
+pub fn Board.position_of(self, shift_id: Str) -> Size {
+  @drivers.find_where(driver => driver.id == shift_id) else panic("the driver is on duty")
 }

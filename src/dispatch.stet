@@ -1,15 +1,36 @@
 // Each thing that a dispatcher or a driver can do, as a change to the State. A refusal may come
 // after an edit, so these have to run in a transaction.
-import ./limits { Hours }
+import ./limits { Hours, Limits }
 import ./minutes { Minute }
 import ./refusal { refuse }
 import ./run { Run, RunId, ShiftId }
 import ./shift { Offer, Shift }
 import ./state { State }
-import ./stops
+import ./stops { Stop }
 
 const max_unfinished_runs = 300
 const max_drivers = 300  // on duty at once
+
+pub fn set_limits(edit state: State, now: Minute, limits: Limits) {
+  state.limits = limits
+  apply_new_setup(edit state, now)
+}
+
+pub fn put_stop(edit state: State, now: Minute, name: Str, stop: Stop) {
+  if name == stops.garage_stop { refuse(:garage_is_fixed) }
+  if not stop.minutes_to.all((other, _) => other != name and state.stops.has(other)) {
+    refuse(:bad_direct_time)
+  }
+
+  if not state.stops.has(name) and state.stops.size() >= stops.max_stops { refuse(:too_many_stops) }
+  state.stops.put(name, stop)
+  apply_new_setup(edit state, now)
+}
+
+fn apply_new_setup(edit state: State, now: Minute) {
+  if not state.is_everyone_within_limits(now) { refuse(:work_would_not_fit) }
+  withdraw_stale_offers(edit state, now)
+}
 
 pub fn post_run(edit state: State, now: Minute, id: RunId, take run: Run) {
   span = run.timetable.span()
@@ -73,8 +94,7 @@ pub fn ask(edit state: State, now: Minute, shift_id: Str, offer_id: Str) {
   if state.shift(shift_id).standing(now) is :away { end_turn(edit state, now, shift_id) }
 
   board = state.board(now)
-  asker = board.drivers.find_where(driver => driver.id == shift_id) else panic("they're on duty")
-  for proposal in board.proposals(asker) {
+  for proposal in board.proposals(board.position_of(shift_id)) {
     offer = Offer {
       id: offer_id,
       run_id: board.runs[proposal.run].id,
@@ -83,6 +103,37 @@ pub fn ask(edit state: State, now: Minute, shift_id: Str, offer_id: Str) {
     }
 
     state.edit_shift(board.drivers[proposal.driver].id, shift => shift.offer = offer)
+  }
+}
+
+pub fn accept(edit state: State, now: Minute, shift_id: Str, offer_id: Str) {
+  offer = find_offer(state, now, shift_id, offer_id)
+  board = state.board(now)
+  if not board.stands_by(board.drivers[board.position_of(shift_id)], offer) { refuse(:offer_gone) }
+  state.set_holder(offer.run_id, offer.legs, shift_id)
+  end_turn(edit state, now, shift_id)
+}
+
+pub fn decline(edit state: State, now: Minute, shift_id: Str, offer_id: Str) {
+  offer = find_offer(state, now, shift_id, offer_id)
+  state.edit_shift(shift_id, shift => shift.declined.add(offer.run_id))
+  end_turn(edit state, now, shift_id)
+}
+
+fn find_offer(state: State, now: Minute, shift_id: Str, offer_id: Str) -> Offer {
+  offer = state.shift(shift_id).live_offer(now) else refuse(:offer_gone)
+  if offer.id != offer_id { refuse(:offer_gone) }
+  offer
+}
+
+// A driver whose offer is withdrawn keeps their place in the rotation.
+fn withdraw_stale_offers(edit state: State, now: Minute) {
+  board = state.board(now)
+  for driver in board.drivers {
+    offer = driver.shift.live_offer(now) else continue
+    if not board.stands_by(driver, offer) {
+      state.edit_shift(driver.id, shift => shift.offer = none)
+    }
   }
 }
 

@@ -15,6 +15,8 @@ pub fn add_routes(edit router: http.Router<Text>) {
   router.write("POST /shift", sign_in)
   router.read("GET /shift", show)
   router.write("POST /shift/ask", ask)
+  router.write("POST /offers/:id/accept", accept)
+  router.write("POST /offers/:id/decline", decline)
 }
 
 data SignIn is Json { until: WholeMinute? }
@@ -39,6 +41,22 @@ fn ask(caller: SignedIn<Text>, request: Request) -> Response {
   database.write(request, caller, (state, tx) => {
     (now, shift_id) = own_shift(state, tx)
     dispatch.ask(edit state, now, shift_id, tx.new_id())
+    http.json_of(200, views.day_view(state, now, shift_id))
+  })
+}
+
+fn accept(caller: SignedIn<Text>, request: Request, id: Str) -> Response {
+  database.write(request, caller, (state, tx) => {
+    (now, shift_id) = own_shift(state, tx)
+    dispatch.accept(edit state, now, shift_id, id)
+    http.json_of(200, views.day_view(state, now, shift_id))
+  })
+}
+
+fn decline(caller: SignedIn<Text>, request: Request, id: Str) -> Response {
+  database.write(request, caller, (state, tx) => {
+    (now, shift_id) = own_shift(state, tx)
+    dispatch.decline(edit state, now, shift_id, id)
     http.json_of(200, views.day_view(state, now, shift_id))
   })
 }

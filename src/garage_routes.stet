@@ -1,11 +1,11 @@
 // The routes for what the garage sets up once.
-import error
 import json { Json }
 import server/http { Request, Response, SignedIn }
 import server/verbs { Verbs }
 import ./access { Dispatcher }
+import ./dispatch
 import ./limits { Limits }
-import ./refusal { refuse }
+import ./minutes
 import ./state { database }
 import ./stops { Name, Stop, Stops }
 
@@ -29,25 +29,15 @@ fn show(_: SignedIn<Text>, request: Request) -> GarageView {
 }
 
 fn put_limits(caller: Dispatcher, request: Request, limits: Limits) -> Response {
-  database.write(request, caller, (state, _) => {
-    state.limits = limits
+  database.write(request, caller, (state, tx) => {
+    dispatch.set_limits(edit state, minutes.of(tx.now), limits)
     http.json_of(200, limits)
   })
 }
 
 fn put_stop(caller: Dispatcher, request: Request, name: Name, stop: Stop) -> Response {
-  error.check(name != stops.garage_stop, "The garage is always a stop, and can't be changed.")
-  database.write(request, caller, (state, _) => {
-    error.check(
-      stop.minutes_to.all((other, _) => other != name and state.stops.has(other)),
-      "minutes_to can only name other stops that have been added.",
-    )
-
-    if not state.stops.has(name) and state.stops.size() >= stops.max_stops {
-      refuse(:too_many_stops)
-    }
-
-    state.stops.put(name, stop)
+  database.write(request, caller, (state, tx) => {
+    dispatch.put_stop(edit state, minutes.of(tx.now), name, stop)
     http.json_of(200, stop)
   })
 }

@@ -213,3 +213,38 @@ test "a driver who asks for work is told what it is, and when to set out" with s
     expect day.int_at("offer.work.driving_minutes") == 150
   })
 }
+
+fn answer(driver: TestClient, day: Reply, choice: Str) -> Reply {
+  driver.post("/offers/{day.text_at("offer.id")}/{choice}", "")
+}
+
+test "an accepted run is in its driver's day, and a declined one goes to the next" with scenarios {
+  with_server(() => {
+    meg = open_garage()
+    (ann, bo) = (on_standby(meg, "ann"), on_standby(meg, "bo"))
+    run_id = post_run(meg, "41", 10, 3)
+    offered = ask(ann)
+    expect answer(bo, offered, "accept").text_at("error") == "offer_gone"
+    expect answer(ann, offered, "decline").text_at("standing") == "ready"
+
+    day = answer(bo, ask(bo), "accept")
+    expect day.text_at("work.0.run_name") == "41" and day.int_at("driving_minutes") == 150
+    expect meg.get("/runs/{run_id}").text_at("pieces.0.driver.name") == "bo"
+  })
+}
+
+test "limits and travel times can't change under work that has been given out" with scenarios {
+  with_server(() => {
+    meg = open_garage()
+    ann = on_standby(meg, "ann", "14:00")
+    _ = post_run(meg, "41", 10, 3)
+    expect answer(ann, ask(ann), "accept").status() == 200
+
+    expect meg.put("/limits", limits_json(149)).text_at("error") == "work_would_not_fit"
+    expect meg.put("/stops/Central", `{"minutes_from_garage":61}`).status() == 409
+    expect meg.get("/garage").int_at("limits.max_driving_minutes") == 540
+    expect meg.put("/limits", limits_json(150)).status() == 200
+    wait(5h)
+    expect meg.put("/limits", limits_json(149)).status() == 200
+  })
+}

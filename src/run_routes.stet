@@ -38,10 +38,10 @@ fn post(caller: Dispatcher, request: Request, sent: SentRun) -> Response {
   database.write(request, caller, (state, tx) => {
     id = tx.new_id()
     dispatch.post_run(edit state, minutes.of(tx.now), id, run)
-    Created(views.run_view(id, run)).respond()
+    Created(views.run_view(state, id, run)).respond()
   })
 }
 
 fn show(_: SignedIn<Text>, request: Request, id: Str) -> RunView {
-  database.read(request, state => views.run_view(id, error.found(state.runs.get(id))))
+  database.read(request, state => views.run_view(state, id, error.found(state.runs.get(id))))
 }

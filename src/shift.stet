@@ -9,7 +9,14 @@ import ./timetable { Legs }
 pub data Offer { id: Text, run_id: RunId, legs: Legs, answer_by: Minute }
 
 // Of two drivers, the one whose `turn` is lower is ahead in the rotation.
-pub data Shift { driver_id: Text, driver_name: Text, hours: Hours, turn: Int, offer: Offer? = none }
+pub data Shift {
+  driver_id: Text,
+  driver_name: Text,
+  hours: Hours,
+  turn: Int,
+  offer: Offer? = none,
+  declined: Set<RunId> = Set(),
+}
 
 // A driver who lets an offer lapse is `away` until they next ask for work.
 pub type Standing = ready | deciding | away | off_duty

@@ -9,6 +9,7 @@ import ./minutes { Minute }
 import ./run { Run, RunId, ShiftId }
 import ./shift { Shift }
 import ./stops { Stop }
+import ./timetable { Legs }
 
 pub data RunIndexes { end: store.Index<Int>, holder: store.Index<ShiftId> }
 
@@ -49,6 +50,12 @@ pub fn State.edit_shift(edit self, id: Str, change: fn(edit Shift)) {
 
 pub fn State.run(self, id: Str) -> Run { @runs.get(id) else panic("a run that's in use is stored") }
 
+pub fn State.set_holder(edit self, run_id: Str, legs: Legs, holder: ShiftId?) {
+  if not @runs.update(run_id, run => run.set_holder(legs, holder)) {
+    panic("a run that's in use is stored")
+  }
+}
+
 pub fn State.latest_shift(self, driver_id: Str) -> ShiftId? {
   @shifts.all_by(it => it.driver_and_start).under(driver_id).reversed().limit(1).keys().first()
 }
@@ -71,6 +78,11 @@ pub fn State.day(self, shift_id: Str) -> Day {
 
 pub fn State.unfinished_shifts(self, now: Minute) -> List<ShiftId> {
   @shifts.all_by(it => it.end).after(now).keys()
+}
+
+pub fn State.is_everyone_within_limits(self, now: Minute) -> Bool {
+  garage = @garage()
+  @unfinished_shifts(now).all(id => @day(id).is_within_limits(garage))
 }
 
 pub fn State.board(self, now: Minute) -> Board {
@@ -146,10 +158,7 @@ fn follows_rest(before: State, shift: Shift) -> Bool {
 // New limits or travel times bear on every shift that hasn't ended.
 fn changed_days_are_within_limits(before: State, after: State, now: Minute) -> Bool {
   garage = after.garage()
-  if not has_same_setup(before, after)
-      and not after.unfinished_shifts(now).all(id => after.day(id).is_within_limits(garage)) {
-    return false
-  }
+  if not has_same_setup(before, after) and not after.is_everyone_within_limits(now) { return false }
 
   after.shifts.all_changes(before.shifts, (id, was, shift) => {
     shift is none or shift?.hours == was?.hours or after.day(id).is_within_limits(garage)

@@ -3,7 +3,6 @@
 
 import ./limits { Hours }
 import ./samples { hour, hourly_loop }
-import ./timetable { Legs }
 
 const driver = 0
 const dispatcher = 1
@@ -13,7 +12,7 @@ fn shift_of(driver_id: Str, start: Int, end: Int, last_end: Int? = none) -> Shif
 }
 
 fn hold(edit state: State, run_id: Str, from: Int, to: Int, holder: ShiftId?) {
-  expect state.runs.update(run_id, run => run.set_holder(Legs { from, to }, holder))
+  state.set_holder(run_id, Legs { from, to }, holder)
 }
 
 // Ann is on duty from 05:00 to 18:00, and holds the first two hours of a run from 06:00 to 13:50.

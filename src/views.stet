@@ -4,7 +4,7 @@ import time { Timestamp }
 import ./day { Day, Duty }
 import ./minutes { Minute }
 import ./run { Piece, Run, RunId, ShiftId }
-import ./shift { Offer, Standing }
+import ./shift { Offer, Shift, Standing }
 import ./state { State }
 import ./stops { Stops }
 import ./timetable { Point, Trip }
@@ -21,10 +21,21 @@ fn trip_view(trip: Trip) -> TripView {
   TripView { name: trip.name, from: point_view(trip.from), to: point_view(trip.to) }
 }
 
-pub data PieceView is Json { from: PointView, to: PointView }
+pub data DriverView is Json { id: Text, name: Text }
 
-fn piece_view(piece: Piece) -> PieceView {
-  PieceView { from: point_view(piece.from), to: point_view(piece.to) }
+fn driver_view(shift: Shift) -> DriverView {
+  DriverView { id: shift.driver_id, name: shift.driver_name }
+}
+
+pub data PieceView { from: PointView, to: PointView, driver: DriverView? }
+pub PieceView is Json { writes_null = true }
+
+fn piece_view(state: State, piece: Piece) -> PieceView {
+  PieceView {
+    from: point_view(piece.from),
+    to: point_view(piece.to),
+    driver: piece.holder.map(id => driver_view(state.shift(id))),
+  }
 }
 
 pub data RunView is Json {
@@ -35,18 +46,16 @@ pub data RunView is Json {
   pieces: List<PieceView>,
 }
 
-pub fn run_view(id: RunId, run: Run) -> RunView {
+pub fn run_view(state: State, id: RunId, run: Run) -> RunView {
   points = run.timetable.points
   RunView {
     id,
     name: run.name,
     trips: run.timetable.trips.map(trip_view),
     handovers: points[1..points.size - 1].map(point_view),
-    pieces: run.pieces().map(piece_view),
+    pieces: run.pieces().map(piece => piece_view(state, piece)),
   }
 }
-
-pub data DriverView is Json { id: Text, name: Text }
 
 // A piece, as its driver sees it.
 pub data WorkView is Json {
@@ -88,6 +97,8 @@ pub data DayView {
   standing: Standing,
   from: Timestamp,
   until: Timestamp,
+  driving_minutes: Int,
+  work: List<WorkView>,
   offer: OfferView?,
 }
 
@@ -95,11 +106,14 @@ pub DayView is Json { writes_null = true }
 
 pub fn day_view(state: State, now: Minute, id: ShiftId) -> DayView {
   (shift, day, stops) = (state.shift(id), state.day(id), state.garage().stops)
+  stints = day.stints(stops)
   DayView {
-    driver: DriverView { id: shift.driver_id, name: shift.driver_name },
+    driver: driver_view(shift),
     standing: shift.standing(now),
     from: minutes.timestamp(shift.hours.start),
     until: minutes.timestamp(shift.hours.end),
+    driving_minutes: stints.sum(stint => stint.driving_minutes()),
+    work: List.filled_by(stints.size, i => work_view(state, day.duties[i], stints[i].leaves)),
     offer: shift.live_offer(now).map(offer => offer_view(state, stops, day, offer)),
   }
 }
