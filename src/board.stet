@@ -1,6 +1,6 @@
 // The garage at one minute, and who should be offered what. Nothing here changes anything.
 import ./day { Day, Duty, Garage }
-import ./minutes { Minute }
+import ./minutes { Minute, Span }
 import ./run { Run, RunId, ShiftId }
 import ./shift { Offer, Shift }
 import ./timetable { Legs }
@@ -26,6 +26,30 @@ fn Board.can_take(self, driver: Standby, posted: Posted, legs: Legs) -> Bool {
     and driver.day.has_room_for(@garage, @now, posted.duty(legs))
 }
 
+// A driver who is deciding about other work still counts, since they may turn that down.
+pub fn Board.has_driver_for_whole(self, posted: Posted) -> Bool {
+  @drivers.any(driver => {
+    driver.shift.standing(@now) is :ready | :deciding and @can_take(driver, posted, posted.whole())
+  })
+}
+
+// The legs fit the driver's day, and are either the whole run or part of one that no available
+// driver can take whole.
+spec fn Board.is_fair_to_give(self, driver: Standby, posted: Posted, legs: Legs) -> Bool {
+  @can_take(driver, posted, legs)
+    and (legs == posted.whole() or every other in @drivers {
+      if @can_take(other, posted, posted.whole()) {
+        other.shift.standing(@now) is :away | :off_duty
+      }
+    })
+}
+
+spec fn Board.is_fair(self, proposal: Proposal) -> Bool {
+  0 <= proposal.driver < @drivers.size
+    and 0 <= proposal.run < @runs.size
+    and @is_fair_to_give(@drivers[proposal.driver], @runs[proposal.run], proposal.legs)
+}
+
 // The legs of a run that drivers are deciding about.
 fn Board.offered_legs(self, posted: Posted) -> List<Legs> {
   @drivers.filter_map(driver => {
@@ -35,11 +59,16 @@ fn Board.offered_legs(self, posted: Posted) -> List<Legs> {
 }
 
 // What to offer when the driver at position `asker` asks for work. Each run goes to whoever's turn
-// it is, so drivers who are ahead of the asker may get offers too, and the asker may get none.
+// it is, so drivers who are ahead of the asker may get offers too, and the asker may get none. Only
+// the asker is offered a piece, and only if there's no whole run for them.
 pub fn Board.proposals(self, asker: Size) -> List<Proposal> {
+  claim every proposal in result { @is_fair(proposal) }
+
   var proposals = List<Proposal>()
   var is_free = @drivers.map(driver => driver.shift.standing(@now) is :ready)
   for run, posted in @runs {
+    invariant every proposal in proposals { @is_fair(proposal) }
+
     if not is_free[asker] { break }
     if @offered_legs(posted).has(posted.whole()) { continue }
     driver = @next_in_rotation(posted, is_free) else continue
@@ -47,6 +76,7 @@ pub fn Board.proposals(self, asker: Size) -> List<Proposal> {
     is_free[driver] = false
   }
 
+  if is_free[asker] and @best_piece(asker) is some(piece) { proposals.push(piece) }
   proposals
 }
 
@@ -69,6 +99,47 @@ fn Board.next_in_rotation(self, posted: Posted, is_free: [Bool]) -> Size? {
   none
 }
 
+// The piece that starts soonest, since its trips are the next to be missed, or of two that start
+// together, the longer.
+fn Board.best_piece(self, driver: Size) -> Proposal? {
+  claim if result is some(proposal) { @is_fair(proposal) }
+
+  var best: (Proposal, Span)? = none
+  for run, posted in @runs {
+    invariant if best is some((proposal, _)) { @is_fair(proposal) }
+
+    legs = @first_piece(@drivers[driver], posted) else continue
+    span = posted.run.timetable.span_of(legs)
+    if best is some((_, to_beat)) and (to_beat.start, -to_beat.end) <= (span.start, -span.end) {
+      continue
+    }
+
+    if not @has_driver_for_whole(posted) { best = (Proposal { driver, run, legs }, span) }
+  }
+
+  best?.0
+}
+
+// The piece of one run that starts at the first point where the driver can take over, and goes as
+// far as they can. A longer piece may fit where a shorter one doesn't, by ending nearer the garage.
+fn Board.first_piece(self, driver: Standby, posted: Posted) -> Legs? {
+  claim if result is some(legs) { @can_take(driver, posted, legs) }
+
+  offered = @offered_legs(posted)
+  leg_count = posted.whole().to
+  for from in 0..leg_count {
+    for last in reverse from..leg_count {
+      legs = Legs { from, to: last + 1 }
+      if offered.any(other => other.from < legs.to and legs.from < other.to) { continue }
+      if @can_take(driver, posted, legs) and not posted.duty(legs).driving.is_empty() {
+        return legs
+      }
+    }
+  }
+
+  none
+}
+
 // An offer doesn't outlast the minute at which its driver would have to set out.
 pub fn Board.answer_by(self, proposal: Proposal) -> Minute {
   duty = @runs[proposal.run].duty(proposal.legs)
@@ -77,8 +148,15 @@ pub fn Board.answer_by(self, proposal: Proposal) -> Minute {
 
 // Whether an offer that was made earlier could still be made now.
 pub fn Board.stands_by(self, driver: Standby, offer: Offer) -> Bool {
+  claim if result {
+    any posted in @runs {
+      posted.id == offer.run_id and @is_fair_to_give(driver, posted, offer.legs)
+    }
+  }
+
   posted = @runs.first_where(each => each.id == offer.run_id) else return false
   @can_take(driver, posted, offer.legs)
+    and (offer.legs == posted.whole() or not @has_driver_for_whole(posted))
 }
 
 pub fn Board.position_of(self, shift_id: Str) -> Size {

@@ -76,6 +76,7 @@ pub fn sign_in(
   }
 
   state.shifts.insert(id, Shift { driver_id, driver_name, hours, turn: last_turn(state, now) + 1 })
+  withdraw_stale_offers(edit state, now)
 }
 
 // The turn of whoever is at the back of the rotation.
@@ -104,6 +105,8 @@ pub fn ask(edit state: State, now: Minute, shift_id: Str, offer_id: Str) {
 
     state.edit_shift(board.drivers[proposal.driver].id, shift => shift.offer = offer)
   }
+
+  withdraw_stale_offers(edit state, now)
 }
 
 pub fn accept(edit state: State, now: Minute, shift_id: Str, offer_id: Str) {
@@ -112,6 +115,7 @@ pub fn accept(edit state: State, now: Minute, shift_id: Str, offer_id: Str) {
   if not board.stands_by(board.drivers[board.position_of(shift_id)], offer) { refuse(:offer_gone) }
   state.set_holder(offer.run_id, offer.legs, shift_id)
   end_turn(edit state, now, shift_id)
+  withdraw_stale_offers(edit state, now)
 }
 
 pub fn decline(edit state: State, now: Minute, shift_id: Str, offer_id: Str) {
@@ -126,7 +130,8 @@ fn find_offer(state: State, now: Minute, shift_id: Str, offer_id: Str) -> Offer 
   offer
 }
 
-// A driver whose offer is withdrawn keeps their place in the rotation.
+// An offer is stale if it no longer fits, or if it's of a piece and someone can now take the whole
+// run. Its driver keeps their place in the rotation.
 fn withdraw_stale_offers(edit state: State, now: Minute) {
   board = state.board(now)
   for driver in board.drivers {

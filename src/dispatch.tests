@@ -2,6 +2,7 @@
 // minutes from the garage.
 import error
 import ./samples { hour, hourly_loop }
+import ./timetable { Timetable }
 
 type Garage { state: State, now: Minute }
 
@@ -149,4 +150,104 @@ test "tighter limits withdraw an offer that no longer fits" {
   })
 
   expect garage.state.shift("ann").standing(garage.now) == :ready
+}
+
+fn Garage.pieces(self, run_id: Str) -> List<Text> {
+  @state.run(run_id).pieces().map(piece => {
+    "{piece.from.at / 60}-{piece.to.at.ceil_div(60)} {piece.holder else "open"}"
+  })
+}
+
+test "a run that's too long for anyone is cut, and its first driver comes back after a break" {
+  var garage = Garage()
+  garage.post("41", 6, 11)
+  garage.sign_in("ann")
+  expect garage.work("ann") == "41 6-11"
+  expect garage.work("ann") == "41 12-17"
+  expect garage.ask("ann") == "nothing"
+  expect garage.pieces("41") == ["6-11 ann", "11-12 open", "12-17 ann"]
+}
+
+test "two drivers are offered different pieces, which fit their hours" {
+  var garage = Garage()
+  garage.post("41", 6, 8)
+  garage.sign_in("ann", until_hour: 9)
+  garage.sign_in("bo", until_hour: 12)
+  expect garage.ask("ann") == "41 6-8" and garage.ask("bo") == "41 8-11"
+  expect garage.pieces("41") == ["6-14 open"]
+
+  for name in ["bo", "ann"] { garage.accept(name) }
+  expect garage.pieces("41") == ["6-8 ann", "8-11 bo", "11-14 open"]
+}
+
+test "a run isn't cut until whoever could take it whole declines, is away or takes other work" {
+  var garage = Garage()
+  garage.post("41", 6, 4)
+  garage.sign_in("ann", until_hour: 9)
+  garage.sign_in("bo")
+  expect garage.ask("ann") == "nothing" and garage.offer_to("bo") == "41 6-10"
+
+  garage.post("42", 6, 4)
+  expect garage.ask("ann") == "nothing"
+  match each("declines", "is away", "accepts") {
+    "declines" => {
+      garage.decline("bo")
+      expect garage.ask("ann") == "41 6-8"
+    }
+    "is away" => {
+      garage.now += 6
+      expect garage.ask("ann") == "41 6-8"
+    }
+    else => {
+      garage.accept("bo")
+      expect garage.ask("ann") == "42 6-8"
+    }
+  }
+}
+
+test "a piece is withdrawn when someone signs in who can take the whole run" {
+  var garage = Garage()
+  garage.post("41", 6, 4)
+  garage.sign_in("ann", until_hour: 9)
+  expect garage.ask("ann") == "41 6-8"
+  garage.sign_in("bo")
+  expect garage.offer_to("ann") == "nothing"
+  expect refusal_of(() => garage.accept("ann")) == offer_gone
+  expect garage.work("bo") == "41 6-10"
+}
+
+test "a piece is withdrawn when someone comes back who can take the whole run" {
+  var garage = Garage()
+  garage.post("41", 6, 4)
+  garage.sign_in("ann", until_hour: 9)
+  garage.sign_in("bo")
+  _ = garage.ask("bo")
+  garage.now += 6
+  expect garage.ask("ann") == "41 6-8"
+  expect garage.ask("bo") == "41 6-10" and garage.offer_to("ann") == "nothing"
+}
+
+test "a run that has left is picked up at the first handover that the driver can get to" {
+  var garage = Garage()
+  garage.post("41", 6, 4)
+  garage.now = hour(6, 51)
+  garage.sign_in("ann")
+  expect garage.work("ann") == "41 8-10"
+}
+
+test "the piece that starts soonest is offered first, and then the longest" {
+  var garage = Garage()
+  garage.post("late", 8, 7)
+  garage.post("short", 4, 4)
+  garage.post("tall", 5, 4)
+  garage.sign_in("ann")
+  expect garage.ask("ann") == "tall 6-9"
+}
+
+test "a run that has no handovers is never cut" {
+  var garage = Garage()
+  whole = Timetable(hourly_loop(6, 7).trips, [])
+  post_run(edit garage.state, garage.now, "41", Run("41", whole))
+  garage.sign_in("ann")
+  expect garage.ask("ann") == "nothing"
 }

@@ -103,6 +103,7 @@ pub State is saved_state.Stored {
   fn rules(before: State, after: State, edit tx: Tx) {
     // A new table won't compile until it's listed here.
     State { limits: _, stops: _, runs: _, shifts: _ } = after
+    now = minutes.of(tx.now)
 
     tx.guard_rule(
       "only a dispatcher sets up the garage",
@@ -141,7 +142,26 @@ pub State is saved_state.Stored {
 
     tx.guard_rule(
       "nobody is assigned beyond the limits",
-      changed_days_are_within_limits(before, after, minutes.of(tx.now)),
+      changed_days_are_within_limits(before, after, now),
+    )
+
+    tx.guard_rule(
+      "a run is cut only when no available driver can take it whole",
+      after.runs.all_changes(before.runs, (id, old_run, new_run) => {
+        (some(was), some(run)) = (old_run, new_run) else return true
+        is_first_cut = was.pieces().size == 1 and run.pieces().size > 1
+        not is_first_cut or not before.board(now).has_driver_for_whole(Posted { id, run: was })
+      }),
+    )
+
+    tx.guard_rule(
+      "work is never given to a second driver",
+      after.runs.all_changes(before.runs, (_, old_run, new_run) => {
+        (some(was), some(run)) = (old_run, new_run) else return true
+        every leg, holder in was.holders {
+          holder is none or run.holders[leg] is none or run.holders[leg] == holder
+        }
+      }),
     )
   }
 }

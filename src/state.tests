@@ -28,7 +28,10 @@ fn starting_state() -> State {
 
 // Returns the name of the rule that stops Ann, in this role, from making the edit, or else "".
 fn broken_rule(role: Int, make_edit: fn(edit State)) -> Text {
-  before = starting_state()
+  broken_rule_from(starting_state(), role, make_edit)
+}
+
+fn broken_rule_from(before: State, role: Int, make_edit: fn(edit State)) -> Text {
   var after = copy before, tx = saved_state.fake_tx("ann", Moment.epoch(), role)
   make_edit(edit after)
   saved_state.run_rules(before, after, edit tx)
@@ -93,4 +96,23 @@ test "nobody is assigned beyond the limits" {
     state.runs.put("42", Run("42", hourly_loop(7, 1)))
     hold(edit state, "42", 0, 1, "ann")
   }) == rule
+}
+
+test "a run is cut only when no available driver can take it whole" {
+  var before = starting_state()
+  before.runs.put("42", Run("42", hourly_loop(14, 2)))
+  expect broken_rule_from(before, driver, state => hold(edit state, "42", 0, 2, "ann")) == ""
+  expect broken_rule_from(before, driver, state => hold(edit state, "42", 0, 1, "ann"))
+    == "a run is cut only when no available driver can take it whole"
+
+  before.runs.put("42", Run("42", hourly_loop(14, 5)))
+  expect broken_rule_from(before, driver, state => hold(edit state, "42", 0, 1, "ann")) == ""
+}
+
+test "work is never given to a second driver" {
+  var before = starting_state()
+  before.shifts.put("bo", shift_of("bo", hour(5), hour(18)))
+  expect broken_rule_from(before, driver, state => hold(edit state, "41", 2, 4, "bo")) == ""
+  expect broken_rule_from(before, driver, state => hold(edit state, "41", 1, 4, "bo"))
+    == "work is never given to a second driver"
 }
