@@ -18,5 +18,5 @@
 3. A run is cut only when no available driver can take the whole of it.
 4. Nobody is assigned beyond the garage's driving or rest limits.
 5. Nobody is assigned work that they can't get to in time, or get back from before their shift ends.
-6. Whole runs are offered in rotation.
+6. Whole runs are offered in rotation, unless waiting for a driver's answer could miss the start.
 7. A trip that lacks a driver for any of its minutes shows on the board as unserved.

@@ -7,6 +7,9 @@ import ./timetable { Legs }
 
 const offer_minutes = 5
 
+// Time for one offer to lapse, and for the next driver to ask again.
+const urgent_minutes = 2 * offer_minutes
+
 pub data Standby { id: ShiftId, shift: Shift, day: Day }
 pub data Posted { id: RunId, run: Run }
 
@@ -71,13 +74,25 @@ pub fn Board.proposals(self, asker: Size) -> List<Proposal> {
 
     if not is_free[asker] { break }
     if @offered_legs(posted).has(posted.whole()) { continue }
-    driver = @next_in_rotation(posted, is_free) else continue
+    driver = if @cannot_wait(@drivers[asker], posted) {
+      asker
+    } else {
+      @next_in_rotation(posted, is_free) else continue
+    }
+
     proposals.push(Proposal { driver, run, legs: posted.whole() })
     is_free[driver] = false
   }
 
   if is_free[asker] and @best_piece(asker) is some(piece) { proposals.push(piece) }
   proposals
+}
+
+// Keeping a run for someone who may never answer mustn't make it too late for the driver who is
+// asking, or its first trip would be missed.
+fn Board.cannot_wait(self, asker: Standby, posted: Posted) -> Bool {
+  @can_take(asker, posted, posted.whole())
+    and asker.day.leave_time(@garage.stops, posted.duty(posted.whole())) <= @now + urgent_minutes
 }
 
 fn Board.next_in_rotation(self, posted: Posted, is_free: [Bool]) -> Size? {

@@ -251,3 +251,13 @@ test "a run that has no handovers is never cut" {
   garage.sign_in("ann")
   expect garage.ask("ann") == "nothing"
 }
+
+test "a run goes out of turn to a driver who would have to set out within ten minutes" {
+  var garage = Garage()
+  garage.post("41", 6, 4)
+  for name in ["ann", "bo"] { garage.sign_in(name) }
+  garage.now = hour(5, each(39, 40))
+  is_urgent = garage.now == hour(5, 40)
+  expect garage.ask("bo") == if is_urgent { "41 6-10" } else { "nothing" }
+  expect garage.offer_to("ann") == if is_urgent { "nothing" } else { "41 6-10" }
+}
