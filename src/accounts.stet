@@ -7,6 +7,8 @@ import server/http { Anyone, Created, NoLimit, Request, Response, SignedIn }
 import server/members { Member }
 import server/verbs { Verbs }
 import ./access { Dispatcher, Role }
+import ./dispatch
+import ./minutes
 import ./state { database }
 
 pub fn add_routes(edit router: http.Router<Text>) {
@@ -84,9 +86,15 @@ fn reset_password(caller: Dispatcher, request: Request, id: Str, sent: NewPasswo
   })
 }
 
+// A driver is signed off too, so that their work doesn't look covered.
 fn disable(caller: Dispatcher, request: Request, id: Str) -> Response {
-  database.write(request, caller, (_, tx) => {
+  database.write(request, caller, (state, tx) => {
     members.disable(edit tx, id, members.as_staff(caller), database)
+    now = minutes.of(tx.now)
+    if state.current_shift(now, id) is some(shift_id) {
+      dispatch.sign_off(edit state, now, shift_id)
+    }
+
     http.empty(204)
   })
 }

@@ -63,3 +63,21 @@ pub fn Day.leave_time(self, stops: Stops, duty: Duty) -> Minute {
 pub fn Day.has_room_for(self, garage: Garage, now: Minute, duty: Duty) -> Bool {
   now <= @leave_time(garage.stops, duty) and @plus(duty).is_within_limits(garage)
 }
+
+// The first point at which the driver can stop doing a duty that follows this day's others. If
+// they're on the bus, that's the next handover that they can get back from in time.
+pub fn Day.first_relief(
+  self,
+  garage: Garage,
+  now: Minute,
+  duty: Duty,
+  timetable: Timetable,
+) -> Size {
+  if now <= duty.from.at { return duty.legs.from }
+  for to in duty.legs.from + 1..duty.legs.to {
+    driven = Duty(duty.run_id, timetable, Legs { from: duty.legs.from, to })
+    if now <= driven.to.at and @plus(driven).is_within_limits(garage) { return to }
+  }
+
+  duty.legs.to
+}

@@ -1,5 +1,7 @@
 // Each thing that a dispatcher or a driver can do, as a change to the State. A refusal may come
 // after an edit, so these have to run in a transaction.
+import error
+import ./day { Day, Duty }
 import ./limits { Hours, Limits }
 import ./minutes { Minute }
 import ./refusal { refuse }
@@ -7,6 +9,7 @@ import ./run { Run, RunId, ShiftId }
 import ./shift { Offer, Shift }
 import ./state { State }
 import ./stops { Stop }
+import ./timetable { Legs }
 
 const max_unfinished_runs = 300
 const max_drivers = 300  // on duty at once
@@ -85,9 +88,7 @@ fn last_turn(state: State, now: Minute) -> Int {
 }
 
 pub fn shift_on_duty(state: State, now: Minute, driver_id: Str) -> ShiftId {
-  id = state.latest_shift(driver_id) else refuse(:not_signed_in)
-  if not state.shift(id).is_on_duty(now) { refuse(:not_signed_in) }
-  id
+  state.current_shift(now, driver_id) else refuse(:not_signed_in)
 }
 
 // A driver only ever answers their own offer, so all that are made here can share `offer_id`.
@@ -149,4 +150,71 @@ fn end_turn(edit state: State, now: Minute, shift_id: Str) {
     shift.offer = none
     shift.turn = turn
   })
+}
+
+// Takes a driver off a run, which they won't be offered again in this shift.
+pub fn release(edit state: State, now: Minute, shift_id: Str, run_id: Str) {
+  if not give_up(edit state, now, shift_id, duty => duty.run_id == run_id) {
+    refuse(:nothing_to_release)
+  }
+
+  state.edit_shift(shift_id, shift => shift.declined.add(run_id))
+  withdraw_stale_offers(edit state, now)
+}
+
+// The driver's rest begins once they could be back at the garage.
+pub fn sign_off(edit state: State, now: Minute, shift_id: Str) {
+  _ = give_up(edit state, now, shift_id, _ => true)
+  day = state.day(shift_id)
+  back_by = day.stints(state.garage().stops).map(stint => stint.back_by).max() else day.hours.start
+  state.edit_shift(shift_id, shift => {
+    shift.hours.end = max(now, back_by)
+    shift.is_signed_off = true
+    shift.offer = none
+  })
+
+  withdraw_stale_offers(edit state, now)
+}
+
+// Once a driver has started on a run it has to stay, because it counts toward their limits.
+pub fn cancel_run(edit state: State, now: Minute, run_id: Str) {
+  pieces = error.found(state.runs.get(run_id)).pieces()
+  if pieces.any(piece => piece.holder is not none and piece.from.at < now) {
+    refuse(:run_under_way)
+  }
+
+  for shift_id in Set.of(pieces.filter_map(piece => piece.holder)) {
+    _ = give_up(edit state, now, shift_id, duty => duty.run_id == run_id)
+  }
+
+  state.runs.remove(run_id)
+  withdraw_stale_offers(edit state, now)
+}
+
+// Opens what's left of the chosen duties, and any later ones that the driver could only do because
+// of them, as when one was their ride to the next. Returns whether anything was opened.
+fn give_up(edit state: State, now: Minute, shift_id: Str, is_chosen: fn(Duty) -> Bool) -> Bool {
+  (garage, day) = (state.garage(), state.day(shift_id))
+  var kept = Day { hours: day.hours, duties: [] }, has_opened = false
+  for duty in day.duties {
+    timetable = state.run(duty.run_id).timetable
+    relief = if is_chosen(duty) {
+      kept.first_relief(garage, now, duty, timetable)
+    } else if has_opened and not kept.has_room_for(garage, now, duty) {
+      duty.legs.from
+    } else {
+      duty.legs.to
+    }
+
+    if duty.legs.from < relief {
+      kept.duties.push(Duty(duty.run_id, timetable, Legs { from: duty.legs.from, to: relief }))
+    }
+
+    if relief < duty.legs.to {
+      state.set_holder(duty.run_id, Legs { from: relief, to: duty.legs.to }, none)
+      has_opened = true
+    }
+  }
+
+  has_opened
 }

@@ -1,8 +1,8 @@
 // In these tests a run's id is its name, and a shift's id is its driver's name. Central is ten
 // minutes from the garage.
 import error
-import ./samples { hour, hourly_loop }
-import ./timetable { Timetable }
+import ./samples { hour, hourly_loop, point, trip }
+import ./timetable { Point, Timetable, Trip }
 
 type Garage { state: State, now: Minute }
 
@@ -260,4 +260,69 @@ test "a run goes out of turn to a driver who would have to set out within ten mi
   is_urgent = garage.now == hour(5, 40)
   expect garage.ask("bo") == if is_urgent { "41 6-10" } else { "nothing" }
   expect garage.offer_to("ann") == if is_urgent { "nothing" } else { "41 6-10" }
+}
+
+test "a driver who signs off on the bus drives to the next handover, and rests from when they're back" {
+  var garage = Garage()
+  garage.post("41", 6, 4)
+  garage.post("42", 12, 2)
+  garage.sign_in("ann")
+  expect garage.work("ann") == "41 6-10" and garage.work("ann") == "42 12-14"
+
+  garage.now = hour(7, 20)
+  sign_off(edit garage.state, garage.now, "ann")
+  expect garage.pieces("41") == ["6-8 ann", "8-10 open"] and garage.pieces("42") == ["12-14 open"]
+  expect garage.state.shift("ann").hours.end == hour(8, 10)
+  expect garage.state.current_shift(garage.now, "ann") is none
+}
+
+// The bus gets to Moor in an hour, but any other way takes three.
+fn Garage.post_to_moor(edit self, name: Str, trips: List<Trip>, handovers: [Point] = []) {
+  put_stop(edit @state, @now, "Moor", Stop { minutes_from_garage: 180 })
+  post_run(edit @state, @now, name, Run(name, Timetable(trips, handovers)))
+}
+
+test "a driver isn't relieved where they couldn't get back from in time" {
+  var garage = Garage()
+  trips = [
+    trip("Central", hour(6), "Moor", hour(7)),
+    trip("Moor", hour(7), "Central", hour(8)),
+    trip("Central", hour(8), "Central", hour(8, 30)),
+  ]
+
+  garage.post_to_moor("41", trips, [point("Moor", hour(7)), point("Central", hour(8))])
+  garage.sign_in("ann", until_hour: 9)
+  expect garage.work("ann") == "41 6-9"
+  garage.now = hour(6, 30)
+  release(edit garage.state, garage.now, "ann", "41")
+  expect garage.pieces("41") == ["6-8 ann", "8-9 open"]
+  expect refusal_of(() => release(edit garage.state, garage.now, "ann", "41"))
+    == "nothing_to_release"
+}
+
+test "a driver who loses their ride to a later piece loses that too, but keeps the rest" {
+  var garage = Garage()
+  garage.post_to_moor("out", [trip("Central", hour(8), "Moor", hour(9))])
+  garage.post_to_moor("back", [trip("Moor", hour(9), "Central", hour(10))])
+  garage.post("41", 11, 1)
+  garage.sign_in("ann")
+  for _ in 0..3 { _ = garage.work("ann") }
+
+  // Without the ride, Ann has to set out at 06:00.
+  garage.now = hour(6, each(0, 1))
+  cancel_run(edit garage.state, garage.now, "out")
+  expect garage.pieces("back") == if garage.now == hour(6) { ["9-10 ann"] } else { ["9-10 open"] }
+  expect garage.pieces("41") == ["11-12 ann"]
+}
+
+test "a run can be canceled until its driver starts, which withdraws any offer of it" {
+  var garage = Garage()
+  for name in ["41", "42"] { garage.post(name, 6, 4) }
+  for name in ["ann", "bo"] { garage.sign_in(name) }
+  expect garage.work("ann") == "41 6-10" and garage.ask("bo") == "42 6-10"
+  cancel_run(edit garage.state, garage.now, "42")
+  expect garage.offer_to("bo") == "nothing"
+
+  garage.now = hour(6, 1)
+  expect refusal_of(() => cancel_run(edit garage.state, garage.now, "41")) == "run_under_way"
 }

@@ -15,6 +15,7 @@ pub fn add_routes(edit router: http.Router<Text>) {
   router.write("POST /shift", sign_in)
   router.read("GET /shift", show)
   router.write("POST /shift/ask", ask)
+  router.write("POST /shift/sign-off", sign_off)
   router.write("POST /offers/:id/accept", accept)
   router.write("POST /offers/:id/decline", decline)
 }
@@ -57,6 +58,14 @@ fn decline(caller: SignedIn<Text>, request: Request, id: Str) -> Response {
   database.write(request, caller, (state, tx) => {
     (now, shift_id) = own_shift(state, tx)
     dispatch.decline(edit state, now, shift_id, id)
+    http.json_of(200, views.day_view(state, now, shift_id))
+  })
+}
+
+fn sign_off(caller: SignedIn<Text>, request: Request) -> Response {
+  database.write(request, caller, (state, tx) => {
+    (now, shift_id) = own_shift(state, tx)
+    dispatch.sign_off(edit state, now, shift_id)
     http.json_of(200, views.day_view(state, now, shift_id))
   })
 }

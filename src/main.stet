@@ -13,6 +13,7 @@ import ./access { Role }
 import ./accounts
 import ./driver_routes
 import ./garage_routes
+import ./relief_routes
 import ./run_routes
 import ./state { database }
 
@@ -21,6 +22,7 @@ fn add_routes(edit router: http.Router<Text>) {
   garage_routes.add_routes(edit router)
   run_routes.add_routes(edit router)
   driver_routes.add_routes(edit router)
+  relief_routes.add_routes(edit router)
   router.health("/healthz", () => true)
 }
 

@@ -248,3 +248,39 @@ test "limits and travel times can't change under work that has been given out" w
     expect meg.put("/limits", limits_json(149)).status() == 200
   })
 }
+
+test "however a driver loses a run, the next one is offered it" with scenarios {
+  with_server(() => {
+    meg = open_garage()
+    (ann, bo) = (on_standby(meg, "ann"), on_standby(meg, "bo"))
+    run_id = post_run(meg, "41", 10, 3)
+    ann_id = answer(ann, ask(ann), "accept").text_at("driver.id")
+    expect bo.post("/drivers/{ann_id}/sign-off", "").status() == 403
+
+    (by, path, body) = each(
+      (ann, "/shift/sign-off", ""),
+      (meg, "/drivers/{ann_id}/sign-off", ""),
+      (meg, "/drivers/{ann_id}/release", json.object().put("run_id", run_id).finish()),
+    )
+
+    expect by.post(path, body).int_at("work.size") == 0
+    expect answer(bo, ask(bo), "accept").text_at("work.0.run_id") == run_id
+  })
+}
+
+test "disabling a driver uncovers their run, and canceling a run frees its driver" with scenarios {
+  with_server(() => {
+    meg = open_garage()
+    (ann, bo) = (on_standby(meg, "ann"), on_standby(meg, "bo"))
+    run = "/runs/{post_run(meg, "41", 10, 3)}"
+    ann_id = answer(ann, ask(ann), "accept").text_at("driver.id")
+    expect meg.post("/accounts/{ann_id}/disable", "").status() == 204
+    expect meg.get(run).json_at("pieces.0.driver") == "null"
+
+    expect answer(bo, ask(bo), "accept").int_at("work.size") == 1
+    expect bo.delete(run).status() == 403
+    expect meg.delete(run).status() == 204
+    expect meg.delete(run).status() == 404
+    expect bo.get("/shift").int_at("work.size") == 0
+  })
+}

@@ -16,6 +16,8 @@ pub table Refusal    | status: u16 | message: error.Sentence {
   too_many_drivers   | 409         | "Too many drivers are on duty."
   not_signed_in      | 409         | "That needs the driver to be signed in."
   offer_gone         | 409         | "That offer isn't open. It may have lapsed or been withdrawn, so ask again."
+  nothing_to_release | 409         | "That driver has no work on that run which they can still hand over."
+  run_under_way      | 409         | "A standby driver has already started on that run."
 }
 
 pub fn refuse(refusal: Refusal) -> never {

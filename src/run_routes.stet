@@ -15,6 +15,7 @@ import ./views { RunView }
 pub fn add_routes(edit router: http.Router<Text>) {
   router.write("POST /runs", post)
   router.read("GET /runs/:id", show)
+  router.write("DELETE /runs/:id", cancel)
 }
 
 data SentPoint is Json { stop: Name, at: WholeMinute }
@@ -44,4 +45,11 @@ fn post(caller: Dispatcher, request: Request, sent: SentRun) -> Response {
 
 fn show(_: SignedIn<Text>, request: Request, id: Str) -> RunView {
   database.read(request, state => views.run_view(state, id, error.found(state.runs.get(id))))
+}
+
+fn cancel(caller: Dispatcher, request: Request, id: Str) -> Response {
+  database.write(request, caller, (state, tx) => {
+    dispatch.cancel_run(edit state, minutes.of(tx.now), id)
+    http.empty(204)
+  })
 }

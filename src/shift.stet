@@ -16,13 +16,14 @@ pub data Shift {
   turn: Int,
   offer: Offer? = none,
   declined: Set<RunId> = Set(),
+  is_signed_off: Bool = false,  // They may still be driving to a handover, until `hours.end`.
 }
 
 // A driver who lets an offer lapse is `away` until they next ask for work.
 pub type Standing = ready | deciding | away | off_duty
 
 pub fn Shift.standing(self, now: Minute) -> Standing {
-  if now >= @hours.end { return :off_duty }
+  if @is_signed_off or now >= @hours.end { return :off_duty }
   offer = @offer else return :ready
   if now <= offer.answer_by { :deciding } else { :away }
 }

@@ -4,7 +4,7 @@ import server/store
 import ./access
 import ./board { Board, Posted, Standby }
 import ./day { Day, Duty, Garage }
-import ./limits { Limits, usual_limits }
+import ./limits { Hours, Limits, usual_limits }
 import ./minutes { Minute }
 import ./run { Run, RunId, ShiftId }
 import ./shift { Shift }
@@ -58,6 +58,11 @@ pub fn State.set_holder(edit self, run_id: Str, legs: Legs, holder: ShiftId?) {
 
 pub fn State.latest_shift(self, driver_id: Str) -> ShiftId? {
   @shifts.all_by(it => it.driver_and_start).under(driver_id).reversed().limit(1).keys().first()
+}
+
+pub fn State.current_shift(self, now: Minute, driver_id: Str) -> ShiftId? {
+  id = try @latest_shift(driver_id)
+  if @shift(id).is_on_duty(now) { id } else { none }
 }
 
 pub fn State.garage(self) -> Garage { Garage { limits: @limits, stops: @stops.all().to_map() } }
@@ -132,11 +137,13 @@ pub State is saved_state.Stored {
     )
 
     tx.guard_rule(
-      "a shift is never removed, moved or given to another driver",
+      "a shift is never removed, moved, extended or given to another driver",
       after.shifts.all_changes(before.shifts, (_, old_shift, new_shift) => {
         was = old_shift else return true
         shift = new_shift else return false
-        shift.driver_id == was.driver_id and shift.hours == was.hours
+        shift.driver_id == was.driver_id
+          and shift.hours.end <= was.hours.end
+          and Hours { ..shift.hours, end: was.hours.end } == was.hours
       }),
     )
 
@@ -151,6 +158,16 @@ pub State is saved_state.Stored {
         (some(was), some(run)) = (old_run, new_run) else return true
         is_first_cut = was.pieces().size == 1 and run.pieces().size > 1
         not is_first_cut or not before.board(now).has_driver_for_whole(Posted { id, run: was })
+      }),
+    )
+
+    tx.guard_rule(
+      "who drove a leg that has begun never changes",
+      after.runs.all_changes(before.runs, (_, old_run, new_run) => {
+        was = old_run else return true
+        every leg, holder in was.holders {
+          now <= was.timetable.points[leg].at or holder == (new_run?.holders.get(leg) else none)
+        }
       }),
     )
 

@@ -32,7 +32,7 @@ fn broken_rule(role: Int, make_edit: fn(edit State)) -> Text {
 }
 
 fn broken_rule_from(before: State, role: Int, make_edit: fn(edit State)) -> Text {
-  var after = copy before, tx = saved_state.fake_tx("ann", Moment.epoch(), role)
+  var after = copy before, tx = saved_state.fake_tx("ann", Moment.epoch() + 5h, role)
   make_edit(edit after)
   saved_state.run_rules(before, after, edit tx)
   tx.broken_rule.map(rule => "{rule.text()}") else ""
@@ -71,8 +71,8 @@ test "a driver signs in only for themselves, and only after their rest" {
   expect broken_rule(driver, state => state.shifts.put("next", shift)) == rule
 }
 
-test "a shift is never removed, moved or given to another driver" {
-  rule = "a shift is never removed, moved or given to another driver"
+test "a shift is never removed, moved, extended or given to another driver" {
+  rule = "a shift is never removed, moved, extended or given to another driver"
   expect broken_rule(dispatcher, state => state.shifts.remove("ann")) == rule
 
   shift = each(
@@ -115,4 +115,17 @@ test "work is never given to a second driver" {
   expect broken_rule_from(before, driver, state => hold(edit state, "41", 2, 4, "bo")) == ""
   expect broken_rule_from(before, driver, state => hold(edit state, "41", 1, 4, "bo"))
     == "work is never given to a second driver"
+}
+
+test "who drove a leg that has begun never changes" {
+  rule = "who drove a leg that has begun never changes"
+  var before = starting_state()
+  before.shifts.put("bo", shift_of("bo", hour(3), hour(12)))
+  before.runs.put("early", Run("early", hourly_loop(4, 3)))
+  expect broken_rule_from(before, driver, state => hold(edit state, "early", 0, 3, "bo")) == rule
+
+  hold(edit before, "early", 0, 3, "bo")
+  expect broken_rule_from(before, driver, state => hold(edit state, "early", 1, 3, none)) == ""
+  expect broken_rule_from(before, driver, state => hold(edit state, "early", 0, 3, none)) == rule
+  expect broken_rule_from(before, dispatcher, state => state.runs.remove("early")) == rule
 }
