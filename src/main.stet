@@ -11,6 +11,7 @@ import server/members
 import server/saved_state
 import ./access { Role }
 import ./accounts
+import ./board_routes
 import ./driver_routes
 import ./garage_routes
 import ./relief_routes
@@ -23,6 +24,7 @@ fn add_routes(edit router: http.Router<Text>) {
   run_routes.add_routes(edit router)
   driver_routes.add_routes(edit router)
   relief_routes.add_routes(edit router)
+  board_routes.add_routes(edit router)
   router.health("/healthz", () => true)
 }
 

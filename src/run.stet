@@ -1,7 +1,8 @@
 // A run, and who drives each part of it.
 import server/store
+import ./minutes { Span }
 import ./stops { Name }
-import ./timetable { Legs, Point, Timetable }
+import ./timetable { Legs, Point, Timetable, Trip }
 
 pub type RunId = Text
 pub type ShiftId = Text
@@ -96,4 +97,22 @@ pub fn Run.pieces(self) -> List<Piece> {
   }
 
   pieces
+}
+
+// The parts of a trip that have no driver, given its run's pieces.
+pub fn gaps_in(trip: Trip, pieces: [Piece]) -> List<Span> {
+  claim every minute: Int {
+    (any gap in result { gap.start <= minute < gap.end })
+      == (trip.from.at <= minute < trip.to.at and any piece in pieces {
+        piece.holder is none and piece.from.at <= minute < piece.to.at
+      })
+  }
+
+  var gaps = List<Span>()
+  for piece in pieces {
+    (start, end) = (max(trip.from.at, piece.from.at), min(trip.to.at, piece.to.at))
+    if piece.holder is none and start < end { gaps.push(Span { start, end }) }
+  }
+
+  gaps
 }

@@ -17,7 +17,7 @@ fn point_view(point: Point) -> PointView {
 
 pub data TripView is Json { name: Text, from: PointView, to: PointView }
 
-fn trip_view(trip: Trip) -> TripView {
+pub fn trip_view(trip: Trip) -> TripView {
   TripView { name: trip.name, from: point_view(trip.from), to: point_view(trip.to) }
 }
 
@@ -105,7 +105,11 @@ pub data DayView {
 pub DayView is Json { writes_null = true }
 
 pub fn day_view(state: State, now: Minute, id: ShiftId) -> DayView {
-  (shift, day, stops) = (state.shift(id), state.day(id), state.garage().stops)
+  day_view_with(state, state.garage().stops, now, id)
+}
+
+pub fn day_view_with(state: State, stops: Stops, now: Minute, id: ShiftId) -> DayView {
+  (shift, day) = (state.shift(id), state.day(id))
   stints = day.stints(stops)
   DayView {
     driver: driver_view(shift),
