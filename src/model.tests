@@ -1,0 +1,271 @@
+// Plays random days at a garage, and judges each step by a slow model that goes through a driver's
+// shift a minute at a time. The model uses none of the code that decides what fits.
+import error
+import random { Rng }
+import server/saved_state
+import ./dispatch
+import ./limits { Limits }
+import ./run { Run }
+import ./samples { hour, point, trip }
+import ./state { State }
+import ./stops { Stop }
+import ./timetable { Legs, Point, Timetable, Trip }
+
+// ## The model
+
+data Work { trips: List<Trip>, from: Point, to: Point }
+
+fn work_on(run: Run, legs: Legs) -> Work {
+  points = run.timetable.points
+  Work { trips: run.timetable.trips, from: points[legs.from], to: points[legs.to] }
+}
+
+fn Work.is_driving(self, minute: Int) -> Bool {
+  @from.at <= minute < @to.at and @trips.any(each => each.from.at <= minute < each.to.at)
+}
+
+fn held_by(state: State, shift_id: Str) -> List<Work> {
+  state.runs.all().values().flat_map(run => {
+    run.pieces().filter(piece => piece.holder == shift_id).map(piece => work_on(run, piece.legs))
+  })
+}
+
+const stop_names = ["garage", "A", "B", "C"]
+
+// Between the stops above. Only A and B have a direct time.
+const travel_table = [[0, 10, 25, 70], [10, 0, 20, 80], [25, 20, 0, 95], [70, 80, 95, 0]]
+
+fn travel(from: Str, to: Str) -> Int {
+  travel_table[stop_names.find(from) else panic("no stop")][
+    stop_names.find(to) else panic("no stop")
+  ]
+}
+
+type Activity = free | traveling | on_layover | driving
+
+fn is_legal(state: State, shift_id: Str, work: [Work]) -> Bool {
+  (hours, limits) = (state.shift(shift_id).hours, state.limits)
+  end = min(hours.end, hours.start + limits.max_shift_minutes)
+  var day = List.filled(end - hours.start, Activity.free), stop = "garage"
+  for piece in work.sorted_by(each => each.from.at) {
+    leaves = piece.from.at - travel(stop, piece.from.stop)
+    if leaves < hours.start or piece.to.at + travel(piece.to.stop, "garage") > end { return false }
+    if hours.last_end is some(last) and hours.start - last < limits.min_rest_minutes {
+      return false
+    }
+
+    for minute in leaves..piece.to.at {
+      if day[minute - hours.start] is not :free { return false }
+      day[minute - hours.start] = if minute < piece.from.at {
+        :traveling
+      } else if piece.is_driving(minute) {
+        :driving
+      } else {
+        :on_layover
+      }
+    }
+
+    stop = piece.to.stop
+  }
+
+  var paused: Int = limits.min_break_minutes, since_break = 0
+  for activity in day {
+    since_break += 1
+    if activity is :free | :on_layover {
+      paused += 1
+      continue
+    }
+
+    if paused >= limits.min_break_minutes { since_break = 1 }
+    paused = 0
+    if since_break > limits.max_minutes_without_break { return false }
+  }
+
+  day.count(activity => activity is :driving) <= limits.max_driving_minutes
+}
+
+// ## A random day
+
+type World { state: State, now: Int, rng: Rng, made: Int = 0, accepted: List<Bool> = [] }
+
+fn World.leave_time(self, shift_id: Str, work: Work) -> Int {
+  earlier = held_by(@state, shift_id).filter(each => each.from.at < work.from.at)
+  work.from.at - travel(earlier.max_by(each => each.from.at)?.to.stop else "garage", work.from.stop)
+}
+
+fn World.could_take(self, shift_id: Str, run_id: Str, legs: Legs) -> Bool {
+  run = @state.run(run_id)
+  work = work_on(run, legs)
+  run.holders[legs.from..legs.to].all(holder => holder is none)
+    and not @state.shift(shift_id).declined.has(run_id)
+    and @now <= @leave_time(shift_id, work)
+    and is_legal(@state, shift_id, held_by(@state, shift_id) + [work])
+}
+
+fn World.whole(self, run_id: Str) -> Legs { Legs { from: 0, to: @state.run(run_id).holders.size } }
+
+fn World.could_go_whole(self, run_id: Str) -> Bool {
+  @state.shifts.all().to_list().any(((id, shift)) => {
+    shift.standing(@now) is :ready | :deciding and @could_take(id, run_id, @whole(run_id))
+  })
+}
+
+fn World.offered(self, run_id: Str) -> List<Legs> {
+  offers = @state.shifts.all().values().filter_map(shift => shift.live_offer(@now))
+  offers.filter(offer => offer.run_id == run_id).map(offer => offer.legs)
+}
+
+fn overlap(a: Legs, b: Legs) -> Bool { a.from < b.to and b.from < a.to }
+
+// What has to be true between any two steps.
+fn World.check(self) {
+  for (id, shift) in @state.shifts.all().to_list() {
+    if @now < shift.hours.end { expect is_legal(@state, id, held_by(@state, id)) }
+
+    offer = shift.live_offer(@now) else continue
+    expect @could_take(id, offer.run_id, offer.legs)
+    expect offer.legs == @whole(offer.run_id) or not @could_go_whole(offer.run_id)
+    expect @offered(offer.run_id).count(other => overlap(other, offer.legs)) == 1
+  }
+}
+
+// After `asker` has asked, nobody was passed over, and the asker wasn't left idle without a reason.
+fn World.check_round(self, before: State, asker: Str) {
+  shifts = @state.shifts.all().to_list()
+  for (id, shift) in shifts {
+    offer = shift.live_offer(@now) else continue
+    if before.shift(id).offer == offer or offer.legs != @whole(offer.run_id) { continue }
+    work = work_on(@state.run(offer.run_id), offer.legs)
+    if id == asker and @leave_time(id, work) <= @now + 10 { continue }
+    for (other_id, other) in shifts {
+      was_passed = other.turn < shift.turn
+        and other.standing(@now) is :ready
+        and before.shift(other_id).standing(@now) is not :deciding
+      expect not (was_passed and @could_take(other_id, offer.run_id, offer.legs))
+    }
+  }
+
+  if @state.shift(asker).standing(@now) is :deciding { return }
+  for (run_id, run) in @state.runs.all().to_list() {
+    (offered, is_kept_whole) = (@offered(run_id), @could_go_whole(run_id))
+    for to in 1..=run.holders.size {
+      for from in 0..to {
+        legs = Legs { from, to }
+        if offered.any(other => overlap(other, legs)) { continue }
+        if is_kept_whole and legs != @whole(run_id) { continue }
+        work = work_on(run, legs)
+        has_driving =
+          work.trips.any(each => each.from.at < work.to.at and work.from.at < each.to.at)
+        expect not (has_driving and @could_take(asker, run_id, legs))
+      }
+    }
+  }
+}
+
+// Times are in steps of five minutes, so that they often land exactly on a limit.
+fn World.minutes_below(edit self, limit: Int) -> Int { @rng.below(limit / 5) * 5 }
+
+fn World.any_stop(edit self) -> Text { stop_names[@rng.below(stop_names.size)] }
+
+fn World.any_timetable(edit self) -> Timetable {
+  var trips = List<Trip>(), handovers = List<Point>()
+  var stop = @any_stop(), at = @now + @minutes_below(240)
+  last = @rng.below(5)
+  for i in 0..=last {
+    (to, arrives) = (@any_stop(), at + 20 + @minutes_below(60))
+    if i > 0 and @rng.below(3) > 0 { handovers.push(point(stop, at)) }
+    if @rng.below(3) == 0 { handovers.push(point(@any_stop(), at + 10)) }
+    trips.push(trip(stop, at, to, arrives))
+    stop = to
+    at = arrives + @minutes_below(45)
+    if i < last and arrives < at and @rng.below(4) == 0 { handovers.push(point(stop, arrives)) }
+  }
+
+  Timetable(trips, handovers)
+}
+
+fn World.any_limits(edit self) -> Limits {
+  Limits {
+    max_driving_minutes: 100 + @minutes_below(200),
+    max_minutes_without_break: 60 + @minutes_below(150),
+    min_break_minutes: 10 + @minutes_below(30),
+    max_shift_minutes: 400 + @minutes_below(200),
+    min_rest_minutes: 30 + @minutes_below(90),
+  }
+}
+
+fn World.act(edit self, driver: Str) {
+  @made += 1
+  id = "{@made}"
+  run_id = @rng.choice(@state.runs.all().keys()) else "none"
+  action = @rng.below(40)
+  match action {
+    0..=4 => return dispatch.post_run(edit @state, @now, id, Run(id, @any_timetable()))
+    5 => return dispatch.cancel_run(edit @state, @now, run_id)
+    6 => return dispatch.set_limits(edit @state, @now, @any_limits())
+    else => {}
+  }
+
+  shift_id = @state.current_shift(@now, driver) else return dispatch.sign_in(
+    edit @state,
+    @now,
+    id,
+    driver,
+    driver,
+    @now + 100 + @minutes_below(300),
+  )
+
+  offer = @state.shift(shift_id).live_offer(@now)
+  if action == 7 {
+    dispatch.sign_off(edit @state, @now, shift_id)
+  } else if action <= 11 {
+    held = @state.day(shift_id).duties.first()?.run_id else run_id
+    dispatch.release(edit @state, @now, shift_id, held)
+  } else if offer is some(open) and action <= 14 {
+    dispatch.decline(edit @state, @now, shift_id, open.id)
+  } else if offer is some(open) {
+    dispatch.accept(edit @state, @now, shift_id, open.id) catch _ {
+      panic("an open offer was refused")
+    }
+
+    @accepted.push(open.legs == @whole(open.run_id))
+  } else {
+    before = copy @state
+    dispatch.ask(edit @state, @now, shift_id, id)
+    @check_round(before, shift_id)
+  }
+}
+
+// Returns, for each offer that was accepted, whether it was of a whole run.
+fn play_day(seed: u64) -> List<Bool> {
+  var world = World { state: State {}, now: hour(5), rng: random.new(seed) }
+  world.state.stops.put("A", Stop { minutes_from_garage: 10 })
+  world.state.stops.put("B", Stop {
+    minutes_from_garage: 25,
+    minutes_to: Map.of_pairs([("A", 20)]),
+  })
+
+  world.state.stops.put("C", Stop { minutes_from_garage: 70 })
+  world.state.limits = world.any_limits()
+
+  for _ in 0..100 {
+    if world.rng.below(5) == 0 { world.now += world.minutes_below(40) }
+    (before, driver) = (copy world.state, "driver {world.rng.below(4)}")
+    world.act(driver) catch error.Error(_) { world.state = copy before }
+
+    var tx = saved_state.fake_tx(driver, Moment.epoch() + 1m * world.now, role: 1)
+    saved_state.run_rules(before, world.state, edit tx)
+    expect tx.broken_rule is none
+    world.check()
+  }
+
+  world.accepted
+}
+
+test "a random day agrees with the model, and gives out both whole runs and pieces" {
+  set_time_limit(120s)
+  var accepted = List<Bool>()
+  for seed in 0..150 { accepted.append(play_day(u64(seed))) }
+  expect accepted.count(is_whole => is_whole) > 150
+    and accepted.count(is_whole => not is_whole) > 150
+}
