@@ -1,5 +1,8 @@
 // These tests run the real server on a simulated network, disk and clock.
 import json
+import tasks
+import server/access_test { Customer }
+import server/request_search
 import server/scenarios { Reply, TestClient, anonymous, as_user, kill, start, wait }
 
 fn with_server(scene: fn()) {
@@ -225,6 +228,8 @@ test "an accepted run is in its driver's day, and a declined one goes to the nex
     run_id = post_run(meg, "41", 10, 3)
     offered = ask(ann)
     expect answer(bo, offered, "accept").text_at("error") == "offer_gone"
+    expect answer(bo, offered, "decline").text_at("error") == "offer_gone"
+    expect answer(meg, offered, "decline").status() == 403
     expect answer(ann, offered, "decline").text_at("standing") == "ready"
 
     day = answer(bo, ask(bo), "accept")
@@ -321,4 +326,112 @@ test "the board shows each driver's day, and the trips that will go unserved" wi
     expect ann.get("/board?from=9999-12-31T23:59:00Z").int_at("runs.size") == 0
     expect anonymous().get("/board").status() == 401
   })
+}
+
+// Asks for work, and accepts whatever is offered.
+fn take_work(driver: TestClient) {
+  day = ask(driver)
+  if day.json_at("offer") != "null" { expect answer(driver, day, "accept").status() == 200 }
+}
+
+test "drivers who ask at the same time share a long run, and never get the same piece"
+    with scenarios {
+  with_server(() => {
+    meg = open_garage()
+    drivers = ["ann", "bo", "cy"].map(name => on_standby(meg, name))
+    run_id = post_run(meg, "41", 10, 8)
+    _ = simulate(only: [], () => tasks.map_index(3, i => take_work(drivers[i])))
+
+    run = meg.get("/runs/{run_id}")
+    expect run.int_at("pieces.size") == 2
+    expect run.text_at("pieces.0.driver.name") != run.text_at("pieces.1.driver.name")
+    expect drivers.map(driver => driver.get("/shift").int_at("driving_minutes")).sorted()
+      == [0, 150, 250]
+  })
+}
+
+test "if a piece is accepted as a driver for the whole run signs in, just one of them wins"
+    with scenarios {
+  with_server(() => {
+    meg = open_garage()
+    (ann, bo) = (on_standby(meg, "ann", "12:30"), hire(meg, "bo"))
+    _ = post_run(meg, "41", 10, 4)
+    offered = ask(ann)
+    replies = simulate(only: [], () => tasks.map_index(2, i => {
+      if i == 0 { answer(ann, offered, "accept") } else { sign_in_until(bo, "22:00") }
+    }))
+
+    from = ask(bo).text_at("offer.work.from.at")
+    expect (replies[0].status(), from) == (200, at("12:00"))
+      or (replies[0].status(), from) == (409, at("10:00"))
+  })
+}
+
+test "whatever fails, accepted work is kept, and a retry is safe" with scenarios {
+  with_server(() => {
+    meg = open_garage()
+    ann = on_standby(meg, "ann")
+    run_id = post_run(meg, "41", 10, 3)
+    (offered, retrying) = (ask(ann), ann.with_header("idempotency-key", "k"))
+    reply = simulate(() => answer(retrying, offered, "accept"))
+
+    is_covered = meg.get("/runs/{run_id}").json_at("pieces.0.driver") != "null"
+    expect ann.get("/shift").int_at("work.size") == if is_covered { 1 } else { 0 }
+    if reply.end is :status(200) { expect is_covered }
+
+    expect answer(retrying, offered, "accept").int_at("work.size") == 1
+    expect meg.get("/board").int_at("unserved_trips.size") == 0
+  })
+}
+
+// Takes a dispatcher and some drivers through every route, for the next two tests to vary.
+fn set_up_staff(name: Str) -> Customer {
+  meg = open_garage()
+  dispatcher = hire(meg, "{name}_dispatcher", "dispatcher")
+  (driver, leaver) = (on_standby(meg, "{name}_driver"), on_standby(meg, "{name}_leaver"))
+  expect dispatcher.put("/limits", limits_json(540)).status() == 200
+  for number in 1..=3 { _ = post_run(dispatcher, "{name} {number}", 10, 8) }
+
+  leaver_id = answer(leaver, ask(leaver), "decline").text_at("driver.id")
+  day = answer(driver, ask(driver), "accept")
+  release = json.object().put("run_id", day.text_at("work.0.run_id")).finish()
+  expect dispatcher.post("/drivers/{day.text_at("driver.id")}/release", release).status() == 200
+  take_work(driver)
+  _ = ask(driver)
+  expect dispatcher.post("/accounts/{leaver_id}/disable", "").status() == 204
+
+  harbor = `{"minutes_from_garage":20,"minutes_to":{"Central":15}}`
+  expect dispatcher.put("/stops/Harbor", harbor).status() == 200
+  newcomer_id = add_account(dispatcher, "{name}_new", "driver").text_at("id")
+  password = json.object().put("password", "{name}_new password").finish()
+  expect dispatcher.put("/accounts/{newcomer_id}/password", password).status() == 204
+
+  Customer {
+    people: [dispatcher, driver, log_in("{name}_new")],
+    refused: [
+      (driver, "POST PUT PATCH DELETE /* except /login /logout /password /shift/* /offers/*"),
+      (driver, "GET /accounts"),
+      (dispatcher, "POST /shift/* /offers/*"),
+      (leaver, "/* except /login /healthz"),
+    ],
+  }
+}
+
+test "each route is open only to its roles" with scenarios {
+  set_time_limit(5m)
+
+  // These two work only once, and only on the caller's own offer or account. Scenes above test
+  // them.
+  access_test.run(with_server, set_up_staff, [
+    :shared("/*"),
+    :untested("POST /offers/:id/decline"),
+    :untested("POST /password"),
+  ])
+}
+
+// This sends thousands of generated requests, moves the clock and restarts the server.
+test "no sequence of requests breaks a rule, panics or gets a 500" (seed: request_search.Seed)
+    with scenarios {
+  set_time_limit(5m)
+  request_search.run(with_server, seed, set_up_staff)
 }
