@@ -143,6 +143,14 @@ fn Board.first_piece(self, driver: Standby, posted: Posted) -> Legs? {
   offered = @offered_legs(posted)
   leg_count = posted.whole().to
   for from in 0..leg_count {
+    // This only saves time, since a driver who has no hours left would try every piece of every
+    // run.
+    first_leg = Legs { from, to: from + 1 }
+    if not posted.run.is_open(first_leg)
+        or not driver.day.could_begin(@garage, @now, posted.duty(first_leg)) {
+      continue
+    }
+
     for last in reverse from..leg_count {
       legs = Legs { from, to: last + 1 }
       if offered.any(other => other.from < legs.to and legs.from < other.to) { continue }
