@@ -1,0 +1,150 @@
+// Fills the built server with the largest stops and runs, and takes it through the steps that cost
+// the most. Then it kills the server, to see that the board is really on the disk.
+//
+// This runs in an empty folder, with the program's path in PROGRAM and its address in URL.
+// slow/largest.stet does the same with as many runs and drivers as the quotas allow.
+import exec
+import json
+import settings
+import web
+
+const stop_count = 500
+const password = "a long password"
+
+fn start() -> exec.Child {
+  program = settings.program("PROGRAM") else panic("PROGRAM isn't set")
+  options = exec.Start {
+    output: :pipe,
+    env: [
+      exec.Variable { name: "MANAGER_NAME", value: "meg" },
+      exec.Variable { name: "MANAGER_PASSWORD", value: password },
+    ],
+    overrides: exec.any_environment(),
+  }
+
+  :started(server) = exec.start(program, options) else panic("the server didn't start")
+  if Exec.stream(server, :output)?.next() is none { panic("the server didn't start") }
+  server
+}
+
+// The longest that each kind of request has taken.
+type Timings { slowest: Map<Text, Duration> = Map() }
+
+// Fails unless the response is a 2xx.
+fn Timings.call(
+  edit self,
+  kind: Str,
+  api: web.Client,
+  method: Str,
+  path: Url,
+  body: Str = "",
+) -> json.Doc {
+  began = Clock.monotonic()
+  request = web.Request {
+    method,
+    body: if body == "" { :empty } else { :bytes("application/json", body) },
+    max_body: 64 << 20,
+  }
+
+  response = api.request(path, request)
+  @slowest[kind] = max(Clock.monotonic() - began, @slowest.get(kind) else 0s)
+  json.parse(if response.body.is_empty() { "null".bytes } else { response.body })
+}
+
+fn Timings.log_in(edit self, url: Url, name: Str) -> web.Client {
+  api = web.Client { site: web.site(url) }
+  login = json.object().put("name", name).put("password", password).finish()
+  token = @call("log in", api, "POST", "/login", login).at("token").text()
+  web.Client { ..api, auth: web.bearer_from_secret(copy token, url) }
+}
+
+fn stop_name(number: Int) -> Text { "{number % stop_count}".pad_start(60, 'S') }
+
+fn stop_json(number: Int) -> Text {
+  var direct = json.object()
+  for other in max(number - 50, 0)..number { direct = direct.put(stop_name(other), 5) }
+  json.object().put("minutes_from_garage", 10).object("minutes_to", direct).finish()
+}
+
+data Point is json.Json { stop: Text, at: Moment }
+data Trip is json.Json { name: Text, from: Point, to: Point }
+data Run is json.Json { name: Text, trips: List<Trip>, handovers: List<Point> }
+
+// 100 trips of five minutes with no break, which nobody may drive whole, and 48 handovers.
+fn run_json(number: Int, starts: Moment) -> Text {
+  points = List.filled_by(101, i => Point { stop: stop_name(number + i), at: starts + 5m * i })
+  json.encode(Run {
+    name: "{number}",
+    trips: List.filled_by(100, i => Trip {
+      name: stop_name(i),
+      from: points[i],
+      to: points[i + 1],
+    }),
+    handovers: List.filled_by(48, i => points[2 * i + 2]),
+  })
+}
+
+fn limits_json(max_without_break: Int) -> Text {
+  json.object()
+    .put("max_driving_minutes", 540)
+    .put("max_minutes_without_break", max_without_break)
+    .put("min_break_minutes", 1)
+    .put("max_shift_minutes", 780)
+    .put("min_rest_minutes", 660)
+    .finish()
+}
+
+fn main() { play(run_count: 30, driver_count: 20) }
+
+pub fn play(run_count: Int, driver_count: Int) {
+  url = settings.url("URL") else panic("URL isn't set")
+  var server = start(), timings = Timings {}
+  meg = timings.log_in(url, "meg")
+  for number in 0..stop_count {
+    _ = timings.call("add a stop", meg, "PUT", "/stops/{stop_name(number)}", stop_json(number))
+  }
+
+  var drivers = List<web.Client>()
+  for number in 0..driver_count {
+    name = "driver{number}"
+    account = json.object().put("name", name).put("password", password).put("role", "driver")
+    _ = timings.call("add an account", meg, "POST", "/accounts", account.finish())
+    drivers.push(timings.log_in(url, name))
+    _ = timings.call("sign in", drivers[number], "POST", "/shift", "\{}")
+  }
+
+  starts = Moment.from_ms(Clock.now().ms() / 60_000 * 60_000) + 1h
+  for number in 0..run_count {
+    _ = timings.call("post a run", meg, "POST", "/runs", run_json(number, starts))
+  }
+
+  // Every piece of every run has to be ruled out.
+  _ = timings.call("set the limits", meg, "PUT", "/limits", limits_json(5))
+  idle = timings.call("ask in vain", drivers[0], "POST", "/shift/ask")
+  if idle.at("standing").text() != "ready" { panic("nothing should fit") }
+
+  // Every driver has to be ruled out for each whole run, and only by its last trip.
+  _ = timings.call("set the limits", meg, "PUT", "/limits", limits_json(509))
+  var offers = List<Text>()
+  for driver in drivers {
+    offers.push(timings.call("ask", driver, "POST", "/shift/ask").at("offer").at("id").text())
+  }
+
+  // The first to accept cost the most, as every other offer is checked again.
+  for i in 0..10 {
+    _ = timings.call("accept", drivers[i], "POST", "/offers/{offers[i]}/accept")
+  }
+
+  _ = timings.call("set the limits", meg, "PUT", "/limits", limits_json(508))
+  _ = timings.call("sign off", drivers[0], "POST", "/shift/sign-off")
+
+  _ = exec.stop(server, :kill, 0s)
+  server = start()
+  board = timings.call("show the board", meg, "GET", "/board")
+
+  // Ten drivers each took 96 of a run's 100 trips, and one has given them back.
+  unserved = board.at("unserved_trips").items().count()
+  if unserved != 100 * run_count - 9 * 96 { panic("{unserved} trips are unserved") }
+  for kind, slowest in timings.slowest { Console.print("{kind}: at most {slowest}") }
+  if exec.stop(server, :term, 10s) is not :exited(0) { panic("the server didn't stop cleanly") }
+}
