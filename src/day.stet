@@ -60,8 +60,20 @@ pub fn Day.leave_time(self, stops: Stops, duty: Duty) -> Minute {
   duty.from.at - travel_minutes(stops, @stop_before(@position_for(duty)), duty.from.stop)
 }
 
+// Whether the driver is already on their way to the duty at this position, if there's one.
+pub fn Day.has_set_out_for(self, stops: Stops, now: Minute, position: Size) -> Bool {
+  duty = @duties.get(position) else return false
+  duty.from.at - travel_minutes(stops, @stop_before(position), duty.from.stop) < now
+}
+
 pub fn Day.has_room_for(self, garage: Garage, now: Minute, duty: Duty) -> Bool {
-  now <= @leave_time(garage.stops, duty) and @plus(duty).is_within_limits(garage)
+  claim if result {
+    garage.limits.allow(@hours, @plus(duty).stints(garage.stops))
+  }
+
+  now <= @leave_time(garage.stops, duty)
+    and not @has_set_out_for(garage.stops, now, @position_for(duty))
+    and @plus(duty).is_within_limits(garage)
 }
 
 // Whether the duty would fit if there were no travel after it. If it wouldn't, then nor will any

@@ -8,7 +8,7 @@ import ./refusal { refuse }
 import ./run { Run, RunId, ShiftId }
 import ./shift { Offer, Shift }
 import ./state { State }
-import ./stops { Stop }
+import ./stops { Stop, Stops }
 import ./timetable { Legs }
 
 const max_unfinished_runs = 300
@@ -26,8 +26,21 @@ pub fn put_stop(edit state: State, now: Minute, name: Str, stop: Stop) {
   }
 
   if not state.stops.has(name) and state.stops.size() >= stops.max_stops { refuse(:too_many_stops) }
+  old_stops = state.garage().stops
   state.stops.put(name, stop)
+  if makes_someone_late(state, now, old_stops) { refuse(:work_would_not_fit) }
   apply_new_setup(edit state, now)
+}
+
+// Whether a driver who is still waiting should, by the new travel times, have set out already.
+fn makes_someone_late(state: State, now: Minute, old_stops: Stops) -> Bool {
+  new_stops = state.garage().stops
+  state.unfinished_shifts(now).any(id => {
+    day = state.day(id)
+    any i in 0..day.duties.size {
+      day.has_set_out_for(new_stops, now, i) and not day.has_set_out_for(old_stops, now, i)
+    }
+  })
 }
 
 fn apply_new_setup(edit state: State, now: Minute) {

@@ -326,3 +326,26 @@ test "a run can be canceled until its driver starts, which withdraws any offer o
   garage.now = hour(6, 1)
   expect refusal_of(() => cancel_run(edit garage.state, garage.now, "41")) == "run_under_way"
 }
+
+test "a driver who is on their way to a piece is offered nothing before it" {
+  var garage = Garage()
+  garage.post_to_moor("back", [trip("Moor", hour(9), "Central", hour(10))])
+  garage.sign_in("ann")
+  expect garage.work("ann") == "back 9-10"
+
+  garage.post_to_moor("out", [trip("Central", hour(8), "Moor", hour(9))])
+  garage.now = hour(6, each(0, 1))
+  expect garage.ask("ann") == if garage.now == hour(6) { "out 8-9" } else { "nothing" }
+}
+
+test "a travel time can't grow so much that a waiting driver should have left already" {
+  var garage = Garage()
+  garage.post("41", 6, 1)
+  garage.sign_in("ann")
+  _ = garage.work("ann")
+  garage.now = hour(5, 40)
+  put_stop(edit garage.state, garage.now, "Central", Stop { minutes_from_garage: 20 })
+  expect refusal_of(() => {
+    put_stop(edit garage.state, garage.now, "Central", Stop { minutes_from_garage: 21 })
+  }) == "work_would_not_fit"
+}

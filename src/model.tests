@@ -99,6 +99,8 @@ fn World.could_take(self, shift_id: Str, run_id: Str, legs: Legs) -> Bool {
   run.holders[legs.from..legs.to].all(holder => holder is none)
     and not @state.shift(shift_id).declined.has(run_id)
     and @now <= @leave_time(shift_id, work)
+    and held_by(@state, shift_id)
+      .all(held => held.from.at < work.from.at or @now <= @leave_time(shift_id, held))
     and is_legal(@state, shift_id, held_by(@state, shift_id) + [work])
 }
 
