@@ -1,6 +1,7 @@
 // The routes for what the garage sets up once.
+import error
 import json { Json }
-import server/http { Request, Response, SignedIn }
+import server/http { Request, Response, SignedIn, WithSlashes }
 import server/verbs { Verbs }
 import ./access { Dispatcher }
 import ./dispatch
@@ -16,7 +17,7 @@ pub fn add_routes(edit router: http.Router<Text>) {
   router.write("PUT /limits", put_limits)
 
   // allow(mass-assignment): a dispatcher sets every field of a stop.
-  router.write("PUT /stops/:name", put_stop)
+  router.write("PUT /stops/:name*", put_stop)
 }
 
 data GarageView is Json { limits: Limits, stops: Stops }
@@ -35,9 +36,11 @@ fn put_limits(caller: Dispatcher, request: Request, limits: Limits) -> Response 
   })
 }
 
-fn put_stop(caller: Dispatcher, request: Request, name: Name, stop: Stop) -> Response {
+// Stops are often named for a junction, such as "Main St / 5th Ave".
+fn put_stop(caller: Dispatcher, request: Request, name: WithSlashes, stop: Stop) -> Response {
+  stop_name = error.check_field("name", Name.of(name.text), "must be 1 to 60 characters")
   database.write(request, caller, (state, tx) => {
-    dispatch.put_stop(edit state, minutes.of(tx.now), name, stop)
+    dispatch.put_stop(edit state, minutes.of(tx.now), stop_name, stop)
     http.json_of(200, stop)
   })
 }

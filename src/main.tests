@@ -31,6 +31,15 @@ test "a stop survives a crash, and a direct time has to name another stop" with 
   })
 }
 
+test "a stop's name can have a slash, but can't be blank" with scenarios {
+  with_server(() => {
+    meg = log_in("meg")
+    expect meg.put("/stops/Main%20%2F%205th", `{"minutes_from_garage":10}`).status() == 200
+    expect meg.get("/garage").int_at("stops.Main / 5th.minutes_from_garage") == 10
+    expect meg.put("/stops/%20", `{"minutes_from_garage":10}`).status() == 400
+  })
+}
+
 fn add_account(by: TestClient, name: Str, role: Str) -> Reply {
   account = json.object().put("name", name).put("password", "{name} password").put("role", role)
   by.post("/accounts", account.finish())
