@@ -36,10 +36,14 @@ pub fn Board.has_driver_for_whole(self, posted: Posted) -> Bool {
   })
 }
 
-// The legs fit the driver's day, and are either the whole run or part of one that no available
-// driver can take whole.
+// The legs keep the driver within the limits, and are either the whole run or part of one that no
+// available driver can take whole.
 spec fn Board.is_fair_to_give(self, driver: Standby, posted: Posted, legs: Legs) -> Bool {
   @can_take(driver, posted, legs)
+    and @garage.limits.allow(
+      driver.day.hours,
+      driver.day.plus(posted.duty(legs)).stints(@garage.stops),
+    )
     and (legs == posted.whole() or every other in @drivers {
       if @can_take(other, posted, posted.whole()) {
         other.shift.standing(@now) is :away | :off_duty
