@@ -10,6 +10,8 @@
   aren't known, so a run may be cut in the morning that one of them could have taken whole.
 - **Does the rotation give way to avoid a cut?** No. A run goes to the first driver in the rotation
   who can take it, even if that driver was the only one who could have taken a later run whole.
+- **What if the absent driver turns up halfway through?** Once a standby driver has started on a
+  run, its remainder can't be withdrawn, and stays on offer.
 
 ## Rules that must always hold
 
@@ -20,3 +22,59 @@
 5. Nobody is assigned work that they can't get to in time, or get back from before their shift ends.
 6. Whole runs are offered in rotation, unless waiting for a driver's answer could miss the start.
 7. A trip that lacks a driver for any of its minutes shows on the board as unserved.
+
+## Other rules
+
+**Limits**
+- Driving is time on a trip. Layovers and travel to a bus aren't driving.
+- A break is any unbroken pause of at least the shortest break, including a layover. Travel to a
+  bus is work, and comes at the last minute. The way back to the garage needs no break before it.
+- A whole shift is duty, worked or not. Rest starts at its `until`, or after a sign-off, once the
+  driver could be back at the garage.
+- New limits or travel times are refused if work in a shift that hasn't ended would break them, or
+  if they'd make a waiting driver late. Release that driver first, or wait for the shift to end.
+- The clock's seconds are dropped.
+
+**Travel**
+- A driver is taken to wait at the garage, and then wherever their last piece ended. That holds
+  even if the piece that they had set out for is taken back.
+- A direct time serves both ways, unless each stop gives its own. Without one, travel goes by way of
+  the stop `garage`, which always exists. Stops can't be removed.
+- Every piece has to end where its driver could get back in time, even if they have later work.
+
+**Runs**
+- Each trip starts where the last one ended, so post an empty journey as a trip.
+- A run's start, handovers and end have to be at stops that have been added. A handover may be
+  during a trip, and a trip is unserved if any part of it has no driver.
+- A run that has begun can still be posted. Two runs of the same name can't overlap.
+- A run can't be edited: cancel it and post it again. It can't be canceled once a standby driver has
+  started on it.
+
+**Offers**
+- Drivers join the back of the rotation when they sign in, and go there again when they accept,
+  decline, or ask after letting an offer lapse.
+- When a driver asks, runs are offered in order of their starts, each to the first driver in the
+  rotation who has no offer and can take it, until the asker has one. So a driver may get an offer
+  without asking. But the asker gets a run out of turn if they'd have to set out within 10 minutes.
+- A piece goes only to the asker, if there's no whole run for them. It's the one that starts
+  soonest, made as long as fits. A piece that's all layover isn't offered.
+- A driver has one offer at a time. It lasts 5 minutes, or until they'd have to set out. It isn't
+  cover, and cuts nothing, until it's accepted.
+- A driver who is deciding about one run still counts as available for the others, so a cut may wait
+  for their answer.
+- An offer is withdrawn if it stops fitting, or if it's of a piece and a driver for the whole run
+  turns up. Its driver keeps their place. A cut that has been accepted stays.
+- A driver who declines any of a run, or is released from it, isn't offered it again in that shift.
+
+**Taking work back**
+- A driver who is on the bus keeps it until the next handover that they can get back from in time.
+  Legs that have begun stay theirs, even if they never turned up.
+- Later pieces that they could only do because of the lost one are opened too.
+- Disabling a driver's account signs them off.
+
+**Accounts and sizes**
+- A dispatcher can't work a shift from the same account. Dispatchers choose and reset drivers'
+  passwords, so they could act as a driver.
+- There can be 500 stops with 50 direct times each, 300 runs that haven't ended and 300 drivers on
+  duty. A run has at most 100 trips, 48 handovers and 24 hours, and a name at most 60 characters.
+- Past runs and shifts are kept for good.
