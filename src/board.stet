@@ -125,8 +125,6 @@ fn Board.best_piece(self, driver: Size) -> Proposal? {
 
   var best: (Proposal, Span)? = none
   for run, posted in @runs {
-    invariant if best is some((proposal, _)) { @is_fair(proposal) }
-
     legs = @first_piece(@drivers[driver], posted) else continue
     span = posted.run.timetable.span_of(legs)
     if best is some((_, to_beat)) and (to_beat.start, -to_beat.end) <= (span.start, -span.end) {

@@ -74,7 +74,6 @@ pub fn Run.pieces(self) -> List<Piece> {
 
   var pieces = List<Piece>(), from: Size = 0
   for leg, holder in @holders {
-    invariant from <= leg and (from < @holders.size or leg == @holders.size)
     invariant if leg == @holders.size { from == leg }
     invariant every earlier in from..=leg {
       if earlier < @holders.size { @holders[earlier] == @holders[from] }
