@@ -442,5 +442,5 @@ test "each route is open only to its roles" with scenarios {
 test "no sequence of requests breaks a rule, panics or gets a 500" (seed: request_search.Seed)
     with scenarios {
   set_time_limit(5m)
-  request_search.run(with_server, seed, set_up_staff, requests: 300)
+  request_search.run(with_server, seed, set_up_staff)
 }
