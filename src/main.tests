@@ -1,9 +1,10 @@
 // These tests run the real server on a simulated network, disk and clock.
 import json
 import tasks
+import time { parse }
 import server/access_test { Customer }
 import server/request_search
-import server/scenarios { Reply, TestClient, anonymous, as_user, kill, start, wait }
+import server/scenarios { Reply, TestClient, anonymous, as_user, kill, move_clock, start, wait }
 
 fn with_server(scene: fn()) {
   scenarios.run(main, settings: ["MANAGER_NAME=meg", "MANAGER_PASSWORD=meg password"], scene)
@@ -341,6 +342,108 @@ test "the board shows each driver's day, and the trips that will go unserved" wi
 fn take_work(driver: TestClient) {
   day = ask(driver)
   if day.json_at("offer") != "null" { expect answer(driver, day, "accept").status() == 200 }
+}
+
+fn wait_until(time: Str) {
+  wait((parse(at(time)) else panic("not a time")) - Clock.now())
+}
+
+// At 05:00 Ann signs in. Airport is 40 minutes from the garage, and so 50 from Central. Returns the
+// manager and Ann.
+fn at_dawn(until: Str = "18:00") -> (TestClient, TestClient) {
+  move_clock(-4h)
+  meg = open_garage()
+  expect meg.put("/stops/Airport", `{"minutes_from_garage":40}`).status() == 200
+  (meg, on_standby(meg, "ann", until))
+}
+
+// Posts a run of one trip, and returns its id.
+fn post_trip(meg: TestClient, from: Str, departs: Str, to: Str, arrives: Str) -> Text {
+  name = "\"name\":\"{from} {departs}\""
+  trip = "\{{name},\"from\":{point_json(from, departs)},\"to\":{point_json(to, arrives)}}"
+  meg.post("/runs", "\{{name},\"trips\":[{trip}]}").text_at("id")
+}
+
+// Ann accepts a run that she has to leave for at 05:05. Returns its id.
+fn send_to_airport(meg: TestClient, ann: TestClient) -> Text {
+  run_id = post_trip(meg, "Airport", "05:45", "Central", "06:10")
+  expect answer(ann, ask(ann), "accept").text_at("work.0.leave_by") == at("05:05")
+  run_id
+}
+
+fn cancel_at(meg: TestClient, run_id: Str, time: Str) {
+  wait_until(time)
+  expect meg.delete("/runs/{run_id}").status() == 204
+}
+
+// When the driver would have to set out for what they're offered, if they're offered anything.
+fn offered_leave_by(driver: TestClient) -> Text? {
+  day = ask(driver)
+  if day.json_at("offer") == "null" { none } else { day.text_at("offer.work.leave_by") }
+}
+
+test "a driver who has set out for a canceled run isn't at the garage" with scenarios {
+  with_server(() => {
+    (meg, ann) = at_dawn()
+    (time, leave_by) = each(("05:44", none), ("05:06", none), ("05:05", some("05:45")))
+    cancel_at(meg, send_to_airport(meg, ann), time)
+    if each(false, true) {
+      kill()
+      start([])
+    }
+
+    _ = post_trip(meg, "garage", "05:45", "Central", "06:45")
+    expect offered_leave_by(ann) == leave_by.map(at)
+    expect unserved(meg.get("/board")) == ["garage 05:45 garage 05:45"]
+  })
+}
+
+test "a driver who has set out for a canceled run is offered work from its first stop"
+    with scenarios {
+  with_server(() => {
+    (meg, ann) = at_dawn()
+    cancel_at(meg, send_to_airport(meg, ann), "05:44")
+    (from, departs, arrives, leave_by) = each(
+      ("Airport", "05:50", "06:40", some("05:50")),
+      ("garage", "06:25", "07:00", some("05:45")),
+      ("garage", "06:24", "07:00", none),
+    )
+
+    _ = post_trip(meg, from, departs, "Central", arrives)
+    expect offered_leave_by(ann) == leave_by.map(at)
+  })
+}
+
+test "the journey to a canceled run counts toward a break, but isn't driving" with scenarios {
+  with_server(() => {
+    (meg, ann) = at_dawn()
+    cancel_at(meg, send_to_airport(meg, ann), "05:44")
+    (arrives, driving) = each(("10:35", 290), ("10:36", 0))
+    _ = post_trip(meg, "Airport", "05:45", "Central", arrives)
+    take_work(ann)
+    expect ann.get("/shift").int_at("driving_minutes") == driving
+  })
+}
+
+test "a driver who is released on the way keeps the later work that they can reach" with scenarios {
+  with_server(() => {
+    (meg, ann) = at_dawn()
+    first = send_to_airport(meg, ann)
+    departs = each("06:30", "06:35")
+    second = post_trip(meg, "Central", departs, "Central", "07:30")
+    ann_id = answer(ann, ask(ann), "accept").text_at("driver.id")
+
+    wait_until("05:44")
+    day = meg.post("/drivers/{ann_id}/release", json.object().put("run_id", first).finish())
+    expect meg.get("/runs/{first}").json_at("pieces.0.driver") == "null"
+    if departs == "06:30" {
+      expect day.int_at("work.size") == 0
+      expect meg.get("/runs/{second}").json_at("pieces.0.driver") == "null"
+    } else {
+      expect day.int_at("work.size") == 1 and day.text_at("work.0.run_id") == second
+      expect day.text_at("work.0.leave_by") == at("05:45")
+    }
+  })
 }
 
 test "drivers who ask at the same time share a long run, and never get the same piece"
