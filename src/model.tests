@@ -1,5 +1,6 @@
 // Plays random days at a garage, and judges each step by a slow model that goes through a driver's
-// shift a minute at a time. The model uses none of the code that decides what fits.
+// shift a minute at a time. The model uses none of the code that decides what fits, and it follows
+// each driver as the clock moves, so it knows where they went whatever the board has kept.
 import error
 import random { Rng }
 import server/saved_state
@@ -13,11 +14,25 @@ import ./timetable { Legs, Point, Timetable, Trip }
 
 // ## The model
 
-data Work { trips: List<Trip>, from: Point, to: Point }
+data Work { run_name: Text, trips: List<Trip>, from: Point, to: Point }
 
 fn work_on(run: Run, legs: Legs) -> Work {
-  points = run.timetable.points
-  Work { trips: run.timetable.trips, from: points[legs.from], to: points[legs.to] }
+  (trips, points) = (run.timetable.trips, run.timetable.points)
+  Work { run_name: run.name, trips, from: points[legs.from], to: points[legs.to] }
+}
+
+fn Work.starts_as(self, other: Work) -> Bool { @run_name == other.run_name and @from == other.from }
+
+// A driver was seen to set out for some work.
+data Departure { shift_id: Text, work: Work }
+
+type World {
+  state: State,
+  now: Int,
+  rng: Rng,
+  departures: List<Departure> = [],
+  made: Int = 0,
+  accepted: List<Bool> = [],  // whether each offer that was accepted was of a whole run
 }
 
 fn Work.is_driving(self, minute: Int) -> Bool {
@@ -28,6 +43,22 @@ fn held_by(state: State, shift_id: Str) -> List<Work> {
   state.runs.all().values().flat_map(run => {
     run.pieces().filter(piece => piece.holder == shift_id).map(piece => work_on(run, piece.legs))
   })
+}
+
+// A driver who set out for work that they no longer hold only goes as far as its start.
+fn World.journeys_in_vain(self, shift_id: Str) -> List<Work> {
+  held = held_by(@state, shift_id)
+  @departures
+    .filter(seen => seen.shift_id == shift_id and not held.any(work => work.starts_as(seen.work)))
+    .map(seen => Work { ..seen.work, to: seen.work.from })
+}
+
+fn World.day_of(self, shift_id: Str) -> List<Work> {
+  held_by(@state, shift_id) + @journeys_in_vain(shift_id)
+}
+
+fn World.has_set_out(self, shift_id: Str, work: Work) -> Bool {
+  @departures.any(seen => seen.shift_id == shift_id and seen.work.starts_as(work))
 }
 
 const stop_names = ["garage", "A", "B", "C"]
@@ -47,9 +78,10 @@ fn is_legal(state: State, shift_id: Str, work: [Work]) -> Bool {
   (hours, limits) = (state.shift(shift_id).hours, state.limits)
   end = min(hours.end, hours.start + limits.max_shift_minutes)
   var day = List.filled(end - hours.start, Activity.free), stop = "garage"
-  for piece in work.sorted_by(each => each.from.at) {
+  for piece in work.sorted_by(each => (each.from.at, each.to.at)) {
     leaves = piece.from.at - travel(stop, piece.from.stop)
-    if leaves < hours.start or piece.to.at + travel(piece.to.stop, "garage") > end { return false }
+    way_back = if piece.from == piece.to { 0 } else { travel(piece.to.stop, "garage") }
+    if leaves < hours.start or piece.to.at + way_back > end { return false }
     if hours.last_end is some(last) and hours.start - last < limits.min_rest_minutes {
       return false
     }
@@ -86,11 +118,21 @@ fn is_legal(state: State, shift_id: Str, work: [Work]) -> Bool {
 
 // ## A random day
 
-type World { state: State, now: Int, rng: Rng, made: Int = 0, accepted: List<Bool> = [] }
-
 fn World.leave_time(self, shift_id: Str, work: Work) -> Int {
-  earlier = held_by(@state, shift_id).filter(each => each.from.at < work.from.at)
-  work.from.at - travel(earlier.max_by(each => each.from.at)?.to.stop else "garage", work.from.stop)
+  earlier = @day_of(shift_id).filter(each => each.to.at <= work.from.at)
+  work.from.at - travel(earlier.max_by(each => each.to.at)?.to.stop else "garage", work.from.stop)
+}
+
+// Drivers do as the board tells them.
+fn World.pass(edit self, minutes: Int) {
+  @now += minutes
+  for shift_id in @state.shifts.all().keys() {
+    for work in held_by(@state, shift_id) {
+      if @leave_time(shift_id, work) < @now and not @has_set_out(shift_id, work) {
+        @departures.push(Departure { shift_id, work })
+      }
+    }
+  }
 }
 
 fn World.could_take(self, shift_id: Str, run_id: Str, legs: Legs) -> Bool {
@@ -99,9 +141,9 @@ fn World.could_take(self, shift_id: Str, run_id: Str, legs: Legs) -> Bool {
   run.holders[legs.from..legs.to].all(holder => holder is none)
     and not @state.shift(shift_id).declined.has(run_id)
     and @now <= @leave_time(shift_id, work)
-    and held_by(@state, shift_id)
-      .all(held => held.from.at < work.from.at or @now <= @leave_time(shift_id, held))
-    and is_legal(@state, shift_id, held_by(@state, shift_id) + [work])
+    and @day_of(shift_id)
+      .all(other => other.to.at <= work.from.at or not @has_set_out(shift_id, other))
+    and is_legal(@state, shift_id, @day_of(shift_id) + [work])
 }
 
 fn World.whole(self, run_id: Str) -> Legs { Legs { from: 0, to: @state.run(run_id).holders.size } }
@@ -122,7 +164,10 @@ fn overlap(a: Legs, b: Legs) -> Bool { a.from < b.to and b.from < a.to }
 // What has to be true between any two steps.
 fn World.check(self) {
   for (id, shift) in @state.shifts.all().to_list() {
-    if @now < shift.hours.end { expect is_legal(@state, id, held_by(@state, id)) }
+    if @now < shift.hours.end { expect is_legal(@state, id, @day_of(id)) }
+    for work in held_by(@state, id) {
+      expect @has_set_out(id, work) or @now <= @leave_time(id, work)
+    }
 
     offer = shift.live_offer(@now) else continue
     expect @could_take(id, offer.run_id, offer.legs)
@@ -164,6 +209,16 @@ fn World.check_round(self, before: State, asker: Str) {
   }
 }
 
+// After one run was taken back, nobody lost another piece that they could still have done.
+fn World.check_losses(self, before: State, taken_back: Str) {
+  for (run_id, run) in before.runs.all().to_list() {
+    if run_id == taken_back { continue }
+    for piece in run.pieces() {
+      if piece.holder is some(holder) { expect not @could_take(holder, run_id, piece.legs) }
+    }
+  }
+}
+
 // Times are in steps of five minutes, so that they often land exactly on a limit.
 fn World.minutes_below(edit self, limit: Int) -> Int { @rng.below(limit / 5) * 5 }
 
@@ -200,10 +255,13 @@ fn World.act(edit self, driver: Str) {
   @made += 1
   id = "{@made}"
   run_id = @rng.choice(@state.runs.all().keys()) else "none"
-  action = @rng.below(40)
+  (action, before) = (@rng.below(40), copy @state)
   match action {
     0..=4 => return dispatch.post_run(edit @state, @now, id, Run(id, @any_timetable()))
-    5 => return dispatch.cancel_run(edit @state, @now, run_id)
+    5 => {
+      dispatch.cancel_run(edit @state, @now, run_id)
+      return @check_losses(before, run_id)
+    }
     6 => return dispatch.set_limits(edit @state, @now, @any_limits())
     else => {}
   }
@@ -223,6 +281,7 @@ fn World.act(edit self, driver: Str) {
   } else if action <= 11 {
     held = @state.day(shift_id).duties.first()?.run_id else run_id
     dispatch.release(edit @state, @now, shift_id, held)
+    @check_losses(before, held)
   } else if offer is some(open) and action <= 14 {
     dispatch.decline(edit @state, @now, shift_id, open.id)
   } else if offer is some(open) {
@@ -232,14 +291,12 @@ fn World.act(edit self, driver: Str) {
 
     @accepted.push(open.legs == @whole(open.run_id))
   } else {
-    before = copy @state
     dispatch.ask(edit @state, @now, shift_id, id)
     @check_round(before, shift_id)
   }
 }
 
-// Returns, for each offer that was accepted, whether it was of a whole run.
-fn play_day(seed: u64) -> List<Bool> {
+fn play_day(seed: u64) -> World {
   var world = World { state: State {}, now: hour(5), rng: random.new(seed) }
   world.state.stops.put("A", Stop { minutes_from_garage: 10 })
   world.state.stops.put("B", Stop {
@@ -251,7 +308,7 @@ fn play_day(seed: u64) -> List<Bool> {
   world.state.limits = world.any_limits()
 
   for _ in 0..100 {
-    if world.rng.below(5) == 0 { world.now += world.minutes_below(40) }
+    if world.rng.below(5) == 0 { world.pass(world.minutes_below(40)) }
     (before, driver) = (copy world.state, "driver {world.rng.below(4)}")
     world.act(driver) catch error.Error(_) { world.state = copy before }
 
@@ -261,13 +318,19 @@ fn play_day(seed: u64) -> List<Bool> {
     world.check()
   }
 
-  world.accepted
+  world
 }
 
 test "a random day agrees with the model, and gives out both whole runs and pieces" {
   set_time_limit(120s)
-  var accepted = List<Bool>()
-  for seed in 0..150 { accepted.append(play_day(u64(seed))) }
+  var accepted = List<Bool>(), journeys_in_vain = 0
+  for seed in 0..150 {
+    world = play_day(u64(seed))
+    accepted.extend(world.accepted)
+    journeys_in_vain += world.state.shifts.all().keys().sum(id => world.journeys_in_vain(id).size)
+  }
+
+  expect journeys_in_vain > 30
   expect accepted.count(is_whole => is_whole) > 150
     and accepted.count(is_whole => not is_whole) > 150
 }
