@@ -19,9 +19,12 @@
 2. A run is cut only at its handover stops.
 3. A run is cut only when no available driver can take the whole of it.
 4. Nobody is assigned beyond the garage's driving or rest limits.
-5. Nobody is assigned work that they can't get to in time, or get back from before their shift ends.
+5. Nobody is offered or keeps work that they can't reach from where the board last sent them, or
+   get back from before their shift ends.
 6. Whole runs are offered in rotation, unless waiting for a driver's answer could miss the start.
 7. A trip that lacks a driver for any of its minutes shows on the board as unserved.
+8. A journey that the board sent a driver on counts toward their break, whether or not its work was
+   taken back.
 
 ## Other rules
 
@@ -36,8 +39,6 @@
 - The clock's seconds are dropped.
 
 **Travel**
-- A driver is taken to wait at the garage, and then wherever their last piece ended. That holds
-  even if the piece that they had set out for is taken back.
 - A direct time serves both ways, unless each stop gives its own. Without one, travel goes by way of
   the stop `garage`, which always exists. Stops can't be removed.
 - Every piece has to end where its driver could get back in time, even if they have later work.

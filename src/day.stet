@@ -20,25 +20,58 @@ pub fn Duty.new(run_id: Str, timetable: Timetable, legs: Legs) -> Duty {
   }
 }
 
-fn Duty.stint(self, stops: Stops, coming_from: Str) -> Stint {
+fn Duty.stint(self, stops: Stops, leaves: Minute) -> Stint {
   Stint {
-    leaves: @from.at - travel_minutes(stops, coming_from, @from.stop),
+    leaves,
     on_bus: Span { start: @from.at, end: @to.at },
     driving: @driving,
     back_by: @to.at + travel_minutes(stops, @to.stop, garage_stop),
   }
 }
 
-// The duties are in order of their starts. A driver waits at the garage until the first, and after
-// that wherever the last one ended.
-pub data Day { hours: Hours, duties: List<Duty> }
+// The travel to a piece that was taken back after its driver had set out.
+pub data Journey { leaves: Minute, to: Point }
 
-pub fn Day.stints(self, stops: Stops) -> List<Stint> {
-  List.filled_by(@duties.size, i => @duties[i].stint(stops, @stop_before(i)))
+// Nobody chose to end up there, so the limits don't ask for a way back within the shift.
+fn Journey.stint(self) -> Stint {
+  Stint {
+    leaves: @leaves,
+    on_bus: Span { start: @to.at, end: @to.at },
+    driving: [],
+    back_by: @to.at,
+  }
 }
 
-fn Day.stop_before(self, position: Size) -> Str {
-  if position == 0 { garage_stop } else { @duties[position - 1].to.stop }
+// The duties are in order of their starts. A driver waits at the garage until the first duty or
+// journey, and after that wherever the last one ended.
+pub data Day { hours: Hours, duties: List<Duty>, journeys: List<Journey> = [] }
+
+// The duties and the journeys, in order.
+pub fn Day.stints(self, stops: Stops) -> List<Stint> {
+  var stints = List.filled_by(@duties.size, i => @duties[i].stint(stops, @leave_by(stops, i)))
+  for journey in @journeys {
+    stints.insert(stints.count(stint => stint.on_bus.start < journey.to.at), journey.stint())
+  }
+
+  stints
+}
+
+// When the driver has to set out for the duty at this position.
+pub fn Day.leave_by(self, stops: Stops, position: Size) -> Minute {
+  @leave_time_at(stops, position, @duties[position])
+}
+
+fn Day.leave_time_at(self, stops: Stops, position: Size, duty: Duty) -> Minute {
+  var stop: Str = garage_stop, since = @hours.start
+  if position > 0 {
+    (stop, since) = (@duties[position - 1].to.stop, @duties[position - 1].to.at)
+  }
+
+  for journey in @journeys {
+    if since < journey.to.at <= duty.from.at { (stop, since) = (journey.to.stop, journey.to.at) }
+  }
+
+  duty.from.at - travel_minutes(stops, stop, duty.from.stop)
 }
 
 pub fn Day.is_within_limits(self, garage: Garage) -> Bool {
@@ -57,13 +90,12 @@ pub fn Day.plus(self, take duty: Duty) -> Day {
 
 // The last minute at which the driver could set out for a duty that they don't yet hold.
 pub fn Day.leave_time(self, stops: Stops, duty: Duty) -> Minute {
-  duty.from.at - travel_minutes(stops, @stop_before(@position_for(duty)), duty.from.stop)
+  @leave_time_at(stops, @position_for(duty), duty)
 }
 
 // Whether the driver is already on their way to the duty at this position, if there's one.
 pub fn Day.has_set_out_for(self, stops: Stops, now: Minute, position: Size) -> Bool {
-  duty = @duties.get(position) else return false
-  duty.from.at - travel_minutes(stops, @stop_before(position), duty.from.stop) < now
+  position < @duties.size and @leave_by(stops, position) < now
 }
 
 pub fn Day.has_room_for(self, garage: Garage, now: Minute, duty: Duty) -> Bool {
@@ -72,6 +104,7 @@ pub fn Day.has_room_for(self, garage: Garage, now: Minute, duty: Duty) -> Bool {
   }
 
   now <= @leave_time(garage.stops, duty)
+    and @journeys.all(journey => journey.to.at <= duty.from.at)
     and not @has_set_out_for(garage.stops, now, @position_for(duty))
     and @plus(duty).is_within_limits(garage)
 }
@@ -79,7 +112,7 @@ pub fn Day.has_room_for(self, garage: Garage, now: Minute, duty: Duty) -> Bool {
 // Whether the duty would fit if there were no travel after it. If it wouldn't, then nor will any
 // longer one that starts with it.
 pub fn Day.could_begin(self, garage: Garage, now: Minute, duty: Duty) -> Bool {
-  position = @position_for(duty)
+  position = @position_for(duty) + @journeys.count(journey => journey.to.at <= duty.from.at)
   var stints = @plus(duty).stints(garage.stops)
   stints[position].back_by = duty.to.at
   if position + 1 < stints.size {

@@ -1,7 +1,7 @@
 // Each thing that a dispatcher or a driver can do, as a change to the State. A refusal may come
 // after an edit, so these have to run in a transaction.
 import error
-import ./day { Day, Duty }
+import ./day { Day, Duty, Journey }
 import ./limits { Hours, Limits }
 import ./minutes { Minute }
 import ./refusal { refuse }
@@ -205,11 +205,12 @@ pub fn cancel_run(edit state: State, now: Minute, run_id: Str) {
 }
 
 // Opens what's left of the chosen duties, and any later ones that the driver could only do because
-// of them, as when one was their ride to the next. Returns whether anything was opened.
+// of them, as when one was their ride to the next. A journey that has begun still stands. Returns
+// whether anything was opened.
 fn give_up(edit state: State, now: Minute, shift_id: Str, is_chosen: fn(Duty) -> Bool) -> Bool {
   (garage, day) = (state.garage(), state.day(shift_id))
-  var kept = Day { hours: day.hours, duties: [] }, has_opened = false
-  for duty in day.duties {
+  var kept = Day { ..day, duties: [] }, has_opened = false
+  for position, duty in day.duties {
     timetable = state.run(duty.run_id).timetable
     relief = if is_chosen(duty) {
       kept.first_relief(garage, now, duty, timetable)
@@ -221,12 +222,18 @@ fn give_up(edit state: State, now: Minute, shift_id: Str, is_chosen: fn(Duty) ->
 
     if duty.legs.from < relief {
       kept.duties.push(Duty(duty.run_id, timetable, Legs { from: duty.legs.from, to: relief }))
+    } else if day.has_set_out_for(garage.stops, now, position) {
+      kept.journeys.push(Journey { leaves: day.leave_by(garage.stops, position), to: duty.from })
     }
 
     if relief < duty.legs.to {
       state.set_holder(duty.run_id, Legs { from: relief, to: duty.legs.to }, none)
       has_opened = true
     }
+  }
+
+  if has_opened {
+    state.edit_shift(shift_id, shift => shift.journeys = kept.journeys)
   }
 
   has_opened

@@ -344,8 +344,9 @@ fn take_work(driver: TestClient) {
   if day.json_at("offer") != "null" { expect answer(driver, day, "accept").status() == 200 }
 }
 
+// The extra second keeps the next request clear of the minute before.
 fn wait_until(time: Str) {
-  wait((parse(at(time)) else panic("not a time")) - Clock.now())
+  wait((parse(at(time)) else panic("not a time")) + 1s - Clock.now())
 }
 
 // At 05:00 Ann signs in. Airport is 40 minutes from the garage, and so 50 from Central. Returns the

@@ -1,4 +1,5 @@
 // One driver's time on standby, from signing in until they're off duty.
+import ./day { Journey }
 import ./limits { Hours }
 import ./minutes { Minute }
 import ./run { RunId }
@@ -17,6 +18,7 @@ pub data Shift {
   offer: Offer? = none,
   declined: Set<RunId> = Set(),
   is_signed_off: Bool = false,  // They may still be driving to a handover, until `hours.end`.
+  journeys: List<Journey> = [],
 }
 
 // A driver who lets an offer lapse is `away` until they next ask for work.

@@ -67,7 +67,7 @@ pub fn State.current_shift(self, now: Minute, driver_id: Str) -> ShiftId? {
 
 pub fn State.garage(self) -> Garage { Garage { limits: @limits, stops: @stops.all().to_map() } }
 
-// A driver's day isn't stored, so it can't disagree with the runs.
+// A driver's duties aren't stored, so they can't disagree with the runs.
 pub fn State.day(self, shift_id: Str) -> Day {
   var duties = List<Duty>()
   for row in @runs.all_with_key(it => it.holder, shift_id) {
@@ -78,7 +78,8 @@ pub fn State.day(self, shift_id: Str) -> Day {
   }
 
   duties.sort_by(duty => duty.from.at)
-  Day { hours: @shift(shift_id).hours, duties }
+  shift = @shift(shift_id)
+  Day { hours: shift.hours, duties, journeys: shift.journeys }
 }
 
 pub fn State.unfinished_shifts(self, now: Minute) -> List<ShiftId> {

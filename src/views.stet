@@ -110,14 +110,15 @@ pub fn day_view(state: State, now: Minute, id: ShiftId) -> DayView {
 
 pub fn day_view_with(state: State, stops: Stops, now: Minute, id: ShiftId) -> DayView {
   (shift, day) = (state.shift(id), state.day(id))
-  stints = day.stints(stops)
+  work =
+    List.filled_by(day.duties.size, i => work_view(state, day.duties[i], day.leave_by(stops, i)))
   DayView {
     driver: driver_view(shift),
     standing: shift.standing(now),
     from: minutes.timestamp(shift.hours.start),
     until: minutes.timestamp(shift.hours.end),
-    driving_minutes: stints.sum(stint => stint.driving_minutes()),
-    work: List.filled_by(stints.size, i => work_view(state, day.duties[i], stints[i].leaves)),
+    driving_minutes: work.sum(piece => piece.driving_minutes),
+    work,
     offer: shift.live_offer(now).map(offer => offer_view(state, stops, day, offer)),
   }
 }
