@@ -349,3 +349,59 @@ test "a travel time can't grow so much that a waiting driver should have left al
     put_stop(edit garage.state, garage.now, "Central", Stop { minutes_from_garage: 21 })
   }) == "work_would_not_fit"
 }
+
+// When the driver's rest starts, going by the first minute at which they can sign in again.
+fn Garage.rests_from(self, name: Str) -> Int {
+  rest = @state.limits.min_rest_minutes
+  for minute in hour(5)..hour(24) {
+    var state = copy @state
+    if refusal_of(() => sign_in(edit state, minute + rest, "next", name, name, none)) == "" {
+      return minute
+    }
+  }
+
+  panic("the driver never rests")
+}
+
+// Ann is on duty until 13:00, and drives to Moor by 07:00. She'd have to leave it by 10:00, but
+// also holds the run "back", from 12:00.
+fn Garage.with_ann_at_moor() -> Garage {
+  var garage = Garage()
+  garage.post_to_moor("out", [trip("Central", hour(6), "Moor", hour(7))])
+  garage.post_to_moor("back", [trip("Moor", hour(12), "Central", hour(12, 50))])
+  garage.sign_in("ann", until_hour: 13)
+  for _ in 0..2 { _ = garage.work("ann") }
+  garage
+}
+
+test "a driver who waited for their ride back can't have left in time, unless they get another" {
+  var garage = Garage.with_ann_at_moor()
+  garage.now = hour(11)
+  if each(false, true) {
+    sign_off(edit garage.state, garage.now, "ann")
+  } else {
+    cancel_run(edit garage.state, garage.now, "back")
+  }
+
+  expect garage.state.shift("ann").hours.end == hour(13) and garage.rests_from("ann") == hour(14)
+  if garage.state.shift("ann").is_signed_off { return }
+
+  garage.post_to_moor("other", [trip("Moor", hour(12), "Central", hour(12, 50))])
+  expect garage.work("ann") == "other 12-13" and garage.rests_from("ann") == hour(13)
+}
+
+test "a driver who signs off at a stop goes back from there, however far out they were before" {
+  var garage = Garage()
+  last_stop = each("Central", "garage")
+  garage.post_to_moor("out", [trip("Central", hour(6), "Moor", hour(7))])
+  garage.post_to_moor("back", [trip("Moor", hour(7), last_stop, hour(8))])
+  garage.sign_in("ann")
+  for _ in 0..2 { _ = garage.work("ann") }
+
+  // A sign-off on the bus or at the garage allows for the way back from every piece.
+  garage.now = hour(each(7, 8), 30)
+  is_waiting = garage.now > hour(8) and last_stop == "Central"
+  sign_off(edit garage.state, garage.now, "ann")
+  expect garage.rests_from("ann") == if is_waiting { hour(8, 40) } else { hour(10) }
+  expect garage.state.is_everyone_within_limits(garage.now)
+}

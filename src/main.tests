@@ -345,8 +345,8 @@ fn take_work(driver: TestClient) {
 }
 
 // The extra second keeps the next request clear of the minute before.
-fn wait_until(time: Str) {
-  wait((parse(at(time)) else panic("not a time")) + 1s - Clock.now())
+fn wait_until(time: Str, early_by: Duration = 0s) {
+  wait((parse(at(time)) else panic("not a time")) + 1s - early_by - Clock.now())
 }
 
 // At 05:00 Ann signs in. Airport is 40 minutes from the garage, and so 50 from Central. Returns the
@@ -444,6 +444,54 @@ test "a driver who is released on the way keeps the later work that they can rea
       expect day.int_at("work.size") == 1 and day.text_at("work.0.run_id") == second
       expect day.text_at("work.0.leave_by") == at("05:45")
     }
+  })
+}
+
+// Signing in is refused in the minute before this one, and works in this one.
+fn expect_rested_at(driver: TestClient, time: Str) {
+  wait_until(time, early_by: 1m)
+  expect driver.post("/shift", "\{}").text_at("error") == "not_rested"
+  wait(1m)
+  expect driver.post("/shift", "\{}").text_at("from") == at(time)
+}
+
+test "a driver who signs off on the way gets there, and rests once they're back" with scenarios {
+  with_server(() => {
+    (meg, ann) = at_dawn()
+    run_id = send_to_airport(meg, ann)
+    ann_id = ann.get("/shift").text_at("driver.id")
+    wait_until("05:44")
+    (by, path) = each((ann, "/shift/sign-off"), (meg, "/drivers/{ann_id}/sign-off"))
+    day = by.post(path, "")
+    expect day.int_at("driving_minutes") == 0 and day.text_at("until") == at("06:25")
+    expect meg.get("/runs/{run_id}").json_at("pieces.0.driver") == "null"
+    expect_rested_at(ann, "17:25")
+  })
+}
+
+test "a driver who can't be back by the end of their shift rests from when they can"
+    with scenarios {
+  with_server(() => {
+    (meg, ann) = at_dawn(until: "06:20")
+    cancel_at(meg, send_to_airport(meg, ann), "05:44")
+    expect meg.put("/limits", limits_json(540)).status() == 200
+    if each(false, true) { expect ann.post("/shift/sign-off", "").status() == 200 }
+    kill()
+    start([])
+    expect ann.get("/shift").text_at("until") == at("06:20")
+    expect_rested_at(ann, "17:25")
+  })
+}
+
+test "a driver who signs off at a stop travels back, or would have left in time" with scenarios {
+  with_server(() => {
+    (meg, ann) = at_dawn()
+    _ = post_trip(meg, "Central", "05:30", "Airport", "06:20")
+    take_work(ann)
+    (time, until) = each(("08:20", "09:00"), ("17:50", "18:00"))
+    wait_until(time)
+    expect ann.post("/shift/sign-off", "").text_at("until") == at(until)
+    if time == "08:20" { expect_rested_at(ann, "20:00") }
   })
 }
 
