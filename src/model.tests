@@ -6,6 +6,7 @@ import random { Rng }
 import server/saved_state
 import ./dispatch
 import ./limits { Limits }
+import ./minutes { Span }
 import ./run { Run }
 import ./samples { hour, point, trip }
 import ./state { State }
@@ -31,6 +32,7 @@ type World {
   now: Int,
   rng: Rng,
   departures: List<Departure> = [],
+  left_for_garage: Map<Text, Int> = Map(),  // by shift
   made: Int = 0,
   accepted: List<Bool> = [],  // whether each offer that was accepted was of a whole run
 }
@@ -125,13 +127,62 @@ fn World.leave_time(self, shift_id: Str, work: Work) -> Int {
 
 // Drivers do as the board tells them.
 fn World.pass(edit self, minutes: Int) {
-  @now += minutes
+  later = @now + minutes
   for shift_id in @state.shifts.all().keys() {
+    end = @state.shift(shift_id).hours.end
+    if end < @now { continue }
     for work in held_by(@state, shift_id) {
-      if @leave_time(shift_id, work) < @now and not @has_set_out(shift_id, work) {
+      if @leave_time(shift_id, work) < later and not @has_set_out(shift_id, work) {
         @departures.push(Departure { shift_id, work })
       }
     }
+
+    way_back = @way_back(shift_id)
+    if way_back.start < later { @left_for_garage[shift_id] = way_back.start }
+    if end < later { @check_rest(shift_id, max(end, way_back.end)) }
+  }
+
+  @now = later
+}
+
+fn World.last_place(self, shift_id: Str) -> Point {
+  @day_of(shift_id).max_by(work => work.to.at)?.to else point("garage", @now)
+}
+
+// Once their work is over, a driver leaves if they have signed off, or have to so as to be in time.
+fn World.way_back(self, shift_id: Str) -> Span {
+  (shift, place) = (@state.shift(shift_id), @last_place(shift_id))
+  minutes = travel(place.stop, "garage")
+  can_leave = max(@now, place.at)
+  start = @left_for_garage.get(shift_id)
+    else (if shift.is_signed_off { can_leave } else { max(can_leave, shift.hours.end - minutes) })
+  Span { start, end: start + minutes }
+}
+
+fn World.could_sign_in(self, driver: Str, minute: Int) -> Bool {
+  var state = copy @state
+  dispatch.sign_in(edit state, minute, "next", driver, driver, none) catch error.Error(_) {
+    return false
+  }
+
+  true
+}
+
+fn World.check_rest(self, shift_id: Str, rests_from: Int) {
+  (driver, rested) = (@state.shift(shift_id).driver_id, rests_from + @state.limits.min_rest_minutes)
+  expect not @could_sign_in(driver, rested - 1)
+  expect @could_sign_in(driver, rested)
+}
+
+// A driver who has just signed off is on duty until they're back, and never for longer than before.
+fn World.check_sign_off(self, before: State, shift_id: Str) {
+  (was, until) = (before.shift(shift_id).hours.end, @state.shift(shift_id).hours.end)
+  back = min(was, @way_back(shift_id).end)
+  is_on_bus = held_by(@state, shift_id).any(work => @now < work.to.at)
+  if is_on_bus or @last_place(shift_id).stop == "garage" {
+    expect back <= until <= was
+  } else {
+    expect until == back
   }
 }
 
@@ -278,6 +329,7 @@ fn World.act(edit self, driver: Str) {
   offer = @state.shift(shift_id).live_offer(@now)
   if action == 7 {
     dispatch.sign_off(edit @state, @now, shift_id)
+    @check_sign_off(before, shift_id)
   } else if action <= 11 {
     held = @state.day(shift_id).duties.first()?.run_id else run_id
     dispatch.release(edit @state, @now, shift_id, held)
@@ -289,6 +341,7 @@ fn World.act(edit self, driver: Str) {
       panic("an open offer was refused")
     }
 
+    _ = @left_for_garage.swap_remove(shift_id)
     @accepted.push(open.legs == @whole(open.run_id))
   } else {
     dispatch.ask(edit @state, @now, shift_id, id)
