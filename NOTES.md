@@ -25,6 +25,7 @@
 7. A trip that lacks a driver for any of its minutes shows on the board as unserved.
 8. A journey that the board sent a driver on counts toward their break, whether or not its work was
    taken back.
+9. A driver's rest never starts before they could be back at the garage.
 
 ## Other rules
 
@@ -32,8 +33,9 @@
 - Driving is time on a trip. Layovers and travel to a bus aren't driving.
 - A break is any unbroken pause of at least the shortest break, including a layover. Travel to a
   bus is work, and comes at the last minute. The way back to the garage needs no break before it.
-- A whole shift is duty, worked or not. Rest starts at its `until`, or after a sign-off, once the
-  driver could be back at the garage.
+- A whole shift is duty, worked or not.
+- A sign-off on the bus or at the garage allows for the way back from each piece that the driver has
+  done, and not only the last.
 - New limits or travel times are refused if work in a shift that hasn't ended would break them, or
   if they'd make a waiting driver late. Release that driver first, or wait for the shift to end.
 - The clock's seconds are dropped.

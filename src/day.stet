@@ -44,13 +44,23 @@ fn Journey.stint(self) -> Stint {
 
 // The duties are in order of their starts. A driver waits at the garage until the first duty or
 // journey, and after that wherever the last one ended.
-pub data Day { hours: Hours, duties: List<Duty>, journeys: List<Journey> = [] }
+pub data Day {
+  hours: Hours,
+  duties: List<Duty>,
+  journeys: List<Journey> = [],
+  is_signed_off: Bool = false,
+}
 
 // The duties and the journeys, in order.
 pub fn Day.stints(self, stops: Stops) -> List<Stint> {
   var stints = List.filled_by(@duties.size, i => @duties[i].stint(stops, @leave_by(stops, i)))
   for journey in @journeys {
     stints.insert(stints.count(stint => stint.on_bus.start < journey.to.at), journey.stint())
+  }
+
+  // After a sign-off nothing more can be taken back, so the only way back is from the last.
+  if @is_signed_off {
+    for i in 1..stints.size { stints[i - 1].back_by = stints[i - 1].on_bus.end }
   }
 
   stints
@@ -72,6 +82,29 @@ fn Day.leave_time_at(self, stops: Stops, position: Size, duty: Duty) -> Minute {
   }
 
   duty.from.at - travel_minutes(stops, stop, duty.from.stop)
+}
+
+// Where the board last sent the driver, and when they get there.
+fn Day.last_place(self) -> Point {
+  ends = @duties.map(duty => duty.to) + @journeys.map(journey => journey.to)
+  ends.max_by(end => end.at) else Point { stop: garage_stop, at: @hours.start }
+}
+
+// The driver's travel to the garage, if they leave as soon as they can.
+pub fn Day.way_back(self, stops: Stops, now: Minute) -> Span {
+  place = @last_place()
+  start = max(now, place.at)
+  Span { start, end: start + travel_minutes(stops, place.stop, garage_stop) }
+}
+
+// When a driver who signs off now is taken to be back, once they've given up what they can. On the
+// bus or at the garage, that allows for the way back from any of their pieces.
+pub fn Day.back_after_sign_off(self, stops: Stops, now: Minute) -> Minute {
+  way_back = @way_back(stops, now)
+  is_on_bus = @duties.any(duty => now < duty.to.at)
+  is_at_garage = @last_place().stop == garage_stop and way_back.start == now
+  if not is_on_bus and not is_at_garage { return way_back.end }
+  max(now, @stints(stops).map(stint => stint.back_by).max() else @hours.start)
 }
 
 pub fn Day.is_within_limits(self, garage: Garage) -> Bool {

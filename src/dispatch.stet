@@ -85,7 +85,7 @@ pub fn sign_in(
   end = until else latest_end
   if not (now < end <= latest_end) { refuse(:bad_shift_end) }
 
-  hours = Hours { start: now, end, last_end: last?.hours.end }
+  hours = Hours { start: now, end, last_end: last.map(shift => shift.rest_start()) }
   if not state.limits.is_rested(hours) { refuse(:not_rested) }
   if state.shifts.all_by(it => it.end).after(now).count() >= max_drivers {
     refuse(:too_many_drivers)
@@ -128,6 +128,9 @@ pub fn accept(edit state: State, now: Minute, shift_id: Str, offer_id: Str) {
   board = state.board(now)
   if not board.stands_by(board.drivers[board.position_of(shift_id)], offer) { refuse(:offer_gone) }
   state.set_holder(offer.run_id, offer.legs, shift_id)
+
+  // Their day now ends with a piece, and every piece leaves time to get back.
+  state.edit_shift(shift_id, shift => shift.late_return = none)
   end_turn(edit state, now, shift_id)
   withdraw_stale_offers(edit state, now)
 }
@@ -175,13 +178,13 @@ pub fn release(edit state: State, now: Minute, shift_id: Str, run_id: Str) {
   withdraw_stale_offers(edit state, now)
 }
 
-// The driver's rest begins once they could be back at the garage.
+// The shift ends once the driver could be back at the garage, but no later than it would have,
+// since they'd have left in time for that.
 pub fn sign_off(edit state: State, now: Minute, shift_id: Str) {
   _ = give_up(edit state, now, shift_id, _ => true)
-  day = state.day(shift_id)
-  back_by = day.stints(state.garage().stops).map(stint => stint.back_by).max() else day.hours.start
+  back_by = state.day(shift_id).back_after_sign_off(state.garage().stops, now)
   state.edit_shift(shift_id, shift => {
-    shift.hours.end = max(now, back_by)
+    shift.hours.end = min(shift.hours.end, back_by)
     shift.is_signed_off = true
     shift.offer = none
   })
@@ -232,9 +235,13 @@ fn give_up(edit state: State, now: Minute, shift_id: Str, is_chosen: fn(Duty) ->
     }
   }
 
-  if has_opened {
-    state.edit_shift(shift_id, shift => shift.journeys = kept.journeys)
-  }
+  if not has_opened { return false }
 
-  has_opened
+  // The driver was counting on that work, so they haven't left for the garage yet.
+  state.edit_shift(shift_id, shift => {
+    shift.journeys = kept.journeys
+    shift.expect_back(kept.way_back(garage.stops, now).end)
+  })
+
+  true
 }

@@ -21,7 +21,7 @@ pub const usual_limits: Limits = Limits {
   min_rest_minutes: 11 * 60,
 }
 
-// When a driver's shift starts and ends, and when their last one ended.
+// When a driver's shift starts and ends, and when their rest began after the last one.
 pub data Hours { start: Minute, end: Minute, last_end: Minute? }
 
 // One piece of work. The driver `leaves` the garage or their last stop at the latest minute that

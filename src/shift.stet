@@ -19,6 +19,15 @@ pub data Shift {
   declined: Set<RunId> = Set(),
   is_signed_off: Bool = false,  // They may still be driving to a handover, until `hours.end`.
   journeys: List<Journey> = [],
+  late_return: Minute? = none,  // when they could be at the garage, if that's after `hours.end`
+}
+
+pub fn Shift.rest_start(self) -> Minute { @late_return else @hours.end }
+
+pub fn Shift.expect_back(edit self, minute: Minute) {
+  claim @rest_start() == max(minute, old @hours.end)
+
+  @late_return = if minute > @hours.end { minute } else { none }
 }
 
 // A driver who lets an offer lapse is `away` until they next ask for work.

@@ -79,7 +79,7 @@ pub fn State.day(self, shift_id: Str) -> Day {
 
   duties.sort_by(duty => duty.from.at)
   shift = @shift(shift_id)
-  Day { hours: shift.hours, duties, journeys: shift.journeys }
+  Day { hours: shift.hours, duties, journeys: shift.journeys, is_signed_off: shift.is_signed_off }
 }
 
 pub fn State.unfinished_shifts(self, now: Minute) -> List<ShiftId> {
@@ -189,7 +189,7 @@ fn has_same_setup(before: State, after: State) -> Bool {
 }
 
 fn follows_rest(before: State, shift: Shift) -> Bool {
-  last_end = before.latest_shift(shift.driver_id).map(id => before.shift(id).hours.end)
+  last_end = before.latest_shift(shift.driver_id).map(id => before.shift(id).rest_start())
   shift.hours.last_end == last_end and before.limits.is_rested(shift.hours)
 }
 
