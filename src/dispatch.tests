@@ -405,3 +405,31 @@ test "a driver who signs off at a stop goes back from there, however far out the
   expect garage.rests_from("ann") == if is_waiting { hour(8, 40) } else { hour(10) }
   expect garage.state.is_everyone_within_limits(garage.now)
 }
+
+test "an offer lapses sooner if the driver loses their ride to it" {
+  var garage = Garage()
+  garage.post_to_moor("out", [trip("Central", hour(8), "Moor", hour(9))])
+  garage.post_to_moor("back", [trip("Moor", hour(9), "Central", hour(10))])
+  garage.sign_in("ann")
+  garage.now = hour(5, 58)
+  expect garage.work("ann") == "out 8-9" and garage.ask("ann") == "back 9-10"
+
+  cancel_run(edit garage.state, garage.now, "out")
+  garage.now = hour(6)
+  expect garage.offer_to("ann") == "back 9-10"
+  garage.now += 1
+  expect garage.offer_to("ann") == "nothing"
+}
+
+test "an offer lapses when the driver sets out for a later piece" {
+  var garage = Garage()
+  garage.post_to_moor("back", [trip("Moor", hour(9), "Central", hour(10))])
+  garage.sign_in("ann")
+  expect garage.work("ann") == "back 9-10"
+
+  garage.post_to_moor("out", [trip("Central", hour(8), "Moor", hour(9))])
+  garage.now = hour(6)
+  expect garage.ask("ann") == "out 8-9"
+  garage.now += 1
+  expect garage.offer_to("ann") == "nothing"
+}
