@@ -82,7 +82,12 @@ fn is_legal(state: State, shift_id: Str, work: [Work]) -> Bool {
   var day = List.filled(end - hours.start, Activity.free), stop = "garage"
   for piece in work.sorted_by(each => (each.from.at, each.to.at)) {
     leaves = piece.from.at - travel(stop, piece.from.stop)
-    way_back = if piece.from == piece.to { 0 } else { travel(piece.to.stop, "garage") }
+
+    // A journey in vain may leave a driver too far out. One who has signed off only goes back from
+    // where they finish.
+    is_excused = piece.from == piece.to
+      or (state.shift(shift_id).is_signed_off and work.any(other => piece.to.at < other.to.at))
+    way_back = if is_excused { 0 } else { travel(piece.to.stop, "garage") }
     if leaves < hours.start or piece.to.at + way_back > end { return false }
     if hours.last_end is some(last) and hours.start - last < limits.min_rest_minutes {
       return false
@@ -197,6 +202,13 @@ fn World.could_take(self, shift_id: Str, run_id: Str, legs: Legs) -> Bool {
     and is_legal(@state, shift_id, @day_of(shift_id) + [work])
 }
 
+// The same, if nothing happens until this minute.
+fn World.could_take_at(self, minute: Int, shift_id: Str, run_id: Str, legs: Legs) -> Bool {
+  var world = copy self
+  world.pass(minute - @now)
+  world.could_take(shift_id, run_id, legs)
+}
+
 fn World.whole(self, run_id: Str) -> Legs { Legs { from: 0, to: @state.run(run_id).holders.size } }
 
 fn World.could_go_whole(self, run_id: Str) -> Bool {
@@ -222,6 +234,7 @@ fn World.check(self) {
 
     offer = shift.live_offer(@now) else continue
     expect @could_take(id, offer.run_id, offer.legs)
+    expect @could_take_at(offer.answer_by, id, offer.run_id, offer.legs)
     expect offer.legs == @whole(offer.run_id) or not @could_go_whole(offer.run_id)
     expect @offered(offer.run_id).count(other => overlap(other, offer.legs)) == 1
   }
@@ -349,7 +362,7 @@ fn World.act(edit self, driver: Str) {
   }
 }
 
-fn play_day(seed: u64) -> World {
+fn World.new(seed: u64) -> World {
   var world = World { state: State {}, now: hour(5), rng: random.new(seed) }
   world.state.stops.put("A", Stop { minutes_from_garage: 10 })
   world.state.stops.put("B", Stop {
@@ -359,31 +372,63 @@ fn play_day(seed: u64) -> World {
 
   world.state.stops.put("C", Stop { minutes_from_garage: 70 })
   world.state.limits = world.any_limits()
-
-  for _ in 0..100 {
-    if world.rng.below(5) == 0 { world.pass(world.minutes_below(40)) }
-    (before, driver) = (copy world.state, "driver {world.rng.below(4)}")
-    world.act(driver) catch error.Error(_) { world.state = copy before }
-
-    var tx = saved_state.fake_tx(driver, Moment.epoch() + 1m * world.now, role: 1)
-    saved_state.run_rules(before, world.state, edit tx)
-    expect tx.broken_rule is none
-    world.check()
-  }
-
   world
+}
+
+fn World.step(edit self, driver: Str) {
+  before = copy @state
+  @act(driver) catch error.Error(_) { @state = copy before }
+
+  var tx = saved_state.fake_tx(driver, Moment.epoch() + 1m * @now, role: 1)
+  saved_state.run_rules(before, @state, edit tx)
+  expect tx.broken_rule is none
+  @check()
+}
+
+fn World.count_journeys_in_vain(self) -> Int {
+  @state.shifts.all().keys().sum(id => @journeys_in_vain(id).size)
 }
 
 test "a random day agrees with the model, and gives out both whole runs and pieces" {
   set_time_limit(120s)
   var accepted = List<Bool>(), journeys_in_vain = 0
   for seed in 0..150 {
-    world = play_day(u64(seed))
+    var world = World(u64(seed))
+    for _ in 0..100 {
+      if world.rng.below(5) == 0 { world.pass(world.minutes_below(40)) }
+      driver = "driver {world.rng.below(4)}"
+      world.step(driver)
+    }
+
     accepted.extend(world.accepted)
-    journeys_in_vain += world.state.shifts.all().keys().sum(id => world.journeys_in_vain(id).size)
+    journeys_in_vain += world.count_journeys_in_vain()
   }
 
   expect journeys_in_vain > 30
   expect accepted.count(is_whole => is_whole) > 150
     and accepted.count(is_whole => not is_whole) > 150
+}
+
+// These buses are faster than any other travel, so one run is often the ride to the next, and the
+// clock stops on any minute.
+test "one driver's day of short runs agrees with the model" {
+  set_time_limit(120s)
+  var journeys_in_vain = 0
+  for seed in 0..150 {
+    var world = World(u64(seed))
+    for number in 0..60 {
+      world.pass(world.rng.below(6))
+      if number % 2 == 0 {
+        (name, departs) = ("short {number}", world.now + world.rng.below(100))
+        timetable = Timetable([trip(world.any_stop(), departs, world.any_stop(), departs + 5)], [])
+        dispatch.post_run(edit world.state, world.now, name, Run(name, timetable))
+      }
+
+      world.step("driver")
+    }
+
+    journeys_in_vain += world.count_journeys_in_vain()
+  }
+
+  expect journeys_in_vain > 100
 }
