@@ -61,8 +61,9 @@
   without asking. But the asker gets a run out of turn if they'd have to set out within 10 minutes.
 - A piece goes only to the asker, if there's no whole run for them. It's the one that starts
   soonest, made as long as fits. A piece that's all layover isn't offered.
-- A driver has one offer at a time. It lasts 5 minutes, or until they'd have to set out. It isn't
-  cover, and cuts nothing, until it's accepted.
+- A driver has one offer at a time. It lasts 5 minutes, or until they'd have to set out for it or for
+  a later piece, so a change to their day can bring `answer_by` forward. It isn't cover, and cuts
+  nothing, until it's accepted.
 - A driver who is deciding about one run still counts as available for the others, so a cut may wait
   for their answer.
 - An offer is withdrawn if it stops fitting, or if it's of a piece and a driver for the whole run

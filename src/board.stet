@@ -165,10 +165,11 @@ fn Board.first_piece(self, driver: Standby, posted: Posted) -> Legs? {
   none
 }
 
-// An offer doesn't outlast the minute at which its driver would have to set out.
+// An offer doesn't outlast the minute at which its driver would have to set out, for it or for a
+// later piece.
 pub fn Board.answer_by(self, proposal: Proposal) -> Minute {
   duty = @runs[proposal.run].duty(proposal.legs)
-  min(@now + offer_minutes, @drivers[proposal.driver].day.leave_time(@garage.stops, duty))
+  min(@now + offer_minutes, @drivers[proposal.driver].day.last_chance(@garage.stops, duty))
 }
 
 // Whether an offer that was made earlier could still be made now.

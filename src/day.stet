@@ -126,9 +126,16 @@ pub fn Day.leave_time(self, stops: Stops, duty: Duty) -> Minute {
   @leave_time_at(stops, @position_for(duty), duty)
 }
 
-// Whether the driver is already on their way to the duty at this position, if there's one.
+// Whether the driver is already on their way to the duty at this position.
 pub fn Day.has_set_out_for(self, stops: Stops, now: Minute, position: Size) -> Bool {
-  position < @duties.size and @leave_by(stops, position) < now
+  @leave_by(stops, position) < now
+}
+
+// The last minute at which the driver could take on a duty. After that they're too late for it, or
+// on their way to the one that would follow it.
+pub fn Day.last_chance(self, stops: Stops, duty: Duty) -> Minute {
+  (position, leaves) = (@position_for(duty), @leave_time(stops, duty))
+  if position < @duties.size { min(leaves, @leave_by(stops, position)) } else { leaves }
 }
 
 pub fn Day.has_room_for(self, garage: Garage, now: Minute, duty: Duty) -> Bool {
@@ -136,9 +143,8 @@ pub fn Day.has_room_for(self, garage: Garage, now: Minute, duty: Duty) -> Bool {
     garage.limits.allow(@hours, @plus(duty).stints(garage.stops))
   }
 
-  now <= @leave_time(garage.stops, duty)
+  now <= @last_chance(garage.stops, duty)
     and @journeys.all(journey => journey.to.at <= duty.from.at)
-    and not @has_set_out_for(garage.stops, now, @position_for(duty))
     and @plus(duty).is_within_limits(garage)
 }
 

@@ -148,13 +148,20 @@ fn find_offer(state: State, now: Minute, shift_id: Str, offer_id: Str) -> Offer 
 }
 
 // An offer is stale if it no longer fits, or if it's of a piece and someone can now take the whole
-// run. Its driver keeps their place in the rotation.
+// run. Its driver keeps their place in the rotation. One that still fits may have to lapse sooner.
 fn withdraw_stale_offers(edit state: State, now: Minute) {
   board = state.board(now)
   for driver in board.drivers {
     offer = driver.shift.live_offer(now) else continue
     if not board.stands_by(driver, offer) {
       state.edit_shift(driver.id, shift => shift.offer = none)
+      continue
+    }
+
+    duty = Duty(offer.run_id, state.run(offer.run_id).timetable, offer.legs)
+    answer_by = driver.day.last_chance(board.garage.stops, duty)
+    if answer_by < offer.answer_by {
+      state.edit_shift(driver.id, shift => shift.offer = Offer { ..offer, answer_by })
     }
   }
 }

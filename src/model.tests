@@ -430,5 +430,5 @@ test "one driver's day of short runs agrees with the model" {
     journeys_in_vain += world.count_journeys_in_vain()
   }
 
-  expect journeys_in_vain > 100
+  expect journeys_in_vain > 40
 }
