@@ -433,3 +433,43 @@ test "an offer lapses when the driver sets out for a later piece" {
   garage.now += 1
   expect garage.offer_to("ann") == "nothing"
 }
+
+fn Garage.move_moor(edit self, minutes_from_garage: Int) {
+  put_stop(edit @state, @now, "Moor", Stop { minutes_from_garage })
+}
+
+test "a shorter travel time doesn't undo a journey that has begun" {
+  var garage = Garage()
+  garage.post_to_moor("back", [trip("Moor", hour(9), "Central", hour(10))])
+  garage.sign_in("ann")
+  expect garage.work("ann") == "back 9-10"
+  garage.now = hour(6, 1)
+  garage.move_moor(10)
+  cancel_run(edit garage.state, garage.now, "back")
+
+  // Ann left at 06:00 and gets to Moor at 09:00, so she needs a break by 11:30.
+  (from, departs, arrives, offered) = each(
+    ("garage", hour(7), hour(8), "nothing"),
+    ("Moor", hour(9), hour(11, 30), "next 9-12"),
+    ("Moor", hour(9), hour(11, 31), "nothing"),
+  )
+
+  next = Run("next", Timetable([trip(from, departs, "Central", arrives)], []))
+  post_run(edit garage.state, garage.now, "next", next)
+  expect garage.ask("ann") == offered
+}
+
+test "a longer way back puts off a driver's rest, until it's corrected" {
+  var garage = Garage()
+  garage.post_to_moor("out", [trip("Central", hour(6), "Moor", hour(7))])
+  garage.sign_in("ann", until_hour: 13)
+  expect garage.work("ann") == "out 6-7"
+
+  // Ann has to leave at 10:00.
+  (now, rests_from) = each((hour(8), hour(13)), (hour(9, 30), hour(13, 30)), (hour(11), hour(14)))
+  garage.now = now
+  garage.move_moor(240)
+  expect garage.rests_from("ann") == rests_from
+  garage.move_moor(180)
+  expect garage.rests_from("ann") == hour(13)
+}
