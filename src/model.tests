@@ -15,7 +15,8 @@ import ./timetable { Legs, Point, Timetable, Trip }
 
 // ## The model
 
-data Work { run_name: Text, trips: List<Trip>, from: Point, to: Point }
+// `left_at` is when the driver set out, if they have.
+data Work { run_name: Text, trips: List<Trip>, from: Point, to: Point, left_at: Int? = none }
 
 fn work_on(run: Run, legs: Legs) -> Work {
   (trips, points) = (run.timetable.trips, run.timetable.points)
@@ -24,13 +25,15 @@ fn work_on(run: Run, legs: Legs) -> Work {
 
 fn Work.starts_as(self, other: Work) -> Bool { @run_name == other.run_name and @from == other.from }
 
-// A driver was seen to set out for some work.
-data Departure { shift_id: Text, work: Work }
+// A driver was seen to set out for some work. The journey counts from an earlier minute if its
+// travel time has since grown.
+data Departure { shift_id: Text, work: Work, counts_from: Int }
 
 type World {
   state: State,
   now: Int,
   rng: Rng,
+  changes_travel: Bool,
   departures: List<Departure> = [],
   left_for_garage: Map<Text, Int> = Map(),  // by shift
   made: Int = 0,
@@ -52,26 +55,39 @@ fn World.journeys_in_vain(self, shift_id: Str) -> List<Work> {
   held = held_by(@state, shift_id)
   @departures
     .filter(seen => seen.shift_id == shift_id and not held.any(work => work.starts_as(seen.work)))
-    .map(seen => Work { ..seen.work, to: seen.work.from })
+    .map(seen => Work { ..seen.work, to: seen.work.from, left_at: seen.counts_from })
 }
 
 fn World.day_of(self, shift_id: Str) -> List<Work> {
-  held_by(@state, shift_id) + @journeys_in_vain(shift_id)
+  held_by(@state, shift_id).map(work => Work { ..work, left_at: @left_at(shift_id, work) })
+    + @journeys_in_vain(shift_id)
+}
+
+fn World.left_at(self, shift_id: Str, work: Work) -> Int? {
+  @departures.first_where(
+    seen => seen.shift_id == shift_id and seen.work.starts_as(work)
+  )?.work.left_at
 }
 
 fn World.has_set_out(self, shift_id: Str, work: Work) -> Bool {
-  @departures.any(seen => seen.shift_id == shift_id and seen.work.starts_as(work))
+  @left_at(shift_id, work) is not none
 }
 
 const stop_names = ["garage", "A", "B", "C"]
 
-// Between the stops above. Only A and B have a direct time.
-const travel_table = [[0, 10, 25, 70], [10, 0, 20, 80], [25, 20, 0, 95], [70, 80, 95, 0]]
+// Only A and B have a direct time.
+fn travel(state: State, from: Str, to: Str) -> Int {
+  if from == to { return 0 }
+  if (from, to) is ("A", "B") | ("B", "A") { return 20 }
+  [from, to].filter_map(name => state.stops.get(name)).sum(stop => stop.minutes_from_garage)
+}
 
-fn travel(from: Str, to: Str) -> Int {
-  travel_table[stop_names.find(from) else panic("no stop")][
-    stop_names.find(to) else panic("no stop")
-  ]
+// When the travel to some work starts. A new travel time never shortens a journey that has begun,
+// and doesn't change one in vain.
+fn Work.leaves(self, state: State, coming_from: Str) -> Int {
+  last_minute = @from.at - travel(state, coming_from, @from.stop)
+  left_at = @left_at else return last_minute
+  if @from == @to { left_at } else { min(left_at, last_minute) }
 }
 
 type Activity = free | traveling | on_layover | driving
@@ -81,13 +97,13 @@ fn is_legal(state: State, shift_id: Str, work: [Work]) -> Bool {
   end = min(hours.end, hours.start + limits.max_shift_minutes)
   var day = List.filled(end - hours.start, Activity.free), stop = "garage"
   for piece in work.sorted_by(each => (each.from.at, each.to.at)) {
-    leaves = piece.from.at - travel(stop, piece.from.stop)
+    leaves = piece.leaves(state, stop)
 
     // A journey in vain may leave a driver too far out. One who has signed off only goes back from
     // where they finish.
     is_excused = piece.from == piece.to
       or (state.shift(shift_id).is_signed_off and work.any(other => piece.to.at < other.to.at))
-    way_back = if is_excused { 0 } else { travel(piece.to.stop, "garage") }
+    way_back = if is_excused { 0 } else { travel(state, piece.to.stop, "garage") }
     if leaves < hours.start or piece.to.at + way_back > end { return false }
     if hours.last_end is some(last) and hours.start - last < limits.min_rest_minutes {
       return false
@@ -127,7 +143,8 @@ fn is_legal(state: State, shift_id: Str, work: [Work]) -> Bool {
 
 fn World.leave_time(self, shift_id: Str, work: Work) -> Int {
   earlier = @day_of(shift_id).filter(each => each.to.at <= work.from.at)
-  work.from.at - travel(earlier.max_by(each => each.to.at)?.to.stop else "garage", work.from.stop)
+  coming_from = earlier.max_by(each => each.to.at)?.to.stop else "garage"
+  Work { ..work, left_at: @left_at(shift_id, work) }.leaves(@state, coming_from)
 }
 
 // Drivers do as the board tells them.
@@ -137,8 +154,13 @@ fn World.pass(edit self, minutes: Int) {
     end = @state.shift(shift_id).hours.end
     if end < @now { continue }
     for work in held_by(@state, shift_id) {
-      if @leave_time(shift_id, work) < later and not @has_set_out(shift_id, work) {
-        @departures.push(Departure { shift_id, work })
+      left_at = @leave_time(shift_id, work)
+      if left_at < later and not @has_set_out(shift_id, work) {
+        @departures.push(Departure {
+          shift_id,
+          work: Work { ..work, left_at },
+          counts_from: left_at,
+        })
       }
     }
 
@@ -157,7 +179,7 @@ fn World.last_place(self, shift_id: Str) -> Point {
 // Once their work is over, a driver leaves if they have signed off, or have to so as to be in time.
 fn World.way_back(self, shift_id: Str) -> Span {
   (shift, place) = (@state.shift(shift_id), @last_place(shift_id))
-  minutes = travel(place.stop, "garage")
+  minutes = travel(@state, place.stop, "garage")
   can_leave = max(@now, place.at)
   start = @left_for_garage.get(shift_id)
     else (if shift.is_signed_off { can_leave } else { max(can_leave, shift.hours.end - minutes) })
@@ -176,7 +198,9 @@ fn World.could_sign_in(self, driver: Str, minute: Int) -> Bool {
 fn World.check_rest(self, shift_id: Str, rests_from: Int) {
   (driver, rested) = (@state.shift(shift_id).driver_id, rests_from + @state.limits.min_rest_minutes)
   expect not @could_sign_in(driver, rested - 1)
-  expect @could_sign_in(driver, rested)
+
+  // After a change of travel times, the board may think that a driver left later than they did.
+  expect @changes_travel or @could_sign_in(driver, rested)
 }
 
 // A driver who has just signed off is on duty until they're back, and never for longer than before.
@@ -184,7 +208,7 @@ fn World.check_sign_off(self, before: State, shift_id: Str) {
   (was, until) = (before.shift(shift_id).hours.end, @state.shift(shift_id).hours.end)
   back = min(was, @way_back(shift_id).end)
   is_on_bus = held_by(@state, shift_id).any(work => @now < work.to.at)
-  if is_on_bus or @last_place(shift_id).stop == "garage" {
+  if is_on_bus or @changes_travel or @last_place(shift_id).stop == "garage" {
     expect back <= until <= was
   } else {
     expect until == back
@@ -315,6 +339,17 @@ fn World.any_limits(edit self) -> Limits {
   }
 }
 
+fn World.change_travel(edit self) {
+  name = if @rng.below(2) == 0 { "A" } else { "C" }
+  dispatch.put_stop(edit @state, @now, name, Stop { minutes_from_garage: @minutes_below(100) })
+  for i in 0..@departures.size {
+    (shift_id, work) = (@departures[i].shift_id, @departures[i].work)
+    if held_by(@state, shift_id).any(held => held.starts_as(work)) {
+      @departures[i].counts_from = @leave_time(shift_id, work)
+    }
+  }
+}
+
 fn World.act(edit self, driver: Str) {
   @made += 1
   id = "{@made}"
@@ -327,6 +362,7 @@ fn World.act(edit self, driver: Str) {
       return @check_losses(before, run_id)
     }
     6 => return dispatch.set_limits(edit @state, @now, @any_limits())
+    35..=39 if @changes_travel => return @change_travel()
     else => {}
   }
 
@@ -362,8 +398,8 @@ fn World.act(edit self, driver: Str) {
   }
 }
 
-fn World.new(seed: u64) -> World {
-  var world = World { state: State {}, now: hour(5), rng: random.new(seed) }
+fn World.new(seed: Int, changes_travel: Bool = false) -> World {
+  var world = World { state: State {}, now: hour(5), rng: random.new(u64(seed)), changes_travel }
   world.state.stops.put("A", Stop { minutes_from_garage: 10 })
   world.state.stops.put("B", Stop {
     minutes_from_garage: 25,
@@ -389,17 +425,35 @@ fn World.count_journeys_in_vain(self) -> Int {
   @state.shifts.all().keys().sum(id => @journeys_in_vain(id).size)
 }
 
+fn World.play_day(edit self) {
+  for _ in 0..100 {
+    if @rng.below(5) == 0 { @pass(@minutes_below(40)) }
+    driver = "driver {@rng.below(4)}"
+    @step(driver)
+  }
+}
+
+// These buses are faster than any other travel, so one run is often the ride to the next, and the
+// clock stops on any minute.
+fn World.play_short_runs(edit self) {
+  for number in 0..60 {
+    @pass(@rng.below(6))
+    if number % 2 == 0 {
+      (name, departs) = ("short {number}", @now + @rng.below(100))
+      timetable = Timetable([trip(@any_stop(), departs, @any_stop(), departs + 5)], [])
+      dispatch.post_run(edit @state, @now, name, Run(name, timetable))
+    }
+
+    @step("driver")
+  }
+}
+
 test "a random day agrees with the model, and gives out both whole runs and pieces" {
   set_time_limit(120s)
   var accepted = List<Bool>(), journeys_in_vain = 0
   for seed in 0..150 {
-    var world = World(u64(seed))
-    for _ in 0..100 {
-      if world.rng.below(5) == 0 { world.pass(world.minutes_below(40)) }
-      driver = "driver {world.rng.below(4)}"
-      world.step(driver)
-    }
-
+    var world = World(seed)
+    world.play_day()
     accepted.extend(world.accepted)
     journeys_in_vain += world.count_journeys_in_vain()
   }
@@ -409,26 +463,22 @@ test "a random day agrees with the model, and gives out both whole runs and piec
     and accepted.count(is_whole => not is_whole) > 150
 }
 
-// These buses are faster than any other travel, so one run is often the ride to the next, and the
-// clock stops on any minute.
 test "one driver's day of short runs agrees with the model" {
   set_time_limit(120s)
   var journeys_in_vain = 0
   for seed in 0..150 {
-    var world = World(u64(seed))
-    for number in 0..60 {
-      world.pass(world.rng.below(6))
-      if number % 2 == 0 {
-        (name, departs) = ("short {number}", world.now + world.rng.below(100))
-        timetable = Timetable([trip(world.any_stop(), departs, world.any_stop(), departs + 5)], [])
-        dispatch.post_run(edit world.state, world.now, name, Run(name, timetable))
-      }
-
-      world.step("driver")
-    }
-
+    var world = World(seed)
+    world.play_short_runs()
     journeys_in_vain += world.count_journeys_in_vain()
   }
 
   expect journeys_in_vain > 40
+}
+
+test "days agree with the model when their travel times change" {
+  set_time_limit(120s)
+  for seed in 0..150 {
+    var world = World(seed, changes_travel: true)
+    if seed % 2 == 0 { world.play_day() } else { world.play_short_runs() }
+  }
 }
