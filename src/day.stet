@@ -42,12 +42,16 @@ fn Journey.stint(self) -> Stint {
   }
 }
 
+// When a driver set out for a piece whose travel time has since changed, by its run and its start.
+pub type Departures = Map<(RunId, Minute), Minute>
+
 // The duties are in order of their starts. A driver waits at the garage until the first duty or
 // journey, and after that wherever the last one ended.
 pub data Day {
   hours: Hours,
   duties: List<Duty>,
   journeys: List<Journey> = [],
+  departures: Departures = Map(),
   is_signed_off: Bool = false,
 }
 
@@ -66,9 +70,11 @@ pub fn Day.stints(self, stops: Stops) -> List<Stint> {
   stints
 }
 
-// When the driver has to set out for the duty at this position.
+// When the driver has to set out for the duty at this position, or did if that was earlier.
 pub fn Day.leave_by(self, stops: Stops, position: Size) -> Minute {
-  @leave_time_at(stops, position, @duties[position])
+  duty = @duties[position]
+  last_minute = @leave_time_at(stops, position, duty)
+  min(last_minute, @departures.get((duty.run_id, duty.from.at)) else last_minute)
 }
 
 fn Day.leave_time_at(self, stops: Stops, position: Size, duty: Duty) -> Minute {

@@ -29,6 +29,7 @@ pub fn put_stop(edit state: State, now: Minute, name: Str, stop: Stop) {
   old_stops = state.garage().stops
   state.stops.put(name, stop)
   if makes_someone_late(state, now, old_stops) { refuse(:work_would_not_fit) }
+  follow_new_travel_times(edit state, now, old_stops)
   apply_new_setup(edit state, now)
 }
 
@@ -41,6 +42,29 @@ fn makes_someone_late(state: State, now: Minute, old_stops: Stops) -> Bool {
       day.has_set_out_for(new_stops, now, i) and not day.has_set_out_for(old_stops, now, i)
     }
   })
+}
+
+// A driver who has left, for a piece or for the garage, did so by the old travel times.
+fn follow_new_travel_times(edit state: State, now: Minute, old_stops: Stops) {
+  new_stops = state.garage().stops
+  for id in state.unfinished_shifts(now) {
+    day = state.day(id)
+    for i, duty in day.duties {
+      left_at = day.leave_by(old_stops, i)
+      if left_at < now and left_at != day.leave_by(new_stops, i) {
+        state.edit_shift(id, shift => {
+          _ = shift.departures.get_or_insert((duty.run_id, duty.from.at), left_at)
+        })
+      }
+    }
+
+    (old_way, new_way) = (day.way_back(old_stops, now), day.way_back(new_stops, now))
+    if old_way == new_way { continue }
+    state.edit_shift(id, shift => {
+      leaves = min(old_way.start, shift.rest_start() - old_way.length())
+      shift.expect_back(leaves + new_way.length())
+    })
+  }
 }
 
 fn apply_new_setup(edit state: State, now: Minute) {

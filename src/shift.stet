@@ -1,5 +1,5 @@
 // One driver's time on standby, from signing in until they're off duty.
-import ./day { Journey }
+import ./day { Departures, Journey }
 import ./limits { Hours }
 import ./minutes { Minute }
 import ./run { RunId }
@@ -19,6 +19,7 @@ pub data Shift {
   declined: Set<RunId> = Set(),
   is_signed_off: Bool = false,  // They may still be driving to a handover, until `hours.end`.
   journeys: List<Journey> = [],
+  departures: Departures = Map(),
   late_return: Minute? = none,  // when they could be at the garage, if that's after `hours.end`
 }
 

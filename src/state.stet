@@ -79,7 +79,13 @@ pub fn State.day(self, shift_id: Str) -> Day {
 
   duties.sort_by(duty => duty.from.at)
   shift = @shift(shift_id)
-  Day { hours: shift.hours, duties, journeys: shift.journeys, is_signed_off: shift.is_signed_off }
+  Day {
+    hours: shift.hours,
+    duties,
+    journeys: shift.journeys,
+    departures: shift.departures,
+    is_signed_off: shift.is_signed_off,
+  }
 }
 
 pub fn State.unfinished_shifts(self, now: Minute) -> List<ShiftId> {
