@@ -41,9 +41,10 @@
 - The clock's seconds are dropped.
 
 **Travel**
-- A new travel time never shortens a journey to a piece once the driver has set out, and doesn't
-  change one whose piece was taken back. It does apply to the way back, until the shift ends, and
-  puts off the driver's rest if they'd then be at the garage after their `until`.
+- Once a driver has set out for a piece, a new travel time can't make the journey count from any
+  later than that. If the piece is taken back, the journey counts from exactly then.
+- A new travel time applies to a driver's way back until their shift ends, and puts off their rest
+  if they'd then be at the garage after their `until`.
 - A direct time serves both ways, unless each stop gives its own. Without one, travel goes by way of
   the stop `garage`, which always exists. Stops can't be removed.
 - Every piece has to end where its driver could get back in time, even if they have later work.

@@ -29,10 +29,11 @@ fn Duty.stint(self, stops: Stops, leaves: Minute) -> Stint {
   }
 }
 
-// The travel to a piece that was taken back after its driver had set out.
+// The travel to a piece's first stop.
 pub data Journey { leaves: Minute, to: Point }
 
-// Nobody chose to end up there, so the limits don't ask for a way back within the shift.
+// For a piece that was taken back. Nobody chose to end up there, so the limits don't ask for a way
+// back within the shift.
 fn Journey.stint(self) -> Stint {
   Stint {
     leaves: @leaves,
@@ -45,8 +46,9 @@ fn Journey.stint(self) -> Stint {
 // When a driver set out for a piece whose travel time has since changed, by its run and its start.
 pub type Departures = Map<(RunId, Minute), Minute>
 
-// The duties are in order of their starts. A driver waits at the garage until the first duty or
-// journey, and after that wherever the last one ended.
+// The duties are in order of their starts. The journeys are to pieces that were taken back after
+// the driver had set out. A driver waits at the garage until the first duty or journey, and after
+// that wherever the last one ended.
 pub data Day {
   hours: Hours,
   duties: List<Duty>,
@@ -75,6 +77,19 @@ pub fn Day.leave_by(self, stops: Stops, position: Size) -> Minute {
   duty = @duties[position]
   last_minute = @leave_time_at(stops, position, duty)
   min(last_minute, @departures.get((duty.run_id, duty.from.at)) else last_minute)
+}
+
+// The travel to the duty at this position, from when the driver sets out.
+pub fn Day.journey_to(self, stops: Stops, position: Size) -> Journey {
+  duty = @duties[position]
+  leaves = @departures.get((duty.run_id, duty.from.at)) else @leave_by(stops, position)
+  Journey { leaves, to: duty.from }
+}
+
+// All the travel that the driver has set out on, whether or not they still hold its piece.
+pub fn Day.journeys_begun(self, stops: Stops, now: Minute) -> List<Journey> {
+  journeys = @journeys + List.filled_by(@duties.size, i => @journey_to(stops, i))
+  journeys.filter(journey => journey.leaves < min(now, journey.to.at))
 }
 
 fn Day.leave_time_at(self, stops: Stops, position: Size, duty: Duty) -> Minute {

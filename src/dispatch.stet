@@ -1,7 +1,7 @@
 // Each thing that a dispatcher or a driver can do, as a change to the State. A refusal may come
 // after an edit, so these have to run in a transaction.
 import error
-import ./day { Day, Duty, Journey }
+import ./day { Day, Duty }
 import ./limits { Hours, Limits }
 import ./minutes { Minute }
 import ./refusal { refuse }
@@ -257,7 +257,7 @@ fn give_up(edit state: State, now: Minute, shift_id: Str, is_chosen: fn(Duty) ->
     if duty.legs.from < relief {
       kept.duties.push(Duty(duty.run_id, timetable, Legs { from: duty.legs.from, to: relief }))
     } else if day.has_set_out_for(garage.stops, now, position) {
-      kept.journeys.push(Journey { leaves: day.leave_by(garage.stops, position), to: duty.from })
+      kept.journeys.push(day.journey_to(garage.stops, position))
     }
 
     if relief < duty.legs.to {

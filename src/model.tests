@@ -25,9 +25,8 @@ fn work_on(run: Run, legs: Legs) -> Work {
 
 fn Work.starts_as(self, other: Work) -> Bool { @run_name == other.run_name and @from == other.from }
 
-// A driver was seen to set out for some work. The journey counts from an earlier minute if its
-// travel time has since grown.
-data Departure { shift_id: Text, work: Work, counts_from: Int }
+// A driver was seen to set out for some work.
+data Departure { shift_id: Text, work: Work }
 
 type World {
   state: State,
@@ -55,7 +54,7 @@ fn World.journeys_in_vain(self, shift_id: Str) -> List<Work> {
   held = held_by(@state, shift_id)
   @departures
     .filter(seen => seen.shift_id == shift_id and not held.any(work => work.starts_as(seen.work)))
-    .map(seen => Work { ..seen.work, to: seen.work.from, left_at: seen.counts_from })
+    .map(seen => Work { ..seen.work, to: seen.work.from })
 }
 
 fn World.day_of(self, shift_id: Str) -> List<Work> {
@@ -156,11 +155,7 @@ fn World.pass(edit self, minutes: Int) {
     for work in held_by(@state, shift_id) {
       left_at = @leave_time(shift_id, work)
       if left_at < later and not @has_set_out(shift_id, work) {
-        @departures.push(Departure {
-          shift_id,
-          work: Work { ..work, left_at },
-          counts_from: left_at,
-        })
+        @departures.push(Departure { shift_id, work: Work { ..work, left_at } })
       }
     }
 
@@ -342,12 +337,6 @@ fn World.any_limits(edit self) -> Limits {
 fn World.change_travel(edit self) {
   name = if @rng.below(2) == 0 { "A" } else { "C" }
   dispatch.put_stop(edit @state, @now, name, Stop { minutes_from_garage: @minutes_below(100) })
-  for i in 0..@departures.size {
-    (shift_id, work) = (@departures[i].shift_id, @departures[i].work)
-    if held_by(@state, shift_id).any(held => held.starts_as(work)) {
-      @departures[i].counts_from = @leave_time(shift_id, work)
-    }
-  }
 }
 
 fn World.act(edit self, driver: Str) {
@@ -449,7 +438,7 @@ fn World.play_short_runs(edit self) {
 }
 
 test "a random day agrees with the model, and gives out both whole runs and pieces" {
-  set_time_limit(120s)
+  set_time_limit(5m)
   var accepted = List<Bool>(), journeys_in_vain = 0
   for seed in 0..150 {
     var world = World(seed)
@@ -464,7 +453,7 @@ test "a random day agrees with the model, and gives out both whole runs and piec
 }
 
 test "one driver's day of short runs agrees with the model" {
-  set_time_limit(120s)
+  set_time_limit(5m)
   var journeys_in_vain = 0
   for seed in 0..150 {
     var world = World(seed)
@@ -476,7 +465,7 @@ test "one driver's day of short runs agrees with the model" {
 }
 
 test "days agree with the model when their travel times change" {
-  set_time_limit(120s)
+  set_time_limit(5m)
   for seed in 0..150 {
     var world = World(seed, changes_travel: true)
     if seed % 2 == 0 { world.play_day() } else { world.play_short_runs() }

@@ -23,6 +23,11 @@ pub data Shift {
   late_return: Minute? = none,  // when they could be at the garage, if that's after `hours.end`
 }
 
+// Whether the two differ only in matters of the rotation.
+pub fn Shift.has_same_day(self, other: Shift) -> Bool {
+  Shift { ..self, turn: other.turn, offer: other.offer, declined: other.declined } == other
+}
+
 pub fn Shift.rest_start(self) -> Minute { @late_return else @hours.end }
 
 pub fn Shift.expect_back(edit self, minute: Minute) {

@@ -3,8 +3,8 @@ import server/saved_state { Tx }
 import server/store
 import ./access
 import ./board { Board, Posted, Standby }
-import ./day { Day, Duty, Garage }
-import ./limits { Hours, Limits, usual_limits }
+import ./day { Day, Duty, Garage, Journey }
+import ./limits { Hours, Limits, Stint, usual_limits }
 import ./minutes { Minute }
 import ./run { Run, RunId, ShiftId }
 import ./shift { Shift }
@@ -154,9 +154,10 @@ pub State is saved_state.Stored {
       }),
     )
 
+    (garage, changed) = (after.garage(), changed_days(before, after, now))
     tx.guard_rule(
       "nobody is assigned beyond the limits",
-      changed_days_are_within_limits(before, after, now),
+      changed.all(id => after.day(id).is_within_limits(garage)),
     )
 
     tx.guard_rule(
@@ -187,6 +188,21 @@ pub State is saved_state.Stored {
         }
       }),
     )
+
+    old_stops = before.garage().stops
+    tx.guard_rule("a journey that has begun always stands", changed.all(id => {
+      if not before.shifts.has(id) { return true }
+      stints = after.day(id).stints(garage.stops)
+      before.day(id).journeys_begun(old_stops, now).all(journey => counts_journey(stints, journey))
+    }))
+
+    tx.guard_rule(
+      "rest never starts before a driver could get back from their last stop",
+      changed.all(id => {
+        day = after.day(id)
+        day.way_back(garage.stops, day.hours.start).end <= after.shift(id).rest_start()
+      }),
+    )
   }
 }
 
@@ -199,17 +215,29 @@ fn follows_rest(before: State, shift: Shift) -> Bool {
   shift.hours.last_end == last_end and before.limits.is_rested(shift.hours)
 }
 
-// New limits or travel times bear on every shift that hasn't ended.
-fn changed_days_are_within_limits(before: State, after: State, now: Minute) -> Bool {
-  garage = after.garage()
-  if not has_same_setup(before, after) and not after.is_everyone_within_limits(now) { return false }
+fn counts_journey(stints: [Stint], journey: Journey) -> Bool {
+  stints.any(stint => stint.leaves <= journey.leaves and stint.on_bus.start == journey.to.at)
+}
 
-  after.shifts.all_changes(before.shifts, (id, was, shift) => {
-    shift is none or shift?.hours == was?.hours or after.day(id).is_within_limits(garage)
+// The shifts whose days a change bears on. For new limits or travel times, that's every one that
+// hasn't ended.
+fn changed_days(before: State, after: State, now: Minute) -> List<ShiftId> {
+  var changed = Set<ShiftId>()
+  if not has_same_setup(before, after) { changed.extend(after.unfinished_shifts(now)) }
+  _ = after.shifts.all_changes(before.shifts, (id, old_shift, new_shift) => {
+    if new_shift is some(shift) and not (old_shift is some(was) and shift.has_same_day(was)) {
+      changed.add(id)
+    }
+
+    true
   })
-    and after.runs.all_changes(before.runs, (_, old_run, new_run) => {
-      changed_holders(old_run, new_run).all(id => after.day(id).is_within_limits(garage))
-    })
+
+  _ = after.runs.all_changes(before.runs, (_, old_run, new_run) => {
+    changed.add_all(changed_holders(old_run, new_run))
+    true
+  })
+
+  changed.keys()
 }
 
 // Those who gained or lost a leg. Losing one can break a limit too, as when it was the driver's

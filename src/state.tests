@@ -2,7 +2,8 @@
 // would notice if a rule were weakened or removed.
 
 import ./limits { Hours }
-import ./samples { hour, hourly_loop }
+import ./samples { hour, hourly_loop, point, trip }
+import ./timetable { Timetable }
 
 const driver = 0
 const dispatcher = 1
@@ -128,4 +129,46 @@ test "who drove a leg that has begun never changes" {
   expect broken_rule_from(before, driver, state => hold(edit state, "early", 1, 3, none)) == ""
   expect broken_rule_from(before, driver, state => hold(edit state, "early", 0, 3, none)) == rule
   expect broken_rule_from(before, dispatcher, state => state.runs.remove("early")) == rule
+}
+
+// Bo left the garage at 04:50 for a run from Harbor at 05:10.
+fn with_bo_on_the_way() -> State {
+  var state = starting_state()
+  state.shifts.put("bo", shift_of("bo", hour(4), hour(5, 25)))
+  state.runs.put("7", Run("7", Timetable([trip("Harbor", hour(5, 10), "garage", hour(5, 20))], [])))
+  hold(edit state, "7", 0, 1, "bo")
+  state
+}
+
+fn strand_bo(edit state: State, left_at: Int, back_at: Int) {
+  hold(edit state, "7", 0, 1, none)
+  state.edit_shift("bo", shift => {
+    shift.journeys = [Journey { leaves: left_at, to: point("Harbor", hour(5, 10)) }]
+    shift.expect_back(back_at)
+  })
+}
+
+test "a journey that has begun always stands" {
+  (rule, before) = ("a journey that has begun always stands", with_bo_on_the_way())
+  back_at = hour(5, 30)
+  expect broken_rule_from(before, driver, state => strand_bo(edit state, hour(4, 50), back_at))
+    == ""
+  expect broken_rule_from(before, driver, state => strand_bo(edit state, hour(4, 51), back_at))
+    == rule
+  expect broken_rule_from(before, driver, state => hold(edit state, "7", 0, 1, none)) == rule
+
+  near = Stop { minutes_from_garage: 19 }
+  expect broken_rule_from(before, dispatcher, state => state.stops.put("Harbor", near)) == rule
+}
+
+test "rest never starts before a driver could get back from their last stop" {
+  rule = "rest never starts before a driver could get back from their last stop"
+  var before = with_bo_on_the_way()
+  expect broken_rule_from(before, driver, state => strand_bo(edit state, hour(4, 50), hour(5, 29)))
+    == rule
+
+  strand_bo(edit before, hour(4, 50), hour(5, 30))
+  expect broken_rule_from(before, driver, state => {
+    state.edit_shift("bo", shift => shift.late_return = none)
+  }) == rule
 }
