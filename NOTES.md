@@ -2,16 +2,11 @@
 
 ## Open questions about the spec
 
-- **What are the garage's limits?** The spec gives no numbers, so dispatchers set five: driving in
-  a shift, work without a break, the shortest break, the length of a shift, and rest between
-  shifts. There's no weekly limit, and only shifts worked through this board are counted.
-- **Who is "available"?** Anyone who is signed in, whether or not they have asked for work yet,
-  unless they turned that run down or let their last offer lapse. Drivers who will sign in later
-  aren't known, so a run may be cut in the morning that one of them could have taken whole.
 - **Does the rotation give way to avoid a cut?** No. A run goes to the first driver in the rotation
   who can take it, even if that driver was the only one who could have taken a later run whole.
-- **What if the absent driver turns up halfway through?** Once a standby driver has started on a
-  run, its remainder can't be withdrawn, and stays on offer.
+- **Should a sign-off on the bus or at the garage go only by the last piece?** It allows for the way
+  back from each piece that the driver has done. So one who was far out earlier in the day can get a
+  later `until` at the garage than they would at a stop nearby. That's never short of their rest.
 
 ## Rules that must always hold
 
@@ -30,14 +25,14 @@
 ## Other rules
 
 **Limits**
+- There's no weekly limit, and only shifts worked through this board are counted.
 - Driving is time on a trip. Layovers and travel to a bus aren't driving.
 - A break is any unbroken pause of at least the shortest break, including a layover. Travel to a
   bus is work, and comes at the last minute. The way back to the garage needs no break before it.
 - A whole shift is duty, worked or not.
-- A sign-off on the bus or at the garage allows for the way back from each piece that the driver has
-  done, and not only the last.
 - New limits or travel times are refused if work in a shift that hasn't ended would break them, or
   if they'd make a waiting driver late. Release that driver first, or wait for the shift to end.
+  A journey whose piece was taken back counts as work here, but its way back doesn't.
 - The clock's seconds are dropped.
 
 **Travel**
@@ -55,9 +50,11 @@
   during a trip, and a trip is unserved if any part of it has no driver.
 - A run that has begun can still be posted. Two runs of the same name can't overlap.
 - A run can't be edited: cancel it and post it again. It can't be canceled once a standby driver has
-  started on it.
+  started on it, and its remainder then stays on offer.
 
 **Offers**
+- A driver is available once signed in, whether or not they have asked for work, unless they turned
+  that run down or let their last offer lapse. Drivers who will sign in later aren't foreseen.
 - Drivers join the back of the rotation when they sign in, and go there again when they accept,
   decline, or ask after letting an offer lapse.
 - When a driver asks, runs are offered in order of their starts, each to the first driver in the
@@ -65,9 +62,9 @@
   without asking. But the asker gets a run out of turn if they'd have to set out within 10 minutes.
 - A piece goes only to the asker, if there's no whole run for them. It's the one that starts
   soonest, made as long as fits. A piece that's all layover isn't offered.
-- A driver has one offer at a time. It lasts 5 minutes, or until they'd have to set out for it or for
-  a later piece, so a change to their day can bring `answer_by` forward. It isn't cover, and cuts
-  nothing, until it's accepted.
+- A driver has one offer at a time. It lasts 5 minutes, or until they'd have to set out for it or
+  for a later piece, so a change to their day can bring `answer_by` forward. It isn't cover, and
+  cuts nothing, until it's accepted.
 - A driver who is deciding about one run still counts as available for the others, so a cut may wait
   for their answer.
 - An offer is withdrawn if it stops fitting, or if it's of a piece and a driver for the whole run
