@@ -76,6 +76,7 @@ pub fn Day.stints(self, stops: Stops) -> List<Stint> {
 pub fn Day.leave_by(self, stops: Stops, position: Size) -> Minute {
   duty = @duties[position]
   last_minute = @leave_time_at(stops, position, duty)
+  if @departures.is_empty() { return last_minute }  // This only saves building the key.
   min(last_minute, @departures.get((duty.run_id, duty.from.at)) else last_minute)
 }
 
