@@ -13,6 +13,15 @@ pub data Span { start: Minute, end: Minute } where start <= end
 
 pub fn Span.length(self) -> Size { @end - @start }
 
+pub spec fn Span.has(self, minute: Int) -> Bool { @start <= minute < @end }
+
+// None is empty, and each is over before any later one starts.
+pub spec fn are_in_order(spans: [Span]) -> Bool {
+  (every span in spans { span.start < span.end }) and every j in 0..spans.size {
+    every i in 0..j { spans[i].end <= spans[j].start }
+  }
+}
+
 pub fn Span.overlap(self, other: Span) -> Span? {
   (start, end) = (max(@start, other.start), min(@end, other.end))
   if start < end { Span { start, end } } else { none }

@@ -1,7 +1,7 @@
 // What a run's bus does, and where its drivers can change over.
 import error
 import server/store
-import ./minutes { Minute, Span }
+import ./minutes { Minute, Span, are_in_order }
 import ./stops { Name }
 
 const max_run_minutes = 24 * 60
@@ -20,6 +20,14 @@ pub type Timetable { pub readonly trips: List<Trip>, pub readonly points: List<P
   // allow(slow-guard): a run has at most `max_handovers` handovers.
   claim every j in 0..@points.size {
     every i in 0..j { @points[i].at < @points[j].at }
+  }
+
+  claim every trip in @trips { trip.from.at < trip.to.at }
+  claim every i in 1..@trips.size { @trips[i - 1].to.at <= @trips[i].from.at }
+
+  // So every minute of a trip is in some leg.
+  claim every trip in @trips {
+    @points[0].at <= trip.from.at and trip.to.at <= @points[@points.size - 1].at
   }
 
 pub Timetable is store.Row
@@ -48,6 +56,7 @@ pub fn Timetable.new(take trips: List<Trip>, handovers: [Point]) -> Timetable {
   if trips.is_empty() { fail Fault.no_trips }
   if trips.size > max_trips or handovers.size > max_handovers { fail Fault.too_large }
   check_trips(trips)
+  proof trips_never_overlap(trips)
   var points: List<Point> = [trips[0].from]
   points.extend(handovers)
   points.push(trips[trips.size - 1].to)
@@ -58,7 +67,23 @@ pub fn Timetable.new(take trips: List<Trip>, handovers: [Point]) -> Timetable {
   Timetable { trips, points }
 }
 
+spec fn follow_one_another(trips: [Trip]) -> Bool {
+  (every trip in trips { trip.from.at < trip.to.at })
+    and every i in 1..trips.size { trips[i - 1].to.at <= trips[i].from.at }
+}
+
+proof fn trips_never_overlap(trips: [Trip]) {
+  require follow_one_another(trips)
+  claim every j in 0..trips.size {
+    every i in 0..j { trips[i].to.at <= trips[j].from.at }
+  }
+
+  if trips.size > 1 { trips_never_overlap(trips[..trips.size - 1]) }
+}
+
 fn check_trips(trips: [Trip]) {
+  claim if succeeds { follow_one_another(trips) }
+
   for i, trip in trips {
     if trip.to.at <= trip.from.at { fail Fault.trip_ends_too_soon }
     if i == 0 { continue }
@@ -92,6 +117,27 @@ pub fn Trip.span(self) -> Span { Span { start: @from.at, end: @to.at } }
 
 // When the bus is on a trip during these legs. The rest of their time is layover.
 pub fn Timetable.driving(self, legs: Legs) -> List<Span> {
-  span = @span_of(legs)
-  @trips.filter_map(trip => trip.span().overlap(span))
+  require legs.to < @points.size
+  claim every minute: Int {
+    (any span in result { span.has(minute) })
+      == (@points[legs.from].at <= minute < @points[legs.to].at
+        and any trip in @trips { trip.from.at <= minute < trip.to.at })
+  }
+
+  // No minute is counted twice.
+  claim are_in_order(result)
+  claim every span in result {
+    @points[legs.from].at <= span.start and span.end <= @points[legs.to].at
+  }
+
+  on_bus = @span_of(legs)
+  var driving = List<Span>()
+  for at, trip in @trips {
+    invariant are_in_order(driving)
+    invariant every span in driving { at > 0 and span.end <= @trips[at - 1].to.at }
+
+    if trip.span().overlap(on_bus) is some(part) { driving.push(part) }
+  }
+
+  driving
 }
