@@ -545,7 +545,7 @@ test "whatever fails, accepted work is kept, and a retry is safe" with scenarios
   })
 }
 
-// Takes a dispatcher and some drivers through every route, for the next two tests to vary.
+// Takes a dispatcher and some drivers through every route, for the next test to vary.
 fn set_up_staff(name: Str) -> Customer {
   meg = open_garage()
   dispatcher = hire(meg, "{name}_dispatcher", "dispatcher")
@@ -590,9 +590,87 @@ test "each route is open only to its roles" with scenarios {
   ])
 }
 
+// Posts a run with a handover between each two trips. Each call is a stop, and how many minutes
+// from now the bus is there.
+fn post_calls(dispatcher: TestClient, name: Str, calls: [(Str, Int)]) {
+  this_minute = Moment.from_ms(Clock.now().ms() / 60_000 * 60_000)
+  points = calls.map(((stop, minutes)) => {
+    json.object().put("stop", stop).put("at", this_minute + 1m * minutes).finish()
+  })
+
+  trips = List.filled_by(
+    points.size - 1,
+    i => "\{\"name\":\"trip {i}\",\"from\":{points[i]},\"to\":{points[i + 1]}}",
+  )
+
+  handovers = points[1..points.size - 1].join(",")
+  run = "\{\"name\":\"{name}\",\"trips\":[{trips.join(",")}],\"handovers\":[{handovers}]}"
+  expect dispatcher.post("/runs", run).status() == 201
+}
+
+// Signs the driver off, and then uses each route for their account.
+fn see_off(dispatcher: TestClient, leaver: TestClient, name: Str) {
+  id = leaver.get("/shift").text_at("driver.id")
+  expect dispatcher.post("/drivers/{id}/sign-off", "").status() == 200
+  change = json.object().put("old_password", "{name} password").put("new_password", "for one day")
+  expect as_user(name)
+      .with_login(leaver.post("/password", change.finish()))
+      .post("/logout", "")
+      .status()
+    == 204
+  expect dispatcher.post("/accounts/{id}/disable", "").status() == 204
+  expect dispatcher.post("/accounts/{id}/enable", "").status() == 204
+  password = json.object().put("password", "{name} password").finish()
+  expect dispatcher.put("/accounts/{id}/password", password).status() == 204
+}
+
+// The search's clock mostly jumps by hours or days, so it would seldom find anyone at work. This
+// leaves Ann on a bus, and Bo on the way to his ride to a second run. Both have offers.
+//
+// Have it use every route that writes. Otherwise each seed first hunts for a request that works,
+// which takes ten times as long as the search.
+fn set_up_morning(name: Str) -> Customer {
+  dispatcher = hire(open_garage(), "{name}_dispatcher", "dispatcher")
+  moor = `{"minutes_from_garage":180,"minutes_to":{"Central":175}}`
+  expect dispatcher.put("/stops/Moor", moor).status() == 200
+  expect dispatcher.put("/limits", limits_json(540)).status() == 200
+
+  ann = on_standby(dispatcher, "{name}_ann")
+  post_calls(dispatcher, "{name} round", [
+    ("garage", 0),
+    ("Central", 30),
+    ("Moor", 70),
+    ("Central", 110),
+  ])
+  expect answer(ann, ask(ann), "accept").text_at("work.0.run_name") == "{name} round"
+
+  bo = on_standby(dispatcher, "{name}_bo", "13:00")
+  post_calls(dispatcher, "{name} out", [("Central", 10), ("Moor", 20)])
+  take_work(bo)
+  post_calls(dispatcher, "{name} back", [("Moor", 80), ("garage", 200)])
+  expect answer(bo, ask(bo), "accept").text_at("work.1.run_name") == "{name} back"
+
+  (cy, di) = (on_standby(dispatcher, "{name}_cy"), on_standby(dispatcher, "{name}_di"))
+  run_id = post_run(dispatcher, "{name} spare", 10, 6)
+  expect answer(di, ask(di), "decline").status() == 200
+  cy_id = answer(cy, ask(cy), "accept").text_at("driver.id")
+  release = json.object().put("run_id", run_id).finish()
+  expect dispatcher.post("/drivers/{cy_id}/release", release).status() == 200
+  expect cy.post("/shift/sign-off", "").status() == 200
+  expect dispatcher.delete("/runs/{run_id}").status() == 204
+  see_off(dispatcher, di, "{name}_di")
+
+  _ = post_run(dispatcher, "{name} long", 10, 6)
+  expect ask(ann).json_at("offer.work.is_whole_run") == "false"
+  post_calls(dispatcher, "{name} short", [("Moor", 30), ("Moor", 40)])
+  expect ask(bo).json_at("offer.work.is_whole_run") == "true"
+  wait(1m)
+  Customer { people: [dispatcher, ann, bo, hire(dispatcher, "{name}_new")] }
+}
+
 // This sends thousands of generated requests, moves the clock and restarts the server.
 test "no sequence of requests breaks a rule, panics or gets a 500" (seed: request_search.Seed)
     with scenarios {
   set_time_limit(5m)
-  request_search.run(with_server, seed, set_up_staff)
+  request_search.run(with_server, seed, set_up_morning)
 }
