@@ -1,6 +1,8 @@
 // The garage's driving and rest limits, and whether a day's work keeps to them.
 import json { Json }
-import ./minutes { Minute, Span }
+import ./minutes { Minute, Span, are_in_order }
+
+part proofs/limits
 
 pub type LimitMinutes = Int where 1 <= it <= 24 * 60
 
@@ -31,20 +33,62 @@ pub data Stint { leaves: Minute, on_bus: Span, driving: List<Span>, back_by: Min
 
 pub fn Stint.driving_minutes(self) -> Int { @driving.sum(span => span.end - span.start) }
 
+// Traveling to a bus isn't driving, but nor is it a break.
+pub spec fn Stint.is_working(self, minute: Int) -> Bool {
+  @leaves <= minute < @on_bus.start or any span in @driving { span.has(minute) }
+}
+
+pub spec fn is_worked(stints: [Stint], minute: Int) -> Bool {
+  any stint in stints { stint.is_working(minute) }
+}
+
+pub spec fn Stint.is_well_formed(self) -> Bool {
+  are_in_order(@driving)
+    and every span in @driving { @on_bus.start <= span.start and span.end <= @on_bus.end }
+}
+
+pub spec fn Limits.is_break(self, start: Int, is_working: fn(Int) -> Bool) -> Bool {
+  every minute in start..start + @min_break_minutes { not is_working(minute) }
+}
+
+// Any two minutes of work that are too far apart have a whole break between them.
+pub spec fn Limits.has_breaks(self, is_working: fn(Int) -> Bool) -> Bool {
+  every first: Minute {
+    every last: Minute {
+      if is_working(first) and is_working(last) and last - first >= @max_minutes_without_break {
+        any start in first..last { @is_break(start, is_working) }
+      }
+    }
+  }
+}
+
+// The driver is off each bus before they leave for any later one.
+pub spec fn are_apart(stints: [Stint]) -> Bool {
+  every j in 0..stints.size {
+    every i in 0..j { stints[i].on_bus.end <= stints[j].leaves }
+  }
+}
+
 // Whether a driver who works these hours may do these stints, in this order.
 pub fn Limits.allow(self, hours: Hours, stints: [Stint]) -> Bool {
-  claim result
-    == (stints.is_empty()
-      or ((if hours.last_end is some(last_end) { hours.start - last_end >= @min_rest_minutes })
-        and (every stint in stints {
-          hours.start <= stint.leaves
-            and stint.back_by <= hours.end
-            and stint.back_by - hours.start <= @max_shift_minutes
-        })
-        and (every i in 1..stints.size { stints[i - 1].on_bus.end <= stints[i].leaves })
-        and stints.sum(stint => stint.driving.sum(span => span.end - span.start))
-          <= @max_driving_minutes
-        and has_enough_breaks(self, spells_of_work(stints))))
+  spec fits = (if hours.last_end is some(last_end) { hours.start - last_end >= @min_rest_minutes })
+    and (every stint in stints {
+      hours.start <= stint.leaves
+        and stint.back_by <= hours.end
+        and stint.back_by - hours.start <= @max_shift_minutes
+    })
+    and (every i in 1..stints.size { stints[i - 1].on_bus.end <= stints[i].leaves })
+    and stints.sum(stint => stint.driving.sum(span => span.end - span.start))
+      <= @max_driving_minutes
+
+  claim result == (stints.is_empty() or (fits and has_enough_breaks(self, spells_of_work(stints))))
+
+  // The same, going by minutes and not by the code's spells of work.
+  claim if every stint in stints { stint.is_well_formed() } {
+    result == (stints.is_empty() or (fits and @has_breaks(minute => is_worked(stints, minute))))
+  }
+
+  claim if result { are_apart(stints) }
 
   // Nobody is ever on two buses at once.
   claim if result {
@@ -59,7 +103,25 @@ pub fn Limits.allow(self, hours: Hours, stints: [Stint]) -> Bool {
     and follow_one_another(stints, hours.start)
     and stints.all(stint => stint.back_by <= back_by)
     and stints.sum(stint => stint.driving_minutes()) <= @max_driving_minutes
-    and @allow_spells(spells_of_work(stints))
+    and @allow_breaks(stints)
+}
+
+fn Limits.allow_breaks(self, stints: [Stint]) -> Bool {
+  spec is_orderly = are_apart(stints) and every stint in stints { stint.is_well_formed() }
+  claim result == has_enough_breaks(self, spells_of_work(stints))
+  claim if is_orderly { result == @has_breaks(minute => is_worked(stints, minute)) }
+
+  spells = spells_of_work(stints)
+  proof if is_orderly {
+    spells_agree_with_minutes(self, spells)
+    same_work_same_breaks(
+      self,
+      minute => covers(spells, minute),
+      minute => is_worked(stints, minute),
+    )
+  }
+
+  @allow_spells(spells)
 }
 
 pub fn Limits.is_rested(self, hours: Hours) -> Bool {
@@ -87,10 +149,19 @@ fn follow_one_another(stints: [Stint], start: Minute) -> Bool {
   true
 }
 
-// Traveling to a bus isn't driving, but nor is it a break.
 fn spells_of_work(stints: [Stint]) -> List<Span> {
+  spec is_orderly = are_apart(stints) and every stint in stints { stint.is_well_formed() }
+  claim every minute: Int { covers(result, minute) == is_worked(stints, minute) }
+  claim if is_orderly { are_in_order(result) }
+
   var spells = List<Span>()
-  for stint in stints {
+  for at, stint in stints {
+    invariant every minute: Int { covers(spells, minute) == is_worked(stints[..at], minute) }
+    invariant if is_orderly { are_in_order(spells) }
+    invariant if is_orderly {
+      every spell in spells { at > 0 and spell.end <= stints[at - 1].on_bus.end }
+    }
+
     travel = Span { start: stint.leaves, end: stint.on_bus.start }
     if travel.length() > 0 { spells.push(travel) }
     spells.extend(stint.driving)
