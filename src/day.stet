@@ -1,16 +1,35 @@
 // A driver's day: the pieces that they hold, and the travel between them.
-import ./limits { Hours, Limits, Stint }
-import ./minutes { Minute, Span }
+import ./limits { Hours, Limits, Stint, are_apart, is_worked }
+import ./minutes { Minute, Span, are_in_order }
 import ./run { RunId }
-import ./stops { Stops, garage_stop, travel_minutes }
+import ./stops { Stops, garage_stop, travel_minutes, travel_time }
 import ./timetable { Legs, Point, Timetable }
+
+part day_terms
 
 pub data Garage { limits: Limits, stops: Stops }
 
 // Some legs of a run, as one driver would work them.
-pub data Duty { run_id: RunId, legs: Legs, from: Point, to: Point, driving: List<Span> }
+pub type Duty {
+  pub readonly run_id: RunId,
+  pub readonly legs: Legs,
+  pub readonly from: Point,
+  pub readonly to: Point,
+  pub readonly driving: List<Span>,
+}
+  claim @from.at < @to.at and are_in_order(@driving)
+  claim every span in @driving { @from.at <= span.start and span.end <= @to.at }
 
 pub fn Duty.new(run_id: Str, timetable: Timetable, legs: Legs) -> Duty {
+  require legs.to < timetable.points.size
+  claim result.run_id == run_id and result.legs == legs
+  claim result.from == timetable.points[legs.from] and result.to == timetable.points[legs.to]
+  claim every minute: Int {
+    (any span in result.driving { span.has(minute) })
+      == (result.from.at <= minute < result.to.at
+        and any trip in timetable.trips { trip.from.at <= minute < trip.to.at })
+  }
+
   Duty {
     run_id,
     legs,
@@ -20,21 +39,14 @@ pub fn Duty.new(run_id: Str, timetable: Timetable, legs: Legs) -> Duty {
   }
 }
 
-fn Duty.stint(self, stops: Stops, leaves: Minute) -> Stint {
-  Stint {
-    leaves,
-    on_bus: Span { start: @from.at, end: @to.at },
-    driving: @driving,
-    back_by: @to.at + travel_minutes(stops, @to.stop, garage_stop),
-  }
-}
-
 // The travel to a piece's first stop.
 pub data Journey { leaves: Minute, to: Point }
 
 // For a piece that was taken back. Nobody chose to end up there, so the limits don't ask for a way
 // back within the shift.
 fn Journey.stint(self) -> Stint {
+  claim @is_counted_as(result)
+
   Stint {
     leaves: @leaves,
     on_bus: Span { start: @to.at, end: @to.at },
@@ -59,21 +71,60 @@ pub data Day {
 
 // The duties and the journeys, in order.
 pub fn Day.stints(self, stops: Stops) -> List<Stint> {
-  var stints = List.filled_by(@duties.size, i => @duties[i].stint(stops, @leave_by(stops, i)))
-  for journey in @journeys {
-    stints.insert(stints.count(stint => stint.on_bus.start < journey.to.at), journey.stint())
-  }
+  claim @is_counted_as(stops, @journeys, result)
+  claim result.sum(stint => stint.driving.sum(span => span.end - span.start)) == @driving_minutes()
+  claim are_apart(result) == @has_no_clash(stops, @journeys)
 
-  // After a sign-off nothing more can be taken back, so the only way back is from the last.
-  if @is_signed_off {
-    for i in 1..stints.size { stints[i - 1].back_by = stints[i - 1].on_bus.end }
+  var stints = List.filled_by(@duties.size, i => @stint(stops, i))
+  for done, journey in @journeys {
+    invariant @is_counted_as(stops, @journeys[..done], stints)
+    invariant stints.sum(stint => stint.driving.sum(span => span.end - span.start))
+      == @driving_minutes()
+    invariant are_apart(stints) == @has_no_clash(stops, @journeys[..done])
+
+    insert_in_order(edit stints, journey.stint())
   }
 
   stints
 }
 
+fn Day.stint(self, stops: Stops, position: Size) -> Stint {
+  require position < @duties.size
+  claim @counts_duty_as(stops, position, result)
+
+  // After a sign-off nothing more can be taken back, so the only way back is from the last.
+  duty = @duties[position]
+  needs_way_back = not @is_signed_off
+    or (position == @duties.size - 1 and @journeys.all(journey => journey.to.at <= duty.from.at))
+  Stint {
+    leaves: @leave_by(stops, position),
+    on_bus: Span { start: duty.from.at, end: duty.to.at },
+    driving: duty.driving,
+    back_by: duty.to.at
+      + if needs_way_back { travel_minutes(stops, duty.to.stop, garage_stop) } else { 0 },
+  }
+}
+
+fn insert_in_order(edit stints: List<Stint>, take added: Stint) {
+  claim is_permutation(stints, old stints + [old added])
+  claim are_apart(stints)
+    == (are_apart(old stints) and every stint in old stints {
+      if stint.on_bus.start < (old added).on_bus.start {
+        stint.on_bus.end <= (old added).leaves
+      } else {
+        (old added).on_bus.end <= stint.leaves
+      }
+    })
+
+  position = stints.find_where(stint => added.on_bus.start <= stint.on_bus.start) else stints.size
+  stints.insert(position, added)
+}
+
 // When the driver has to set out for the duty at this position, or did if that was earlier.
 pub fn Day.leave_by(self, stops: Stops, position: Size) -> Minute {
+  require position < @duties.size
+  claim result == @sets_out(stops, position)
+
   duty = @duties[position]
   last_minute = @leave_time_at(stops, position, duty)
   if @departures.is_empty() { return last_minute }  // This only saves building the key.
@@ -94,12 +145,28 @@ pub fn Day.journeys_begun(self, stops: Stops, now: Minute) -> List<Journey> {
 }
 
 fn Day.leave_time_at(self, stops: Stops, position: Size, duty: Duty) -> Minute {
+  require position <= @duties.size
+  claim result == @last_minute_to_leave(stops, position, duty.from)
+
   var stop: Str = garage_stop, since = @hours.start
   if position > 0 {
     (stop, since) = (@duties[position - 1].to.stop, @duties[position - 1].to.at)
   }
 
-  for journey in @journeys {
+  spec (first_stop, free_from) = (stop, since)
+  spec var latest: Int? = none
+  for at, journey in @journeys {
+    invariant every i in 0..at { not (since < @journeys[i].to.at <= duty.from.at) }
+    invariant match latest {
+      none => stop == first_stop and since == free_from
+      some(found) => 0 <= found < at
+        and stop == @journeys[found].to.stop
+        and since == @journeys[found].to.at
+        and free_from < since <= duty.from.at
+        and every i in 0..found { @journeys[i].to.at != since }
+    }
+
+    spec latest = if since < journey.to.at <= duty.from.at { at } else { latest }
     if since < journey.to.at <= duty.from.at { (stop, since) = (journey.to.stop, journey.to.at) }
   }
 

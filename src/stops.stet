@@ -17,7 +17,24 @@ pub type Stops = Map<Text, Stop>
 
 // A direct time serves for both directions, unless the other stop gives its own. Without one, the
 // driver goes by way of the garage.
+pub spec fn travel_time(stops: Stops, from: Str, to: Str) -> Int {
+  opaque
+
+  claim result >= 0
+
+  if from == to { return 0 }
+  if stops.get(from) is some(stop) and stop.minutes_to.has(to) { return stop.minutes_to[to] }
+  if stops.get(to) is some(stop) and stop.minutes_to.has(from) { return stop.minutes_to[from] }
+  distance(stops, from) + distance(stops, to)
+}
+
+spec fn distance(stops: Stops, name: Str) -> Int {
+  if name != garage_stop and stops.get(name) is some(stop) { stop.minutes_from_garage } else { 0 }
+}
+
 pub fn travel_minutes(stops: Stops, from: Str, to: Str) -> Size {
+  claim result == travel_time(stops, from, to)
+
   if from == to { return 0 }
   direct_minutes(stops, from, to)
     else direct_minutes(stops, to, from)

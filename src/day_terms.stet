@@ -1,0 +1,110 @@
+// The terms that the claims about a day use. They follow README.md and NOTES.md, and call none of
+// the code that they judge.
+part of day
+
+// ## Where the driver is
+
+// Where the board last sent the driver, once they've done this many duties and it's this minute.
+spec fn Day.stop_after(self, done: Int, minute: Int) -> Str {
+  previous = @duties.get(done - 1)
+  free_from = previous?.to.at else @hours.start
+  latest = @journeys.find_where(journey => {
+    free_from < journey.to.at <= minute
+      and every other in @journeys { not (journey.to.at < other.to.at <= minute) }
+  })
+
+  if latest is some(at) { return @journeys[at].to.stop }
+  if previous is some(duty) { duty.to.stop } else { garage_stop }
+}
+
+pub spec fn Day.last_minute_to_leave(self, stops: Stops, done: Int, to: Point) -> Int {
+  opaque
+
+  claim result <= to.at
+
+  to.at - travel_time(stops, @stop_after(done, to.at), to.stop)
+}
+
+// A new travel time can't make a journey that has begun start later.
+pub spec fn Day.sets_out(self, stops: Stops, position: Int) -> Int {
+  opaque
+
+  claim if 0 <= position < @duties.size { result <= @duties[position].from.at }
+
+  duty = @duties.get(position) else return @hours.end
+  last_minute = @last_minute_to_leave(stops, position, duty.from)
+  left_at = @departures.get((duty.run_id, duty.from.at)) else return last_minute
+  min(left_at, last_minute)
+}
+
+// ## What the limits ask of a day
+
+// When the driver could be back from a duty. Once they've signed off, that's only asked of their
+// last.
+spec fn Day.is_done_by(self, stops: Stops, position: Int) -> Int {
+  opaque
+
+  duty = @duties.get(position) else return @hours.start
+  has_more = position + 1 < @duties.size
+    or any journey in @journeys { duty.from.at < journey.to.at }
+  if @is_signed_off and has_more { return duty.to.at }
+  duty.to.at + travel_time(stops, duty.to.stop, garage_stop)
+}
+
+spec fn Day.driving_minutes(self) -> Int {
+  @duties.sum(duty => duty.driving.sum(span => span.end - span.start))
+}
+
+// Whether this is wholly before or after work that the driver `leaves` for, `starts` and `ends`.
+spec fn Journey.is_clear_of(self, leaves: Int, starts: Int, ends: Int) -> Bool {
+  if starts < @to.at { ends <= @leaves } else { @to.at <= leaves }
+}
+
+// With these journeys, the driver never has two things to do at once.
+spec fn Day.has_no_clash(self, stops: Stops, journeys: [Journey]) -> Bool {
+  (every j in 0..@duties.size {
+    every i in 0..j { @duties[i].to.at <= @sets_out(stops, j) }
+  })
+    and every j, journey in journeys {
+      (every i, duty in @duties {
+        journey.is_clear_of(@sets_out(stops, i), duty.from.at, duty.to.at)
+      })
+        and every i in 0..j {
+          journey.is_clear_of(journeys[i].leaves, journeys[i].to.at, journeys[i].to.at)
+        }
+    }
+}
+
+// ## A day as stints
+
+spec fn Day.counts_duty_as(self, stops: Stops, position: Int, stint: Stint) -> Bool {
+  0 <= position < @duties.size
+    and stint.leaves == @sets_out(stops, position)
+    and stint.on_bus.start == @duties[position].from.at
+    and stint.on_bus.end == @duties[position].to.at
+    and stint.driving == @duties[position].driving
+    and stint.back_by == @is_done_by(stops, position)
+}
+
+spec fn Journey.is_counted_as(self, stint: Stint) -> Bool {
+  stint.leaves == @leaves
+    and stint.on_bus.start == @to.at
+    and stint.on_bus.end == @to.at
+    and stint.driving.is_empty()
+    and stint.back_by == @to.at
+}
+
+// Each duty and each of these journeys has a stint, and there are no others.
+spec fn Day.is_counted_as(self, stops: Stops, journeys: [Journey], stints: [Stint]) -> Bool {
+  stints.size == @duties.size + journeys.size
+    and (every i in 0..@duties.size {
+      any stint in stints { @counts_duty_as(stops, i, stint) }
+    })
+    and (every journey in journeys {
+      any stint in stints { journey.is_counted_as(stint) }
+    })
+    and every stint in stints {
+      (any i in 0..@duties.size { @counts_duty_as(stops, i, stint) })
+        or any journey in journeys { journey.is_counted_as(stint) }
+    }
+}
