@@ -1,8 +1,9 @@
 // The garage at one minute, and who should be offered what. Nothing here changes anything.
 import ./day { Day, Duty, Garage }
-import ./minutes { Minute, Span }
+import ./minutes { Minute, Span, fit_between }
 import ./run { Run, RunId, ShiftId }
 import ./shift { Offer, Shift }
+import ./stops { garage_stop, travel_time }
 import ./timetable { Legs }
 
 const offer_minutes = 5
@@ -23,7 +24,26 @@ pub data Proposal { driver: Size, run: Size, legs: Legs }
 pub fn Posted.whole(self) -> Legs { @run.timetable.whole() }
 pub fn Posted.duty(self, legs: Legs) -> Duty { Duty(@id, @run.timetable, legs) }
 
+// The legs are open and weren't turned down, and the driver can reach them and keep to the limits.
+spec fn Board.could_work(self, driver: Standby, posted: Posted, legs: Legs) -> Bool {
+  opaque
+
+  legs.to <= posted.run.holders.size
+    and (every leg in legs.from..legs.to { posted.run.holders[leg] is none })
+    and not driver.shift.declined.has(posted.id)
+    and driver.day.can_reach(@garage.stops, @now, posted.duty(legs))
+    and driver.day.plus(posted.duty(legs)).keeps_to(@garage)
+}
+
+spec fn Board.could_go_whole(self, posted: Posted) -> Bool {
+  any driver in @drivers {
+    driver.shift.is_available(@now) and @could_work(driver, posted, posted.whole())
+  }
+}
+
 fn Board.can_take(self, driver: Standby, posted: Posted, legs: Legs) -> Bool {
+  claim result == @could_work(driver, posted, legs)
+
   not driver.shift.declined.has(posted.id)
     and posted.run.is_open(legs)
     and driver.day.has_room_for(@garage, @now, posted.duty(legs))
@@ -31,24 +51,53 @@ fn Board.can_take(self, driver: Standby, posted: Posted, legs: Legs) -> Bool {
 
 // A driver who is deciding about other work still counts, since they may turn that down.
 pub fn Board.has_driver_for_whole(self, posted: Posted) -> Bool {
+  claim result == @could_go_whole(posted)
+
   @drivers.any(driver => {
     driver.shift.standing(@now) is :ready | :deciding and @can_take(driver, posted, posted.whole())
   })
 }
 
+// However the limits are worded, a short run is never cut while an idle driver has time for it.
+pub proof fn idle_driver_keeps_run_whole(board: Board, driver: Standby, posted: Posted) {
+  spec points = posted.run.timetable.points
+  spec (first, last) = (points[0], points[points.size - 1])
+  spec (hours, limits) = (driver.day.hours, board.garage.limits)
+  spec leaves = first.at - travel_time(board.garage.stops, garage_stop, first.stop)
+  spec back_by = last.at + travel_time(board.garage.stops, last.stop, garage_stop)
+
+  require any other in board.drivers { identical(other, driver) }
+  require driver.shift.is_available(board.now), not driver.shift.declined.has(posted.id)
+  require driver.day.duties.is_empty(),
+    driver.day.journeys.is_empty(),
+    driver.day.departures.is_empty()
+  require if hours.last_end is some(last_end) { hours.start - last_end >= limits.min_rest_minutes }
+  require every holder in posted.run.holders { holder is none }
+  require hours.start <= board.now <= leaves,
+    back_by <= hours.end <= hours.start + limits.max_shift_minutes
+  require last.at - leaves <= min(limits.max_minutes_without_break, limits.max_driving_minutes)
+
+  claim if driver.day.plus(posted.duty(posted.whole())) returns _ { board.could_go_whole(posted) }
+
+  if posted.duty(posted.whole()) returns duty {
+    fit_between(duty.driving, first.at, last.at)
+    if driver.day.plus(duty) returns day {
+      prove day.duties.size == 1 and day.duties[0] == duty
+      prove day.sets_out(board.garage.stops, 0) == leaves
+      prove every minute: Int {
+        if day.is_working(board.garage.stops, minute) { leaves <= minute < last.at }
+      }
+
+      prove day.keeps_to(board.garage)
+      prove board.could_work(driver, posted, posted.whole())
+    }
+  }
+}
+
 // The legs keep the driver within the limits, and are either the whole run or part of one that no
 // available driver can take whole.
 spec fn Board.is_fair_to_give(self, driver: Standby, posted: Posted, legs: Legs) -> Bool {
-  @can_take(driver, posted, legs)
-    and @garage.limits.allow(
-      driver.day.hours,
-      driver.day.plus(posted.duty(legs)).stints(@garage.stops),
-    )
-    and (legs == posted.whole() or every other in @drivers {
-      if @can_take(other, posted, posted.whole()) {
-        other.shift.standing(@now) is :away | :off_duty
-      }
-    })
+  @could_work(driver, posted, legs) and (legs == posted.whole() or not @could_go_whole(posted))
 }
 
 spec fn Board.is_fair(self, proposal: Proposal) -> Bool {
@@ -104,11 +153,11 @@ fn Board.next_in_rotation(self, posted: Posted, is_free: [Bool]) -> Size? {
 
   // The driver can take the whole run, and no free driver who could is passed over.
   claim if result is some(next) {
-    next < @drivers.size and is_free[next] and @can_take(@drivers[next], posted, posted.whole())
+    next < @drivers.size and is_free[next] and @could_work(@drivers[next], posted, posted.whole())
   }
 
   claim every ahead in 0..(result else @drivers.size) {
-    not (is_free[ahead] and @can_take(@drivers[ahead], posted, posted.whole()))
+    not (is_free[ahead] and @could_work(@drivers[ahead], posted, posted.whole()))
   }
 
   for position, driver in @drivers {
@@ -140,7 +189,7 @@ fn Board.best_piece(self, driver: Size) -> Proposal? {
 // The piece of one run that starts at the first point where the driver can take over, and goes as
 // far as they can. A longer piece may fit where a shorter one doesn't, by ending nearer the garage.
 fn Board.first_piece(self, driver: Standby, posted: Posted) -> Legs? {
-  claim if result is some(legs) { @can_take(driver, posted, legs) }
+  claim if result is some(legs) { @could_work(driver, posted, legs) }
 
   offered = @offered_legs(posted)
   leg_count = posted.whole().to

@@ -1,11 +1,11 @@
 // A driver's day: the pieces that they hold, and the travel between them.
-import ./limits { Hours, Limits, Stint, are_apart, is_worked }
+import ./limits { Hours, Limits, Stint, are_apart, is_worked, same_work_same_breaks }
 import ./minutes { Minute, Span, are_in_order }
 import ./run { RunId }
 import ./stops { Stops, garage_stop, travel_minutes, travel_time }
 import ./timetable { Legs, Point, Timetable }
 
-part day_terms
+part day_terms, proofs/day
 
 pub data Garage { limits: Limits, stops: Stops }
 
@@ -197,7 +197,11 @@ pub fn Day.back_after_sign_off(self, stops: Stops, now: Minute) -> Minute {
 }
 
 pub fn Day.is_within_limits(self, garage: Garage) -> Bool {
-  garage.limits.allow(@hours, @stints(garage.stops))
+  claim result == @keeps_to(garage)
+
+  stints = @stints(garage.stops)
+  proof stints_stand_for_day(self, garage, stints)
+  garage.limits.allow(@hours, stints)
 }
 
 fn Day.position_for(self, duty: Duty) -> Size {
@@ -205,6 +209,11 @@ fn Day.position_for(self, duty: Duty) -> Size {
 }
 
 pub fn Day.plus(self, take duty: Duty) -> Day {
+  spec earlier = @duties.count(held => held.from.at <= (old duty).from.at)
+  claim result.duties == @duties[..earlier] + [old duty] + @duties[earlier..]
+  claim identical(result, Day { ..self, duties: result.duties })
+  claim if @is_in_order() { result.is_in_order() }
+
   var day = copy self
   day.duties.insert(@position_for(duty), duty)
   day
@@ -217,20 +226,30 @@ pub fn Day.leave_time(self, stops: Stops, duty: Duty) -> Minute {
 
 // Whether the driver is already on their way to the duty at this position.
 pub fn Day.has_set_out_for(self, stops: Stops, now: Minute, position: Size) -> Bool {
+  claim result == (@sets_out(stops, position) < now)
+
   @leave_by(stops, position) < now
 }
 
 // The last minute at which the driver could take on a duty. After that they're too late for it, or
 // on their way to the one that would follow it.
 pub fn Day.last_chance(self, stops: Stops, duty: Duty) -> Minute {
+  claim every minute: Int {
+    @can_reach(stops, minute, duty)
+      == (minute <= result and every journey in @journeys { journey.to.at <= duty.from.at })
+  }
+
   (position, leaves) = (@position_for(duty), @leave_time(stops, duty))
   if position < @duties.size { min(leaves, @leave_by(stops, position)) } else { leaves }
 }
 
 pub fn Day.has_room_for(self, garage: Garage, now: Minute, duty: Duty) -> Bool {
   claim if result {
-    garage.limits.allow(@hours, @plus(duty).stints(garage.stops))
+    @can_reach(garage.stops, now, duty) and @plus(duty).keeps_to(garage)
   }
+
+  // Nobody is turned away for any other reason.
+  claim if @can_reach(garage.stops, now, duty) and @plus(duty).keeps_to(garage) { result }
 
   now <= @last_chance(garage.stops, duty)
     and @journeys.all(journey => journey.to.at <= duty.from.at)

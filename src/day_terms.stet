@@ -2,6 +2,12 @@
 // the code that they judge.
 part of day
 
+pub spec fn Day.is_in_order(self) -> Bool {
+  every j in 0..@duties.size {
+    every i in 0..j { @duties[i].from.at <= @duties[j].from.at }
+  }
+}
+
 // ## Where the driver is
 
 // Where the board last sent the driver, once they've done this many duties and it's this minute.
@@ -73,6 +79,38 @@ spec fn Day.has_no_clash(self, stops: Stops, journeys: [Journey]) -> Bool {
           journey.is_clear_of(journeys[i].leaves, journeys[i].to.at, journeys[i].to.at)
         }
     }
+}
+
+// The driver is driving, or is on their way to a piece, even one that was taken back.
+pub spec fn Day.is_working(self, stops: Stops, minute: Int) -> Bool {
+  (any i, duty in @duties {
+    @sets_out(stops, i) <= minute < duty.from.at or any span in duty.driving { span.has(minute) }
+  }) or any journey in @journeys { journey.leaves <= minute < journey.to.at }
+}
+
+pub spec fn Day.keeps_to(self, garage: Garage) -> Bool {
+  opaque
+
+  if @duties.is_empty() and @journeys.is_empty() { return true }
+  (allowed, stops) = (garage.limits, garage.stops)
+  end = min(@hours.end, @hours.start + allowed.max_shift_minutes)
+  (if @hours.last_end is some(last_end) { @hours.start - last_end >= allowed.min_rest_minutes })
+    and (every i in 0..@duties.size {
+      @hours.start <= @sets_out(stops, i) and @is_done_by(stops, i) <= end
+    })
+    and (every journey in @journeys { @hours.start <= journey.leaves and journey.to.at <= end })
+    and @has_no_clash(stops, @journeys)
+    and @driving_minutes() <= allowed.max_driving_minutes
+    and allowed.has_breaks(minute => @is_working(stops, minute))
+}
+
+// The driver needn't have left for this duty yet, and hasn't set out for anything that comes after
+// it.
+pub spec fn Day.can_reach(self, stops: Stops, now: Int, duty: Duty) -> Bool {
+  done = @duties.count(held => held.from.at <= duty.from.at)
+  now <= @last_minute_to_leave(stops, done, duty.from)
+    and (done == @duties.size or now <= @sets_out(stops, done))
+    and every journey in @journeys { journey.to.at <= duty.from.at }
 }
 
 // ## A day as stints

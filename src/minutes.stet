@@ -22,6 +22,14 @@ pub spec fn are_in_order(spans: [Span]) -> Bool {
   }
 }
 
+pub proof fn fit_between(spans: [Span], start: Int, end: Int) {
+  require start <= end, are_in_order(spans)
+  require every span in spans { start <= span.start and span.end <= end }
+  claim spans.sum(span => span.end - span.start) <= end - start
+
+  if spans.last() is some(last) { fit_between(spans[..spans.size - 1], start, last.start) }
+}
+
 pub fn Span.overlap(self, other: Span) -> Span? {
   (start, end) = (max(@start, other.start), min(@end, other.end))
   if start < end { Span { start, end } } else { none }

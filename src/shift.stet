@@ -39,7 +39,14 @@ pub fn Shift.expect_back(edit self, minute: Minute) {
 // A driver who lets an offer lapse is `away` until they next ask for work.
 pub type Standing = ready | deciding | away | off_duty
 
+// The driver is on duty, and hasn't let an offer lapse.
+pub spec fn Shift.is_available(self, now: Int) -> Bool {
+  not @is_signed_off and now < @hours.end and if @offer is some(offer) { now <= offer.answer_by }
+}
+
 pub fn Shift.standing(self, now: Minute) -> Standing {
+  claim (result is :ready | :deciding) == @is_available(now)
+
   if @is_signed_off or now >= @hours.end { return :off_duty }
   offer = @offer else return :ready
   if now <= offer.answer_by { :deciding } else { :away }

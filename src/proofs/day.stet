@@ -1,0 +1,19 @@
+// Why checking a day's stints is the same as checking its duties and journeys.
+part of day
+
+proof fn stints_stand_for_day(day: Day, garage: Garage, stints: [Stint]) {
+  require day.is_counted_as(garage.stops, day.journeys, stints)
+  claim every stint in stints { stint.is_well_formed() }
+  claim garage.limits.has_breaks(minute => is_worked(stints, minute))
+    == garage.limits.has_breaks(minute => day.is_working(garage.stops, minute))
+
+  prove every minute: Int {
+    is_worked(stints, minute) == day.is_working(garage.stops, minute)
+  }
+
+  same_work_same_breaks(
+    garage.limits,
+    minute => is_worked(stints, minute),
+    minute => day.is_working(garage.stops, minute),
+  )
+}
