@@ -22,13 +22,7 @@ pub type Duty {
 
 pub fn Duty.new(run_id: Str, timetable: Timetable, legs: Legs) -> Duty {
   require legs.to < timetable.points.size
-  claim result.run_id == run_id and result.legs == legs
-  claim result.from == timetable.points[legs.from] and result.to == timetable.points[legs.to]
-  claim every minute: Int {
-    (any span in result.driving { span.has(minute) })
-      == (result.from.at <= minute < result.to.at
-        and any trip in timetable.trips { trip.from.at <= minute < trip.to.at })
-  }
+  claim result.run_id == run_id and result.legs == legs and result.follows(timetable)
 
   Duty {
     run_id,

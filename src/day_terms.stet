@@ -2,6 +2,20 @@
 // the code that they judge.
 part of day
 
+// The duty starts and ends with its legs, and its driving is their minutes that are on a trip.
+pub spec fn Duty.follows(self, timetable: Timetable) -> Bool {
+  opaque
+
+  @legs.to < timetable.points.size
+    and @from == timetable.points[@legs.from]
+    and @to == timetable.points[@legs.to]
+    and every minute: Int {
+      (any span in @driving { span.has(minute) })
+        == (@from.at <= minute < @to.at
+          and any trip in timetable.trips { trip.from.at <= minute < trip.to.at })
+    }
+}
+
 pub spec fn Day.is_in_order(self) -> Bool {
   every j in 0..@duties.size {
     every i in 0..j { @duties[i].from.at <= @duties[j].from.at }

@@ -225,12 +225,12 @@ pub fn sign_off(edit state: State, now: Minute, shift_id: Str) {
 
 // Once a driver has started on a run it has to stay, because it counts toward their limits.
 pub fn cancel_run(edit state: State, now: Minute, run_id: Str) {
-  pieces = error.found(state.runs.get(run_id)).pieces()
-  if pieces.any(piece => piece.holder is not none and piece.from.at < now) {
+  run = error.found(state.runs.get(run_id))
+  if run.pieces().any(piece => piece.holder is not none and piece.from.at < now) {
     refuse(:run_under_way)
   }
 
-  for shift_id in Set.of(pieces.filter_map(piece => piece.holder)) {
+  for shift_id in run.shift_ids() {
     _ = give_up(edit state, now, shift_id, duty => duty.run_id == run_id)
   }
 

@@ -40,6 +40,18 @@ pub fn Run.set_holder(edit self, legs: Legs, holder: ShiftId?) {
   for leg in legs.from..legs.to { @holders[leg] = holder }
 }
 
+// Those who hold any of the run, each once.
+pub fn Run.shift_ids(self) -> List<ShiftId> {
+  claim every id: ShiftId { result.has(id) == @holders.has(id) }
+
+  var shift_ids = List<ShiftId>()
+  for holder in @holders {
+    if holder is some(id) { shift_ids.push_unique(id) }
+  }
+
+  shift_ids
+}
+
 // Legs in a row that have the same holder, or are all open.
 pub data Piece { legs: Legs, from: Point, to: Point, holder: ShiftId? }
 
@@ -54,6 +66,10 @@ pub fn Run.pieces(self) -> List<Piece> {
   claim every minute: Int {
     count_holding(result, minute)
       == if points[0].at <= minute < points[points.size - 1].at { 1 } else { 0 }
+  }
+
+  claim every leg in 0..@holders.size {
+    any piece in result { piece.legs.from <= leg < piece.legs.to }
   }
 
   // A piece begins and ends at the run's start, a handover or the run's end.
@@ -77,6 +93,10 @@ pub fn Run.pieces(self) -> List<Piece> {
     invariant if leg == @holders.size { from == leg }
     invariant every earlier in from..=leg {
       if earlier < @holders.size { @holders[earlier] == @holders[from] }
+    }
+
+    invariant every earlier in 0..from {
+      any piece in pieces { piece.legs.from <= earlier < piece.legs.to }
     }
 
     invariant every minute: Int {
