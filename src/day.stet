@@ -127,6 +127,9 @@ pub fn Day.leave_by(self, stops: Stops, position: Size) -> Minute {
 
 // The travel to the duty at this position, from when the driver sets out.
 pub fn Day.journey_to(self, stops: Stops, position: Size) -> Journey {
+  require position < @duties.size
+  claim result.leaves == @left_at(stops, position) and result.to == @duties[position].from
+
   duty = @duties[position]
   leaves = @departures.get((duty.run_id, duty.from.at)) else @leave_by(stops, position)
   Journey { leaves, to: duty.from }
@@ -272,6 +275,14 @@ pub fn Day.first_relief(
   duty: Duty,
   timetable: Timetable,
 ) -> Size {
+  claim duty.legs.from <= result <= duty.legs.to
+  claim (result == duty.legs.from) == (now <= duty.from.at)
+  claim if duty.legs.from < result < duty.legs.to {
+    now <= timetable.points[result].at
+      and @plus(Duty(duty.run_id, timetable, Legs { from: duty.legs.from, to: result }))
+        .keeps_to(garage)
+  }
+
   if now <= duty.from.at { return duty.legs.from }
   for to in duty.legs.from + 1..duty.legs.to {
     driven = Duty(duty.run_id, timetable, Legs { from: duty.legs.from, to })

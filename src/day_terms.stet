@@ -57,6 +57,16 @@ pub spec fn Day.sets_out(self, stops: Stops, position: Int) -> Int {
   min(left_at, last_minute)
 }
 
+// When the driver set out, or will. Unlike `sets_out`, a longer travel time doesn't move it once
+// they have.
+pub spec fn Day.left_at(self, stops: Stops, position: Int) -> Int {
+  opaque
+
+  duty = @duties.get(position) else return @hours.end
+  left_at = @departures.get((duty.run_id, duty.from.at)) else return @sets_out(stops, position)
+  left_at
+}
+
 // ## What the limits ask of a day
 
 // When the driver could be back from a duty. Once they've signed off, that's only asked of their
@@ -81,7 +91,7 @@ spec fn Journey.is_clear_of(self, leaves: Int, starts: Int, ends: Int) -> Bool {
 }
 
 // With these journeys, the driver never has two things to do at once.
-spec fn Day.has_no_clash(self, stops: Stops, journeys: [Journey]) -> Bool {
+pub spec fn Day.has_no_clash(self, stops: Stops, journeys: [Journey]) -> Bool {
   (every j in 0..@duties.size {
     every i in 0..j { @duties[i].to.at <= @sets_out(stops, j) }
   })

@@ -1,10 +1,11 @@
 // Each thing that a dispatcher or a driver can do, as a change to the State. A refusal may come
 // after an edit, so these have to run in a transaction.
 import error
-import ./day { Day, Duty }
+import ./day { Duty }
 import ./limits { Hours, Limits }
 import ./minutes { Minute }
 import ./refusal { refuse }
+import ./relief { Choice }
 import ./run { Run, RunId, ShiftId }
 import ./shift { Offer, Shift }
 import ./state { State }
@@ -238,30 +239,20 @@ pub fn cancel_run(edit state: State, now: Minute, run_id: Str) {
   withdraw_stale_offers(edit state, now)
 }
 
-// Opens what's left of the chosen duties, and any later ones that the driver could only do because
-// of them, as when one was their ride to the next. A journey that has begun still stands. Returns
+// Opens what the driver can give up of the chosen duties, and whatever they lose with them. Returns
 // whether anything was opened.
 fn give_up(edit state: State, now: Minute, shift_id: Str, is_chosen: fn(Duty) -> Bool) -> Bool {
   (garage, day) = (state.garage(), state.day(shift_id))
-  var kept = Day { ..day, duties: [] }, has_opened = false
-  for position, duty in day.duties {
-    timetable = state.run(duty.run_id).timetable
-    relief = if is_chosen(duty) {
-      kept.first_relief(garage, now, duty, timetable)
-    } else if has_opened and not kept.has_room_for(garage, now, duty) {
-      duty.legs.from
-    } else {
-      duty.legs.to
-    }
+  choices = day.duties.map(duty => Choice {
+    timetable: state.run(duty.run_id).timetable,
+    is_chosen: is_chosen(duty),
+  })
 
-    if duty.legs.from < relief {
-      kept.duties.push(Duty(duty.run_id, timetable, Legs { from: duty.legs.from, to: relief }))
-    } else if day.has_set_out_for(garage.stops, now, position) {
-      kept.journeys.push(day.journey_to(garage.stops, position))
-    }
-
-    if relief < duty.legs.to {
-      state.set_holder(duty.run_id, Legs { from: relief, to: duty.legs.to }, none)
+  relief.Relief { kept, points } = relief.plan(day, garage, now, choices)
+  var has_opened = false
+  for i, duty in day.duties {
+    if points[i] < duty.legs.to {
+      state.set_holder(duty.run_id, Legs { from: points[i], to: duty.legs.to }, none)
       has_opened = true
     }
   }

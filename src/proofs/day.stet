@@ -17,3 +17,12 @@ proof fn stints_stand_for_day(day: Day, garage: Garage, stints: [Stint]) {
     minute => day.is_working(garage.stops, minute),
   )
 }
+
+pub proof fn later_work_changes_no_travel(day: Day, longer: Day, stops: Stops) {
+  require longer.hours == day.hours, longer.journeys == day.journeys
+  require day.duties.is_prefix_of(longer.duties)
+  claim every i, duty in day.duties {
+    longer.last_minute_to_leave(stops, i, duty.from)
+      == day.last_minute_to_leave(stops, i, duty.from)
+  }
+}
