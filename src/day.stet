@@ -171,13 +171,22 @@ fn Day.leave_time_at(self, stops: Stops, position: Size, duty: Duty) -> Minute {
 }
 
 // Where the board last sent the driver, and when they get there.
-fn Day.last_place(self) -> Point {
+pub fn Day.last_place(self) -> Point {
+  claim @ends_at(result)
+
   ends = @duties.map(duty => duty.to) + @journeys.map(journey => journey.to)
   ends.max_by(end => end.at) else Point { stop: garage_stop, at: @hours.start }
 }
 
+// The soonest that the driver could be at the garage, if they don't leave before this minute.
+pub spec fn Day.back_at(self, stops: Stops, leaves: Int) -> Int {
+  max(leaves, @last_place().at) + travel_time(stops, @last_place().stop, garage_stop)
+}
+
 // The driver's travel to the garage, if they leave as soon as they can.
 pub fn Day.way_back(self, stops: Stops, now: Minute) -> Span {
+  claim result.start == max(now, @last_place().at) and result.end == @back_at(stops, now)
+
   place = @last_place()
   start = max(now, place.at)
   Span { start, end: start + travel_minutes(stops, place.stop, garage_stop) }
@@ -186,11 +195,13 @@ pub fn Day.way_back(self, stops: Stops, now: Minute) -> Span {
 // When a driver who signs off now is taken to be back, once they've given up what they can. On the
 // bus or at the garage, that allows for the way back from any of their pieces.
 pub fn Day.back_after_sign_off(self, stops: Stops, now: Minute) -> Minute {
+  claim result >= @back_at(stops, now)
+
   way_back = @way_back(stops, now)
   is_on_bus = @duties.any(duty => now < duty.to.at)
   is_at_garage = @last_place().stop == garage_stop and way_back.start == now
   if not is_on_bus and not is_at_garage { return way_back.end }
-  max(now, @stints(stops).map(stint => stint.back_by).max() else @hours.start)
+  max(way_back.end, @stints(stops).map(stint => stint.back_by).max() else @hours.start)
 }
 
 pub fn Day.is_within_limits(self, garage: Garage) -> Bool {

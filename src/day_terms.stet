@@ -67,6 +67,17 @@ pub spec fn Day.left_at(self, stops: Stops, position: Int) -> Int {
   left_at
 }
 
+// The board sent the driver here, and nowhere after it.
+spec fn Day.ends_at(self, place: Point) -> Bool {
+  if @duties.is_empty() and @journeys.is_empty() {
+    return place.stop == garage_stop and place.at == @hours.start
+  }
+
+  ((any duty in @duties { duty.to == place }) or any journey in @journeys { journey.to == place })
+    and (every duty in @duties { duty.to.at <= place.at })
+    and every journey in @journeys { journey.to.at <= place.at }
+}
+
 // ## What the limits ask of a day
 
 // When the driver could be back from a duty. Once they've signed off, that's only asked of their

@@ -49,22 +49,11 @@ fn makes_someone_late(state: State, now: Minute, old_stops: Stops) -> Bool {
 fn follow_new_travel_times(edit state: State, now: Minute, old_stops: Stops) {
   new_stops = state.garage().stops
   for id in state.unfinished_shifts(now) {
-    day = state.day(id)
-    for i, duty in day.duties {
-      left_at = day.leave_by(old_stops, i)
-      if left_at < now and left_at != day.leave_by(new_stops, i) {
-        state.edit_shift(id, shift => {
-          _ = shift.departures.get_or_insert((duty.run_id, duty.from.at), left_at)
-        })
-      }
-    }
-
-    (old_way, new_way) = (day.way_back(old_stops, now), day.way_back(new_stops, now))
-    if old_way == new_way { continue }
-    state.edit_shift(id, shift => {
-      leaves = min(old_way.start, shift.rest_start() - old_way.length())
-      shift.expect_back(leaves + new_way.length())
-    })
+    (day, was) = (state.day(id), state.shift(id))
+    var shift = copy was
+    shift.keep_departures(day, old_stops, new_stops, now)
+    shift.follow_new_way_back(day, old_stops, new_stops, now)
+    if shift != was { state.shifts.put(id, shift) }
   }
 }
 
@@ -210,17 +199,10 @@ pub fn release(edit state: State, now: Minute, shift_id: Str, run_id: Str) {
   withdraw_stale_offers(edit state, now)
 }
 
-// The shift ends once the driver could be back at the garage, but no later than it would have,
-// since they'd have left in time for that.
 pub fn sign_off(edit state: State, now: Minute, shift_id: Str) {
   _ = give_up(edit state, now, shift_id, _ => true)
-  back_by = state.day(shift_id).back_after_sign_off(state.garage().stops, now)
-  state.edit_shift(shift_id, shift => {
-    shift.hours.end = min(shift.hours.end, back_by)
-    shift.is_signed_off = true
-    shift.offer = none
-  })
-
+  (garage, day) = (state.garage(), state.day(shift_id))
+  state.edit_shift(shift_id, shift => shift.sign_off(day, garage.stops, now))
   withdraw_stale_offers(edit state, now)
 }
 
@@ -257,13 +239,9 @@ fn give_up(edit state: State, now: Minute, shift_id: Str, is_chosen: fn(Duty) ->
     }
   }
 
-  if not has_opened { return false }
+  if has_opened {
+    state.edit_shift(shift_id, shift => shift.lose_work(kept, garage.stops, now))
+  }
 
-  // The driver was counting on that work, so they haven't left for the garage yet.
-  state.edit_shift(shift_id, shift => {
-    shift.journeys = kept.journeys
-    shift.expect_back(kept.way_back(garage.stops, now).end)
-  })
-
-  true
+  has_opened
 }

@@ -1,8 +1,9 @@
 // One driver's time on standby, from signing in until they're off duty.
-import ./day { Departures, Journey }
+import ./day { Day, Departures, Journey, later_work_changes_no_travel }
 import ./limits { Hours }
 import ./minutes { Minute }
 import ./run { RunId }
+import ./stops { Stops, garage_stop, travel_time }
 import ./timetable { Legs }
 
 // Work that's kept for a driver through the minute `answer_by`. The run doesn't change unless they
@@ -34,6 +35,90 @@ pub fn Shift.expect_back(edit self, minute: Minute) {
   claim @rest_start() == max(minute, old @hours.end)
 
   @late_return = if minute > @hours.end { minute } else { none }
+}
+
+// `kept` is what's left of the driver's day. They were counting on the rest, so they haven't left
+// for the garage yet.
+pub fn Shift.lose_work(edit self, kept: Day, stops: Stops, now: Minute) {
+  claim @journeys == kept.journeys and @hours == old @hours
+  claim @rest_start() == max(@hours.end, kept.back_at(stops, now))
+
+  @journeys = kept.journeys
+  @expect_back(kept.way_back(stops, now).end)
+}
+
+// The shift ends once the driver could be back at the garage, but no later than it would have,
+// since they'd have left in time for that.
+pub fn Shift.sign_off(edit self, day: Day, stops: Stops, now: Minute) {
+  // However long they've waited at a stop, rest comes sooner only if they could be back by leaving
+  // now.
+  claim @rest_start() == (old self).rest_start() or day.back_at(stops, now) <= @rest_start()
+  claim @journeys == old @journeys and not @is_available(now)
+
+  @hours.end = min(@hours.end, day.back_after_sign_off(stops, now))
+  @is_signed_off = true
+  @offer = none
+}
+
+// A driver who has left for the garage did so by the old travel times.
+pub fn Shift.follow_new_way_back(
+  edit self,
+  day: Day,
+  old_stops: Stops,
+  new_stops: Stops,
+  now: Minute,
+) {
+  spec was_to_leave =
+    (old self).rest_start() - travel_time(old_stops, day.last_place().stop, garage_stop)
+  claim if day.last_place().at <= was_to_leave {
+    day.back_at(new_stops, min(now, was_to_leave)) <= @rest_start()
+  }
+
+  (old_way, new_way) = (day.way_back(old_stops, now), day.way_back(new_stops, now))
+  if old_way == new_way { return }
+  leaves = min(old_way.start, @rest_start() - old_way.length())
+  @expect_back(leaves + new_way.length())
+}
+
+// Records when the driver set out for each piece, where the new travel times would say otherwise.
+pub fn Shift.keep_departures(edit self, day: Day, old_stops: Stops, new_stops: Stops, now: Minute) {
+  spec is_sound =
+    identical(day.departures, old @departures) and day.has_no_clash(old_stops, day.journeys)
+  claim if is_sound {
+    every i in 0..day.duties.size {
+      if day.sets_out(old_stops, i) < now {
+        Day { ..day, departures: @departures }.left_at(new_stops, i) == day.left_at(old_stops, i)
+      }
+    }
+  }
+
+  for position, duty in day.duties {
+    invariant if is_sound {
+      every i, held in day.duties {
+        key = (held.run_id, held.from.at)
+        left = day.sets_out(old_stops, i)
+        if i < position
+            and left < now
+            and left != day.sets_out(new_stops, i)
+            and not day.departures.has(key) {
+          @departures.get(key) is some(recorded) and recorded == left
+        } else {
+          @departures.get(key) == day.departures.get(key)
+        }
+      }
+    }
+
+    prove if is_sound {
+      every i, held in day.duties { i == position or held.from.at != duty.from.at }
+    }
+
+    left_at = day.leave_by(old_stops, position)
+    if left_at < now and left_at != day.leave_by(new_stops, position) {
+      _ = @departures.get_or_insert((duty.run_id, duty.from.at), left_at)
+    }
+  }
+
+  proof later_work_changes_no_travel(day, Day { ..day, departures: @departures }, new_stops)
 }
 
 // A driver who lets an offer lapse is `away` until they next ask for work.
