@@ -137,6 +137,18 @@ pub fn Day.journey_to(self, stops: Stops, position: Size) -> Journey {
 
 // All the travel that the driver has set out on, whether or not they still hold its piece.
 pub fn Day.journeys_begun(self, stops: Stops, now: Minute) -> List<Journey> {
+  claim every journey in @journeys {
+    if journey.leaves < min(now, journey.to.at) { result.has(journey) }
+  }
+
+  claim every i, duty in @duties {
+    if @left_at(stops, i) < min(now, duty.from.at) {
+      any journey in result {
+        journey.leaves == @left_at(stops, i) and journey.to == duty.from
+      }
+    }
+  }
+
   journeys = @journeys + List.filled_by(@duties.size, i => @journey_to(stops, i))
   journeys.filter(journey => journey.leaves < min(now, journey.to.at))
 }

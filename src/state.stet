@@ -8,7 +8,7 @@ import ./limits { Hours, Limits, Stint, usual_limits }
 import ./minutes { Minute }
 import ./run { Run, RunId, ShiftId }
 import ./shift { Shift }
-import ./stops { Stop }
+import ./stops { Stop, Stops }
 import ./timetable { Legs }
 
 pub data RunIndexes { end: store.Index<Int>, holder: store.Index<ShiftId> }
@@ -292,10 +292,11 @@ pub State is saved_state.Stored {
       }),
     )
 
-    (garage, changed) = (after.garage(), changed_days(before, after, now))
+    garage = after.garage()
+    changed = changed_days(before, after, now).map(id => (id, after.day(id)))
     tx.guard_rule(
       "nobody is assigned beyond the limits",
-      changed.all(id => after.day(id).is_within_limits(garage)),
+      changed.all(((_, day)) => day.is_within_limits(garage)),
     )
 
     tx.guard_rule(
@@ -328,20 +329,26 @@ pub State is saved_state.Stored {
     )
 
     old_stops = before.garage().stops
-    tx.guard_rule("a journey that has begun always stands", changed.all(id => {
+    tx.guard_rule("a journey that has begun always stands", changed.all(((id, day)) => {
       if not before.shifts.has(id) { return true }
-      stints = after.day(id).stints(garage.stops)
+      stints = day.stints(garage.stops)
       before.day(id).journeys_begun(old_stops, now).all(journey => counts_journey(stints, journey))
     }))
 
     tx.guard_rule(
       "rest never starts before a driver could get back from their last stop",
-      changed.all(id => {
-        day = after.day(id)
-        day.way_back(garage.stops, day.hours.start).end <= after.shift(id).rest_start()
+      changed.all(((id, day)) => {
+        leaves = soonest_start_back(before, old_stops, now, id)
+        day.way_back(garage.stops, leaves).end <= after.shift(id).rest_start()
       }),
     )
   }
+}
+
+// A driver hasn't yet left for the garage, unless they had to so as to be there when expected.
+fn soonest_start_back(before: State, stops: Stops, now: Minute, shift_id: Str) -> Minute {
+  shift = before.shifts.get(shift_id) else return now
+  min(now, shift.rest_start() - before.day(shift_id).way_back(stops, now).length())
 }
 
 fn has_same_setup(before: State, after: State) -> Bool {

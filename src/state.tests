@@ -3,6 +3,7 @@
 
 import ./limits { Hours }
 import ./samples { hour, hourly_loop, point, trip }
+import ./shift { Offer }
 import ./timetable { Timetable }
 
 const driver = 0
@@ -171,4 +172,33 @@ test "rest never starts before a driver could get back from their last stop" {
   expect broken_rule_from(before, driver, state => {
     state.edit_shift("bo", shift => shift.late_return = none)
   }) == rule
+}
+
+// Bo has waited at Harbor since 03:00.
+fn with_bo_at_harbor(until: Int) -> State {
+  var state = starting_state()
+  state.shifts.put("bo", shift_of("bo", hour(2), until))
+  state.runs.put("7", Run("7", Timetable([trip("garage", hour(2), "Harbor", hour(3))], [])))
+  hold(edit state, "7", 0, 1, "bo")
+  state
+}
+
+test "time spent waiting at a stop doesn't count as the way back" {
+  rule = "rest never starts before a driver could get back from their last stop"
+  (until, broken) = each((hour(5), rule), (hour(5, 19), rule), (hour(5, 20), ""))
+  expect broken_rule_from(with_bo_at_harbor(hour(12)), driver, state => {
+    state.edit_shift("bo", shift => {
+      shift.hours.end = until
+      shift.is_signed_off = true
+    })
+  }) == broken
+}
+
+test "a longer way back counts from when the driver had to leave" {
+  rule = "rest never starts before a driver could get back from their last stop"
+  (back_at, broken) = each((hour(5, 19), rule), (hour(5, 20), ""))
+  expect broken_rule_from(with_bo_at_harbor(hour(5, 10)), dispatcher, state => {
+    state.stops.put("Harbor", Stop { minutes_from_garage: 30 })
+    state.edit_shift("bo", shift => shift.expect_back(back_at))
+  }) == broken
 }
