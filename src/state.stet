@@ -342,7 +342,47 @@ pub State is saved_state.Stored {
         day.way_back(garage.stops, leaves).end <= after.shift(id).rest_start()
       }),
     )
+
+    tx.guard_rule(
+      "nobody gets or keeps work that they should already have left for",
+      changed.all(((id, day)) => {
+        begun = if before.shifts.has(id) {
+          duties_begun(before.day(id), old_stops, now)
+        } else {
+          []
+        }
+
+        duties_begun(day, garage.stops, now).all(duty => begun.has(duty))
+      }),
+    )
+
+    tx.guard_rule(
+      "an offer lasts only while its driver can reach it and do it",
+      changed.all(((id, _)) => has_room_for_offer(after, garage, now, id))
+        and after.shifts.all_changes(
+          before.shifts,
+          (id, _, _) => has_room_for_offer(after, garage, now, id),
+        ),
+    )
   }
+}
+
+// The run and the start of each duty that the driver has set out for.
+fn duties_begun(day: Day, stops: Stops, now: Minute) -> List<(RunId, Minute)> {
+  var begun = List<(RunId, Minute)>()
+  for position, duty in day.duties {
+    if day.has_set_out_for(stops, now, position) { begun.push((duty.run_id, duty.from.at)) }
+  }
+
+  begun
+}
+
+fn has_room_for_offer(state: State, garage: Garage, now: Minute, shift_id: Str) -> Bool {
+  shift = state.shifts.get(shift_id) else return true
+  offer = shift.live_offer(now) else return true
+  run = state.runs.get(offer.run_id) else return false
+  state.day(shift_id)
+    .has_room_for(garage, offer.answer_by, Duty(offer.run_id, run.timetable, offer.legs))
 }
 
 // A driver hasn't yet left for the garage, unless they had to so as to be there when expected.

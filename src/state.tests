@@ -202,3 +202,47 @@ test "a longer way back counts from when the driver had to leave" {
     state.edit_shift("bo", shift => shift.expect_back(back_at))
   }) == broken
 }
+
+test "nobody gets work that they should already have left for" {
+  rule = "nobody gets or keeps work that they should already have left for"
+  var before = with_bo_at_harbor(hour(12))
+  (departs, broken) = each((hour(5, 29), rule), (hour(5, 30), ""))
+  before.runs.put("8", Run("8", Timetable([trip("Central", departs, "Central", hour(6))], [])))
+  expect broken_rule_from(before, driver, state => hold(edit state, "8", 0, 1, "bo")) == broken
+}
+
+// Bo's bus from Harbor at 05:05 gets him to Central in time for run 9, which he doesn't hold yet.
+fn with_a_ride_for_bo(next_departs: Int) -> State {
+  var state = with_bo_at_harbor(hour(12))
+  state.runs.put("8", Run("8", Timetable([trip("Harbor", hour(5, 5), "Central", hour(5, 15))], [])))
+  state.runs.put("9", Run("9", Timetable([trip("Central", next_departs, "Central", hour(7))], [])))
+  hold(edit state, "8", 0, 1, "bo")
+  state
+}
+
+test "nobody keeps work that they can't reach without a ride that they lost" {
+  rule = "nobody gets or keeps work that they should already have left for"
+  (departs, broken) = each((hour(5, 29), rule), (hour(5, 30), ""))
+  var before = with_a_ride_for_bo(departs)
+  hold(edit before, "9", 0, 1, "bo")
+  expect broken_rule_from(before, driver, state => hold(edit state, "8", 0, 1, none)) == broken
+}
+
+fn offer_to_bo(edit state: State, answer_by: Int) {
+  offer = Offer { id: "offer", run_id: "9", legs: Legs { from: 0, to: 1 }, answer_by }
+  state.edit_shift("bo", shift => shift.offer = offer)
+}
+
+test "an offer lasts only while its driver can reach it and do it" {
+  rule = "an offer lasts only while its driver can reach it and do it"
+  var before = with_a_ride_for_bo(hour(5, 32))
+  expect broken_rule_from(before, driver, state => offer_to_bo(edit state, hour(5, 32))) == ""
+  expect broken_rule_from(before, driver, state => offer_to_bo(edit state, hour(5, 33))) == rule
+
+  (answer_by, broken) = each((hour(5, 3), rule), (hour(5, 2), ""))
+  offer_to_bo(edit before, answer_by)
+  expect broken_rule_from(before, driver, state => hold(edit state, "8", 0, 1, none)) == broken
+  expect broken_rule_from(before, dispatcher, state => state.limits.max_driving_minutes = 158) == ""
+  expect broken_rule_from(before, dispatcher, state => state.limits.max_driving_minutes = 157)
+    == rule
+}
