@@ -106,8 +106,63 @@ spec fn Board.is_fair(self, proposal: Proposal) -> Bool {
     and @is_fair_to_give(@drivers[proposal.driver], @runs[proposal.run], proposal.legs)
 }
 
+// The driver is available, had no offer, and gets none of these.
+spec fn Board.is_free_after(self, proposals: [Proposal], position: Int) -> Bool {
+  @drivers.get(position) is some(driver)
+    and driver.shift.is_available(@now)
+    and driver.shift.offer is none
+    and every proposal in proposals { proposal.driver != position }
+}
+
+// The driver would have to set out for the run within ten minutes.
+spec fn Board.is_urgent(self, driver: Standby, posted: Posted) -> Bool {
+  opaque
+
+  start = posted.run.timetable.points[0]
+  done = driver.day.duties.count(held => held.from.at <= start.at)
+  driver.day.last_minute_to_leave(@garage.stops, done, start) <= @now + 10
+}
+
+// Work goes to a free driver. A whole run passes over nobody who is free and could take it, unless
+// it's urgent for the asker.
+spec fn Board.is_in_turn(self, asker: Int, earlier: [Proposal], proposal: Proposal) -> Bool {
+  opaque
+
+  posted = @runs.get(proposal.run) else return false
+  driver = @drivers.get(proposal.driver) else return false
+  if not @is_free_after(earlier, proposal.driver) { return false }
+  if proposal.driver == asker and (proposal.legs != posted.whole() or @is_urgent(driver, posted)) {
+    return true
+  }
+
+  every ahead in 0..proposal.driver {
+    not (@is_free_after(earlier, ahead) and @could_work(@drivers[ahead], posted, posted.whole()))
+  }
+}
+
+spec fn Board.is_on_offer(self, posted: Posted, legs: Legs) -> Bool {
+  any driver in @drivers {
+    driver.shift.is_available(@now)
+      and driver.shift.offer is some(offer)
+      and offer.run_id == posted.id
+      and offer.legs == legs
+  }
+}
+
+// Of the first `count` runs, each that the asker could take whole is offered to someone.
+spec fn Board.leaves_no_run_for(self, asker: Int, proposals: [Proposal], count: Int) -> Bool {
+  driver = @drivers.get(asker) else return false
+  every run, posted in @runs {
+    if run < count and @could_work(driver, posted, posted.whole()) {
+      @is_on_offer(posted, posted.whole()) or any proposal in proposals { proposal.run == run }
+    }
+  }
+}
+
 // The legs of a run that drivers are deciding about.
 fn Board.offered_legs(self, posted: Posted) -> List<Legs> {
+  claim every legs in result { @is_on_offer(posted, legs) }
+
   @drivers.filter_map(driver => {
     offer = try driver.shift.live_offer(@now)
     if offer.run_id == posted.id { offer.legs } else { none }
@@ -119,11 +174,19 @@ fn Board.offered_legs(self, posted: Posted) -> List<Legs> {
 // the asker is offered a piece, and only if there's no whole run for them.
 pub fn Board.proposals(self, asker: Size) -> List<Proposal> {
   claim every proposal in result { @is_fair(proposal) }
+  claim every i, proposal in result { @is_in_turn(asker, result[..i], proposal) }
+
+  // The asker isn't left idle while a whole run that they could take is offered to nobody.
+  claim if @is_free_after(result, asker) { @leaves_no_run_for(asker, result, @runs.size) }
 
   var proposals = List<Proposal>()
   var is_free = @drivers.map(driver => driver.shift.standing(@now) is :ready)
   for run, posted in @runs {
     invariant every proposal in proposals { @is_fair(proposal) }
+    invariant is_free.size == @drivers.size
+    invariant every i in 0..@drivers.size { is_free[i] == @is_free_after(proposals, i) }
+    invariant every i, proposal in proposals { @is_in_turn(asker, proposals[..i], proposal) }
+    invariant if @is_free_after(proposals, asker) { @leaves_no_run_for(asker, proposals, run) }
 
     if not is_free[asker] { break }
     if @offered_legs(posted).has(posted.whole()) { continue }
@@ -144,6 +207,8 @@ pub fn Board.proposals(self, asker: Size) -> List<Proposal> {
 // Keeping a run for someone who may never answer mustn't make it too late for the driver who is
 // asking, or its first trip would be missed.
 fn Board.cannot_wait(self, asker: Standby, posted: Posted) -> Bool {
+  claim result == (@could_work(asker, posted, posted.whole()) and @is_urgent(asker, posted))
+
   @can_take(asker, posted, posted.whole())
     and asker.day.leave_time(@garage.stops, posted.duty(posted.whole())) <= @now + urgent_minutes
 }
@@ -170,7 +235,9 @@ fn Board.next_in_rotation(self, posted: Posted, is_free: [Bool]) -> Size? {
 // The piece that starts soonest, since its trips are the next to be missed, or of two that start
 // together, the longer.
 fn Board.best_piece(self, driver: Size) -> Proposal? {
-  claim if result is some(proposal) { @is_fair(proposal) }
+  claim if result is some(proposal) {
+    @is_fair(proposal) and proposal.driver == driver and not @could_go_whole(@runs[proposal.run])
+  }
 
   var best: (Proposal, Span)? = none
   for run, posted in @runs {
