@@ -1,0 +1,364 @@
+// A slow, plain board, written from README.md and NOTES.md. It keeps its own runs, drivers and
+// rotation, and never looks at the program's, so it can say what each step should do.
+import ./limits { Limits }
+import ./timetable { Legs, Point, Trip }
+
+pub data PlainRun {
+  id: Text,
+  name: Text,
+  trips: List<Trip>,
+  points: List<Point>,
+  holders: List<Text?>,
+}
+
+pub data Work { run_id: Text, legs: Legs, trips: List<Trip>, from: Point, to: Point }
+
+pub data PlainOffer { id: Text, work: Work, answer_by: Int }
+
+// A driver was seen to set out for some work.
+pub data Departure { work: Work, at: Int }
+
+pub data PlainShift {
+  id: Text,
+  driver: Text,
+  start: Int,
+  until: Int,
+  rests_from: Int,
+  rested_from: Int?,
+  offer: PlainOffer? = none,
+  declined: List<Text> = [],
+  departures: List<Departure> = [],
+}
+
+pub data PlainBoard {
+  now: Int,
+  limits: Limits,
+  minutes_from_garage: Map<Text, Int>,
+  runs: List<PlainRun> = [],
+  shifts: List<PlainShift> = [],  // in the order of the rotation
+  seen: Map<Text, Int> = Map(),   // how often each thing has happened that a test wants to reach
+}
+
+pub type Step =
+  | post(PlainRun)
+  | sign_in(driver: Text, shift_id: Text, until: Int)
+  | ask(driver: Text, offer_id: Text)
+  | accept(driver: Text, offer_id: Text)
+  | decline(driver: Text, offer_id: Text)
+
+pub data Refused { code: Text }
+
+fn refuse(code: Str) -> never { fail Refused { code } }
+
+// ## Runs
+
+pub fn PlainRun.work(self, from: Int, to: Int) -> Work {
+  Work { run_id: @id, legs: Legs { from, to }, trips: @trips, from: @points[from], to: @points[to] }
+}
+
+pub fn PlainRun.whole(self) -> Work { @work(0, @holders.size) }
+
+// Every part that the run could be cut into, including the whole.
+pub fn PlainRun.parts(self) -> List<Work> {
+  var parts = List<Work>()
+  for to in 1..=@holders.size {
+    for from in 0..to { parts.push(@work(from, to)) }
+  }
+
+  parts
+}
+
+pub fn PlainRun.pieces(self) -> List<(Work, Text?)> {
+  var pieces = List<(Work, Text?)>(), from = 0
+  for legs in @holders.chunks_by(holder => holder else "") {
+    pieces.push((@work(from, from + legs.size), legs[0]))
+    from += legs.size
+  }
+
+  pieces
+}
+
+pub fn PlainBoard.run(self, id: Str) -> edit PlainRun {
+  @runs.first_where(run => run.id == id) else panic("no such run")
+}
+
+pub fn PlainBoard.is_whole(self, work: Work) -> Bool {
+  work.legs.to - work.legs.from == @run(work.run_id).holders.size
+}
+
+fn Work.is_driving(self, minute: Int) -> Bool {
+  @from.at <= minute < @to.at and @trips.any(each => each.from.at <= minute < each.to.at)
+}
+
+pub fn Work.driving_minutes(self) -> Int {
+  var total = 0
+  for minute in @from.at..@to.at {
+    if @is_driving(minute) { total += 1 }
+  }
+
+  total
+}
+
+fn Work.starts_as(self, other: Work) -> Bool { @run_id == other.run_id and @from == other.from }
+
+pub fn Work.overlaps(self, other: Work) -> Bool {
+  @run_id == other.run_id and @from.at < other.to.at and other.from.at < @to.at
+}
+
+// ## A driver's day
+
+// Only A and B have a direct time.
+fn PlainBoard.travel(self, from: Str, to: Str) -> Int {
+  if from == to { return 0 }
+  if (from, to) is ("A", "B") | ("B", "A") { return 20 }
+  (@minutes_from_garage.get(from) else 0) + (@minutes_from_garage.get(to) else 0)
+}
+
+pub fn PlainBoard.held_by(self, shift: PlainShift) -> List<Work> {
+  var held = List<Work>()
+  for run in @runs {
+    if not run.holders.has(shift.id) { continue }
+    for (work, holder) in run.pieces() {
+      if holder == shift.id { held.push(work) }
+    }
+  }
+
+  held.sorted_by(work => work.from.at)
+}
+
+pub fn PlainShift.left_at(self, work: Work) -> Int? {
+  @departures.first_where(seen => seen.work.starts_as(work))?.at
+}
+
+fn PlainBoard.leaves(self, work: Work, day: [Work]) -> Int {
+  earlier = day.filter(other => other.to.at <= work.from.at)
+  coming_from = earlier.max_by(other => other.to.at)?.to.stop else "garage"
+  work.from.at - @travel(coming_from, work.from.stop)
+}
+
+pub fn PlainBoard.leave_time(self, shift: PlainShift, work: Work) -> Int {
+  @leaves(work, @held_by(shift))
+}
+
+fn PlainBoard.latest_end(self, shift: PlainShift) -> Int {
+  min(shift.until, shift.start + @limits.max_shift_minutes)
+}
+
+type Activity = free | traveling | on_layover | driving
+
+// Goes through the shift a minute at a time.
+pub fn PlainBoard.is_legal(self, shift: PlainShift, work: [Work]) -> Bool {
+  end = @latest_end(shift)
+  var day = List.filled(end - shift.start, Activity.free)
+  for piece in work {
+    leaves = @leaves(piece, work)
+    way_back = @travel(piece.to.stop, "garage")
+    if leaves < shift.start or piece.to.at + way_back > end { return false }
+    if shift.rested_from is some(last) and shift.start - last < @limits.min_rest_minutes {
+      return false
+    }
+
+    for minute in leaves..piece.to.at {
+      if day[minute - shift.start] is not :free { return false }
+      day[minute - shift.start] = if minute < piece.from.at {
+        :traveling
+      } else if piece.is_driving(minute) {
+        :driving
+      } else {
+        :on_layover
+      }
+    }
+  }
+
+  var paused: Int = @limits.min_break_minutes, since_break = 0
+  for activity in day {
+    since_break += 1
+    if activity is :free | :on_layover {
+      paused += 1
+      continue
+    }
+
+    if paused >= @limits.min_break_minutes { since_break = 1 }
+    paused = 0
+    if since_break > @limits.max_minutes_without_break { return false }
+  }
+
+  day.count(activity => activity is :driving) <= @limits.max_driving_minutes
+}
+
+pub fn PlainBoard.could_take(self, shift: PlainShift, work: Work) -> Bool {
+  is_open = @run(work.run_id).holders[work.legs.from..work.legs.to].all(holder => holder is none)
+  if not is_open or work.from.at < @now or shift.declined.has(work.run_id) { return false }
+  day = @held_by(shift)
+  @now <= @leaves(work, day)
+    and day.all(other => other.to.at <= work.from.at or shift.left_at(other) is none)
+    and @is_legal(shift, day + [work])
+}
+
+// Drivers do as the board tells them.
+pub fn PlainBoard.pass(edit self, minutes: Int) {
+  later = @now + minutes
+  for at, shift in copy @shifts {
+    if shift.until < @now { continue }
+    for work in @held_by(shift) {
+      leaves = @leave_time(shift, work)
+      if leaves < later and shift.left_at(work) is none {
+        @shifts[at].departures.push(Departure { work, at: leaves })
+      }
+    }
+  }
+
+  @now = later
+}
+
+// ## Offers
+
+pub fn PlainBoard.is_on_duty(self, shift: PlainShift) -> Bool { @now < shift.until }
+
+pub fn PlainBoard.open_offer(self, shift: PlainShift) -> PlainOffer? {
+  offer = try shift.offer
+  if @is_on_duty(shift) and @now <= offer.answer_by { offer } else { none }
+}
+
+pub fn PlainBoard.is_free(self, shift: PlainShift) -> Bool {
+  @is_on_duty(shift) and shift.offer is none
+}
+
+pub fn PlainBoard.offered(self) -> List<Work> {
+  @shifts.filter_map(shift => @open_offer(shift)?.work)
+}
+
+pub fn PlainBoard.could_go_whole(self, run: PlainRun) -> Bool {
+  @shifts.any(
+    shift => (@is_free(shift) or @open_offer(shift) is not none) and @could_take(shift, run.whole())
+  )
+}
+
+fn PlainBoard.offer_work(edit self, asker: Size, id: Str) {
+  runs = @runs.sorted_by(run => (run.points[0].at, run.id[..]))
+  for work in runs.map(run => run.whole()) {
+    if not @is_free(@shifts[asker]) { return }
+    if @offered().has(work) { continue }
+    is_urgent = @could_take(@shifts[asker], work) and @leave_time(@shifts[asker], work) <= @now + 10
+    next = @shifts.find_where(shift => @is_free(shift) and @could_take(shift, work)) else continue
+    if next != asker {
+      @seen.increment(if is_urgent { "out of turn" } else { "offered unasked" })
+    }
+
+    @shifts[if is_urgent { asker } else { next }].offer = PlainOffer {
+      id,
+      work,
+      answer_by: @now + 5,
+    }
+  }
+
+  if not @is_free(@shifts[asker]) { return }
+  offered = @offered()
+  pieces = runs
+    .filter(run => not @could_go_whole(run))
+    .flat_map(run => run.parts())
+    .sorted_by(work => (work.from.at, -work.to.at))
+  work = pieces.first_where(piece => {
+    not offered.any(other => other.overlaps(piece))
+      and @could_take(@shifts[asker], piece)
+      and piece.driving_minutes() > 0
+  }) else return
+
+  @shifts[asker].offer = PlainOffer { id, work, answer_by: @now + 5 }
+}
+
+fn PlainBoard.review_offers(edit self) {
+  for at, shift in copy @shifts {
+    offer = @open_offer(shift) else continue
+    is_needless_cut = not @is_whole(offer.work) and @could_go_whole(@run(offer.work.run_id))
+    if is_needless_cut or not @could_take(shift, offer.work) {
+      @seen.increment("withdrawn")
+      @shifts[at].offer = none
+      continue
+    }
+
+    var answer_by = offer.answer_by
+    for work in @held_by(shift) + [offer.work] {
+      if offer.work.from.at <= work.from.at { answer_by = min(answer_by, @leave_time(shift, work)) }
+    }
+
+    @shifts[at].offer = PlainOffer { ..offer, answer_by }
+  }
+}
+
+fn PlainBoard.send_to_back(edit self, at: Size) {
+  shift = @shifts.remove(at)
+  @shifts.push(PlainShift { ..shift, offer: none })
+}
+
+// ## Steps
+
+// A step that's refused may have been half done, so take it on a copy.
+pub fn PlainBoard.apply(edit self, step: Step) {
+  match step {
+    :post(run) => @post(run)
+    :sign_in(driver, id, until) => @sign_in(driver, id, until)
+    :ask(driver, offer_id) => @ask(driver, offer_id)
+    :accept(driver, offer_id) => @answer(@on_duty(driver), offer_id, true)
+    :decline(driver, offer_id) => @answer(@on_duty(driver), offer_id, false)
+  }
+
+  @review_offers()
+}
+
+pub fn PlainBoard.find_on_duty(self, driver: Str) -> Size? {
+  @shifts.find_where(shift => shift.driver == driver and @is_on_duty(shift))
+}
+
+fn PlainBoard.on_duty(self, driver: Str) -> Size {
+  @find_on_duty(driver) else refuse("not_signed_in")
+}
+
+fn PlainBoard.post(edit self, run: PlainRun) {
+  new = run.whole()
+  if new.to.at <= @now { refuse("run_is_over") }
+  if run.points.any(point => point.stop != "garage" and not @minutes_from_garage.has(point.stop)) {
+    refuse("unknown_stop")
+  }
+
+  for namesake in @runs.filter(other => other.name == run.name).map(other => other.whole()) {
+    if namesake.from.at < new.to.at and new.from.at < namesake.to.at { refuse("already_posted") }
+  }
+
+  @runs.push(run)
+}
+
+fn PlainBoard.sign_in(edit self, driver: Str, id: Str, until: Int) {
+  if @find_on_duty(driver) is not none { refuse("already_signed_in") }
+  if until <= @now or until - @now > @limits.max_shift_minutes { refuse("bad_shift_end") }
+  rested_from = @shifts.filter(shift => shift.driver == driver).map(shift => shift.rests_from).max()
+  if rested_from is some(last) and @now - last < @limits.min_rest_minutes { refuse("not_rested") }
+  @shifts.push(PlainShift { id, driver, start: @now, until, rests_from: until, rested_from })
+}
+
+fn PlainBoard.ask(edit self, driver: Str, offer_id: Str) {
+  at = @on_duty(driver)
+  if @shifts[at].offer is some(offer) and offer.answer_by < @now {
+    @seen.increment("lapsed")
+    @send_to_back(at)
+  }
+
+  @offer_work(@on_duty(driver), offer_id)
+}
+
+fn PlainBoard.answer(edit self, at: Size, offer_id: Str, accepts: Bool) {
+  offer = @open_offer(@shifts[at]) else refuse("offer_gone")
+  if offer.id != offer_id { refuse("offer_gone") }
+  if accepts {
+    @seen.increment(if @is_whole(offer.work) { "whole run" } else { "piece" })
+    @give(offer.work, @shifts[at].id)
+  } else {
+    @shifts[at].declined.push(offer.work.run_id)
+  }
+
+  @send_to_back(at)
+}
+
+fn PlainBoard.give(edit self, work: Work, holder: Text?) {
+  for leg in work.legs.from..work.legs.to { @run(work.run_id).holders[leg] = holder }
+}

@@ -1,0 +1,233 @@
+// Plays random days on both the program and the plain board. They have to refuse the same steps
+// for the same reasons, and show the same things.
+import error
+import random { Rng }
+import server/saved_state
+import ./dispatch
+import ./limits { Limits, usual_limits }
+import ./minutes { timestamp }
+import ./plain_board { PlainBoard, PlainRun, PlainShift, Step, Work }
+import ./run { Run }
+import ./samples { hour, point, trip }
+import ./state { State }
+import ./stops { Stop }
+import ./timetable { Point, Timetable, Trip }
+import ./views { DayView, DriverView, OfferView, PointView, WorkView }
+
+type World { state: State, plain: PlainBoard, rng: Rng, made: Int = 0 }
+
+fn World.new(seed: Int) -> World {
+  minutes_from_garage: Map<Text, Int> = Map.of_pairs([("A", 10), ("B", 25), ("C", 70)])
+  plain = PlainBoard { now: hour(5), limits: usual_limits, minutes_from_garage }
+  var world = World { state: State {}, plain, rng: random.new(u64(seed)) }
+  world.state.stops.put("A", Stop { minutes_from_garage: 10 })
+  world.state.stops.put("B", Stop {
+    minutes_from_garage: 25,
+    minutes_to: Map.of_pairs([("A", 20)]),
+  })
+
+  world.state.stops.put("C", Stop { minutes_from_garage: 70 })
+  world.plain.limits = world.any_limits()
+  world.state.limits = world.plain.limits
+  world
+}
+
+// ## Taking a step on both
+
+// As the routes do it.
+fn perform(edit state: State, now: Int, step: Step) {
+  match step {
+    :post(run) => {
+      timetable = Timetable(run.trips, run.points[1..run.holders.size]) catch _ {
+        panic("a bad timetable was drawn")
+      }
+
+      dispatch.post_run(edit state, now, run.id, Run(run.name, timetable))
+    }
+    :sign_in(driver, id, until) => dispatch.sign_in(edit state, now, id, driver, driver, until)
+    :ask(driver, id) =>
+      dispatch.ask(edit state, now, dispatch.shift_on_duty(state, now, driver), id)
+    :accept(driver, id) =>
+      dispatch.accept(edit state, now, dispatch.shift_on_duty(state, now, driver), id)
+    :decline(driver, id) =>
+      dispatch.decline(edit state, now, dispatch.shift_on_duty(state, now, driver), id)
+  }
+}
+
+fn World.apply(edit self, driver: Str, step: Step) {
+  (before, plain_before) = (copy @state, copy @plain)
+  var refusal = "", expected = ""
+  perform(edit @state, @plain.now, step) catch error.Error(failure) { refusal = failure.code }
+  @plain.apply(step) catch refused { expected = refused.code }
+  expect refusal == expected
+  if refusal != "" {
+    (@state, @plain) = (before, plain_before)
+    @plain.seen.increment(refusal)
+    return @compare()
+  }
+
+  var tx = saved_state.fake_tx(driver, Moment.epoch() + 1m * @plain.now, role: 1)
+  saved_state.run_rules(before, @state, edit tx)
+  expect tx.broken_rule is none
+  @compare()
+}
+
+fn World.compare(self) {
+  expect @state.runs.size() == @plain.runs.size and @state.shifts.size() == @plain.shifts.size
+  for run in @plain.runs { expect @state.run(run.id).holders == run.holders }
+  for shift in @plain.shifts {
+    if shift.until < @plain.now { continue }
+    expect views.day_view(@state, @plain.now, shift.id) == expected_day(@plain, shift)
+  }
+}
+
+fn expected_point(place: Point) -> PointView {
+  PointView { stop: place.stop, at: timestamp(place.at) }
+}
+
+fn expected_work(plain: PlainBoard, shift: PlainShift, work: Work) -> WorkView {
+  WorkView {
+    run_id: work.run_id,
+    run_name: plain.run(work.run_id).name,
+    is_whole_run: plain.is_whole(work),
+    leave_by: timestamp(plain.leave_time(shift, work)),
+    from: expected_point(work.from),
+    to: expected_point(work.to),
+    driving_minutes: work.driving_minutes(),
+  }
+}
+
+fn expected_day(plain: PlainBoard, shift: PlainShift) -> DayView {
+  work = plain.held_by(shift).map(piece => expected_work(plain, shift, piece))
+  offer = plain.open_offer(shift).map(open => OfferView {
+    id: open.id,
+    answer_by: timestamp(open.answer_by),
+    work: expected_work(plain, shift, open.work),
+  })
+
+  DayView {
+    driver: DriverView { id: shift.driver, name: shift.driver },
+    standing: match (plain.is_on_duty(shift), shift.offer, offer) {
+      (false, _, _) => :off_duty
+      (_, none, _) => :ready
+      (_, _, none) => :away
+      else => :deciding
+    },
+    from: timestamp(shift.start),
+    until: timestamp(shift.until),
+    driving_minutes: work.sum(piece => piece.driving_minutes),
+    work,
+    offer,
+  }
+}
+
+// ## Drawing steps
+
+// Times are in steps of five minutes, so that they often land exactly on a limit.
+fn World.minutes_below(edit self, limit: Int) -> Int { @rng.below(limit / 5) * 5 }
+
+const stop_names = ["garage", "A", "B", "C"]
+
+fn World.any_stop(edit self) -> Text { stop_names[@rng.below(stop_names.size)] }
+
+fn open_run(id: Str, trips: [Trip], handovers: [Point]) -> PlainRun {
+  points: List<Point> = [trips[0].from] + handovers + [trips[trips.size - 1].to]
+  PlainRun { id, name: id, trips, points, holders: List<Text?>.filled(handovers.size + 1, none) }
+}
+
+fn World.any_run(edit self, id: Str, earliest: Int) -> PlainRun {
+  var trips = List<Trip>(), handovers = List<Point>()
+  var stop = @any_stop(), at = earliest + @minutes_below(240)
+  last = @rng.below(5)
+  for i in 0..=last {
+    (to, arrives) = (@any_stop(), at + 20 + @minutes_below(60))
+    if i > 0 and @rng.below(3) > 0 { handovers.push(point(stop, at)) }
+    if @rng.below(3) == 0 { handovers.push(point(@any_stop(), at + 10)) }
+    trips.push(trip(stop, at, to, arrives))
+    stop = to
+    at = arrives + @minutes_below(45)
+    if i < last and arrives < at and @rng.below(4) == 0 { handovers.push(point(stop, arrives)) }
+  }
+
+  open_run(id, trips, handovers)
+}
+
+fn World.any_limits(edit self) -> Limits {
+  Limits {
+    max_driving_minutes: 100 + @minutes_below(200),
+    max_minutes_without_break: 60 + @minutes_below(150),
+    min_break_minutes: 10 + @minutes_below(30),
+    max_shift_minutes: 400 + @minutes_below(200),
+    min_rest_minutes: 30 + @minutes_below(90),
+  }
+}
+
+fn World.new_id(edit self) -> Text {
+  @made += 1
+  "{@made}"
+}
+
+// A step that suits what the driver is doing.
+fn World.likely_step(edit self, driver: Str) -> Step {
+  (id, now, action) = (@new_id(), @plain.now, @rng.below(40))
+  if action <= 4 { return :post(@any_run(id, now)) }
+
+  at = @plain.find_on_duty(driver) else return :sign_in(driver, id, now + 100 + @minutes_below(300))
+  offer = @plain.open_offer(@plain.shifts[at]) else return :ask(driver, id)
+  if action <= 14 { :decline(driver, offer.id) } else { :accept(driver, offer.id) }
+}
+
+// A step that pays no heed to that, and may well be refused.
+fn World.careless_step(edit self, driver: Str) -> Step {
+  (id, now) = (@new_id(), @plain.now)
+  offer_id = @rng.choice(@plain.shifts.filter_map(shift => shift.offer?.id)) else "none"
+  match @rng.below(7) {
+    0 => :post(@any_run(id, now - 240))
+    1 => :post(PlainRun { ..@any_run(id, now), name: @rng.choice(@plain.runs)?.name else id })
+    2 => :post(open_run(id, [trip("A", now, "Zoo", now + 5)], []))
+    3 => :sign_in(driver, id, now + @rng.below(2) * @plain.limits.max_shift_minutes + @rng.below(2))
+    4 => :ask(driver, id)
+    5 => :accept(driver, offer_id)
+    else => :decline(driver, offer_id)
+  }
+}
+
+fn World.step(edit self, driver: Str) {
+  if @rng.below(8) == 0 { @apply(driver, @careless_step(driver)) }
+  @apply(driver, @likely_step(driver))
+}
+
+fn World.play_day(edit self) {
+  for _ in 0..100 {
+    if @rng.below(5) == 0 { @plain.pass(@minutes_below(40)) }
+    driver = "driver {@rng.below(4)}"
+    @step(driver)
+  }
+}
+
+// Plays 150 days, and returns how often each thing happened.
+fn play(day: fn(edit World, Int)) -> Map<Text, Int> {
+  var seen = Map<Text, Int>()
+  for seed in 0..150 {
+    var world = World(seed)
+    day(edit world, seed)
+    for name, count in world.plain.seen { seen.get_or_insert(name, 0) += count }
+  }
+
+  seen
+}
+
+fn missing(seen: Map<Text, Int>, wanted: [Str]) -> List<Str> {
+  wanted.filter(name => not seen.has(name))
+}
+
+test "a random day goes as on the plain board, and gives out both whole runs and pieces" {
+  set_time_limit(5m)
+  seen = play((world, _) => world.play_day())
+  expect seen["whole run"] > 150 and seen["piece"] > 150
+  expect missing(seen, ["out of turn", "offered unasked", "withdrawn", "lapsed"]) == []
+  expect missing(seen, [
+    "run_is_over", "unknown_stop", "already_posted", "already_signed_in", "bad_shift_end",
+    "not_rested", "not_signed_in", "offer_gone",
+  ]) == []
+}
