@@ -28,6 +28,7 @@ pub data PlainShift {
   offer: PlainOffer? = none,
   declined: List<Text> = [],
   departures: List<Departure> = [],
+  is_signed_off: Bool = false,
 }
 
 pub data PlainBoard {
@@ -45,6 +46,9 @@ pub type Step =
   | ask(driver: Text, offer_id: Text)
   | accept(driver: Text, offer_id: Text)
   | decline(driver: Text, offer_id: Text)
+  | release(driver: Text, run_id: Text)
+  | sign_off(driver: Text)
+  | cancel(run_id: Text)
 
 pub data Refused { code: Text }
 
@@ -130,14 +134,35 @@ pub fn PlainShift.left_at(self, work: Work) -> Int? {
   @departures.first_where(seen => seen.work.starts_as(work))?.at
 }
 
-fn PlainBoard.leaves(self, work: Work, day: [Work]) -> Int {
+// A driver who set out for work that they no longer hold only goes as far as its start.
+pub fn PlainBoard.day_of(self, shift: PlainShift) -> List<Work> {
+  held = @held_by(shift)
+  in_vain = shift.departures.filter(seen => not held.any(work => work.starts_as(seen.work)))
+  held + in_vain.map(seen => Work { ..seen.work, to: seen.work.from })
+}
+
+fn PlainBoard.last_place(self, shift: PlainShift) -> Point {
+  @day_of(shift).max_by(work => work.to.at)?.to else Point { stop: "garage", at: shift.start }
+}
+
+// When the driver would be at the garage, if they left as soon as they could.
+fn PlainBoard.soonest_back(self, shift: PlainShift) -> Int {
+  place = @last_place(shift)
+  max(@now, place.at) + @travel(place.stop, "garage")
+}
+
+fn PlainBoard.leaves(self, shift: PlainShift, work: Work, day: [Work]) -> Int {
+  if work.from == work.to {
+    return shift.left_at(work) else panic("a journey in vain has begun")
+  }
+
   earlier = day.filter(other => other.to.at <= work.from.at)
   coming_from = earlier.max_by(other => other.to.at)?.to.stop else "garage"
   work.from.at - @travel(coming_from, work.from.stop)
 }
 
 pub fn PlainBoard.leave_time(self, shift: PlainShift, work: Work) -> Int {
-  @leaves(work, @held_by(shift))
+  @leaves(shift, work, @day_of(shift))
 }
 
 fn PlainBoard.latest_end(self, shift: PlainShift) -> Int {
@@ -151,8 +176,13 @@ pub fn PlainBoard.is_legal(self, shift: PlainShift, work: [Work]) -> Bool {
   end = @latest_end(shift)
   var day = List.filled(end - shift.start, Activity.free)
   for piece in work {
-    leaves = @leaves(piece, work)
-    way_back = @travel(piece.to.stop, "garage")
+    leaves = @leaves(shift, piece, work)
+
+    // A journey in vain may leave a driver too far out. One who has signed off only goes back from
+    // where they finish.
+    is_excused = piece.from == piece.to
+      or (shift.is_signed_off and work.any(other => piece.to.at < other.to.at))
+    way_back = if is_excused { 0 } else { @travel(piece.to.stop, "garage") }
     if leaves < shift.start or piece.to.at + way_back > end { return false }
     if shift.rested_from is some(last) and shift.start - last < @limits.min_rest_minutes {
       return false
@@ -189,8 +219,8 @@ pub fn PlainBoard.is_legal(self, shift: PlainShift, work: [Work]) -> Bool {
 pub fn PlainBoard.could_take(self, shift: PlainShift, work: Work) -> Bool {
   is_open = @run(work.run_id).holders[work.legs.from..work.legs.to].all(holder => holder is none)
   if not is_open or work.from.at < @now or shift.declined.has(work.run_id) { return false }
-  day = @held_by(shift)
-  @now <= @leaves(work, day)
+  day = @day_of(shift)
+  @now <= @leaves(shift, work, day)
     and day.all(other => other.to.at <= work.from.at or shift.left_at(other) is none)
     and @is_legal(shift, day + [work])
 }
@@ -213,7 +243,9 @@ pub fn PlainBoard.pass(edit self, minutes: Int) {
 
 // ## Offers
 
-pub fn PlainBoard.is_on_duty(self, shift: PlainShift) -> Bool { @now < shift.until }
+pub fn PlainBoard.is_on_duty(self, shift: PlainShift) -> Bool {
+  @now < shift.until and not shift.is_signed_off
+}
 
 pub fn PlainBoard.open_offer(self, shift: PlainShift) -> PlainOffer? {
   offer = try shift.offer
@@ -301,6 +333,9 @@ pub fn PlainBoard.apply(edit self, step: Step) {
     :ask(driver, offer_id) => @ask(driver, offer_id)
     :accept(driver, offer_id) => @answer(@on_duty(driver), offer_id, true)
     :decline(driver, offer_id) => @answer(@on_duty(driver), offer_id, false)
+    :release(driver, run_id) => @release(@on_duty(driver), run_id)
+    :sign_off(driver) => @sign_off(@on_duty(driver))
+    :cancel(run_id) => @cancel(run_id)
   }
 
   @review_offers()
@@ -352,6 +387,7 @@ fn PlainBoard.answer(edit self, at: Size, offer_id: Str, accepts: Bool) {
   if accepts {
     @seen.increment(if @is_whole(offer.work) { "whole run" } else { "piece" })
     @give(offer.work, @shifts[at].id)
+    @shifts[at].rests_from = @shifts[at].until
   } else {
     @shifts[at].declined.push(offer.work.run_id)
   }
@@ -361,4 +397,73 @@ fn PlainBoard.answer(edit self, at: Size, offer_id: Str, accepts: Bool) {
 
 fn PlainBoard.give(edit self, work: Work, holder: Text?) {
   for leg in work.legs.from..work.legs.to { @run(work.run_id).holders[leg] = holder }
+}
+
+// ## Taking work back
+
+fn PlainBoard.release(edit self, at: Size, run_id: Str) {
+  if not @take_back(at, work => work.run_id == run_id) { refuse("nothing_to_release") }
+  @shifts[at].declined.push(run_id)
+}
+
+fn PlainBoard.sign_off(edit self, at: Size) {
+  _ = @take_back(at, _ => true)
+  (held, place) = (@held_by(@shifts[at]), @last_place(@shifts[at]))
+  var back = @soonest_back(@shifts[at])
+  if held.any(work => @now < work.to.at) or (place.stop == "garage" and place.at <= @now) {
+    for work in held {
+      back = max(back, work.to.at + @travel(work.to.stop, "garage"))
+    }
+  }
+
+  edit shift = @shifts[at]
+  shift.is_signed_off = true
+  if back < shift.until { (shift.until, shift.rests_from) = (back, back) }
+}
+
+fn PlainBoard.cancel(edit self, run_id: Str) {
+  if not @runs.any(run => run.id == run_id) { refuse("404") }
+  if @run(run_id).pieces().any(((work, holder)) => holder is not none and work.from.at < @now) {
+    refuse("run_under_way")
+  }
+
+  for at in 0..@shifts.size {
+    _ = @take_back(at, work => work.run_id == run_id)
+    if @open_offer(@shifts[at])?.work.run_id == run_id { @shifts[at].offer = none }
+  }
+
+  @runs.retain(run => run.id != run_id)
+}
+
+// Returns whether the driver lost anything.
+fn PlainBoard.take_back(edit self, at: Size, is_chosen: fn(Work) -> Bool) -> Bool {
+  shift = copy @shifts[at]
+  held = @held_by(shift)
+  lost = held.filter(is_chosen).filter_map(work => @part_to_hand_over(shift, work))
+  first_lost = lost.first() else return false
+  if shift.left_at(first_lost) is not none { @seen.increment("journey in vain") }
+  if not held.has(first_lost) { @seen.increment("relieved on the bus") }
+
+  // They start over with their later work, and get back what they can still do.
+  later = held.filter(work => not is_chosen(work) and first_lost.from.at < work.from.at)
+  for work in lost + later { @give(work, none) }
+  for work in later {
+    if @could_take(PlainShift { ..shift, declined: [] }, work) {
+      @give(work, shift.id)
+    } else {
+      @seen.increment("lost a later piece")
+    }
+  }
+
+  @shifts[at].rests_from = max(shift.until, @soonest_back(shift))
+  if @shifts[at].rests_from > shift.until { @seen.increment("late back") }
+  true
+}
+
+fn PlainBoard.part_to_hand_over(self, shift: PlainShift, work: Work) -> Work? {
+  if @now <= work.from.at { return work }
+  rests = @run(work.run_id).parts().filter(part => part.to == work.to and @now <= part.from.at)
+  rests
+    .filter(part => part.from.at + @travel(part.from.stop, "garage") <= @latest_end(shift))
+    .min_by(part => part.from.at)
 }

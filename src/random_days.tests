@@ -44,6 +44,7 @@ fn perform(edit state: State, now: Int, step: Step) {
 
       dispatch.post_run(edit state, now, run.id, Run(run.name, timetable))
     }
+    :cancel(run_id) => dispatch.cancel_run(edit state, now, run_id)
     :sign_in(driver, id, until) => dispatch.sign_in(edit state, now, id, driver, driver, until)
     :ask(driver, id) =>
       dispatch.ask(edit state, now, dispatch.shift_on_duty(state, now, driver), id)
@@ -51,13 +52,20 @@ fn perform(edit state: State, now: Int, step: Step) {
       dispatch.accept(edit state, now, dispatch.shift_on_duty(state, now, driver), id)
     :decline(driver, id) =>
       dispatch.decline(edit state, now, dispatch.shift_on_duty(state, now, driver), id)
+    :release(driver, run_id) =>
+      dispatch.release(edit state, now, dispatch.shift_on_duty(state, now, driver), run_id)
+    :sign_off(driver) =>
+      dispatch.sign_off(edit state, now, dispatch.shift_on_duty(state, now, driver))
   }
 }
 
 fn World.apply(edit self, driver: Str, step: Step) {
   (before, plain_before) = (copy @state, copy @plain)
   var refusal = "", expected = ""
-  perform(edit @state, @plain.now, step) catch error.Error(failure) { refusal = failure.code }
+  perform(edit @state, @plain.now, step) catch error.Error(failure) {
+    refusal = if failure.code == "" { "{failure.status}" } else { failure.code }
+  }
+
   @plain.apply(step) catch refused { expected = refused.code }
   expect refusal == expected
   if refusal != "" {
@@ -170,9 +178,20 @@ fn World.new_id(edit self) -> Text {
 // A step that suits what the driver is doing.
 fn World.likely_step(edit self, driver: Str) -> Step {
   (id, now, action) = (@new_id(), @plain.now, @rng.below(40))
+  run_id = @rng.choice(@plain.runs.map(run => run.id)) else "none"
   if action <= 4 { return :post(@any_run(id, now)) }
+  if action == 5 { return :cancel(run_id) }
 
   at = @plain.find_on_duty(driver) else return :sign_in(driver, id, now + 100 + @minutes_below(300))
+  if action == 7 { return :sign_off(driver) }
+  if action <= 11 {
+    held = @plain.held_by(@plain.shifts[at]).filter(work => now < work.to.at)
+    return :release(
+      driver,
+      (if action == 8 { held.last() } else { held.first() })?.run_id else run_id,
+    )
+  }
+
   offer = @plain.open_offer(@plain.shifts[at]) else return :ask(driver, id)
   if action <= 14 { :decline(driver, offer.id) } else { :accept(driver, offer.id) }
 }
@@ -205,6 +224,23 @@ fn World.play_day(edit self) {
   }
 }
 
+// These buses are faster than any other travel, so one run is often the ride to the next, and the
+// clock stops on any minute.
+fn World.play_short_runs(edit self) {
+  for number in 0..60 {
+    @plain.pass(@rng.below(6))
+    if number % 2 == 0 {
+      departs = @plain.now + @rng.below(100)
+      @apply(
+        "driver",
+        :post(open_run(@new_id(), [trip(@any_stop(), departs, @any_stop(), departs + 5)], [])),
+      )
+    }
+
+    @step("driver")
+  }
+}
+
 // Plays 150 days, and returns how often each thing happened.
 fn play(day: fn(edit World, Int)) -> Map<Text, Int> {
   var seen = Map<Text, Int>()
@@ -224,10 +260,19 @@ fn missing(seen: Map<Text, Int>, wanted: [Str]) -> List<Str> {
 test "a random day goes as on the plain board, and gives out both whole runs and pieces" {
   set_time_limit(5m)
   seen = play((world, _) => world.play_day())
-  expect seen["whole run"] > 150 and seen["piece"] > 150
+  expect seen["whole run"] > 150 and seen["piece"] > 150 and seen["journey in vain"] > 30
+  expect missing(seen, ["relieved on the bus", "lost a later piece", "late back"]) == []
+  expect missing(seen, ["nothing_to_release", "run_under_way", "404"]) == []
   expect missing(seen, ["out of turn", "offered unasked", "withdrawn", "lapsed"]) == []
   expect missing(seen, [
     "run_is_over", "unknown_stop", "already_posted", "already_signed_in", "bad_shift_end",
     "not_rested", "not_signed_in", "offer_gone",
   ]) == []
+}
+
+test "one driver's day of short runs goes as on the plain board" {
+  set_time_limit(5m)
+  seen = play((world, _) => world.play_short_runs())
+  expect seen["journey in vain"] > 40
+  expect missing(seen, ["lost a later piece", "late back"]) == []
 }
