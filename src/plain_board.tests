@@ -49,6 +49,8 @@ pub type Step =
   | release(driver: Text, run_id: Text)
   | sign_off(driver: Text)
   | cancel(run_id: Text)
+  | set_limits(Limits)
+  | move_stop(name: Text, minutes_from_garage: Int)
 
 pub data Refused { code: Text }
 
@@ -151,6 +153,7 @@ fn PlainBoard.soonest_back(self, shift: PlainShift) -> Int {
   max(@now, place.at) + @travel(place.stop, "garage")
 }
 
+// A new travel time never shortens a journey that has begun, and doesn't change one in vain.
 fn PlainBoard.leaves(self, shift: PlainShift, work: Work, day: [Work]) -> Int {
   if work.from == work.to {
     return shift.left_at(work) else panic("a journey in vain has begun")
@@ -158,7 +161,8 @@ fn PlainBoard.leaves(self, shift: PlainShift, work: Work, day: [Work]) -> Int {
 
   earlier = day.filter(other => other.to.at <= work.from.at)
   coming_from = earlier.max_by(other => other.to.at)?.to.stop else "garage"
-  work.from.at - @travel(coming_from, work.from.stop)
+  last_minute = work.from.at - @travel(coming_from, work.from.stop)
+  min(last_minute, shift.left_at(work) else last_minute)
 }
 
 pub fn PlainBoard.leave_time(self, shift: PlainShift, work: Work) -> Int {
@@ -336,6 +340,11 @@ pub fn PlainBoard.apply(edit self, step: Step) {
     :release(driver, run_id) => @release(@on_duty(driver), run_id)
     :sign_off(driver) => @sign_off(@on_duty(driver))
     :cancel(run_id) => @cancel(run_id)
+    :set_limits(limits) => {
+      @limits = limits
+      @refuse_unless_work_fits()
+    }
+    :move_stop(name, minutes) => @move_stop(name, minutes)
   }
 
   @review_offers()
@@ -466,4 +475,26 @@ fn PlainBoard.part_to_hand_over(self, shift: PlainShift, work: Work) -> Work? {
   rests
     .filter(part => part.from.at + @travel(part.from.stop, "garage") <= @latest_end(shift))
     .min_by(part => part.from.at)
+}
+
+// ## New limits and travel times
+
+fn PlainBoard.refuse_unless_work_fits(self) {
+  for shift in @shifts.filter(each => @now < each.until) {
+    is_late =
+      @held_by(shift).any(work => shift.left_at(work) is none and @leave_time(shift, work) < @now)
+    if is_late or not @is_legal(shift, @day_of(shift)) { refuse("work_would_not_fit") }
+  }
+}
+
+fn PlainBoard.move_stop(edit self, name: Str, minutes: Int) {
+  extra = minutes - @minutes_from_garage[name]
+  for at, shift in copy @shifts {
+    if shift.until <= @now or @last_place(shift).stop != name or extra == 0 { continue }
+    @shifts[at].rests_from = max(shift.until, min(@soonest_back(shift), shift.rests_from) + extra)
+    if @shifts[at].rests_from > shift.rests_from { @seen.increment("rest put off") }
+  }
+
+  @minutes_from_garage[name] = minutes
+  @refuse_unless_work_fits()
 }

@@ -14,7 +14,13 @@ import ./stops { Stop }
 import ./timetable { Point, Timetable, Trip }
 import ./views { DayView, DriverView, OfferView, PointView, WorkView }
 
-type World { state: State, plain: PlainBoard, rng: Rng, made: Int = 0 }
+type World {
+  state: State,
+  plain: PlainBoard,
+  rng: Rng,
+  made: Int = 0,
+  changes_travel: Bool = false,
+}
 
 fn World.new(seed: Int) -> World {
   minutes_from_garage: Map<Text, Int> = Map.of_pairs([("A", 10), ("B", 25), ("C", 70)])
@@ -44,6 +50,9 @@ fn perform(edit state: State, now: Int, step: Step) {
 
       dispatch.post_run(edit state, now, run.id, Run(run.name, timetable))
     }
+    :set_limits(limits) => dispatch.set_limits(edit state, now, limits)
+    :move_stop(name, minutes_from_garage) =>
+      dispatch.put_stop(edit state, now, name, Stop { minutes_from_garage })
     :cancel(run_id) => dispatch.cancel_run(edit state, now, run_id)
     :sign_in(driver, id, until) => dispatch.sign_in(edit state, now, id, driver, driver, until)
     :ask(driver, id) =>
@@ -181,6 +190,10 @@ fn World.likely_step(edit self, driver: Str) -> Step {
   run_id = @rng.choice(@plain.runs.map(run => run.id)) else "none"
   if action <= 4 { return :post(@any_run(id, now)) }
   if action == 5 { return :cancel(run_id) }
+  if action == 6 { return :set_limits(@any_limits()) }
+  if action >= 35 and @changes_travel {
+    return :move_stop(if @rng.below(2) == 0 { "A" } else { "C" }, @minutes_below(100))
+  }
 
   at = @plain.find_on_duty(driver) else return :sign_in(driver, id, now + 100 + @minutes_below(300))
   if action == 7 { return :sign_off(driver) }
@@ -262,7 +275,7 @@ test "a random day goes as on the plain board, and gives out both whole runs and
   seen = play((world, _) => world.play_day())
   expect seen["whole run"] > 150 and seen["piece"] > 150 and seen["journey in vain"] > 30
   expect missing(seen, ["relieved on the bus", "lost a later piece", "late back"]) == []
-  expect missing(seen, ["nothing_to_release", "run_under_way", "404"]) == []
+  expect missing(seen, ["nothing_to_release", "run_under_way", "404", "work_would_not_fit"]) == []
   expect missing(seen, ["out of turn", "offered unasked", "withdrawn", "lapsed"]) == []
   expect missing(seen, [
     "run_is_over", "unknown_stop", "already_posted", "already_signed_in", "bad_shift_end",
@@ -275,4 +288,14 @@ test "one driver's day of short runs goes as on the plain board" {
   seen = play((world, _) => world.play_short_runs())
   expect seen["journey in vain"] > 40
   expect missing(seen, ["lost a later piece", "late back"]) == []
+}
+
+test "days go as on the plain board when their travel times change" {
+  set_time_limit(5m)
+  seen = play((world, seed) => {
+    world.changes_travel = true
+    if seed % 2 == 0 { world.play_day() } else { world.play_short_runs() }
+  })
+
+  expect missing(seen, ["rest put off", "journey in vain", "work_would_not_fit"]) == []
 }
