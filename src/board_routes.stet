@@ -14,10 +14,10 @@ pub fn add_routes(edit router: http.Router<Text>) { router.read("GET /board", sh
 
 data Wanted is http.Query { from: WholeMinute? }
 
-data GapView is Json { from: Timestamp, until: Timestamp }
-data UnservedView is Json { run_id: RunId, run_name: Text, trip: TripView, gaps: List<GapView> }
+pub data GapView is Json { from: Timestamp, until: Timestamp }
+pub data UnservedView is Json { run_id: RunId, run_name: Text, trip: TripView, gaps: List<GapView> }
 
-data BoardView is Json {
+pub data BoardView is Json {
   from: Timestamp,
   drivers: List<DayView>,
   runs: List<RunView>,
@@ -27,15 +27,17 @@ data BoardView is Json {
 fn show(_: SignedIn<Text>, request: Request, wanted: Wanted) -> BoardView {
   now = minutes.of(Clock.now())
   from = wanted.from.map(minutes.of) else now
-  database.read(request, state => {
-    runs = runs_shown(state, from)
-    BoardView {
-      from: minutes.timestamp(from),
-      drivers: days_shown(state, now, from),
-      runs: runs.map(((id, run)) => views.run_view(state, id, run)),
-      unserved_trips: unserved_trips(runs, from),
-    }
-  })
+  database.read(request, state => board_view(state, now, from))
+}
+
+pub fn board_view(state: State, now: Minute, from: Minute) -> BoardView {
+  runs = runs_shown(state, from)
+  BoardView {
+    from: minutes.timestamp(from),
+    drivers: days_shown(state, now, from),
+    runs: runs.map(((id, run)) => views.run_view(state, id, run)),
+    unserved_trips: unserved_trips(runs, from),
+  }
 }
 
 fn runs_shown(state: State, from: Minute) -> List<(RunId, Run)> {

@@ -3,6 +3,7 @@
 import error
 import random { Rng }
 import server/saved_state
+import ./board_routes { GapView, UnservedView, board_view }
 import ./dispatch
 import ./limits { Limits, usual_limits }
 import ./minutes { timestamp }
@@ -12,7 +13,7 @@ import ./samples { hour, point, trip }
 import ./state { State }
 import ./stops { Stop }
 import ./timetable { Point, Timetable, Trip }
-import ./views { DayView, DriverView, OfferView, PointView, WorkView }
+import ./views { DayView, DriverView, OfferView, PieceView, PointView, RunView, TripView, WorkView }
 
 type World {
   state: State,
@@ -96,6 +97,81 @@ fn World.compare(self) {
     if shift.until < @plain.now { continue }
     expect views.day_view(@state, @plain.now, shift.id) == expected_day(@plain, shift)
   }
+}
+
+// The board from now, from a little earlier or later, or for the 24 hours that end about now.
+fn World.compare_board(edit self) {
+  around_now = @plain.now - 200 + @minutes_below(400)
+  from = [@plain.now, around_now, around_now - hour(24)][@rng.below(3)]
+  shown = board_view(@state, @plain.now, from)
+
+  shifts = @plain.shifts.filter(shift => from < shift.until and shift.start < from + hour(24))
+  days = shifts.map(shift => expected_day(@plain, shift))
+  on_duty = days.filter(day => day.standing is not :off_duty)
+  expect shown.drivers.first_items(on_duty.size) == on_duty
+  expect shown.drivers.size == days.size
+  expect days.all(day => shown.drivers.any(other => @lasting_part(other) == @lasting_part(day)))
+
+  runs = @plain.runs
+    .filter(run => from < run.whole().to.at and run.points[0].at < from + hour(24))
+    .sorted_by(run => (run.points[0].at, run.id[..]))
+  expect shown.runs == runs.map(run => expected_run(@plain, run))
+  unserved = runs.flat_map(run => run.trips.filter_map(each => expected_unserved(run, each, from)))
+  expect shown.unserved_trips == unserved.sorted_by(each => each.trip.from.at.moment())
+  if unserved.any(each => each.gaps[0].from != each.trip.from.at) {
+    @plain.seen.increment("partly served")
+  }
+}
+
+// A shift that has ended shows `leave_by` by the latest travel times (NOTES.md).
+fn World.lasting_part(self, take day: DayView) -> DayView {
+  if @changes_travel and day.until.moment() <= timestamp(@plain.now).moment() {
+    for edit work in day.work { work.leave_by = work.from.at }
+  }
+
+  day
+}
+
+// Goes through the trip a minute at a time.
+fn expected_unserved(run: PlainRun, listed: Trip, from: Int) -> UnservedView? {
+  var gaps = List<(Int, Int)>()
+  for minute in listed.from.at..listed.to.at {
+    leg = run.points.count(place => place.at <= minute) - 1
+    if run.holders[leg] is not none { continue }
+    if gaps.last()?.1 == minute {
+      gaps[gaps.size - 1].1 += 1
+    } else {
+      gaps.push((minute, minute + 1))
+    }
+  }
+
+  if gaps.all(((_, end)) => end <= from) { return none }
+  UnservedView {
+    run_id: run.id,
+    run_name: run.name,
+    trip: expected_trip(listed),
+    gaps: gaps.map(((start, end)) => GapView { from: timestamp(start), until: timestamp(end) }),
+  }
+}
+
+fn expected_run(plain: PlainBoard, run: PlainRun) -> RunView {
+  RunView {
+    id: run.id,
+    name: run.name,
+    trips: run.trips.map(expected_trip),
+    handovers: run.points[1..run.holders.size].map(expected_point),
+    pieces: run.pieces().map(((work, holder)) => PieceView {
+      from: expected_point(work.from),
+      to: expected_point(work.to),
+      driver: plain.shifts
+        .first_where(shift => holder == shift.id)
+        .map(shift => DriverView { id: shift.driver, name: shift.driver }),
+    }),
+  }
+}
+
+fn expected_trip(listed: Trip) -> TripView {
+  TripView { name: listed.name, from: expected_point(listed.from), to: expected_point(listed.to) }
 }
 
 fn expected_point(place: Point) -> PointView {
@@ -227,6 +303,7 @@ fn World.careless_step(edit self, driver: Str) -> Step {
 fn World.step(edit self, driver: Str) {
   if @rng.below(8) == 0 { @apply(driver, @careless_step(driver)) }
   @apply(driver, @likely_step(driver))
+  if @rng.below(5) == 0 { @compare_board() }
 }
 
 fn World.play_day(edit self) {
@@ -276,7 +353,8 @@ test "a random day goes as on the plain board, and gives out both whole runs and
   expect seen["whole run"] > 150 and seen["piece"] > 150 and seen["journey in vain"] > 30
   expect missing(seen, ["relieved on the bus", "lost a later piece", "late back"]) == []
   expect missing(seen, ["nothing_to_release", "run_under_way", "404", "work_would_not_fit"]) == []
-  expect missing(seen, ["out of turn", "offered unasked", "withdrawn", "lapsed"]) == []
+  expect missing(seen, ["out of turn", "offered unasked", "withdrawn", "lapsed", "partly served"])
+    == []
   expect missing(seen, [
     "run_is_over", "unknown_stop", "already_posted", "already_signed_in", "bad_shift_end",
     "not_rested", "not_signed_in", "offer_gone",
