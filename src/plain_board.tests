@@ -1,6 +1,7 @@
 // A slow, plain board, written from README.md and NOTES.md. It keeps its own runs, drivers and
 // rotation, and never looks at the program's, so it can say what each step should do.
 import ./limits { Limits }
+import ./minutes { Span }
 import ./timetable { Legs, Point, Trip }
 
 pub data PlainRun {
@@ -29,6 +30,7 @@ pub data PlainShift {
   declined: List<Text> = [],
   departures: List<Departure> = [],
   is_signed_off: Bool = false,
+  left_for_garage: Int? = none,
 }
 
 pub data PlainBoard {
@@ -112,6 +114,10 @@ pub fn Work.overlaps(self, other: Work) -> Bool {
 }
 
 // ## A driver's day
+
+pub fn PlainBoard.shift(self, id: Str) -> read PlainShift {
+  @shifts.first_where(shift => shift.id == id) else panic("no such shift")
+}
 
 // Only A and B have a direct time.
 fn PlainBoard.travel(self, from: Str, to: Str) -> Int {
@@ -229,6 +235,15 @@ pub fn PlainBoard.could_take(self, shift: PlainShift, work: Work) -> Bool {
     and @is_legal(shift, day + [work])
 }
 
+// Once their work is over, a driver leaves if they have signed off, or have to so as to be in time.
+pub fn PlainBoard.way_back(self, shift: PlainShift) -> Span {
+  place = @last_place(shift)
+  (minutes, can_leave) = (@travel(place.stop, "garage"), max(@now, place.at))
+  start = shift.left_for_garage
+    else (if shift.is_signed_off { can_leave } else { max(can_leave, shift.until - minutes) })
+  Span { start, end: start + minutes }
+}
+
 // Drivers do as the board tells them.
 pub fn PlainBoard.pass(edit self, minutes: Int) {
   later = @now + minutes
@@ -240,6 +255,9 @@ pub fn PlainBoard.pass(edit self, minutes: Int) {
         @shifts[at].departures.push(Departure { work, at: leaves })
       }
     }
+
+    heads_back = @way_back(shift).start
+    if heads_back < later { @shifts[at].left_for_garage = heads_back }
   }
 
   @now = later
@@ -397,6 +415,7 @@ fn PlainBoard.answer(edit self, at: Size, offer_id: Str, accepts: Bool) {
     @seen.increment(if @is_whole(offer.work) { "whole run" } else { "piece" })
     @give(offer.work, @shifts[at].id)
     @shifts[at].rests_from = @shifts[at].until
+    @shifts[at].left_for_garage = none
   } else {
     @shifts[at].declined.push(offer.work.run_id)
   }

@@ -5,6 +5,7 @@ import random { Rng }
 import server/saved_state
 import ./board_routes { GapView, UnservedView, board_view }
 import ./dispatch
+import ./harms
 import ./limits { Limits, usual_limits }
 import ./minutes { timestamp }
 import ./plain_board { PlainBoard, PlainRun, PlainShift, Step, Work }
@@ -88,6 +89,33 @@ fn World.apply(edit self, driver: Str, step: Step) {
   saved_state.run_rules(before, @state, edit tx)
   expect tx.broken_rule is none
   @compare()
+  harms.check_step(plain_before, step, @plain)
+}
+
+fn World.pass(edit self, minutes: Int) {
+  for shift in @plain.shifts {
+    if @plain.now <= shift.until < @plain.now + minutes { @check_rest(shift) }
+  }
+
+  @plain.pass(minutes)
+}
+
+fn World.check_rest(self, shift: PlainShift) {
+  rested = shift.rests_from + @plain.limits.min_rest_minutes
+  expect not @could_sign_in(shift.driver, rested - 1) and @could_sign_in(shift.driver, rested)
+
+  // After a change of travel times, the board may think that a driver left later than they did.
+  was_back = max(shift.until, @plain.way_back(shift).end)
+  expect if @changes_travel { was_back <= shift.rests_from } else { was_back == shift.rests_from }
+}
+
+fn World.could_sign_in(self, driver: Str, minute: Int) -> Bool {
+  var state = copy @state
+  dispatch.sign_in(edit state, minute, "next", driver, driver, none) catch error.Error(_) {
+    return false
+  }
+
+  true
 }
 
 fn World.compare(self) {
@@ -97,6 +125,8 @@ fn World.compare(self) {
     if shift.until < @plain.now { continue }
     expect views.day_view(@state, @plain.now, shift.id) == expected_day(@plain, shift)
   }
+
+  harms.check(@plain)
 }
 
 // The board from now, from a little earlier or later, or for the 24 hours that end about now.
@@ -308,7 +338,7 @@ fn World.step(edit self, driver: Str) {
 
 fn World.play_day(edit self) {
   for _ in 0..100 {
-    if @rng.below(5) == 0 { @plain.pass(@minutes_below(40)) }
+    if @rng.below(5) == 0 { @pass(@minutes_below(40)) }
     driver = "driver {@rng.below(4)}"
     @step(driver)
   }
@@ -318,7 +348,7 @@ fn World.play_day(edit self) {
 // clock stops on any minute.
 fn World.play_short_runs(edit self) {
   for number in 0..60 {
-    @plain.pass(@rng.below(6))
+    @pass(@rng.below(6))
     if number % 2 == 0 {
       departs = @plain.now + @rng.below(100)
       @apply(

@@ -1,0 +1,77 @@
+// What must never happen on the plain board, and so in the program that agrees with it. The two
+// could share a mistake in a rule, so these go by what would hurt, and not by how a step is done.
+import ./plain_board { PlainBoard, PlainShift, Step }
+
+// What has to be true between any two steps.
+pub fn check(board: PlainBoard) {
+  for shift in board.shifts {
+    if board.now < shift.until { expect board.is_legal(shift, board.day_of(shift)) }
+    for work in board.held_by(shift) {
+      expect shift.left_at(work) is not none or board.now <= board.leave_time(shift, work)
+    }
+  }
+
+  for at, shift in board.shifts {
+    offer = board.open_offer(shift) else continue
+    var at_deadline = copy board
+    at_deadline.pass(offer.answer_by - board.now)
+    expect board.could_take(shift, offer.work)
+    expect at_deadline.could_take(at_deadline.shifts[at], offer.work)
+    expect board.is_whole(offer.work) or not board.could_go_whole(board.run(offer.work.run_id))
+    expect board.offered().count(other => other.overlaps(offer.work)) == 1
+  }
+}
+
+pub fn check_step(before: PlainBoard, step: Step, after: PlainBoard) {
+  match step {
+    :ask(driver, _) => {
+      check_turns(before, after, driver)
+      check_not_idle(after, shift_of(after, driver))
+    }
+    :release(_, run_id) | :cancel(run_id) => check_losses(before, after, run_id)
+    :sign_off(driver) => {
+      was = shift_of(before, driver)
+      shift = after.shift(was.id)
+      expect min(was.until, after.way_back(shift).end) <= shift.until <= was.until
+    }
+    else => {}
+  }
+}
+
+fn shift_of(board: PlainBoard, driver: Str) -> PlainShift {
+  board.shifts[board.find_on_duty(driver) else panic("the step wasn't refused")]
+}
+
+// Nobody was passed over for a whole run, unless the asker had to set out soon.
+fn check_turns(before: PlainBoard, after: PlainBoard, asker: Str) {
+  for at, shift in after.shifts {
+    offer = after.open_offer(shift) else continue
+    if before.shift(shift.id).offer == offer or not after.is_whole(offer.work) { continue }
+    if shift.driver == asker and after.leave_time(shift, offer.work) <= after.now + 10 { continue }
+    expect not after.shifts[..at].any(
+      ahead => after.is_free(ahead) and after.could_take(ahead, offer.work)
+    )
+  }
+}
+
+fn check_not_idle(board: PlainBoard, asker: PlainShift) {
+  if board.open_offer(asker) is not none { return }
+  offered = board.offered()
+  for run in board.runs {
+    is_kept_whole = board.could_go_whole(run)
+    for work in run.parts() {
+      if offered.any(other => other.overlaps(work)) { continue }
+      if is_kept_whole and not board.is_whole(work) { continue }
+      expect not (board.could_take(asker, work) and work.driving_minutes() > 0)
+    }
+  }
+}
+
+// After one run was taken back, nobody lost another piece that they could still have done.
+fn check_losses(before: PlainBoard, after: PlainBoard, taken_back: Str) {
+  for was in before.shifts {
+    for work in before.held_by(was) {
+      expect work.run_id == taken_back or not after.could_take(after.shift(was.id), work)
+    }
+  }
+}
