@@ -255,23 +255,29 @@ pub State is saved_state.Stored {
     State { limits: _, stops: _, runs: _, shifts: _ } = after
     now = minutes.of(tx.now)
 
-    tx.guard_rule(
+    kept_setup = tx.keeps_rule(
       "only a dispatcher sets up the garage",
       access.may_dispatch(tx.role) or has_same_setup(before, after),
     )
 
-    tx.guard_rule(
+    proved require kept_setup
+
+    kept_stops = tx.keeps_rule(
       "a stop is never removed",
       after.stops.all_changes(before.stops, (_, _, stop) => stop is not none),
     )
 
-    tx.guard_rule(
+    proved require kept_stops
+
+    kept_timetables = tx.keeps_rule(
       "only a dispatcher posts or cancels a run, and its timetable never changes",
       after.runs.all_changes(before.runs, (_, old_run, new_run) => match (old_run, new_run) {
         (some(was), some(run)) => run.timetable == was.timetable
         else => access.may_dispatch(tx.role)
       }),
     )
+
+    proved require kept_timetables
 
     tx.guard_rule(
       "a driver signs in only for themselves, and only after their rest",
@@ -281,7 +287,7 @@ pub State is saved_state.Stored {
       }),
     )
 
-    tx.guard_rule(
+    kept_shifts = tx.keeps_rule(
       "a shift is never removed, moved, extended or given to another driver",
       after.shifts.all_changes(before.shifts, (_, old_shift, new_shift) => {
         was = old_shift else return true
@@ -291,6 +297,8 @@ pub State is saved_state.Stored {
           and Hours { ..shift.hours, end: was.hours.end } == was.hours
       }),
     )
+
+    proved require kept_shifts
 
     garage = after.garage()
     changed = changed_days(before, after, now).map(id => (id, after.day(id)))
