@@ -296,6 +296,11 @@ pub fn Board.stands_by(self, driver: Standby, offer: Offer) -> Bool {
     }
   }
 
+  // An offer that's still fair is never withdrawn.
+  claim if @runs.first_where(each => each.id == offer.run_id) is some(found) {
+    result == @is_fair_to_give(driver, found, offer.legs)
+  }
+
   posted = @runs.first_where(each => each.id == offer.run_id) else return false
   @can_take(driver, posted, offer.legs)
     and (offer.legs == posted.whole() or not @has_driver_for_whole(posted))

@@ -105,7 +105,12 @@ fn misses_bus(handover: Point, trips: [Trip]) -> Bool {
   is_waiting and handover.stop != next.from.stop
 }
 
-pub fn Timetable.whole(self) -> Legs { Legs { from: 0, to: @points.size - 1 } }
+pub fn Timetable.whole(self) -> Legs {
+  claim result.to < @points.size
+    and every point in @points { @points[result.from].at <= point.at <= @points[result.to].at }
+
+  Legs { from: 0, to: @points.size - 1 }
+}
 
 pub fn Timetable.span_of(self, legs: Legs) -> Span {
   Span { start: @points[legs.from].at, end: @points[legs.to].at }
