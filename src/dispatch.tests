@@ -473,3 +473,16 @@ test "a longer way back puts off a driver's rest, until it's corrected" {
   garage.move_moor(180)
   expect garage.rests_from("ann") == hour(13)
 }
+
+test "a new travel time moves when a driver left only once their shift has ended" {
+  var garage = Garage()
+  garage.post_to_moor("back", [trip("Moor", hour(9), "garage", hour(10))])
+  garage.sign_in("ann", until_hour: 11)
+  expect garage.work("ann") == "back 9-10"
+
+  (now, leave_by) = each((hour(10, 59), hour(6)), (hour(11), hour(8)))
+  garage.now = now
+  garage.move_moor(60)
+  expect garage.state.day("ann").leave_by(garage.state.garage().stops, 0) == leave_by
+  expect garage.rests_from("ann") == hour(11)
+}

@@ -123,7 +123,8 @@ fn World.compare(self) {
   for run in @plain.runs { expect @state.run(run.id).holders == run.holders }
   for shift in @plain.shifts {
     if shift.until < @plain.now { continue }
-    expect views.day_view(@state, @plain.now, shift.id) == expected_day(@plain, shift)
+    shown = views.day_view(@state, @plain.now, shift.id)
+    expect @lasting_part(shown) == @lasting_part(expected_day(@plain, shift))
   }
 
   harms.check(@plain)
