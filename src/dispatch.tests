@@ -486,3 +486,16 @@ test "a new travel time moves when a driver left only once their shift has ended
   expect garage.state.day("ann").leave_by(garage.state.garage().stops, 0) == leave_by
   expect garage.rests_from("ann") == hour(11)
 }
+
+test "a longer way back applies until the minute in which the shift ends" {
+  var garage = Garage()
+  garage.post_to_moor("out", [trip("Central", hour(6), "Moor", hour(7))])
+  garage.move_moor(0)
+  garage.sign_in("ann", until_hour: 8)
+  expect garage.work("ann") == "out 6-7"
+
+  (now, rests_from) = each((hour(7, 59), hour(8, 9)), (hour(8), hour(8)))
+  garage.now = now
+  garage.move_moor(10)
+  expect garage.rests_from("ann") == rests_from
+}

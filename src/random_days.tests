@@ -90,16 +90,21 @@ fn World.apply(edit self, driver: Str, step: Step) {
   expect tx.broken_rule is none
   @compare()
   harms.check_step(plain_before, step, @plain)
+  for was in plain_before.shifts {
+    shift = @plain.shift(was.id)
+    if shift.until <= @plain.now < was.until { @check_rest(shift) }
+  }
 }
 
 fn World.pass(edit self, minutes: Int) {
   for shift in @plain.shifts {
-    if @plain.now <= shift.until < @plain.now + minutes { @check_rest(shift) }
+    if @plain.now < shift.until <= @plain.now + minutes { @check_rest(shift) }
   }
 
   @plain.pass(minutes)
 }
 
+// Call this as the shift ends, since a later travel time doesn't apply to it.
 fn World.check_rest(self, shift: PlainShift) {
   rested = shift.rests_from + @plain.limits.min_rest_minutes
   expect not @could_sign_in(shift.driver, rested - 1) and @could_sign_in(shift.driver, rested)
