@@ -9,6 +9,9 @@
   later `until` at the garage than they would at a stop nearby. That's never short of their rest.
 - **Should a past shift keep its `leave_by` times?** It doesn't. They're worked out from the latest
   travel times, so a change after the shift has ended moves them. No limit or rest depends on that.
+- **Is a driver still at their last stop once they should have left for the garage?** For offers,
+  yes, so one may be offered a fast bus home from there, and count as available for it. For rest,
+  they're taken to have left in time, unless they accept it.
 
 ## Rules that must always hold
 
@@ -41,7 +44,8 @@
 - Once a driver has set out for a piece, a new travel time can't make the journey count from any
   later than that. If the piece is taken back, the journey counts from exactly then.
 - A new travel time applies to a driver's way back until their shift ends, and puts off their rest
-  if they'd then be at the garage after their `until`.
+  if they'd then be at the garage after their `until`. They're taken to have left as late as the
+  last time allowed, so shortening a time and then restoring it can put off their rest too.
 - A direct time serves both ways, unless each stop gives its own. Without one, travel goes by way of
   the stop `garage`, which always exists. Stops can't be removed.
 - Every piece has to end where its driver could get back in time, even if they have later work.
