@@ -84,11 +84,7 @@ pub proof fn idle_driver_keeps_run_whole(board: Board, driver: Standby, posted: 
     if driver.day.plus(duty) returns day {
       prove day.duties.size == 1 and day.duties[0] == duty
       prove day.sets_out(board.garage.stops, 0) == leaves
-      prove every minute: Int {
-        if day.is_working(board.garage.stops, minute) { leaves <= minute < last.at }
-      }
 
-      prove day.keeps_to(board.garage)
       prove board.could_work(driver, posted, posted.whole())
     }
   }
@@ -182,11 +178,12 @@ pub fn Board.proposals(self, asker: Size) -> List<Proposal> {
   var proposals = List<Proposal>()
   var is_free = @drivers.map(driver => driver.shift.standing(@now) is :ready)
   for run, posted in @runs {
+    // Each claim holds of the runs so far.
     invariant every proposal in proposals { @is_fair(proposal) }
-    invariant is_free.size == @drivers.size
-    invariant every i in 0..@drivers.size { is_free[i] == @is_free_after(proposals, i) }
     invariant every i, proposal in proposals { @is_in_turn(asker, proposals[..i], proposal) }
     invariant if @is_free_after(proposals, asker) { @leaves_no_run_for(asker, proposals, run) }
+    invariant is_free.size == @drivers.size
+    invariant every i in 0..@drivers.size { is_free[i] == @is_free_after(proposals, i) }
 
     if not is_free[asker] { break }
     if @offered_legs(posted).has(posted.whole()) { continue }

@@ -72,8 +72,6 @@ pub fn Day.stints(self, stops: Stops) -> List<Stint> {
   var stints = List.filled_by(@duties.size, i => @stint(stops, i))
   for done, journey in @journeys {
     invariant @is_counted_as(stops, @journeys[..done], stints)
-    invariant stints.sum(stint => stint.driving.sum(span => span.end - span.start))
-      == @driving_minutes()
     invariant are_apart(stints) == @has_no_clash(stops, @journeys[..done])
 
     insert_in_order(edit stints, journey.stint())

@@ -156,8 +156,6 @@ fn spells_of_work(stints: [Stint]) -> List<Span> {
 
   var spells = List<Span>()
   for at, stint in stints {
-    invariant every minute: Int { covers(spells, minute) == is_worked(stints[..at], minute) }
-    invariant if is_orderly { are_in_order(spells) }
     invariant if is_orderly {
       every spell in spells { at > 0 and spell.end <= stints[at - 1].on_bus.end }
     }

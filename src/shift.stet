@@ -108,10 +108,6 @@ pub fn Shift.keep_departures(edit self, day: Day, old_stops: Stops, new_stops: S
       }
     }
 
-    prove if is_sound {
-      every i, held in day.duties { i == position or held.from.at != duty.from.at }
-    }
-
     left_at = day.leave_by(old_stops, position)
     if left_at < now and left_at != day.leave_by(new_stops, position) {
       _ = @departures.get_or_insert((duty.run_id, duty.from.at), left_at)

@@ -103,10 +103,6 @@ fn State.duties(self, shift_id: Str) -> List<Duty> {
       @runs.row(run_ids[i]) is some(run) and has_every_leg(duties, run_ids[i], run, shift_id)
     }
 
-    invariant every duty in duties {
-      @runs.row(duty.run_id) is some(run) and holds(run, shift_id, duty)
-    }
-
     duties.append(duties_on(run_id, @run(run_id), shift_id))
   }
 

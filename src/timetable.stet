@@ -138,7 +138,6 @@ pub fn Timetable.driving(self, legs: Legs) -> List<Span> {
   on_bus = @span_of(legs)
   var driving = List<Span>()
   for at, trip in @trips {
-    invariant are_in_order(driving)
     invariant every span in driving { at > 0 and span.end <= @trips[at - 1].to.at }
 
     if trip.span().overlap(on_bus) is some(part) { driving.push(part) }

@@ -7,6 +7,7 @@ proof fn stints_stand_for_day(day: Day, garage: Garage, stints: [Stint]) {
   claim garage.limits.has_breaks(minute => is_worked(stints, minute))
     == garage.limits.has_breaks(minute => day.is_working(garage.stops, minute))
 
+  // The two have the same minutes of work.
   prove every minute: Int {
     is_worked(stints, minute) == day.is_working(garage.stops, minute)
   }

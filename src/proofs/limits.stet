@@ -25,15 +25,8 @@ proof fn break_between_minutes(limits: Limits, spells: [Span], first: Int, last:
     last - first >= limits.max_minutes_without_break
   claim any start in first..last { limits.is_break(start, minute => covers(spells, minute)) }
 
-  from = spells.find_where(spell => spell.has(first)) else return
   to = spells.find_where(spell => spell.has(last)) else return
-  prove from <= to
   since = after_last_break(limits, spells, to)
-  prove spells[to].end - spells[since].start <= limits.max_minutes_without_break
-  prove from < since
-  prove first < spells[since - 1].end < last
-  prove every i in 0..since { spells[i].end <= spells[since - 1].end }
-  prove every i in since..spells.size { spells[since].start <= spells[i].start }
   prove limits.is_break(spells[since - 1].end, minute => covers(spells, minute))
 }
 
@@ -44,15 +37,10 @@ proof fn break_between_spells(limits: Limits, spells: [Span], first: Int, last: 
   claim any i in first + 1..=last { follows_break(limits, spells, i) }
   decreases last - first
 
-  prove not covers(spells, start)
-  prove not spells[first].has(start) and first < last
-
   if spells[first + 1].start <= start {
     break_between_spells(limits, spells, first + 1, last, start)
   } else {
     prove spells[first + 1].has(spells[first + 1].start)
-    prove covers(spells, spells[first + 1].start)
-    prove follows_break(limits, spells, first + 1)
   }
 }
 
@@ -81,7 +69,6 @@ proof fn spells_agree_with_minutes(limits: Limits, spells: [Span]) {
       }
     } by {
       prove spells[first].has(spells[first].start) and spells[last].has(spells[last].end - 1)
-      prove covers(spells, spells[first].start) and covers(spells, spells[last].end - 1)
       prove every start in spells[first].start..spells[last].end - 1 {
         if limits.is_break(start, minute => covers(spells, minute)) {
           any i in first + 1..=last { follows_break(limits, spells, i) }
@@ -96,6 +83,4 @@ proof fn spells_agree_with_minutes(limits: Limits, spells: [Span]) {
 pub proof fn same_work_same_breaks(limits: Limits, one: fn(Int) -> Bool, other: fn(Int) -> Bool) {
   require every minute: Int { one(minute) == other(minute) }
   claim limits.has_breaks(one) == limits.has_breaks(other)
-
-  prove every start: Minute { limits.is_break(start, one) == limits.is_break(start, other) }
 }
