@@ -227,6 +227,18 @@ test "a driver who asks for work is told what it is, and when to set out" with s
   })
 }
 
+test "a run at the end of the calendar doesn't stop drivers from getting other work"
+    with scenarios {
+  with_server(() => {
+    meg = open_garage()
+    ann = on_standby(meg, "ann")
+    last_run = run_json("99", 23, 1).replace("2027-03-01", "9999-12-31")
+    expect meg.post("/runs", last_run).status() == 201
+    _ = post_run(meg, "41", 10, 8)
+    expect ask(ann).text_at("offer.work.run_name") == "41"
+  })
+}
+
 fn answer(driver: TestClient, day: Reply, choice: Str) -> Reply {
   driver.post("/offers/{day.text_at("offer.id")}/{choice}", "")
 }
