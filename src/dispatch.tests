@@ -1,7 +1,9 @@
 // In these tests a run's id is its name, and a shift's id is its driver's name. Central is ten
 // minutes from the garage.
 import error
+import ./limits { LimitMinutes }
 import ./samples { hour, hourly_loop, point, trip }
+import ./stops { TravelMinutes }
 import ./timetable { Point, Timetable, Trip }
 
 type Garage { state: State, now: Minute }
@@ -250,6 +252,24 @@ test "a run that has no handovers is never cut" {
   post_run(edit garage.state, garage.now, "41", Run("41", whole))
   garage.sign_in("ann")
   expect garage.ask("ann") == "nothing"
+}
+
+test "a run on any date is offered if it fits the driver's shift, and is otherwise passed over" (
+  ends: Minute,
+  length: LimitMinutes,
+  travel: TravelMinutes,
+) {
+  var garage = Garage()
+  garage.sign_in("ann")
+  garage.move_moor(travel)
+  arrives = max(ends.abs(), garage.now + 1)
+  departs = max(arrives - length, 0)
+  run = Run("41", Timetable([trip("Moor", departs, "Moor", arrives)], []))
+  post_run(edit garage.state, garage.now, "41", run)
+
+  leaves = departs - travel
+  fits = hour(5) <= leaves and arrives - leaves <= 330 and arrives + travel <= hour(18)
+  expect (garage.ask("ann") != "nothing") == fits
 }
 
 test "a run goes out of turn to a driver who would have to set out within ten minutes" {
