@@ -27,8 +27,9 @@ pub const usual_limits: Limits = Limits {
 pub data Hours { start: Minute, end: Minute, last_end: Minute? }
 
 // One piece of work. The driver `leaves` the garage or their last stop at the latest minute that
-// they can, and could be `back_by` at the garage if they went straight there afterward.
-pub data Stint { leaves: Minute, on_bus: Span, driving: List<Span>, back_by: Minute }
+// they can, and could be `back_by` at the garage if they went straight there afterward. For
+// a run in the last minutes of the calendar, that's later than any Minute.
+pub data Stint { leaves: Minute, on_bus: Span, driving: List<Span>, back_by: Int }
   where leaves <= on_bus.start and on_bus.end <= back_by
 
 pub fn Stint.driving_minutes(self) -> Int { @driving.sum(span => span.end - span.start) }
