@@ -370,6 +370,26 @@ test "a travel time can't grow so much that a waiting driver should have left al
   }) == "work_would_not_fit"
 }
 
+test "a travel time can't grow so much that a driver who is on the way would miss their bus" {
+  var garage = Garage()
+  garage.post("41", 7, 1)
+  garage.sign_in("ann")
+  _ = garage.work("ann")
+
+  // Ann leaves at 06:50, and is there at 07:00.
+  (now, refusal) =
+    each((hour(6, 51), "work_would_not_fit"), (hour(6, 59), "work_would_not_fit"), (hour(7), ""))
+
+  garage.now = now
+  for minutes_from_garage in [5, 10] {
+    put_stop(edit garage.state, now, "Central", Stop { minutes_from_garage })
+  }
+
+  expect refusal_of(() => {
+    put_stop(edit garage.state, now, "Central", Stop { minutes_from_garage: 11 })
+  }) == refusal
+}
+
 // When the driver's rest starts, going by the first minute at which they can sign in again.
 fn Garage.rests_from(self, name: Str) -> Int {
   rest = @state.limits.min_rest_minutes
