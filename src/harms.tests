@@ -8,6 +8,12 @@ pub fn check(board: PlainBoard) {
     if board.now < shift.until { expect board.is_legal(shift, board.day_of(shift)) }
     for work in board.held_by(shift) {
       expect shift.left_at(work) is not none or board.now <= board.leave_time(shift, work)
+
+      // A bus that has yet to leave will have its driver, whether or not they have set out.
+      if board.now < work.from.at {
+        sets_out = shift.left_at(work) else board.now
+        expect sets_out + board.travel_to(work, board.day_of(shift)) <= work.from.at
+      }
     }
   }
 

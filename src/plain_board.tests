@@ -159,15 +159,18 @@ fn PlainBoard.soonest_back(self, shift: PlainShift) -> Int {
   max(@now, place.at) + @travel(place.stop, "garage")
 }
 
+pub fn PlainBoard.travel_to(self, work: Work, day: [Work]) -> Int {
+  earlier = day.filter(other => other.to.at <= work.from.at)
+  @travel(earlier.max_by(other => other.to.at)?.to.stop else "garage", work.from.stop)
+}
+
 // A new travel time never shortens a journey that has begun, and doesn't change one in vain.
 fn PlainBoard.leaves(self, shift: PlainShift, work: Work, day: [Work]) -> Int {
   if work.from == work.to {
     return shift.left_at(work) else panic("a journey in vain has begun")
   }
 
-  earlier = day.filter(other => other.to.at <= work.from.at)
-  coming_from = earlier.max_by(other => other.to.at)?.to.stop else "garage"
-  last_minute = work.from.at - @travel(coming_from, work.from.stop)
+  last_minute = work.from.at - @travel_to(work, day)
   min(last_minute, shift.left_at(work) else last_minute)
 }
 
