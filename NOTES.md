@@ -36,8 +36,9 @@
   bus is work, and comes at the last minute. The way back to the garage needs no break before it.
 - A whole shift is duty, worked or not.
 - New limits or travel times are refused if work in a shift that hasn't ended would break them, or
-  if they'd make a waiting driver late. Release that driver first, or wait for the shift to end.
-  A journey whose piece was taken back counts as work here, but its way back doesn't.
+  if they'd make a driver late who is waiting or on the way. Release that driver first, or wait for
+  the shift to end. A journey whose piece was taken back counts as work here, but its way back
+  doesn't.
 - The clock's seconds are dropped.
 
 **Travel**

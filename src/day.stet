@@ -249,6 +249,35 @@ pub fn Day.has_set_out_for(self, stops: Stops, now: Minute, position: Size) -> B
   @leave_by(stops, position) < now
 }
 
+// Whether new travel times would make the driver late for a duty that they haven't yet reached.
+pub fn Day.is_made_late(self, old_stops: Stops, new_stops: Stops, now: Minute) -> Bool {
+  claim if not result {
+    every i, duty in @duties {
+      if now < duty.from.at and @is_in_time_for(old_stops, i, min(now, @left_at(old_stops, i))) {
+        @is_in_time_for(new_stops, i, min(now, @left_at(old_stops, i)))
+      }
+    }
+  }
+
+  // A driver who has arrived, or who would still be in time, never counts as late.
+  claim if result {
+    any i, duty in @duties {
+      (now < duty.from.at or now <= @left_at(old_stops, i))
+        and not @is_in_time_for(new_stops, i, min(now, @left_at(old_stops, i)))
+    }
+  }
+
+  for position, duty in @duties {
+    leaves = @journey_to(old_stops, position).leaves
+    has_arrived = leaves < now and duty.from.at <= now
+    last_minute = @leave_time_at(new_stops, position, duty)
+    is_longer = last_minute < @leave_time_at(old_stops, position, duty)
+    if is_longer and not has_arrived and last_minute < min(leaves, now) { return true }
+  }
+
+  false
+}
+
 // The last minute at which the driver could take on a duty. After that they're too late for it, or
 // on their way to the one that would follow it.
 pub fn Day.last_chance(self, stops: Stops, duty: Duty) -> Minute {

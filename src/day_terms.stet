@@ -67,6 +67,12 @@ pub spec fn Day.left_at(self, stops: Stops, position: Int) -> Int {
   left_at
 }
 
+// A driver who leaves at this minute is there when the duty at this position starts.
+spec fn Day.is_in_time_for(self, stops: Stops, position: Int, leaves: Int) -> Bool {
+  @duties.get(position) is some(duty)
+    and leaves <= @last_minute_to_leave(stops, position, duty.from)
+}
+
 // The board sent the driver here, and nowhere after it.
 spec fn Day.ends_at(self, place: Point) -> Bool {
   if @duties.is_empty() and @journeys.is_empty() {

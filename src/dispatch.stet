@@ -34,15 +34,9 @@ pub fn put_stop(edit state: State, now: Minute, name: Str, stop: Stop) {
   apply_new_setup(edit state, now)
 }
 
-// Whether a driver who is still waiting should, by the new travel times, have set out already.
 fn makes_someone_late(state: State, now: Minute, old_stops: Stops) -> Bool {
   new_stops = state.garage().stops
-  state.unfinished_shifts(now).any(id => {
-    day = state.day(id)
-    any i in 0..day.duties.size {
-      day.has_set_out_for(new_stops, now, i) and not day.has_set_out_for(old_stops, now, i)
-    }
-  })
+  state.unfinished_shifts(now).any(id => state.day(id).is_made_late(old_stops, new_stops, now))
 }
 
 // A driver who has left, for a piece or for the garage, did so by the old travel times.

@@ -503,8 +503,11 @@ fn PlainBoard.part_to_hand_over(self, shift: PlainShift, work: Work) -> Work? {
 
 fn PlainBoard.refuse_unless_work_fits(self) {
   for shift in @shifts.filter(each => @now < each.until) {
-    is_late =
-      @held_by(shift).any(work => shift.left_at(work) is none and @leave_time(shift, work) < @now)
+    is_late = @held_by(shift).any(work => match shift.left_at(work) {
+      some(left) => @now < work.from.at and @leave_time(shift, work) < left
+      none => @leave_time(shift, work) < @now
+    })
+
     if is_late or not @is_legal(shift, @day_of(shift)) { refuse("work_would_not_fit") }
   }
 }
