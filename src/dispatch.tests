@@ -539,3 +539,15 @@ test "a longer way back applies until the minute in which the shift ends" {
   garage.move_moor(10)
   expect garage.rests_from("ann") == rests_from
 }
+
+test "a longer way back puts off the rest of a driver who is still on it after their shift" {
+  var garage = Garage.with_ann_at_moor()
+  garage.now = hour(11)
+  cancel_run(edit garage.state, garage.now, "back")
+
+  // Ann leaves at 11:00. Her shift ends at 13:00, and she's expected at 14:00.
+  (now, rests_from) = each((hour(13), hour(15)), (hour(13, 59), hour(15)), (hour(14), hour(14)))
+  garage.now = now
+  garage.move_moor(240)
+  expect garage.rests_from("ann") == rests_from
+}
