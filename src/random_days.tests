@@ -92,7 +92,7 @@ fn World.apply(edit self, driver: Str, step: Step) {
   harms.check_step(plain_before, step, @plain)
   for was in plain_before.shifts {
     shift = @plain.shift(was.id)
-    if shift.until <= @plain.now < was.until { @check_rest(shift) }
+    if shift.until <= @plain.now < was.rests_from { @check_rest(shift) }
   }
 }
 
@@ -104,7 +104,7 @@ fn World.pass(edit self, minutes: Int) {
   @plain.pass(minutes)
 }
 
-// Call this as the shift ends, since a later travel time doesn't apply to it.
+// Call this from when the shift ends until rest starts. No later travel time applies to it.
 fn World.check_rest(self, shift: PlainShift) {
   rested = shift.rests_from + @plain.limits.min_rest_minutes
   expect not @could_sign_in(shift.driver, rested - 1) and @could_sign_in(shift.driver, rested)
@@ -367,6 +367,25 @@ fn World.play_short_runs(edit self) {
   }
 }
 
+// The driver's shift ends soon after a fast bus home from C, which they lose on the way there. The
+// day goes on past the end of that shift.
+fn World.play_lost_ride(edit self) {
+  @changes_travel = true
+  departs = @plain.now + 70 + @minutes_below(30)
+  @apply("driver", :set_limits(Limits { ..@plain.limits, max_minutes_without_break: 100 }))
+  @apply("driver", :sign_in("driver", "shift", departs + 5 + @minutes_below(30)))
+  @apply("driver", :post(open_run("home", [trip("C", departs, "garage", departs + 5)], [])))
+  @apply("driver", :ask("driver", "offer"))
+  @apply("driver", :accept("driver", "offer"))
+  @pass(departs - @plain.now - @rng.below(70))
+  @apply("driver", if @rng.below(2) == 0 { :cancel("home") } else { :sign_off("driver") })
+  for _ in 0..20 {
+    @pass(@rng.below(20))
+    if @rng.below(3) == 0 { @apply("driver", :move_stop("C", 40 + @minutes_below(100))) }
+    @step("driver")
+  }
+}
+
 // Plays 150 days, and returns how often each thing happened.
 fn play(day: fn(edit World, Int)) -> Map<Text, Int> {
   var seen = Map<Text, Int>()
@@ -412,4 +431,11 @@ test "days go as on the plain board when their travel times change" {
   })
 
   expect missing(seen, ["rest put off", "journey in vain", "work_would_not_fit"]) == []
+}
+
+test "a driver who loses their ride home rests once they're back, whatever changes meanwhile" {
+  set_time_limit(5m)
+  seen = play((world, _) => world.play_lost_ride())
+  expect seen["late back"] == 150
+  expect missing(seen, ["rest put off", "not_rested"]) == []
 }
