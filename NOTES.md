@@ -44,7 +44,7 @@
 **Travel**
 - Once a driver has set out for a piece, a new travel time can't make the journey count from any
   later than that. If the piece is taken back, the journey counts from exactly then.
-- A new travel time applies to a driver's way back until their shift ends, and puts off their rest
+- A new travel time applies to a driver's way back until their rest starts, and puts off their rest
   if they'd then be at the garage after their `until`. They're taken to have left as late as the
   last time allowed, so shortening a time and then restoring it can put off their rest too.
 - A direct time serves both ways, unless each stop gives its own. Without one, travel goes by way of

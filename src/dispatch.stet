@@ -42,10 +42,10 @@ fn makes_someone_late(state: State, now: Minute, old_stops: Stops) -> Bool {
 // A driver who has left, for a piece or for the garage, did so by the old travel times.
 fn follow_new_travel_times(edit state: State, now: Minute, old_stops: Stops) {
   new_stops = state.garage().stops
-  for id in state.unfinished_shifts(now) {
+  for id in state.shifts_before_rest(now) {
     (day, was) = (state.day(id), state.shift(id))
     var shift = copy was
-    shift.keep_departures(day, old_stops, new_stops, now)
+    if now < shift.hours.end { shift.keep_departures(day, old_stops, new_stops, now) }
     shift.follow_new_way_back(day, old_stops, new_stops, now)
     if shift != was { state.shifts.put(id, shift) }
   }

@@ -515,7 +515,7 @@ fn PlainBoard.refuse_unless_work_fits(self) {
 fn PlainBoard.move_stop(edit self, name: Str, minutes: Int) {
   extra = minutes - @minutes_from_garage[name]
   for at, shift in copy @shifts {
-    if shift.until <= @now or @last_place(shift).stop != name or extra == 0 { continue }
+    if shift.rests_from <= @now or @last_place(shift).stop != name or extra == 0 { continue }
     @shifts[at].rests_from = max(shift.until, min(@soonest_back(shift), shift.rests_from) + extra)
     if @shifts[at].rests_from > shift.rests_from { @seen.increment("rest put off") }
   }

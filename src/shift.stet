@@ -24,9 +24,15 @@ pub data Shift {
   late_return: Minute? = none,  // when they could be at the garage, if that's after `hours.end`
 }
 
-// Whether the two differ only in matters of the rotation.
+// Whether the two differ only in matters of the rotation, or in when rest starts.
 pub fn Shift.has_same_day(self, other: Shift) -> Bool {
-  Shift { ..self, turn: other.turn, offer: other.offer, declined: other.declined } == other
+  Shift {
+    ..self,
+    turn: other.turn,
+    offer: other.offer,
+    declined: other.declined,
+    late_return: other.late_return,
+  } == other
 }
 
 pub fn Shift.rest_start(self) -> Minute { @late_return else @hours.end }

@@ -35,11 +35,16 @@ pub RunIndexes is store.Indexes<RunId, Run> {
   }
 }
 
-pub data ShiftIndexes { end: store.Index<Int>, driver_and_start: store.Index<(Text, Int)> }
+pub data ShiftIndexes {
+  end: store.Index<Int>,
+  rest_start: store.Index<Int>,
+  driver_and_start: store.Index<(Text, Int)>,
+}
 
 pub ShiftIndexes is store.Indexes<ShiftId, Shift> {
   fn add_keys(edit self, _id: ShiftId, shift: Shift) {
     @end.add(shift.hours.end)
+    @rest_start.add(shift.rest_start())
     @driver_and_start.add_unique((shift.driver_id, shift.hours.start))
   }
 }
@@ -185,6 +190,15 @@ pub fn State.unfinished_shifts(self, now: Minute) -> List<ShiftId> {
   @shifts.all_by(it => it.end).after(now).keys()
 }
 
+// Those that haven't ended, and those whose driver is still on the way back.
+pub fn State.shifts_before_rest(self, now: Minute) -> List<ShiftId> {
+  claim every id: ShiftId {
+    result.has(id) == (@shifts.row(id) is some(shift) and now < shift.rest_start())
+  }
+
+  @shifts.all_by(it => it.rest_start).after(now).keys()
+}
+
 pub fn State.is_everyone_within_limits(self, now: Minute) -> Bool {
   garage = @garage()
   @unfinished_shifts(now).all(id => @day(id).is_within_limits(garage))
@@ -297,7 +311,8 @@ pub State is saved_state.Stored {
     proved require kept_shifts
 
     garage = after.garage()
-    changed = changed_days(before, after, now).map(id => (id, after.day(id)))
+    changed_ids = changed_days(before, after, now)
+    changed = changed_ids.map(id => (id, after.day(id)))
     tx.guard_rule(
       "nobody is assigned beyond the limits",
       changed.all(((_, day)) => day.is_within_limits(garage)),
@@ -341,9 +356,9 @@ pub State is saved_state.Stored {
 
     tx.guard_rule(
       "rest never starts before a driver could get back from their last stop",
-      changed.all(((id, day)) => {
+      (changed_ids + changed_rests(before, after, now)).all(id => {
         leaves = soonest_start_back(before, old_stops, now, id)
-        day.way_back(garage.stops, leaves).end <= after.shift(id).rest_start()
+        after.day(id).way_back(garage.stops, leaves).end <= after.shift(id).rest_start()
       }),
     )
 
@@ -427,6 +442,20 @@ fn changed_days(before: State, after: State, now: Minute) -> List<ShiftId> {
   })
 
   changed.keys()
+}
+
+// The shifts whose rest a change moves, or should move if their way back has changed.
+fn changed_rests(before: State, after: State, now: Minute) -> List<ShiftId> {
+  var changed = if has_same_setup(before, after) { [] } else { before.shifts_before_rest(now) }
+  _ = after.shifts.all_changes(before.shifts, (id, old_shift, new_shift) => {
+    if new_shift is some(shift) and old_shift?.rest_start() != shift.rest_start() {
+      changed.push_unique(id)
+    }
+
+    true
+  })
+
+  changed
 }
 
 // Those who gained or lost a leg. Losing one can break a limit too, as when it was the driver's

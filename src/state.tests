@@ -203,6 +203,17 @@ test "a longer way back counts from when the driver had to leave" {
   }) == broken
 }
 
+test "a longer way back counts after the shift has ended, though its limits no longer do" {
+  rule = "rest never starts before a driver could get back from their last stop"
+  var before = with_bo_at_harbor(hour(4, 55))
+  before.edit_shift("bo", shift => shift.expect_back(hour(5, 10)))
+  (back_at, broken) = each((hour(5, 10), rule), (hour(6, 49), rule), (hour(6, 50), ""))
+  expect broken_rule_from(before, dispatcher, state => {
+    state.stops.put("Harbor", Stop { minutes_from_garage: 120 })
+    state.edit_shift("bo", shift => shift.expect_back(back_at))
+  }) == broken
+}
+
 test "nobody gets work that they should already have left for" {
   rule = "nobody gets or keeps work that they should already have left for"
   var before = with_bo_at_harbor(hour(12))
