@@ -507,6 +507,20 @@ test "a driver who signs off at a stop travels back, or would have left in time"
   })
 }
 
+test "a lapsed offer of a canceled run stays gone if the clock is set back" with scenarios {
+  with_server(() => {
+    meg = open_garage()
+    ann = on_standby(meg, "ann")
+    run_id = post_run(meg, "41", 10, 3)
+    expect ask(ann).text_at("offer.answer_by") == at("09:05")
+    cancel_at(meg, run_id, "09:06")
+
+    move_clock(-2s)
+    expect meg.get("/board").text_at("drivers.0.standing") == "away"
+    expect ann.get("/shift").json_at("offer") == "null"
+  })
+}
+
 test "drivers who ask at the same time share a long run, and never get the same piece"
     with scenarios {
   with_server(() => {
