@@ -140,6 +140,7 @@ fn World.compare_board(edit self) {
   around_now = @plain.now - 200 + @minutes_below(400)
   from = [@plain.now, around_now, around_now - hour(24)][@rng.below(3)]
   shown = board_view(@state, @plain.now, from)
+  for minutes_back in [1, 10, 60] { @check_board_at(@plain.now - minutes_back) }
 
   shifts = @plain.shifts.filter(shift => from < shift.until and shift.start < from + hour(24))
   days = shifts.map(shift => expected_day(@plain, shift))
@@ -156,6 +157,15 @@ fn World.compare_board(edit self) {
   expect shown.unserved_trips == unserved.sorted_by(each => each.trip.from.at.moment())
   if unserved.any(each => each.gaps[0].from != each.trip.from.at) {
     @plain.seen.increment("partly served")
+  }
+}
+
+// A read may go by an earlier minute than the last change did, if the clock was set back.
+fn World.check_board_at(self, now: Int) {
+  shown = board_view(@state, now, now)
+  for day in shown.drivers {
+    expect (day.standing is :deciding) == (day.offer is not none)
+    if day.offer is some(offer) { expect @plain.runs.any(run => run.id == offer.work.run_id) }
   }
 }
 
