@@ -83,8 +83,11 @@ fn work_view(state: State, duty: Duty, leaves: Minute) -> WorkView {
 
 pub data OfferView is Json { id: Text, answer_by: Timestamp, work: WorkView }
 
-fn offer_view(state: State, stops: Stops, day: Day, offer: Offer) -> OfferView {
-  duty = Duty(offer.run_id, state.run(offer.run_id).timetable, offer.legs)
+// A lapsed offer is kept even if its run is canceled, and looks live again if the clock is set
+// back.
+fn offer_view(state: State, stops: Stops, day: Day, offer: Offer) -> OfferView? {
+  run = try state.runs.get(offer.run_id)
+  duty = Duty(offer.run_id, run.timetable, offer.legs)
   OfferView {
     id: offer.id,
     answer_by: minutes.timestamp(offer.answer_by),
@@ -112,13 +115,20 @@ pub fn day_view_with(state: State, stops: Stops, now: Minute, id: ShiftId) -> Da
   (shift, day) = (state.shift(id), state.day(id))
   work =
     List.filled_by(day.duties.size, i => work_view(state, day.duties[i], day.leave_by(stops, i)))
+  offer = if shift.live_offer(now) is some(live) {
+    offer_view(state, stops, day, live)
+  } else {
+    none
+  }
+
+  standing = shift.standing(now)
   DayView {
     driver: driver_view(shift),
-    standing: shift.standing(now),
+    standing: if standing is :deciding and offer is none { :away } else { standing },
     from: minutes.timestamp(shift.hours.start),
     until: minutes.timestamp(shift.hours.end),
     driving_minutes: work.sum(piece => piece.driving_minutes),
     work,
-    offer: shift.live_offer(now).map(offer => offer_view(state, stops, day, offer)),
+    offer,
   }
 }
