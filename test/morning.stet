@@ -9,9 +9,9 @@ import settings
 import web
 
 const stop_count = 500
-const password = "a long password"
+pub const password = "a long password"
 
-fn start() -> exec.Child {
+pub fn start() -> exec.Child {
   program = settings.program("PROGRAM") else panic("PROGRAM isn't set")
   options = exec.Start {
     output: :pipe,
@@ -28,10 +28,10 @@ fn start() -> exec.Child {
 }
 
 // The longest that each kind of request has taken.
-type Timings { slowest: Map<Text, Duration> = Map() }
+pub data Timings { slowest: Map<Text, Duration> = Map() }
 
 // Fails unless the response is a 2xx.
-fn Timings.call(
+pub fn Timings.call(
   edit self,
   kind: Str,
   api: web.Client,
@@ -51,7 +51,7 @@ fn Timings.call(
   json.parse(if response.body.is_empty() { "null".bytes } else { response.body })
 }
 
-fn Timings.log_in(edit self, url: Url, name: Str) -> web.Client {
+pub fn Timings.log_in(edit self, url: Url, name: Str) -> web.Client {
   api = web.Client { site: web.site(url) }
   login = json.object().put("name", name).put("password", password).finish()
   token = @call("log in", api, "POST", "/login", login).at("token").text()
@@ -66,9 +66,9 @@ fn stop_json(number: Int) -> Text {
   json.object().put("minutes_from_garage", 10).object("minutes_to", direct).finish()
 }
 
-data Point is json.Json { stop: Text, at: Moment }
-data Trip is json.Json { name: Text, from: Point, to: Point }
-data Run is json.Json { name: Text, trips: List<Trip>, handovers: List<Point> }
+pub data Point is json.Json { stop: Text, at: Moment }
+pub data Trip is json.Json { name: Text, from: Point, to: Point }
+pub data Run is json.Json { name: Text, trips: List<Trip>, handovers: List<Point> }
 
 // 100 trips of five minutes with no break, which nobody may drive whole, and 48 handovers.
 fn run_json(number: Int, starts: Moment) -> Text {
