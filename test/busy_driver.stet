@@ -1,4 +1,4 @@
-// A driver who holds 100 pieces asks for more. They could start on any leg of 200 other runs, but
+// A driver who holds 100 pieces asks for more. They could start on any leg of 198 other runs, but
 // can't finish on any. The store stops a change after about a second, so this fails if the search
 // tries every piece.
 import exec
@@ -21,6 +21,20 @@ fn take_run(edit timings: Timings, meg: web.Client, driver: web.Client, run: Str
   _ = timings.call("post a run", meg, "POST", "/runs", run)
   offer = timings.call("ask", driver, "POST", "/shift/ask").at("offer").at("id").text()
   _ = timings.call("accept", driver, "POST", "/offers/{offer}/accept")
+}
+
+fn ask_in_vain(edit timings: Timings, meg: web.Client, driver: web.Client, starts: Moment) {
+  var run_ids = List<Text>()
+  for number in 0..198 {
+    run = run_json("{number}", "Far", starts, 100)
+    run_ids.push(timings.call("post a run", meg, "POST", "/runs", run).at("id").text())
+  }
+
+  idle = timings.call("ask in vain", driver, "POST", "/shift/ask")
+  if idle.at("standing").text() != "ready" { panic("nothing should fit") }
+  for id in run_ids {
+    _ = timings.call("cancel a run", meg, "DELETE", "/runs/{id}")
+  }
 }
 
 fn main() {
@@ -49,14 +63,24 @@ fn main() {
     )
   }
 
-  // From these, she couldn't be back by the end of her shift.
-  for number in 0..200 {
-    run = run_json("{number}", "Far", now + 635m, 100)
-    _ = timings.call("post a run", meg, "POST", "/runs", run)
-  }
+  // From these runs, she couldn't be back by the end of her shift.
+  ask_in_vain(edit timings, meg, ann, now + 635m)
 
-  idle = timings.call("ask in vain", ann, "POST", "/shift/ask")
-  if idle.at("standing").text() != "ready" { panic("nothing should fit") }
+  // From these she could, but not in time for her next piece.
+  take_run(edit timings, meg, ann, run_json("next", "garage", now + 600m, 1))
+  ask_in_vain(edit timings, meg, ann, now + 485m)
+
+  // From these she'd be in time for it, but would have had no break.
+  take_run(edit timings, meg, ann, run_json("long", "garage", now + 601m, 100))
+  _ = timings.call(
+    "set the limits",
+    meg,
+    "PUT",
+    "/limits",
+    morning.limits_json(220, min_break: 120),
+  )
+  ask_in_vain(edit timings, meg, ann, now + 380m)
+
   for kind, slowest in timings.slowest { Console.print("{kind}: at most {slowest}") }
   if exec.stop(server, :term, 10s) is not :exited(0) { panic("the server didn't stop cleanly") }
 }

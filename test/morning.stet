@@ -84,11 +84,11 @@ fn run_json(number: Int, starts: Moment) -> Text {
   })
 }
 
-fn limits_json(max_without_break: Int) -> Text {
+pub fn limits_json(max_without_break: Int, min_break: Int = 1) -> Text {
   json.object()
     .put("max_driving_minutes", 540)
     .put("max_minutes_without_break", max_without_break)
-    .put("min_break_minutes", 1)
+    .put("min_break_minutes", min_break)
     .put("max_shift_minutes", 780)
     .put("min_rest_minutes", 660)
     .finish()
