@@ -257,9 +257,15 @@ fn Board.first_piece(self, driver: Standby, posted: Posted) -> Legs? {
 
   offered = @offered_legs(posted)
   leg_count = posted.whole().to
+
+  // Trying the last and the first leg alone only saves time, since a driver who has no hours left
+  // would try every piece of every run.
+  could_be_last = List.filled_by(leg_count, leg => {
+    legs = Legs { from: leg, to: leg + 1 }
+    posted.run.is_open(legs) and driver.day.could_finish(@garage, posted.duty(legs))
+  })
+
   for from in 0..leg_count {
-    // This only saves time, since a driver who has no hours left would try every piece of every
-    // run.
     first_leg = Legs { from, to: from + 1 }
     if not posted.run.is_open(first_leg)
         or not driver.day.could_begin(@garage, @now, posted.duty(first_leg)) {
@@ -267,6 +273,7 @@ fn Board.first_piece(self, driver: Standby, posted: Posted) -> Legs? {
     }
 
     for last in reverse from..leg_count {
+      if not could_be_last[last] { continue }
       legs = Legs { from, to: last + 1 }
       if offered.any(other => other.from < legs.to and legs.from < other.to) { continue }
       if @can_take(driver, posted, legs) and not posted.duty(legs).driving.is_empty() {

@@ -306,7 +306,7 @@ pub fn Day.has_room_for(self, garage: Garage, now: Minute, duty: Duty) -> Bool {
 // Whether the duty would fit if there were no travel after it. If it wouldn't, then nor will any
 // longer one that starts with it.
 pub fn Day.could_begin(self, garage: Garage, now: Minute, duty: Duty) -> Bool {
-  position = @position_for(duty) + @journeys.count(journey => journey.to.at <= duty.from.at)
+  position = @stint_position_for(duty)
   var stints = @plus(duty).stints(garage.stops)
   stints[position].back_by = duty.to.at
   if position + 1 < stints.size {
@@ -314,6 +314,18 @@ pub fn Day.could_begin(self, garage: Garage, now: Minute, duty: Duty) -> Bool {
   }
 
   now <= stints[position].leaves and garage.limits.allow(@hours, stints)
+}
+
+// Whether the duty would fit if there were no travel before it. If it wouldn't, then nor will any
+// longer one that ends with it.
+pub fn Day.could_finish(self, garage: Garage, duty: Duty) -> Bool {
+  var stints = @plus(duty).stints(garage.stops)
+  stints[@stint_position_for(duty)].leaves = duty.from.at
+  garage.limits.allow(@hours, stints)
+}
+
+fn Day.stint_position_for(self, duty: Duty) -> Size {
+  @position_for(duty) + @journeys.count(journey => journey.to.at <= duty.from.at)
 }
 
 // The first point at which the driver can stop doing a duty that follows this day's others. If
