@@ -2,6 +2,20 @@
 
 ## Open questions about the spec
 
+- **Is a driver still at their last stop once they should have left for the garage?** For offers,
+  yes, and for rest, no. Ann is three hours out and on duty until 13:00. At 11:00 she's offered a
+  fast bus home, and Bo isn't offered a piece of it while she could take it whole. If she declines,
+  her rest starts at 13:00, so either the offer broke rule 5 or her rest breaks rule 9. The board
+  could offer her nothing after 10:00, which loses that cover, or start her rest from when she could
+  be back after her last request.
+- **Should the ten-minute exception to the rotation go further?** Rule 6 allows it, and in two cases
+  a trip can go unserved though a willing driver asked in time. A run that's already offered to
+  someone stays theirs, even if they never asked and their offer lapses too late for anyone else.
+  And the ten minutes go by when the asker would set out for that run, even if they'd lose the
+  chance sooner by setting out for a later piece. The asker could get the run in both cases, at the
+  cost of someone's turn.
+- **Should only the manager add dispatchers?** Any dispatcher can, and chooses the password. So one
+  who is disabled can still use an account that they added, until that's disabled too.
 - **Does the rotation give way to avoid a cut?** No. A run goes to the first driver in the rotation
   who can take it, even if that driver was the only one who could have taken a later run whole.
 - **Should a sign-off on the bus or at the garage go only by the last piece?** It allows for the way
@@ -9,9 +23,7 @@
   later `until` at the garage than they would at a stop nearby. That's never short of their rest.
 - **Should a past shift keep its `leave_by` times?** It doesn't. They're worked out from the latest
   travel times, so a change after the shift has ended moves them. No limit or rest depends on that.
-- **Is a driver still at their last stop once they should have left for the garage?** For offers,
-  yes, so one may be offered a fast bus home from there, and count as available for it. For rest,
-  they're taken to have left in time, unless they accept it.
+  Keeping them would mean storing each piece's travel, and older shifts would still move.
 
 ## Rules that must always hold
 
@@ -39,6 +51,8 @@
   if they'd make a driver late who is waiting or on the way. Release that driver first, or wait for
   the shift to end. A journey whose piece was taken back counts as work here, but its way back
   doesn't.
+- A lower `max_shift_minutes` doesn't move the `until` of a driver who is on duty, but their work
+  has to fit within it.
 - The clock's seconds are dropped.
 
 **Travel**
@@ -87,6 +101,6 @@
 **Accounts and sizes**
 - A dispatcher can't work a shift from the same account. Dispatchers choose and reset drivers'
   passwords, so they could act as a driver.
-- There can be 500 stops with 50 direct times each, 300 runs that haven't ended and 300 drivers on
-  duty. A run has at most 100 trips, 48 handovers and 24 hours, and a name at most 60 characters.
+- There can be 500 stops with 50 direct times each, and 300 runs and 300 shifts that haven't ended.
+  A run has at most 100 trips, 48 handovers and 24 hours, and a name at most 60 characters.
 - Past runs and shifts are kept for good.
