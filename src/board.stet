@@ -24,13 +24,15 @@ pub data Proposal { driver: Size, run: Size, legs: Legs }
 pub fn Posted.whole(self) -> Legs { @run.timetable.whole() }
 pub fn Posted.duty(self, legs: Legs) -> Duty { Duty(@id, @run.timetable, legs) }
 
-// The legs are open and weren't turned down, and the driver can reach them and keep to the limits.
+// The legs are open and weren't turned down. The driver hasn't left for the garage, and can reach
+// them and keep to the limits.
 spec fn Board.could_work(self, driver: Standby, posted: Posted, legs: Legs) -> Bool {
   opaque
 
   legs.to <= posted.run.holders.size
     and (every leg in legs.from..legs.to { posted.run.holders[leg] is none })
     and not driver.shift.declined.has(posted.id)
+    and not driver.shift.has_left(driver.day, @garage.stops, @now)
     and driver.day.can_reach(@garage.stops, @now, posted.duty(legs))
     and driver.day.plus(posted.duty(legs)).keeps_to(@garage)
 }
@@ -68,6 +70,7 @@ pub proof fn idle_driver_keeps_run_whole(board: Board, driver: Standby, posted: 
 
   require any other in board.drivers { identical(other, driver) }
   require driver.shift.is_available(board.now), not driver.shift.declined.has(posted.id)
+  require driver.shift.late_return is none
   require driver.day.duties.is_empty(),
     driver.day.journeys.is_empty(),
     driver.day.departures.is_empty()
@@ -288,6 +291,9 @@ fn Board.first_piece(self, driver: Standby, posted: Posted) -> Legs? {
 // An offer doesn't outlast the minute at which its driver would have to set out, for it or for a
 // later piece.
 pub fn Board.answer_by(self, proposal: Proposal) -> Minute {
+  claim @drivers.get(proposal.driver) is some(driver)
+    and not driver.shift.has_left(driver.day, @garage.stops, result)
+
   duty = @runs[proposal.run].duty(proposal.legs)
   min(@now + offer_minutes, @drivers[proposal.driver].day.last_chance(@garage.stops, duty))
 }

@@ -28,6 +28,22 @@ pub fn check(board: PlainBoard) {
   }
 }
 
+// A driver who was seen to leave for the garage can't answer an offer, and isn't counted on. Call
+// this only if no travel time has changed, since the board goes by the current ones.
+pub fn check_leavers(board: PlainBoard) {
+  for at, shift in board.shifts {
+    if not board.is_on_duty(shift) { continue }
+    if shift.left_for_garage is not none {
+      expect not board.runs.any(run => board.could_take(shift, run.whole()))
+    }
+
+    offer = board.open_offer(shift) else continue
+    var at_deadline = copy board
+    at_deadline.pass(offer.answer_by - board.now)
+    expect at_deadline.shifts[at].left_for_garage is none
+  }
+}
+
 pub fn check_step(before: PlainBoard, step: Step, after: PlainBoard) {
   match step {
     :ask(driver, _) => {
@@ -77,7 +93,7 @@ fn check_not_idle(board: PlainBoard, asker: PlainShift) {
 fn check_losses(before: PlainBoard, after: PlainBoard, taken_back: Str) {
   for was in before.shifts {
     for work in before.held_by(was) {
-      expect work.run_id == taken_back or not after.could_take(after.shift(was.id), work)
+      expect work.run_id == taken_back or not after.could_fit(after.shift(was.id), work)
     }
   }
 }

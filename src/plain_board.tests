@@ -229,13 +229,26 @@ pub fn PlainBoard.is_legal(self, shift: PlainShift, work: [Work]) -> Bool {
   day.count(activity => activity is :driving) <= @limits.max_driving_minutes
 }
 
-pub fn PlainBoard.could_take(self, shift: PlainShift, work: Work) -> Bool {
+pub fn PlainBoard.could_fit(self, shift: PlainShift, work: Work) -> Bool {
   is_open = @run(work.run_id).holders[work.legs.from..work.legs.to].all(holder => holder is none)
   if not is_open or work.from.at < @now or shift.declined.has(work.run_id) { return false }
   day = @day_of(shift)
   @now <= @leaves(shift, work, day)
     and day.all(other => other.to.at <= work.from.at or shift.left_at(other) is none)
     and @is_legal(shift, day + [work])
+}
+
+// The last minute that gets the driver from their last stop to the garage when their rest starts.
+fn PlainBoard.time_to_leave(self, shift: PlainShift) -> Int {
+  shift.rests_from - @travel(@last_place(shift).stop, "garage")
+}
+
+fn PlainBoard.has_left(self, shift: PlainShift) -> Bool {
+  @time_to_leave(shift) < @now and @held_by(shift).all(work => work.to.at <= @now)
+}
+
+pub fn PlainBoard.could_take(self, shift: PlainShift, work: Work) -> Bool {
+  @could_fit(shift, work) and not @has_left(shift)
 }
 
 // Once their work is over, a driver leaves if they have signed off, or have to so as to be in time.
@@ -339,6 +352,11 @@ fn PlainBoard.review_offers(edit self) {
       if offer.work.from.at <= work.from.at { answer_by = min(answer_by, @leave_time(shift, work)) }
     }
 
+    if @time_to_leave(shift) < answer_by {
+      @seen.increment("answer before leaving")
+      answer_by = @time_to_leave(shift)
+    }
+
     @shifts[at].offer = PlainOffer { ..offer, answer_by }
   }
 }
@@ -406,6 +424,14 @@ fn PlainBoard.ask(edit self, driver: Str, offer_id: Str) {
   if @shifts[at].offer is some(offer) and offer.answer_by < @now {
     @seen.increment("lapsed")
     @send_to_back(at)
+  }
+
+  for shift in @shifts.filter(each => @is_on_duty(each) and @has_left(each)) {
+    if @runs.any(run => @could_fit(shift, run.whole())) {
+      @seen.increment(
+        if shift.driver == driver { "asked after leaving" } else { "another had left" }
+      )
+    }
   }
 
   @offer_work(@on_duty(driver), offer_id)
@@ -479,7 +505,7 @@ fn PlainBoard.take_back(edit self, at: Size, is_chosen: fn(Work) -> Bool) -> Boo
   later = held.filter(work => not is_chosen(work) and first_lost.from.at < work.from.at)
   for work in lost + later { @give(work, none) }
   for work in later {
-    if @could_take(PlainShift { ..shift, declined: [] }, work) {
+    if @could_fit(PlainShift { ..shift, declined: [] }, work) {
       @give(work, shift.id)
     } else {
       @seen.increment("lost a later piece")

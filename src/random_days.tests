@@ -133,6 +133,7 @@ fn World.compare(self) {
   }
 
   harms.check(@plain)
+  if not @changes_travel { harms.check_leavers(@plain) }
 }
 
 // The board from now, from a little earlier or later, or for the 24 hours that end about now.
@@ -396,6 +397,27 @@ fn World.play_lost_ride(edit self) {
   }
 }
 
+// The driver waits at C, and fast buses home turn up around the minute when they have to leave.
+// Another driver can only reach those at the handover.
+fn World.play_last_stop(edit self) {
+  (arrives, leaves) = (@plain.now + 20, @plain.now + 40)
+  @apply("driver", :sign_in("driver", "shift", leaves + 70))
+  @apply("driver", :post(open_run("out", [trip("garage", @plain.now, "C", arrives)], [])))
+  @apply("driver", :ask("driver", "offer"))
+  @apply("driver", :accept("driver", "offer"))
+  @pass(25 + @rng.below(15))
+  for _ in 0..30 {
+    @pass(@rng.below(3))
+    if @rng.below(4) == 0 {
+      at = @plain.now + 10 + @rng.below(20)
+      trips = [trip("C", at - 10, "A", at), trip("A", at, "garage", at + 5)]
+      @apply("driver", :post(open_run(@new_id(), trips, [point("A", at)])))
+    }
+
+    @step(if @rng.below(2) == 0 { "driver" } else { "other" })
+  }
+}
+
 // Plays 150 days, and returns how often each thing happened.
 fn play(day: fn(edit World, Int)) -> Map<Text, Int> {
   var seen = Map<Text, Int>()
@@ -441,6 +463,18 @@ test "days go as on the plain board when their travel times change" {
   })
 
   expect missing(seen, ["rest put off", "journey in vain", "work_would_not_fit"]) == []
+}
+
+test "a driver at their last stop counts only until they have to leave for the garage" {
+  set_time_limit(5m)
+  seen = play((world, seed) => {
+    world.changes_travel = seed % 3 == 0
+    world.play_last_stop()
+  })
+
+  expect seen["asked after leaving"] > 100 and seen["another had left"] > 100
+  expect seen["answer before leaving"] > 30
+  expect missing(seen, ["piece", "late back", "rest put off"]) == []
 }
 
 test "a driver who loses their ride home rests once they're back, whatever changes meanwhile" {

@@ -37,6 +37,11 @@ pub fn Shift.has_same_day(self, other: Shift) -> Bool {
 
 pub fn Shift.rest_start(self) -> Minute { @late_return else @hours.end }
 
+// The driver's rest counts on their having left their last stop before this minute.
+pub spec fn Shift.has_left(self, day: Day, stops: Stops, minute: Int) -> Bool {
+  @rest_start() < minute + travel_time(stops, day.last_place().stop, garage_stop)
+}
+
 pub fn Shift.expect_back(edit self, minute: Minute) {
   claim @rest_start() == max(minute, old @hours.end)
 

@@ -400,8 +400,9 @@ fn has_room_for_offer(state: State, garage: Garage, now: Minute, shift_id: Str) 
   shift = state.shifts.get(shift_id) else return true
   offer = shift.live_offer(now) else return true
   run = state.runs.get(offer.run_id) else return false
-  state.day(shift_id)
-    .has_room_for(garage, offer.answer_by, Duty(offer.run_id, run.timetable, offer.legs))
+  day = state.day(shift_id)
+  day.has_room_for(garage, offer.answer_by, Duty(offer.run_id, run.timetable, offer.legs))
+    and day.way_back(garage.stops, offer.answer_by).end <= shift.rest_start()
 }
 
 // A driver hasn't yet left for the garage, unless they had to so as to be there when expected.

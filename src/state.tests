@@ -257,3 +257,14 @@ test "an offer lasts only while its driver can reach it and do it" {
   expect broken_rule_from(before, dispatcher, state => state.limits.max_driving_minutes = 157)
     == rule
 }
+
+test "an offer doesn't outlast the minute when its driver has to leave for the garage" {
+  rule = "an offer lasts only while its driver can reach it and do it"
+  var before = with_bo_at_harbor(hour(5, 22))
+  before.runs.put(
+    "9",
+    Run("9", Timetable([trip("Harbor", hour(5, 10), "garage", hour(5, 20))], [])),
+  )
+  expect broken_rule_from(before, driver, state => offer_to_bo(edit state, hour(5, 2))) == ""
+  expect broken_rule_from(before, driver, state => offer_to_bo(edit state, hour(5, 3))) == rule
+}
