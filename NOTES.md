@@ -2,12 +2,6 @@
 
 ## Open questions about the spec
 
-- **Is a driver still at their last stop once they should have left for the garage?** For offers,
-  yes, and for rest, no. Ann is three hours out and on duty until 13:00. At 11:00 she's offered a
-  fast bus home, and Bo isn't offered a piece of it while she could take it whole. If she declines,
-  her rest starts at 13:00, so either the offer broke rule 5 or her rest breaks rule 9. The board
-  could offer her nothing after 10:00, which loses that cover, or start her rest from when she could
-  be back after her last request.
 - **Should the ten-minute exception to the rotation go further?** Rule 6 allows it, and in two cases
   a trip can go unserved though a willing driver asked in time. A run that's already offered to
   someone stays theirs, even if they never asked and their offer lapses too late for anyone else.
@@ -38,6 +32,8 @@
 8. A journey that the board sent a driver on counts toward their break, whether or not its work was
    taken back.
 9. A driver's rest never starts before they could be back at the garage.
+10. Offers and rest agree on where a driver is: nobody is offered work, or holds back a cut, after
+    the minute when they had to leave for the garage.
 
 ## Other rules
 
@@ -60,7 +56,8 @@
   later than that. If the piece is taken back, the journey counts from exactly then.
 - A new travel time applies to a driver's way back until their rest starts, and puts off their rest
   if they'd then be at the garage after their `until`. They're taken to have left as late as the
-  last time allowed, so shortening a time and then restoring it can put off their rest too.
+  last time allowed, so shortening a time and then restoring it can put off their rest too. A shorter
+  time can also move their minute to leave to later than now, and they're then offered work again.
 - A direct time serves both ways, unless each stop gives its own. Without one, travel goes by way of
   the stop `garage`, which always exists. Stops can't be removed.
 - Every piece has to end where its driver could get back in time, even if they have later work.
@@ -83,9 +80,9 @@
   without asking. But the asker gets a run out of turn if they'd have to set out within 10 minutes.
 - A piece goes only to the asker, if there's no whole run for them. It's the one that starts
   soonest, made as long as fits. A piece that's all layover isn't offered.
-- A driver has one offer at a time. It lasts 5 minutes, or until they'd have to set out for it or
-  for a later piece, so a change to their day can bring `answer_by` forward. It isn't cover, and
-  cuts nothing, until it's accepted.
+- A driver has one offer at a time. It lasts 5 minutes, or until they'd have to set out for it, for
+  a later piece or for the garage, so a change to their day can bring `answer_by` forward. It isn't
+  cover, and cuts nothing, until it's accepted.
 - A driver who is deciding about one run still counts as available for the others, so a cut may wait
   for their answer.
 - An offer is withdrawn if it stops fitting, or if it's of a piece and a driver for the whole run

@@ -3,7 +3,7 @@ import ./day { Day, Duty, Garage }
 import ./minutes { Minute, Span, fit_between }
 import ./run { Run, RunId, ShiftId }
 import ./shift { Offer, Shift }
-import ./stops { garage_stop, travel_time }
+import ./stops { Stops, garage_stop, travel_time }
 import ./timetable { Legs }
 
 const offer_minutes = 5
@@ -49,6 +49,7 @@ fn Board.can_take(self, driver: Standby, posted: Posted, legs: Legs) -> Bool {
   not driver.shift.declined.has(posted.id)
     and posted.run.is_open(legs)
     and driver.day.has_room_for(@garage, @now, posted.duty(legs))
+    and @now <= driver.shift.time_to_leave(driver.day, @garage.stops)
 }
 
 // A driver who is deciding about other work still counts, since they may turn that down.
@@ -288,14 +289,20 @@ fn Board.first_piece(self, driver: Standby, posted: Posted) -> Legs? {
   none
 }
 
-// An offer doesn't outlast the minute at which its driver would have to set out, for it or for a
-// later piece.
+// An offer doesn't outlast the minute at which its driver would have to set out for it, for a later
+// piece or for the garage.
+pub fn Standby.last_chance(self, stops: Stops, duty: Duty) -> Minute {
+  claim not @shift.has_left(@day, stops, result)
+
+  min(@day.last_chance(stops, duty), @shift.time_to_leave(@day, stops))
+}
+
 pub fn Board.answer_by(self, proposal: Proposal) -> Minute {
   claim @drivers.get(proposal.driver) is some(driver)
     and not driver.shift.has_left(driver.day, @garage.stops, result)
 
   duty = @runs[proposal.run].duty(proposal.legs)
-  min(@now + offer_minutes, @drivers[proposal.driver].day.last_chance(@garage.stops, duty))
+  min(@now + offer_minutes, @drivers[proposal.driver].last_chance(@garage.stops, duty))
 }
 
 // Whether an offer that was made earlier could still be made now.

@@ -167,7 +167,7 @@ fn withdraw_stale_offers(edit state: State, now: Minute) {
     }
 
     duty = Duty(offer.run_id, state.run(offer.run_id).timetable, offer.legs)
-    answer_by = driver.day.last_chance(board.garage.stops, duty)
+    answer_by = driver.last_chance(board.garage.stops, duty)
     if answer_by < offer.answer_by {
       state.edit_shift(driver.id, shift => shift.offer = Offer { ..offer, answer_by })
     }

@@ -474,6 +474,45 @@ test "an offer lapses when the driver sets out for a later piece" {
   expect garage.offer_to("ann") == "nothing"
 }
 
+test "an offer lapses sooner if a longer way back means that its driver has to leave" {
+  var garage = Garage()
+  garage.post_to_moor("out", [trip("Central", hour(6), "Moor", hour(7))])
+  garage.sign_in("ann", until_hour: 13)
+  expect garage.work("ann") == "out 6-7"
+
+  garage.post_to_moor("back", [trip("Moor", hour(12), "Central", hour(12, 50))])
+  garage.now = hour(9, 50)
+  expect garage.ask("ann") == "back 12-13"
+  garage.move_moor(188)
+  garage.now = hour(9, 52)
+  expect garage.offer_to("ann") == "back 12-13"
+  garage.now += 1
+  expect garage.offer_to("ann") == "nothing" and garage.ask("ann") == "nothing"
+
+  // The board goes by the current travel times.
+  garage.move_moor(180)
+  expect garage.ask("ann") == "back 12-13"
+}
+
+test "a driver who waited for two pieces keeps the second if the first is taken back" {
+  var garage = Garage()
+  garage.post_to_moor("out", [trip("Central", hour(6), "Moor", hour(7))])
+  garage.post_to_moor("in", [trip("Moor", hour(11), "garage", hour(11, 20))])
+  garage.post_to_moor("next", [trip("Central", hour(13, 50), "garage", hour(13, 55))])
+  garage.sign_in("ann", until_hour: 14)
+  for _ in 0..3 { _ = garage.work("ann") }
+
+  // With no work, Ann would have left for the garage at 10:55.
+  put_stop(edit garage.state, garage.now, "Moor", Stop {
+    minutes_from_garage: 185,
+    minutes_to: Map.of_pairs([("Central", 60)]),
+  })
+
+  garage.now = hour(11)
+  cancel_run(edit garage.state, garage.now, "in")
+  expect garage.pieces("next") == ["13-14 ann"] and garage.rests_from("ann") == hour(14)
+}
+
 fn Garage.move_moor(edit self, minutes_from_garage: Int) {
   put_stop(edit @state, @now, "Moor", Stop { minutes_from_garage })
 }

@@ -3,7 +3,7 @@ import ./day { Day, Departures, Journey, later_work_changes_no_travel }
 import ./limits { Hours }
 import ./minutes { Minute }
 import ./run { RunId }
-import ./stops { Stops, garage_stop, travel_time }
+import ./stops { Stops, garage_stop, travel_minutes, travel_time }
 import ./timetable { Legs }
 
 // Work that's kept for a driver through the minute `answer_by`. The run doesn't change unless they
@@ -40,6 +40,14 @@ pub fn Shift.rest_start(self) -> Minute { @late_return else @hours.end }
 // The driver's rest counts on their having left their last stop before this minute.
 pub spec fn Shift.has_left(self, day: Day, stops: Stops, minute: Int) -> Bool {
   @rest_start() < minute + travel_time(stops, day.last_place().stop, garage_stop)
+}
+
+// The last minute that gets the driver from their last stop to the garage when their rest starts.
+// If they have work left, that's after it.
+pub fn Shift.time_to_leave(self, day: Day, stops: Stops) -> Minute {
+  claim every minute: Int { @has_left(day, stops, minute) == (result < minute) }
+
+  @rest_start() - travel_minutes(stops, day.last_place().stop, garage_stop)
 }
 
 pub fn Shift.expect_back(edit self, minute: Minute) {
@@ -87,7 +95,7 @@ pub fn Shift.follow_new_way_back(
 
   (old_way, new_way) = (day.way_back(old_stops, now), day.way_back(new_stops, now))
   if old_way == new_way { return }
-  leaves = min(old_way.start, @rest_start() - old_way.length())
+  leaves = min(old_way.start, @time_to_leave(day, old_stops))
   @expect_back(leaves + new_way.length())
 }
 
