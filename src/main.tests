@@ -590,6 +590,25 @@ test "a driver waits for work that they've accepted, and leaves at once if it's 
   })
 }
 
+test "a sign-off goes only by where the board last sent the driver" with scenarios {
+  with_server(() => {
+    (meg, ann) = with_ann_at_airport(until: "18:00")
+    (last_stop, time, until, rested) = each(
+      ("garage", "06:30", "06:45", "17:45"),
+      ("garage", "06:50", "06:50", "17:50"),
+      ("Central", "06:30", "06:55", "17:55"),
+    )
+
+    _ = post_trip(meg, "Airport", "06:20", last_stop, "06:45")
+    take_work(ann)
+    ann_id = ann.get("/shift").text_at("driver.id")
+    wait_until(time)
+    (by, path) = each((ann, "/shift/sign-off"), (meg, "/drivers/{ann_id}/sign-off"))
+    expect by.post(path, "").text_at("until") == at(until)
+    expect_rested_at(ann, rested)
+  })
+}
+
 test "a lapsed offer of a canceled run stays gone if the clock is set back" with scenarios {
   with_server(() => {
     meg = open_garage()
