@@ -54,7 +54,7 @@ pub fn check_step(before: PlainBoard, step: Step, after: PlainBoard) {
     :sign_off(driver) => {
       was = shift_of(before, driver)
       shift = after.shift(was.id)
-      expect min(was.until, after.way_back(shift).end) <= shift.until <= was.until
+      expect shift.until == min(was.until, after.way_back(shift).end)
     }
     else => {}
   }

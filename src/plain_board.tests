@@ -465,14 +465,7 @@ fn PlainBoard.release(edit self, at: Size, run_id: Str) {
 
 fn PlainBoard.sign_off(edit self, at: Size) {
   _ = @take_back(at, _ => true)
-  (held, place) = (@held_by(@shifts[at]), @last_place(@shifts[at]))
-  var back = @soonest_back(@shifts[at])
-  if held.any(work => @now < work.to.at) or (place.stop == "garage" and place.at <= @now) {
-    for work in held {
-      back = max(back, work.to.at + @travel(work.to.stop, "garage"))
-    }
-  }
-
+  back = @soonest_back(@shifts[at])
   edit shift = @shifts[at]
   shift.is_signed_off = true
   if back < shift.until { (shift.until, shift.rests_from) = (back, back) }

@@ -72,6 +72,9 @@ pub fn Shift.sign_off(edit self, day: Day, stops: Stops, now: Minute) {
   // However long they've waited at a stop, rest comes sooner only if they could be back by leaving
   // now.
   claim @rest_start() == (old self).rest_start() or day.back_at(stops, now) <= @rest_start()
+
+  // Nor is the shift kept going for any longer than that.
+  claim @hours.end == min(old @hours.end, day.back_at(stops, now))
   claim @journeys == old @journeys and not @is_available(now)
 
   @hours.end = min(@hours.end, day.back_after_sign_off(stops, now))
