@@ -12,9 +12,6 @@
   who is disabled can still use an account that they added, until that's disabled too.
 - **Does the rotation give way to avoid a cut?** No. A run goes to the first driver in the rotation
   who can take it, even if that driver was the only one who could have taken a later run whole.
-- **Should a sign-off on the bus or at the garage go only by the last piece?** It allows for the way
-  back from each piece that the driver has done. So one who was far out earlier in the day can get a
-  later `until` at the garage than they would at a stop nearby. That's never short of their rest.
 - **Should a past shift keep its `leave_by` times?** It doesn't. They're worked out from the latest
   travel times, so a change after the shift has ended moves them. No limit or rest depends on that.
   Keeping them would mean storing each piece's travel, and older shifts would still move.

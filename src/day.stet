@@ -202,18 +202,6 @@ pub fn Day.way_back(self, stops: Stops, now: Minute) -> Span {
   Span { start, end: start + travel_minutes(stops, place.stop, garage_stop) }
 }
 
-// When a driver who signs off now is taken to be back, once they've given up what they can. On the
-// bus or at the garage, that allows for the way back from any of their pieces.
-pub fn Day.back_after_sign_off(self, stops: Stops, now: Minute) -> Minute {
-  claim result >= @back_at(stops, now)
-
-  way_back = @way_back(stops, now)
-  is_on_bus = @duties.any(duty => now < duty.to.at)
-  is_at_garage = @last_place().stop == garage_stop and way_back.start == now
-  if not is_on_bus and not is_at_garage { return way_back.end }
-  max(way_back.end, @stints(stops).map(stint => stint.back_by).max() else @hours.start)
-}
-
 pub fn Day.is_within_limits(self, garage: Garage) -> Bool {
   claim result == @keeps_to(garage)
 

@@ -430,19 +430,17 @@ test "a driver who waited for their ride back can't have left in time, unless th
   expect garage.work("ann") == "other 12-13" and garage.rests_from("ann") == hour(13)
 }
 
-test "a driver who signs off at a stop goes back from there, however far out they were before" {
+test "a driver who signs off goes back from their last stop, however far out they were before" {
   var garage = Garage()
-  last_stop = each("Central", "garage")
+  (last_stop, way_back) = each(("Central", 10), ("garage", 0))
   garage.post_to_moor("out", [trip("Central", hour(6), "Moor", hour(7))])
   garage.post_to_moor("back", [trip("Moor", hour(7), last_stop, hour(8))])
   garage.sign_in("ann")
   for _ in 0..2 { _ = garage.work("ann") }
 
-  // A sign-off on the bus or at the garage allows for the way back from every piece.
   garage.now = hour(each(7, 8), 30)
-  is_waiting = garage.now > hour(8) and last_stop == "Central"
   sign_off(edit garage.state, garage.now, "ann")
-  expect garage.rests_from("ann") == if is_waiting { hour(8, 40) } else { hour(10) }
+  expect garage.rests_from("ann") == max(garage.now, hour(8)) + way_back
   expect garage.state.is_everyone_within_limits(garage.now)
 }
 

@@ -77,7 +77,7 @@ pub fn Shift.sign_off(edit self, day: Day, stops: Stops, now: Minute) {
   claim @hours.end == min(old @hours.end, day.back_at(stops, now))
   claim @journeys == old @journeys and not @is_available(now)
 
-  @hours.end = min(@hours.end, day.back_after_sign_off(stops, now))
+  @hours.end = min(@hours.end, day.way_back(stops, now).end)
   @is_signed_off = true
   @offer = none
 }
