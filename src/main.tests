@@ -66,6 +66,18 @@ test "dispatchers add accounts, and drivers can't" with scenarios {
   })
 }
 
+test "only the manager adds a dispatcher" with scenarios {
+  with_server(() => {
+    meg = log_in("meg")
+    dee = hire(meg, "dee", "dispatcher")
+    expect add_account(dee, "eve", "dispatcher").status() == 403
+    expect meg.get("/accounts").int_at("accounts.size") == 2
+    expect add_account(dee, "fay", "driver").status() == 201
+    expect add_account(dee, "fay", "dispatcher").status() == 403
+    expect add_account(meg, "eve", "dispatcher").text_at("role") == "dispatcher"
+  })
+}
+
 test "an account is disabled, or its password reset, only by someone of a higher role"
     with scenarios {
   with_server(() => {
