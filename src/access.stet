@@ -20,6 +20,10 @@ pub type Dispatcher = http.Staff<Text>
 
 pub fn may_dispatch(rank: Int) -> Bool { rank >= Role.dispatcher.rank }
 
+// Whoever adds an account chooses its password, so one of their own role would let them carry on
+// after being disabled.
+pub fn may_give_role(rank: Int, given: Int) -> Bool { given < rank }
+
 // The driver that a change is made for. A dispatcher who also drives needs a second account.
 pub fn driver(tx: Tx) -> Member {
   if tx.role != Role.driver.rank { fail error.forbidden("Only a driver can do that.") }

@@ -272,6 +272,11 @@ pub State is saved_state.Stored {
 
     proved require kept_setup
 
+    tx.guard_rule(
+      "only the manager adds a dispatcher",
+      tx.members.new_roles().all(given => access.may_give_role(tx.role, given.role)),
+    )
+
     kept_stops = tx.keeps_rule(
       "a stop is never removed",
       after.stops.all_changes(before.stops, (_, _, stop) => stop is not none),

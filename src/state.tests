@@ -1,6 +1,7 @@
 // These tests break each rule in `State.rules` on purpose. The routes never do, so nothing else
 // would notice if a rule were weakened or removed.
 
+import server/members
 import ./limits { Hours }
 import ./samples { hour, hourly_loop, point, trip }
 import ./shift { Offer }
@@ -8,6 +9,7 @@ import ./timetable { Timetable }
 
 const driver = 0
 const dispatcher = 1
+const manager = 2
 
 fn shift_of(driver_id: Str, start: Int, end: Int, last_end: Int? = none) -> Shift {
   Shift { driver_id, driver_name: driver_id, hours: Hours { start, end, last_end }, turn: 0 }
@@ -47,6 +49,22 @@ test "only a dispatcher sets up the garage" {
     == "only a dispatcher sets up the garage"
   expect broken_rule(driver, state => state.limits.max_driving_minutes = 1000)
     == "only a dispatcher sets up the garage"
+}
+
+test "only the manager adds a dispatcher" {
+  rule = "only the manager adds a dispatcher"
+  (role, given, broken) = each(
+    (dispatcher, driver, ""),
+    (dispatcher, dispatcher, rule),
+    (driver, dispatcher, rule),
+    (manager, dispatcher, ""),
+  )
+
+  var tx = saved_state.fake_tx("ann", Moment.epoch() + 5h, role)
+  id = members.add_account(edit tx, "eve", members.no_password(), database).id
+  members.set_role(edit tx, id, given, members.allowed_by_app(), database)
+  saved_state.run_rules(State {}, State {}, edit tx)
+  expect (tx.broken_rule.map(found => "{found.text()}") else "") == broken
 }
 
 expect broken_rule(dispatcher, state => state.stops.remove("Harbor")) == "a stop is never removed"
