@@ -8,8 +8,6 @@
   And the ten minutes go by when the asker would set out for that run, even if they'd lose the
   chance sooner by setting out for a later piece. The asker could get the run in both cases, at the
   cost of someone's turn.
-- **Should only the manager add dispatchers?** Any dispatcher can, and chooses the password. So one
-  who is disabled can still use an account that they added, until that's disabled too.
 - **Does the rotation give way to avoid a cut?** No. A run goes to the first driver in the rotation
   who can take it, even if that driver was the only one who could have taken a later run whole.
 - **Should a past shift keep its `leave_by` times?** It doesn't. They're worked out from the latest
@@ -31,6 +29,7 @@
 9. A driver's rest never starts before they could be back at the garage.
 10. Offers and rest agree on where a driver is: nobody is offered work, or holds back a cut, after
     the minute when they had to leave for the garage.
+11. Only the manager adds a dispatcher.
 
 ## Other rules
 

@@ -1,5 +1,5 @@
-// Accounts. Nobody joins by themselves: the manager comes from the settings, and dispatchers add
-// everyone else.
+// Accounts. Nobody joins by themselves: the manager comes from the settings and adds the
+// dispatchers, and either adds drivers.
 import error
 import json { Json }
 import server/account { Password }
@@ -68,6 +68,10 @@ data NewAccount is Json { name: Text, password: Text, role: Role }
 
 fn add(caller: Dispatcher, request: Request, sent: NewAccount) -> Response {
   error.check(sent.role is not :manager, "A manager can only be added by the server's settings.")
+  if not access.may_give_role(caller.role, sent.role.rank) {
+    fail error.forbidden("Only the manager can add a dispatcher.")
+  }
+
   hash = members.hash_password(sent.password, database)
   database.write(request, caller, (_, tx) => {
     id = members.add_account(edit tx, sent.name, hash, database).id

@@ -709,6 +709,7 @@ fn set_up_staff(name: Str) -> Customer {
 
   Customer {
     people: [dispatcher, driver, log_in("{name}_new")],
+    staff: [meg],
     refused: [
       (driver, "POST PUT PATCH DELETE /* except /login /logout /password /shift/* /offers/*"),
       (driver, "GET /accounts"),
