@@ -8,7 +8,7 @@ import web
 import ./morning { Point, Run, Timings, Trip }
 
 // Trips of one minute each, with a handover after every second one.
-fn run_json(name: Str, stop: Str, starts: Moment, trip_count: Int) -> Text {
+pub fn run_json(name: Str, stop: Str, starts: Moment, trip_count: Int) -> Text {
   points = List.filled_by(trip_count + 1, i => Point { stop, at: starts + 1m * i })
   json.encode(Run {
     name,
@@ -17,7 +17,7 @@ fn run_json(name: Str, stop: Str, starts: Moment, trip_count: Int) -> Text {
   })
 }
 
-fn take_run(edit timings: Timings, meg: web.Client, driver: web.Client, run: Str) {
+pub fn take_run(edit timings: Timings, meg: web.Client, driver: web.Client, run: Str) {
   _ = timings.call("post a run", meg, "POST", "/runs", run)
   offer = timings.call("ask", driver, "POST", "/shift/ask").at("offer").at("id").text()
   _ = timings.call("accept", driver, "POST", "/offers/{offer}/accept")
@@ -37,23 +37,23 @@ fn ask_in_vain(edit timings: Timings, meg: web.Client, driver: web.Client, start
   }
 }
 
-fn main() {
+// Adds the stop Far, and signs Ann in. Returns the manager and Ann.
+pub fn open_garage(edit timings: Timings, until: Moment) -> (web.Client, web.Client) {
   url = settings.url("URL") else panic("URL isn't set")
-  var server = morning.start(), timings = Timings {}
   meg = timings.log_in(url, "meg")
   _ = timings.call("add a stop", meg, "PUT", "/stops/Far", `{"minutes_from_garage":120}`)
   account = json.object().put("name", "ann").put("password", morning.password).put("role", "driver")
   _ = timings.call("add an account", meg, "POST", "/accounts", account.finish())
 
-  now = Moment.from_ms(Clock.now().ms() / 60_000 * 60_000)
   ann = timings.log_in(url, "ann")
-  _ = timings.call(
-    "sign in",
-    ann,
-    "POST",
-    "/shift",
-    json.object().put("until", now + 750m).finish(),
-  )
+  _ = timings.call("sign in", ann, "POST", "/shift", json.object().put("until", until).finish())
+  (meg, ann)
+}
+
+fn main() {
+  var server = morning.start(), timings = Timings {}
+  now = Moment.from_ms(Clock.now().ms() / 60_000 * 60_000)
+  (meg, ann) = open_garage(edit timings, now + 750m)
   for number in 0..100 {
     take_run(
       edit timings,
