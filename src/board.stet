@@ -259,6 +259,9 @@ fn Board.best_piece(self, driver: Size) -> Proposal? {
 fn Board.first_piece(self, driver: Standby, posted: Posted) -> Legs? {
   claim if result is some(legs) { @could_work(driver, posted, legs) }
 
+  // A run has up to 1,225 pieces, and only the one that's chosen is checked against the whole day.
+  claim Day.stints.calls.size <= 1
+
   offered = @offered_legs(posted)
   leg_count = posted.whole().to
 
