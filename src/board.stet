@@ -1,6 +1,7 @@
 // The garage at one minute, and who should be offered what. Nothing here changes anything.
 import ./day { Day, Duty, Garage }
 import ./minutes { Minute, Span, fit_between }
+import ./room { Room }
 import ./run { Run, RunId, ShiftId }
 import ./shift { Offer, Shift }
 import ./stops { Stops, garage_stop, travel_time }
@@ -240,9 +241,10 @@ fn Board.best_piece(self, driver: Size) -> Proposal? {
     @is_fair(proposal) and proposal.driver == driver and not @could_go_whole(@runs[proposal.run])
   }
 
+  room = Room(@drivers[driver].day, @garage, @now)
   var best: (Proposal, Span)? = none
   for run, posted in @runs {
-    legs = @first_piece(@drivers[driver], posted) else continue
+    legs = @first_piece(@drivers[driver], room, posted) else continue
     span = posted.run.timetable.span_of(legs)
     if best is some((_, to_beat)) and (to_beat.start, -to_beat.end) <= (span.start, -span.end) {
       continue
@@ -254,42 +256,20 @@ fn Board.best_piece(self, driver: Size) -> Proposal? {
   best?.0
 }
 
-// The piece of one run that starts at the first point where the driver can take over, and goes as
-// far as they can. A longer piece may fit where a shorter one doesn't, by ending nearer the garage.
-fn Board.first_piece(self, driver: Standby, posted: Posted) -> Legs? {
+// The first piece of one run that the driver can take, and that nobody else is deciding about.
+fn Board.first_piece(self, driver: Standby, room: Room, posted: Posted) -> Legs? {
   claim if result is some(legs) { @could_work(driver, posted, legs) }
 
   // A run has up to 1,225 pieces, and only the one that's chosen is checked against the whole day.
   claim Day.stints.calls.size <= 1
 
   offered = @offered_legs(posted)
-  leg_count = posted.whole().to
-
-  // Trying the last and the first leg alone only saves time, since a driver who has no hours left
-  // would try every piece of every run.
-  could_be_last = List.filled_by(leg_count, leg => {
-    legs = Legs { from: leg, to: leg + 1 }
-    posted.run.is_open(legs) and driver.day.could_finish(@garage, posted.duty(legs))
+  is_free = List.filled_by(posted.whole().to, leg => {
+    posted.run.holders[leg] is none and not offered.any(other => other.from <= leg < other.to)
   })
 
-  for from in 0..leg_count {
-    first_leg = Legs { from, to: from + 1 }
-    if not posted.run.is_open(first_leg)
-        or not driver.day.could_begin(@garage, @now, posted.duty(first_leg)) {
-      continue
-    }
-
-    for last in reverse from..leg_count {
-      if not could_be_last[last] { continue }
-      legs = Legs { from, to: last + 1 }
-      if offered.any(other => other.from < legs.to and legs.from < other.to) { continue }
-      if @can_take(driver, posted, legs) and not posted.duty(legs).driving.is_empty() {
-        return legs
-      }
-    }
-  }
-
-  none
+  legs = try room.first_piece(posted.id, posted.run.timetable, is_free)
+  if @can_take(driver, posted, legs) { legs } else { none }
 }
 
 // An offer doesn't outlast the minute at which its driver would have to set out for it, for a later

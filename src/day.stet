@@ -291,31 +291,6 @@ pub fn Day.has_room_for(self, garage: Garage, now: Minute, duty: Duty) -> Bool {
     and @plus(duty).is_within_limits(garage)
 }
 
-// Whether the duty would fit if there were no travel after it. If it wouldn't, then nor will any
-// longer one that starts with it.
-pub fn Day.could_begin(self, garage: Garage, now: Minute, duty: Duty) -> Bool {
-  position = @stint_position_for(duty)
-  var stints = @plus(duty).stints(garage.stops)
-  stints[position].back_by = duty.to.at
-  if position + 1 < stints.size {
-    stints[position + 1].leaves = stints[position + 1].on_bus.start
-  }
-
-  now <= stints[position].leaves and garage.limits.allow(@hours, stints)
-}
-
-// Whether the duty would fit if there were no travel before it. If it wouldn't, then nor will any
-// longer one that ends with it.
-pub fn Day.could_finish(self, garage: Garage, duty: Duty) -> Bool {
-  var stints = @plus(duty).stints(garage.stops)
-  stints[@stint_position_for(duty)].leaves = duty.from.at
-  garage.limits.allow(@hours, stints)
-}
-
-fn Day.stint_position_for(self, duty: Duty) -> Size {
-  @position_for(duty) + @journeys.count(journey => journey.to.at <= duty.from.at)
-}
-
 // The first point at which the driver can stop doing a duty that follows this day's others. If
 // they're on the bus, that's the next handover that they can get back from in time.
 pub fn Day.first_relief(

@@ -150,7 +150,7 @@ fn follow_one_another(stints: [Stint], start: Minute) -> Bool {
   true
 }
 
-fn spells_of_work(stints: [Stint]) -> List<Span> {
+pub fn spells_of_work(stints: [Stint]) -> List<Span> {
   spec is_orderly = are_apart(stints) and every stint in stints { stint.is_well_formed() }
   claim every minute: Int { covers(result, minute) == is_worked(stints, minute) }
   claim if is_orderly { are_in_order(result) }

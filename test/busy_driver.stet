@@ -1,6 +1,6 @@
 // A driver who holds 100 pieces asks for more. They could start on any leg of 198 other runs, but
 // can't finish on any. The store stops a change after about a second, so this fails if the search
-// tries every piece.
+// checks every piece against their whole day.
 import exec
 import json
 import settings

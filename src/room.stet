@@ -1,0 +1,113 @@
+// The search for a piece that fits into a driver's day. `Day.has_room_for` has the last word, but
+// goes through the whole day each time. This has to agree with it, in a few steps for each piece.
+import ./day { Day, Duty, Garage }
+import ./limits { Limits, spells_of_work }
+import ./minutes { Minute, Span }
+import ./stops { garage_stop, travel_minutes }
+import ./timetable { Legs, Timetable }
+
+// What a day leaves for one more piece. `spells` is its work, in order.
+pub type Room {
+  day: read Day,
+  garage: read Garage,
+  now: Minute,
+  spells: List<Span>,
+  driving_left: Int,
+}
+
+pub fn Room.new(day: Day, garage: Garage, now: Minute) -> Room {
+  stints = day.stints(garage.stops)
+  driving_left = garage.limits.max_driving_minutes - stints.sum(stint => stint.driving_minutes())
+  Room { day, garage, now, spells: spells_of_work(stints), driving_left }
+}
+
+// The piece of one run that starts at the first point where the driver can take over, and goes as
+// far as they can. `is_free` says which legs it may have.
+pub fn Room.first_piece(self, run_id: Str, timetable: Timetable, is_free: [Bool]) -> Legs? {
+  if not @garage.limits.is_rested(@day.hours) { return none }
+  legs =
+    List.filled_by(is_free.size, leg => Duty(run_id, timetable, Legs { from: leg, to: leg + 1 }))
+  for from in 0..legs.size {
+    count = is_free[from..].find(false) else (legs.size - from)
+    if @furthest_end(legs[from..from + count]) is some(to) { return Legs { from, to } }
+  }
+
+  none
+}
+
+// The last point at which the driver could leave these legs, having started with the first. A
+// longer piece may fit where a shorter one doesn't, by ending nearer the garage.
+fn Room.furthest_end(self, legs: [Duty]) -> Size? {
+  (limits, stops, hours) = (@garage.limits, @garage.stops, @day.hours)
+  first = try legs.first()
+  (leaves, free_from) = (@day.leave_time(stops, first), @free_from(first))
+  if @day.last_chance(stops, first) < @now or leaves < free_from { return none }
+
+  var stretch = Stretch {}
+  for spell in @spells {
+    if spell.end <= free_from { stretch.add(limits, spell.start, spell.end) }
+  }
+
+  stretch.add(limits, leaves, first.from.at)
+  next = @day.duties.first_where(held => first.from.at < held.from.at)
+  to_come = if next is some(duty) { @first_stretch_from(duty.from.at) } else { Stretch {} }
+  back_by = min(hours.end, hours.start + limits.max_shift_minutes)
+
+  var furthest: Size? = none, driving = 0
+  for leg in legs {
+    for span in leg.driving {
+      stretch.add(limits, span.start, span.end)
+      driving += span.length()
+    }
+
+    if stretch.is_too_long or driving > @driving_left { break }
+    if driving == 0 { continue }
+    if leg.to.at + travel_minutes(stops, leg.to.stop, garage_stop) > back_by { continue }
+    if next is some(duty) {
+      moves_on = duty.from.at - travel_minutes(stops, leg.to.stop, duty.from.stop)
+      var onward = copy stretch
+      onward.add(limits, moves_on, duty.from.at)
+      onward.add(limits, to_come.start, to_come.end)
+      if moves_on < leg.to.at or onward.is_too_long { continue }
+    }
+
+    furthest = leg.legs.to
+  }
+
+  furthest
+}
+
+// When the driver is done with all that has to come before this duty.
+fn Room.free_from(self, duty: Duty) -> Minute {
+  previous = @day.duties.last_where(held => held.from.at <= duty.from.at)
+  arrives = @day.journeys.max_by(journey => journey.to.at)?.to.at else @day.hours.start
+  max(arrives, previous?.to.at else @day.hours.start)
+}
+
+// The day's work from this minute up to its next break. A piece can't bear on any after that.
+fn Room.first_stretch_from(self, minute: Minute) -> Stretch {
+  var stretch = Stretch {}
+  for spell in @spells {
+    if spell.start < minute { continue }
+    if not stretch.is_empty() and stretch.has_break_before(@garage.limits, spell.start) { break }
+    stretch.add(@garage.limits, spell.start, spell.end)
+  }
+
+  stretch
+}
+
+// The work since the last break, and whether it or any before it went on for too long.
+type Stretch { start: Int = 0, end: Int = 0, is_too_long: Bool = false }
+
+fn Stretch.is_empty(self) -> Bool { @start == @end }
+
+fn Stretch.has_break_before(self, limits: Limits, minute: Int) -> Bool {
+  minute - @end >= limits.min_break_minutes
+}
+
+fn Stretch.add(edit self, limits: Limits, start: Int, end: Int) {
+  if start == end { return }
+  if @is_empty() or @has_break_before(limits, start) { @start = start }
+  @end = end
+  if @end - @start > limits.max_minutes_without_break { @is_too_long = true }
+}
