@@ -2,17 +2,7 @@
 
 ## Open questions about the spec
 
-- **Should the ten-minute exception to the rotation go further?** Rule 6 allows it, and in two cases
-  a trip can go unserved though a willing driver asked in time. A run that's already offered to
-  someone stays theirs, even if they never asked and their offer lapses too late for anyone else.
-  And the ten minutes go by when the asker would set out for that run, even if they'd lose the
-  chance sooner by setting out for a later piece. The asker could get the run in both cases, at the
-  cost of someone's turn.
-- **Does the rotation give way to avoid a cut?** No. A run goes to the first driver in the rotation
-  who can take it, even if that driver was the only one who could have taken a later run whole.
-- **Should a past shift keep its `leave_by` times?** It doesn't. They're worked out from the latest
-  travel times, so a change after the shift has ended moves them. No limit or rest depends on that.
-  Keeping them would mean storing each piece's travel, and older shifts would still move.
+None.
 
 ## Rules that must always hold
 
@@ -54,6 +44,7 @@
   if they'd then be at the garage after their `until`. They're taken to have left as late as the
   last time allowed, so shortening a time and then restoring it can put off their rest too. A shorter
   time can also move their minute to leave to later than now, and they're then offered work again.
+- A shift that has ended shows its `leave_by` times by the latest travel times.
 - A direct time serves both ways, unless each stop gives its own. Without one, travel goes by way of
   the stop `garage`, which always exists. Stops can't be removed.
 - Every piece has to end where its driver could get back in time, even if they have later work.
@@ -73,7 +64,11 @@
   decline, or ask after letting an offer lapse.
 - When a driver asks, runs are offered in order of their starts, each to the first driver in the
   rotation who has no offer and can take it, until the asker has one. So a driver may get an offer
-  without asking. But the asker gets a run out of turn if they'd have to set out within 10 minutes.
+  without asking. But the asker gets a run out of turn if they'd have to set out for it within 10
+  minutes, and it isn't on offer to someone else. An offer stays its driver's until it lapses or is
+  withdrawn, even if it's then too late for anyone else.
+- The rotation doesn't give way to avoid a cut. A run goes to the first driver who can take it, even
+  if nobody else could have taken a later run whole.
 - A piece goes only to the asker, if there's no whole run for them. It's the one that starts
   soonest, made as long as fits. A piece that's all layover isn't offered.
 - A driver has one offer at a time. It lasts 5 minutes, or until they'd have to set out for it, for
