@@ -82,11 +82,14 @@ pub proof fn idle_driver_keeps_run_whole(board: Board, driver: Standby, posted: 
     back_by <= hours.end <= hours.start + limits.max_shift_minutes
   require last.at - leaves <= min(limits.max_minutes_without_break, limits.max_driving_minutes)
 
-  claim if driver.day.plus(posted.duty(posted.whole())) returns _ { board.could_go_whole(posted) }
+  claim if driver.day.plus(posted.duty(posted.whole())) returns _
+      and driver.day.last_place() returns _ {
+    board.could_go_whole(posted)
+  }
 
   if posted.duty(posted.whole()) returns duty {
     fit_between(duty.driving, first.at, last.at)
-    if driver.day.plus(duty) returns day {
+    if driver.day.plus(duty) returns day and driver.day.last_place() returns _ {
       prove day.duties.size == 1 and day.duties[0] == duty
       prove day.sets_out(board.garage.stops, 0) == leaves
 
