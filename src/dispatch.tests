@@ -492,6 +492,32 @@ test "an offer lapses sooner if a longer way back means that its driver has to l
   expect garage.ask("ann") == "back 12-13"
 }
 
+test "a saved offer that outlasts its driver's minute to leave is neither accepted nor waited for" {
+  var garage = Garage()
+  garage.post_to_moor("out", [trip("Central", hour(6), "Moor", hour(7))])
+  garage.sign_in("ann", until_hour: 13)
+  expect garage.work("ann") == "out 6-7"
+
+  garage.sign_in("bo")
+  garage.post_to_moor(
+    "back",
+    [trip("Moor", hour(12), "Central", hour(12, 50))],
+    [point("Central", hour(12, 30))],
+  )
+
+  offer = Offer {
+    id: "offer",
+    run_id: "back",
+    legs: Legs { from: 0, to: 2 },
+    answer_by: hour(10, 4),
+  }
+
+  garage.state.edit_shift("ann", shift => shift.offer = offer)
+  garage.now = hour(10, 1)
+  expect refusal_of(() => garage.accept("ann")) == offer_gone
+  expect garage.ask("bo") == "back 12-13" and garage.offer_to("ann") == "nothing"
+}
+
 test "a driver who waited for two pieces keeps the second if the first is taken back" {
   var garage = Garage()
   garage.post_to_moor("out", [trip("Central", hour(6), "Moor", hour(7))])
