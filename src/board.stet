@@ -163,13 +163,15 @@ spec fn Board.leaves_no_run_for(self, asker: Int, proposals: [Proposal], count: 
   }
 }
 
-// The legs of a run that drivers are deciding about.
+// The legs of a run that drivers are deciding about. An offer in older data may still look open
+// after its driver has left for the garage.
 fn Board.offered_legs(self, posted: Posted) -> List<Legs> {
   claim every legs in result { @is_on_offer(posted, legs) }
 
   @drivers.filter_map(driver => {
     offer = try driver.shift.live_offer(@now)
-    if offer.run_id == posted.id { offer.legs } else { none }
+    if offer.run_id != posted.id { return none }
+    if @now <= driver.shift.time_to_leave(driver.day, @garage.stops) { offer.legs } else { none }
   })
 }
 
