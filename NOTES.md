@@ -42,8 +42,9 @@ None.
   later than that. If the piece is taken back, the journey counts from exactly then.
 - A new travel time applies to a driver's way back until their rest starts, and puts off their rest
   if they'd then be at the garage after their `until`. They're taken to have left as late as the
-  last time allowed, so shortening a time and then restoring it can put off their rest too. A shorter
-  time can also move their minute to leave to later than now, and they're then offered work again.
+  last time allowed, so shortening a time and then restoring it can put off their rest too.
+- A shorter travel time can move a driver's minute to leave from the past to now or later, and
+  they're then offered work again.
 - A shift that has ended shows its `leave_by` times by the latest travel times.
 - A direct time serves both ways, unless each stop gives its own. Without one, travel goes by way of
   the stop `garage`, which always exists. Stops can't be removed.
