@@ -2,7 +2,8 @@
 
 ## Open questions about the spec
 
-None.
+- Should a driver who is `away`, or who turned a run down, be refused part of it by name when they
+  could do all of it? For now they aren't, since they aren't available for an offer of it.
 
 ## Rules that must always hold
 
@@ -20,6 +21,9 @@ None.
 10. Offers and rest agree on where a driver is: nobody is offered work, or holds back a cut, after
     the minute when they had to leave for the garage.
 11. Only the manager adds a dispatcher.
+12. Every assignment is on the record once, and no entry is ever changed or removed.
+13. Work given by name keeps to the same limits, travel and rules for cuts as work that's accepted.
+14. The cover list never disagrees with what assigning would do at that moment.
 
 ## Other rules
 
@@ -62,7 +66,7 @@ None.
 - A driver is available once signed in, whether or not they have asked for work, unless they turned
   that run down or let their last offer lapse. Drivers who will sign in later aren't foreseen.
 - Drivers join the back of the rotation when they sign in, and go there again when they accept,
-  decline, or ask after letting an offer lapse.
+  decline, are given work by name, or ask after letting an offer lapse.
 - When a driver asks, runs are offered in order of their starts, each to the first driver in the
   rotation who has no offer and can take it, until the asker has one. So a driver may get an offer
   without asking. But the asker gets a run out of turn if they'd have to set out for it within 10
@@ -81,6 +85,19 @@ None.
   turns up. Its driver keeps their place. A cut that has been accepted stays.
 - A driver who declines any of a run, or is released from it, isn't offered it again in that shift.
 
+**Giving work by name**
+- It needn't be the driver's turn. They may be `away`, or have declined that run or been released
+  from it, though they still aren't offered the rest of it.
+- Their own offer is dropped, even if it has lapsed. Anyone else's live offer of any of that work is
+  withdrawn, and a lapsed one leaves its driver `away`.
+- Who is available for the whole run goes by the board just before, as `passed_over` does.
+- A driver who is released on the way to a piece can be given it again. Their journey stands, so
+  its `leave_by` is then its start.
+- A piece that adjoins one of the driver's own is judged, recorded and shown as `longest` by itself.
+  Their `work` then lists the two as one.
+- A time with seconds is a `bad_piece`. An id that isn't a driver's is `not_signed_in`. A run that
+  has ended is still found, and is `work_taken` or `cannot_reach`.
+
 **Taking work back**
 - A driver who is on the bus keeps it until the next handover that they can get back from in time.
   Legs that have begun stay theirs, even if they never turned up.
@@ -92,4 +109,4 @@ None.
   passwords, so they could act as a driver.
 - There can be 500 stops with 50 direct times each, and 300 runs and 300 shifts that haven't ended.
   A run has at most 100 trips, 48 handovers and 24 hours, and a name at most 60 characters.
-- Past runs and shifts are kept for good.
+- Past runs, shifts and assignments are kept for good.
