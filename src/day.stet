@@ -1,5 +1,7 @@
 // A driver's day: the pieces that they hold, and the travel between them.
-import ./limits { Hours, Limits, Stint, are_apart, is_worked, same_work_same_breaks }
+import ./limits {
+  Hours, Limits, Stint, are_apart, follow_one_another, is_worked, same_work_same_breaks,
+}
 import ./minutes { Minute, Span, are_in_order }
 import ./run { RunId }
 import ./stops { Stops, garage_stop, travel_minutes, travel_time }
@@ -210,6 +212,11 @@ pub fn Day.is_within_limits(self, garage: Garage) -> Bool {
   garage.limits.allow(@hours, stints)
 }
 
+// Whether the driver would have two things to do at once, or one before their shift.
+pub fn Day.has_clash(self, stops: Stops) -> Bool {
+  not follow_one_another(@stints(stops), @hours.start)
+}
+
 fn Day.position_for(self, duty: Duty) -> Size {
   @duties.count(held => held.from.at <= duty.from.at)
 }
@@ -278,6 +285,12 @@ pub fn Day.last_chance(self, stops: Stops, duty: Duty) -> Minute {
   if position < @duties.size { min(leaves, @leave_by(stops, position)) } else { leaves }
 }
 
+pub fn Day.is_in_reach(self, stops: Stops, now: Minute, duty: Duty) -> Bool {
+  claim result == @can_reach(stops, now, duty)
+
+  now <= @last_chance(stops, duty) and @journeys.all(journey => journey.to.at <= duty.from.at)
+}
+
 pub fn Day.has_room_for(self, garage: Garage, now: Minute, duty: Duty) -> Bool {
   claim if result {
     @can_reach(garage.stops, now, duty) and @plus(duty).keeps_to(garage)
@@ -286,9 +299,7 @@ pub fn Day.has_room_for(self, garage: Garage, now: Minute, duty: Duty) -> Bool {
   // Nobody is turned away for any other reason.
   claim if @can_reach(garage.stops, now, duty) and @plus(duty).keeps_to(garage) { result }
 
-  now <= @last_chance(garage.stops, duty)
-    and @journeys.all(journey => journey.to.at <= duty.from.at)
-    and @plus(duty).is_within_limits(garage)
+  @is_in_reach(garage.stops, now, duty) and @plus(duty).is_within_limits(garage)
 }
 
 // The first point at which the driver can stop doing a duty that follows this day's others. If

@@ -1,6 +1,10 @@
 // Each thing that a dispatcher or a driver can do, as a change to the State. A refusal may come
 // after an edit, so these have to run in a transaction.
 import error
+import json { Json }
+import time { Timestamp }
+import ./board { Posted }
+import ./cover { Cover }
 import ./day { Duty }
 import ./limits { Hours, Limits }
 import ./minutes { Minute }
@@ -135,7 +139,31 @@ pub fn accept(edit state: State, now: Minute, shift_id: Str, offer_id: Str) {
   offer = find_offer(state, now, shift_id, offer_id)
   board = state.board(now)
   if not board.stands_by(board.drivers[board.position_of(shift_id)], offer) { refuse(:offer_gone) }
-  state.set_holder(offer.run_id, offer.legs, shift_id)
+  give_work(edit state, now, shift_id, offer.run_id, offer.legs)
+}
+
+// The work that a dispatcher asks for. Without times, it's the whole run.
+pub data Wanted is Json { run_id: Text, from: Timestamp? = none, to: Timestamp? = none }
+
+fn find_work(state: State, wanted: Wanted) -> (Posted, Legs) {
+  run = error.found(state.runs.get(wanted.run_id))
+  legs = run.timetable.piece(wanted.from, wanted.to) else refuse(:bad_piece)
+  (Posted { id: wanted.run_id, run }, legs)
+}
+
+// Gives work to a driver by name, and returns their shift.
+pub fn assign(edit state: State, now: Minute, driver_id: Str, wanted: Wanted) -> ShiftId {
+  (posted, legs) = find_work(state, wanted)
+  shift_id = shift_on_duty(state, now, driver_id)
+  board = state.board(now)
+  driver = board.drivers[board.position_of(shift_id)]
+  if Cover(board, posted).refusal(driver, legs) is some(reason) { refuse(reason) }
+  give_work(edit state, now, shift_id, posted.id, legs)
+  shift_id
+}
+
+fn give_work(edit state: State, now: Minute, shift_id: Str, run_id: Str, legs: Legs) {
+  state.set_holder(run_id, legs, shift_id)
 
   // Their day now ends with a piece, and every piece leaves time to get back.
   state.edit_shift(shift_id, shift => shift.late_return = none)

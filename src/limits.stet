@@ -130,7 +130,7 @@ pub fn Limits.is_rested(self, hours: Hours) -> Bool {
   last_end + @min_rest_minutes <= hours.start
 }
 
-fn follow_one_another(stints: [Stint], start: Minute) -> Bool {
+pub fn follow_one_another(stints: [Stint], start: Minute) -> Bool {
   var free_from = start
   for at, stint in stints {
     invariant free_from == if at == 0 { start } else { stints[at - 1].on_bus.end }

@@ -12,6 +12,7 @@ import server/saved_state
 import ./access { Role }
 import ./accounts
 import ./board_routes
+import ./cover_routes
 import ./driver_routes
 import ./garage_routes
 import ./relief_routes
@@ -23,6 +24,7 @@ fn add_routes(edit router: http.Router<Text>) {
   garage_routes.add_routes(edit router)
   run_routes.add_routes(edit router)
   driver_routes.add_routes(edit router)
+  cover_routes.add_routes(edit router)
   relief_routes.add_routes(edit router)
   board_routes.add_routes(edit router)
   router.health("/healthz", () => true)

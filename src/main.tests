@@ -685,6 +685,196 @@ test "whatever fails, accepted work is kept, and a retry is safe" with scenarios
   })
 }
 
+// ## Giving work by name
+
+// A run whose trips go to and fro between Central and Airport, and whose handovers are at Central.
+fn post_shuttle(by: TestClient, name: Str, times: [(Str, Str)], handovers: [Str]) -> Text {
+  ends = ["Central", "Airport"]
+  trips = List.filled_by(times.size, i => {
+    (from, to) = (point_json(ends[i % 2], times[i].0), point_json(ends[1 - i % 2], times[i].1))
+    "\{\"name\":\"trip {i}\",\"from\":{from},\"to\":{to}}"
+  })
+
+  points = handovers.map(time => point_json("Central", time)).join(",")
+  run = "\{\"name\":\"{name}\",\"trips\":[{trips.join(",")}],\"handovers\":[{points}]}"
+  by.post("/runs", run).text_at("id")
+}
+
+// `short` and `long` are the ids of the runs S and L.
+type Morning { dee: TestClient, ann: TestClient, bo: TestClient, short: Text, long: Text }
+
+// At 05:00 Ann signs in until 18:00, and then Bo until 08:20. Cy hasn't signed in.
+fn Morning.new() -> Morning {
+  (meg, ann) = at_dawn()
+  (dee, bo) = (hire(meg, "dee", "dispatcher"), on_standby(meg, "bo", "08:20"))
+  _ = hire(meg, "cy")
+  short = post_shuttle(dee, "S", [("06:00", "06:50"), ("07:00", "07:50")], [])
+  times = [("06:10", "07:00"), ("07:10", "08:00"), ("08:10", "09:00"), ("09:10", "10:00")]
+  Morning { dee, ann, bo, short, long: post_shuttle(dee, "L", times, ["08:00", "08:10"]) }
+}
+
+fn Morning.id_of(self, name: Str) -> Text {
+  accounts = @dee.get("/accounts")
+  for i in 0..accounts.int_at("accounts.size") {
+    if accounts.text_at("accounts.{i}.name") == name { return accounts.text_at("accounts.{i}.id") }
+  }
+
+  panic("no such account")
+}
+
+fn Morning.assign(self, name: Str, run_id: Str, from: Str? = none, to: Str? = none) -> Reply {
+  var wanted = json.object().put("run_id", run_id)
+  if from is some(time) { wanted = wanted.put("from", at(time)) }
+  if to is some(time) { wanted = wanted.put("to", at(time)) }
+  @dee.post("/drivers/{@id_of(name)}/assign", wanted.finish())
+}
+
+fn Morning.release(self, name: Str, run_id: Str) {
+  run = json.object().put("run_id", run_id).finish()
+  expect @dee.post("/drivers/{@id_of(name)}/release", run).status() == 200
+}
+
+fn Morning.rotation(self) -> List<Text> {
+  board = @dee.get("/board")
+  List.filled_by(board.int_at("drivers.size"), i => {
+    "{board.text_at("drivers.{i}.driver.name")} {board.text_at("drivers.{i}.standing")}"
+  })
+}
+
+fn refusal(reply: Reply) -> Text { "{reply.status()} {reply.text_at("error")}" }
+
+test "a run isn't cut by name while an available driver can take it whole" with scenarios {
+  with_server(() => {
+    morning = Morning()
+    expect refusal(morning.assign("bo", morning.long)) == "409 over_limits"
+    expect refusal(morning.assign("bo", morning.long, to: "08:00")) == "409 can_go_whole"
+    expect refusal(morning.assign("ann", morning.long, to: "08:00")) == "409 can_go_whole"
+  })
+}
+
+test "a short run that's given by name leaves the long one for the driver who can do it"
+    with scenarios {
+  with_server(() => {
+    morning = Morning()
+    day = morning.assign("bo", morning.short)
+    expect day.status() == 200 and day.body == morning.bo.get("/shift").body
+    expect day.json_at("work.0.is_whole_run") == "true"
+    expect day.text_at("work.0.leave_by") == at("05:50")
+
+    expect answer(morning.ann, ask(morning.ann), "accept").text_at("work.0.run_name") == "L"
+    expect unserved(morning.dee.get("/board")) == []
+  })
+}
+
+test "a driver whose offer is given to another keeps their place" with scenarios {
+  with_server(() => {
+    morning = Morning()
+    offered = ask(morning.ann)
+    expect offered.text_at("offer.work.run_name") == "S"
+    expect morning.assign("bo", morning.short).status() == 200
+    expect morning.rotation() == ["ann ready", "bo ready"]
+    expect refusal(answer(morning.ann, offered, "accept")) == "409 offer_gone"
+  })
+}
+
+test "a driver who is given work loses their own offer, and goes to the back" with scenarios {
+  with_server(() => {
+    morning = Morning()
+    expect ask(morning.ann).text_at("offer.work.run_name") == "S"
+    expect morning.assign("ann", morning.long).json_at("offer") == "null"
+    expect morning.rotation() == ["bo ready", "ann ready"]
+  })
+}
+
+test "a run that nobody can take whole is given out in pieces" with scenarios {
+  with_server(() => {
+    morning = Morning()
+    take_work(morning.ann)
+    expect refusal(morning.assign("ann", morning.long)) == "409 cannot_reach"
+    expect morning.assign("ann", morning.long, from: "08:10").status() == 200
+    expect refusal(morning.assign("bo", morning.long)) == "409 work_taken"
+    expect morning.assign("bo", morning.long, "06:10", "08:10").status() == 200
+    expect unserved(morning.dee.get("/board")) == []
+  })
+}
+
+test "a driver can be given a run that they declined" with scenarios {
+  with_server(() => {
+    morning = Morning()
+    expect answer(morning.ann, ask(morning.ann), "decline").status() == 200
+    expect morning.assign("ann", morning.short).text_at("work.0.run_name") == "S"
+  })
+}
+
+test "a driver who is away stays so until they're given work" with scenarios {
+  with_server(() => {
+    morning = Morning()
+    expect ask(morning.ann).text_at("offer.work.run_name") == "S"
+    wait_until("05:06")
+    expect morning.assign("bo", morning.short).status() == 200
+    expect morning.rotation() == ["ann away", "bo ready"]
+    expect morning.assign("ann", morning.long).status() == 200
+    expect morning.rotation() == ["bo ready", "ann ready"]
+  })
+}
+
+test "work can be given until its driver would have to set out for it" with scenarios {
+  with_server(() => {
+    morning = Morning()
+    time = each("05:50", "05:51")
+    wait_until(time)
+    reply = morning.assign("ann", morning.short)
+    expect if time == "05:50" {
+      reply.status() == 200
+    } else {
+      refusal(reply) == "409 cannot_reach"
+    }
+  })
+}
+
+test "work can be given until its driver has to leave for the garage" with scenarios {
+  with_server(() => {
+    morning = Morning()
+    out = post_trip(morning.dee, "Central", "05:30", "Airport", "06:20")
+    expect morning.assign("bo", out).status() == 200
+    home = post_trip(morning.dee, "Airport", "07:55", "garage", "08:15")
+    time = each("07:40", "07:41")
+    wait_until(time)
+    reply = morning.assign("bo", home)
+    expect if time == "07:40" {
+      reply.status() == 200
+    } else {
+      refusal(reply) == "409 cannot_reach"
+    }
+  })
+}
+
+test "work that can't be given is refused for the first reason, and nothing changes"
+    with scenarios {
+  with_server(() => {
+    morning = Morning()
+    before = morning.dee.get("/board").body
+    for name in ["ann", "cy"] {
+      expect refusal(morning.assign(name, "unknown", "06:30")) == "404 not_found"
+      expect refusal(morning.assign(name, morning.long, "06:30")) == "400 bad_piece"
+      expect refusal(morning.assign(name, morning.long, "08:10", "08:00")) == "400 bad_piece"
+      expect refusal(morning.assign(name, morning.long, "08:00", "08:10")) == "400 bad_piece"
+      expect refusal(morning.assign(name, morning.long, "10:00")) == "400 bad_piece"
+    }
+
+    expect refusal(morning.assign("ann", "x".repeat(10_000))) == "404 not_found"
+    expect refusal(morning.assign("cy", morning.short)) == "409 not_signed_in"
+    expect refusal(morning.assign("dee", morning.short)) == "409 not_signed_in"
+
+    path = "/drivers/{morning.id_of("ann")}/assign"
+    short = json.object().put("run_id", morning.short)
+    expect morning.ann.post(path, short.finish()).status() == 403
+    with_seconds = short.put("from", "2027-03-01T06:00:30Z").finish()
+    expect refusal(morning.dee.post(path, with_seconds)) == "400 bad_piece"
+    expect morning.dee.get("/board").body == before
+  })
+}
+
 // Takes a dispatcher and some drivers through every route, for the next test to vary.
 fn set_up_staff(name: Str) -> Customer {
   meg = open_garage()
@@ -699,6 +889,8 @@ fn set_up_staff(name: Str) -> Customer {
   expect dispatcher.post("/drivers/{day.text_at("driver.id")}/release", release).status() == 200
   take_work(driver)
   _ = ask(driver)
+  late = json.object().put("run_id", post_run(dispatcher, "{name} late", 19, 1)).finish()
+  expect dispatcher.post("/drivers/{leaver_id}/assign", late).status() == 200
   expect dispatcher.post("/accounts/{leaver_id}/disable", "").status() == 204
 
   harbor = `{"minutes_from_garage":20,"minutes_to":{"Central":15}}`
@@ -805,6 +997,10 @@ fn set_up_morning(name: Str) -> Customer {
   expect ask(ann).json_at("offer.work.is_whole_run") == "false"
   post_calls(dispatcher, "{name} short", [("Moor", 30), ("Moor", 40)])
   expect ask(bo).json_at("offer.work.is_whole_run") == "true"
+
+  ed_id = on_standby(dispatcher, "{name}_ed", "12:00").get("/shift").text_at("driver.id")
+  by_name = json.object().put("run_id", post_run(dispatcher, "{name} by name", 10, 1)).finish()
+  expect dispatcher.post("/drivers/{ed_id}/assign", by_name).status() == 200
   wait(1m)
   Customer { people: [dispatcher, ann, bo, hire(dispatcher, "{name}_new")] }
 }

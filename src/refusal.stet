@@ -18,6 +18,11 @@ pub table Refusal    | status: u16 | message: error.Sentence {
   offer_gone         | 409         | "That offer isn't open. It may have lapsed or been withdrawn, so ask again."
   nothing_to_release | 409         | "That driver has no work on that run which they can still hand over."
   run_under_way      | 409         | "A standby driver has already started on that run."
+  bad_piece          | 400         | "A piece has to go from the run's start or a handover to a later one or its end, and have some driving."
+  work_taken         | 409         | "Someone already holds some of that work."
+  cannot_reach       | 409         | "That driver can't get to that work in time, or it clashes with their day."
+  over_limits        | 409         | "That work would take the driver beyond a limit, or the end of their shift."
+  can_go_whole       | 409         | "That run can't be cut, since an available driver can take it whole."
 }
 
 pub fn refuse(refusal: Refusal) -> never {

@@ -1,5 +1,6 @@
 // What a run's bus does, and where its drivers can change over.
 import error
+import time { Timestamp }
 import server/store
 import ./minutes { Minute, Span, are_in_order }
 import ./stops { Name }
@@ -110,6 +111,20 @@ pub fn Timetable.whole(self) -> Legs {
     and every point in @points { @points[result.from].at <= point.at <= @points[result.to].at }
 
   Legs { from: 0, to: @points.size - 1 }
+}
+
+// The legs between two times, which are the run's start and end by default. There are none unless
+// both are times of its points, and the bus is on a trip at some time between them.
+pub fn Timetable.piece(self, from: Timestamp?, to: Timestamp?) -> Legs? {
+  first = if from is some(time) { try @point_at(time) } else { @whole().from }
+  last = if to is some(time) { try @point_at(time) } else { @whole().to }
+  if last <= first { return none }
+  legs = Legs { from: first, to: last }
+  if @driving(legs).is_empty() { none } else { legs }
+}
+
+fn Timetable.point_at(self, time: Timestamp) -> Size? {
+  @points.find_where(point => minutes.timestamp(point.at) == time)
 }
 
 pub fn Timetable.span_of(self, legs: Legs) -> Span {

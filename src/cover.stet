@@ -1,0 +1,30 @@
+// Who could be given a run's work by name, and why not. Nothing here changes anything.
+import ./board { Board, Posted, Standby }
+import ./refusal { Refusal }
+import ./timetable { Legs }
+
+// One run on the board. Whether it has to stay whole depends on every driver, so that's only worked
+// out once.
+pub type Cover { board: read Board, posted: read Posted, must_stay_whole: Bool }
+
+pub fn Cover.new(board: Board, posted: Posted) -> Cover {
+  Cover { board, posted, must_stay_whole: board.has_driver_for_whole(posted) }
+}
+
+// The first reason that the driver can't be given these legs, if there is one.
+pub fn Cover.refusal(self, driver: Standby, legs: Legs) -> Refusal? {
+  (now, garage) = (@board.now, @board.garage)
+  if not @posted.run.is_open(legs) { return :work_taken }
+
+  duty = @posted.duty(legs)
+  day = driver.day.plus(duty)
+  has_left = driver.shift.time_to_leave(driver.day, garage.stops) < now
+  if has_left
+      or not driver.day.is_in_reach(garage.stops, now, duty)
+      or day.has_clash(garage.stops) {
+    return :cannot_reach
+  }
+
+  if not day.is_within_limits(garage) { return :over_limits }
+  if @must_stay_whole and legs != @posted.whole() { :can_go_whole } else { none }
+}
