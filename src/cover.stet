@@ -17,7 +17,7 @@ pub fn Cover.refusal(self, driver: Standby, legs: Legs) -> Refusal? {
   if not @posted.run.is_open(legs) { return :work_taken }
 
   duty = @posted.duty(legs)
-  day = driver.day.plus(duty)
+  day = driver.day.plus_afresh(duty)
   has_left = driver.shift.time_to_leave(driver.day, garage.stops) < now
   if has_left
       or not driver.day.is_in_reach(garage.stops, now, duty)

@@ -232,6 +232,14 @@ pub fn Day.plus(self, take duty: Duty) -> Day {
   day
 }
 
+// A driver may be given a duty by name that they set out for before, and lost. That travel is now
+// one of their journeys, so the record of when they left no longer goes with the duty.
+pub fn Day.plus_afresh(self, duty: Duty) -> Day {
+  var day = @plus(duty)
+  _ = day.departures.swap_remove((duty.run_id, duty.from.at))
+  day
+}
+
 // The last minute at which the driver could set out for a duty that they don't yet hold.
 pub fn Day.leave_time(self, stops: Stops, duty: Duty) -> Minute {
   @leave_time_at(stops, @position_for(duty), duty)

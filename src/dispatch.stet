@@ -158,6 +158,9 @@ pub fn assign(edit state: State, now: Minute, driver_id: Str, wanted: Wanted) ->
   board = state.board(now)
   driver = board.drivers[board.position_of(shift_id)]
   if Cover(board, posted).refusal(driver, legs) is some(reason) { refuse(reason) }
+
+  departures = driver.day.plus_afresh(posted.duty(legs)).departures
+  state.edit_shift(shift_id, shift => shift.departures = departures)
   give_work(edit state, now, shift_id, posted.id, legs)
   shift_id
 }

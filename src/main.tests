@@ -849,6 +849,22 @@ test "work can be given until its driver has to leave for the garage" with scena
   })
 }
 
+test "a driver who was released on the way can be given the run again, from where they were sent"
+    with scenarios {
+  with_server(() => {
+    morning = Morning()
+    expect morning.assign("ann", morning.short).status() == 200
+    wait_until("05:52")
+    if each(false, true) {
+      expect morning.dee.put("/stops/Central", `{"minutes_from_garage":5}`).status() == 200
+    }
+
+    morning.release("ann", morning.short)
+    day = morning.assign("ann", morning.short)
+    expect day.status() == 200 and day.text_at("work.0.leave_by") == at("06:00")
+  })
+}
+
 test "work that can't be given is refused for the first reason, and nothing changes"
     with scenarios {
   with_server(() => {
