@@ -16,8 +16,12 @@ pub data Work { run_id: Text, legs: Legs, trips: List<Trip>, from: Point, to: Po
 
 pub data PlainOffer { id: Text, work: Work, answer_by: Int }
 
-// A driver was seen to set out for some work.
-pub data Departure { work: Work, at: Int }
+// A driver was seen to set out for some work. If they lose it, the journey stays in vain even if
+// they're given that work again.
+pub data Departure { work: Work, at: Int, is_in_vain: Bool = false }
+
+// What a dispatcher asks for.
+pub data Request { run_id: Text, from: Int? = none, to: Int? = none }
 
 pub data PlainShift {
   id: Text,
@@ -48,6 +52,7 @@ pub type Step =
   | ask(driver: Text, offer_id: Text)
   | accept(driver: Text, offer_id: Text)
   | decline(driver: Text, offer_id: Text)
+  | assign(driver: Text, request: Request)
   | release(driver: Text, run_id: Text)
   | sign_off(driver: Text)
   | cancel(run_id: Text)
@@ -139,13 +144,18 @@ pub fn PlainBoard.held_by(self, shift: PlainShift) -> List<Work> {
 }
 
 pub fn PlainShift.left_at(self, work: Work) -> Int? {
-  @departures.first_where(seen => seen.work.starts_as(work))?.at
+  is_journey = work.from == work.to
+  @departures.first_where(
+    seen => seen.work.starts_as(work) and (is_journey or not seen.is_in_vain)
+  )?.at
 }
 
 // A driver who set out for work that they no longer hold only goes as far as its start.
 pub fn PlainBoard.day_of(self, shift: PlainShift) -> List<Work> {
   held = @held_by(shift)
-  in_vain = shift.departures.filter(seen => not held.any(work => work.starts_as(seen.work)))
+  in_vain = shift.departures.filter(
+    seen => seen.is_in_vain or not held.any(work => work.starts_as(seen.work))
+  )
   held + in_vain.map(seen => Work { ..seen.work, to: seen.work.from })
 }
 
@@ -376,6 +386,7 @@ pub fn PlainBoard.apply(edit self, step: Step) {
     :ask(driver, offer_id) => @ask(driver, offer_id)
     :accept(driver, offer_id) => @answer(@on_duty(driver), offer_id, true)
     :decline(driver, offer_id) => @answer(@on_duty(driver), offer_id, false)
+    :assign(driver, request) => @assign(driver, request)
     :release(driver, run_id) => @release(@on_duty(driver), run_id)
     :sign_off(driver) => @sign_off(@on_duty(driver))
     :cancel(run_id) => @cancel(run_id)
@@ -442,9 +453,7 @@ fn PlainBoard.answer(edit self, at: Size, offer_id: Str, accepts: Bool) {
   if offer.id != offer_id { refuse("offer_gone") }
   if accepts {
     @seen.increment(if @is_whole(offer.work) { "whole run" } else { "piece" })
-    @give(offer.work, @shifts[at].id)
-    @shifts[at].rests_from = @shifts[at].until
-    @shifts[at].left_for_garage = none
+    @take_on(at, offer.work)
   } else {
     @shifts[at].declined.push(offer.work.run_id)
   }
@@ -452,8 +461,71 @@ fn PlainBoard.answer(edit self, at: Size, offer_id: Str, accepts: Bool) {
   @send_to_back(at)
 }
 
+fn PlainBoard.take_on(edit self, at: Size, work: Work) {
+  @give(work, @shifts[at].id)
+  @shifts[at].rests_from = @shifts[at].until
+  @shifts[at].left_for_garage = none
+}
+
 fn PlainBoard.give(edit self, work: Work, holder: Text?) {
   for leg in work.legs.from..work.legs.to { @run(work.run_id).holders[leg] = holder }
+}
+
+// ## Giving work by name
+
+pub fn PlainBoard.requested(self, request: Request) -> Work {
+  run = @runs.first_where(each => each.id == request.run_id) else refuse("404")
+  (from, to) = (request.from else run.whole().from.at, request.to else run.whole().to.at)
+  work = run.parts().first_where(part => part.from.at == from and part.to.at == to)
+    else refuse("bad_piece")
+  if work.driving_minutes() == 0 { refuse("bad_piece") }
+  work
+}
+
+// Whether the driver has to be somewhere else at any minute of their day.
+fn PlainBoard.has_clash(self, shift: PlainShift, day: [Work]) -> Bool {
+  var busy = Set<Int>()
+  for work in day {
+    for minute in @leaves(shift, work, day)..work.to.at {
+      if busy.has(minute) { return true }
+      busy.add(minute)
+    }
+  }
+
+  false
+}
+
+// The code that giving this work to a driver who is on duty would be refused with.
+pub fn PlainBoard.objection(self, shift: PlainShift, work: Work) -> Text? {
+  run = @run(work.run_id)
+  if run.holders[work.legs.from..work.legs.to].any(holder => holder is not none) {
+    return "work_taken"
+  }
+
+  day = @day_of(shift)
+  if @leaves(shift, work, day) < @now
+      or day.any(other => work.from.at < other.to.at and shift.left_at(other) is not none)
+      or @has_clash(shift, day + [work])
+      or @has_left(shift) {
+    return "cannot_reach"
+  }
+
+  if not @is_legal(shift, day + [work]) { return "over_limits" }
+  if not @is_whole(work) and @could_go_whole(run) { "can_go_whole" } else { none }
+}
+
+fn PlainBoard.assign(edit self, driver: Str, request: Request) {
+  work = @requested(request)
+  at = @on_duty(driver)
+  shift = copy @shifts[at]
+  if @objection(shift, work) is some(code) { refuse(code) }
+
+  @seen.increment(if @is_whole(work) { "whole run by name" } else { "piece by name" })
+  if shift.declined.has(work.run_id) { @seen.increment("given after a refusal") }
+  if shift.departures.any(seen => seen.work.starts_as(work)) { @seen.increment("given again") }
+  if shift.offer is not none and @open_offer(shift) is none { @seen.increment("given while away") }
+  @take_on(at, work)
+  @send_to_back(at)
 }
 
 // ## Taking work back
@@ -503,6 +575,10 @@ fn PlainBoard.take_back(edit self, at: Size, is_chosen: fn(Work) -> Bool) -> Boo
     } else {
       @seen.increment("lost a later piece")
     }
+  }
+
+  for edit seen in @shifts[at].departures {
+    if lost.any(work => work.starts_as(seen.work)) { seen.is_in_vain = true }
   }
 
   @shifts[at].rests_from = max(shift.until, @soonest_back(shift))

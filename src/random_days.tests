@@ -4,11 +4,11 @@ import error
 import random { Rng }
 import server/saved_state
 import ./board_routes { GapView, UnservedView, board_view }
-import ./dispatch
+import ./dispatch { Wanted }
 import ./harms
 import ./limits { Limits, usual_limits }
 import ./minutes { timestamp }
-import ./plain_board { PlainBoard, PlainRun, PlainShift, Step, Work }
+import ./plain_board { PlainBoard, PlainRun, PlainShift, Request, Step, Work }
 import ./run { Run }
 import ./samples { hour, point, trip }
 import ./state { State }
@@ -22,6 +22,7 @@ type World {
   rng: Rng,
   made: Int = 0,
   changes_travel: Bool = false,
+  gives_by_name: Bool = false,
 }
 
 fn World.new(seed: Int) -> World {
@@ -63,10 +64,19 @@ fn perform(edit state: State, now: Int, step: Step) {
       dispatch.accept(edit state, now, dispatch.shift_on_duty(state, now, driver), id)
     :decline(driver, id) =>
       dispatch.decline(edit state, now, dispatch.shift_on_duty(state, now, driver), id)
+    :assign(driver, request) => _ = dispatch.assign(edit state, now, driver, wanted_by(request))
     :release(driver, run_id) =>
       dispatch.release(edit state, now, dispatch.shift_on_duty(state, now, driver), run_id)
     :sign_off(driver) =>
       dispatch.sign_off(edit state, now, dispatch.shift_on_duty(state, now, driver))
+  }
+}
+
+fn wanted_by(request: Request) -> Wanted {
+  Wanted {
+    run_id: request.run_id,
+    from: request.from.map(at => timestamp(at)),
+    to: request.to.map(at => timestamp(at)),
   }
 }
 
@@ -347,7 +357,58 @@ fn World.careless_step(edit self, driver: Str) -> Step {
   }
 }
 
+// Mostly work that's yet to begin, and often on a run that the driver has turned down or lost.
+fn World.any_request(edit self, driver: Str) -> Request {
+  var runs = @plain.runs.filter(run => @plain.now < run.whole().to.at or @rng.below(10) == 0)
+  if @plain.find_on_duty(driver) is some(at) and @rng.below(2) == 0 {
+    refused = runs.filter(run => @plain.shifts[at].declined.has(run.id))
+    if not refused.is_empty() { runs = refused }
+  }
+
+  run = @rng.choice(runs) else return Request { run_id: "none" }
+  part = @rng.choice(run.parts()) else panic("a run has a part")
+  (from, to) = (part.from.at, part.to.at)
+  match @rng.below(12) {
+    0 => Request { run_id: run.id, from: to, to: from }
+    1 => Request { run_id: run.id, from: from + @rng.below(2), to: to + @rng.below(2) }
+    2 | 3 => Request { run_id: run.id, from }
+    4 | 5 => Request { run_id: run.id, to }
+    6..=8 => Request { run_id: run.id }
+    else => Request { run_id: run.id, from, to }
+  }
+}
+
+// Work that the driver could be given, if there's any.
+fn World.fair_request(edit self, driver: Str) -> Request? {
+  shift = @plain.shifts[try @plain.find_on_duty(driver)]
+  parts = @plain.runs.flat_map(run => run.parts()).filter(part => @plain.now <= part.from.at)
+  work = try @rng.choice(parts.filter(part => @plain.objection(shift, part) is none))
+  Request { run_id: work.run_id, from: work.from.at, to: work.to.at }
+}
+
+// Takes work from a driver who is on the way to it, and then asks for them to have it back.
+fn World.change_mind(edit self, driver: Str) {
+  shift = copy @plain.shifts[@plain.find_on_duty(driver) else return]
+  work = @plain.held_by(shift)
+      .first_where(held => @plain.now <= held.from.at and shift.left_at(held) is not none)
+    else return
+  if @changes_travel {
+    @apply(driver, :move_stop(if @rng.below(2) == 0 { "A" } else { "C" }, @minutes_below(40)))
+  }
+
+  @apply(driver, :release(driver, work.run_id))
+  request = Request { run_id: work.run_id, from: work.from.at, to: work.to.at }
+  @apply(driver, :assign(driver, request))
+}
+
+fn World.give_by_name(edit self, driver: Str) {
+  if @rng.below(3) == 0 { @change_mind(driver) }
+  fair = if @rng.below(3) == 0 { @fair_request(driver) } else { none }
+  @apply(driver, :assign(driver, fair else @any_request(driver)))
+}
+
 fn World.step(edit self, driver: Str) {
+  if @gives_by_name and @rng.below(3) == 0 { @give_by_name(driver) }
   if @rng.below(8) == 0 { @apply(driver, @careless_step(driver)) }
   @apply(driver, @likely_step(driver))
   if @rng.below(5) == 0 { @compare_board() }
@@ -482,4 +543,25 @@ test "a driver who loses their ride home rests once they're back, whatever chang
   seen = play((world, _) => world.play_lost_ride())
   expect seen["late back"] == 150
   expect missing(seen, ["rest put off", "not_rested"]) == []
+}
+
+test "days go as on the plain board when work is also given by name" {
+  set_time_limit(5m)
+  seen = play((world, seed) => {
+    world.gives_by_name = true
+    world.changes_travel = seed % 2 == 0
+    match seed % 5 {
+      0 => world.play_short_runs()
+      1 => world.play_last_stop()
+      else => world.play_day()
+    }
+  })
+
+  expect seen["whole run by name"] > 100 and seen["piece by name"] > 100
+  expect seen["given after a refusal"] > 50 and seen["given while away"] > 30
+  expect seen["given again"] > 20
+  expect missing(seen, [
+    "404", "bad_piece", "not_signed_in", "work_taken", "cannot_reach", "over_limits",
+    "can_go_whole",
+  ]) == []
 }
