@@ -44,7 +44,7 @@ spec fn Board.could_go_whole(self, posted: Posted) -> Bool {
   }
 }
 
-fn Board.can_take(self, driver: Standby, posted: Posted, legs: Legs) -> Bool {
+pub fn Board.can_take(self, driver: Standby, posted: Posted, legs: Legs) -> Bool {
   claim result == @could_work(driver, posted, legs)
 
   not driver.shift.declined.has(posted.id)

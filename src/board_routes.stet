@@ -1,4 +1,5 @@
-// The board, which shows 24 hours of runs, drivers' days and trips that have no driver.
+// The board, which shows 24 hours of runs, drivers' days, trips that have no driver, and work that
+// was given by name.
 import json { Json }
 import time { Timestamp }
 import server/http { Request, SignedIn }
@@ -6,7 +7,7 @@ import server/verbs { Verbs }
 import ./minutes { Minute, Span, WholeMinute }
 import ./run { Run, RunId, gaps_in }
 import ./state { database, State }
-import ./views { DayView, RunView, TripView }
+import ./views { AssignmentView, DayView, RunView, TripView }
 
 const shown_minutes = 24 * 60
 
@@ -22,6 +23,7 @@ pub data BoardView is Json {
   drivers: List<DayView>,
   runs: List<RunView>,
   unserved_trips: List<UnservedView>,
+  assignments: List<AssignmentView>,
 }
 
 fn show(_: SignedIn<Text>, request: Request, wanted: Wanted) -> BoardView {
@@ -37,6 +39,7 @@ pub fn board_view(state: State, now: Minute, from: Minute) -> BoardView {
     drivers: days_shown(state, now, from),
     runs: runs.map(((id, run)) => views.run_view(state, id, run)),
     unserved_trips: unserved_trips(runs, from),
+    assignments: assignments_shown(state, from),
   }
 }
 
@@ -83,4 +86,12 @@ fn unserved_trips(runs: [(RunId, Run)], from: Minute) -> List<UnservedView> {
 
 fn gap_view(gap: Span) -> GapView {
   GapView { from: minutes.timestamp(gap.start), until: minutes.timestamp(gap.end) }
+}
+
+// In the order that they were made.
+fn assignments_shown(state: State, from: Minute) -> List<AssignmentView> {
+  var entries = state.assignments.all_by(it => it.end).after(from).to_list()
+  entries.retain(((_, entry)) => entry.from.at < from + shown_minutes)
+  entries.sort_by(((number, _)) => number)
+  entries.map(((_, entry)) => views.assignment_view(entry))
 }

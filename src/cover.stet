@@ -28,3 +28,18 @@ pub fn Cover.refusal(self, driver: Standby, legs: Legs) -> Refusal? {
   if not day.is_within_limits(garage) { return :over_limits }
   if @must_stay_whole and legs != @posted.whole() { :can_go_whole } else { none }
 }
+
+// The position of whoever loses out if the driver at this position is given these legs.
+pub fn Cover.passed_over(self, position: Size, legs: Legs) -> Size? {
+  (now, drivers) = (@board.now, @board.drivers)
+  for other, driver in drivers {
+    offer = driver.shift.live_offer(now) else continue
+    if other != position and offer.run_id == @posted.id and offer.legs.overlaps(legs) {
+      return other
+    }
+  }
+
+  drivers[..position].find_where(ahead => {
+    ahead.shift.standing(now) is :ready and @board.can_take(ahead, @posted, legs)
+  })
+}

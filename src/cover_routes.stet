@@ -2,6 +2,7 @@
 import server/http { Request, Response }
 import server/verbs { Verbs }
 import ./access { Dispatcher }
+import ./assignment { Person }
 import ./dispatch { Wanted }
 import ./minutes
 import ./state { database }
@@ -15,7 +16,9 @@ pub fn add_routes(edit router: http.Router<Text>) {
 fn assign(caller: Dispatcher, request: Request, id: Str, sent: Wanted) -> Response {
   database.write(request, caller, (state, tx) => {
     now = minutes.of(tx.now)
-    shift_id = dispatch.assign(edit state, now, id, sent)
+    member = tx.members.get(tx.user_id) else panic("a caller is a member")
+    shift_id =
+      dispatch.assign(edit state, now, Person { id: member.id, name: member.name }, id, sent)
     http.json_of(200, views.day_view(state, now, shift_id))
   })
 }

@@ -3,6 +3,7 @@
 import error
 import json { Json }
 import time { Timestamp }
+import ./assignment { Assignment, Person }
 import ./board { Posted }
 import ./cover { Cover }
 import ./day { Duty }
@@ -152,14 +153,33 @@ fn find_work(state: State, wanted: Wanted) -> (Posted, Legs) {
 }
 
 // Gives work to a driver by name, and returns their shift.
-pub fn assign(edit state: State, now: Minute, driver_id: Str, wanted: Wanted) -> ShiftId {
+pub fn assign(
+  edit state: State,
+  now: Minute,
+  by: Person,
+  driver_id: Str,
+  wanted: Wanted,
+) -> ShiftId {
   (posted, legs) = find_work(state, wanted)
   shift_id = shift_on_duty(state, now, driver_id)
   board = state.board(now)
-  driver = board.drivers[board.position_of(shift_id)]
-  if Cover(board, posted).refusal(driver, legs) is some(reason) { refuse(reason) }
+  position = board.position_of(shift_id)
+  (cover, driver, duty) = (Cover(board, posted), board.drivers[position], posted.duty(legs))
+  if cover.refusal(driver, legs) is some(reason) { refuse(reason) }
 
-  departures = driver.day.plus_afresh(posted.duty(legs)).departures
+  state.assignments.insert(state.assignments.size(), Assignment {
+    at: now,
+    by,
+    driver: driver.shift.driver(),
+    run_id: posted.id,
+    run_name: posted.run.name,
+    from: duty.from,
+    to: duty.to,
+    passed_over: cover.passed_over(position, legs)
+      .map(other => board.drivers[other].shift.driver()),
+  })
+
+  departures = driver.day.plus_afresh(duty).departures
   state.edit_shift(shift_id, shift => shift.departures = departures)
   give_work(edit state, now, shift_id, posted.id, legs)
   shift_id

@@ -741,6 +741,26 @@ fn Morning.rotation(self) -> List<Text> {
   })
 }
 
+// Each entry as its minute, its driver and whoever was passed over.
+fn record(board: Reply) -> List<Text> {
+  List.filled_by(board.int_at("assignments.size"), i => {
+    entry = "assignments.{i}"
+    passed_over = if board.json_at("{entry}.passed_over") == "null" {
+      "nobody"
+    } else {
+      board.text_at("{entry}.passed_over.name")
+    }
+
+    "{board.text_at("{entry}.at")[11..16]} {board.text_at("{entry}.driver.name")} over {passed_over}"
+  })
+}
+
+fn Morning.record(self) -> List<Text> { record(@ann.get("/board")) }
+
+fn Morning.person(self, name: Str) -> json.Writer {
+  json.object().put("id", @id_of(name)).put("name", name)
+}
+
 fn refusal(reply: Reply) -> Text { "{reply.status()} {reply.text_at("error")}" }
 
 test "a run isn't cut by name while an available driver can take it whole" with scenarios {
@@ -761,6 +781,17 @@ test "a short run that's given by name leaves the long one for the driver who ca
     expect day.json_at("work.0.is_whole_run") == "true"
     expect day.text_at("work.0.leave_by") == at("05:50")
 
+    entry = json.object()
+      .put("at", at("05:00"))
+      .object("by", morning.person("dee"))
+      .object("driver", morning.person("bo"))
+      .put("run_id", morning.short)
+      .put("run_name", "S")
+      .object("from", json.object().put("stop", "Central").put("at", at("06:00")))
+      .object("to", json.object().put("stop", "Central").put("at", at("07:50")))
+      .object("passed_over", morning.person("ann"))
+    expect morning.bo.get("/board").json_at("assignments") == "[{entry.finish()}]"
+
     expect answer(morning.ann, ask(morning.ann), "accept").text_at("work.0.run_name") == "L"
     expect unserved(morning.dee.get("/board")) == []
   })
@@ -774,6 +805,7 @@ test "a driver whose offer is given to another keeps their place" with scenarios
     expect morning.assign("bo", morning.short).status() == 200
     expect morning.rotation() == ["ann ready", "bo ready"]
     expect refusal(answer(morning.ann, offered, "accept")) == "409 offer_gone"
+    expect morning.record() == ["05:00 bo over ann"]
   })
 }
 
@@ -783,6 +815,7 @@ test "a driver who is given work loses their own offer, and goes to the back" wi
     expect ask(morning.ann).text_at("offer.work.run_name") == "S"
     expect morning.assign("ann", morning.long).json_at("offer") == "null"
     expect morning.rotation() == ["bo ready", "ann ready"]
+    expect morning.record() == ["05:00 ann over nobody"]
   })
 }
 
@@ -795,6 +828,7 @@ test "a run that nobody can take whole is given out in pieces" with scenarios {
     expect refusal(morning.assign("bo", morning.long)) == "409 work_taken"
     expect morning.assign("bo", morning.long, "06:10", "08:10").status() == 200
     expect unserved(morning.dee.get("/board")) == []
+    expect morning.record() == ["05:00 ann over nobody", "05:00 bo over nobody"]
   })
 }
 
@@ -803,6 +837,7 @@ test "a driver can be given a run that they declined" with scenarios {
     morning = Morning()
     expect answer(morning.ann, ask(morning.ann), "decline").status() == 200
     expect morning.assign("ann", morning.short).text_at("work.0.run_name") == "S"
+    expect morning.record() == ["05:00 ann over bo"]
   })
 }
 
@@ -815,6 +850,7 @@ test "a driver who is away stays so until they're given work" with scenarios {
     expect morning.rotation() == ["ann away", "bo ready"]
     expect morning.assign("ann", morning.long).status() == 200
     expect morning.rotation() == ["bo ready", "ann ready"]
+    expect morning.record() == ["05:06 bo over nobody", "05:06 ann over nobody"]
   })
 }
 
@@ -887,7 +923,29 @@ test "work that can't be given is refused for the first reason, and nothing chan
     expect morning.ann.post(path, short.finish()).status() == 403
     with_seconds = short.put("from", "2027-03-01T06:00:30Z").finish()
     expect refusal(morning.dee.post(path, with_seconds)) == "400 bad_piece"
-    expect morning.dee.get("/board").body == before
+    expect morning.dee.get("/board").body == before and morning.record() == []
+  })
+}
+
+test "an entry outlasts a release, a canceled run and a restart" with scenarios {
+  with_server(() => {
+    morning = Morning()
+    expect morning.assign("bo", morning.short).status() == 200
+    wait_until("05:10")
+    morning.release("bo", morning.short)
+    expect morning.assign("ann", morning.short).status() == 200
+    expect morning.dee.delete("/runs/{morning.short}").status() == 204
+    kill()
+    start([])
+
+    both: List<Text> = ["05:00 bo over ann", "05:10 ann over nobody"]
+    wait_until("07:49")
+    expect morning.record() == both
+    wait_until("07:50")
+    expect morning.record() == []
+    expect record(morning.ann.get("/board?from={at("05:00")}")) == both
+    expect record(morning.ann.get("/board?from=2027-02-28T06:01:00Z")) == both
+    expect record(morning.ann.get("/board?from=2027-02-28T06:00:00Z")) == []
   })
 }
 

@@ -23,6 +23,8 @@ pub data Departure { work: Work, at: Int, is_in_vain: Bool = false }
 // What a dispatcher asks for.
 pub data Request { run_id: Text, from: Int? = none, to: Int? = none }
 
+pub data Entry { at: Int, driver: Text, work: Work, run_name: Text, passed_over: Text? }
+
 pub data PlainShift {
   id: Text,
   driver: Text,
@@ -43,7 +45,8 @@ pub data PlainBoard {
   minutes_from_garage: Map<Text, Int>,
   runs: List<PlainRun> = [],
   shifts: List<PlainShift> = [],  // in the order of the rotation
-  seen: Map<Text, Int> = Map(),   // how often each thing has happened that a test wants to reach
+  record: List<Entry> = [],
+  seen: Map<Text, Int> = Map(),  // how often each thing has happened that a test wants to reach
 }
 
 pub type Step =
@@ -524,8 +527,19 @@ fn PlainBoard.assign(edit self, driver: Str, request: Request) {
   if shift.declined.has(work.run_id) { @seen.increment("given after a refusal") }
   if shift.departures.any(seen => seen.work.starts_as(work)) { @seen.increment("given again") }
   if shift.offer is not none and @open_offer(shift) is none { @seen.increment("given while away") }
+  passed_over = @passed_over(at, work)
+  @record.push(Entry { at: @now, driver, work, run_name: @run(work.run_id).name, passed_over })
   @take_on(at, work)
   @send_to_back(at)
+}
+
+fn PlainBoard.passed_over(edit self, at: Size, work: Work) -> Text? {
+  others = @shifts[..at] + @shifts[at + 1..]
+  offered = others.filter(other => @open_offer(other) is some(offer) and offer.work.overlaps(work))
+  ahead = @shifts[..at].filter(other => @is_free(other) and @could_take(other, work))
+  if not offered.is_empty() { @seen.increment("offer passed over") }
+  if not ahead.is_empty() { @seen.increment("turn passed over") }
+  (offered + ahead).first()?.driver
 }
 
 // ## Taking work back

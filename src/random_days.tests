@@ -3,18 +3,21 @@
 import error
 import random { Rng }
 import server/saved_state
+import ./assignment { Person }
 import ./board_routes { GapView, UnservedView, board_view }
 import ./dispatch { Wanted }
 import ./harms
 import ./limits { Limits, usual_limits }
 import ./minutes { timestamp }
-import ./plain_board { PlainBoard, PlainRun, PlainShift, Request, Step, Work }
+import ./plain_board { Entry, PlainBoard, PlainRun, PlainShift, Request, Step, Work }
 import ./run { Run }
 import ./samples { hour, point, trip }
 import ./state { State }
 import ./stops { Stop }
 import ./timetable { Point, Timetable, Trip }
-import ./views { DayView, DriverView, OfferView, PieceView, PointView, RunView, TripView, WorkView }
+import ./views {
+  AssignmentView, DayView, OfferView, PersonView, PieceView, PointView, RunView, TripView, WorkView,
+}
 
 type World {
   state: State,
@@ -64,7 +67,13 @@ fn perform(edit state: State, now: Int, step: Step) {
       dispatch.accept(edit state, now, dispatch.shift_on_duty(state, now, driver), id)
     :decline(driver, id) =>
       dispatch.decline(edit state, now, dispatch.shift_on_duty(state, now, driver), id)
-    :assign(driver, request) => _ = dispatch.assign(edit state, now, driver, wanted_by(request))
+    :assign(driver, request) => _ = dispatch.assign(
+      edit state,
+      now,
+      Person { id: "dee", name: "dee" },
+      driver,
+      wanted_by(request),
+    )
     :release(driver, run_id) =>
       dispatch.release(edit state, now, dispatch.shift_on_duty(state, now, driver), run_id)
     :sign_off(driver) =>
@@ -135,6 +144,8 @@ fn World.could_sign_in(self, driver: Str, minute: Int) -> Bool {
 
 fn World.compare(self) {
   expect @state.runs.size() == @plain.runs.size and @state.shifts.size() == @plain.shifts.size
+  expect @state.assignments.all().values().map(views.assignment_view)
+    == @plain.record.map(expected_entry)
   for run in @plain.runs { expect @state.run(run.id).holders == run.holders }
   for shift in @plain.shifts {
     if shift.until < @plain.now { continue }
@@ -169,6 +180,10 @@ fn World.compare_board(edit self) {
   if unserved.any(each => each.gaps[0].from != each.trip.from.at) {
     @plain.seen.increment("partly served")
   }
+
+  entries =
+    @plain.record.filter(each => from < each.work.to.at and each.work.from.at < from + hour(24))
+  expect shown.assignments == entries.map(expected_entry)
 }
 
 // A read may go by an earlier minute than the last change did, if the clock was set back.
@@ -222,8 +237,23 @@ fn expected_run(plain: PlainBoard, run: PlainRun) -> RunView {
       to: expected_point(work.to),
       driver: plain.shifts
         .first_where(shift => holder == shift.id)
-        .map(shift => DriverView { id: shift.driver, name: shift.driver }),
+        .map(shift => expected_person(shift.driver)),
     }),
+  }
+}
+
+fn expected_person(name: Str) -> PersonView { PersonView { id: name, name } }
+
+fn expected_entry(entry: Entry) -> AssignmentView {
+  AssignmentView {
+    at: timestamp(entry.at),
+    by: expected_person("dee"),
+    driver: expected_person(entry.driver),
+    run_id: entry.work.run_id,
+    run_name: entry.run_name,
+    from: expected_point(entry.work.from),
+    to: expected_point(entry.work.to),
+    passed_over: entry.passed_over.map(name => expected_person(name)),
   }
 }
 
@@ -256,7 +286,7 @@ fn expected_day(plain: PlainBoard, shift: PlainShift) -> DayView {
   })
 
   DayView {
-    driver: DriverView { id: shift.driver, name: shift.driver },
+    driver: expected_person(shift.driver),
     standing: match (plain.is_on_duty(shift), shift.offer, offer) {
       (false, _, _) => :off_duty
       (_, none, _) => :ready
@@ -560,6 +590,7 @@ test "days go as on the plain board when work is also given by name" {
   expect seen["whole run by name"] > 100 and seen["piece by name"] > 100
   expect seen["given after a refusal"] > 50 and seen["given while away"] > 30
   expect seen["given again"] > 20
+  expect seen["offer passed over"] > 10 and seen["turn passed over"] > 20
   expect missing(seen, [
     "404", "bad_piece", "not_signed_in", "work_taken", "cannot_reach", "over_limits",
     "can_go_whole",

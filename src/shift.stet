@@ -1,4 +1,5 @@
 // One driver's time on standby, from signing in until they're off duty.
+import ./assignment { Person }
 import ./day { Day, Departures, Journey, later_work_changes_no_travel }
 import ./limits { Hours }
 import ./minutes { Minute }
@@ -34,6 +35,8 @@ pub fn Shift.has_same_day(self, other: Shift) -> Bool {
     late_return: other.late_return,
   } == other
 }
+
+pub fn Shift.driver(self) -> Person { Person { id: @driver_id, name: @driver_name } }
 
 pub fn Shift.rest_start(self) -> Minute { @late_return else @hours.end }
 

@@ -2,6 +2,7 @@
 import server/saved_state { Tx }
 import server/store
 import ./access
+import ./assignment { Assignment, AssignmentIndexes }
 import ./board { Board, Posted, Standby }
 import ./day { Day, Duty, Garage, Journey }
 import ./limits { Hours, Limits, Stint, usual_limits }
@@ -54,6 +55,9 @@ pub type State {
   pub stops: store.Table<Text, Stop> = store.Table(),
   pub runs: store.Table<RunId, Run, store.InMemory, RunIndexes> = store.Table(),
   pub shifts: store.Table<ShiftId, Shift, store.InMemory, ShiftIndexes> = store.Table(),
+
+  // These are numbered from 0, in the order that they were made.
+  pub assignments: store.Table<Int, Assignment, store.InMemory, AssignmentIndexes> = store.Table(),
 }
 
 pub State is store.Tables
@@ -262,7 +266,7 @@ pub State is saved_state.Stored {
   // This runs after every change, whichever route made it. If a rule is broken, nothing is saved.
   fn rules(before: State, after: State, edit tx: Tx) {
     // A new table won't compile until it's listed here.
-    State { limits: _, stops: _, runs: _, shifts: _ } = after
+    State { limits: _, stops: _, runs: _, shifts: _, assignments: _ } = after
     now = minutes.of(tx.now)
 
     kept_setup = tx.keeps_rule(

@@ -36,6 +36,8 @@ pub Timetable is store.Row
 // The legs between two of a timetable's points, which are given by their positions.
 pub data Legs { from: Size, to: Size } where from < to
 
+pub fn Legs.overlaps(self, other: Legs) -> Bool { @from < other.to and other.from < @to }
+
 pub table Fault          | message: error.Sentence {
   no_trips               | "A run needs at least one trip."
   too_large              | "A run can have at most 100 trips and 48 handovers."

@@ -1,6 +1,7 @@
 // What callers are shown.
 import json { Json }
 import time { Timestamp }
+import ./assignment { Assignment, Person }
 import ./day { Day, Duty }
 import ./minutes { Minute }
 import ./run { Piece, Run, RunId, ShiftId }
@@ -21,13 +22,13 @@ pub fn trip_view(trip: Trip) -> TripView {
   TripView { name: trip.name, from: point_view(trip.from), to: point_view(trip.to) }
 }
 
-pub data DriverView is Json { id: Text, name: Text }
+pub data PersonView is Json { id: Text, name: Text }
 
-fn driver_view(shift: Shift) -> DriverView {
-  DriverView { id: shift.driver_id, name: shift.driver_name }
-}
+fn person_view(person: Person) -> PersonView { PersonView { id: person.id, name: person.name } }
 
-pub data PieceView { from: PointView, to: PointView, driver: DriverView? }
+fn driver_view(shift: Shift) -> PersonView { person_view(shift.driver()) }
+
+pub data PieceView { from: PointView, to: PointView, driver: PersonView? }
 pub PieceView is Json { writes_null = true }
 
 fn piece_view(state: State, piece: Piece) -> PieceView {
@@ -96,7 +97,7 @@ fn offer_view(state: State, stops: Stops, day: Day, offer: Offer) -> OfferView? 
 }
 
 pub data DayView {
-  driver: DriverView,
+  driver: PersonView,
   standing: Standing,
   from: Timestamp,
   until: Timestamp,
@@ -130,5 +131,31 @@ pub fn day_view_with(state: State, stops: Stops, now: Minute, id: ShiftId) -> Da
     driving_minutes: work.sum(piece => piece.driving_minutes),
     work,
     offer,
+  }
+}
+
+pub data AssignmentView {
+  at: Timestamp,
+  by: PersonView,
+  driver: PersonView,
+  run_id: RunId,
+  run_name: Text,
+  from: PointView,
+  to: PointView,
+  passed_over: PersonView?,
+}
+
+pub AssignmentView is Json { writes_null = true }
+
+pub fn assignment_view(entry: Assignment) -> AssignmentView {
+  AssignmentView {
+    at: minutes.timestamp(entry.at),
+    by: person_view(entry.by),
+    driver: person_view(entry.driver),
+    run_id: entry.run_id,
+    run_name: entry.run_name,
+    from: point_view(entry.from),
+    to: point_view(entry.to),
+    passed_over: entry.passed_over.map(person_view),
   }
 }
