@@ -949,6 +949,42 @@ test "an entry outlasts a release, a canceled run and a restart" with scenarios 
   })
 }
 
+test "if a run is given to two drivers as one of them accepts it, just one request wins"
+    with scenarios {
+  with_server(() => {
+    morning = Morning()
+    offered = ask(morning.ann)
+    replies = simulate(only: [], () => tasks.map_index(3, i => match i {
+      0 => answer(morning.ann, offered, "accept")
+      1 => morning.assign("ann", morning.short)
+      else => morning.assign("bo", morning.short)
+    }))
+
+    expect replies.map(reply => Int(reply.status())).sorted() == [200, 409, 409]
+    holder = morning.dee.get("/runs/{morning.short}").text_at("pieces.0.driver.name")
+    match replies.find_where(reply => reply.status() == 200) {
+      some(0) => expect holder == "ann" and morning.record() == []
+      some(1) => expect holder == "ann" and morning.record() == ["05:00 ann over nobody"]
+      else => expect holder == "bo" and morning.record() == ["05:00 bo over ann"]
+    }
+  })
+}
+
+test "whatever fails, work is given only with its entry, and a retry adds no other" with scenarios {
+  with_server(() => {
+    morning = Morning()
+    retrying = morning.dee.with_header("idempotency-key", "k")
+    path = "/drivers/{morning.id_of("bo")}/assign"
+    wanted = json.object().put("run_id", morning.short).finish()
+    reply = simulate(() => retrying.post(path, wanted))
+
+    held = morning.bo.get("/shift").int_at("work.size")
+    expect morning.record().size == held
+    if reply.end is :status(200) { expect held == 1 }
+    expect retrying.post(path, wanted).int_at("work.size") == 1 and morning.record().size == 1
+  })
+}
+
 // Takes a dispatcher and some drivers through every route, for the next test to vary.
 fn set_up_staff(name: Str) -> Customer {
   meg = open_garage()

@@ -104,7 +104,13 @@ fn World.apply(edit self, driver: Str, step: Step) {
     return @compare()
   }
 
-  var tx = saved_state.fake_tx(driver, Moment.epoch() + 1m * @plain.now, role: 1)
+  (caller, role): (Str, Int) = match step {
+    :accept(_, _) => (driver, 0)
+    :assign(_, _) => ("dee", 1)
+    else => (driver, 1)
+  }
+
+  var tx = saved_state.fake_tx(caller, Moment.epoch() + 1m * @plain.now, role)
   saved_state.run_rules(before, @state, edit tx)
   expect tx.broken_rule is none
   @compare()

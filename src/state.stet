@@ -319,6 +319,13 @@ pub State is saved_state.Stored {
 
     proved require kept_shifts
 
+    kept_record = tx.keeps_rule(
+      "an entry on the record is never changed or removed",
+      after.assignments.all_old_rows(before.assignments, _ => false),
+    )
+
+    proved require kept_record
+
     garage = after.garage()
     changed_ids = changed_days(before, after, now)
     changed = changed_ids.map(id => (id, after.day(id)))
@@ -392,7 +399,53 @@ pub State is saved_state.Stored {
           (id, _, _) => has_room_for_offer(after, garage, now, id),
         ),
     )
+
+    // Drivers accept work for themselves, and that isn't recorded.
+    by_name = if access.may_dispatch(tx.role) { legs_given(before, after) } else { [] }
+    entries = new_entries(before, after)
+    tx.guard_rule(
+      "work that's given by name is on the record once, and nothing else is",
+      entries.flat_map(entry => legs_recorded(after, entry)).sorted() == by_name.sorted()
+        and entries.all(
+          entry => entry.at == now and entry.by.id == tx.user_id and after.runs.has(entry.run_id)
+        ),
+    )
   }
+}
+
+// A leg's run and start, and the account of the driver who gets it.
+type GivenLeg = (RunId, Minute, Text)
+
+fn legs_given(before: State, after: State) -> List<GivenLeg> {
+  var given = List<GivenLeg>()
+  _ = after.runs.all_changes(before.runs, (id, old_run, new_run) => {
+    run = new_run else return true
+    for leg, holder in run.holders {
+      if holder is some(shift_id) and holder != (old_run?.holders.get(leg) else none) {
+        given.push((id, run.timetable.points[leg].at, after.shift(shift_id).driver_id))
+      }
+    }
+
+    true
+  })
+
+  given
+}
+
+fn new_entries(before: State, after: State) -> List<Assignment> {
+  var entries = List<Assignment>()
+  _ = after.assignments.all_changes(before.assignments, (_, _, new_entry) => {
+    if new_entry is some(entry) { entries.push(entry) }
+    true
+  })
+
+  entries
+}
+
+fn legs_recorded(state: State, entry: Assignment) -> List<GivenLeg> {
+  run = state.runs.get(entry.run_id) else return []
+  starts = run.timetable.points.filter(point => entry.from.at <= point.at < entry.to.at)
+  starts.map(point => (entry.run_id, point.at, entry.driver.id))
 }
 
 // The run and the start of each duty that the driver has set out for.

@@ -2,6 +2,7 @@
 // would notice if a rule were weakened or removed.
 
 import server/members
+import ./assignment { Person }
 import ./limits { Hours }
 import ./samples { hour, hourly_loop, point, trip }
 import ./shift { Offer }
@@ -285,4 +286,60 @@ test "an offer doesn't outlast the minute when its driver has to leave for the g
   )
   expect broken_rule_from(before, driver, state => offer_to_bo(edit state, hour(5, 2))) == ""
   expect broken_rule_from(before, driver, state => offer_to_bo(edit state, hour(5, 3))) == rule
+}
+
+// Ann, as a dispatcher, gives Bo the hours from 08:00 to 10:00 of run 41.
+fn entry_for_bo() -> Assignment {
+  Assignment {
+    at: hour(5),
+    by: Person { id: "ann", name: "ann" },
+    driver: Person { id: "bo", name: "bo" },
+    run_id: "41",
+    run_name: "41",
+    from: point("Central", hour(8)),
+    to: point("Central", hour(10)),
+    passed_over: none,
+  }
+}
+
+test "an entry on the record is never changed or removed" {
+  rule = "an entry on the record is never changed or removed"
+  var before = starting_state()
+  before.assignments.put(0, entry_for_bo())
+  changed = Assignment { ..entry_for_bo(), passed_over: Person { id: "cy", name: "cy" } }
+  expect broken_rule_from(before, manager, state => state.assignments.put(0, changed)) == rule
+  expect broken_rule_from(before, manager, state => state.assignments.remove(0)) == rule
+  expect broken_rule_from(before, manager, state => state.runs.remove("41")) == ""
+}
+
+// The rule that's broken by adding these entries, and giving Bo the legs of run 41 from 08:00 up to
+// the point `to`.
+fn broken_by_record(role: Int, to: Int, entries: [Assignment]) -> Text {
+  var before = starting_state()
+  before.shifts.put("bo", shift_of("bo", hour(5), hour(18)))
+  broken_rule_from(before, role, state => {
+    if to > 2 { hold(edit state, "41", 2, to, "bo") }
+    for number, entry in entries { state.assignments.put(number, entry) }
+  })
+}
+
+test "work that's given by name is on the record once, and nothing else is" {
+  (rule, entry) =
+    ("work that's given by name is on the record once, and nothing else is", entry_for_bo())
+  expect broken_by_record(dispatcher, 4, [entry]) == "" and broken_by_record(driver, 4, []) == ""
+  expect broken_by_record(dispatcher, 4, []) == rule
+  expect broken_by_record(dispatcher, 4, [entry, entry]) == rule
+  expect broken_by_record(driver, 4, [entry]) == rule
+  for to in [2, 3, 5] { expect broken_by_record(dispatcher, to, [entry]) == rule }
+
+  cy = Person { id: "cy", name: "cy" }
+  for wrong in [
+    Assignment { ..entry, at: hour(4) },
+    Assignment { ..entry, by: cy },
+    Assignment { ..entry, driver: cy },
+  ] {
+    expect broken_by_record(dispatcher, 4, [wrong]) == rule
+  }
+
+  expect broken_by_record(dispatcher, 4, [entry, Assignment { ..entry, run_id: "42" }]) == rule
 }
