@@ -1,6 +1,7 @@
 // Who could be given a run's work by name, and why not. Nothing here changes anything.
 import ./board { Board, Posted, Standby }
 import ./refusal { Refusal }
+import ./room { Room }
 import ./timetable { Legs }
 
 // One run on the board. Whether it has to stay whole depends on every driver, so that's only worked
@@ -27,6 +28,22 @@ pub fn Cover.refusal(self, driver: Standby, legs: Legs) -> Refusal? {
 
   if not day.is_within_limits(garage) { return :over_limits }
   if @must_stay_whole and legs != @posted.whole() { :can_go_whole } else { none }
+}
+
+// The longest piece that the driver can be given, of those that start with these legs and go no
+// further.
+pub fn Cover.longest(self, driver: Standby, within: Legs) -> Legs? {
+  legs = if @must_stay_whole { within } else { try @longest_that_fits(driver, within) }
+  if @refusal(driver, legs) is none { legs } else { none }
+}
+
+fn Cover.longest_that_fits(self, driver: Standby, within: Legs) -> Legs? {
+  (run, from) = (@posted.run, within.from)
+  count =
+    run.holders[from..within.to].find_where(holder => holder is not none) else (within.to - from)
+  if count == 0 { return none }
+  room = Room(driver.day, @board.garage, @board.now)
+  room.longest_piece(@posted.id, run.timetable, Legs { from, to: from + count })
 }
 
 // The position of whoever loses out if the driver at this position is given these legs.

@@ -1,15 +1,57 @@
-// The routes by which a dispatcher gives work to a driver by name.
+// The routes by which a dispatcher sees who could cover a run, and gives work to a driver by name.
+import json { Json }
+import time { Timestamp }
 import server/http { Request, Response }
 import server/verbs { Verbs }
 import ./access { Dispatcher }
 import ./assignment { Person }
+import ./cover { Cover }
 import ./dispatch { Wanted }
-import ./minutes
-import ./state { database }
-import ./views
+import ./minutes { Minute }
+import ./refusal { Refusal }
+import ./shift { Standing }
+import ./state { database, State }
+import ./views { PersonView, WorkView }
 
 pub fn add_routes(edit router: http.Router<Text>) {
+  router.read("GET /runs/:id/cover", show)
   router.write("POST /drivers/:id/assign", assign)
+}
+
+data Times is http.Query { from: Timestamp?, to: Timestamp? }
+
+pub data CandidateView {
+  driver: PersonView,
+  standing: Standing,
+  refusal: Refusal?,
+  longest: WorkView?,
+}
+
+pub CandidateView is Json { writes_null = true }
+
+pub data CoverView is Json { drivers: List<CandidateView> }
+
+fn show(_: Dispatcher, request: Request, id: Str, times: Times) -> CoverView {
+  now = minutes.of(Clock.now())
+  wanted = Wanted { run_id: id, from: times.from, to: times.to }
+  database.read(request, state => cover_view(state, now, wanted))
+}
+
+pub fn cover_view(state: State, now: Minute, wanted: Wanted) -> CoverView {
+  (posted, legs) = dispatch.find_work(state, wanted)
+  board = state.board(now)
+  cover = Cover(board, posted)
+  drivers = board.drivers.map(driver => CandidateView {
+    driver: views.driver_view(driver.shift),
+    standing: views.standing_view(state, now, driver.shift),
+    refusal: cover.refusal(driver, legs),
+    longest: cover.longest(driver, legs).map(piece => {
+      duty = posted.duty(piece)
+      views.work_view(state, duty, driver.day.leave_time(board.garage.stops, duty))
+    }),
+  })
+
+  CoverView { drivers }
 }
 
 // `id` is the driver's account.

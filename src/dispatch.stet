@@ -146,7 +146,7 @@ pub fn accept(edit state: State, now: Minute, shift_id: Str, offer_id: Str) {
 // The work that a dispatcher asks for. Without times, it's the whole run.
 pub data Wanted is Json { run_id: Text, from: Timestamp? = none, to: Timestamp? = none }
 
-fn find_work(state: State, wanted: Wanted) -> (Posted, Legs) {
+pub fn find_work(state: State, wanted: Wanted) -> (Posted, Legs) {
   run = error.found(state.runs.get(wanted.run_id))
   legs = run.timetable.piece(wanted.from, wanted.to) else refuse(:bad_piece)
   (Posted { id: wanted.run_id, run }, legs)

@@ -632,6 +632,8 @@ test "a lapsed offer of a canceled run stays gone if the clock is set back" with
     move_clock(-2s)
     expect meg.get("/board").text_at("drivers.0.standing") == "away"
     expect ann.get("/shift").json_at("offer") == "null"
+    cover = meg.get("/runs/{post_run(meg, "42", 10, 3)}/cover")
+    expect cover.text_at("drivers.0.standing") == "away"
   })
 }
 
@@ -751,7 +753,7 @@ fn record(board: Reply) -> List<Text> {
       board.text_at("{entry}.passed_over.name")
     }
 
-    "{board.text_at("{entry}.at")[11..16]} {board.text_at("{entry}.driver.name")} over {passed_over}"
+    "{time_at(board, "{entry}.at")} {board.text_at("{entry}.driver.name")} over {passed_over}"
   })
 }
 
@@ -761,14 +763,58 @@ fn Morning.person(self, name: Str) -> json.Writer {
   json.object().put("id", @id_of(name)).put("name", name)
 }
 
+fn Morning.get_cover(self, run_id: Str, from: Str? = none, to: Str? = none) -> Reply {
+  var query = List<Text>()
+  if from is some(time) { query.push("from={at(time)}") }
+  if to is some(time) { query.push("to={at(time)}") }
+  @dee.get("/runs/{run_id}/cover?{query.join("&")}")
+}
+
+// Each driver with their refusal, and the times of their longest piece.
+fn Morning.cover(self, run_id: Str, from: Str? = none, to: Str? = none) -> List<Text> {
+  cover = @get_cover(run_id, from, to)
+  List.filled_by(cover.int_at("drivers.size"), i => {
+    row = "drivers.{i}"
+    longest = if cover.json_at("{row}.longest") == "null" {
+      "null"
+    } else {
+      "{time_at(cover, "{row}.longest.from.at")}-{time_at(cover, "{row}.longest.to.at")}"
+    }
+
+    code = cover.json_at("{row}.refusal").replace("\"", "")
+    "{cover.text_at("{row}.driver.name")} {code} {longest}"
+  })
+}
+
+fn time_at(reply: Reply, path: Str) -> Text { reply.text_at(path)[11..16] }
+
 fn refusal(reply: Reply) -> Text { "{reply.status()} {reply.text_at("error")}" }
 
 test "a run isn't cut by name while an available driver can take it whole" with scenarios {
   with_server(() => {
     morning = Morning()
+    expect morning.cover(morning.long) == ["ann null 06:10-10:00", "bo over_limits null"]
+    expect morning.cover(morning.long, to: "08:00")
+      == ["ann can_go_whole null", "bo can_go_whole null"]
     expect refusal(morning.assign("bo", morning.long)) == "409 over_limits"
     expect refusal(morning.assign("bo", morning.long, to: "08:00")) == "409 can_go_whole"
     expect refusal(morning.assign("ann", morning.long, to: "08:00")) == "409 can_go_whole"
+  })
+}
+
+test "the cover list shows the work as its driver would have it, and changes nothing"
+    with scenarios {
+  with_server(() => {
+    morning = Morning()
+    _ = ask(morning.ann)
+    before = morning.dee.get("/board").body
+    cover = morning.get_cover(morning.long)
+    expect morning.dee.get("/board").body == before
+    expect cover.json_at("drivers.0.driver") == morning.person("ann").finish()
+    expect [0, 1].map(i => cover.text_at("drivers.{i}.standing")) == ["deciding", "ready"]
+    expect cover.text_at("drivers.0.longest.leave_by") == at("06:00")
+    expect cover.json_at("drivers.0.longest")
+      == morning.assign("ann", morning.long).json_at("work.0")
   })
 }
 
@@ -823,8 +869,11 @@ test "a run that nobody can take whole is given out in pieces" with scenarios {
   with_server(() => {
     morning = Morning()
     take_work(morning.ann)
+    expect morning.cover(morning.long) == ["bo over_limits 06:10-08:10", "ann cannot_reach null"]
+    expect morning.cover(morning.long, "08:10") == ["bo over_limits null", "ann null 08:10-10:00"]
     expect refusal(morning.assign("ann", morning.long)) == "409 cannot_reach"
     expect morning.assign("ann", morning.long, from: "08:10").status() == 200
+    expect morning.cover(morning.long) == ["bo work_taken 06:10-08:10", "ann work_taken null"]
     expect refusal(morning.assign("bo", morning.long)) == "409 work_taken"
     expect morning.assign("bo", morning.long, "06:10", "08:10").status() == 200
     expect unserved(morning.dee.get("/board")) == []
@@ -927,6 +976,20 @@ test "work that can't be given is refused for the first reason, and nothing chan
   })
 }
 
+test "the cover list is refused for an unknown run, a bad piece or a driver" with scenarios {
+  with_server(() => {
+    morning = Morning()
+    expect refusal(morning.get_cover("unknown", "06:30")) == "404 not_found"
+    expect refusal(morning.get_cover(morning.long, "06:30")) == "400 bad_piece"
+    expect refusal(morning.get_cover(morning.long, "08:10", "08:00")) == "400 bad_piece"
+    expect refusal(morning.get_cover(morning.long, "08:00", "08:10")) == "400 bad_piece"
+
+    path = "/runs/{morning.long}/cover"
+    expect morning.dee.get("{path}?from=2027-03-01T09:10:00%2B01:00").status() == 200
+    expect morning.ann.get(path).status() == 403 and log_in("meg").get(path).status() == 200
+  })
+}
+
 test "an entry outlasts a release, a canceled run and a restart" with scenarios {
   with_server(() => {
     morning = Morning()
@@ -1014,7 +1077,7 @@ fn set_up_staff(name: Str) -> Customer {
     staff: [meg],
     refused: [
       (driver, "POST PUT PATCH DELETE /* except /login /logout /password /shift/* /offers/*"),
-      (driver, "GET /accounts"),
+      (driver, "GET /accounts /runs/:id/cover"),
       (dispatcher, "POST /shift/* /offers/*"),
       (leaver, "/* except /login /healthz"),
     ],

@@ -5,6 +5,7 @@ import random { Rng }
 import server/saved_state
 import ./assignment { Person }
 import ./board_routes { GapView, UnservedView, board_view }
+import ./cover_routes { cover_view }
 import ./dispatch { Wanted }
 import ./harms
 import ./limits { Limits, usual_limits }
@@ -89,12 +90,18 @@ fn wanted_by(request: Request) -> Wanted {
   }
 }
 
+fn request_for(work: Work) -> Request {
+  Request { run_id: work.run_id, from: work.from.at, to: work.to.at }
+}
+
+fn code_of(failure: error.Error) -> Text {
+  if failure.code == "" { "{failure.status}" } else { failure.code }
+}
+
 fn World.apply(edit self, driver: Str, step: Step) {
   (before, plain_before) = (copy @state, copy @plain)
   var refusal = "", expected = ""
-  perform(edit @state, @plain.now, step) catch error.Error(failure) {
-    refusal = if failure.code == "" { "{failure.status}" } else { failure.code }
-  }
+  perform(edit @state, @plain.now, step) catch error.Error(failure) { refusal = code_of(failure) }
 
   @plain.apply(step) catch refused { expected = refused.code }
   expect refusal == expected
@@ -190,6 +197,49 @@ fn World.compare_board(edit self) {
   entries =
     @plain.record.filter(each => from < each.work.to.at and each.work.from.at < from + hour(24))
   expect shown.assignments == entries.map(expected_entry)
+}
+
+// The cover list has to agree with the plain board, and with really giving each driver the work.
+fn World.compare_cover(edit self, request: Request) {
+  work = @plain.requested(request) catch refused {
+    _ = cover_view(@state, @plain.now, wanted_by(request)) catch failure {
+      expect code_of(failure) == refused.code
+      return
+    }
+
+    panic("the cover list should have been refused")
+  }
+
+  shown = cover_view(@state, @plain.now, wanted_by(request)) catch _ { panic("it was refused") }
+  on_duty = @plain.shifts.filter(shift => @plain.is_on_duty(shift))
+  expect shown.drivers.size == on_duty.size
+  pieces = @plain.run(work.run_id)
+    .parts()
+    .filter(part => part.from == work.from and part.to.at <= work.to.at)
+  for i, shift in on_duty {
+    (row, day) = (shown.drivers[i], expected_day(@plain, shift))
+    expect row.driver == day.driver and row.standing == day.standing
+    refusal = row.refusal.map(code => "{code}")
+    expect refusal == @plain.objection(shift, work) and refusal == @try_giving(shift, work)
+
+    longest = pieces.last_where(piece => @try_giving(shift, piece) is none)
+    expect row.longest == longest.map(piece => expected_work(@plain, shift, piece))
+    if longest is some(piece) and piece != work { @plain.seen.increment("a shorter piece") }
+  }
+}
+
+// Returns the refusal's code, if there is one.
+fn World.try_giving(self, shift: PlainShift, work: Work) -> Text? {
+  var state = copy @state
+  perform(
+    edit state,
+    @plain.now,
+    :assign(shift.driver, request_for(work)),
+  ) catch error.Error(failure) {
+    return code_of(failure)
+  }
+
+  none
 }
 
 // A read may go by an earlier minute than the last change did, if the clock was set back.
@@ -419,7 +469,7 @@ fn World.fair_request(edit self, driver: Str) -> Request? {
   shift = @plain.shifts[try @plain.find_on_duty(driver)]
   parts = @plain.runs.flat_map(run => run.parts()).filter(part => @plain.now <= part.from.at)
   work = try @rng.choice(parts.filter(part => @plain.objection(shift, part) is none))
-  Request { run_id: work.run_id, from: work.from.at, to: work.to.at }
+  request_for(work)
 }
 
 // Takes work from a driver who is on the way to it, and then asks for them to have it back.
@@ -433,14 +483,16 @@ fn World.change_mind(edit self, driver: Str) {
   }
 
   @apply(driver, :release(driver, work.run_id))
-  request = Request { run_id: work.run_id, from: work.from.at, to: work.to.at }
-  @apply(driver, :assign(driver, request))
+  @compare_cover(request_for(work))
+  @apply(driver, :assign(driver, request_for(work)))
 }
 
 fn World.give_by_name(edit self, driver: Str) {
   if @rng.below(3) == 0 { @change_mind(driver) }
   fair = if @rng.below(3) == 0 { @fair_request(driver) } else { none }
-  @apply(driver, :assign(driver, fair else @any_request(driver)))
+  request = fair else @any_request(driver)
+  @compare_cover(request)
+  @apply(driver, :assign(driver, request))
 }
 
 fn World.step(edit self, driver: Str) {
@@ -595,7 +647,7 @@ test "days go as on the plain board when work is also given by name" {
 
   expect seen["whole run by name"] > 100 and seen["piece by name"] > 100
   expect seen["given after a refusal"] > 50 and seen["given while away"] > 30
-  expect seen["given again"] > 20
+  expect seen["given again"] > 20 and seen["a shorter piece"] > 50
   expect seen["offer passed over"] > 10 and seen["turn passed over"] > 20
   expect missing(seen, [
     "404", "bad_piece", "not_signed_in", "work_taken", "cannot_reach", "over_limits",

@@ -24,9 +24,7 @@ pub fn Room.new(day: Day, garage: Garage, now: Minute) -> Room {
 // The piece of one run that starts at the first point where the driver can take over, and goes as
 // far as they can. `is_free` says which legs it may have.
 pub fn Room.first_piece(self, run_id: Str, timetable: Timetable, is_free: [Bool]) -> Legs? {
-  if not @garage.limits.is_rested(@day.hours) { return none }
-  legs =
-    List.filled_by(is_free.size, leg => Duty(run_id, timetable, Legs { from: leg, to: leg + 1 }))
+  legs = each_leg(run_id, timetable, 0, is_free.size)
   for from in 0..legs.size {
     count = is_free[from..].find(false) else (legs.size - from)
     if @furthest_end(legs[from..from + count]) is some(to) { return Legs { from, to } }
@@ -35,10 +33,21 @@ pub fn Room.first_piece(self, run_id: Str, timetable: Timetable, is_free: [Bool]
   none
 }
 
+// The longest piece that starts with the first of these legs, and has no others.
+pub fn Room.longest_piece(self, run_id: Str, timetable: Timetable, within: Legs) -> Legs? {
+  to = try @furthest_end(each_leg(run_id, timetable, within.from, within.to))
+  Legs { from: within.from, to }
+}
+
+fn each_leg(run_id: Str, timetable: Timetable, from: Size, to: Size) -> List<Duty> {
+  List.filled_by(to - from, i => Duty(run_id, timetable, Legs { from: from + i, to: from + i + 1 }))
+}
+
 // The last point at which the driver could leave these legs, having started with the first. A
 // longer piece may fit where a shorter one doesn't, by ending nearer the garage.
 fn Room.furthest_end(self, legs: [Duty]) -> Size? {
   (limits, stops, hours) = (@garage.limits, @garage.stops, @day.hours)
+  if not limits.is_rested(hours) { return none }
   first = try legs.first()
   (leaves, free_from) = (@day.leave_time(stops, first), @free_from(first))
   if @day.last_chance(stops, first) < @now or leaves < free_from { return none }

@@ -93,3 +93,22 @@ test "the search finds the same piece as trying each against the whole day" (see
 
   expect 10 < found < 90
 }
+
+test "the longest piece from a point is the same as by trying each" (seed: u32) {
+  set_time_limit(2m)
+  var rng = random.new(u64(seed)), found = 0
+  for _ in 0..100 {
+    garage = any_garage(edit rng)
+    (day, now) = (any_day(edit rng, garage), rng.below(30))
+    run = any_timetable(edit rng, 1 + rng.below(8))
+    from = rng.below(run.whole().to)
+    within = Legs { from, to: from + 1 + rng.below(run.whole().to - from) }
+    is_free = List.filled_by(within.to, leg => from <= leg)
+    first = try_every_piece(day, garage, now, run, is_free)
+    piece = Room(day, garage, now).longest_piece("run", run, within)
+    expect piece == if first?.from == from { first } else { none }
+    if piece is not none { found += 1 }
+  }
+
+  expect 0 < found < 90
+}

@@ -26,7 +26,7 @@ pub data PersonView is Json { id: Text, name: Text }
 
 fn person_view(person: Person) -> PersonView { PersonView { id: person.id, name: person.name } }
 
-fn driver_view(shift: Shift) -> PersonView { person_view(shift.driver()) }
+pub fn driver_view(shift: Shift) -> PersonView { person_view(shift.driver()) }
 
 pub data PieceView { from: PointView, to: PointView, driver: PersonView? }
 pub PieceView is Json { writes_null = true }
@@ -69,7 +69,7 @@ pub data WorkView is Json {
   driving_minutes: Int,
 }
 
-fn work_view(state: State, duty: Duty, leaves: Minute) -> WorkView {
+pub fn work_view(state: State, duty: Duty, leaves: Minute) -> WorkView {
   run = state.run(duty.run_id)
   WorkView {
     run_id: duty.run_id,
@@ -94,6 +94,12 @@ fn offer_view(state: State, stops: Stops, day: Day, offer: Offer) -> OfferView? 
     answer_by: minutes.timestamp(offer.answer_by),
     work: work_view(state, duty, day.leave_time(stops, duty)),
   }
+}
+
+// The driver of an offer whose run is gone is still `away`.
+pub fn standing_view(state: State, now: Minute, shift: Shift) -> Standing {
+  if shift.live_offer(now) is some(offer) and not state.runs.has(offer.run_id) { return :away }
+  shift.standing(now)
 }
 
 pub data DayView {
@@ -122,10 +128,9 @@ pub fn day_view_with(state: State, stops: Stops, now: Minute, id: ShiftId) -> Da
     none
   }
 
-  standing = shift.standing(now)
   DayView {
     driver: driver_view(shift),
-    standing: if standing is :deciding and offer is none { :away } else { standing },
+    standing: standing_view(state, now, shift),
     from: minutes.timestamp(shift.hours.start),
     until: minutes.timestamp(shift.hours.end),
     driving_minutes: work.sum(piece => piece.driving_minutes),
