@@ -4,7 +4,7 @@ import error
 import json { Json }
 import time { Timestamp }
 import ./assignment { Assignment, Person }
-import ./board { Posted }
+import ./board { Board, Posted, Standby }
 import ./cover { Cover }
 import ./day { Duty }
 import ./limits { Hours, Limits }
@@ -141,6 +141,7 @@ pub fn accept(edit state: State, now: Minute, shift_id: Str, offer_id: Str) {
   board = state.board(now)
   if not board.stands_by(board.drivers[board.position_of(shift_id)], offer) { refuse(:offer_gone) }
   give_work(edit state, now, shift_id, offer.run_id, offer.legs)
+  withdraw_stale_offers(edit state, now)
 }
 
 // The work that a dispatcher asks for. Without times, it's the whole run.
@@ -182,6 +183,7 @@ pub fn assign(
   departures = driver.day.plus_afresh(duty).departures
   state.edit_shift(shift_id, shift => shift.departures = departures)
   give_work(edit state, now, shift_id, posted.id, legs)
+  withdraw_displaced_offers(edit state, board, shift_id)
   shift_id
 }
 
@@ -191,7 +193,6 @@ fn give_work(edit state: State, now: Minute, shift_id: Str, run_id: Str, legs: L
   // Their day now ends with a piece, and every piece leaves time to get back.
   state.edit_shift(shift_id, shift => shift.late_return = none)
   end_turn(edit state, now, shift_id)
-  withdraw_stale_offers(edit state, now)
 }
 
 pub fn decline(edit state: State, now: Minute, shift_id: Str, offer_id: Str) {
@@ -221,6 +222,20 @@ fn withdraw_stale_offers(edit state: State, now: Minute) {
     answer_by = driver.last_chance(board.garage.stops, duty)
     if answer_by < offer.answer_by {
       state.edit_shift(driver.id, shift => shift.offer = Offer { ..offer, answer_by })
+    }
+  }
+}
+
+// The same, when all that has changed since `before` is that one driver has been given work. Nobody
+// else can have become able to take a run whole, and trying everyone for each offer is slow.
+fn withdraw_displaced_offers(edit state: State, before: Board, shift_id: Str) {
+  now = before.now
+  taker = Standby { id: shift_id, shift: state.shift(shift_id), day: state.day(shift_id) }
+  board = Board { ..before, drivers: [taker], runs: state.unfinished_runs(now) }
+  for driver in before.drivers {
+    offer = state.shift(driver.id).live_offer(now) else continue
+    if not board.stands_by(driver, offer) {
+      state.edit_shift(driver.id, shift => shift.offer = none)
     }
   }
 }

@@ -1062,7 +1062,9 @@ fn set_up_staff(name: Str) -> Customer {
   expect dispatcher.post("/drivers/{day.text_at("driver.id")}/release", release).status() == 200
   take_work(driver)
   _ = ask(driver)
-  late = json.object().put("run_id", post_run(dispatcher, "{name} late", 19, 1)).finish()
+  late_id = post_run(dispatcher, "{name} late", 19, 1)
+  expect dispatcher.get("/runs/{late_id}/cover?from={at("19:00")}&to={at("19:50")}").status() == 200
+  late = json.object().put("run_id", late_id).finish()
   expect dispatcher.post("/drivers/{leaver_id}/assign", late).status() == 200
   expect dispatcher.post("/accounts/{leaver_id}/disable", "").status() == 204
 

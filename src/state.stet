@@ -112,7 +112,9 @@ fn State.duties(self, shift_id: Str) -> List<Duty> {
       @runs.row(run_ids[i]) is some(run) and has_every_leg(duties, run_ids[i], run, shift_id)
     }
 
-    duties.append(duties_on(run_id, @run(run_id), shift_id))
+    // Reading the run in place takes half the time of copying it.
+    held = @runs.read(run_id, run => duties_on(run_id, run, shift_id))
+    duties.append(held else panic("a run that's in use is stored"))
   }
 
   duties
@@ -253,11 +255,14 @@ pub fn State.board(self, now: Minute) -> Board {
 
   var drivers = @drivers_on_duty(now)
   drivers.sort_by(driver => driver.shift.turn)
+  Board { now, garage: @garage(), drivers, runs: @unfinished_runs(now) }
+}
 
+pub fn State.unfinished_runs(self, now: Minute) -> List<Posted> {
   var runs =
     @runs.all_by(it => it.end).after(now).map(row => Posted { id: row.key(), run: row.value() })
   runs.sort_by(posted => (posted.run.timetable.span().start, posted.id[..]))
-  Board { now, garage: @garage(), drivers, runs }
+  runs
 }
 
 pub State is saved_state.Stored {

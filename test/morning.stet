@@ -94,6 +94,39 @@ pub fn limits_json(max_without_break: Int, min_break: Int = 1) -> Text {
     .finish()
 }
 
+pub fn Timings.sign_in_drivers(
+  edit self,
+  url: Url,
+  meg: web.Client,
+  count: Int,
+) -> List<web.Client> {
+  var drivers = List<web.Client>()
+  for number in 0..count {
+    name = "driver{number}"
+    account = json.object().put("name", name).put("password", password).put("role", "driver")
+    _ = @call("add an account", meg, "POST", "/accounts", account.finish())
+    drivers.push(@log_in(url, name))
+    _ = @call("sign in", drivers[number], "POST", "/shift", "\{}")
+  }
+
+  drivers
+}
+
+// Gives the run's longest first piece to the last driver in the rotation, who has to have one.
+pub fn Timings.give_longest(edit self, meg: web.Client, run_id: Str) {
+  cover = @call("show the cover", meg, "GET", "/runs/{run_id}/cover")
+  last = cover.at("drivers").item(cover.at("drivers").items().count() - 1)
+  wanted =
+    json.object().put("run_id", run_id).put("to", last.at("longest").at("to").at("at").text())
+  _ = @call(
+    "assign",
+    meg,
+    "POST",
+    "/drivers/{last.at("driver").at("id").text()}/assign",
+    wanted.finish(),
+  )
+}
+
 fn main() { play(run_count: 30, driver_count: 20) }
 
 pub fn play(run_count: Int, driver_count: Int) {
@@ -104,18 +137,12 @@ pub fn play(run_count: Int, driver_count: Int) {
     _ = timings.call("add a stop", meg, "PUT", "/stops/{stop_name(number)}", stop_json(number))
   }
 
-  var drivers = List<web.Client>()
-  for number in 0..driver_count {
-    name = "driver{number}"
-    account = json.object().put("name", name).put("password", password).put("role", "driver")
-    _ = timings.call("add an account", meg, "POST", "/accounts", account.finish())
-    drivers.push(timings.log_in(url, name))
-    _ = timings.call("sign in", drivers[number], "POST", "/shift", "\{}")
-  }
-
+  drivers = timings.sign_in_drivers(url, meg, driver_count)
   starts = Moment.from_ms(Clock.now().ms() / 60_000 * 60_000) + 1h
+  var run_ids = List<Text>()
   for number in 0..run_count {
-    _ = timings.call("post a run", meg, "POST", "/runs", run_json(number, starts))
+    run = timings.call("post a run", meg, "POST", "/runs", run_json(number, starts))
+    run_ids.push(run.at("id").text())
   }
 
   // Every piece of every run has to be ruled out.
@@ -130,6 +157,9 @@ pub fn play(run_count: Int, driver_count: Int) {
     offers.push(timings.call("ask", driver, "POST", "/shift/ask").at("offer").at("id").text())
   }
 
+  // This cuts a run that was on offer to someone else.
+  timings.give_longest(meg, run_ids[driver_count - 2])
+
   // The first to accept cost the most, as every other offer is checked again.
   for i in 0..10 {
     _ = timings.call("accept", drivers[i], "POST", "/offers/{offers[i]}/accept")
@@ -142,9 +172,9 @@ pub fn play(run_count: Int, driver_count: Int) {
   server = start()
   board = timings.call("show the board", meg, "GET", "/board")
 
-  // Ten drivers each took 96 of a run's 100 trips, and one has given them back.
+  // Eleven drivers each got 96 of a run's 100 trips, and one has given them back.
   unserved = board.at("unserved_trips").items().count()
-  if unserved != 100 * run_count - 9 * 96 { panic("{unserved} trips are unserved") }
+  if unserved != 100 * run_count - 10 * 96 { panic("{unserved} trips are unserved") }
   for kind, slowest in timings.slowest { Console.print("{kind}: at most {slowest}") }
   if exec.stop(server, :term, 10s) is not :exited(0) { panic("the server didn't stop cleanly") }
 }
