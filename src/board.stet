@@ -27,7 +27,7 @@ pub fn Posted.duty(self, legs: Legs) -> Duty { Duty(@id, @run.timetable, legs) }
 
 // The legs are open and weren't turned down. The driver hasn't left for the garage, and can reach
 // them and keep to the limits.
-spec fn Board.could_work(self, driver: Standby, posted: Posted, legs: Legs) -> Bool {
+pub spec fn Board.could_work(self, driver: Standby, posted: Posted, legs: Legs) -> Bool {
   opaque
 
   legs.to <= posted.run.holders.size
@@ -38,7 +38,7 @@ spec fn Board.could_work(self, driver: Standby, posted: Posted, legs: Legs) -> B
     and driver.day.plus(posted.duty(legs)).keeps_to(@garage)
 }
 
-spec fn Board.could_go_whole(self, posted: Posted) -> Bool {
+pub spec fn Board.could_go_whole(self, posted: Posted) -> Bool {
   any driver in @drivers {
     driver.shift.is_available(@now) and @could_work(driver, posted, posted.whole())
   }
@@ -100,7 +100,7 @@ pub proof fn idle_driver_keeps_run_whole(board: Board, driver: Standby, posted: 
 
 // The legs keep the driver within the limits, and are either the whole run or part of one that no
 // available driver can take whole.
-spec fn Board.is_fair_to_give(self, driver: Standby, posted: Posted, legs: Legs) -> Bool {
+pub spec fn Board.is_fair_to_give(self, driver: Standby, posted: Posted, legs: Legs) -> Bool {
   @could_work(driver, posted, legs) and (legs == posted.whole() or not @could_go_whole(posted))
 }
 

@@ -7,6 +7,7 @@ import ./timetable { Legs }
 // One run on the board. Whether it has to stay whole depends on every driver, so that's only worked
 // out once.
 pub type Cover { board: read Board, posted: read Posted, must_stay_whole: Bool }
+  claim @must_stay_whole == @board.could_go_whole(@posted)
 
 pub fn Cover.new(board: Board, posted: Posted) -> Cover {
   Cover { board, posted, must_stay_whole: board.has_driver_for_whole(posted) }
@@ -14,6 +15,32 @@ pub fn Cover.new(board: Board, posted: Posted) -> Cover {
 
 // The first reason that the driver can't be given these legs, if there is one.
 pub fn Cover.refusal(self, driver: Standby, legs: Legs) -> Refusal? {
+  spec holders = @posted.run.holders
+  spec stops = @board.garage.stops
+  spec is_open = legs.to <= holders.size
+    and every leg in legs.from..legs.to { holders[leg] is none }
+  claim if not is_open {
+    result == :work_taken
+  } else if driver.shift.has_left(driver.day, stops, @board.now)
+      or not driver.day.can_reach(stops, @board.now, @posted.duty(legs))
+      or not driver.day.plus_afresh(@posted.duty(legs)).is_possible(stops) {
+    result == :cannot_reach
+  } else if not driver.day.plus_afresh(@posted.duty(legs)).keeps_to(@board.garage) {
+    result == :over_limits
+  } else if legs != @posted.whole() and @board.could_go_whole(@posted) {
+    result == :can_go_whole
+  } else {
+    result is none
+  }
+
+  // Unless the driver turned the run down or set out for these legs before, they can be given just
+  // what they could accept.
+  claim if is_open
+      and not driver.shift.declined.has(@posted.id)
+      and not driver.day.departures.has((@posted.id, @posted.duty(legs).from.at)) {
+    (result is none) == @board.is_fair_to_give(driver, @posted, legs)
+  }
+
   (now, garage) = (@board.now, @board.garage)
   if not @posted.run.is_open(legs) { return :work_taken }
 
@@ -33,6 +60,10 @@ pub fn Cover.refusal(self, driver: Standby, legs: Legs) -> Refusal? {
 // The longest piece that the driver can be given, of those that start with these legs and go no
 // further.
 pub fn Cover.longest(self, driver: Standby, within: Legs) -> Legs? {
+  claim if result is some(piece) {
+    piece.from == within.from and piece.to <= within.to and @refusal(driver, piece) is none
+  }
+
   legs = if @must_stay_whole { within } else { try @longest_that_fits(driver, within) }
   if @refusal(driver, legs) is none { legs } else { none }
 }

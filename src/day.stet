@@ -214,6 +214,8 @@ pub fn Day.is_within_limits(self, garage: Garage) -> Bool {
 
 // Whether the driver would have two things to do at once, or one before their shift.
 pub fn Day.has_clash(self, stops: Stops) -> Bool {
+  claim result == not @is_possible(stops)
+
   not follow_one_another(@stints(stops), @hours.start)
 }
 
@@ -235,6 +237,14 @@ pub fn Day.plus(self, take duty: Duty) -> Day {
 // A driver may be given a duty by name that they set out for before, and lost. That travel is now
 // one of their journeys, so the record of when they left no longer goes with the duty.
 pub fn Day.plus_afresh(self, duty: Duty) -> Day {
+  spec key = (duty.run_id, duty.from.at)
+  claim identical(result, Day { ..@plus(duty), departures: result.departures })
+  claim every other: (RunId, Minute) {
+    result.departures.get(other) == if other == key { none } else { @departures.get(other) }
+  }
+
+  claim if not @departures.has(key) { identical(result, @plus(duty)) }
+
   var day = @plus(duty)
   _ = day.departures.swap_remove((duty.run_id, duty.from.at))
   day

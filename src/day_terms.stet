@@ -122,6 +122,13 @@ pub spec fn Day.has_no_clash(self, stops: Stops, journeys: [Journey]) -> Bool {
     }
 }
 
+// Whatever the limits, one driver could do it all, without setting out before their shift.
+pub spec fn Day.is_possible(self, stops: Stops) -> Bool {
+  @has_no_clash(stops, @journeys)
+    and (every i in 0..@duties.size { @hours.start <= @sets_out(stops, i) })
+    and every journey in @journeys { @hours.start <= journey.leaves }
+}
+
 // The driver is driving, or is on their way to a piece, even one that was taken back.
 pub spec fn Day.is_working(self, stops: Stops, minute: Int) -> Bool {
   (any i, duty in @duties {

@@ -131,6 +131,8 @@ pub fn Limits.is_rested(self, hours: Hours) -> Bool {
 }
 
 pub fn follow_one_another(stints: [Stint], start: Minute) -> Bool {
+  claim result == (are_apart(stints) and every stint in stints { start <= stint.leaves })
+
   var free_from = start
   for at, stint in stints {
     invariant free_from == if at == 0 { start } else { stints[at - 1].on_bus.end }

@@ -35,6 +35,8 @@ pub fn Room.first_piece(self, run_id: Str, timetable: Timetable, is_free: [Bool]
 
 // The longest piece that starts with the first of these legs, and has no others.
 pub fn Room.longest_piece(self, run_id: Str, timetable: Timetable, within: Legs) -> Legs? {
+  claim if result is some(piece) { piece.from == within.from and piece.to <= within.to }
+
   to = try @furthest_end(each_leg(run_id, timetable, within.from, within.to))
   Legs { from: within.from, to }
 }
