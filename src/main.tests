@@ -1017,10 +1017,14 @@ test "if a run is given to two drivers as one of them accepts it, just one reque
   with_server(() => {
     morning = Morning()
     offered = ask(morning.ann)
-    replies = simulate(only: [], () => tasks.map_index(3, i => match i {
-      0 => answer(morning.ann, offered, "accept")
-      1 => morning.assign("ann", morning.short)
-      else => morning.assign("bo", morning.short)
+    paths = ["ann", "bo"].map(name => "/drivers/{morning.id_of(name)}/assign")
+    wanted = json.object().put("run_id", morning.short).finish()
+    replies = simulate(only: [], () => tasks.map_index(3, i => {
+      if i == 0 {
+        answer(morning.ann, offered, "accept")
+      } else {
+        morning.dee.post(paths[i - 1], wanted)
+      }
     }))
 
     expect replies.map(reply => Int(reply.status())).sorted() == [200, 409, 409]
