@@ -2,8 +2,9 @@
 
 ## Open questions about the spec
 
-- Should a driver who is `away`, or who turned a run down, be refused part of it by name when they
-  could do all of it? For now they aren't, since they aren't available for an offer of it.
+- Should a driver who has already had to leave for the garage be able to stay on, and take work from
+  there? For now they're refused. A later `until` would put them back at the stop that they left,
+  against rule 10, and the board has no rule for breaks in a way back that's followed by more work.
 
 ## Rules that must always hold
 
@@ -24,6 +25,8 @@
 12. Every assignment is on the record once, and no entry is ever changed or removed.
 13. Work given by name keeps to the same limits, travel and rules for cuts as work that's accepted.
 14. The cover list never disagrees with what assigning would do at that moment.
+15. Nobody but its driver can make a shift end later, and only while on duty. Its start never moves.
+16. Changing `until` never changes the order of the rotation.
 
 ## Other rules
 
@@ -87,7 +90,8 @@
 
 **Giving work by name**
 - It needn't be the driver's turn. They may be `away`, or have declined that run or been released
-  from it, though they still aren't offered the rest of it.
+  from it, though they still aren't offered the rest of it. Such a driver may be given part of a
+  run even if they could do all of it.
 - Their own offer is dropped, even if it has lapsed. Anyone else's live offer of any of that work is
   withdrawn, and a lapsed one leaves its driver `away`.
 - Who is available for the whole run goes by the board just before, as `passed_over` does.
@@ -97,6 +101,18 @@
   Their `work` then lists the two as one.
 - A time with seconds is a `bad_piece`. An id that isn't a driver's is `not_signed_in`. A run that
   has ended is still found, and is `work_taken` or `cannot_reach`.
+
+**Changing `until`**
+- An earlier `until` never takes work back. It's refused unless the driver could be back by then from
+  each of their pieces, even one that's over, and from where they are now.
+- Once a driver's minute to leave for the garage has passed, `until` can't move earlier, or past when
+  they're due there.
+- A driver whose rest was put off can move `until` later by any amount, and rests from then or from
+  when they could be back, whichever is later.
+- Offers are withdrawn or brought forward as after any other change, so a driver who shortens their
+  shift out of an offer keeps their place. A later `until` never puts off an `answer_by`.
+- The longest shift goes by the current limits. After a lower `max_shift_minutes`, `{}` may end a
+  shift sooner, or be a `bad_shift_end`.
 
 **Taking work back**
 - A driver who is on the bus keeps it until the next handover that they can get back from in time.
