@@ -82,7 +82,6 @@ pub fn post_run(edit state: State, now: Minute, id: RunId, take run: Run) {
   state.runs.insert(id, run)
 }
 
-// Without `until`, the driver stays for as long as the limits allow.
 pub fn sign_in(
   edit state: State,
   now: Minute,
@@ -94,10 +93,7 @@ pub fn sign_in(
   last = state.latest_shift(driver_id).map(last_id => state.shift(last_id))
   if last is some(shift) and shift.is_on_duty(now) { refuse(:already_signed_in) }
 
-  latest_end = now + state.limits.max_shift_minutes
-  end = until else latest_end
-  if not (now < end <= latest_end) { refuse(:bad_shift_end) }
-
+  end = shift_end(state.limits, now, now, until)
   hours = Hours { start: now, end, last_end: last.map(shift => shift.rest_start()) }
   if not state.limits.is_rested(hours) { refuse(:not_rested) }
   if state.shifts.all_by(it => it.end).after(now).count() >= max_drivers {
@@ -105,6 +101,25 @@ pub fn sign_in(
   }
 
   state.shifts.insert(id, Shift { driver_id, driver_name, hours, turn: last_turn(state, now) + 1 })
+  withdraw_stale_offers(edit state, now)
+}
+
+// Without `until`, the driver stays for as long as the limits allow.
+fn shift_end(limits: Limits, now: Minute, start: Minute, until: Minute?) -> Minute {
+  latest_end = start + limits.max_shift_minutes
+  end = until else latest_end
+  if not (now < end <= latest_end) { refuse(:bad_shift_end) }
+  end
+}
+
+pub fn change_until(edit state: State, now: Minute, shift_id: Str, until: Minute?) {
+  var shift = state.shift(shift_id)
+  end = shift_end(state.limits, now, shift.hours.start, until)
+  if shift.move_end(state.day(shift_id), state.garage(), now, end) is some(reason) {
+    refuse(reason)
+  }
+
+  state.shifts.put(shift_id, shift)
   withdraw_stale_offers(edit state, now)
 }
 

@@ -13,6 +13,7 @@ import ./views { DayView }
 
 pub fn add_routes(edit router: http.Router<Text>) {
   router.write("POST /shift", sign_in)
+  router.write("PUT /shift", change_until)
   router.read("GET /shift", show)
   router.write("POST /shift/ask", ask)
   router.write("POST /shift/sign-off", sign_off)
@@ -20,13 +21,21 @@ pub fn add_routes(edit router: http.Router<Text>) {
   router.write("POST /offers/:id/decline", decline)
 }
 
-data SignIn is Json { until: WholeMinute? }
+data ShiftEnd is Json { until: WholeMinute? }
 
-fn sign_in(caller: SignedIn<Text>, request: Request, sent: SignIn) -> Response {
+fn sign_in(caller: SignedIn<Text>, request: Request, sent: ShiftEnd) -> Response {
   database.write(request, caller, (state, tx) => {
     (driver, now, id) = (access.driver(tx), minutes.of(tx.now), tx.new_id())
     dispatch.sign_in(edit state, now, id, driver.id, driver.name, sent.until.map(minutes.of))
     Created(views.day_view(state, now, id)).respond()
+  })
+}
+
+fn change_until(caller: SignedIn<Text>, request: Request, sent: ShiftEnd) -> Response {
+  database.write(request, caller, (state, tx) => {
+    (now, shift_id) = own_shift(state, tx)
+    dispatch.change_until(edit state, now, shift_id, sent.until.map(minutes.of))
+    http.json_of(200, views.day_view(state, now, shift_id))
   })
 }
 

@@ -705,10 +705,10 @@ fn post_shuttle(by: TestClient, name: Str, times: [(Str, Str)], handovers: [Str]
 // `short` and `long` are the ids of the runs S and L.
 type Morning { dee: TestClient, ann: TestClient, bo: TestClient, short: Text, long: Text }
 
-// At 05:00 Ann signs in until 18:00, and then Bo until 08:20. Cy hasn't signed in.
-fn Morning.new() -> Morning {
-  (meg, ann) = at_dawn()
-  (dee, bo) = (hire(meg, "dee", "dispatcher"), on_standby(meg, "bo", "08:20"))
+// At 05:00 Ann signs in, and then Bo. Cy hasn't signed in.
+fn Morning.new(ann_until: Str = "18:00", bo_until: Str = "08:20") -> Morning {
+  (meg, ann) = at_dawn(ann_until)
+  (dee, bo) = (hire(meg, "dee", "dispatcher"), on_standby(meg, "bo", bo_until))
   _ = hire(meg, "cy")
   short = post_shuttle(dee, "S", [("06:00", "06:50"), ("07:00", "07:50")], [])
   times = [("06:10", "07:00"), ("07:10", "08:00"), ("08:10", "09:00"), ("09:10", "10:00")]
@@ -1052,6 +1052,178 @@ test "whatever fails, work is given only with its entry, and a retry adds no oth
   })
 }
 
+// ## Changing when a shift ends
+
+fn Morning.with_short_shifts() -> Morning { Morning(ann_until: "08:20", bo_until: "08:00") }
+
+fn change_until(driver: TestClient, time: Str) -> Reply {
+  driver.put("/shift", json.object().put("until", at(time)).finish())
+}
+
+test "a driver who stays for long enough can be given a run, and keeps their place" with scenarios {
+  with_server(() => {
+    morning = Morning.with_short_shifts()
+    neither: List<Text> = ["ann over_limits 06:10-08:10", "bo over_limits null"]
+    expect morning.cover(morning.long) == neither
+    expect change_until(morning.ann, "10:09").status() == 200
+    expect morning.cover(morning.long) == neither
+
+    day = change_until(morning.ann, "10:10")
+    expect day.status() == 200 and day.body == morning.ann.get("/shift").body
+    expect day.text_at("from") == at("05:00") and day.text_at("until") == at("10:10")
+    expect day.json_at("offer") == "null" and morning.rotation() == ["ann ready", "bo ready"]
+    expect morning.cover(morning.long) == ["ann null 06:10-10:00", "bo over_limits null"]
+    expect morning.assign("ann", morning.long).status() == 200
+  })
+}
+
+test "a driver on the bus who stays on keeps their work, and can be given more" with scenarios {
+  with_server(() => {
+    morning = Morning.with_short_shifts()
+    take_work(morning.ann)
+    wait_until("07:00")
+    expect refusal(morning.assign("ann", morning.long, from: "08:10")) == "409 over_limits"
+
+    day = change_until(morning.ann, "10:10")
+    expect day.text_at("work.0.run_name") == "S" and day.text_at("work.0.leave_by") == at("05:50")
+    expect morning.assign("ann", morning.long, from: "08:10").status() == 200
+  })
+}
+
+test "a driver who goes home early is off duty, and rests, from then" with scenarios {
+  with_server(() => {
+    morning = Morning.with_short_shifts()
+    expect change_until(morning.ann, "07:00").status() == 200
+    expect morning.cover(morning.short) == ["ann over_limits null", "bo null 06:00-07:50"]
+    wait_until("07:00")
+    expect refusal(change_until(morning.ann, "09:00")) == "409 not_signed_in"
+    expect_rested_at(morning.ann, "18:00")
+  })
+}
+
+test "the longest shift counts from when the driver signed in" with scenarios {
+  with_server(() => {
+    ann = Morning.with_short_shifts().ann
+    wait_until("06:00")
+    expect ann.put("/shift", "\{}").text_at("until") == at("18:00")
+    for time in ["18:01", "06:00"] {
+      expect refusal(change_until(ann, time)) == "400 bad_shift_end"
+    }
+
+    expect ann.get("/shift").text_at("until") == at("18:00")
+    expect change_until(ann, "18:00").status() == 200
+  })
+}
+
+test "a later end outlasts a restart, and puts off the driver's rest" with scenarios {
+  with_server(() => {
+    ann = Morning.with_short_shifts().ann
+    expect change_until(ann, "10:10").status() == 200
+    kill()
+    start([])
+    wait_until("10:09")
+    expect ann.get("/shift").text_at("standing") == "ready"
+    expect_rested_at(ann, "21:10")
+  })
+}
+
+test "a driver who stays on keeps their offer, or stays away" with scenarios {
+  with_server(() => {
+    morning = Morning.with_short_shifts()
+    offered = ask(morning.ann)
+    expect offered.text_at("offer.work.run_name") == "S"
+    time = each("05:02", "05:06")
+    wait_until(time)
+    day = change_until(morning.ann, "12:00")
+    if time == "05:02" {
+      expect day.json_at("offer") == offered.json_at("offer")
+      expect day.text_at("offer.answer_by") == at("05:05")
+      expect answer(morning.ann, offered, "accept").status() == 200
+    } else {
+      expect day.text_at("standing") == "away" and morning.rotation() == ["ann away", "bo ready"]
+    }
+  })
+}
+
+test "a driver who stays on isn't offered a run that they declined" with scenarios {
+  with_server(() => {
+    ann = Morning.with_short_shifts().ann
+    offered = ask(ann)
+    expect offered.text_at("offer.work.run_name") == "S"
+    expect answer(ann, offered, "decline").status() == 200
+    expect change_until(ann, "12:00").status() == 200
+
+    day = ask(ann)
+    expect day.text_at("offer.work.run_name") == "L"
+    expect day.json_at("offer.work.is_whole_run") == "true"
+  })
+}
+
+test "only a driver who is on duty can change when their shift ends" with scenarios {
+  with_server(() => {
+    morning = Morning.with_short_shifts()
+    expect refusal(change_until(log_in("cy"), "04:00")) == "409 not_signed_in"
+    expect morning.bo.post("/shift/sign-off", "").status() == 200
+    expect refusal(change_until(morning.bo, "09:00")) == "409 not_signed_in"
+    expect change_until(morning.dee, "09:00").status() == 403
+  })
+}
+
+test "a new end is read as it is for signing in" with scenarios {
+  with_server(() => {
+    (ann, cy) = (Morning.with_short_shifts().ann, log_in("cy"))
+    for body in [`{"until":"2027-03-01T10:10:30Z"}`, `{"until":"soon"}`, `{"from":null}`, ""] {
+      reply = ann.put("/shift", body)
+      expect reply.status() == 400 and reply.body == cy.post("/shift", body).body
+    }
+
+    expect ann.put("/shift", `{"until":"2027-03-01T11:10:00+01:00"}`).text_at("until")
+      == at("10:10")
+    expect ann.put("/shift", `{"until":null}`).text_at("until") == at("18:00")
+  })
+}
+
+test "a shift can't end before its driver could be back from their work" with scenarios {
+  with_server(() => {
+    morning = Morning.with_short_shifts()
+    take_work(morning.ann)
+    before = morning.dee.get("/board").body
+    expect refusal(change_until(morning.ann, each("05:30", "07:59"))) == "409 work_would_not_fit"
+    expect morning.dee.get("/board").body == before
+    expect change_until(morning.ann, "08:00").text_at("work.0.run_name") == "S"
+  })
+}
+
+test "a shift can't end before a driver who is waiting at a stop could be back" with scenarios {
+  with_server(() => {
+    (_, ann) = with_ann_at_airport(until: "18:00")
+    wait_until("08:00")
+    expect refusal(change_until(ann, "08:39")) == "409 cannot_get_back"
+    expect change_until(ann, "08:40").status() == 200
+    expect_rested_at(ann, "19:40")
+  })
+}
+
+test "a driver can stay on until they've had to leave for the garage" with scenarios {
+  with_server(() => {
+    (meg, ann) = with_ann_at_airport(until: "08:00")
+    _ = post_ride_home(meg)
+    if each(true, false) {
+      wait_until("07:20")
+      expect change_until(ann, "12:00").status() == 200
+      wait_until("07:30")
+      expect offered_leave_by(ann) == at("07:35")
+    } else {
+      wait_until("07:21")
+      expect refusal(change_until(ann, "12:00")) == "409 already_left"
+      expect refusal(change_until(ann, "07:59")) == "409 cannot_get_back"
+      expect change_until(ann, "08:00").status() == 200
+      expect offered_leave_by(ann) is none
+      expect_rested_at(ann, "19:00")
+    }
+  })
+}
+
 // Takes a dispatcher and some drivers through every route, for the next test to vary.
 fn set_up_staff(name: Str) -> Customer {
   meg = open_garage()
@@ -1066,6 +1238,7 @@ fn set_up_staff(name: Str) -> Customer {
   expect dispatcher.post("/drivers/{day.text_at("driver.id")}/release", release).status() == 200
   take_work(driver)
   _ = ask(driver)
+  expect change_until(driver, "21:55").status() == 200
   late_id = post_run(dispatcher, "{name} late", 19, 1)
   expect dispatcher.get("/runs/{late_id}/cover?from={at("19:00")}&to={at("19:50")}").status() == 200
   late = json.object().put("run_id", late_id).finish()
@@ -1084,7 +1257,7 @@ fn set_up_staff(name: Str) -> Customer {
     refused: [
       (driver, "POST PUT PATCH DELETE /* except /login /logout /password /shift/* /offers/*"),
       (driver, "GET /accounts /runs/:id/cover"),
-      (dispatcher, "POST /shift/* /offers/*"),
+      (dispatcher, "POST PUT /shift/* /offers/*"),
       (leaver, "/* except /login /healthz"),
     ],
   }
@@ -1147,7 +1320,8 @@ fn set_up_morning(name: Str) -> Customer {
   expect dispatcher.put("/stops/Moor", moor).status() == 200
   expect dispatcher.put("/limits", limits_json(540)).status() == 200
 
-  ann = on_standby(dispatcher, "{name}_ann")
+  ann = on_standby(dispatcher, "{name}_ann", "18:00")
+  expect change_until(ann, "22:00").status() == 200
   post_calls(dispatcher, "{name} round", [
     ("garage", 0),
     ("Central", 30),

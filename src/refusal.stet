@@ -15,6 +15,8 @@ pub table Refusal    | status: u16 | message: error.Sentence {
   not_rested         | 409         | "You haven't rested for long enough since your last shift."
   too_many_drivers   | 409         | "Too many drivers are on duty."
   not_signed_in      | 409         | "That needs the driver to be signed in."
+  cannot_get_back    | 409         | "You couldn't be back at the garage by then."
+  already_left       | 409         | "You've already had to leave for the garage, so your shift can't go on after you're due there."
   offer_gone         | 409         | "That offer isn't open. It may have lapsed or been withdrawn, so ask again."
   nothing_to_release | 409         | "That driver has no work on that run which they can still hand over."
   run_under_way      | 409         | "A standby driver has already started on that run."

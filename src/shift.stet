@@ -1,8 +1,9 @@
 // One driver's time on standby, from signing in until they're off duty.
 import ./assignment { Person }
-import ./day { Day, Departures, Journey, later_work_changes_no_travel }
+import ./day { Day, Departures, Garage, Journey, later_work_changes_no_travel }
 import ./limits { Hours }
 import ./minutes { Minute }
+import ./refusal { Refusal }
 import ./run { RunId }
 import ./stops { Stops, garage_stop, travel_minutes, travel_time }
 import ./timetable { Legs }
@@ -83,6 +84,23 @@ pub fn Shift.sign_off(edit self, day: Day, stops: Stops, now: Minute) {
   @hours.end = min(@hours.end, day.way_back(stops, now).end)
   @is_signed_off = true
   @offer = none
+}
+
+// Makes the shift end at this minute, or else returns the first reason that it can't.
+pub fn Shift.move_end(edit self, day: Day, garage: Garage, now: Minute, end: Minute) -> Refusal? {
+  hours = Hours { ..@hours, end }
+  if not Day { ..day, hours }.is_within_limits(garage) { return :work_would_not_fit }
+
+  has_left = @time_to_leave(day, garage.stops) < now
+  back = if has_left { @rest_start() } else { day.way_back(garage.stops, now).end }
+  if end < min(back, @hours.end) { return :cannot_get_back }
+
+  // The minute to leave follows from when rest starts, so this would put them back at their stop.
+  if has_left and back < end { return :already_left }
+
+  @hours = hours
+  @expect_back(back)
+  none
 }
 
 // A driver who has left for the garage did so by the old travel times.

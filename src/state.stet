@@ -312,17 +312,29 @@ pub State is saved_state.Stored {
     )
 
     kept_shifts = tx.keeps_rule(
-      "a shift is never removed, moved, extended or given to another driver",
+      "a shift is never removed, moved or given to another driver",
       after.shifts.all_changes(before.shifts, (_, old_shift, new_shift) => {
         was = old_shift else return true
         shift = new_shift else return false
         shift.driver_id == was.driver_id
-          and shift.hours.end <= was.hours.end
           and Hours { ..shift.hours, end: was.hours.end } == was.hours
       }),
     )
 
     proved require kept_shifts
+
+    kept_ends = tx.keeps_rule(
+      "only its driver extends a shift, while on duty and up to the longest shift",
+      after.shifts.all_changes(before.shifts, (_, old_shift, new_shift) => {
+        (some(was), some(shift)) = (old_shift, new_shift) else return true
+        shift.hours.end <= was.hours.end
+          or (was.driver_id == tx.user_id
+            and was.is_on_duty(now)
+            and shift.hours.end - was.hours.start <= before.limits.max_shift_minutes)
+      }),
+    )
+
+    proved require kept_ends
 
     kept_record = tx.keeps_rule(
       "an entry on the record is never changed or removed",

@@ -92,16 +92,40 @@ test "a driver signs in only for themselves, and only after their rest" {
   expect broken_rule(driver, state => state.shifts.put("next", shift)) == rule
 }
 
-test "a shift is never removed, moved, extended or given to another driver" {
-  rule = "a shift is never removed, moved, extended or given to another driver"
+test "a shift is never removed, moved or given to another driver" {
+  rule = "a shift is never removed, moved or given to another driver"
   expect broken_rule(dispatcher, state => state.shifts.remove("ann")) == rule
 
   shift = each(
     shift_of("bo", hour(5), hour(18)),
     shift_of("ann", hour(6), hour(18)),
-    shift_of("ann", hour(5), hour(19)),
+    shift_of("ann", hour(4), hour(18)),
   )
   expect broken_rule(dispatcher, state => state.shifts.put("ann", shift)) == rule
+}
+
+fn end_at(edit state: State, shift_id: Str, end: Int) {
+  state.edit_shift(shift_id, shift => shift.hours.end = end)
+}
+
+test "only its driver extends a shift, while on duty and up to the longest shift" {
+  rule = "only its driver extends a shift, while on duty and up to the longest shift"
+  expect broken_rule(dispatcher, state => end_at(edit state, "ann", hour(19))) == rule
+
+  on_duty = shift_of("ann", hour(4), hour(5, 1))
+  (shift, end, broken) = each(
+    (on_duty, hour(17), ""),
+    (on_duty, hour(17, 1), rule),
+    (Shift { ..on_duty, driver_id: "bo" }, hour(6), rule),
+    (Shift { ..on_duty, is_signed_off: true }, hour(6), rule),
+    (shift_of("ann", hour(4), hour(5)), hour(6), rule),
+  )
+
+  var before = State {}
+  before.shifts.put("shift", shift)
+  for role in [driver, manager] {
+    expect broken_rule_from(before, role, state => end_at(edit state, "shift", end)) == broken
+  }
 }
 
 test "nobody is assigned beyond the limits" {
