@@ -50,6 +50,7 @@ pub fn check_step(before: PlainBoard, step: Step, after: PlainBoard) {
       check_turns(before, after, driver)
       check_not_idle(after, shift_of(after, driver))
     }
+    :change_until(_, _) => check_same_places(before, after)
     :release(_, run_id) | :cancel(run_id) => check_losses(before, after, run_id)
     :sign_off(driver) => {
       was = shift_of(before, driver)
@@ -62,6 +63,17 @@ pub fn check_step(before: PlainBoard, step: Step, after: PlainBoard) {
 
 fn shift_of(board: PlainBoard, driver: Str) -> PlainShift {
   board.shifts[board.find_on_duty(driver) else panic("the step wasn't refused")]
+}
+
+// Nobody's work, start or turn changed, nobody got an offer, and nobody came back from being away.
+fn check_same_places(before: PlainBoard, after: PlainBoard) {
+  expect after.runs == before.runs
+  for at, was in before.shifts {
+    shift = after.shifts[at]
+    expect (shift.id, shift.start, shift.declined) == (was.id, was.start, was.declined)
+    expect after.is_on_duty(shift) == before.is_on_duty(was)
+    if before.open_offer(was) is none { expect shift.offer == was.offer }
+  }
 }
 
 // Nobody was passed over for a whole run, unless the asker had to set out soon.

@@ -52,6 +52,7 @@ pub data PlainBoard {
 pub type Step =
   | post(PlainRun)
   | sign_in(driver: Text, shift_id: Text, until: Int)
+  | change_until(driver: Text, until: Int?)
   | ask(driver: Text, offer_id: Text)
   | accept(driver: Text, offer_id: Text)
   | decline(driver: Text, offer_id: Text)
@@ -167,7 +168,7 @@ fn PlainBoard.last_place(self, shift: PlainShift) -> Point {
 }
 
 // When the driver would be at the garage, if they left as soon as they could.
-fn PlainBoard.soonest_back(self, shift: PlainShift) -> Int {
+pub fn PlainBoard.soonest_back(self, shift: PlainShift) -> Int {
   place = @last_place(shift)
   max(@now, place.at) + @travel(place.stop, "garage")
 }
@@ -386,6 +387,7 @@ pub fn PlainBoard.apply(edit self, step: Step) {
   match step {
     :post(run) => @post(run)
     :sign_in(driver, id, until) => @sign_in(driver, id, until)
+    :change_until(driver, until) => @change_until(@on_duty(driver), until)
     :ask(driver, offer_id) => @ask(driver, offer_id)
     :accept(driver, offer_id) => @answer(@on_duty(driver), offer_id, true)
     :decline(driver, offer_id) => @answer(@on_duty(driver), offer_id, false)
@@ -431,6 +433,33 @@ fn PlainBoard.sign_in(edit self, driver: Str, id: Str, until: Int) {
   rested_from = @shifts.filter(shift => shift.driver == driver).map(shift => shift.rests_from).max()
   if rested_from is some(last) and @now - last < @limits.min_rest_minutes { refuse("not_rested") }
   @shifts.push(PlainShift { id, driver, start: @now, until, rests_from: until, rested_from })
+}
+
+fn PlainBoard.change_until(edit self, at: Size, wanted: Int?) {
+  was = copy @shifts[at]
+  until = wanted else (was.start + @limits.max_shift_minutes)
+  if until <= @now or until - was.start > @limits.max_shift_minutes { refuse("bad_shift_end") }
+
+  if not @is_legal(PlainShift { ..was, until }, @day_of(was)) { refuse("work_would_not_fit") }
+
+  if @has_left(was) {
+    if until < was.until { refuse("cannot_get_back") }
+    if until > was.rests_from { refuse("already_left") }
+  } else if until < was.until and until < @soonest_back(was) {
+    refuse("cannot_get_back")
+  } else {
+    @shifts[at].rests_from = max(until, @soonest_back(was))
+
+    // If they were seen to leave, a shorter travel time has since put them back at their stop.
+    @shifts[at].left_for_garage = none
+  }
+
+  @shifts[at].until = until
+  if until != was.until {
+    @seen.increment(if until < was.until { "sooner" } else { "later" })
+  }
+
+  if was.until < min(until, was.rests_from) { @seen.increment("later when late back") }
 }
 
 fn PlainBoard.ask(edit self, driver: Str, offer_id: Str) {

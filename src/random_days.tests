@@ -27,6 +27,7 @@ type World {
   made: Int = 0,
   changes_travel: Bool = false,
   gives_by_name: Bool = false,
+  changes_until: Bool = false,
 }
 
 fn World.new(seed: Int) -> World {
@@ -62,6 +63,8 @@ fn perform(edit state: State, now: Int, step: Step) {
       dispatch.put_stop(edit state, now, name, Stop { minutes_from_garage })
     :cancel(run_id) => dispatch.cancel_run(edit state, now, run_id)
     :sign_in(driver, id, until) => dispatch.sign_in(edit state, now, id, driver, driver, until)
+    :change_until(driver, until) =>
+      dispatch.change_until(edit state, now, dispatch.shift_on_duty(state, now, driver), until)
     :ask(driver, id) =>
       dispatch.ask(edit state, now, dispatch.shift_on_duty(state, now, driver), id)
     :accept(driver, id) =>
@@ -112,7 +115,7 @@ fn World.apply(edit self, driver: Str, step: Step) {
   }
 
   (caller, role): (Str, Int) = match step {
-    :accept(_, _) => (driver, 0)
+    :accept(_, _) | :change_until(_, _) => (driver, 0)
     :assign(_, _) => ("dee", 1)
     else => (driver, 1)
   }
@@ -495,7 +498,38 @@ fn World.give_by_name(edit self, driver: Str) {
   @apply(driver, :assign(driver, request))
 }
 
+// Mostly within a minute of where the answer changes.
+fn World.any_until(edit self, driver: Str) -> Int? {
+  shift = copy @plain.shifts[try @plain.find_on_duty(driver)]
+  near = match @rng.below(10) {
+    0 => return none
+    1 => @plain.now
+    2 => shift.start + @plain.limits.max_shift_minutes
+    3 => shift.until
+    4 => shift.rests_from
+    5 | 6 => @plain.soonest_back(shift)
+    else => return @plain.now + @minutes_below(300)
+  }
+
+  near - 1 + @rng.below(3)
+}
+
+fn World.change_until(edit self, driver: Str) {
+  before = copy @plain
+  @apply(driver, :change_until(driver, @any_until(driver)))
+  for was in before.shifts {
+    offer = before.open_offer(was) else continue
+    match @plain.shift(was.id).offer {
+      none => @plain.seen.increment(
+        if was.driver == driver { "own offer lost" } else { "another's offer lost" }
+      )
+      some(kept) => if kept != offer { @plain.seen.increment("less time to answer") }
+    }
+  }
+}
+
 fn World.step(edit self, driver: Str) {
+  if @changes_until and @rng.below(3) == 0 { @change_until(driver) }
   if @gives_by_name and @rng.below(3) == 0 { @give_by_name(driver) }
   if @rng.below(8) == 0 { @apply(driver, @careless_step(driver)) }
   @apply(driver, @likely_step(driver))
@@ -653,4 +687,29 @@ test "days go as on the plain board when work is also given by name" {
     "404", "bad_piece", "not_signed_in", "work_taken", "cannot_reach", "over_limits",
     "can_go_whole",
   ]) == []
+}
+
+test "days go as on the plain board when drivers change when their shifts end" {
+  set_time_limit(5m)
+  seen = play((world, seed) => {
+    world.changes_until = true
+    world.changes_travel = seed % 3 == 0
+    world.gives_by_name = seed % 4 == 0
+    if seed % 5 == 0 { world.play_short_runs() } else { world.play_day() }
+  })
+
+  expect seen["sooner"] > 100 and seen["later"] > 100
+  expect missing(seen, ["own offer lost", "another's offer lost"]) == []
+  expect missing(seen, ["not_signed_in", "bad_shift_end", "work_would_not_fit"]) == []
+}
+
+test "a driver who is far from the garage changes their shift's end as on the plain board" {
+  set_time_limit(5m)
+  seen = play((world, seed) => {
+    world.changes_until = true
+    if seed % 2 == 0 { world.play_last_stop() } else { world.play_lost_ride() }
+  })
+
+  expect seen["later when late back"] > 10
+  expect missing(seen, ["less time to answer", "cannot_get_back", "already_left"]) == []
 }
