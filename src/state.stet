@@ -336,6 +336,15 @@ pub State is saved_state.Stored {
 
     proved require kept_ends
 
+    kept_rotation = tx.keeps_rule(
+      "the rotation stays as it is when a shift's end moves",
+      after.shifts.all_changes(before.shifts, (_, was, shift) => {
+        was is none or was?.hours.end == shift?.hours.end
+      }) or after.shifts.all_changes(before.shifts, (_, was, shift) => was?.turn == shift?.turn),
+    )
+
+    proved require kept_rotation
+
     kept_record = tx.keeps_rule(
       "an entry on the record is never changed or removed",
       after.assignments.all_old_rows(before.assignments, _ => false),
@@ -392,6 +401,16 @@ pub State is saved_state.Stored {
       (changed_ids + changed_rests(before, after, now)).all(id => {
         leaves = soonest_start_back(before, old_stops, now, id)
         after.day(id).way_back(garage.stops, leaves).end <= after.shift(id).rest_start()
+      }),
+    )
+
+    tx.guard_rule(
+      "a later end doesn't bring back a driver who has left for the garage",
+      after.shifts.all_changes(before.shifts, (id, old_shift, new_shift) => {
+        (some(was), some(shift)) = (old_shift, new_shift) else return true
+        shift.hours.end <= was.hours.end
+          or shift.rest_start() <= was.rest_start()
+          or soonest_start_back(before, old_stops, now, id) == now
       }),
     )
 

@@ -128,6 +128,17 @@ test "only its driver extends a shift, while on duty and up to the longest shift
   }
 }
 
+test "the rotation stays as it is when a shift's end moves" {
+  var before = starting_state()
+  before.shifts.put("bo", shift_of("bo", hour(5), hour(18)))
+  (end, broken) =
+    each((hour(18), ""), (hour(17), "the rotation stays as it is when a shift's end moves"))
+  expect broken_rule_from(before, driver, state => {
+    end_at(edit state, "ann", end)
+    state.edit_shift(each("ann", "bo"), shift => shift.turn = 1)
+  }) == broken
+}
+
 test "nobody is assigned beyond the limits" {
   rule = "nobody is assigned beyond the limits"
   expect broken_rule(driver, state => hold(edit state, "41", 2, 5, "ann")) == ""
@@ -235,6 +246,14 @@ test "time spent waiting at a stop doesn't count as the way back" {
       shift.is_signed_off = true
     })
   }) == broken
+}
+
+test "a later end doesn't bring back a driver who has left for the garage" {
+  rule = "a later end doesn't bring back a driver who has left for the garage"
+  (until, broken) = each((hour(5, 19), rule), (hour(5, 20), ""))
+  var before = with_bo_at_harbor(until)
+  before.edit_shift("bo", shift => shift.driver_id = "ann")  // She makes each change here.
+  expect broken_rule_from(before, driver, state => end_at(edit state, "bo", hour(12))) == broken
 }
 
 test "a longer way back counts from when the driver had to leave" {
