@@ -1224,6 +1224,119 @@ test "a driver can stay on until they've had to leave for the garage" with scena
   })
 }
 
+test "a driver who lost their ride back rests from when they're back, or from a later end"
+    with scenarios {
+  with_server(() => {
+    (meg, ann) = at_dawn(until: "06:20")
+    cancel_at(meg, send_to_airport(meg, ann), "05:44")
+    expect refusal(change_until(ann, "06:19")) == "409 cannot_get_back"
+    (until, rested) = each(("06:20", "17:25"), ("06:22", "17:25"), ("07:00", "18:00"))
+    expect change_until(ann, until).text_at("until") == at(until)
+    expect_rested_at(ann, rested)
+  })
+}
+
+test "the longest shift goes by the current limits" with scenarios {
+  with_server(() => {
+    (meg, ann) = at_dawn()
+    expect meg.put("/limits", limits_json(540).replace("780", "120")).status() == 200
+    expect refusal(change_until(ann, "17:00")) == "400 bad_shift_end"
+    time = each("06:59", "07:00")
+    wait_until(time)
+    reply = ann.put("/shift", "\{}")
+    if time == "06:59" {
+      expect reply.text_at("until") == at("07:00")
+    } else {
+      expect refusal(reply) == "400 bad_shift_end"
+    }
+  })
+}
+
+test "an earlier end withdraws an offer that no longer fits, and its driver keeps their place"
+    with scenarios {
+  with_server(() => {
+    morning = Morning.with_short_shifts()
+    offered = ask(morning.ann)
+    expect change_until(morning.ann, "08:00").json_at("offer") == offered.json_at("offer")
+    expect change_until(morning.ann, "07:59").json_at("offer") == "null"
+    expect morning.rotation() == ["ann ready", "bo ready"]
+    expect refusal(answer(morning.ann, offered, "accept")) == "409 offer_gone"
+  })
+}
+
+test "an earlier end brings an offer's deadline forward, and a later one doesn't put it off"
+    with scenarios {
+  with_server(() => {
+    (meg, ann) = with_ann_at_airport(until: "18:00")
+    _ = post_ride_home(meg)
+    wait_until("07:18")
+    expect ask(ann).text_at("offer.answer_by") == at("07:23")
+    expect change_until(ann, "08:00").text_at("offer.answer_by") == at("07:20")
+    expect change_until(ann, "18:00").text_at("offer.answer_by") == at("07:20")
+  })
+}
+
+// Ann is offered L up to 08:10, since nobody can take all of it.
+fn Morning.offer_piece_to_ann(self) -> Reply {
+  expect @dee.delete("/runs/{@short}").status() == 204
+  offered = ask(@ann)
+  expect offered.text_at("offer.work.to.at") == at("08:10")
+  offered
+}
+
+test "a piece is withdrawn when any driver stays on for long enough to take the whole run"
+    with scenarios {
+  with_server(() => {
+    morning = Morning.with_short_shifts()
+    _ = morning.offer_piece_to_ann()
+    stayer = each(morning.ann, morning.bo)
+    expect change_until(stayer, "10:09").status() == 200
+    expect morning.rotation() == ["ann deciding", "bo ready"]
+    expect change_until(stayer, "10:10").status() == 200
+    expect morning.rotation() == ["ann ready", "bo ready"]
+  })
+}
+
+test "if a piece is accepted as another driver stays on for the whole run, it's cut only if first"
+    with scenarios {
+  with_server(() => {
+    morning = Morning.with_short_shifts()
+    offered = morning.offer_piece_to_ann()
+    replies = simulate(only: [], () => tasks.map_index(2, i => {
+      if i == 0 {
+        answer(morning.ann, offered, "accept")
+      } else {
+        change_until(morning.bo, "10:10")
+      }
+    }))
+
+    from = ask(morning.bo).text_at("offer.work.from.at")
+    expect (replies[0].status(), from) == (200, at("08:10"))
+      or (replies[0].status(), from) == (409, at("06:10"))
+  })
+}
+
+test "if a driver is given work as they end their shift before it, just one request wins"
+    with scenarios {
+  with_server(() => {
+    morning = Morning.with_short_shifts()
+    path = "/drivers/{morning.id_of("ann")}/assign"
+    wanted = json.object().put("run_id", morning.short).finish()
+    replies = simulate(only: [], () => tasks.map_index(2, i => {
+      if i == 0 { morning.dee.post(path, wanted) } else { change_until(morning.ann, "07:00") }
+    }))
+
+    day = morning.ann.get("/shift")
+    if replies[0].status() == 200 {
+      expect refusal(replies[1]) == "409 work_would_not_fit"
+      expect day.int_at("work.size") == 1 and day.text_at("until") == at("08:20")
+    } else {
+      expect refusal(replies[0]) == "409 over_limits" and replies[1].status() == 200
+      expect day.int_at("work.size") == 0 and day.text_at("until") == at("07:00")
+    }
+  })
+}
+
 // Takes a dispatcher and some drivers through every route, for the next test to vary.
 fn set_up_staff(name: Str) -> Customer {
   meg = open_garage()
