@@ -46,6 +46,7 @@ fn main() {
   }
 
   for driver in drivers[..2 * open_runs] { _ = timings.call("ask", driver, "POST", "/shift/ask") }
+  timings.change_until(drivers[0], starts + 8h)
   timings.give_longest(meg, run_ids[held_runs])
   entries = timings.call("show the board", meg, "GET", "/board").at("assignments").items().count()
   if entries != 48 * held_runs + 1 { panic("the record has {entries} entries") }

@@ -120,7 +120,12 @@ pub fn change_until(edit state: State, now: Minute, shift_id: Str, until: Minute
   }
 
   state.shifts.put(shift_id, shift)
-  withdraw_stale_offers(edit state, now)
+
+  // Nobody else can have become able to take a run whole, and trying everyone for each offer is
+  // slow.
+  board = state.board(now)
+  driver = board.drivers[board.position_of(shift_id)]
+  review_offers(edit state, Board { ..board, drivers: [driver] }, board.drivers)
 }
 
 // The turn of whoever is at the back of the rotation.
@@ -226,8 +231,13 @@ fn find_offer(state: State, now: Minute, shift_id: Str, offer_id: Str) -> Offer 
 // run. Its driver keeps their place in the rotation. One that still fits may have to lapse sooner.
 fn withdraw_stale_offers(edit state: State, now: Minute) {
   board = state.board(now)
-  for driver in board.drivers {
-    offer = driver.shift.live_offer(now) else continue
+  review_offers(edit state, board, board.drivers)
+}
+
+// The same for these drivers' offers, where only those on `board` may take a run whole.
+fn review_offers(edit state: State, board: Board, drivers: [Standby]) {
+  for driver in drivers {
+    offer = driver.shift.live_offer(board.now) else continue
     if not board.stands_by(driver, offer) {
       state.edit_shift(driver.id, shift => shift.offer = none)
       continue

@@ -127,6 +127,13 @@ pub fn Timings.give_longest(edit self, meg: web.Client, run_id: Str) {
   )
 }
 
+// Moves the end of the driver's shift to this time, and then back to the latest.
+pub fn Timings.change_until(edit self, driver: web.Client, until: Moment) {
+  for body in [json.object().put("until", until).finish(), json.object().finish()] {
+    _ = @call("change a shift's end", driver, "PUT", "/shift", body)
+  }
+}
+
 fn main() { play(run_count: 30, driver_count: 20) }
 
 pub fn play(run_count: Int, driver_count: Int) {
@@ -156,6 +163,8 @@ pub fn play(run_count: Int, driver_count: Int) {
   for driver in drivers {
     offers.push(timings.call("ask", driver, "POST", "/shift/ask").at("offer").at("id").text())
   }
+
+  timings.change_until(drivers[0], starts + 10h)
 
   // This cuts a run that was on offer to someone else.
   timings.give_longest(meg, run_ids[driver_count - 2])
