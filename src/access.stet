@@ -26,6 +26,8 @@ pub fn may_give_role(rank: Int, given: Int) -> Bool { given < rank }
 
 // The driver that a change is made for. A dispatcher who also drives needs a second account.
 pub fn driver(tx: Tx) -> Member {
+  claim if succeeds { result.id == tx.user_id }
+
   if tx.role != Role.driver.rank { fail error.forbidden("Only a driver can do that.") }
   tx.members.get(tx.user_id) else panic("a caller is a member")
 }

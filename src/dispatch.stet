@@ -106,6 +106,8 @@ pub fn sign_in(
 
 // Without `until`, the driver stays for as long as the limits allow.
 fn shift_end(limits: Limits, now: Minute, start: Minute, until: Minute?) -> Minute {
+  claim if succeeds { now < result <= start + limits.max_shift_minutes }
+
   latest_end = start + limits.max_shift_minutes
   end = until else latest_end
   if not (now < end <= latest_end) { refuse(:bad_shift_end) }

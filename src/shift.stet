@@ -88,12 +88,39 @@ pub fn Shift.sign_off(edit self, day: Day, stops: Stops, now: Minute) {
 
 // Makes the shift end at this minute, or else returns the first reason that it can't.
 pub fn Shift.move_end(edit self, day: Day, garage: Garage, now: Minute, end: Minute) -> Refusal? {
+  spec was = old self
+  spec stops = garage.stops
+  spec had_left = was.has_left(day, stops, now)
+  spec is_sooner = end < was.hours.end
+  claim if not Day { ..day, hours: Hours { ..was.hours, end } }.keeps_to(garage) {
+    result == :work_would_not_fit
+  } else if is_sooner and (had_left or end < day.back_at(stops, now)) {
+    result == :cannot_get_back
+  } else if had_left and was.rest_start() < end {
+    result == :already_left
+  } else {
+    result is none
+  }
+
+  claim if result is none {
+    identical(self, Shift { ..was, hours: Hours { ..was.hours, end }, late_return: @late_return })
+  } else {
+    identical(self, was)
+  }
+
+  // A driver who has left isn't brought back. Any other can still be at the garage for their rest.
+  claim if had_left {
+    @has_left(day, stops, now) and @rest_start() == was.rest_start()
+  } else if result is none {
+    @rest_start() == max(end, day.back_at(stops, now))
+  }
+
   hours = Hours { ..@hours, end }
   if not Day { ..day, hours }.is_within_limits(garage) { return :work_would_not_fit }
 
   has_left = @time_to_leave(day, garage.stops) < now
   back = if has_left { @rest_start() } else { day.way_back(garage.stops, now).end }
-  if end < min(back, @hours.end) { return :cannot_get_back }
+  if end < @hours.end and (has_left or end < back) { return :cannot_get_back }
 
   // The minute to leave follows from when rest starts, so this would put them back at their stop.
   if has_left and back < end { return :already_left }

@@ -81,6 +81,10 @@ pub fn State.set_holder(edit self, run_id: Str, legs: Legs, holder: ShiftId?) {
 }
 
 pub fn State.latest_shift(self, driver_id: Str) -> ShiftId? {
+  claim if result is some(id) {
+    @shifts.row(id) is some(shift) and shift.driver_id == driver_id
+  }
+
   @shifts.all_by(it => it.driver_and_start).under(driver_id).reversed().limit(1).keys().first()
 }
 
