@@ -103,10 +103,10 @@
   has ended is still found, and is `work_taken` or `cannot_reach`.
 
 **Changing `until`**
-- An earlier `until` never takes work back. It's refused unless the driver could be back by then from
-  each of their pieces, even one that's over, and from where they are now.
-- Once a driver's minute to leave for the garage has passed, `until` can't move earlier, or past when
-  they're due there.
+- An earlier `until` never takes work back. It's refused unless the driver could be back by then
+  from each of their pieces, even one that's over, and from where they are now.
+- Once a driver's minute to leave for the garage has passed, `until` can't move earlier, or past
+  when they're due there.
 - A driver whose rest was put off can move `until` later by any amount, and rests from then or from
   when they could be back, whichever is later.
 - Offers are withdrawn or brought forward as after any other change, so a driver who shortens their
