@@ -690,8 +690,14 @@ test "whatever fails, accepted work is kept, and a retry is safe" with scenarios
 // ## Giving work by name
 
 // A run whose trips go to and fro between Central and Airport, and whose handovers are at Central.
-fn post_shuttle(by: TestClient, name: Str, times: [(Str, Str)], handovers: [Str]) -> Text {
-  ends = ["Central", "Airport"]
+fn post_shuttle(
+  by: TestClient,
+  name: Str,
+  times: [(Str, Str)],
+  handovers: [Str],
+  far_end: Str = "Airport",
+) -> Text {
+  ends: [Str; 2] = ["Central", far_end]
   trips = List.filled_by(times.size, i => {
     (from, to) = (point_json(ends[i % 2], times[i].0), point_json(ends[1 - i % 2], times[i].1))
     "\{\"name\":\"trip {i}\",\"from\":{from},\"to\":{to}}"
@@ -1334,6 +1340,101 @@ test "if a driver is given work as they end their shift before it, just one requ
       expect refusal(replies[0]) == "409 over_limits" and replies[1].status() == 200
       expect day.int_at("work.size") == 0 and day.text_at("until") == at("07:00")
     }
+  })
+}
+
+// ## Layovers at the ends of a piece
+
+fn post_at_central(by: TestClient, name: Str, times: [(Str, Str)], handovers: [Str]) -> Text {
+  post_shuttle(by, name, times, handovers, far_end: "Central")
+}
+
+// The bus of run T is parked from 09:00 to 15:00. Returns its id.
+fn post_split_run(by: TestClient) -> Text {
+  post_at_central(by, "T", [("06:00", "09:00"), ("15:00", "18:00")], ["09:00", "15:00"])
+}
+
+// Such as "T 06:00-09:00".
+fn offered_work(day: Reply) -> Text {
+  (from, to) = (time_at(day, "offer.work.from.at"), time_at(day, "offer.work.to.at"))
+  "{day.text_at("offer.work.run_name")} {from}-{to}"
+}
+
+test "a piece stops before a long layover, which leaves its driver free for other work"
+    with scenarios {
+  with_server(() => {
+    (meg, ann) = at_dawn(until: "15:30")
+    _ = post_split_run(meg)
+    first = ask(ann)
+    expect offered_work(first) == "T 06:00-09:00" and answer(ann, first, "accept").status() == 200
+
+    _ = post_at_central(meg, "M", [("10:00", "14:00")], [])
+    second = ask(ann)
+    expect offered_work(second) == "M 10:00-14:00" and answer(ann, second, "accept").status() == 200
+    expect unserved(meg.get("/board")) == ["T trip 1"]
+  })
+}
+
+// Nobody is on duty before this time, when Ann signs in. Returns the manager and Ann.
+fn with_ann_from(time: Str, until: Str) -> (TestClient, TestClient) {
+  move_clock(-4h)
+  meg = open_garage()
+  wait_until(time)
+  (meg, on_standby(meg, "ann", until))
+}
+
+test "a whole run is offered with its layover" with scenarios {
+  with_server(() => {
+    (meg, ann) = with_ann_from("05:30", until: "18:10")
+    _ = post_split_run(meg)
+    expect offered_work(ask(ann)) == "T 06:00-18:00"
+  })
+}
+
+test "a piece starts after a long layover, unless it's given by name" with scenarios {
+  with_server(() => {
+    (meg, ann) = with_ann_from("08:00", until: "19:00")
+    run_id = post_split_run(meg)
+    match each("alone", "with N", "by name") {
+      "alone" => {
+        day = ask(ann)
+        expect offered_work(day) == "T 15:00-18:00"
+        expect day.text_at("offer.work.leave_by") == at("14:50")
+      }
+      "with N" => {
+        _ = post_at_central(meg, "N", [("07:00", "10:00"), ("10:00", "12:00")], ["10:00"])
+        expect offered_work(ask(ann)) == "N 10:00-12:00"
+      }
+      else => {
+        cover = meg.get("/runs/{run_id}/cover?from={at("09:00")}")
+        expect time_at(cover, "drivers.0.longest.from.at") == "09:00"
+        expect time_at(cover, "drivers.0.longest.to.at") == "18:00"
+        wanted = json.object().put("run_id", run_id).put("from", at("09:00")).finish()
+        day = meg.post("/drivers/{cover.text_at("drivers.0.driver.id")}/assign", wanted)
+        expect time_at(day, "work.0.from.at") == "09:00" and time_at(day, "work.0.to.at") == "18:00"
+      }
+    }
+  })
+}
+
+test "a piece keeps a layover that's shorter than a break, or isn't a leg of its own"
+    with scenarios {
+  with_server(() => {
+    (meg, ann) = at_dawn(until: "10:00")
+    (departs, handovers, ends) = each(
+      ("09:29", "09:00 09:29", "09:29"),
+      ("09:30", "09:00 09:30", "09:00"),
+      ("09:30", "09:30", "09:30"),
+      ("09:30", "09:00 09:15 09:30", "09:15"),
+    )
+
+    _ = post_at_central(
+      meg,
+      "R",
+      [("06:00", "09:00"), (departs, "12:00")],
+      handovers.words().list(),
+    )
+    expect offered_work(ask(ann)) == "R 06:00-{ends}"
   })
 }
 
