@@ -96,6 +96,7 @@ fn check_not_idle(board: PlainBoard, asker: PlainShift) {
     for work in run.parts() {
       if offered.any(other => other.overlaps(work)) { continue }
       if is_kept_whole and not board.is_whole(work) { continue }
+      if board.has_parked_end(work) { continue }
       expect not (board.could_take(asker, work) and work.driving_minutes() > 0)
     }
   }

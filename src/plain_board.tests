@@ -318,6 +318,16 @@ pub fn PlainBoard.could_go_whole(self, run: PlainRun) -> Bool {
   )
 }
 
+// The work begins or ends with legs that have no driving, and are as long as a break.
+pub fn PlainBoard.has_parked_end(self, work: Work) -> Bool {
+  @run(work.run_id).parts().any(part => {
+    ((part.from == work.from and part.to.at <= work.to.at)
+      or (part.to == work.to and work.from.at <= part.from.at))
+      and part.to.at - part.from.at >= @limits.min_break_minutes
+      and part.driving_minutes() == 0
+  })
+}
+
 fn PlainBoard.offer_work(edit self, asker: Size, id: Str) {
   runs = @runs.sorted_by(run => (run.points[0].at, run.id[..]))
   for work in runs.map(run => run.whole()) {
@@ -342,13 +352,17 @@ fn PlainBoard.offer_work(edit self, asker: Size, id: Str) {
     .filter(run => not @could_go_whole(run))
     .flat_map(run => run.parts())
     .sorted_by(work => (work.from.at, -work.to.at))
-  work = pieces.first_where(piece => {
-    not offered.any(other => other.overlaps(piece))
-      and @could_take(@shifts[asker], piece)
-      and piece.driving_minutes() > 0
-  }) else return
+  for work in pieces {
+    if offered.any(other => other.overlaps(work)) or not @could_take(@shifts[asker], work) { continue }
+    if work.driving_minutes() == 0 { continue }
+    if @has_parked_end(work) {
+      @seen.increment("layover left out")
+      continue
+    }
 
-  @shifts[asker].offer = PlainOffer { id, work, answer_by: @now + 5 }
+    @shifts[asker].offer = PlainOffer { id, work, answer_by: @now + 5 }
+    return
+  }
 }
 
 fn PlainBoard.review_offers(edit self) {

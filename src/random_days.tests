@@ -621,6 +621,7 @@ test "a random day goes as on the plain board, and gives out both whole runs and
   set_time_limit(5m)
   seen = play((world, _) => world.play_day())
   expect seen["whole run"] > 150 and seen["piece"] > 150 and seen["journey in vain"] > 30
+  expect seen["layover left out"] > 10
   expect missing(seen, ["relieved on the bus", "lost a later piece", "late back"]) == []
   expect missing(seen, ["nothing_to_release", "run_under_way", "404", "work_would_not_fit"]) == []
   expect missing(seen, ["out of turn", "offered unasked", "withdrawn", "lapsed", "partly served"])

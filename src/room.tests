@@ -26,7 +26,7 @@ fn any_garage(edit rng: Rng) -> Garage {
   garage
 }
 
-// Handovers may be during a trip, and at either end of a layover.
+// Handovers may be during a trip, and at either end of a layover or within it.
 fn any_timetable(edit rng: Rng, trip_count: Int) -> Timetable {
   var trips = List<Trip>(), handovers = List<Point>()
   var from = point(any_stop(edit rng), rng.below(90))
@@ -37,6 +37,7 @@ fn any_timetable(edit rng: Rng, trip_count: Int) -> Timetable {
     if number == trip_count { break }
     from = point(to.stop, to.at + rng.below(2) * rng.below(10))
     if to.at < from.at and rng.below(2) == 0 { handovers.push(to) }
+    if to.at + 1 < from.at and rng.below(3) == 0 { handovers.push(point(to.stop, to.at + 1)) }
     if rng.below(4) > 0 { handovers.push(from) }
   }
 
@@ -63,19 +64,44 @@ fn any_day(edit rng: Rng, garage: Garage) -> Day {
   day
 }
 
-fn try_every_piece(day: Day, garage: Garage, now: Int, run: Timetable, is_free: [Bool]) -> Legs? {
+// The soonest first, and then the longest.
+fn pieces_that_fit(
+  day: Day,
+  garage: Garage,
+  now: Int,
+  run: Timetable,
+  is_free: [Bool],
+) -> List<Duty> {
+  var pieces = List<Duty>()
   for from in 0..is_free.size {
     for to in reverse from + 1..=is_free.size {
       duty = Duty("run", run, Legs { from, to })
       if not is_free[from..to].has(false)
           and not duty.driving.is_empty()
           and day.has_room_for(garage, now, duty) {
-        return duty.legs
+        pieces.push(duty)
       }
     }
   }
 
-  none
+  pieces
+}
+
+// The longest that the driver would sit on a parked bus at one end of the piece, though a handover
+// could have spared them that.
+fn needless_wait(piece: Duty, run: Timetable) -> Int {
+  var longest = 0
+  for handover in run.points[piece.legs.from..piece.legs.to] {
+    if piece.driving.all(span => handover.at <= span.start) {
+      longest = max(longest, handover.at - piece.from.at)
+    }
+
+    if piece.driving.all(span => span.end <= handover.at) {
+      longest = max(longest, piece.to.at - handover.at)
+    }
+  }
+
+  longest
 }
 
 test "the search finds the same piece as trying each against the whole day" (seed: u32) {
@@ -87,7 +113,9 @@ test "the search finds the same piece as trying each against the whole day" (see
     run = any_timetable(edit rng, 1 + rng.below(8))
     is_free = List.filled_by(run.whole().to, _ => rng.below(8) > 0)
     piece = Room(day, garage, now).first_piece("run", run, is_free)
-    expect piece == try_every_piece(day, garage, now, run, is_free)
+    expect piece
+      == pieces_that_fit(day, garage, now, run, is_free)
+        .first_where(each => needless_wait(each, run) < garage.limits.min_break_minutes)?.legs
     if piece is not none { found += 1 }
   }
 
@@ -104,7 +132,7 @@ test "the longest piece from a point is the same as by trying each" (seed: u32) 
     from = rng.below(run.whole().to)
     within = Legs { from, to: from + 1 + rng.below(run.whole().to - from) }
     is_free = List.filled_by(within.to, leg => from <= leg)
-    first = try_every_piece(day, garage, now, run, is_free)
+    first = pieces_that_fit(day, garage, now, run, is_free).first()?.legs
     piece = Room(day, garage, now).longest_piece("run", run, within)
     expect piece == if first?.from == from { first } else { none }
     if piece is not none { found += 1 }
