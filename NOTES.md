@@ -78,7 +78,9 @@
 - The rotation doesn't give way to avoid a cut. A run goes to the first driver who can take it, even
   if nobody else could have taken a later run whole.
 - A piece goes only to the asker, if there's no whole run for them. It's the one that starts
-  soonest, made as long as fits. A piece that's all layover isn't offered.
+  soonest, made as long as fits. A piece isn't offered if it's all layover, or if it begins or ends
+  with whole legs of layover that together last `min_break_minutes` or more. That goes by the limits
+  when it's offered, and doesn't apply to work given by name or to `longest`.
 - A driver has one offer at a time. It lasts 5 minutes, or until they'd have to set out for it, for
   a later piece or for the garage, so a change to their day can bring `answer_by` forward. It isn't
   cover, and cuts nothing, until it's accepted.

@@ -322,7 +322,7 @@ pub fn PlainBoard.could_go_whole(self, run: PlainRun) -> Bool {
 pub fn PlainBoard.has_parked_end(self, work: Work) -> Bool {
   @run(work.run_id).parts().any(part => {
     ((part.from == work.from and part.to.at <= work.to.at)
-      or (part.to == work.to and work.from.at <= part.from.at))
+        or (part.to == work.to and work.from.at <= part.from.at))
       and part.to.at - part.from.at >= @limits.min_break_minutes
       and part.driving_minutes() == 0
   })
@@ -353,7 +353,10 @@ fn PlainBoard.offer_work(edit self, asker: Size, id: Str) {
     .flat_map(run => run.parts())
     .sorted_by(work => (work.from.at, -work.to.at))
   for work in pieces {
-    if offered.any(other => other.overlaps(work)) or not @could_take(@shifts[asker], work) { continue }
+    if offered.any(other => other.overlaps(work)) or not @could_take(@shifts[asker], work) {
+      continue
+    }
+
     if work.driving_minutes() == 0 { continue }
     if @has_parked_end(work) {
       @seen.increment("layover left out")

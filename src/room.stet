@@ -22,12 +22,13 @@ pub fn Room.new(day: Day, garage: Garage, now: Minute) -> Room {
 }
 
 // The piece of one run that starts at the first point where the driver can take over, and goes as
-// far as they can. `is_free` says which legs it may have.
+// far as they can, without a long layover at either end. `is_free` says which legs it may have.
 pub fn Room.first_piece(self, run_id: Str, timetable: Timetable, is_free: [Bool]) -> Legs? {
   legs = each_leg(run_id, timetable, 0, is_free.size)
   for from in 0..legs.size {
     count = is_free[from..].find(false) else (legs.size - from)
-    if @furthest_end(legs[from..from + count]) is some(to) { return Legs { from, to } }
+    to = @furthest_end(legs[from..from + count], allows_long_layover: false) else continue
+    return Legs { from, to }
   }
 
   none
@@ -37,7 +38,8 @@ pub fn Room.first_piece(self, run_id: Str, timetable: Timetable, is_free: [Bool]
 pub fn Room.longest_piece(self, run_id: Str, timetable: Timetable, within: Legs) -> Legs? {
   claim if result is some(piece) { piece.from == within.from and piece.to <= within.to }
 
-  to = try @furthest_end(each_leg(run_id, timetable, within.from, within.to))
+  legs = each_leg(run_id, timetable, within.from, within.to)
+  to = try @furthest_end(legs, allows_long_layover: true)
   Legs { from: within.from, to }
 }
 
@@ -46,8 +48,9 @@ fn each_leg(run_id: Str, timetable: Timetable, from: Size, to: Size) -> List<Dut
 }
 
 // The last point at which the driver could leave these legs, having started with the first. A
-// longer piece may fit where a shorter one doesn't, by ending nearer the garage.
-fn Room.furthest_end(self, legs: [Duty]) -> Size? {
+// longer piece may fit where a shorter one doesn't, by ending nearer the garage. A long layover is
+// whole legs without driving, at either end of the piece, that together last as long as a break.
+fn Room.furthest_end(self, legs: [Duty], allows_long_layover: Bool) -> Size? {
   (limits, stops, hours) = (@garage.limits, @garage.stops, @day.hours)
   if not limits.is_rested(hours) { return none }
   first = try legs.first()
@@ -64,7 +67,7 @@ fn Room.furthest_end(self, legs: [Duty]) -> Size? {
   to_come = if next is some(duty) { @first_stretch_from(duty.from.at) } else { Stretch {} }
   back_by = min(hours.end, hours.start + limits.max_shift_minutes)
 
-  var furthest: Size? = none, driving = 0
+  var furthest: Size? = none, driving = 0, layover = 0
   for leg in legs {
     for span in leg.driving {
       stretch.add(limits, span.start, span.end)
@@ -72,6 +75,12 @@ fn Room.furthest_end(self, legs: [Duty]) -> Size? {
     }
 
     if stretch.is_too_long or driving > @driving_left { break }
+    layover = if leg.driving.is_empty() { layover + leg.to.at - leg.from.at } else { 0 }
+    if layover >= limits.min_break_minutes and not allows_long_layover {
+      if driving == 0 { break }  // Every piece from here would begin with it.
+      continue
+    }
+
     if driving == 0 { continue }
     if leg.to.at + travel_minutes(stops, leg.to.stop, garage_stop) > back_by { continue }
     if next is some(duty) {
