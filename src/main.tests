@@ -1258,15 +1258,63 @@ test "the longest shift goes by the current limits" with scenarios {
   })
 }
 
-test "an earlier end withdraws an offer that no longer fits, and its driver keeps their place"
-    with scenarios {
+test "an earlier end is refused if it would cost the driver their live offer" with scenarios {
   with_server(() => {
-    morning = Morning.with_short_shifts()
-    offered = ask(morning.ann)
-    expect change_until(morning.ann, "08:00").json_at("offer") == offered.json_at("offer")
-    expect change_until(morning.ann, "07:59").json_at("offer") == "null"
-    expect morning.rotation() == ["ann ready", "bo ready"]
-    expect refusal(answer(morning.ann, offered, "accept")) == "409 offer_gone"
+    (meg, ann) = at_dawn()
+    bo = on_standby(meg, "bo", "18:00")
+    _ = post_trip(meg, "Central", "05:30", "Central", "07:50")
+    offered = ask(ann)
+    wait_until("05:04")
+    before = meg.get("/board").body
+    expect refusal(change_until(ann, "07:59")) == "409 offer_pending"
+    day = ann.get("/shift")
+    expect day.text_at("until") == at("18:00") and day.text_at("offer.answer_by") == at("05:05")
+    expect meg.get("/board").body == before
+
+    match each("still fits", "declines", "waits") {
+      "still fits" => {
+        expect change_until(ann, "08:00").json_at("offer") == offered.json_at("offer")
+        expect answer(ann, offered, "accept").status() == 200
+      }
+      "declines" => {
+        expect answer(ann, offered, "decline").status() == 200
+        expect change_until(ann, "06:00").text_at("until") == at("06:00")
+        expect offered_work(ask(bo)) == "Central 05:30 05:30-07:50"
+      }
+      else => {
+        wait_until("05:06")
+        shortened = change_until(ann, "06:00")
+        expect shortened.text_at("until") == at("06:00") and shortened.text_at("standing") == "away"
+      }
+    }
+  })
+}
+
+test "an offer of a piece holds back an earlier end, but not a later one" with scenarios {
+  with_server(() => {
+    (meg, ann) = at_dawn(until: "07:10")
+    _ = post_at_central(meg, "R", [("06:00", "07:00"), ("07:00", "10:00")], ["07:00"])
+    expect offered_work(ask(ann)) == "R 06:00-07:00"
+    expect refusal(change_until(ann, "07:09")) == "409 offer_pending"
+    expect change_until(ann, "18:00").json_at("offer") == "null"
+    expect offered_work(ask(ann)) == "R 06:00-10:00"
+  })
+}
+
+test "a live offer is the last reason for refusing an earlier end" with scenarios {
+  with_server(() => {
+    (meg, ann) = with_ann_at_airport(until: "18:00")
+    _ = post_trip(meg, "Airport", "09:00", "garage", "10:00")
+    wait_until("08:00")
+    expect ask(ann).text_at("standing") == "deciding"
+    expect refusal(change_until(ann, "08:00")) == "400 bad_shift_end"
+    expect refusal(change_until(ann, "08:39")) == "409 cannot_get_back"
+    expect refusal(change_until(ann, "08:40")) == "409 offer_pending"
+
+    take_work(ann)
+    _ = post_trip(meg, "garage", "11:00", "garage", "12:00")
+    expect ask(ann).text_at("standing") == "deciding"
+    expect refusal(change_until(ann, "09:59")) == "409 work_would_not_fit"
   })
 }
 
