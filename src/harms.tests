@@ -66,6 +66,7 @@ fn shift_of(board: PlainBoard, driver: Str) -> PlainShift {
 }
 
 // Nobody's work, start or turn changed, nobody got an offer, and nobody came back from being away.
+// Nobody got rid of an offer by ending sooner.
 fn check_same_places(before: PlainBoard, after: PlainBoard) {
   expect after.runs == before.runs
   for at, was in before.shifts {
@@ -73,6 +74,7 @@ fn check_same_places(before: PlainBoard, after: PlainBoard) {
     expect (shift.id, shift.start, shift.declined) == (was.id, was.start, was.declined)
     expect after.is_on_duty(shift) == before.is_on_duty(was)
     if before.open_offer(was) is none { expect shift.offer == was.offer }
+    if shift.until < was.until { expect after.open_offer(shift)?.work == before.open_offer(was)?.work }
   }
 }
 

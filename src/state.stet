@@ -8,7 +8,7 @@ import ./day { Day, Duty, Garage, Journey }
 import ./limits { Hours, Limits, Stint, usual_limits }
 import ./minutes { Minute }
 import ./run { Run, RunId, ShiftId }
-import ./shift { Shift }
+import ./shift { Offer, Shift }
 import ./stops { Stop, Stops }
 import ./timetable { Legs }
 
@@ -91,6 +91,13 @@ pub fn State.latest_shift(self, driver_id: Str) -> ShiftId? {
 pub fn State.current_shift(self, now: Minute, driver_id: Str) -> ShiftId? {
   id = try @latest_shift(driver_id)
   if @shift(id).is_on_duty(now) { id } else { none }
+}
+
+// The offer that a driver is deciding about. A lapsed one is kept even if its run is canceled, and
+// looks live again if the clock is set back.
+pub fn State.pending_offer(self, now: Minute, shift: Shift) -> Offer? {
+  offer = try shift.live_offer(now)
+  if @runs.has(offer.run_id) { offer } else { none }
 }
 
 pub fn State.garage(self) -> Garage {
@@ -348,6 +355,18 @@ pub State is saved_state.Stored {
     )
 
     proved require kept_rotation
+
+    tx.guard_rule(
+      "an earlier end never takes away a live offer, unless its driver signs off",
+      after.shifts.all_changes(before.shifts, (_, old_shift, new_shift) => {
+        (some(was), some(shift)) = (old_shift, new_shift) else return true
+        offer = before.pending_offer(now, was) else return true
+        was.hours.end <= shift.hours.end
+          or shift.is_signed_off
+          or (shift.live_offer(now) is some(kept)
+            and Offer { ..kept, answer_by: offer.answer_by } == offer)
+      }),
+    )
 
     kept_record = tx.keeps_rule(
       "an entry on the record is never changed or removed",

@@ -5,7 +5,6 @@ import server/members
 import ./assignment { Person }
 import ./limits { Hours }
 import ./samples { hour, hourly_loop, point, trip }
-import ./shift { Offer }
 import ./timetable { Timetable }
 
 const driver = 0
@@ -137,6 +136,29 @@ test "the rotation stays as it is when a shift's end moves" {
     end_at(edit state, "ann", end)
     state.edit_shift(each("ann", "bo"), shift => shift.turn = 1)
   }) == broken
+}
+
+test "an earlier end never takes away a live offer, unless its driver signs off" {
+  rule = "an earlier end never takes away a live offer, unless its driver signs off"
+  offer = Offer { id: "offer", run_id: "41", legs: Legs { from: 2, to: 4 }, answer_by: hour(5, 5) }
+  (had, end, has, signs_off, broken): (Offer, Int, Offer?, Bool, Str) = each(
+    (offer, hour(17), some(offer), false, ""),
+    (offer, hour(17), some(Offer { ..offer, answer_by: hour(5) }), false, ""),
+    (offer, hour(17), some(Offer { ..offer, answer_by: hour(4, 59) }), false, rule),
+    (offer, hour(17), some(Offer { ..offer, legs: Legs { from: 2, to: 3 } }), false, rule),
+    (offer, hour(17), none, false, rule),
+    (offer, hour(17), none, true, ""),
+    (offer, hour(18), none, false, ""),
+    (Offer { ..offer, answer_by: hour(4, 59) }, hour(17), none, false, ""),
+  )
+
+  var before = starting_state()
+  before.edit_shift("ann", shift => shift.offer = had)
+  expect broken_rule_from(before, driver, state => state.edit_shift("ann", shift => {
+    shift.hours.end = end
+    shift.offer = has
+    shift.is_signed_off = signs_off
+  })) == broken
 }
 
 test "nobody is assigned beyond the limits" {
