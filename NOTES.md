@@ -27,6 +27,7 @@
 14. The cover list never disagrees with what assigning would do at that moment.
 15. Nobody but its driver can make a shift end later, and only while on duty. Its start never moves.
 16. Changing `until` never changes the order of the rotation.
+17. An earlier `until` never takes away its driver's live offer. Signing off does.
 
 ## Other rules
 
@@ -111,8 +112,9 @@
   when they're due there.
 - A driver whose rest was put off can move `until` later by any amount, and rests from then or from
   when they could be back, whichever is later.
-- Offers are withdrawn or brought forward as after any other change, so a driver who shortens their
-  shift out of an offer keeps their place. A later `until` never puts off an `answer_by`.
+- An earlier `until` may bring the driver's `answer_by` forward, to their minute to leave. A later
+  one never puts it off, and withdraws any piece of a run that they can then take whole, even their
+  own.
 - The longest shift goes by the current limits. After a lower `max_shift_minutes`, `{}` may end a
   shift sooner, or be a `bad_shift_end`.
 

@@ -117,6 +117,7 @@ fn shift_end(limits: Limits, now: Minute, start: Minute, until: Minute?) -> Minu
 pub fn change_until(edit state: State, now: Minute, shift_id: Str, until: Minute?) {
   var shift = state.shift(shift_id)
   end = shift_end(state.limits, now, shift.hours.start, until)
+  must_keep_offer = end < shift.hours.end and state.pending_offer(now, shift) is not none
   if shift.move_end(state.day(shift_id), state.garage(), now, end) is some(reason) {
     refuse(reason)
   }
@@ -128,6 +129,9 @@ pub fn change_until(edit state: State, now: Minute, shift_id: Str, until: Minute
   board = state.board(now)
   driver = board.drivers[board.position_of(shift_id)]
   review_offers(edit state, Board { ..board, drivers: [driver] }, board.drivers)
+
+  // Otherwise they could get rid of an offer without declining it, and keep their turn.
+  if must_keep_offer and state.shift(shift_id).live_offer(now) is none { refuse(:offer_pending) }
 }
 
 // The turn of whoever is at the back of the rotation.

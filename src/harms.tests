@@ -74,7 +74,9 @@ fn check_same_places(before: PlainBoard, after: PlainBoard) {
     expect (shift.id, shift.start, shift.declined) == (was.id, was.start, was.declined)
     expect after.is_on_duty(shift) == before.is_on_duty(was)
     if before.open_offer(was) is none { expect shift.offer == was.offer }
-    if shift.until < was.until { expect after.open_offer(shift)?.work == before.open_offer(was)?.work }
+    if shift.until < was.until {
+      expect after.open_offer(shift)?.work == before.open_offer(was)?.work
+    }
   }
 }
 

@@ -472,6 +472,12 @@ fn PlainBoard.change_until(edit self, at: Size, wanted: Int?) {
   }
 
   @shifts[at].until = until
+  if until < was.until
+      and @open_offer(was) is some(offer)
+      and not @could_take(@shifts[at], offer.work) {
+    refuse("offer_pending")
+  }
+
   if until != was.until {
     @seen.increment(if until < was.until { "sooner" } else { "later" })
   }

@@ -702,6 +702,7 @@ test "days go as on the plain board when drivers change when their shifts end" {
   expect seen["sooner"] > 100 and seen["later"] > 100
   expect missing(seen, ["own offer lost", "another's offer lost"]) == []
   expect missing(seen, ["not_signed_in", "bad_shift_end", "work_would_not_fit"]) == []
+  expect seen["offer_pending"] > 30
 }
 
 test "a driver who is far from the garage changes their shift's end as on the plain board" {

@@ -17,6 +17,7 @@ pub table Refusal    | status: u16 | message: error.Sentence {
   not_signed_in      | 409         | "That needs the driver to be signed in."
   cannot_get_back    | 409         | "You couldn't be back at the garage by then."
   already_left       | 409         | "You've already had to leave for the garage, so your shift can't go on after you're due there."
+  offer_pending      | 409         | "You'd lose the offer that you're deciding about. Decline it first."
   offer_gone         | 409         | "That offer isn't open. It may have lapsed or been withdrawn, so ask again."
   nothing_to_release | 409         | "That driver has no work on that run which they can still hand over."
   run_under_way      | 409         | "A standby driver has already started on that run."

@@ -84,11 +84,8 @@ pub fn work_view(state: State, duty: Duty, leaves: Minute) -> WorkView {
 
 pub data OfferView is Json { id: Text, answer_by: Timestamp, work: WorkView }
 
-// A lapsed offer is kept even if its run is canceled, and looks live again if the clock is set
-// back.
-fn offer_view(state: State, stops: Stops, day: Day, offer: Offer) -> OfferView? {
-  run = try state.runs.get(offer.run_id)
-  duty = Duty(offer.run_id, run.timetable, offer.legs)
+fn offer_view(state: State, stops: Stops, day: Day, offer: Offer) -> OfferView {
+  duty = Duty(offer.run_id, state.run(offer.run_id).timetable, offer.legs)
   OfferView {
     id: offer.id,
     answer_by: minutes.timestamp(offer.answer_by),
@@ -122,12 +119,7 @@ pub fn day_view_with(state: State, stops: Stops, now: Minute, id: ShiftId) -> Da
   (shift, day) = (state.shift(id), state.day(id))
   work =
     List.filled_by(day.duties.size, i => work_view(state, day.duties[i], day.leave_by(stops, i)))
-  offer = if shift.live_offer(now) is some(live) {
-    offer_view(state, stops, day, live)
-  } else {
-    none
-  }
-
+  offer = state.pending_offer(now, shift).map(pending => offer_view(state, stops, day, pending))
   DayView {
     driver: driver_view(shift),
     standing: standing_view(state, now, shift),
