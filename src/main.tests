@@ -1486,6 +1486,70 @@ test "a piece keeps a layover that's shorter than a break, or isn't a leg of its
   })
 }
 
+// ## Work that's done
+
+fn move_stop(by: TestClient, name: Str, minutes: Int) -> Reply {
+  by.put("/stops/{name}", json.object().put("minutes_from_garage", minutes).finish())
+}
+
+test "a travel time can grow once a driver has reached their piece, and their journey stays"
+    with scenarios {
+  with_server(() => {
+    (meg, ann) = at_dawn()
+    _ = post_trip(meg, "Central", "05:10", "Central", "06:00")
+    take_work(ann)
+    wait_until(each("05:05", "05:09"))
+    expect refusal(move_stop(meg, "Central", 25)) == "409 work_would_not_fit"
+
+    wait_until(each("05:10", "12:00"))
+    expect move_stop(meg, "Central", 25).status() == 200
+    kill()
+    start([])
+    expect ann.get("/shift").text_at("work.0.leave_by") == at("05:00")
+
+    wait_until("12:01")
+    bo = on_standby(meg, "bo", "18:00")
+    run_id = post_trip(meg, "Central", "13:00", "Central", "14:00")
+    expect meg.get("/runs/{run_id}/cover").text_at("drivers.1.longest.leave_by") == at("12:35")
+    expect answer(ann, ask(ann), "decline").status() == 200
+    expect offered_leave_by(bo) == at("12:35")
+  })
+}
+
+test "a journey that has been made counts toward a break as it did then" with scenarios {
+  with_server(() => {
+    (meg, ann) = at_dawn()
+    _ = post_trip(meg, "Central", "05:30", "Central", "06:00")
+    take_work(ann)
+    wait_until("05:45")
+    expect move_stop(meg, "Central", each(0, 25)).status() == 200
+
+    // Ann has worked since 05:20.
+    (arrives, leave_by) = each(("10:50", some("06:00")), ("10:51", none))
+    _ = post_trip(meg, "Central", "06:00", "Central", arrives)
+    expect offered_leave_by(ann) == leave_by.map(at)
+  })
+}
+
+test "the way back from a piece counts only until a later one has begun" with scenarios {
+  with_server(() => {
+    (meg, ann) = with_ann_at_airport(until: "18:00")
+    _ = post_trip(meg, "Airport", "06:20", "garage", "06:45")
+    take_work(ann)
+
+    // At 06:20 the second run could still be canceled.
+    wait_until(each("06:10", "06:20"))
+    expect refusal(change_until(ann, "06:55")) == "409 work_would_not_fit"
+    expect refusal(move_stop(meg, "Airport", 800)) == "409 work_would_not_fit"
+
+    wait_until(each("06:21", "06:46"))
+    expect change_until(ann, "06:55").text_at("until") == at("06:55")
+    expect move_stop(meg, "Airport", 800).status() == 200
+    expect meg.put("/limits", limits_json(540).replace("780", "105")).status() == 200
+    expect_rested_at(ann, "17:55")
+  })
+}
+
 // Takes a dispatcher and some drivers through every route, for the next test to vary.
 fn set_up_staff(name: Str) -> Customer {
   meg = open_garage()
