@@ -61,6 +61,32 @@ pub fn check_step(before: PlainBoard, step: Step, after: PlainBoard) {
   }
 }
 
+// Nothing is refused for the sake of travel that's over, or that nobody can have to make any more.
+pub fn check_refusal(board: PlainBoard, step: Step, code: Str) {
+  if code != "work_would_not_fit" { return }
+  match step {
+    :move_stop(name, _) => expect board.shifts.any(
+      shift => board.now < shift.until and stops_still_needed(board, shift).has(name)
+    )
+    :change_until(driver, some(until)) => {
+      shift = shift_of(board, driver)
+      is_done = board.held_by(shift).all(work => work.to.at <= board.now)
+      if is_done and board.held_by(shift) == board.day_of(shift) {
+        expect until < board.soonest_back(shift)
+      }
+    }
+    else => {}
+  }
+}
+
+// Where the driver may yet have to travel to or from.
+fn stops_still_needed(board: PlainBoard, shift: PlainShift) -> List<Text> {
+  last_begun = board.held_by(shift).last_where(work => work.from.at < board.now)
+  since = last_begun?.to.at else shift.start
+  to_come = board.day_of(shift).filter(work => since <= work.from.at)
+  to_come.map(work => work.from.stop) + to_come.map(work => work.to.stop) + [last_begun?.to.stop else "garage"]
+}
+
 fn shift_of(board: PlainBoard, driver: Str) -> PlainShift {
   board.shifts[board.find_on_duty(driver) else panic("the step wasn't refused")]
 }

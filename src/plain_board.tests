@@ -178,12 +178,14 @@ pub fn PlainBoard.travel_to(self, work: Work, day: [Work]) -> Int {
   @travel(earlier.max_by(other => other.to.at)?.to.stop else "garage", work.from.stop)
 }
 
-// A new travel time never shortens a journey that has begun, and doesn't change one in vain.
+// A new travel time never shortens a journey that has begun, and doesn't change one that's over or
+// in vain.
 fn PlainBoard.leaves(self, shift: PlainShift, work: Work, day: [Work]) -> Int {
   if work.from == work.to {
     return shift.left_at(work) else panic("a journey in vain has begun")
   }
 
+  if work.from.at <= @now and shift.left_at(work) is some(left) { return left }
   last_minute = work.from.at - @travel_to(work, day)
   min(last_minute, shift.left_at(work) else last_minute)
 }
@@ -206,9 +208,10 @@ pub fn PlainBoard.is_legal(self, shift: PlainShift, work: [Work]) -> Bool {
     leaves = @leaves(shift, piece, work)
 
     // A journey in vain may leave a driver too far out. One who has signed off only goes back from
-    // where they finish.
+    // where they finish, and nobody goes back from a piece once they've begun a later one.
     is_excused = piece.from == piece.to
       or (shift.is_signed_off and work.any(other => piece.to.at < other.to.at))
+      or work.any(other => other.from != other.to and piece.to.at <= other.from.at < @now)
     way_back = if is_excused { 0 } else { @travel(piece.to.stop, "garage") }
     if leaves < shift.start or piece.to.at + way_back > end { return false }
     if shift.rested_from is some(last) and shift.start - last < @limits.min_rest_minutes {

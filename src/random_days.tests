@@ -107,6 +107,7 @@ fn World.apply(edit self, driver: Str, step: Step) {
   perform(edit @state, @plain.now, step) catch error.Error(failure) { refusal = code_of(failure) }
 
   @plain.apply(step) catch refused { expected = refused.code }
+  harms.check_refusal(plain_before, step, refusal)
   expect refusal == expected
   if refusal != "" {
     (@state, @plain) = (before, plain_before)
