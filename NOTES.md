@@ -47,16 +47,19 @@
 
 **Travel**
 - Once a driver has set out for a piece, a new travel time can't make the journey count from any
-  later than that. If the piece is taken back, the journey counts from exactly then.
+  later than that. Once they've reached it, which is in the minute when it starts, or if it's taken
+  back, the journey counts from exactly then.
 - A new travel time applies to a driver's way back until their rest starts, and puts off their rest
   if they'd then be at the garage after their `until`. They're taken to have left as late as the
   last time allowed, so shortening a time and then restoring it can put off their rest too.
 - A shorter travel time can move a driver's minute to leave from the past to now or later, and
   they're then offered work again.
-- A shift that has ended shows its `leave_by` times by the latest travel times.
+- A travel time that changes after a shift has ended may move the `leave_by` times that it shows.
 - A direct time serves both ways, unless each stop gives its own. Without one, travel goes by way of
   the stop `garage`, which always exists. Stops can't be removed.
-- Every piece has to end where its driver could get back in time, even if they have later work.
+- Every piece has to end where its driver could get back in time, until they've begun a later one.
+  That's once the minute of its start has passed, so that it can't be canceled. Setting out for it
+  isn't enough.
 
 **Runs**
 - Each trip starts where the last one ended, so post an empty journey as a trip.
@@ -107,7 +110,7 @@
 
 **Changing `until`**
 - An earlier `until` never takes work back. It's refused unless the driver could be back by then
-  from each of their pieces, even one that's over, and from where they are now.
+  from the last piece that they've begun, from each later one, and from where they are now.
 - Once a driver's minute to leave for the garage has passed, `until` can't move earlier, or past
   when they're due there.
 - A driver whose rest was put off can move `until` later by any amount, and rests from then or from

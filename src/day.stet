@@ -56,8 +56,9 @@ pub type Departures = Map<(RunId, Minute), Minute>
 
 // The duties are in order of their starts. The journeys are to pieces that were taken back after
 // the driver had set out. A driver waits at the garage until the first duty or journey, and after
-// that wherever the last one ended.
+// that wherever the last one ended. What they've reached or begun goes by the minute `as_of`.
 pub data Day {
+  as_of: Minute,
   hours: Hours,
   duties: List<Duty>,
   journeys: List<Journey> = [],
@@ -86,10 +87,15 @@ fn Day.stint(self, stops: Stops, position: Size) -> Stint {
   require position < @duties.size
   claim @counts_duty_as(stops, position, result)
 
-  // After a sign-off nothing more can be taken back, so the only way back is from the last.
+  // The driver may have to go back from here for as long as what follows can be taken back. That
+  // ends once they begin their next duty, or sign off.
   duty = @duties[position]
-  needs_way_back = not @is_signed_off
-    or (position == @duties.size - 1 and @journeys.all(journey => journey.to.at <= duty.from.at))
+  needs_way_back = if @duties.get(position + 1) is some(next) {
+    not @is_signed_off and @as_of <= next.from.at
+  } else {
+    not @is_signed_off or @journeys.all(journey => journey.to.at <= duty.from.at)
+  }
+
   Stint {
     leaves: @leave_by(stops, position),
     on_bus: Span { start: duty.from.at, end: duty.to.at },
@@ -114,7 +120,8 @@ fn insert_in_order(edit stints: List<Stint>, take added: Stint) {
   stints.insert(position, added)
 }
 
-// When the driver has to set out for the duty at this position, or did if that was earlier.
+// When the driver has to set out for the duty at this position, or did if that was earlier or
+// they've reached it.
 pub fn Day.leave_by(self, stops: Stops, position: Size) -> Minute {
   require position < @duties.size
   claim result == @sets_out(stops, position)
@@ -122,7 +129,9 @@ pub fn Day.leave_by(self, stops: Stops, position: Size) -> Minute {
   duty = @duties[position]
   last_minute = @leave_time_at(stops, position, duty)
   if @departures.is_empty() { return last_minute }  // This only saves building the key.
-  min(last_minute, @departures.get((duty.run_id, duty.from.at)) else last_minute)
+  left_at = @departures.get((duty.run_id, duty.from.at)) else return last_minute
+  has_reached = duty.from.at <= @as_of
+  min(left_at, if has_reached { duty.from.at } else { last_minute })
 }
 
 // The travel to the duty at this position, from when the driver sets out.

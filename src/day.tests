@@ -18,6 +18,7 @@ fn duty(from: Str, departs: Int, to: Str, arrives: Int) -> Duty {
 // From 06:00 to 14:00, with a trip to the airport from 09:00 to 10:00.
 fn day() -> Day {
   Day {
+    as_of: hour(6),
     hours: Hours { start: hour(6), end: hour(14), last_end: none },
     duties: [duty("Central", hour(9), "Airport", hour(10))],
   }

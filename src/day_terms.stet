@@ -45,7 +45,8 @@ pub spec fn Day.last_minute_to_leave(self, stops: Stops, done: Int, to: Point) -
   to.at - travel_time(stops, @stop_after(done, to.at), to.stop)
 }
 
-// A new travel time can't make a journey that has begun start later.
+// A new travel time can't make a journey that has begun start later, and doesn't change one that's
+// over.
 pub spec fn Day.sets_out(self, stops: Stops, position: Int) -> Int {
   opaque
 
@@ -54,11 +55,11 @@ pub spec fn Day.sets_out(self, stops: Stops, position: Int) -> Int {
   duty = @duties.get(position) else return @hours.end
   last_minute = @last_minute_to_leave(stops, position, duty.from)
   left_at = @departures.get((duty.run_id, duty.from.at)) else return last_minute
-  min(left_at, last_minute)
+  if @as_of < duty.from.at { min(left_at, last_minute) } else { min(left_at, duty.from.at) }
 }
 
-// When the driver set out, or will. Unlike `sets_out`, a longer travel time doesn't move it once
-// they have.
+// When the driver set out, or will. Unlike `sets_out`, a longer travel time doesn't move it while
+// they're on the way.
 pub spec fn Day.left_at(self, stops: Stops, position: Int) -> Int {
   opaque
 
@@ -86,15 +87,16 @@ spec fn Day.ends_at(self, place: Point) -> Bool {
 
 // ## What the limits ask of a day
 
-// When the driver could be back from a duty. Once they've signed off, that's only asked of their
-// last.
+// When the driver could be back from a duty. That isn't asked once they've begun the next, and
+// after a sign-off it's only asked of their last.
 spec fn Day.is_done_by(self, stops: Stops, position: Int) -> Int {
   opaque
 
   duty = @duties.get(position) else return @hours.start
   has_more = position + 1 < @duties.size
     or any journey in @journeys { duty.from.at < journey.to.at }
-  if @is_signed_off and has_more { return duty.to.at }
+  has_moved_on = @duties.get(position + 1) is some(next) and next.from.at < @as_of
+  if has_moved_on or (@is_signed_off and has_more) { return duty.to.at }
   duty.to.at + travel_time(stops, duty.to.stop, garage_stop)
 }
 

@@ -41,14 +41,14 @@ pub fn put_stop(edit state: State, now: Minute, name: Str, stop: Stop) {
 
 fn makes_someone_late(state: State, now: Minute, old_stops: Stops) -> Bool {
   new_stops = state.garage().stops
-  state.unfinished_shifts(now).any(id => state.day(id).is_made_late(old_stops, new_stops, now))
+  state.unfinished_shifts(now).any(id => state.day(now, id).is_made_late(old_stops, new_stops, now))
 }
 
 // A driver who has left, for a piece or for the garage, did so by the old travel times.
 fn follow_new_travel_times(edit state: State, now: Minute, old_stops: Stops) {
   new_stops = state.garage().stops
   for id in state.shifts_before_rest(now) {
-    (day, was) = (state.day(id), state.shift(id))
+    (day, was) = (state.day(now, id), state.shift(id))
     var shift = copy was
     if now < shift.hours.end { shift.keep_departures(day, old_stops, new_stops, now) }
     shift.follow_new_way_back(day, old_stops, new_stops, now)
@@ -118,7 +118,7 @@ pub fn change_until(edit state: State, now: Minute, shift_id: Str, until: Minute
   var shift = state.shift(shift_id)
   end = shift_end(state.limits, now, shift.hours.start, until)
   must_keep_offer = end < shift.hours.end and state.pending_offer(now, shift) is not none
-  if shift.move_end(state.day(shift_id), state.garage(), now, end) is some(reason) {
+  if shift.move_end(state.day(now, shift_id), state.garage(), now, end) is some(reason) {
     refuse(reason)
   }
 
@@ -261,7 +261,7 @@ fn review_offers(edit state: State, board: Board, drivers: [Standby]) {
 // else can have become able to take a run whole, and trying everyone for each offer is slow.
 fn withdraw_displaced_offers(edit state: State, before: Board, shift_id: Str) {
   now = before.now
-  taker = Standby { id: shift_id, shift: state.shift(shift_id), day: state.day(shift_id) }
+  taker = Standby { id: shift_id, shift: state.shift(shift_id), day: state.day(now, shift_id) }
   board = Board { ..before, drivers: [taker], runs: state.unfinished_runs(now) }
   for driver in before.drivers {
     offer = state.shift(driver.id).live_offer(now) else continue
@@ -292,7 +292,7 @@ pub fn release(edit state: State, now: Minute, shift_id: Str, run_id: Str) {
 
 pub fn sign_off(edit state: State, now: Minute, shift_id: Str) {
   _ = give_up(edit state, now, shift_id, _ => true)
-  (garage, day) = (state.garage(), state.day(shift_id))
+  (garage, day) = (state.garage(), state.day(now, shift_id))
   state.edit_shift(shift_id, shift => shift.sign_off(day, garage.stops, now))
   withdraw_stale_offers(edit state, now)
 }
@@ -315,7 +315,7 @@ pub fn cancel_run(edit state: State, now: Minute, run_id: Str) {
 // Opens what the driver can give up of the chosen duties, and whatever they lose with them. Returns
 // whether anything was opened.
 fn give_up(edit state: State, now: Minute, shift_id: Str, is_chosen: fn(Duty) -> Bool) -> Bool {
-  (garage, day) = (state.garage(), state.day(shift_id))
+  (garage, day) = (state.garage(), state.day(now, shift_id))
   choices = day.duties.map(duty => Choice {
     timetable: state.run(duty.run_id).timetable,
     is_chosen: is_chosen(duty),

@@ -84,7 +84,9 @@ fn stops_still_needed(board: PlainBoard, shift: PlainShift) -> List<Text> {
   last_begun = board.held_by(shift).last_where(work => work.from.at < board.now)
   since = last_begun?.to.at else shift.start
   to_come = board.day_of(shift).filter(work => since <= work.from.at)
-  to_come.map(work => work.from.stop) + to_come.map(work => work.to.stop) + [last_begun?.to.stop else "garage"]
+  to_come.map(work => work.from.stop)
+    + to_come.map(work => work.to.stop)
+    + [last_begun?.to.stop else "garage"]
 }
 
 fn shift_of(board: PlainBoard, driver: Str) -> PlainShift {

@@ -45,7 +45,12 @@ fn any_timetable(edit rng: Rng, trip_count: Int) -> Timetable {
 }
 
 fn any_day(edit rng: Rng, garage: Garage) -> Day {
-  var day = Day { hours: Hours { start: 0, end: 100, last_end: -9 - rng.below(20) }, duties: [] }
+  var day = Day {
+    as_of: 0,
+    hours: Hours { start: 0, end: 100, last_end: -9 - rng.below(20) },
+    duties: [],
+  }
+
   if rng.below(3) == 0 {
     leaves = rng.below(20)
     day.journeys.push(Journey { leaves, to: point(any_stop(edit rng), leaves + 1 + rng.below(4)) })

@@ -162,6 +162,15 @@ pub fn Shift.keep_departures(edit self, day: Day, old_stops: Stops, new_stops: S
     }
   }
 
+  // A journey to a piece that the driver has reached counts just as it did.
+  claim if is_sound {
+    every i, duty in day.duties {
+      if day.sets_out(old_stops, i) < now and duty.from.at <= day.as_of {
+        Day { ..day, departures: @departures }.sets_out(new_stops, i) == day.sets_out(old_stops, i)
+      }
+    }
+  }
+
   for position, duty in day.duties {
     invariant if is_sound {
       every i, held in day.duties {

@@ -167,11 +167,12 @@ fn duties_on(run_id: Str, run: Run, shift_id: Str) -> List<Duty> {
 }
 
 // The day has the shift's hours and journeys, every leg that it holds, and no other work.
-pub spec fn State.has_day(self, shift_id: Str, day: Day) -> Bool {
+pub spec fn State.has_day(self, now: Int, shift_id: Str, day: Day) -> Bool {
   opaque
 
   shift = @shifts.row(shift_id) else return false
-  day.hours == shift.hours
+  day.as_of == now
+    and day.hours == shift.hours
     and day.journeys == shift.journeys
     and identical(day.departures, shift.departures)
     and day.is_signed_off == shift.is_signed_off
@@ -184,13 +185,14 @@ pub spec fn State.has_day(self, shift_id: Str, day: Day) -> Bool {
     }
 }
 
-pub fn State.day(self, shift_id: Str) -> Day {
-  claim @has_day(shift_id, result)
+pub fn State.day(self, now: Minute, shift_id: Str) -> Day {
+  claim @has_day(now, shift_id, result)
 
   var duties = @duties(shift_id)
   duties.sort_by(duty => duty.from.at)
   shift = @shift(shift_id)
   Day {
+    as_of: now,
     hours: shift.hours,
     duties,
     journeys: shift.journeys,
@@ -218,7 +220,7 @@ pub fn State.shifts_before_rest(self, now: Minute) -> List<ShiftId> {
 
 pub fn State.is_everyone_within_limits(self, now: Minute) -> Bool {
   garage = @garage()
-  @unfinished_shifts(now).all(id => @day(id).is_within_limits(garage))
+  @unfinished_shifts(now).all(id => @day(now, id).is_within_limits(garage))
 }
 
 // Nobody who is on duty is overlooked, and each has their own day.
@@ -227,15 +229,15 @@ spec fn State.are_on_duty(self, now: Int, drivers: [Standby]) -> Bool {
     if @shifts.row(id) is some(shift) and not shift.is_signed_off and now < shift.hours.end {
       any driver in drivers { driver.id == id }
     }
-  }) and every driver in drivers { @has_driver(driver) }
+  }) and every driver in drivers { @has_driver(now, driver) }
 }
 
-spec fn State.has_driver(self, driver: Standby) -> Bool {
+spec fn State.has_driver(self, now: Int, driver: Standby) -> Bool {
   opaque
 
   @shifts.row(driver.id) is some(shift)
     and identical(driver.shift, shift)
-    and @has_day(driver.id, driver.day)
+    and @has_day(now, driver.id, driver.day)
 }
 
 fn State.drivers_on_duty(self, now: Minute) -> List<Standby> {
@@ -244,7 +246,7 @@ fn State.drivers_on_duty(self, now: Minute) -> List<Standby> {
   var drivers = List<Standby>()
   ids = @unfinished_shifts(now)
   for done, id in ids {
-    invariant every driver in drivers { @has_driver(driver) }
+    invariant every driver in drivers { @has_driver(now, driver) }
     invariant every i in 0..done {
       if @shifts.row(ids[i]) is some(row) and not row.is_signed_off and now < row.hours.end {
         any driver in drivers { driver.id == ids[i] }
@@ -252,7 +254,7 @@ fn State.drivers_on_duty(self, now: Minute) -> List<Standby> {
     }
 
     shift = @shift(id)
-    if shift.is_on_duty(now) { drivers.push(Standby { id, shift, day: @day(id) }) }
+    if shift.is_on_duty(now) { drivers.push(Standby { id, shift, day: @day(now, id) }) }
   }
 
   drivers
@@ -377,7 +379,7 @@ pub State is saved_state.Stored {
 
     garage = after.garage()
     changed_ids = changed_days(before, after, now)
-    changed = changed_ids.map(id => (id, after.day(id)))
+    changed = changed_ids.map(id => (id, after.day(now, id)))
     tx.guard_rule(
       "nobody is assigned beyond the limits",
       changed.all(((_, day)) => day.is_within_limits(garage)),
@@ -416,14 +418,16 @@ pub State is saved_state.Stored {
     tx.guard_rule("a journey that has begun always stands", changed.all(((id, day)) => {
       if not before.shifts.has(id) { return true }
       stints = day.stints(garage.stops)
-      before.day(id).journeys_begun(old_stops, now).all(journey => counts_journey(stints, journey))
+      before.day(now, id)
+        .journeys_begun(old_stops, now)
+        .all(journey => counts_journey(stints, journey))
     }))
 
     tx.guard_rule(
       "rest never starts before a driver could get back from their last stop",
       (changed_ids + changed_rests(before, after, now)).all(id => {
         leaves = soonest_start_back(before, old_stops, now, id)
-        after.day(id).way_back(garage.stops, leaves).end <= after.shift(id).rest_start()
+        after.day(now, id).way_back(garage.stops, leaves).end <= after.shift(id).rest_start()
       }),
     )
 
@@ -441,7 +445,7 @@ pub State is saved_state.Stored {
       "nobody gets or keeps work that they should already have left for",
       changed.all(((id, day)) => {
         begun = if before.shifts.has(id) {
-          duties_begun(before.day(id), old_stops, now)
+          duties_begun(before.day(now, id), old_stops, now)
         } else {
           []
         }
@@ -521,7 +525,7 @@ fn has_room_for_offer(state: State, garage: Garage, now: Minute, shift_id: Str) 
   shift = state.shifts.get(shift_id) else return true
   offer = shift.live_offer(now) else return true
   run = state.runs.get(offer.run_id) else return false
-  day = state.day(shift_id)
+  day = state.day(now, shift_id)
   day.has_room_for(garage, offer.answer_by, Duty(offer.run_id, run.timetable, offer.legs))
     and day.way_back(garage.stops, offer.answer_by).end <= shift.rest_start()
 }
@@ -529,7 +533,7 @@ fn has_room_for_offer(state: State, garage: Garage, now: Minute, shift_id: Str) 
 // A driver hasn't yet left for the garage, unless they had to so as to be there when expected.
 fn soonest_start_back(before: State, stops: Stops, now: Minute, shift_id: Str) -> Minute {
   shift = before.shifts.get(shift_id) else return now
-  min(now, shift.rest_start() - before.day(shift_id).way_back(stops, now).length())
+  min(now, shift.rest_start() - before.day(now, shift_id).way_back(stops, now).length())
 }
 
 fn has_same_setup(before: State, after: State) -> Bool {

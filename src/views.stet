@@ -116,7 +116,7 @@ pub fn day_view(state: State, now: Minute, id: ShiftId) -> DayView {
 }
 
 pub fn day_view_with(state: State, stops: Stops, now: Minute, id: ShiftId) -> DayView {
-  (shift, day) = (state.shift(id), state.day(id))
+  (shift, day) = (state.shift(id), state.day(now, id))
   work =
     List.filled_by(day.duties.size, i => work_view(state, day.duties[i], day.leave_by(stops, i)))
   offer = state.pending_offer(now, shift).map(pending => offer_view(state, stops, day, pending))
