@@ -629,7 +629,7 @@ test "a lapsed offer of a canceled run stays gone if the clock is set back" with
     expect ask(ann).text_at("offer.answer_by") == at("09:05")
     cancel_at(meg, run_id, "09:06")
 
-    move_clock(-2s)
+    move_clock(each(-2s, -16m))
     expect meg.get("/board").text_at("drivers.0.standing") == "away"
     expect ann.get("/shift").json_at("offer") == "null"
     cover = meg.get("/runs/{post_run(meg, "42", 10, 3)}/cover")
@@ -1547,6 +1547,102 @@ test "the way back from a piece counts only until a later one has begun" with sc
     expect move_stop(meg, "Airport", 800).status() == 200
     expect meg.put("/limits", limits_json(540).replace("780", "105")).status() == 200
     expect_rested_at(ann, "17:55")
+  })
+}
+
+// ## Setting the clock back
+
+fn set_clock(time: Str, and_then: Duration = 1s) {
+  move_clock((parse(at(time)) else panic("not a time")) + and_then - Clock.now())
+}
+
+fn maybe_restart() {
+  if each(false, true) {
+    kill()
+    start([])
+  }
+}
+
+test "while the clock is a little behind the last change, requests go by that change's minute"
+    with scenarios {
+  with_server(() => {
+    (meg, ann) = at_dawn()
+    bo = hire(meg, "bo")
+    _ = send_to_airport(meg, ann)
+    wait_until("05:44")
+    expect ann.post("/shift/sign-off", "").text_at("until") == at("06:25")
+    wait_until("06:26")
+    expect move_stop(meg, "Airport", 50).status() == 200
+
+    set_clock("06:20")
+    maybe_restart()
+    expect meg.get("/board").text_at("from") == at("06:26")
+    expect move_stop(meg, "Zoo", 5).status() == 200
+    expect sign_in_until(bo, "18:00").text_at("from") == at("06:26")
+    wait_until("06:27")
+    expect meg.get("/board").text_at("from") == at("06:27")
+  })
+}
+
+// What the cover list says of each driver, and then what giving the run to the first of them does.
+fn cover_and_assign(meg: TestClient, run_id: Str) -> (List<Text>, Text) {
+  cover = meg.get("/runs/{run_id}/cover")
+  listed = List.filled_by(cover.int_at("drivers.size"), i => {
+    cover.json_at("drivers.{i}.refusal").replace("\"", "")
+  })
+
+  path = "/drivers/{cover.text_at("drivers.0.driver.id")}/assign"
+  reply = meg.post(path, json.object().put("run_id", run_id).finish())
+  (listed, if reply.status() == 200 { "null" } else { reply.text_at("error") })
+}
+
+test "the cover list and assigning go by the last change for 15 minutes, and then by the clock"
+    with scenarios {
+  with_server(() => {
+    (meg, _) = at_dawn()
+    run_id = post_trip(meg, "Central", "06:00", "Central", "07:00")
+    wait_until("05:51")
+    expect move_stop(meg, "Zoo", 5).status() == 200
+
+    (time, code) = each(("05:50", "cannot_reach"), ("05:36", "cannot_reach"), ("05:35", "null"))
+    set_clock(time, and_then: each(1s, 30s, 59s))
+    maybe_restart()
+    expect cover_and_assign(meg, run_id) == ([code], code)
+  })
+}
+
+test "a request that leaves the board as it was doesn't hold back its clock" with scenarios {
+  with_server(() => {
+    (meg, ann) = at_dawn()
+    run_id = post_trip(meg, "Central", "06:00", "Central", "07:00")
+    wait_until("05:51")
+    match each("logs in", "adds an account", "asks in vain", "is refused") {
+      "logs in" => _ = log_in("ann")
+      "adds an account" => expect add_account(meg, "bo", "driver").status() == 201
+      "asks in vain" => expect ask(ann).json_at("offer") == "null"
+      else => expect change_until(ann, "05:00").status() == 400
+    }
+
+    set_clock("05:50", and_then: 30s)
+    expect cover_and_assign(meg, run_id) == (["null"], "null")
+  })
+}
+
+test "a clock that was far ahead can be corrected, and then a driver is listed once"
+    with scenarios {
+  with_server(() => {
+    (meg, ann) = at_dawn()
+    run_id = post_trip(meg, "Central", "06:00", "Central", "07:00")
+    move_clock(24h + 1m)
+    expect ann.post("/shift", "\{}").status() == 201
+
+    set_clock("05:10")
+    expect cover_and_assign(meg, run_id) == (["cannot_reach"], "cannot_reach")
+    expect on_standby(meg, "bo", "18:00").get("/shift").text_at("from") == at("05:10")
+
+    // That was a change, so the board now keeps to its minute.
+    set_clock("05:00")
+    expect meg.get("/board").text_at("from") == at("05:10")
   })
 }
 
