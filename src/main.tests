@@ -1,5 +1,6 @@
 // These tests run the real server on a simulated network, disk and clock.
 import json
+import random
 import tasks
 import time { parse }
 import server/access_test { Customer }
@@ -1643,6 +1644,56 @@ test "a clock that was far ahead can be corrected, and then a driver is listed o
     // That was a change, so the board now keeps to its minute.
     set_clock("05:00")
     expect meg.get("/board").text_at("from") == at("05:10")
+  })
+}
+
+// What the reads that depend on the time show.
+fn Morning.reads(self) -> List<Text> {
+  replies = [@dee.get("/board"), @ann.get("/shift"), @bo.get("/shift"), @get_cover(@long)]
+  replies.map(reply => reply.body)
+}
+
+// Sends one of the requests that can change the board.
+fn Morning.any_write(self, edit rng: random.Rng) -> Reply {
+  (name, driver) = if rng.below(2) == 0 { ("ann", @ann) } else { ("bo", @bo) }
+  (id, run_id) = (@id_of(name), if rng.below(2) == 0 { @short } else { @long })
+  day = driver.get("/shift")
+  offer = "/offers/{if day.json_at("offer") == "null" { "none" } else { day.text_at("offer.id") }}"
+  match rng.below(16) {
+    0 => driver.post("/shift", "\{}")
+    1 => change_until(driver, "{(7 + rng.below(6)).zero_pad(2)}:00")
+    2 => driver.post("{offer}/decline", "")
+    3 => driver.post("/shift/sign-off", "")
+    4 => @dee.post("/drivers/{id}/sign-off", "")
+    5 => @dee.post("/drivers/{id}/release", json.object().put("run_id", run_id).finish())
+    6 => @dee.delete("/runs/{@short}")
+    7 => @dee.post("/runs", run_json("{rng.below(9)}", 6 + rng.below(3), 2))
+    8 => @dee.put("/limits", limits_json(100 + rng.below(400)))
+    9 => move_stop(@dee, "Central", rng.below(30))
+    10 => @assign(name, run_id)
+    11..=13 => driver.post("{offer}/accept", "")
+    else => ask(driver)
+  }
+}
+
+test "no request notices a clock that's up to 15 minutes behind the last change" with scenarios {
+  set_time_limit(2m)
+  with_server(() => {
+    var rng = random.new(u64(each(0..20)))
+    morning = Morning()
+    for round in 0..12 {
+      wait(1m * rng.below(10))
+      expect move_stop(morning.dee, "stop{round}", 5).status() == 200
+      (shown, back) = (morning.reads(), 1m * (1 + rng.below(15)))
+      move_clock(-back)
+      expect morning.reads() == shown
+
+      // A write that went by an earlier minute would take the board back with it.
+      minute = morning.dee.get("/board").text_at("from")
+      for _ in 0..3 { expect morning.any_write(edit rng).status() < 500 }
+      expect morning.dee.get("/board").text_at("from") == minute
+      move_clock(back)
+    }
   })
 }
 

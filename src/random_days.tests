@@ -28,6 +28,7 @@ type World {
   changes_travel: Bool = false,
   gives_by_name: Bool = false,
   changes_until: Bool = false,
+  sets_clock_back: Bool = false,
 }
 
 fn World.new(seed: Int) -> World {
@@ -101,6 +102,12 @@ fn code_of(failure: error.Error) -> Text {
   if failure.code == "" { "{failure.status}" } else { failure.code }
 }
 
+fn expect_rules_kept(before: State, after: State, now: Int, caller: Str, role: Int) {
+  var tx = saved_state.fake_tx(caller, Moment.epoch() + 1m * now, role)
+  saved_state.run_rules(before, after, edit tx)
+  expect tx.broken_rule is none
+}
+
 fn World.apply(edit self, driver: Str, step: Step) {
   (before, plain_before) = (copy @state, copy @plain)
   var refusal = "", expected = ""
@@ -121,9 +128,7 @@ fn World.apply(edit self, driver: Str, step: Step) {
     else => (driver, 1)
   }
 
-  var tx = saved_state.fake_tx(caller, Moment.epoch() + 1m * @plain.now, role)
-  saved_state.run_rules(before, @state, edit tx)
-  expect tx.broken_rule is none
+  expect_rules_kept(before, @state, @plain.now, caller, role)
   @compare()
   harms.check_step(plain_before, step, @plain)
   for was in plain_before.shifts {
@@ -246,7 +251,28 @@ fn World.try_giving(self, shift: PlainShift, work: Work) -> Text? {
   none
 }
 
-// A read may go by an earlier minute than the last change did, if the clock was set back.
+// However far the clock has been set back, the cover list says what assigning would do.
+fn World.check_cover_at(edit self, now: Int) {
+  run = @rng.choice(@plain.runs) else return
+  request = request_for(run.whole())
+  shown = cover_view(@state, now, wanted_by(request)) catch _ { panic("it was refused") }
+  for driver in Set.of(@plain.shifts.map(shift => shift.driver)) {
+    var state = copy @state, refusal: Text? = none
+    perform(edit state, now, :assign(driver, request)) catch error.Error(failure) {
+      refusal = code_of(failure)
+    }
+
+    rows = shown.drivers.filter(row => row.driver.id == driver)
+    expect rows.map(row => row.refusal.map(code => "{code}"))
+      == if refusal == "not_signed_in" { [] } else { [refusal] }
+    if refusal is none {
+      expect_rules_kept(@state, state, now, "dee", 1)
+      @plain.seen.increment("given with the clock set back")
+    }
+  }
+}
+
+// A read may go by an earlier minute than the last change did, if the clock was set far back.
 fn World.check_board_at(self, now: Int) {
   shown = board_view(@state, now, now)
   for day in shown.drivers {
@@ -535,6 +561,7 @@ fn World.step(edit self, driver: Str) {
   if @rng.below(8) == 0 { @apply(driver, @careless_step(driver)) }
   @apply(driver, @likely_step(driver))
   if @rng.below(5) == 0 { @compare_board() }
+  if @sets_clock_back { @check_cover_at(@plain.now - 16 - @rng.below(200)) }
 }
 
 fn World.play_day(edit self) {
@@ -715,4 +742,16 @@ test "a driver who is far from the garage changes their shift's end as on the pl
 
   expect seen["later when late back"] > 10
   expect missing(seen, ["less time to answer", "cannot_get_back", "already_left"]) == []
+}
+
+test "the cover list agrees with assigning when the clock has been set far back" {
+  set_time_limit(5m)
+  seen = play((world, seed) => {
+    world.sets_clock_back = true
+    world.changes_until = seed % 2 == 0
+    world.changes_travel = seed % 3 == 0
+    if seed % 5 == 0 { world.play_day() } else { world.play_short_runs() }
+  })
+
+  expect seen["given with the clock set back"] > 100
 }
