@@ -24,7 +24,8 @@
 11. Only the manager adds a dispatcher.
 12. Every assignment is on the record once, and no entry is ever changed or removed.
 13. Work given by name keeps to the same limits, travel and rules for cuts as work that's accepted.
-14. The cover list never disagrees with what assigning would do at that moment.
+14. The cover list never disagrees with what assigning would do at that moment, even if the clock
+    has been set back.
 15. Nobody but its driver can make a shift end later, and only while on duty. Its start never moves.
 16. Changing `until` never changes the order of the rotation.
 17. An earlier `until` never takes away its driver's live offer. Signing off does.
@@ -43,7 +44,14 @@
   doesn't.
 - A lower `max_shift_minutes` doesn't move the `until` of a driver who is on duty, but their work
   has to fit within it.
-- The clock's seconds are dropped.
+
+**The clock**
+- Its seconds are dropped.
+- The last change to the board is the last to its limits, stops, runs, shifts, offers or record.
+  Logging in, changing an account, a refusal and an ask that changes nothing don't count.
+- Data from before that minute was kept follows the clock until its first change.
+- If the clock is set so far back that two of a driver's shifts haven't ended, the cover list and
+  assigning go by the later one.
 
 **Travel**
 - Once a driver has set out for a piece, a new travel time can't make the journey count from any

@@ -8,7 +8,6 @@ import server/members { Member }
 import server/verbs { Verbs }
 import ./access { Dispatcher, Role }
 import ./dispatch
-import ./minutes
 import ./state { database }
 
 pub fn add_routes(edit router: http.Router<Text>) {
@@ -94,7 +93,7 @@ fn reset_password(caller: Dispatcher, request: Request, id: Str, sent: NewPasswo
 fn disable(caller: Dispatcher, request: Request, id: Str) -> Response {
   database.write(request, caller, (state, tx) => {
     members.disable(edit tx, id, members.as_staff(caller), database)
-    now = minutes.of(tx.now)
+    now = state.begin_change()
     if state.current_shift(now, id) is some(shift_id) {
       dispatch.sign_off(edit state, now, shift_id)
     }

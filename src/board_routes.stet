@@ -27,9 +27,11 @@ pub data BoardView is Json {
 }
 
 fn show(_: SignedIn<Text>, request: Request, wanted: Wanted) -> BoardView {
-  now = minutes.of(Clock.now())
-  from = wanted.from.map(minutes.of) else now
-  database.read(request, state => board_view(state, now, from))
+  clock = Clock.now()
+  database.read(request, state => {
+    now = state.minute_at(clock)
+    board_view(state, now, wanted.from.map(minutes.of) else now)
+  })
 }
 
 pub fn board_view(state: State, now: Minute, from: Minute) -> BoardView {

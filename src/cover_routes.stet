@@ -32,16 +32,20 @@ pub CandidateView is Json { writes_null = true }
 pub data CoverView is Json { drivers: List<CandidateView> }
 
 fn show(_: Dispatcher, request: Request, id: Str, times: Times) -> CoverView {
-  now = minutes.of(Clock.now())
+  clock = Clock.now()
   wanted = Wanted { run_id: id, from: times.from, to: times.to }
-  database.read(request, state => cover_view(state, now, wanted))
+  database.read(request, state => cover_view(state, state.minute_at(clock), wanted))
 }
 
 pub fn cover_view(state: State, now: Minute, wanted: Wanted) -> CoverView {
   (posted, legs) = dispatch.find_work(state, wanted)
   board = state.board(now)
   cover = Cover(board, posted)
-  drivers = board.drivers.map(driver => CandidateView {
+
+  // If the clock was set far back, a driver's earlier shift may not have ended. Work is only ever
+  // given to their latest.
+  listed = board.drivers.filter(driver => state.latest_shift(driver.shift.driver_id) == driver.id)
+  drivers = listed.map(driver => CandidateView {
     driver: views.driver_view(driver.shift),
     standing: views.standing_view(state, now, driver.shift),
     refusal: cover.refusal(driver, legs),
@@ -57,7 +61,7 @@ pub fn cover_view(state: State, now: Minute, wanted: Wanted) -> CoverView {
 // `id` is the driver's account.
 fn assign(caller: Dispatcher, request: Request, id: Str, sent: Wanted) -> Response {
   database.write(request, caller, (state, tx) => {
-    now = minutes.of(tx.now)
+    now = state.begin_change()
     member = tx.members.get(tx.user_id) else panic("a caller is a member")
     shift_id =
       dispatch.assign(edit state, now, Person { id: member.id, name: member.name }, id, sent)

@@ -25,7 +25,7 @@ data ShiftEnd is Json { until: WholeMinute? }
 
 fn sign_in(caller: SignedIn<Text>, request: Request, sent: ShiftEnd) -> Response {
   database.write(request, caller, (state, tx) => {
-    (driver, now, id) = (access.driver(tx), minutes.of(tx.now), tx.new_id())
+    (driver, now, id) = (access.driver(tx), state.begin_change(), tx.new_id())
     dispatch.sign_in(edit state, now, id, driver.id, driver.name, sent.until.map(minutes.of))
     Created(views.day_view(state, now, id)).respond()
   })
@@ -33,7 +33,7 @@ fn sign_in(caller: SignedIn<Text>, request: Request, sent: ShiftEnd) -> Response
 
 fn change_until(caller: SignedIn<Text>, request: Request, sent: ShiftEnd) -> Response {
   database.write(request, caller, (state, tx) => {
-    (now, shift_id) = own_shift(state, tx)
+    (now, shift_id) = own_shift(edit state, tx)
     dispatch.change_until(edit state, now, shift_id, sent.until.map(minutes.of))
     http.json_of(200, views.day_view(state, now, shift_id))
   })
@@ -41,15 +41,15 @@ fn change_until(caller: SignedIn<Text>, request: Request, sent: ShiftEnd) -> Res
 
 // Shows the caller's latest shift, even if it has ended.
 fn show(caller: SignedIn<Text>, request: Request) -> DayView {
-  now = minutes.of(Clock.now())
+  clock = Clock.now()
   database.read(request, state => {
-    views.day_view(state, now, error.found(state.latest_shift(caller.id)))
+    views.day_view(state, state.minute_at(clock), error.found(state.latest_shift(caller.id)))
   })
 }
 
 fn ask(caller: SignedIn<Text>, request: Request) -> Response {
   database.write(request, caller, (state, tx) => {
-    (now, shift_id) = own_shift(state, tx)
+    (now, shift_id) = own_shift(edit state, tx)
     dispatch.ask(edit state, now, shift_id, tx.new_id())
     http.json_of(200, views.day_view(state, now, shift_id))
   })
@@ -57,7 +57,7 @@ fn ask(caller: SignedIn<Text>, request: Request) -> Response {
 
 fn accept(caller: SignedIn<Text>, request: Request, id: Str) -> Response {
   database.write(request, caller, (state, tx) => {
-    (now, shift_id) = own_shift(state, tx)
+    (now, shift_id) = own_shift(edit state, tx)
     dispatch.accept(edit state, now, shift_id, id)
     http.json_of(200, views.day_view(state, now, shift_id))
   })
@@ -65,7 +65,7 @@ fn accept(caller: SignedIn<Text>, request: Request, id: Str) -> Response {
 
 fn decline(caller: SignedIn<Text>, request: Request, id: Str) -> Response {
   database.write(request, caller, (state, tx) => {
-    (now, shift_id) = own_shift(state, tx)
+    (now, shift_id) = own_shift(edit state, tx)
     dispatch.decline(edit state, now, shift_id, id)
     http.json_of(200, views.day_view(state, now, shift_id))
   })
@@ -73,14 +73,14 @@ fn decline(caller: SignedIn<Text>, request: Request, id: Str) -> Response {
 
 fn sign_off(caller: SignedIn<Text>, request: Request) -> Response {
   database.write(request, caller, (state, tx) => {
-    (now, shift_id) = own_shift(state, tx)
+    (now, shift_id) = own_shift(edit state, tx)
     dispatch.sign_off(edit state, now, shift_id)
     http.json_of(200, views.day_view(state, now, shift_id))
   })
 }
 
 // The minute of a change, and the shift of the driver who is making it.
-fn own_shift(state: State, tx: Tx) -> (Minute, ShiftId) {
-  now = minutes.of(tx.now)
+fn own_shift(edit state: State, tx: Tx) -> (Minute, ShiftId) {
+  now = state.begin_change()
   (now, dispatch.shift_on_duty(state, now, access.driver(tx).id))
 }

@@ -6,7 +6,6 @@ import server/verbs { Verbs }
 import ./access { Dispatcher }
 import ./dispatch
 import ./limits { Limits }
-import ./minutes
 import ./state { database }
 import ./stops { Name, Stop, Stops }
 
@@ -30,8 +29,9 @@ fn show(_: SignedIn<Text>, request: Request) -> GarageView {
 }
 
 fn put_limits(caller: Dispatcher, request: Request, limits: Limits) -> Response {
-  database.write(request, caller, (state, tx) => {
-    dispatch.set_limits(edit state, minutes.of(tx.now), limits)
+  database.write(request, caller, (state, _) => {
+    now = state.begin_change()
+    dispatch.set_limits(edit state, now, limits)
     http.json_of(200, limits)
   })
 }
@@ -39,8 +39,9 @@ fn put_limits(caller: Dispatcher, request: Request, limits: Limits) -> Response 
 // Stops are often named for a junction, such as "Main St / 5th Ave".
 fn put_stop(caller: Dispatcher, request: Request, name: WithSlashes, stop: Stop) -> Response {
   stop_name = error.check_field("name", Name.of(name.text), "must be 1 to 60 characters")
-  database.write(request, caller, (state, tx) => {
-    dispatch.put_stop(edit state, minutes.of(tx.now), stop_name, stop)
+  database.write(request, caller, (state, _) => {
+    now = state.begin_change()
+    dispatch.put_stop(edit state, now, stop_name, stop)
     http.json_of(200, stop)
   })
 }

@@ -51,6 +51,7 @@ fn World.new(seed: Int) -> World {
 
 // As the routes do it.
 fn perform(edit state: State, now: Int, step: Step) {
+  state.changed_at = now
   match step {
     :post(run) => {
       timetable = Timetable(run.trips, run.points[1..run.holders.size]) catch _ {
@@ -252,7 +253,8 @@ fn World.try_giving(self, shift: PlainShift, work: Work) -> Text? {
 }
 
 // However far the clock has been set back, the cover list says what assigning would do.
-fn World.check_cover_at(edit self, now: Int) {
+fn World.check_cover_at(edit self, clock: Int) {
+  now = @state.minute_at(Moment.epoch() + 1m * clock)
   run = @rng.choice(@plain.runs) else return
   request = request_for(run.whole())
   shown = cover_view(@state, now, wanted_by(request)) catch _ { panic("it was refused") }

@@ -4,7 +4,6 @@ import server/http { Request, Response }
 import server/verbs { Verbs }
 import ./access { Dispatcher }
 import ./dispatch
-import ./minutes
 import ./state { database }
 import ./views
 
@@ -16,8 +15,8 @@ pub fn add_routes(edit router: http.Router<Text>) {
 data Release is Json { run_id: Text }
 
 fn release(caller: Dispatcher, request: Request, id: Str, sent: Release) -> Response {
-  database.write(request, caller, (state, tx) => {
-    now = minutes.of(tx.now)
+  database.write(request, caller, (state, _) => {
+    now = state.begin_change()
     shift_id = dispatch.shift_on_duty(state, now, id)
     dispatch.release(edit state, now, shift_id, sent.run_id)
     http.json_of(200, views.day_view(state, now, shift_id))
@@ -25,8 +24,8 @@ fn release(caller: Dispatcher, request: Request, id: Str, sent: Release) -> Resp
 }
 
 fn sign_off(caller: Dispatcher, request: Request, id: Str) -> Response {
-  database.write(request, caller, (state, tx) => {
-    now = minutes.of(tx.now)
+  database.write(request, caller, (state, _) => {
+    now = state.begin_change()
     shift_id = dispatch.shift_on_duty(state, now, id)
     dispatch.sign_off(edit state, now, shift_id)
     http.json_of(200, views.day_view(state, now, shift_id))

@@ -38,7 +38,8 @@ fn post(caller: Dispatcher, request: Request, sent: SentRun) -> Response {
   run = sent.to_run()
   database.write(request, caller, (state, tx) => {
     id = tx.new_id()
-    dispatch.post_run(edit state, minutes.of(tx.now), id, run)
+    now = state.begin_change()
+    dispatch.post_run(edit state, now, id, run)
     Created(views.run_view(state, id, run)).respond()
   })
 }
@@ -48,8 +49,9 @@ fn show(_: SignedIn<Text>, request: Request, id: Str) -> RunView {
 }
 
 fn cancel(caller: Dispatcher, request: Request, id: Str) -> Response {
-  database.write(request, caller, (state, tx) => {
-    dispatch.cancel_run(edit state, minutes.of(tx.now), id)
+  database.write(request, caller, (state, _) => {
+    now = state.begin_change()
+    dispatch.cancel_run(edit state, now, id)
     http.empty(204)
   })
 }

@@ -58,11 +58,30 @@ pub type State {
 
   // These are numbered from 0, in the order that they were made.
   pub assignments: store.Table<Int, Assignment, store.InMemory, AssignmentIndexes> = store.Table(),
+
+  // The minute of the last change to any of the above, or of the one that's being made.
+  pub changed_at: Minute = 0,
 }
 
 pub State is store.Tables
 
 pub const database = saved_state.Database<State>.new()
+
+// A clock that's further behind the last change is taken to have been put right.
+const max_minutes_behind = 15
+
+// The minute that a request goes by, when the machine's clock shows this time.
+pub fn State.minute_at(self, clock: Moment) -> Minute {
+  minute = minutes.of(clock)
+  if 0 < @changed_at - minute <= max_minutes_behind { @changed_at } else { minute }
+}
+
+// Returns the minute that a change to the board has to go by. This reads the clock, as a read does.
+// `tx.now` stands still when that goes back a little, so the two could disagree.
+pub fn State.begin_change(edit self) -> Minute {
+  @changed_at = @minute_at(Clock.now())
+  @changed_at
+}
 
 pub fn State.shift(self, id: Str) -> Shift {
   @shifts.get(id) else panic("no shift is ever removed")
@@ -281,11 +300,22 @@ pub fn State.unfinished_runs(self, now: Minute) -> List<Posted> {
 pub State is saved_state.Stored {
   keeps_members = true
 
+  // A request that leaves the board as it was isn't its last change.
+  fn add_to_change(before: State, edit after: State, edit _tx: Tx) {
+    if has_same_board(before, after) { after.changed_at = before.changed_at }
+  }
+
   // This runs after every change, whichever route made it. If a rule is broken, nothing is saved.
   fn rules(before: State, after: State, edit tx: Tx) {
     // A new table won't compile until it's listed here.
-    State { limits: _, stops: _, runs: _, shifts: _, assignments: _ } = after
-    now = minutes.of(tx.now)
+    State { limits: _, stops: _, runs: _, shifts: _, assignments: _, changed_at: now } = after
+
+    // `tx.now` may be up to a minute from what the clock showed.
+    tx.guard_rule(
+      "a change to the board goes by the clock, unless that's just behind the last change",
+      has_same_board(before, after)
+        or [-1m, 0m, 1m].any(off => now == before.minute_at(tx.now + off)),
+    )
 
     kept_setup = tx.keeps_rule(
       "only a dispatcher sets up the garage",
@@ -538,6 +568,13 @@ fn soonest_start_back(before: State, stops: Stops, now: Minute, shift_id: Str) -
 
 fn has_same_setup(before: State, after: State) -> Bool {
   after.limits == before.limits and after.stops.all_changes(before.stops, (_, _, _) => false)
+}
+
+fn has_same_board(before: State, after: State) -> Bool {
+  has_same_setup(before, after)
+    and after.runs.all_changes(before.runs, (_, _, _) => false)
+    and after.shifts.all_changes(before.shifts, (_, _, _) => false)
+    and after.assignments.all_changes(before.assignments, (_, _, _) => false)
 }
 
 fn follows_rest(before: State, shift: Shift) -> Bool {

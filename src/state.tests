@@ -37,9 +37,34 @@ fn broken_rule(role: Int, make_edit: fn(edit State)) -> Text {
 
 fn broken_rule_from(before: State, role: Int, make_edit: fn(edit State)) -> Text {
   var after = copy before, tx = saved_state.fake_tx("ann", Moment.epoch() + 5h, role)
+  after.changed_at = hour(5)
   make_edit(edit after)
   saved_state.run_rules(before, after, edit tx)
   tx.broken_rule.map(rule => "{rule.text()}") else ""
+}
+
+test "a change to the board goes by the clock, unless that's just behind the last change" {
+  rule = "a change to the board goes by the clock, unless that's just behind the last change"
+  (last_change, now, broken) = each(
+    (hour(4), hour(5), ""),
+    (hour(4), hour(4), rule),
+    (hour(4), hour(5, 2), rule),
+    (hour(5, 10), hour(5, 10), ""),
+    (hour(5, 10), hour(5), rule),
+    (hour(5, 20), hour(5), ""),
+    (hour(5, 20), hour(5, 20), rule),
+  )
+
+  before = State { ..starting_state(), changed_at: last_change }
+  expect broken_rule_from(before, dispatcher, state => {
+    state.changed_at = now
+    match each("limits", "stops", "runs", "shifts") {
+      "limits" => state.limits.max_driving_minutes += 1
+      "stops" => state.stops.put("Zoo", Stop { minutes_from_garage: 5 })
+      "runs" => state.runs.put("42", Run("42", hourly_loop(7, 8)))
+      else => state.edit_shift("ann", shift => shift.turn += 1)
+    }
+  }) == broken
 }
 
 test "only a dispatcher sets up the garage" {
