@@ -1,0 +1,79 @@
+// 300 drivers have each driven 60 pieces, and ask among 300 of the largest runs, none of which
+// anyone can take whole. The store stops a change after about a second, so this fails if an ask
+// takes half of that. The server's clock can't be moved from here, so this calls what its route
+// does.
+import /src/dispatch
+import /src/limits { Hours, usual_limits }
+import /src/run { Run }
+import /src/shift { Shift }
+import /src/state { State }
+import /src/stops { Stop }
+import /src/timetable { Point, Timetable, Trip }
+
+const stop_count = 500
+const driver_count = 300
+const run_count = 300
+
+// The drivers signed in at minute 0, and have driven from minute 10 until now.
+const now = 250
+
+fn stop_name(number: Int) -> Text { "{number % stop_count}".pad_start(60, 'S') }
+
+fn add_stops(edit state: State) {
+  for number in 0..stop_count {
+    var stop = Stop { minutes_from_garage: 10 }
+    for other in max(number - 50, 0)..number { stop.minutes_to[stop_name(other)] = 5 }
+    state.stops.put(stop_name(number), stop)
+  }
+}
+
+fn add_busy_driver(edit state: State, id: Str, turn: Int) {
+  hours = Hours { start: 0, end: 780, last_end: none }
+  state.shifts.put(id, Shift { driver_id: id, driver_name: id, hours, turn })
+  for number in 0..60 {
+    (stop, at) = (stop_name(stop_count - 1), 10 + 4 * number)
+    trip = Trip { name: "loop", from: Point { stop, at }, to: Point { stop, at: at + 4 } }
+    var run = Run("done", Timetable([trip], []))
+    run.set_holder(run.timetable.whole(), id)
+    state.runs.put("{id} {number}", run)
+  }
+}
+
+// From minute 300 to 698, with 100 trips of two minutes and 48 handovers.
+fn largest_run(number: Int) -> Run {
+  trips = List.filled_by(100, i => Trip {
+    name: stop_name(i),
+    from: Point { stop: stop_name(number + i), at: now + 50 + 4 * i },
+    to: Point { stop: stop_name(number + i + 1), at: now + 52 + 4 * i },
+  })
+
+  Run("{number}", Timetable(trips, List.filled_by(48, i => trips[2 * i + 2].from)))
+}
+
+fn crowded_board() -> State {
+  var state = State {}
+  add_stops(edit state)
+  for number in 0..driver_count { add_busy_driver(edit state, "driver {number}", number) }
+  for number in 0..run_count { state.runs.put("run {number}", largest_run(number)) }
+  state
+}
+
+// Returns how long it took the driver to be offered a piece.
+fn ask(edit state: State, id: Str) -> Duration {
+  began = Clock.monotonic()
+  dispatch.ask(edit state, now, id, "offer")
+  took = Clock.monotonic() - began
+  offer = state.shift(id).offer else panic("a piece should fit")
+  if offer.legs == state.run(offer.run_id).timetable.whole() { panic("no run should fit whole") }
+  took
+}
+
+// Twenty drivers ask, one at a time. The middle time counts, since other scripts run beside this.
+fn time_asks(name: Str, take state: State) {
+  // allow(lost-edit): only the times are wanted.
+  times = List.filled_by(20, number => ask(edit state, "driver {number}")).sorted()
+  Console.print("{name}: usually {times[10]}, and at most {times[19]}")
+  if times[10] > 500ms { panic("that's too near the store's limit") }
+}
+
+fn main() { time_asks("no break in the run", crowded_board()) }
