@@ -3,12 +3,12 @@
 // takes half of that. The server's clock can't be moved from here, so this calls what its route
 // does.
 import /src/dispatch
-import /src/limits { Hours, usual_limits }
+import /src/limits { Hours, Limits, usual_limits }
 import /src/run { Run }
-import /src/shift { Shift }
+import /src/shift { Offer, Shift }
 import /src/state { State }
 import /src/stops { Stop }
-import /src/timetable { Point, Timetable, Trip }
+import /src/timetable { Legs, Point, Timetable, Trip }
 
 const stop_count = 500
 const driver_count = 300
@@ -76,4 +76,61 @@ fn time_asks(name: Str, take state: State) {
   if times[10] > 500ms { panic("that's too near the store's limit") }
 }
 
-fn main() { time_asks("no break in the run", crowded_board()) }
+// Each run only just fits these. With it, a driver would work from minute 0 to 698 without a break.
+const snug_limits: Limits = Limits {
+  ..usual_limits,
+  max_driving_minutes: 440,
+  max_minutes_without_break: 698,
+  min_break_minutes: 120,
+}
+
+// Swaps seven of the runs for ones at the garage, and gives each driver a minute of those.
+fn with_later_pieces(take state: State, starts: Int) -> State {
+  state.limits.max_driving_minutes += 1
+  points = List.filled_by(50, i => Point { stop: "garage", at: starts + i })
+  trips = List.filled_by(49, i => Trip { name: "later", from: points[i], to: points[i + 1] })
+  for number in 0..7 {
+    state.runs.put("run {number}", Run("{number}", Timetable(trips, points[1..49])))
+  }
+
+  for number in 0..driver_count {
+    legs = Legs { from: number % 49, to: number % 49 + 1 }
+    state.set_holder("run {number / 49}", legs, "driver {number}")
+  }
+
+  state
+}
+
+// Everyone but those who will ask is deciding about a piece, which each ask has to check again.
+fn with_offers(take state: State) -> State {
+  for number in 20..driver_count {
+    legs = Legs { from: 0, to: 1 }
+    offer = Offer { id: "earlier", run_id: "run {number}", legs, answer_by: now + 5 }
+    state.edit_shift("driver {number}", shift => shift.offer = offer)
+  }
+
+  state
+}
+
+fn with_limits(take state: State, limits: Limits) -> State {
+  state.limits = limits
+  state
+}
+
+// There's a board for each reason that nobody can take a run whole.
+fn main() {
+  state = crowded_board()
+  time_asks("no break in the run", copy state)
+  time_asks("many offers", with_offers(copy state))
+  for (name, limits) in [
+    ("too much driving", Limits { ..snug_limits, max_driving_minutes: 439 }),
+    ("no break since earlier work", Limits { ..snug_limits, max_minutes_without_break: 697 }),
+    ("no way back", Limits { ..snug_limits, max_shift_minutes: 707 }),
+  ] {
+    time_asks(name, with_limits(copy state, limits))
+  }
+
+  snug = with_limits(state, snug_limits)
+  time_asks("a clash with later work", with_later_pieces(copy snug, 600))
+  time_asks("no break before later work", with_later_pieces(snug, 710))
+}
