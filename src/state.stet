@@ -59,8 +59,8 @@ pub type State {
   // These are numbered from 0, in the order that they were made.
   pub assignments: store.Table<Int, Assignment, store.InMemory, AssignmentIndexes> = store.Table(),
 
-  // The minute of the last change to any of the above, or of the one that's being made.
-  pub changed_at: Minute = 0,
+  pub changed_at: Minute = 0,  // the minute of the last change to any of the above
+  pub writing_at: Minute = 0,  // the minute that this write goes by, though it may change nothing
 }
 
 pub State is store.Tables
@@ -79,8 +79,8 @@ pub fn State.minute_at(self, clock: Moment) -> Minute {
 // Returns the minute that a change to the board has to go by. This reads the clock, as a read does.
 // `tx.now` stands still when that goes back a little, so the two could disagree.
 pub fn State.begin_change(edit self) -> Minute {
-  @changed_at = @minute_at(Clock.now())
-  @changed_at
+  @writing_at = @minute_at(Clock.now())
+  @writing_at
 }
 
 pub fn State.shift(self, id: Str) -> Shift {
@@ -302,13 +302,21 @@ pub State is saved_state.Stored {
 
   // A request that leaves the board as it was isn't its last change.
   fn add_to_change(before: State, edit after: State, edit _tx: Tx) {
-    if has_same_board(before, after) { after.changed_at = before.changed_at }
+    if not has_same_board(before, after) { after.changed_at = after.writing_at }
   }
 
   // This runs after every change, whichever route made it. If a rule is broken, nothing is saved.
   fn rules(before: State, after: State, edit tx: Tx) {
     // A new table won't compile until it's listed here.
-    State { limits: _, stops: _, runs: _, shifts: _, assignments: _, changed_at: now } = after
+    State {
+      limits: _,
+      stops: _,
+      runs: _,
+      shifts: _,
+      assignments: _,
+      changed_at: _,
+      writing_at: now,
+    } = after
 
     // `tx.now` may be up to a minute from what the clock showed.
     tx.guard_rule(
