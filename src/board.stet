@@ -47,9 +47,13 @@ pub spec fn Board.could_go_whole(self, posted: Posted) -> Bool {
 pub fn Board.can_take(self, driver: Standby, posted: Posted, legs: Legs) -> Bool {
   claim result == @could_work(driver, posted, legs)
 
-  not driver.shift.declined.has(posted.id)
-    and posted.run.is_open(legs)
-    and driver.day.has_room_for(@garage, @now, posted.duty(legs))
+  posted.run.is_open(legs) and @can_do(driver, posted.duty(legs))
+}
+
+// The same for legs that are open. A loop over the drivers only has to work out their duty once.
+fn Board.can_do(self, driver: Standby, duty: Duty) -> Bool {
+  not driver.shift.declined.has(duty.run_id)
+    and driver.day.has_room_for(@garage, @now, duty)
     and @now <= driver.shift.time_to_leave(driver.day, @garage.stops)
 }
 
@@ -57,9 +61,11 @@ pub fn Board.can_take(self, driver: Standby, posted: Posted, legs: Legs) -> Bool
 pub fn Board.has_driver_for_whole(self, posted: Posted) -> Bool {
   claim result == @could_go_whole(posted)
 
-  @drivers.any(driver => {
-    driver.shift.standing(@now) is :ready | :deciding and @can_take(driver, posted, posted.whole())
-  })
+  if not posted.run.is_open(posted.whole()) { return false }
+  duty = posted.duty(posted.whole())
+  @drivers.any(
+    driver => driver.shift.standing(@now) is :ready | :deciding and @can_do(driver, duty)
+  )
 }
 
 // However the limits are worded, a short run is never cut while an idle driver has time for it.
@@ -232,8 +238,10 @@ fn Board.next_in_rotation(self, posted: Posted, is_free: [Bool]) -> Size? {
     not (is_free[ahead] and @could_work(@drivers[ahead], posted, posted.whole()))
   }
 
+  if not posted.run.is_open(posted.whole()) { return none }
+  duty = posted.duty(posted.whole())
   for position, driver in @drivers {
-    if is_free[position] and @can_take(driver, posted, posted.whole()) { return position }
+    if is_free[position] and @can_do(driver, duty) { return position }
   }
 
   none

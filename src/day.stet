@@ -5,9 +5,10 @@ import ./limits {
 import ./minutes { Minute, Span, are_in_order }
 import ./run { RunId }
 import ./stops { Stops, garage_stop, travel_minutes, travel_time }
+import ./stretch { Stretch }
 import ./timetable { Legs, Point, Timetable }
 
-part day_terms, proofs/day
+part day_glance, day_terms, proofs/day
 
 pub data Garage { limits: Limits, stops: Stops }
 
@@ -87,22 +88,25 @@ fn Day.stint(self, stops: Stops, position: Size) -> Stint {
   require position < @duties.size
   claim @counts_duty_as(stops, position, result)
 
-  // The driver may have to go back from here for as long as what follows can be taken back. That
-  // ends once they begin their next duty, or sign off.
   duty = @duties[position]
-  needs_way_back = if @duties.get(position + 1) is some(next) {
-    not @is_signed_off and @as_of <= next.from.at
-  } else {
-    not @is_signed_off or @journeys.all(journey => journey.to.at <= duty.from.at)
-  }
-
   Stint {
     leaves: @leave_by(stops, position),
     on_bus: Span { start: duty.from.at, end: duty.to.at },
     driving: duty.driving,
-    back_by: duty.to.at
-      + if needs_way_back { travel_minutes(stops, duty.to.stop, garage_stop) } else { 0 },
+    back_by: @back_by(stops, duty, position + 1),
   }
+}
+
+// The driver may have to go back from a duty for as long as what follows it can be taken back. That
+// ends once they begin the duty at the position `next`, or sign off.
+fn Day.back_by(self, stops: Stops, duty: Duty, next: Size) -> Int {
+  needs_way_back = if @duties.get(next) is some(later) {
+    not @is_signed_off and @as_of <= later.from.at
+  } else {
+    not @is_signed_off or @journeys.all(journey => journey.to.at <= duty.from.at)
+  }
+
+  duty.to.at + if needs_way_back { travel_minutes(stops, duty.to.stop, garage_stop) } else { 0 }
 }
 
 fn insert_in_order(edit stints: List<Stint>, take added: Stint) {
@@ -127,7 +131,11 @@ pub fn Day.leave_by(self, stops: Stops, position: Size) -> Minute {
   claim result == @sets_out(stops, position)
 
   duty = @duties[position]
-  last_minute = @leave_time_at(stops, position, duty)
+  @allow_for_departure(duty, @leave_time_at(stops, position, duty))
+}
+
+// The same, given the last minute to leave by the current travel times.
+fn Day.allow_for_departure(self, duty: Duty, last_minute: Minute) -> Minute {
   if @departures.is_empty() { return last_minute }  // This only saves building the key.
   left_at = @departures.get((duty.run_id, duty.from.at)) else return last_minute
   has_reached = duty.from.at <= @as_of
@@ -166,12 +174,27 @@ fn Day.leave_time_at(self, stops: Stops, position: Size, duty: Duty) -> Minute {
   require position <= @duties.size
   claim result == @last_minute_to_leave(stops, position, duty.from)
 
-  var stop: Str = garage_stop, since = @hours.start
-  if position > 0 {
-    (stop, since) = (@duties[position - 1].to.stop, @duties[position - 1].to.at)
+  if position == 0 {
+    return @leave_time_from(stops, garage_stop, @hours.start, duty)
   }
 
-  spec (first_stop, free_from) = (stop, since)
+  previous = @duties[position - 1].to
+  @leave_time_from(stops, previous.stop, previous.at, duty)
+}
+
+// The last minute to set out for a duty, from a stop or from wherever a later journey ended.
+fn Day.leave_time_from(
+  self,
+  stops: Stops,
+  first_stop: Str,
+  free_from: Minute,
+  duty: Duty,
+) -> Minute {
+  claim result
+    == duty.from.at
+      - travel_time(stops, @stop_since(first_stop, free_from, duty.from.at), duty.from.stop)
+
+  var stop = first_stop, since = free_from
   spec var latest: Int? = none
   for at, journey in @journeys {
     invariant every i in 0..at { not (since < @journeys[i].to.at <= duty.from.at) }
@@ -326,7 +349,11 @@ pub fn Day.has_room_for(self, garage: Garage, now: Minute, duty: Duty) -> Bool {
   // Nobody is turned away for any other reason.
   claim if @can_reach(garage.stops, now, duty) and @plus(duty).keeps_to(garage) { result }
 
-  @is_in_reach(garage.stops, now, duty) and @plus(duty).is_within_limits(garage)
+  // The first two only save time.
+  now <= duty.from.at
+    and not @rules_out_at_a_glance(garage, duty)
+    and @is_in_reach(garage.stops, now, duty)
+    and @plus(duty).is_within_limits(garage)
 }
 
 // The first point at which the driver can stop doing a duty that follows this day's others. If

@@ -27,14 +27,17 @@ pub spec fn Day.is_in_order(self) -> Bool {
 // Where the board last sent the driver, once they've done this many duties and it's this minute.
 spec fn Day.stop_after(self, done: Int, minute: Int) -> Str {
   previous = @duties.get(done - 1)
-  free_from = previous?.to.at else @hours.start
+  @stop_since(previous?.to.stop else garage_stop, previous?.to.at else @hours.start, minute)
+}
+
+// The same for a driver who was at this stop when they were last free.
+spec fn Day.stop_since(self, stop: Str, free_from: Int, minute: Int) -> Str {
   latest = @journeys.find_where(journey => {
     free_from < journey.to.at <= minute
       and every other in @journeys { not (journey.to.at < other.to.at <= minute) }
   })
 
-  if latest is some(at) { return @journeys[at].to.stop }
-  if previous is some(duty) { duty.to.stop } else { garage_stop }
+  if latest is some(at) { @journeys[at].to.stop } else { stop }
 }
 
 pub spec fn Day.last_minute_to_leave(self, stops: Stops, done: Int, to: Point) -> Int {

@@ -1,9 +1,10 @@
 // The search for a piece that fits into a driver's day. `Day.has_room_for` has the last word, but
 // goes through the whole day each time. This has to agree with it, in a few steps for each piece.
 import ./day { Day, Duty, Garage }
-import ./limits { Limits, spells_of_work }
+import ./limits { spells_of_work }
 import ./minutes { Minute, Span }
 import ./stops { garage_stop, travel_minutes }
+import ./stretch { Stretch }
 import ./timetable { Legs, Timetable }
 
 // What a day leaves for one more piece. `spells` is its work, in order.
@@ -114,20 +115,4 @@ fn Room.first_stretch_from(self, minute: Minute) -> Stretch {
   }
 
   stretch
-}
-
-// The work since the last break, and whether it or any before it went on for too long.
-type Stretch { start: Int = 0, end: Int = 0, is_too_long: Bool = false }
-
-fn Stretch.is_empty(self) -> Bool { @start == @end }
-
-fn Stretch.has_break_before(self, limits: Limits, minute: Int) -> Bool {
-  minute - @end >= limits.min_break_minutes
-}
-
-fn Stretch.add(edit self, limits: Limits, start: Int, end: Int) {
-  if start == end { return }
-  if @is_empty() or @has_break_before(limits, start) { @start = start }
-  @end = end
-  if @end - @start > limits.max_minutes_without_break { @is_too_long = true }
 }

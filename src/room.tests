@@ -2,7 +2,7 @@
 // each limit.
 import random { Rng }
 import ./day { Journey }
-import ./limits { Hours }
+import ./limits { Hours, Limits }
 import ./samples { point, trip }
 import ./stops { Stop }
 import ./timetable { Point, Trip }

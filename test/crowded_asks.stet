@@ -1,6 +1,5 @@
 // 300 drivers have each driven 60 pieces, and ask among 300 of the largest runs, none of which
-// anyone can take whole. The store stops a change after about a second, so this fails if an ask
-// takes half of that. The server's clock can't be moved from here, so this calls what its route
+// anyone can take whole. The server's clock can't be moved from here, so this calls what its route
 // does.
 import /src/dispatch
 import /src/limits { Hours, Limits, usual_limits }
@@ -13,6 +12,10 @@ import /src/timetable { Legs, Point, Timetable, Trip }
 const stop_count = 500
 const driver_count = 300
 const run_count = 300
+
+// The store stops a change after about a second. A script is built to run slower than the server,
+// so an ask is compared with reading the board. One that's near that limit takes 40 times as long.
+const max_boards_per_ask = 30
 
 // The drivers signed in at minute 0, and have driven from minute 10 until now.
 const now = 250
@@ -68,12 +71,25 @@ fn ask(edit state: State, id: Str) -> Duration {
   took
 }
 
+fn time_board(state: State) -> Duration {
+  began = Clock.monotonic()
+  if state.board(now).drivers.size != driver_count { panic("everyone should be on duty") }
+  Clock.monotonic() - began
+}
+
 // Twenty drivers ask, one at a time. The middle time counts, since other scripts run beside this.
 fn time_asks(name: Str, take state: State) {
-  // allow(lost-edit): only the times are wanted.
-  times = List.filled_by(20, number => ask(edit state, "driver {number}")).sorted()
-  Console.print("{name}: usually {times[10]}, and at most {times[19]}")
-  if times[10] > 500ms { panic("that's too near the store's limit") }
+  var asks = List<Duration>(), boards = List<Duration>()
+  for number in 0..20 {
+    // allow(lost-edit): only the times are wanted.
+    asks.push(ask(edit state, "driver {number}"))
+    boards.push(time_board(state))
+  }
+
+  asks.sort()
+  boards.sort()
+  Console.print("{name}: usually {asks[10]}, at most {asks[19]}, and {boards[10]} for the board")
+  if asks[10] > boards[10] * max_boards_per_ask { panic("that's too near the store's limit") }
 }
 
 // Each run only just fits these. With it, a driver would work from minute 0 to 698 without a break.
