@@ -71,11 +71,7 @@ fn add_driving(edit stretch: Stretch, garage: Garage, duty: Duty, day: ProofOnly
   spec is_sound = day.has_stretch(garage, old stretch) and day.duties.has(duty)
   claim if is_sound { day.has_stretch(garage, stretch) }
 
-  for span in duty.driving {
-    invariant if is_sound { day.has_stretch(garage, stretch) }
-
-    add_work(edit stretch, garage, span.start, span.end, day)
-  }
+  for span in duty.driving { add_work(edit stretch, garage, span.start, span.end, day) }
 }
 
 fn add_work(
