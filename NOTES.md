@@ -2,9 +2,9 @@
 
 ## Open questions about the spec
 
-- Should a driver who has already had to leave for the garage be able to stay on, and take work from
-  there? For now they're refused. A later `until` would put them back at the stop that they left,
-  against rule 10, and the board has no rule for breaks in a way back that's followed by more work.
+- Should a driver be able to shed the offer of a piece by staying on? A later `until` withdraws it
+  if they can then take the whole run. They then have no live offer, so they can change `until` back
+  and be offered the piece afresh, again and again. For now that's allowed.
 
 ## Rules that must always hold
 
