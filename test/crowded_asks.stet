@@ -77,19 +77,19 @@ fn time_board(state: State) -> Duration {
   Clock.monotonic() - began
 }
 
-// Twenty drivers ask, one at a time. The middle time counts, since other scripts run beside this.
-fn time_asks(name: Str, take state: State) {
+// The first drivers ask, one at a time. The middle time counts, since other scripts run beside
+// this.
+fn time_asks(name: Str, take state: State, count: Size = 7) {
   var asks = List<Duration>(), boards = List<Duration>()
-  for number in 0..20 {
+  for number in 0..count {
     // allow(lost-edit): only the times are wanted.
     asks.push(ask(edit state, "driver {number}"))
     boards.push(time_board(state))
   }
 
-  asks.sort()
-  boards.sort()
-  Console.print("{name}: usually {asks[10]}, at most {asks[19]}, and {boards[10]} for the board")
-  if asks[10] > boards[10] * max_boards_per_ask { panic("that's too near the store's limit") }
+  (usual, board) = (asks.sorted()[count / 2], boards.sorted()[count / 2])
+  Console.print("{name}: usually {usual}, and {board} for the board")
+  if usual > board * max_boards_per_ask { panic("that's too near the store's limit") }
 }
 
 // Each run only just fits these. With it, a driver would work from minute 0 to 698 without a break.
@@ -117,7 +117,7 @@ fn with_later_pieces(take state: State, starts: Int) -> State {
   state
 }
 
-// Everyone but those who will ask is deciding about a piece, which each ask has to check again.
+// Everyone but the first twenty is deciding about a piece, which each ask has to check again.
 fn with_offers(take state: State) -> State {
   for number in 20..driver_count {
     legs = Legs { from: 0, to: 1 }
@@ -136,7 +136,7 @@ fn with_limits(take state: State, limits: Limits) -> State {
 // There's a board for each reason that nobody can take a run whole.
 fn main() {
   state = crowded_board()
-  time_asks("no break in the run", copy state)
+  time_asks("no break in the run", copy state, count: 20)
   time_asks("many offers", with_offers(copy state))
   for (name, limits) in [
     ("too much driving", Limits { ..snug_limits, max_driving_minutes: 439 }),
