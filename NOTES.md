@@ -1,11 +1,5 @@
 # Notes
 
-## Open questions about the spec
-
-- Should a driver be able to shed the offer of a piece by staying on? A later `until` withdraws it
-  if they can then take the whole run. They then have no live offer, so they can change `until` back
-  and be offered the piece afresh, again and again. For now that's allowed.
-
 ## Rules that must always hold
 
 1. Every minute of a run is in exactly one of its pieces, covered or not.
