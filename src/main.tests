@@ -2,18 +2,18 @@
 import json
 import random
 import tasks
-import time { parse }
 import server/access_test { Customer }
 import server/request_search
 import server/scenarios { Reply, TestClient, anonymous, as_user, kill, move_clock, start, wait }
+import ./scenes/helpers/replies { offered_work, record, refusal, time_at, unserved }
+import ./scenes/helpers/requests {
+  add_account, answer, ask, cancel_at, change_until, expect_rested_at, hire, limits_json, log_in,
+  maybe_restart, move_stop, offered_leave_by, on_standby, sign_in_until, take_work,
+}
+import ./scenes/helpers/times { at, set_clock, wait_until }
 
 fn with_server(scene: fn()) {
   scenarios.run(main, settings: ["MANAGER_NAME=meg", "MANAGER_PASSWORD=meg password"], scene)
-}
-
-fn log_in(name: Str) -> TestClient {
-  as_user(name)
-    .with_login(anonymous().post("/login", "name={name}&password={name}+password", :form))
 }
 
 test "a stop survives a crash, and a direct time has to name another stop" with scenarios {
@@ -40,16 +40,6 @@ test "a stop's name can have a slash, but can't be blank" with scenarios {
     expect meg.get("/garage").int_at("stops.Main / 5th.minutes_from_garage") == 10
     expect meg.put("/stops/%20", `{"minutes_from_garage":10}`).status() == 400
   })
-}
-
-fn add_account(by: TestClient, name: Str, role: Str) -> Reply {
-  account = json.object().put("name", name).put("password", "{name} password").put("role", role)
-  by.post("/accounts", account.finish())
-}
-
-fn hire(by: TestClient, name: Str, role: Str = "driver") -> TestClient {
-  expect add_account(by, name, role).status() == 201
-  log_in(name)
 }
 
 test "dispatchers add accounts, and drivers can't" with scenarios {
@@ -101,9 +91,6 @@ test "an account is disabled, or its password reset, only by someone of a higher
   })
 }
 
-// A scene begins just after 09:00 on this day.
-fn at(time: Str) -> Text { "2027-03-01T{time}:00Z" }
-
 fn point_json(stop: Str, time: Str) -> Text {
   json.object().put("stop", stop).put("at", at(time)).finish()
 }
@@ -127,16 +114,6 @@ fn open_garage() -> TestClient {
   meg = log_in("meg")
   expect meg.put("/stops/Central", `{"minutes_from_garage":10}`).status() == 200
   meg
-}
-
-fn limits_json(max_driving: Int) -> Text {
-  json.object()
-    .put("max_driving_minutes", max_driving)
-    .put("max_minutes_without_break", 330)
-    .put("min_break_minutes", 30)
-    .put("max_shift_minutes", 780)
-    .put("min_rest_minutes", 660)
-    .finish()
 }
 
 test "a dispatcher sets the limits, and everyone can read them" with scenarios {
@@ -181,10 +158,6 @@ test "a run that can't be right is refused" with scenarios {
   })
 }
 
-fn sign_in_until(driver: TestClient, time: Str) -> Reply {
-  driver.post("/shift", json.object().put("until", at(time)).finish())
-}
-
 test "a driver signs in once, for no longer than the limits allow" with scenarios {
   with_server(() => {
     meg = open_garage()
@@ -211,17 +184,9 @@ test "a driver rests between shifts" with scenarios {
   })
 }
 
-fn on_standby(meg: TestClient, name: Str, until: Str = "22:00") -> TestClient {
-  driver = hire(meg, name)
-  expect sign_in_until(driver, until).status() == 201
-  driver
-}
-
 fn post_run(meg: TestClient, name: Str, first_hour: Int, hours: Int) -> Text {
   meg.post("/runs", run_json(name, first_hour, hours)).text_at("id")
 }
-
-fn ask(driver: TestClient) -> Reply { driver.post("/shift/ask", "") }
 
 test "a driver who asks for work is told what it is, and when to set out" with scenarios {
   with_server(() => {
@@ -250,10 +215,6 @@ test "a run at the end of the calendar doesn't stop drivers from getting other w
     _ = post_run(meg, "41", 10, 8)
     expect ask(ann).text_at("offer.work.run_name") == "41"
   })
-}
-
-fn answer(driver: TestClient, day: Reply, choice: Str) -> Reply {
-  driver.post("/offers/{day.text_at("offer.id")}/{choice}", "")
 }
 
 test "an accepted run is in its driver's day, and a declined one goes to the next" with scenarios {
@@ -325,13 +286,6 @@ test "disabling a driver uncovers their run, and canceling a run frees its drive
   })
 }
 
-fn unserved(board: Reply) -> List<Text> {
-  List.filled_by(board.int_at("unserved_trips.size"), i => {
-    path = "unserved_trips.{i}"
-    "{board.text_at("{path}.run_name")} {board.text_at("{path}.trip.name")}"
-  })
-}
-
 test "the board shows each driver's day, and the trips that will go unserved" with scenarios {
   with_server(() => {
     meg = open_garage()
@@ -363,17 +317,6 @@ test "the board shows each driver's day, and the trips that will go unserved" wi
   })
 }
 
-// Asks for work, and accepts whatever is offered.
-fn take_work(driver: TestClient) {
-  day = ask(driver)
-  if day.json_at("offer") != "null" { expect answer(driver, day, "accept").status() == 200 }
-}
-
-// The extra second keeps the next request clear of the minute before.
-fn wait_until(time: Str, early_by: Duration = 0s) {
-  wait((parse(at(time)) else panic("not a time")) + 1s - early_by - Clock.now())
-}
-
 // At 05:00 Ann signs in. Airport is 40 minutes from the garage, and so 50 from Central. Returns the
 // manager and Ann.
 fn at_dawn(until: Str = "18:00") -> (TestClient, TestClient) {
@@ -395,17 +338,6 @@ fn send_to_airport(meg: TestClient, ann: TestClient) -> Text {
   run_id = post_trip(meg, "Airport", "05:45", "Central", "06:10")
   expect answer(ann, ask(ann), "accept").text_at("work.0.leave_by") == at("05:05")
   run_id
-}
-
-fn cancel_at(meg: TestClient, run_id: Str, time: Str) {
-  wait_until(time)
-  expect meg.delete("/runs/{run_id}").status() == 204
-}
-
-// When the driver would have to set out for what they're offered, if they're offered anything.
-fn offered_leave_by(driver: TestClient) -> Text? {
-  day = ask(driver)
-  if day.json_at("offer") == "null" { none } else { day.text_at("offer.work.leave_by") }
 }
 
 test "a driver who has set out for a canceled run isn't at the garage" with scenarios {
@@ -470,14 +402,6 @@ test "a driver who is released on the way keeps the later work that they can rea
       expect day.text_at("work.0.leave_by") == at("05:45")
     }
   })
-}
-
-// Signing in is refused in the minute before this one, and works in this one.
-fn expect_rested_at(driver: TestClient, time: Str) {
-  wait_until(time, early_by: 1m)
-  expect driver.post("/shift", "\{}").text_at("error") == "not_rested"
-  wait(1m)
-  expect driver.post("/shift", "\{}").text_at("from") == at(time)
 }
 
 test "a driver who signs off on the way gets there, and rests once they're back" with scenarios {
@@ -750,20 +674,6 @@ fn Morning.rotation(self) -> List<Text> {
   })
 }
 
-// Each entry as its minute, its driver and whoever was passed over.
-fn record(board: Reply) -> List<Text> {
-  List.filled_by(board.int_at("assignments.size"), i => {
-    entry = "assignments.{i}"
-    passed_over = if board.json_at("{entry}.passed_over") == "null" {
-      "nobody"
-    } else {
-      board.text_at("{entry}.passed_over.name")
-    }
-
-    "{time_at(board, "{entry}.at")} {board.text_at("{entry}.driver.name")} over {passed_over}"
-  })
-}
-
 fn Morning.record(self) -> List<Text> { record(@ann.get("/board")) }
 
 fn Morning.person(self, name: Str) -> json.Writer {
@@ -792,10 +702,6 @@ fn Morning.cover(self, run_id: Str, from: Str? = none, to: Str? = none) -> List<
     "{cover.text_at("{row}.driver.name")} {code} {longest}"
   })
 }
-
-fn time_at(reply: Reply, path: Str) -> Text { reply.text_at(path)[11..16] }
-
-fn refusal(reply: Reply) -> Text { "{reply.status()} {reply.text_at("error")}" }
 
 test "a run isn't cut by name while an available driver can take it whole" with scenarios {
   with_server(() => {
@@ -1062,10 +968,6 @@ test "whatever fails, work is given only with its entry, and a retry adds no oth
 // ## Changing when a shift ends
 
 fn Morning.with_short_shifts() -> Morning { Morning(ann_until: "08:20", bo_until: "08:00") }
-
-fn change_until(driver: TestClient, time: Str) -> Reply {
-  driver.put("/shift", json.object().put("until", at(time)).finish())
-}
 
 test "a driver who stays for long enough can be given a run, and keeps their place" with scenarios {
   with_server(() => {
@@ -1403,12 +1305,6 @@ fn post_split_run(by: TestClient) -> Text {
   post_at_central(by, "T", [("06:00", "09:00"), ("15:00", "18:00")], ["09:00", "15:00"])
 }
 
-// Such as "T 06:00-09:00".
-fn offered_work(day: Reply) -> Text {
-  (from, to) = (time_at(day, "offer.work.from.at"), time_at(day, "offer.work.to.at"))
-  "{day.text_at("offer.work.run_name")} {from}-{to}"
-}
-
 test "a piece stops before a long layover, which leaves its driver free for other work"
     with scenarios {
   with_server(() => {
@@ -1489,10 +1385,6 @@ test "a piece keeps a layover that's shorter than a break, or isn't a leg of its
 
 // ## Work that's done
 
-fn move_stop(by: TestClient, name: Str, minutes: Int) -> Reply {
-  by.put("/stops/{name}", json.object().put("minutes_from_garage", minutes).finish())
-}
-
 test "a travel time can grow once a driver has reached their piece, and their journey stays"
     with scenarios {
   with_server(() => {
@@ -1552,17 +1444,6 @@ test "the way back from a piece counts only until a later one has begun" with sc
 }
 
 // ## Setting the clock back
-
-fn set_clock(time: Str, and_then: Duration = 1s) {
-  move_clock((parse(at(time)) else panic("not a time")) + and_then - Clock.now())
-}
-
-fn maybe_restart() {
-  if each(false, true) {
-    kill()
-    start([])
-  }
-}
 
 test "while the clock is a little behind the last change, requests go by that change's minute"
     with scenarios {
