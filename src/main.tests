@@ -10,6 +10,9 @@ import ./scenes/helpers/requests {
   add_account, answer, ask, cancel_at, change_until, expect_rested_at, hire, limits_json, log_in,
   maybe_restart, move_stop, offered_leave_by, on_standby, sign_in_until, take_work,
 }
+import ./scenes/helpers/runs {
+  Point, Run, at_central, calling_at, hourly_loop, one_trip, point, point_json, post_run, shuttle,
+}
 import ./scenes/helpers/times { at, set_clock, wait_until }
 
 fn with_server(scene: fn()) {
@@ -91,24 +94,6 @@ test "an account is disabled, or its password reset, only by someone of a higher
   })
 }
 
-fn point_json(stop: Str, time: Str) -> Text {
-  json.object().put("stop", stop).put("at", at(time)).finish()
-}
-
-// A bus that leaves Central on each hour and is back after 50 minutes. Drivers can change over as
-// it leaves.
-fn run_json(name: Str, first_hour: Int, hours: Int) -> Text {
-  var trips = List<Text>(), handovers = List<Text>()
-  for hour in first_hour..first_hour + hours {
-    from = point_json("Central", "{hour.zero_pad(2)}:00")
-    to = point_json("Central", "{hour.zero_pad(2)}:50")
-    trips.push("\{\"name\":\"loop {hour}\",\"from\":{from},\"to\":{to}}")
-    if hour > first_hour { handovers.push(from) }
-  }
-
-  "\{\"name\":\"{name}\",\"trips\":[{trips.join(",")}],\"handovers\":[{handovers.join(",")}]}"
-}
-
 // Adds Central, ten minutes from the garage, and returns the manager.
 fn open_garage() -> TestClient {
   meg = log_in("meg")
@@ -132,7 +117,10 @@ test "a dispatcher sets the limits, and everyone can read them" with scenarios {
 test "a run is posted as one piece, and its times may have any offset" with scenarios {
   with_server(() => {
     meg = open_garage()
-    posted = meg.post("/runs", run_json("41", 10, 3).replace("T10:00:00Z", "T05:00:00-05:00"))
+    posted = meg.post(
+      "/runs",
+      json.encode(hourly_loop("41", 10, 3)).replace("T10:00:00Z", "T05:00:00-05:00"),
+    )
     expect posted.status() == 201
 
     run = hire(meg, "ann").get("/runs/{posted.text_at("id")}")
@@ -146,14 +134,15 @@ test "a run is posted as one piece, and its times may have any offset" with scen
 test "a run that can't be right is refused" with scenarios {
   with_server(() => {
     meg = open_garage()
-    run = run_json("41", 10, 3)
+    run = json.encode(hourly_loop("41", 10, 3))
     expect meg.post("/runs", run.replace("Central", "Zoo")).text_at("error") == "unknown_stop"
     expect meg.post("/runs", run.replace("10:50", "11:10")).text_at("error") == "trips_overlap"
     expect meg.post("/runs", run.replace("10:50:00", "10:50:30")).status() == 400
-    expect meg.post("/runs", run_json("41", 6, 3)).text_at("error") == "run_is_over"
+    expect meg.post("/runs", json.encode(hourly_loop("41", 6, 3))).text_at("error") == "run_is_over"
 
     expect meg.post("/runs", run).status() == 201
-    expect meg.post("/runs", run_json("41", 12, 3)).text_at("error") == "already_posted"
+    expect meg.post("/runs", json.encode(hourly_loop("41", 12, 3))).text_at("error")
+      == "already_posted"
     expect meg.post("/runs", run.replace("03-01", "03-02")).status() == 201
   })
 }
@@ -184,10 +173,6 @@ test "a driver rests between shifts" with scenarios {
   })
 }
 
-fn post_run(meg: TestClient, name: Str, first_hour: Int, hours: Int) -> Text {
-  meg.post("/runs", run_json(name, first_hour, hours)).text_at("id")
-}
-
 test "a driver who asks for work is told what it is, and when to set out" with scenarios {
   with_server(() => {
     meg = open_garage()
@@ -195,7 +180,7 @@ test "a driver who asks for work is told what it is, and when to set out" with s
     ann = on_standby(meg, "ann")
     expect ask(ann).json_at("offer") == "null"
 
-    run_id = post_run(meg, "41", 10, 3)
+    run_id = post_run(meg, hourly_loop("41", 10, 3))
     day = ask(ann)
     expect day.text_at("standing") == "deciding" and day.text_at("offer.answer_by") == at("09:05")
     expect day.text_at("offer.work.run_id") == run_id
@@ -210,9 +195,9 @@ test "a run at the end of the calendar doesn't stop drivers from getting other w
   with_server(() => {
     meg = open_garage()
     ann = on_standby(meg, "ann")
-    last_run = run_json("99", 23, 1).replace("2027-03-01", "9999-12-31")
+    last_run = json.encode(hourly_loop("99", 23, 1)).replace("2027-03-01", "9999-12-31")
     expect meg.post("/runs", last_run).status() == 201
-    _ = post_run(meg, "41", 10, 8)
+    _ = post_run(meg, hourly_loop("41", 10, 8))
     expect ask(ann).text_at("offer.work.run_name") == "41"
   })
 }
@@ -221,7 +206,7 @@ test "an accepted run is in its driver's day, and a declined one goes to the nex
   with_server(() => {
     meg = open_garage()
     (ann, bo) = (on_standby(meg, "ann"), on_standby(meg, "bo"))
-    run_id = post_run(meg, "41", 10, 3)
+    run_id = post_run(meg, hourly_loop("41", 10, 3))
     offered = ask(ann)
     expect answer(bo, offered, "accept").text_at("error") == "offer_gone"
     expect answer(bo, offered, "decline").text_at("error") == "offer_gone"
@@ -238,7 +223,7 @@ test "limits and travel times can't change under work that has been given out" w
   with_server(() => {
     meg = open_garage()
     ann = on_standby(meg, "ann", "14:00")
-    _ = post_run(meg, "41", 10, 3)
+    _ = post_run(meg, hourly_loop("41", 10, 3))
     expect answer(ann, ask(ann), "accept").status() == 200
 
     expect meg.put("/limits", limits_json(149)).text_at("error") == "work_would_not_fit"
@@ -254,7 +239,7 @@ test "however a driver loses a run, the next one is offered it" with scenarios {
   with_server(() => {
     meg = open_garage()
     (ann, bo) = (on_standby(meg, "ann"), on_standby(meg, "bo"))
-    run_id = post_run(meg, "41", 10, 3)
+    run_id = post_run(meg, hourly_loop("41", 10, 3))
     ann_id = answer(ann, ask(ann), "accept").text_at("driver.id")
     expect bo.post("/drivers/{ann_id}/sign-off", "").status() == 403
 
@@ -273,7 +258,7 @@ test "disabling a driver uncovers their run, and canceling a run frees its drive
   with_server(() => {
     meg = open_garage()
     (ann, bo) = (on_standby(meg, "ann"), on_standby(meg, "bo"))
-    run = "/runs/{post_run(meg, "41", 10, 3)}"
+    run = "/runs/{post_run(meg, hourly_loop("41", 10, 3))}"
     ann_id = answer(ann, ask(ann), "accept").text_at("driver.id")
     expect meg.post("/accounts/{ann_id}/disable", "").status() == 204
     expect meg.get(run).json_at("pieces.0.driver") == "null"
@@ -290,11 +275,11 @@ test "the board shows each driver's day, and the trips that will go unserved" wi
   with_server(() => {
     meg = open_garage()
     (ann, bo) = (on_standby(meg, "ann", "12:30"), on_standby(meg, "bo", "13:30"))
-    _ = post_run(meg, "41", 10, 5)
+    _ = post_run(meg, hourly_loop("41", 10, 5))
     expect answer(ann, ask(ann), "accept").json_at("work.0.is_whole_run") == "false"
     _ = ask(bo)
-    _ = post_run(meg, "42", 13, 1)
-    _ = meg.post("/runs", run_json("43", 10, 1).replace("03-01", "03-02"))
+    _ = post_run(meg, hourly_loop("42", 13, 1))
+    _ = meg.post("/runs", json.encode(hourly_loop("43", 10, 1)).replace("03-01", "03-02"))
 
     board = ann.get("/board")
     expect board.int_at("drivers.size") == 2 and board.int_at("runs.size") == 2
@@ -326,16 +311,9 @@ fn at_dawn(until: Str = "18:00") -> (TestClient, TestClient) {
   (meg, on_standby(meg, "ann", until))
 }
 
-// Posts a run of one trip, and returns its id.
-fn post_trip(meg: TestClient, from: Str, departs: Str, to: Str, arrives: Str) -> Text {
-  name = "\"name\":\"{from} {departs}\""
-  trip = "\{{name},\"from\":{point_json(from, departs)},\"to\":{point_json(to, arrives)}}"
-  meg.post("/runs", "\{{name},\"trips\":[{trip}]}").text_at("id")
-}
-
 // Ann accepts a run that she has to leave for at 05:05. Returns its id.
 fn send_to_airport(meg: TestClient, ann: TestClient) -> Text {
-  run_id = post_trip(meg, "Airport", "05:45", "Central", "06:10")
+  run_id = post_run(meg, one_trip("Airport", "05:45", "Central", "06:10"))
   expect answer(ann, ask(ann), "accept").text_at("work.0.leave_by") == at("05:05")
   run_id
 }
@@ -350,7 +328,7 @@ test "a driver who has set out for a canceled run isn't at the garage" with scen
       start([])
     }
 
-    _ = post_trip(meg, "garage", "05:45", "Central", "06:45")
+    _ = post_run(meg, one_trip("garage", "05:45", "Central", "06:45"))
     expect offered_leave_by(ann) == leave_by.map(at)
     expect unserved(meg.get("/board")) == ["garage 05:45 garage 05:45"]
   })
@@ -367,7 +345,7 @@ test "a driver who has set out for a canceled run is offered work from its first
       ("garage", "06:24", "07:00", none),
     )
 
-    _ = post_trip(meg, from, departs, "Central", arrives)
+    _ = post_run(meg, one_trip(from, departs, "Central", arrives))
     expect offered_leave_by(ann) == leave_by.map(at)
   })
 }
@@ -377,7 +355,7 @@ test "the journey to a canceled run counts toward a break, but isn't driving" wi
     (meg, ann) = at_dawn()
     cancel_at(meg, send_to_airport(meg, ann), "05:44")
     (arrives, driving) = each(("10:35", 290), ("10:36", 0))
-    _ = post_trip(meg, "Airport", "05:45", "Central", arrives)
+    _ = post_run(meg, one_trip("Airport", "05:45", "Central", arrives))
     take_work(ann)
     expect ann.get("/shift").int_at("driving_minutes") == driving
   })
@@ -388,7 +366,7 @@ test "a driver who is released on the way keeps the later work that they can rea
     (meg, ann) = at_dawn()
     first = send_to_airport(meg, ann)
     departs = each("06:30", "06:35")
-    second = post_trip(meg, "Central", departs, "Central", "07:30")
+    second = post_run(meg, one_trip("Central", departs, "Central", "07:30"))
     ann_id = answer(ann, ask(ann), "accept").text_at("driver.id")
 
     wait_until("05:44")
@@ -435,7 +413,7 @@ test "a driver who can't be back by the end of their shift rests from when they 
 test "a driver who signs off at a stop travels back, or would have left in time" with scenarios {
   with_server(() => {
     (meg, ann) = at_dawn()
-    _ = post_trip(meg, "Central", "05:30", "Airport", "06:20")
+    _ = post_run(meg, one_trip("Central", "05:30", "Airport", "06:20"))
     take_work(ann)
     (time, until) = each(("08:20", "09:00"), ("17:50", "18:00"))
     wait_until(time)
@@ -447,24 +425,23 @@ test "a driver who signs off at a stop travels back, or would have left in time"
 // Ann takes a bus to Airport, and is there at 06:20. Returns the manager and Ann.
 fn with_ann_at_airport(until: Str) -> (TestClient, TestClient) {
   (meg, ann) = at_dawn(until)
-  _ = post_trip(meg, "Central", "05:30", "Airport", "06:20")
+  _ = post_run(meg, one_trip("Central", "05:30", "Airport", "06:20"))
   take_work(ann)
   (meg, ann)
 }
 
-// From Airport at 07:35 to the garage at 08:00, with a handover at Central. Returns its id.
-fn post_ride_home(meg: TestClient) -> Text {
-  (from, by, to) =
-    (point_json("Airport", "07:35"), point_json("Central", "07:50"), point_json("garage", "08:00"))
-  trips =
-    "\{\"name\":\"in\",\"from\":{from},\"to\":{by}},\{\"name\":\"on\",\"from\":{by},\"to\":{to}}"
-  meg.post("/runs", "\{\"name\":\"home\",\"trips\":[{trips}],\"handovers\":[{by}]}").text_at("id")
+fn ride_home() -> Run {
+  calling_at("home", [
+    point("Airport", "07:35"),
+    point("Central", "07:50"),
+    point("garage", "08:00"),
+  ])
 }
 
 test "an offer lapses by the minute when its driver has to leave for the garage" with scenarios {
   with_server(() => {
     (meg, ann) = with_ann_at_airport(until: "08:00")
-    _ = post_ride_home(meg)
+    _ = post_run(meg, ride_home())
     (time, answer_by) = each(("07:10", "07:15"), ("07:18", "07:20"), ("07:20", "07:20"))
     wait_until(time)
     day = ask(ann)
@@ -480,7 +457,7 @@ test "a driver who has left for the garage is offered nothing, and rests when th
     with scenarios {
   with_server(() => {
     (meg, ann) = with_ann_at_airport(until: "08:00")
-    if each(true, false) { _ = post_ride_home(meg) }
+    if each(true, false) { _ = post_run(meg, ride_home()) }
     wait_until(each("07:21", "07:30"))
     day = ask(ann)
     expect day.json_at("offer") == "null"
@@ -494,7 +471,7 @@ test "a driver who has left for the garage doesn't hold back a cut" with scenari
     (meg, _) = with_ann_at_airport(until: "08:00")
     time = each("07:20", "07:21")
     wait_until(time)
-    _ = post_ride_home(meg)
+    _ = post_run(meg, ride_home())
     bo = on_standby(meg, "bo", "18:00")
     day = ask(bo)
     if time == "07:20" {
@@ -511,14 +488,14 @@ test "a driver waits for work that they've accepted, and leaves at once if it's 
     with scenarios {
   with_server(() => {
     (meg, ann) = with_ann_at_airport(until: "08:00")
-    run_id = post_ride_home(meg)
+    run_id = post_run(meg, ride_home())
     wait_until("07:10")
     take_work(ann)
     wait_until("07:30")
     expect ann.get("/shift").text_at("work.1.run_id") == run_id
     expect meg.delete("/runs/{run_id}").status() == 204
 
-    _ = post_ride_home(meg)
+    _ = post_run(meg, ride_home())
     if each(true, false) { expect ask(ann).text_at("offer.answer_by") == at("07:30") }
 
     wait_until("07:31")
@@ -536,7 +513,7 @@ test "a sign-off goes only by where the board last sent the driver" with scenari
       ("Central", "06:30", "06:55", "17:55"),
     )
 
-    _ = post_trip(meg, "Airport", "06:20", last_stop, "06:45")
+    _ = post_run(meg, one_trip("Airport", "06:20", last_stop, "06:45"))
     take_work(ann)
     ann_id = ann.get("/shift").text_at("driver.id")
     wait_until(time)
@@ -550,14 +527,14 @@ test "a lapsed offer of a canceled run stays gone if the clock is set back" with
   with_server(() => {
     meg = open_garage()
     ann = on_standby(meg, "ann")
-    run_id = post_run(meg, "41", 10, 3)
+    run_id = post_run(meg, hourly_loop("41", 10, 3))
     expect ask(ann).text_at("offer.answer_by") == at("09:05")
     cancel_at(meg, run_id, "09:06")
 
     move_clock(each(-2s, -16m))
     expect meg.get("/board").text_at("drivers.0.standing") == "away"
     expect ann.get("/shift").json_at("offer") == "null"
-    cover = meg.get("/runs/{post_run(meg, "42", 10, 3)}/cover")
+    cover = meg.get("/runs/{post_run(meg, hourly_loop("42", 10, 3))}/cover")
     expect cover.text_at("drivers.0.standing") == "away"
   })
 }
@@ -567,7 +544,7 @@ test "drivers who ask at the same time share a long run, and never get the same 
   with_server(() => {
     meg = open_garage()
     drivers = ["ann", "bo", "cy"].map(name => on_standby(meg, name))
-    run_id = post_run(meg, "41", 10, 8)
+    run_id = post_run(meg, hourly_loop("41", 10, 8))
     _ = simulate(only: [], () => tasks.map_index(3, i => take_work(drivers[i])))
 
     run = meg.get("/runs/{run_id}")
@@ -583,7 +560,7 @@ test "if a piece is accepted as a driver for the whole run signs in, just one of
   with_server(() => {
     meg = open_garage()
     (ann, bo) = (on_standby(meg, "ann", "12:30"), hire(meg, "bo"))
-    _ = post_run(meg, "41", 10, 4)
+    _ = post_run(meg, hourly_loop("41", 10, 4))
     offered = ask(ann)
     replies = simulate(only: [], () => tasks.map_index(2, i => {
       if i == 0 { answer(ann, offered, "accept") } else { sign_in_until(bo, "22:00") }
@@ -599,7 +576,7 @@ test "whatever fails, accepted work is kept, and a retry is safe" with scenarios
   with_server(() => {
     meg = open_garage()
     ann = on_standby(meg, "ann")
-    run_id = post_run(meg, "41", 10, 3)
+    run_id = post_run(meg, hourly_loop("41", 10, 3))
     (offered, retrying) = (ask(ann), ann.with_header("idempotency-key", "k"))
     reply = simulate(() => answer(retrying, offered, "accept"))
 
@@ -614,25 +591,6 @@ test "whatever fails, accepted work is kept, and a retry is safe" with scenarios
 
 // ## Giving work by name
 
-// A run whose trips go to and fro between Central and Airport, and whose handovers are at Central.
-fn post_shuttle(
-  by: TestClient,
-  name: Str,
-  times: [(Str, Str)],
-  handovers: [Str],
-  far_end: Str = "Airport",
-) -> Text {
-  ends: [Str; 2] = ["Central", far_end]
-  trips = List.filled_by(times.size, i => {
-    (from, to) = (point_json(ends[i % 2], times[i].0), point_json(ends[1 - i % 2], times[i].1))
-    "\{\"name\":\"trip {i}\",\"from\":{from},\"to\":{to}}"
-  })
-
-  points = handovers.map(time => point_json("Central", time)).join(",")
-  run = "\{\"name\":\"{name}\",\"trips\":[{trips.join(",")}],\"handovers\":[{points}]}"
-  by.post("/runs", run).text_at("id")
-}
-
 // `short` and `long` are the ids of the runs S and L.
 type Morning { dee: TestClient, ann: TestClient, bo: TestClient, short: Text, long: Text }
 
@@ -641,9 +599,15 @@ fn Morning.new(ann_until: Str = "18:00", bo_until: Str = "08:20") -> Morning {
   (meg, ann) = at_dawn(ann_until)
   (dee, bo) = (hire(meg, "dee", "dispatcher"), on_standby(meg, "bo", bo_until))
   _ = hire(meg, "cy")
-  short = post_shuttle(dee, "S", [("06:00", "06:50"), ("07:00", "07:50")], [])
+  short = post_run(dee, shuttle("S", "Airport", [("06:00", "06:50"), ("07:00", "07:50")], []))
   times = [("06:10", "07:00"), ("07:10", "08:00"), ("08:10", "09:00"), ("09:10", "10:00")]
-  Morning { dee, ann, bo, short, long: post_shuttle(dee, "L", times, ["08:00", "08:10"]) }
+  Morning {
+    dee,
+    ann,
+    bo,
+    short,
+    long: post_run(dee, shuttle("L", "Airport", times, ["08:00", "08:10"])),
+  }
 }
 
 fn Morning.id_of(self, name: Str) -> Text {
@@ -833,9 +797,9 @@ test "work can be given until its driver would have to set out for it" with scen
 test "work can be given until its driver has to leave for the garage" with scenarios {
   with_server(() => {
     morning = Morning()
-    out = post_trip(morning.dee, "Central", "05:30", "Airport", "06:20")
+    out = post_run(morning.dee, one_trip("Central", "05:30", "Airport", "06:20"))
     expect morning.assign("bo", out).status() == 200
-    home = post_trip(morning.dee, "Airport", "07:55", "garage", "08:15")
+    home = post_run(morning.dee, one_trip("Airport", "07:55", "garage", "08:15"))
     time = each("07:40", "07:41")
     wait_until(time)
     reply = morning.assign("bo", home)
@@ -1116,7 +1080,7 @@ test "a shift can't end before a driver who is waiting at a stop could be back" 
 test "a driver can stay on until they've had to leave for the garage" with scenarios {
   with_server(() => {
     (meg, ann) = with_ann_at_airport(until: "08:00")
-    _ = post_ride_home(meg)
+    _ = post_run(meg, ride_home())
     if each(true, false) {
       wait_until("07:20")
       expect change_until(ann, "12:00").status() == 200
@@ -1165,7 +1129,7 @@ test "an earlier end is refused if it would cost the driver their live offer" wi
   with_server(() => {
     (meg, ann) = at_dawn()
     bo = on_standby(meg, "bo", "18:00")
-    _ = post_trip(meg, "Central", "05:30", "Central", "07:50")
+    _ = post_run(meg, one_trip("Central", "05:30", "Central", "07:50"))
     offered = ask(ann)
     wait_until("05:04")
     before = meg.get("/board").body
@@ -1196,7 +1160,7 @@ test "an earlier end is refused if it would cost the driver their live offer" wi
 test "an offer of a piece holds back an earlier end, but not a later one" with scenarios {
   with_server(() => {
     (meg, ann) = at_dawn(until: "07:10")
-    _ = post_at_central(meg, "R", [("06:00", "07:00"), ("07:00", "10:00")], ["07:00"])
+    _ = post_run(meg, at_central("R", [("06:00", "07:00"), ("07:00", "10:00")], ["07:00"]))
     expect offered_work(ask(ann)) == "R 06:00-07:00"
     expect refusal(change_until(ann, "07:09")) == "409 offer_pending"
     expect change_until(ann, "18:00").json_at("offer") == "null"
@@ -1207,7 +1171,7 @@ test "an offer of a piece holds back an earlier end, but not a later one" with s
 test "a live offer is the last reason for refusing an earlier end" with scenarios {
   with_server(() => {
     (meg, ann) = with_ann_at_airport(until: "18:00")
-    _ = post_trip(meg, "Airport", "09:00", "garage", "10:00")
+    _ = post_run(meg, one_trip("Airport", "09:00", "garage", "10:00"))
     wait_until("08:00")
     expect ask(ann).text_at("standing") == "deciding"
     expect refusal(change_until(ann, "08:00")) == "400 bad_shift_end"
@@ -1215,7 +1179,7 @@ test "a live offer is the last reason for refusing an earlier end" with scenario
     expect refusal(change_until(ann, "08:40")) == "409 offer_pending"
 
     take_work(ann)
-    _ = post_trip(meg, "garage", "11:00", "garage", "12:00")
+    _ = post_run(meg, one_trip("garage", "11:00", "garage", "12:00"))
     expect ask(ann).text_at("standing") == "deciding"
     expect refusal(change_until(ann, "09:59")) == "409 work_would_not_fit"
   })
@@ -1225,7 +1189,7 @@ test "an earlier end brings an offer's deadline forward, and a later one doesn't
     with scenarios {
   with_server(() => {
     (meg, ann) = with_ann_at_airport(until: "18:00")
-    _ = post_ride_home(meg)
+    _ = post_run(meg, ride_home())
     wait_until("07:18")
     expect ask(ann).text_at("offer.answer_by") == at("07:23")
     expect change_until(ann, "08:00").text_at("offer.answer_by") == at("07:20")
@@ -1296,24 +1260,20 @@ test "if a driver is given work as they end their shift before it, just one requ
 
 // ## Layovers at the ends of a piece
 
-fn post_at_central(by: TestClient, name: Str, times: [(Str, Str)], handovers: [Str]) -> Text {
-  post_shuttle(by, name, times, handovers, far_end: "Central")
-}
-
-// The bus of run T is parked from 09:00 to 15:00. Returns its id.
-fn post_split_run(by: TestClient) -> Text {
-  post_at_central(by, "T", [("06:00", "09:00"), ("15:00", "18:00")], ["09:00", "15:00"])
+// Its bus is parked from 09:00 to 15:00.
+fn split_run() -> Run {
+  at_central("T", [("06:00", "09:00"), ("15:00", "18:00")], ["09:00", "15:00"])
 }
 
 test "a piece stops before a long layover, which leaves its driver free for other work"
     with scenarios {
   with_server(() => {
     (meg, ann) = at_dawn(until: "15:30")
-    _ = post_split_run(meg)
+    _ = post_run(meg, split_run())
     first = ask(ann)
     expect offered_work(first) == "T 06:00-09:00" and answer(ann, first, "accept").status() == 200
 
-    _ = post_at_central(meg, "M", [("10:00", "14:00")], [])
+    _ = post_run(meg, at_central("M", [("10:00", "14:00")]))
     second = ask(ann)
     expect offered_work(second) == "M 10:00-14:00" and answer(ann, second, "accept").status() == 200
     expect unserved(meg.get("/board")) == ["T trip 1"]
@@ -1331,7 +1291,7 @@ fn with_ann_from(time: Str, until: Str) -> (TestClient, TestClient) {
 test "a whole run is offered with its layover" with scenarios {
   with_server(() => {
     (meg, ann) = with_ann_from("05:30", until: "18:10")
-    _ = post_split_run(meg)
+    _ = post_run(meg, split_run())
     expect offered_work(ask(ann)) == "T 06:00-18:00"
   })
 }
@@ -1339,7 +1299,7 @@ test "a whole run is offered with its layover" with scenarios {
 test "a piece starts after a long layover, unless it's given by name" with scenarios {
   with_server(() => {
     (meg, ann) = with_ann_from("08:00", until: "19:00")
-    run_id = post_split_run(meg)
+    run_id = post_run(meg, split_run())
     match each("alone", "with N", "by name") {
       "alone" => {
         day = ask(ann)
@@ -1347,7 +1307,7 @@ test "a piece starts after a long layover, unless it's given by name" with scena
         expect day.text_at("offer.work.leave_by") == at("14:50")
       }
       "with N" => {
-        _ = post_at_central(meg, "N", [("07:00", "10:00"), ("10:00", "12:00")], ["10:00"])
+        _ = post_run(meg, at_central("N", [("07:00", "10:00"), ("10:00", "12:00")], ["10:00"]))
         expect offered_work(ask(ann)) == "N 10:00-12:00"
       }
       else => {
@@ -1373,11 +1333,9 @@ test "a piece keeps a layover that's shorter than a break, or isn't a leg of its
       ("09:30", "09:00 09:15 09:30", "09:15"),
     )
 
-    _ = post_at_central(
+    _ = post_run(
       meg,
-      "R",
-      [("06:00", "09:00"), (departs, "12:00")],
-      handovers.words().list(),
+      at_central("R", [("06:00", "09:00"), (departs, "12:00")], handovers.words().list()),
     )
     expect offered_work(ask(ann)) == "R 06:00-{ends}"
   })
@@ -1389,7 +1347,7 @@ test "a travel time can grow once a driver has reached their piece, and their jo
     with scenarios {
   with_server(() => {
     (meg, ann) = at_dawn()
-    _ = post_trip(meg, "Central", "05:10", "Central", "06:00")
+    _ = post_run(meg, one_trip("Central", "05:10", "Central", "06:00"))
     take_work(ann)
     wait_until(each("05:05", "05:09"))
     expect refusal(move_stop(meg, "Central", 25)) == "409 work_would_not_fit"
@@ -1402,7 +1360,7 @@ test "a travel time can grow once a driver has reached their piece, and their jo
 
     wait_until("12:01")
     bo = on_standby(meg, "bo", "18:00")
-    run_id = post_trip(meg, "Central", "13:00", "Central", "14:00")
+    run_id = post_run(meg, one_trip("Central", "13:00", "Central", "14:00"))
     expect meg.get("/runs/{run_id}/cover").text_at("drivers.1.longest.leave_by") == at("12:35")
     expect answer(ann, ask(ann), "decline").status() == 200
     expect offered_leave_by(bo) == at("12:35")
@@ -1412,14 +1370,14 @@ test "a travel time can grow once a driver has reached their piece, and their jo
 test "a journey that has been made counts toward a break as it did then" with scenarios {
   with_server(() => {
     (meg, ann) = at_dawn()
-    _ = post_trip(meg, "Central", "05:30", "Central", "06:00")
+    _ = post_run(meg, one_trip("Central", "05:30", "Central", "06:00"))
     take_work(ann)
     wait_until("05:45")
     expect move_stop(meg, "Central", each(0, 25)).status() == 200
 
     // Ann has worked since 05:20.
     (arrives, leave_by) = each(("10:50", some("06:00")), ("10:51", none))
-    _ = post_trip(meg, "Central", "06:00", "Central", arrives)
+    _ = post_run(meg, one_trip("Central", "06:00", "Central", arrives))
     expect offered_leave_by(ann) == leave_by.map(at)
   })
 }
@@ -1427,7 +1385,7 @@ test "a journey that has been made counts toward a break as it did then" with sc
 test "the way back from a piece counts only until a later one has begun" with scenarios {
   with_server(() => {
     (meg, ann) = with_ann_at_airport(until: "18:00")
-    _ = post_trip(meg, "Airport", "06:20", "garage", "06:45")
+    _ = post_run(meg, one_trip("Airport", "06:20", "garage", "06:45"))
     take_work(ann)
 
     // At 06:20 the second run could still be canceled.
@@ -1482,7 +1440,7 @@ test "the cover list and assigning go by the last change for 15 minutes, and the
     with scenarios {
   with_server(() => {
     (meg, _) = at_dawn()
-    run_id = post_trip(meg, "Central", "06:00", "Central", "07:00")
+    run_id = post_run(meg, one_trip("Central", "06:00", "Central", "07:00"))
     wait_until("05:51")
     expect move_stop(meg, "Zoo", 5).status() == 200
 
@@ -1496,7 +1454,7 @@ test "the cover list and assigning go by the last change for 15 minutes, and the
 test "a request that leaves the board as it was doesn't hold back its clock" with scenarios {
   with_server(() => {
     (meg, ann) = at_dawn()
-    run_id = post_trip(meg, "Central", "06:00", "Central", "07:00")
+    run_id = post_run(meg, one_trip("Central", "06:00", "Central", "07:00"))
     wait_until("05:51")
     match each("logs in", "adds an account", "asks in vain", "is refused") {
       "logs in" => _ = log_in("ann")
@@ -1514,7 +1472,7 @@ test "a clock that was far ahead can be corrected, and then a driver is listed o
     with scenarios {
   with_server(() => {
     (meg, ann) = at_dawn()
-    run_id = post_trip(meg, "Central", "06:00", "Central", "07:00")
+    run_id = post_run(meg, one_trip("Central", "06:00", "Central", "07:00"))
     move_clock(24h + 1m)
     expect ann.post("/shift", "\{}").status() == 201
 
@@ -1548,7 +1506,7 @@ fn Morning.any_write(self, edit rng: random.Rng) -> Reply {
     4 => @dee.post("/drivers/{id}/sign-off", "")
     5 => @dee.post("/drivers/{id}/release", json.object().put("run_id", run_id).finish())
     6 => @dee.delete("/runs/{@short}")
-    7 => @dee.post("/runs", run_json("{rng.below(9)}", 6 + rng.below(3), 2))
+    7 => @dee.post("/runs", json.encode(hourly_loop("{rng.below(9)}", 6 + rng.below(3), 2)))
     8 => @dee.put("/limits", limits_json(100 + rng.below(400)))
     9 => move_stop(@dee, "Central", rng.below(30))
     10 => @assign(name, run_id)
@@ -1584,7 +1542,9 @@ fn set_up_staff(name: Str) -> Customer {
   dispatcher = hire(meg, "{name}_dispatcher", "dispatcher")
   (driver, leaver) = (on_standby(meg, "{name}_driver"), on_standby(meg, "{name}_leaver"))
   expect dispatcher.put("/limits", limits_json(540)).status() == 200
-  for number in 1..=3 { _ = post_run(dispatcher, "{name} {number}", 10, 8) }
+  for number in 1..=3 {
+    _ = post_run(dispatcher, hourly_loop("{name} {number}", 10, 8))
+  }
 
   leaver_id = answer(leaver, ask(leaver), "decline").text_at("driver.id")
   day = answer(driver, ask(driver), "accept")
@@ -1593,7 +1553,7 @@ fn set_up_staff(name: Str) -> Customer {
   take_work(driver)
   _ = ask(driver)
   expect change_until(driver, "21:55").status() == 200
-  late_id = post_run(dispatcher, "{name} late", 19, 1)
+  late_id = post_run(dispatcher, hourly_loop("{name} late", 19, 1))
   expect dispatcher.get("/runs/{late_id}/cover?from={at("19:00")}&to={at("19:50")}").status() == 200
   late = json.object().put("run_id", late_id).finish()
   expect dispatcher.post("/drivers/{leaver_id}/assign", late).status() == 200
@@ -1629,22 +1589,13 @@ test "each route is open only to its roles" with scenarios {
   ])
 }
 
-// Posts a run with a handover between each two trips. Each call is a stop, and how many minutes
-// from now the bus is there.
-fn post_calls(dispatcher: TestClient, name: Str, calls: [(Str, Int)]) {
+// Each call is a stop, and how many minutes from now the bus is there.
+fn from_now(name: Str, calls: [(Str, Int)]) -> Run {
   this_minute = Moment.from_ms(Clock.now().ms() / 60_000 * 60_000)
-  points = calls.map(((stop, minutes)) => {
-    json.object().put("stop", stop).put("at", this_minute + 1m * minutes).finish()
-  })
-
-  trips = List.filled_by(
-    points.size - 1,
-    i => "\{\"name\":\"trip {i}\",\"from\":{points[i]},\"to\":{points[i + 1]}}",
-  )
-
-  handovers = points[1..points.size - 1].join(",")
-  run = "\{\"name\":\"{name}\",\"trips\":[{trips.join(",")}],\"handovers\":[{handovers}]}"
-  expect dispatcher.post("/runs", run).status() == 201
+  calling_at(name, calls.map(((stop, minutes)) => Point {
+    stop,
+    at: "{this_minute + 1m * minutes}",
+  }))
 }
 
 // Signs the driver off, and then uses each route for their account.
@@ -1676,22 +1627,22 @@ fn set_up_morning(name: Str) -> Customer {
 
   ann = on_standby(dispatcher, "{name}_ann", "18:00")
   expect change_until(ann, "22:00").status() == 200
-  post_calls(dispatcher, "{name} round", [
+  _ = post_run(dispatcher, from_now("{name} round", [
     ("garage", 0),
     ("Central", 30),
     ("Moor", 70),
     ("Central", 110),
-  ])
+  ]))
   expect answer(ann, ask(ann), "accept").text_at("work.0.run_name") == "{name} round"
 
   bo = on_standby(dispatcher, "{name}_bo", "13:00")
-  post_calls(dispatcher, "{name} out", [("Central", 10), ("Moor", 20)])
+  _ = post_run(dispatcher, from_now("{name} out", [("Central", 10), ("Moor", 20)]))
   take_work(bo)
-  post_calls(dispatcher, "{name} back", [("Moor", 80), ("garage", 200)])
+  _ = post_run(dispatcher, from_now("{name} back", [("Moor", 80), ("garage", 200)]))
   expect answer(bo, ask(bo), "accept").text_at("work.1.run_name") == "{name} back"
 
   (cy, di) = (on_standby(dispatcher, "{name}_cy"), on_standby(dispatcher, "{name}_di"))
-  run_id = post_run(dispatcher, "{name} spare", 10, 6)
+  run_id = post_run(dispatcher, hourly_loop("{name} spare", 10, 6))
   expect answer(di, ask(di), "decline").status() == 200
   cy_id = answer(cy, ask(cy), "accept").text_at("driver.id")
   release = json.object().put("run_id", run_id).finish()
@@ -1700,13 +1651,14 @@ fn set_up_morning(name: Str) -> Customer {
   expect dispatcher.delete("/runs/{run_id}").status() == 204
   see_off(dispatcher, di, "{name}_di")
 
-  _ = post_run(dispatcher, "{name} long", 10, 6)
+  _ = post_run(dispatcher, hourly_loop("{name} long", 10, 6))
   expect ask(ann).json_at("offer.work.is_whole_run") == "false"
-  post_calls(dispatcher, "{name} short", [("Moor", 30), ("Moor", 40)])
+  _ = post_run(dispatcher, from_now("{name} short", [("Moor", 30), ("Moor", 40)]))
   expect ask(bo).json_at("offer.work.is_whole_run") == "true"
 
   ed_id = on_standby(dispatcher, "{name}_ed", "12:00").get("/shift").text_at("driver.id")
-  by_name = json.object().put("run_id", post_run(dispatcher, "{name} by name", 10, 1)).finish()
+  by_name =
+    json.object().put("run_id", post_run(dispatcher, hourly_loop("{name} by name", 10, 1))).finish()
   expect dispatcher.post("/drivers/{ed_id}/assign", by_name).status() == 200
   wait(1m)
   Customer { people: [dispatcher, ann, bo, hire(dispatcher, "{name}_new")] }
