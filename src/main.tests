@@ -4,11 +4,12 @@ import random
 import tasks
 import server/access_test { Customer }
 import server/request_search
-import server/scenarios { Reply, TestClient, anonymous, as_user, kill, move_clock, start, wait }
+import server/scenarios { Reply, TestClient, anonymous, as_user, move_clock, wait }
 import ./scenes/helpers/replies { offered_work, record, refusal, time_at, unserved }
 import ./scenes/helpers/requests {
-  add_account, answer, ask, cancel_at, change_until, expect_rested_at, hire, limits_json, log_in,
-  maybe_restart, move_stop, offered_leave_by, on_standby, sign_in_until, take_work,
+  add_account, answer, ask, assign, cancel_at, change_until, expect_rested_at, hire, log_in,
+  maybe_restart, move_stop, offered_leave_by, on_standby, release, restart, set_limits,
+  sign_in_until, take_work,
 }
 import ./scenes/helpers/runs {
   Point, Run, at_central, calling_at, hourly_loop, one_trip, point, point_json, post_run, shuttle,
@@ -24,14 +25,13 @@ test "a stop survives a crash, and a direct time has to name another stop" with 
     meg = log_in("meg")
     harbor = `{"minutes_from_garage":20,"minutes_to":{"Central":15}}`
     expect meg.put("/stops/Harbor", harbor).status() == 400
-    expect meg.put("/stops/Central", `{"minutes_from_garage":10}`).status() == 200
+    expect move_stop(meg, "Central", 10).status() == 200
 
-    kill()
-    start([])
+    restart()
     expect meg.put("/stops/Harbor", harbor).int_at("minutes_to.Central") == 15
     expect meg.put("/stops/Central", harbor).status() == 400
     expect meg.put("/stops/garage", harbor).status() == 400
-    expect meg.put("/stops/Zoo", `{"minutes_from_garage":-1}`).status() == 400
+    expect move_stop(meg, "Zoo", -1).status() == 400
     expect anonymous().put("/stops/Zoo", harbor).status() == 401
   })
 }
@@ -39,9 +39,9 @@ test "a stop survives a crash, and a direct time has to name another stop" with 
 test "a stop's name can have a slash, but can't be blank" with scenarios {
   with_server(() => {
     meg = log_in("meg")
-    expect meg.put("/stops/Main%20%2F%205th", `{"minutes_from_garage":10}`).status() == 200
+    expect move_stop(meg, "Main%20%2F%205th", 10).status() == 200
     expect meg.get("/garage").int_at("stops.Main / 5th.minutes_from_garage") == 10
-    expect meg.put("/stops/%20", `{"minutes_from_garage":10}`).status() == 400
+    expect move_stop(meg, "%20", 10).status() == 400
   })
 }
 
@@ -52,7 +52,7 @@ test "dispatchers add accounts, and drivers can't" with scenarios {
     expect add_account(dee, "ann", "driver").status() == 409
     expect add_account(dee, "max", "manager").status() == 400
     expect add_account(ann, "bo", "driver").status() == 403
-    expect ann.put("/stops/Zoo", `{"minutes_from_garage":5}`).status() == 403
+    expect move_stop(ann, "Zoo", 5).status() == 403
 
     accounts = dee.get("/accounts")
     expect [0, 1, 2].map(i => accounts.text_at("accounts.{i}.role"))
@@ -97,7 +97,7 @@ test "an account is disabled, or its password reset, only by someone of a higher
 // Adds Central, ten minutes from the garage, and returns the manager.
 fn open_garage() -> TestClient {
   meg = log_in("meg")
-  expect meg.put("/stops/Central", `{"minutes_from_garage":10}`).status() == 200
+  expect move_stop(meg, "Central", 10).status() == 200
   meg
 }
 
@@ -106,9 +106,9 @@ test "a dispatcher sets the limits, and everyone can read them" with scenarios {
     meg = open_garage()
     ann = hire(meg, "ann")
     expect ann.get("/garage").int_at("limits.max_driving_minutes") == 540
-    expect ann.put("/limits", limits_json(600)).status() == 403
-    expect meg.put("/limits", limits_json(0)).status() == 400
-    expect meg.put("/limits", limits_json(480)).status() == 200
+    expect set_limits(ann, max_driving: 600).status() == 403
+    expect set_limits(meg, max_driving: 0).status() == 400
+    expect set_limits(meg, max_driving: 480).status() == 200
     expect ann.get("/garage").int_at("limits.max_driving_minutes") == 480
     expect ann.get("/garage").int_at("stops.Central.minutes_from_garage") == 10
   })
@@ -135,14 +135,13 @@ test "a run that can't be right is refused" with scenarios {
   with_server(() => {
     meg = open_garage()
     run = json.encode(hourly_loop("41", 10, 3))
-    expect meg.post("/runs", run.replace("Central", "Zoo")).text_at("error") == "unknown_stop"
-    expect meg.post("/runs", run.replace("10:50", "11:10")).text_at("error") == "trips_overlap"
+    expect refusal(meg.post("/runs", run.replace("Central", "Zoo"))) == "400 unknown_stop"
+    expect refusal(meg.post("/runs", run.replace("10:50", "11:10"))) == "400 trips_overlap"
     expect meg.post("/runs", run.replace("10:50:00", "10:50:30")).status() == 400
-    expect meg.post("/runs", json.encode(hourly_loop("41", 6, 3))).text_at("error") == "run_is_over"
+    expect refusal(meg.post("/runs", json.encode(hourly_loop("41", 6, 3)))) == "400 run_is_over"
 
     expect meg.post("/runs", run).status() == 201
-    expect meg.post("/runs", json.encode(hourly_loop("41", 12, 3))).text_at("error")
-      == "already_posted"
+    expect refusal(meg.post("/runs", json.encode(hourly_loop("41", 12, 3)))) == "409 already_posted"
     expect meg.post("/runs", run.replace("03-01", "03-02")).status() == 201
   })
 }
@@ -153,11 +152,11 @@ test "a driver signs in once, for no longer than the limits allow" with scenario
     ann = hire(meg, "ann")
     expect ann.get("/shift").status() == 404
     expect meg.post("/shift", "\{}").status() == 403
-    expect sign_in_until(ann, "09:00").text_at("error") == "bad_shift_end"
-    expect sign_in_until(ann, "22:01").text_at("error") == "bad_shift_end"
+    expect refusal(sign_in_until(ann, "09:00")) == "400 bad_shift_end"
+    expect refusal(sign_in_until(ann, "22:01")) == "400 bad_shift_end"
 
     expect ann.post("/shift", "\{}").text_at("until") == at("22:00")
-    expect sign_in_until(ann, "12:00").text_at("error") == "already_signed_in"
+    expect refusal(sign_in_until(ann, "12:00")) == "409 already_signed_in"
     expect ann.get("/shift").text_at("from") == at("09:00")
   })
 }
@@ -167,7 +166,7 @@ test "a driver rests between shifts" with scenarios {
     ann = hire(open_garage(), "ann")
     expect sign_in_until(ann, "10:00").status() == 201
     wait(11h + 59m)
-    expect ann.post("/shift", "\{}").text_at("error") == "not_rested"
+    expect refusal(ann.post("/shift", "\{}")) == "409 not_rested"
     wait(1m)
     expect ann.post("/shift", "\{}").text_at("from") == at("21:00")
   })
@@ -176,7 +175,7 @@ test "a driver rests between shifts" with scenarios {
 test "a driver who asks for work is told what it is, and when to set out" with scenarios {
   with_server(() => {
     meg = open_garage()
-    expect ask(hire(meg, "bo")).text_at("error") == "not_signed_in"
+    expect refusal(ask(hire(meg, "bo"))) == "409 not_signed_in"
     ann = on_standby(meg, "ann")
     expect ask(ann).json_at("offer") == "null"
 
@@ -208,8 +207,8 @@ test "an accepted run is in its driver's day, and a declined one goes to the nex
     (ann, bo) = (on_standby(meg, "ann"), on_standby(meg, "bo"))
     run_id = post_run(meg, hourly_loop("41", 10, 3))
     offered = ask(ann)
-    expect answer(bo, offered, "accept").text_at("error") == "offer_gone"
-    expect answer(bo, offered, "decline").text_at("error") == "offer_gone"
+    expect refusal(answer(bo, offered, "accept")) == "409 offer_gone"
+    expect refusal(answer(bo, offered, "decline")) == "409 offer_gone"
     expect answer(meg, offered, "decline").status() == 403
     expect answer(ann, offered, "decline").text_at("standing") == "ready"
 
@@ -226,12 +225,12 @@ test "limits and travel times can't change under work that has been given out" w
     _ = post_run(meg, hourly_loop("41", 10, 3))
     expect answer(ann, ask(ann), "accept").status() == 200
 
-    expect meg.put("/limits", limits_json(149)).text_at("error") == "work_would_not_fit"
-    expect meg.put("/stops/Central", `{"minutes_from_garage":61}`).status() == 409
+    expect refusal(set_limits(meg, max_driving: 149)) == "409 work_would_not_fit"
+    expect move_stop(meg, "Central", 61).status() == 409
     expect meg.get("/garage").int_at("limits.max_driving_minutes") == 540
-    expect meg.put("/limits", limits_json(150)).status() == 200
+    expect set_limits(meg, max_driving: 150).status() == 200
     wait(5h)
-    expect meg.put("/limits", limits_json(149)).status() == 200
+    expect set_limits(meg, max_driving: 149).status() == 200
   })
 }
 
@@ -243,13 +242,13 @@ test "however a driver loses a run, the next one is offered it" with scenarios {
     ann_id = answer(ann, ask(ann), "accept").text_at("driver.id")
     expect bo.post("/drivers/{ann_id}/sign-off", "").status() == 403
 
-    (by, path, body) = each(
-      (ann, "/shift/sign-off", ""),
-      (meg, "/drivers/{ann_id}/sign-off", ""),
-      (meg, "/drivers/{ann_id}/release", json.object().put("run_id", run_id).finish()),
-    )
+    day = match each("signs off", "is signed off", "is released") {
+      "signs off" => ann.post("/shift/sign-off", "")
+      "is signed off" => meg.post("/drivers/{ann_id}/sign-off", "")
+      else => release(meg, ann_id, run_id)
+    }
 
-    expect by.post(path, body).int_at("work.size") == 0
+    expect day.int_at("work.size") == 0
     expect answer(bo, ask(bo), "accept").text_at("work.0.run_id") == run_id
   })
 }
@@ -302,12 +301,13 @@ test "the board shows each driver's day, and the trips that will go unserved" wi
   })
 }
 
-// At 05:00 Ann signs in. Airport is 40 minutes from the garage, and so 50 from Central. Returns the
-// manager and Ann.
-fn at_dawn(until: Str = "18:00") -> (TestClient, TestClient) {
+// The garage opens at 05:00, and Ann is the first to sign in. Airport is 40 minutes from the
+// garage, and so 50 from Central. Returns the manager and Ann.
+fn at_dawn(signs_in: Str = "05:00", until: Str = "18:00") -> (TestClient, TestClient) {
   move_clock(-4h)
   meg = open_garage()
-  expect meg.put("/stops/Airport", `{"minutes_from_garage":40}`).status() == 200
+  expect move_stop(meg, "Airport", 40).status() == 200
+  wait_until(signs_in)
   (meg, on_standby(meg, "ann", until))
 }
 
@@ -323,11 +323,7 @@ test "a driver who has set out for a canceled run isn't at the garage" with scen
     (meg, ann) = at_dawn()
     (time, leave_by) = each(("05:44", none), ("05:06", none), ("05:05", some("05:45")))
     cancel_at(meg, send_to_airport(meg, ann), time)
-    if each(false, true) {
-      kill()
-      start([])
-    }
-
+    maybe_restart()
     _ = post_run(meg, one_trip("garage", "05:45", "Central", "06:45"))
     expect offered_leave_by(ann) == leave_by.map(at)
     expect unserved(meg.get("/board")) == ["garage 05:45 garage 05:45"]
@@ -370,7 +366,7 @@ test "a driver who is released on the way keeps the later work that they can rea
     ann_id = answer(ann, ask(ann), "accept").text_at("driver.id")
 
     wait_until("05:44")
-    day = meg.post("/drivers/{ann_id}/release", json.object().put("run_id", first).finish())
+    day = release(meg, ann_id, first)
     expect meg.get("/runs/{first}").json_at("pieces.0.driver") == "null"
     if departs == "06:30" {
       expect day.int_at("work.size") == 0
@@ -401,10 +397,9 @@ test "a driver who can't be back by the end of their shift rests from when they 
   with_server(() => {
     (meg, ann) = at_dawn(until: "06:20")
     cancel_at(meg, send_to_airport(meg, ann), "05:44")
-    expect meg.put("/limits", limits_json(540)).status() == 200
+    expect set_limits(meg).status() == 200
     if each(false, true) { expect ann.post("/shift/sign-off", "").status() == 200 }
-    kill()
-    start([])
+    restart()
     expect ann.get("/shift").text_at("until") == at("06:20")
     expect_rested_at(ann, "17:25")
   })
@@ -424,7 +419,7 @@ test "a driver who signs off at a stop travels back, or would have left in time"
 
 // Ann takes a bus to Airport, and is there at 06:20. Returns the manager and Ann.
 fn with_ann_at_airport(until: Str) -> (TestClient, TestClient) {
-  (meg, ann) = at_dawn(until)
+  (meg, ann) = at_dawn(until: until)
   _ = post_run(meg, one_trip("Central", "05:30", "Airport", "06:20"))
   take_work(ann)
   (meg, ann)
@@ -449,7 +444,7 @@ test "an offer lapses by the minute when its driver has to leave for the garage"
     expect day.text_at("offer.answer_by") == at(answer_by)
 
     wait_until("07:21")
-    expect answer(ann, day, "accept").text_at("error") == "offer_gone"
+    expect refusal(answer(ann, day, "accept")) == "409 offer_gone"
   })
 }
 
@@ -596,7 +591,7 @@ type Morning { dee: TestClient, ann: TestClient, bo: TestClient, short: Text, lo
 
 // At 05:00 Ann signs in, and then Bo. Cy hasn't signed in.
 fn Morning.new(ann_until: Str = "18:00", bo_until: Str = "08:20") -> Morning {
-  (meg, ann) = at_dawn(ann_until)
+  (meg, ann) = at_dawn(until: ann_until)
   (dee, bo) = (hire(meg, "dee", "dispatcher"), on_standby(meg, "bo", bo_until))
   _ = hire(meg, "cy")
   short = post_run(dee, shuttle("S", "Airport", [("06:00", "06:50"), ("07:00", "07:50")], []))
@@ -620,15 +615,11 @@ fn Morning.id_of(self, name: Str) -> Text {
 }
 
 fn Morning.assign(self, name: Str, run_id: Str, from: Str? = none, to: Str? = none) -> Reply {
-  var wanted = json.object().put("run_id", run_id)
-  if from is some(time) { wanted = wanted.put("from", at(time)) }
-  if to is some(time) { wanted = wanted.put("to", at(time)) }
-  @dee.post("/drivers/{@id_of(name)}/assign", wanted.finish())
+  assign(@dee, @id_of(name), run_id, from, to)
 }
 
 fn Morning.release(self, name: Str, run_id: Str) {
-  run = json.object().put("run_id", run_id).finish()
-  expect @dee.post("/drivers/{@id_of(name)}/release", run).status() == 200
+  expect release(@dee, @id_of(name), run_id).status() == 200
 }
 
 fn Morning.rotation(self) -> List<Text> {
@@ -817,9 +808,7 @@ test "a driver who was released on the way can be given the run again, from wher
     morning = Morning()
     expect morning.assign("ann", morning.short).status() == 200
     wait_until("05:52")
-    if each(false, true) {
-      expect morning.dee.put("/stops/Central", `{"minutes_from_garage":5}`).status() == 200
-    }
+    if each(false, true) { expect move_stop(morning.dee, "Central", 5).status() == 200 }
 
     morning.release("ann", morning.short)
     day = morning.assign("ann", morning.short)
@@ -844,11 +833,11 @@ test "work that can't be given is refused for the first reason, and nothing chan
     expect refusal(morning.assign("cy", morning.short)) == "409 not_signed_in"
     expect refusal(morning.assign("dee", morning.short)) == "409 not_signed_in"
 
-    path = "/drivers/{morning.id_of("ann")}/assign"
-    short = json.object().put("run_id", morning.short)
-    expect morning.ann.post(path, short.finish()).status() == 403
-    with_seconds = short.put("from", "2027-03-01T06:00:30Z").finish()
-    expect refusal(morning.dee.post(path, with_seconds)) == "400 bad_piece"
+    ann_id = morning.id_of("ann")
+    expect assign(morning.ann, ann_id, morning.short).status() == 403
+    with_seconds = json.object().put("run_id", morning.short).put("from", "2027-03-01T06:00:30Z")
+    reply = morning.dee.post("/drivers/{ann_id}/assign", with_seconds.finish())
+    expect refusal(reply) == "400 bad_piece"
     expect morning.dee.get("/board").body == before and morning.record() == []
   })
 }
@@ -875,8 +864,7 @@ test "an entry outlasts a release, a canceled run and a restart" with scenarios 
     morning.release("bo", morning.short)
     expect morning.assign("ann", morning.short).status() == 200
     expect morning.dee.delete("/runs/{morning.short}").status() == 204
-    kill()
-    start([])
+    restart()
 
     both: List<Text> = ["05:00 bo over ann", "05:10 ann over nobody"]
     wait_until("07:49")
@@ -894,13 +882,12 @@ test "if a run is given to two drivers as one of them accepts it, just one reque
   with_server(() => {
     morning = Morning()
     offered = ask(morning.ann)
-    paths = ["ann", "bo"].map(name => "/drivers/{morning.id_of(name)}/assign")
-    wanted = json.object().put("run_id", morning.short).finish()
+    ids = ["ann", "bo"].map(name => morning.id_of(name))
     replies = simulate(only: [], () => tasks.map_index(3, i => {
       if i == 0 {
         answer(morning.ann, offered, "accept")
       } else {
-        morning.dee.post(paths[i - 1], wanted)
+        assign(morning.dee, ids[i - 1], morning.short)
       }
     }))
 
@@ -918,14 +905,14 @@ test "whatever fails, work is given only with its entry, and a retry adds no oth
   with_server(() => {
     morning = Morning()
     retrying = morning.dee.with_header("idempotency-key", "k")
-    path = "/drivers/{morning.id_of("bo")}/assign"
-    wanted = json.object().put("run_id", morning.short).finish()
-    reply = simulate(() => retrying.post(path, wanted))
+    bo_id = morning.id_of("bo")
+    reply = simulate(() => assign(retrying, bo_id, morning.short))
 
     held = morning.bo.get("/shift").int_at("work.size")
     expect morning.record().size == held
     if reply.end is :status(200) { expect held == 1 }
-    expect retrying.post(path, wanted).int_at("work.size") == 1 and morning.record().size == 1
+    expect assign(retrying, bo_id, morning.short).int_at("work.size") == 1
+      and morning.record().size == 1
   })
 }
 
@@ -992,8 +979,7 @@ test "a later end outlasts a restart, and puts off the driver's rest" with scena
   with_server(() => {
     ann = Morning.with_short_shifts().ann
     expect change_until(ann, "10:10").status() == 200
-    kill()
-    start([])
+    restart()
     wait_until("10:09")
     expect ann.get("/shift").text_at("standing") == "ready"
     expect_rested_at(ann, "21:10")
@@ -1112,7 +1098,7 @@ test "a driver who lost their ride back rests from when they're back, or from a 
 test "the longest shift goes by the current limits" with scenarios {
   with_server(() => {
     (meg, ann) = at_dawn()
-    expect meg.put("/limits", limits_json(540).replace("780", "120")).status() == 200
+    expect set_limits(meg, max_shift: 120).status() == 200
     expect refusal(change_until(ann, "17:00")) == "400 bad_shift_end"
     time = each("06:59", "07:00")
     wait_until(time)
@@ -1241,10 +1227,13 @@ test "if a driver is given work as they end their shift before it, just one requ
     with scenarios {
   with_server(() => {
     morning = Morning.with_short_shifts()
-    path = "/drivers/{morning.id_of("ann")}/assign"
-    wanted = json.object().put("run_id", morning.short).finish()
+    ann_id = morning.id_of("ann")
     replies = simulate(only: [], () => tasks.map_index(2, i => {
-      if i == 0 { morning.dee.post(path, wanted) } else { change_until(morning.ann, "07:00") }
+      if i == 0 {
+        assign(morning.dee, ann_id, morning.short)
+      } else {
+        change_until(morning.ann, "07:00")
+      }
     }))
 
     day = morning.ann.get("/shift")
@@ -1280,17 +1269,9 @@ test "a piece stops before a long layover, which leaves its driver free for othe
   })
 }
 
-// Nobody is on duty before this time, when Ann signs in. Returns the manager and Ann.
-fn with_ann_from(time: Str, until: Str) -> (TestClient, TestClient) {
-  move_clock(-4h)
-  meg = open_garage()
-  wait_until(time)
-  (meg, on_standby(meg, "ann", until))
-}
-
 test "a whole run is offered with its layover" with scenarios {
   with_server(() => {
-    (meg, ann) = with_ann_from("05:30", until: "18:10")
+    (meg, ann) = at_dawn(signs_in: "05:30", until: "18:10")
     _ = post_run(meg, split_run())
     expect offered_work(ask(ann)) == "T 06:00-18:00"
   })
@@ -1298,7 +1279,7 @@ test "a whole run is offered with its layover" with scenarios {
 
 test "a piece starts after a long layover, unless it's given by name" with scenarios {
   with_server(() => {
-    (meg, ann) = with_ann_from("08:00", until: "19:00")
+    (meg, ann) = at_dawn(signs_in: "08:00", until: "19:00")
     run_id = post_run(meg, split_run())
     match each("alone", "with N", "by name") {
       "alone" => {
@@ -1314,8 +1295,7 @@ test "a piece starts after a long layover, unless it's given by name" with scena
         cover = meg.get("/runs/{run_id}/cover?from={at("09:00")}")
         expect time_at(cover, "drivers.0.longest.from.at") == "09:00"
         expect time_at(cover, "drivers.0.longest.to.at") == "18:00"
-        wanted = json.object().put("run_id", run_id).put("from", at("09:00")).finish()
-        day = meg.post("/drivers/{cover.text_at("drivers.0.driver.id")}/assign", wanted)
+        day = assign(meg, cover.text_at("drivers.0.driver.id"), run_id, from: "09:00")
         expect time_at(day, "work.0.from.at") == "09:00" and time_at(day, "work.0.to.at") == "18:00"
       }
     }
@@ -1354,8 +1334,7 @@ test "a travel time can grow once a driver has reached their piece, and their jo
 
     wait_until(each("05:10", "12:00"))
     expect move_stop(meg, "Central", 25).status() == 200
-    kill()
-    start([])
+    restart()
     expect ann.get("/shift").text_at("work.0.leave_by") == at("05:00")
 
     wait_until("12:01")
@@ -1396,7 +1375,7 @@ test "the way back from a piece counts only until a later one has begun" with sc
     wait_until(each("06:21", "06:46"))
     expect change_until(ann, "06:55").text_at("until") == at("06:55")
     expect move_stop(meg, "Airport", 800).status() == 200
-    expect meg.put("/limits", limits_json(540).replace("780", "105")).status() == 200
+    expect set_limits(meg, max_shift: 105).status() == 200
     expect_rested_at(ann, "17:55")
   })
 }
@@ -1431,8 +1410,7 @@ fn cover_and_assign(meg: TestClient, run_id: Str) -> (List<Text>, Text) {
     cover.json_at("drivers.{i}.refusal").replace("\"", "")
   })
 
-  path = "/drivers/{cover.text_at("drivers.0.driver.id")}/assign"
-  reply = meg.post(path, json.object().put("run_id", run_id).finish())
+  reply = assign(meg, cover.text_at("drivers.0.driver.id"), run_id)
   (listed, if reply.status() == 200 { "null" } else { reply.text_at("error") })
 }
 
@@ -1504,10 +1482,10 @@ fn Morning.any_write(self, edit rng: random.Rng) -> Reply {
     2 => driver.post("{offer}/decline", "")
     3 => driver.post("/shift/sign-off", "")
     4 => @dee.post("/drivers/{id}/sign-off", "")
-    5 => @dee.post("/drivers/{id}/release", json.object().put("run_id", run_id).finish())
+    5 => release(@dee, id, run_id)
     6 => @dee.delete("/runs/{@short}")
     7 => @dee.post("/runs", json.encode(hourly_loop("{rng.below(9)}", 6 + rng.below(3), 2)))
-    8 => @dee.put("/limits", limits_json(100 + rng.below(400)))
+    8 => set_limits(@dee, max_driving: 100 + rng.below(400))
     9 => move_stop(@dee, "Central", rng.below(30))
     10 => @assign(name, run_id)
     11..=13 => driver.post("{offer}/accept", "")
@@ -1541,22 +1519,20 @@ fn set_up_staff(name: Str) -> Customer {
   meg = open_garage()
   dispatcher = hire(meg, "{name}_dispatcher", "dispatcher")
   (driver, leaver) = (on_standby(meg, "{name}_driver"), on_standby(meg, "{name}_leaver"))
-  expect dispatcher.put("/limits", limits_json(540)).status() == 200
+  expect set_limits(dispatcher).status() == 200
   for number in 1..=3 {
     _ = post_run(dispatcher, hourly_loop("{name} {number}", 10, 8))
   }
 
   leaver_id = answer(leaver, ask(leaver), "decline").text_at("driver.id")
   day = answer(driver, ask(driver), "accept")
-  release = json.object().put("run_id", day.text_at("work.0.run_id")).finish()
-  expect dispatcher.post("/drivers/{day.text_at("driver.id")}/release", release).status() == 200
+  expect release(dispatcher, day.text_at("driver.id"), day.text_at("work.0.run_id")).status() == 200
   take_work(driver)
   _ = ask(driver)
   expect change_until(driver, "21:55").status() == 200
   late_id = post_run(dispatcher, hourly_loop("{name} late", 19, 1))
   expect dispatcher.get("/runs/{late_id}/cover?from={at("19:00")}&to={at("19:50")}").status() == 200
-  late = json.object().put("run_id", late_id).finish()
-  expect dispatcher.post("/drivers/{leaver_id}/assign", late).status() == 200
+  expect assign(dispatcher, leaver_id, late_id).status() == 200
   expect dispatcher.post("/accounts/{leaver_id}/disable", "").status() == 204
 
   harbor = `{"minutes_from_garage":20,"minutes_to":{"Central":15}}`
@@ -1623,7 +1599,7 @@ fn set_up_morning(name: Str) -> Customer {
   dispatcher = hire(open_garage(), "{name}_dispatcher", "dispatcher")
   moor = `{"minutes_from_garage":180,"minutes_to":{"Central":175}}`
   expect dispatcher.put("/stops/Moor", moor).status() == 200
-  expect dispatcher.put("/limits", limits_json(540)).status() == 200
+  expect set_limits(dispatcher).status() == 200
 
   ann = on_standby(dispatcher, "{name}_ann", "18:00")
   expect change_until(ann, "22:00").status() == 200
@@ -1645,8 +1621,7 @@ fn set_up_morning(name: Str) -> Customer {
   run_id = post_run(dispatcher, hourly_loop("{name} spare", 10, 6))
   expect answer(di, ask(di), "decline").status() == 200
   cy_id = answer(cy, ask(cy), "accept").text_at("driver.id")
-  release = json.object().put("run_id", run_id).finish()
-  expect dispatcher.post("/drivers/{cy_id}/release", release).status() == 200
+  expect release(dispatcher, cy_id, run_id).status() == 200
   expect cy.post("/shift/sign-off", "").status() == 200
   expect dispatcher.delete("/runs/{run_id}").status() == 204
   see_off(dispatcher, di, "{name}_di")
@@ -1657,9 +1632,8 @@ fn set_up_morning(name: Str) -> Customer {
   expect ask(bo).json_at("offer.work.is_whole_run") == "true"
 
   ed_id = on_standby(dispatcher, "{name}_ed", "12:00").get("/shift").text_at("driver.id")
-  by_name =
-    json.object().put("run_id", post_run(dispatcher, hourly_loop("{name} by name", 10, 1))).finish()
-  expect dispatcher.post("/drivers/{ed_id}/assign", by_name).status() == 200
+  by_name = post_run(dispatcher, hourly_loop("{name} by name", 10, 1))
+  expect assign(dispatcher, ed_id, by_name).status() == 200
   wait(1m)
   Customer { people: [dispatcher, ann, bo, hire(dispatcher, "{name}_new")] }
 }

@@ -1,6 +1,7 @@
 // What a scene can ask of the server. A helper that returns the reply leaves its test to check it.
 import json
 import server/scenarios { Reply, TestClient, anonymous, as_user, kill, start, wait }
+import ./replies { refusal }
 import ./times { at, wait_until }
 
 // ## Accounts
@@ -22,18 +23,20 @@ pub fn hire(by: TestClient, name: Str, role: Str = "driver") -> TestClient {
 
 // ## The garage
 
+// Adds a stop, or changes its time from the garage.
 pub fn move_stop(by: TestClient, name: Str, minutes: Int) -> Reply {
   by.put("/stops/{name}", json.object().put("minutes_from_garage", minutes).finish())
 }
 
-pub fn limits_json(max_driving: Int) -> Text {
-  json.object()
+// Those that aren't given are the defaults.
+pub fn set_limits(by: TestClient, max_driving: Int = 540, max_shift: Int = 780) -> Reply {
+  limits = json.object()
     .put("max_driving_minutes", max_driving)
     .put("max_minutes_without_break", 330)
     .put("min_break_minutes", 30)
-    .put("max_shift_minutes", 780)
+    .put("max_shift_minutes", max_shift)
     .put("min_rest_minutes", 660)
-    .finish()
+  by.put("/limits", limits.finish())
 }
 
 // ## Shifts
@@ -55,7 +58,7 @@ pub fn change_until(driver: TestClient, time: Str) -> Reply {
 // Signing in is refused in the minute before this one, and works in this one.
 pub fn expect_rested_at(driver: TestClient, time: Str) {
   wait_until(time, early_by: 1m)
-  expect driver.post("/shift", "\{}").text_at("error") == "not_rested"
+  expect refusal(driver.post("/shift", "\{}")) == "409 not_rested"
   wait(1m)
   expect driver.post("/shift", "\{}").text_at("from") == at(time)
 }
@@ -80,7 +83,24 @@ pub fn offered_leave_by(driver: TestClient) -> Text? {
   if day.json_at("offer") == "null" { none } else { day.text_at("offer.work.leave_by") }
 }
 
-// ## Taking work back
+// ## Giving work by name, and taking it back
+
+pub fn assign(
+  by: TestClient,
+  driver_id: Str,
+  run_id: Str,
+  from: Str? = none,
+  to: Str? = none,
+) -> Reply {
+  var wanted = json.object().put("run_id", run_id)
+  if from is some(time) { wanted = wanted.put("from", at(time)) }
+  if to is some(time) { wanted = wanted.put("to", at(time)) }
+  by.post("/drivers/{driver_id}/assign", wanted.finish())
+}
+
+pub fn release(by: TestClient, driver_id: Str, run_id: Str) -> Reply {
+  by.post("/drivers/{driver_id}/release", json.object().put("run_id", run_id).finish())
+}
 
 pub fn cancel_at(meg: TestClient, run_id: Str, time: Str) {
   wait_until(time)
@@ -89,9 +109,12 @@ pub fn cancel_at(meg: TestClient, run_id: Str, time: Str) {
 
 // ## Restarts
 
+pub fn restart() {
+  kill()
+  start([])
+}
+
+// The test is run both ways.
 pub fn maybe_restart() {
-  if each(false, true) {
-    kill()
-    start([])
-  }
+  if each(false, true) { restart() }
 }
