@@ -5,6 +5,9 @@ import tasks
 import server/access_test { Customer }
 import server/request_search
 import server/scenarios { Reply, TestClient, anonymous, as_user, move_clock, wait }
+import ./scenes/helpers/mornings {
+  Morning, at_dawn, open_garage, ride_home, send_to_airport, with_ann_at_airport,
+}
 import ./scenes/helpers/replies { offered_work, record, refusal, time_at, unserved }
 import ./scenes/helpers/requests {
   add_account, answer, ask, assign, cancel_at, change_until, expect_rested_at, hire, log_in,
@@ -12,11 +15,11 @@ import ./scenes/helpers/requests {
   sign_in_until, take_work,
 }
 import ./scenes/helpers/runs {
-  Point, Run, at_central, calling_at, hourly_loop, one_trip, point, point_json, post_run, shuttle,
+  Point, Run, at_central, calling_at, hourly_loop, one_trip, point_json, post_run,
 }
 import ./scenes/helpers/times { at, set_clock, wait_until }
 
-fn with_server(scene: fn()) {
+pub fn with_server(scene: fn()) {
   scenarios.run(main, settings: ["MANAGER_NAME=meg", "MANAGER_PASSWORD=meg password"], scene)
 }
 
@@ -92,13 +95,6 @@ test "an account is disabled, or its password reset, only by someone of a higher
     expect back.post("/password", change).status() == 200
     expect log_in("dee").get("/accounts").status() == 200
   })
-}
-
-// Adds Central, ten minutes from the garage, and returns the manager.
-fn open_garage() -> TestClient {
-  meg = log_in("meg")
-  expect move_stop(meg, "Central", 10).status() == 200
-  meg
 }
 
 test "a dispatcher sets the limits, and everyone can read them" with scenarios {
@@ -301,23 +297,6 @@ test "the board shows each driver's day, and the trips that will go unserved" wi
   })
 }
 
-// The garage opens at 05:00, and Ann is the first to sign in. Airport is 40 minutes from the
-// garage, and so 50 from Central. Returns the manager and Ann.
-fn at_dawn(signs_in: Str = "05:00", until: Str = "18:00") -> (TestClient, TestClient) {
-  move_clock(-4h)
-  meg = open_garage()
-  expect move_stop(meg, "Airport", 40).status() == 200
-  wait_until(signs_in)
-  (meg, on_standby(meg, "ann", until))
-}
-
-// Ann accepts a run that she has to leave for at 05:05. Returns its id.
-fn send_to_airport(meg: TestClient, ann: TestClient) -> Text {
-  run_id = post_run(meg, one_trip("Airport", "05:45", "Central", "06:10"))
-  expect answer(ann, ask(ann), "accept").text_at("work.0.leave_by") == at("05:05")
-  run_id
-}
-
 test "a driver who has set out for a canceled run isn't at the garage" with scenarios {
   with_server(() => {
     (meg, ann) = at_dawn()
@@ -415,22 +394,6 @@ test "a driver who signs off at a stop travels back, or would have left in time"
     expect ann.post("/shift/sign-off", "").text_at("until") == at(until)
     if time == "08:20" { expect_rested_at(ann, "20:00") }
   })
-}
-
-// Ann takes a bus to Airport, and is there at 06:20. Returns the manager and Ann.
-fn with_ann_at_airport(until: Str) -> (TestClient, TestClient) {
-  (meg, ann) = at_dawn(until: until)
-  _ = post_run(meg, one_trip("Central", "05:30", "Airport", "06:20"))
-  take_work(ann)
-  (meg, ann)
-}
-
-fn ride_home() -> Run {
-  calling_at("home", [
-    point("Airport", "07:35"),
-    point("Central", "07:50"),
-    point("garage", "08:00"),
-  ])
 }
 
 test "an offer lapses by the minute when its driver has to leave for the garage" with scenarios {
@@ -586,76 +549,10 @@ test "whatever fails, accepted work is kept, and a retry is safe" with scenarios
 
 // ## Giving work by name
 
-// `short` and `long` are the ids of the runs S and L.
-type Morning { dee: TestClient, ann: TestClient, bo: TestClient, short: Text, long: Text }
-
-// At 05:00 Ann signs in, and then Bo. Cy hasn't signed in.
-fn Morning.new(ann_until: Str = "18:00", bo_until: Str = "08:20") -> Morning {
-  (meg, ann) = at_dawn(until: ann_until)
-  (dee, bo) = (hire(meg, "dee", "dispatcher"), on_standby(meg, "bo", bo_until))
-  _ = hire(meg, "cy")
-  short = post_run(dee, shuttle("S", "Airport", [("06:00", "06:50"), ("07:00", "07:50")], []))
-  times = [("06:10", "07:00"), ("07:10", "08:00"), ("08:10", "09:00"), ("09:10", "10:00")]
-  Morning {
-    dee,
-    ann,
-    bo,
-    short,
-    long: post_run(dee, shuttle("L", "Airport", times, ["08:00", "08:10"])),
-  }
-}
-
-fn Morning.id_of(self, name: Str) -> Text {
-  accounts = @dee.get("/accounts")
-  for i in 0..accounts.int_at("accounts.size") {
-    if accounts.text_at("accounts.{i}.name") == name { return accounts.text_at("accounts.{i}.id") }
-  }
-
-  panic("no such account")
-}
-
-fn Morning.assign(self, name: Str, run_id: Str, from: Str? = none, to: Str? = none) -> Reply {
-  assign(@dee, @id_of(name), run_id, from, to)
-}
-
-fn Morning.release(self, name: Str, run_id: Str) {
-  expect release(@dee, @id_of(name), run_id).status() == 200
-}
-
-fn Morning.rotation(self) -> List<Text> {
-  board = @dee.get("/board")
-  List.filled_by(board.int_at("drivers.size"), i => {
-    "{board.text_at("drivers.{i}.driver.name")} {board.text_at("drivers.{i}.standing")}"
-  })
-}
-
 fn Morning.record(self) -> List<Text> { record(@ann.get("/board")) }
 
 fn Morning.person(self, name: Str) -> json.Writer {
   json.object().put("id", @id_of(name)).put("name", name)
-}
-
-fn Morning.get_cover(self, run_id: Str, from: Str? = none, to: Str? = none) -> Reply {
-  var query = List<Text>()
-  if from is some(time) { query.push("from={at(time)}") }
-  if to is some(time) { query.push("to={at(time)}") }
-  @dee.get("/runs/{run_id}/cover?{query.join("&")}")
-}
-
-// Each driver with their refusal, and the times of their longest piece.
-fn Morning.cover(self, run_id: Str, from: Str? = none, to: Str? = none) -> List<Text> {
-  cover = @get_cover(run_id, from, to)
-  List.filled_by(cover.int_at("drivers.size"), i => {
-    row = "drivers.{i}"
-    longest = if cover.json_at("{row}.longest") == "null" {
-      "null"
-    } else {
-      "{time_at(cover, "{row}.longest.from.at")}-{time_at(cover, "{row}.longest.to.at")}"
-    }
-
-    code = cover.json_at("{row}.refusal").replace("\"", "")
-    "{cover.text_at("{row}.driver.name")} {code} {longest}"
-  })
 }
 
 test "a run isn't cut by name while an available driver can take it whole" with scenarios {
