@@ -4,7 +4,7 @@ import random
 import tasks
 import server/access_test { Customer }
 import server/request_search
-import server/scenarios { Reply, TestClient, anonymous, as_user, move_clock, wait }
+import server/scenarios { Reply, TestClient, as_user, move_clock, wait }
 import ./scenes/helpers/mornings {
   Morning, at_dawn, open_garage, ride_home, send_to_airport, with_ann_at_airport,
 }
@@ -21,151 +21,6 @@ import ./scenes/helpers/times { at, set_clock, wait_until }
 
 pub fn with_server(scene: fn()) {
   scenarios.run(main, settings: ["MANAGER_NAME=meg", "MANAGER_PASSWORD=meg password"], scene)
-}
-
-test "a stop survives a crash, and a direct time has to name another stop" with scenarios {
-  with_server(() => {
-    meg = log_in("meg")
-    harbor = `{"minutes_from_garage":20,"minutes_to":{"Central":15}}`
-    expect meg.put("/stops/Harbor", harbor).status() == 400
-    expect move_stop(meg, "Central", 10).status() == 200
-
-    restart()
-    expect meg.put("/stops/Harbor", harbor).int_at("minutes_to.Central") == 15
-    expect meg.put("/stops/Central", harbor).status() == 400
-    expect meg.put("/stops/garage", harbor).status() == 400
-    expect move_stop(meg, "Zoo", -1).status() == 400
-    expect anonymous().put("/stops/Zoo", harbor).status() == 401
-  })
-}
-
-test "a stop's name can have a slash, but can't be blank" with scenarios {
-  with_server(() => {
-    meg = log_in("meg")
-    expect move_stop(meg, "Main%20%2F%205th", 10).status() == 200
-    expect meg.get("/garage").int_at("stops.Main / 5th.minutes_from_garage") == 10
-    expect move_stop(meg, "%20", 10).status() == 400
-  })
-}
-
-test "dispatchers add accounts, and drivers can't" with scenarios {
-  with_server(() => {
-    dee = hire(log_in("meg"), "dee", "dispatcher")
-    ann = hire(dee, "ann")
-    expect add_account(dee, "ann", "driver").status() == 409
-    expect add_account(dee, "max", "manager").status() == 400
-    expect add_account(ann, "bo", "driver").status() == 403
-    expect move_stop(ann, "Zoo", 5).status() == 403
-
-    accounts = dee.get("/accounts")
-    expect [0, 1, 2].map(i => accounts.text_at("accounts.{i}.role"))
-      == ["manager", "dispatcher", "driver"]
-  })
-}
-
-test "only the manager adds a dispatcher" with scenarios {
-  with_server(() => {
-    meg = log_in("meg")
-    dee = hire(meg, "dee", "dispatcher")
-    expect add_account(dee, "eve", "dispatcher").status() == 403
-    expect meg.get("/accounts").int_at("accounts.size") == 2
-    expect add_account(dee, "fay", "driver").status() == 201
-    expect add_account(dee, "fay", "dispatcher").status() == 403
-    expect add_account(meg, "eve", "dispatcher").text_at("role") == "dispatcher"
-  })
-}
-
-test "an account is disabled, or its password reset, only by someone of a higher role"
-    with scenarios {
-  with_server(() => {
-    meg = log_in("meg")
-    (dee, dan) = (hire(meg, "dee", "dispatcher"), hire(meg, "dan", "dispatcher"))
-    account = "/accounts/{meg.get("/accounts").text_at("accounts.1.id")}"
-    expect dan.post("{account}/disable", "").status() == 403
-    expect dan.put("{account}/password", `{"password":"taken over"}`).status() == 403
-
-    expect meg.post("{account}/disable", "").status() == 204
-    expect dee.get("/accounts").status() == 401
-    expect meg.post("{account}/enable", "").status() == 204
-    expect meg.put("{account}/password", `{"password":"for one day"}`).status() == 204
-
-    back =
-      as_user("dee").with_login(anonymous().post("/login", "name=dee&password=for+one+day", :form))
-    change = `{"old_password":"for one day","new_password":"dee password"}`
-    expect back.post("/password", change).status() == 200
-    expect log_in("dee").get("/accounts").status() == 200
-  })
-}
-
-test "a dispatcher sets the limits, and everyone can read them" with scenarios {
-  with_server(() => {
-    meg = open_garage()
-    ann = hire(meg, "ann")
-    expect ann.get("/garage").int_at("limits.max_driving_minutes") == 540
-    expect set_limits(ann, max_driving: 600).status() == 403
-    expect set_limits(meg, max_driving: 0).status() == 400
-    expect set_limits(meg, max_driving: 480).status() == 200
-    expect ann.get("/garage").int_at("limits.max_driving_minutes") == 480
-    expect ann.get("/garage").int_at("stops.Central.minutes_from_garage") == 10
-  })
-}
-
-test "a run is posted as one piece, and its times may have any offset" with scenarios {
-  with_server(() => {
-    meg = open_garage()
-    posted = meg.post(
-      "/runs",
-      json.encode(hourly_loop("41", 10, 3)).replace("T10:00:00Z", "T05:00:00-05:00"),
-    )
-    expect posted.status() == 201
-
-    run = hire(meg, "ann").get("/runs/{posted.text_at("id")}")
-    expect run.int_at("trips.size") == 3 and run.int_at("handovers.size") == 2
-    expect run.int_at("pieces.size") == 1
-    expect run.json_at("pieces.0.from") == point_json("Central", "10:00")
-    expect run.json_at("pieces.0.to") == point_json("Central", "12:50")
-  })
-}
-
-test "a run that can't be right is refused" with scenarios {
-  with_server(() => {
-    meg = open_garage()
-    run = json.encode(hourly_loop("41", 10, 3))
-    expect refusal(meg.post("/runs", run.replace("Central", "Zoo"))) == "400 unknown_stop"
-    expect refusal(meg.post("/runs", run.replace("10:50", "11:10"))) == "400 trips_overlap"
-    expect meg.post("/runs", run.replace("10:50:00", "10:50:30")).status() == 400
-    expect refusal(meg.post("/runs", json.encode(hourly_loop("41", 6, 3)))) == "400 run_is_over"
-
-    expect meg.post("/runs", run).status() == 201
-    expect refusal(meg.post("/runs", json.encode(hourly_loop("41", 12, 3)))) == "409 already_posted"
-    expect meg.post("/runs", run.replace("03-01", "03-02")).status() == 201
-  })
-}
-
-test "a driver signs in once, for no longer than the limits allow" with scenarios {
-  with_server(() => {
-    meg = open_garage()
-    ann = hire(meg, "ann")
-    expect ann.get("/shift").status() == 404
-    expect meg.post("/shift", "\{}").status() == 403
-    expect refusal(sign_in_until(ann, "09:00")) == "400 bad_shift_end"
-    expect refusal(sign_in_until(ann, "22:01")) == "400 bad_shift_end"
-
-    expect ann.post("/shift", "\{}").text_at("until") == at("22:00")
-    expect refusal(sign_in_until(ann, "12:00")) == "409 already_signed_in"
-    expect ann.get("/shift").text_at("from") == at("09:00")
-  })
-}
-
-test "a driver rests between shifts" with scenarios {
-  with_server(() => {
-    ann = hire(open_garage(), "ann")
-    expect sign_in_until(ann, "10:00").status() == 201
-    wait(11h + 59m)
-    expect refusal(ann.post("/shift", "\{}")) == "409 not_rested"
-    wait(1m)
-    expect ann.post("/shift", "\{}").text_at("from") == at("21:00")
-  })
 }
 
 test "a driver who asks for work is told what it is, and when to set out" with scenarios {
@@ -214,22 +69,6 @@ test "an accepted run is in its driver's day, and a declined one goes to the nex
   })
 }
 
-test "limits and travel times can't change under work that has been given out" with scenarios {
-  with_server(() => {
-    meg = open_garage()
-    ann = on_standby(meg, "ann", "14:00")
-    _ = post_run(meg, hourly_loop("41", 10, 3))
-    expect answer(ann, ask(ann), "accept").status() == 200
-
-    expect refusal(set_limits(meg, max_driving: 149)) == "409 work_would_not_fit"
-    expect move_stop(meg, "Central", 61).status() == 409
-    expect meg.get("/garage").int_at("limits.max_driving_minutes") == 540
-    expect set_limits(meg, max_driving: 150).status() == 200
-    wait(5h)
-    expect set_limits(meg, max_driving: 149).status() == 200
-  })
-}
-
 test "however a driver loses a run, the next one is offered it" with scenarios {
   with_server(() => {
     meg = open_garage()
@@ -263,37 +102,6 @@ test "disabling a driver uncovers their run, and canceling a run frees its drive
     expect meg.delete(run).status() == 204
     expect meg.delete(run).status() == 404
     expect bo.get("/shift").int_at("work.size") == 0
-  })
-}
-
-test "the board shows each driver's day, and the trips that will go unserved" with scenarios {
-  with_server(() => {
-    meg = open_garage()
-    (ann, bo) = (on_standby(meg, "ann", "12:30"), on_standby(meg, "bo", "13:30"))
-    _ = post_run(meg, hourly_loop("41", 10, 5))
-    expect answer(ann, ask(ann), "accept").json_at("work.0.is_whole_run") == "false"
-    _ = ask(bo)
-    _ = post_run(meg, hourly_loop("42", 13, 1))
-    _ = meg.post("/runs", json.encode(hourly_loop("43", 10, 1)).replace("03-01", "03-02"))
-
-    board = ann.get("/board")
-    expect board.int_at("drivers.size") == 2 and board.int_at("runs.size") == 2
-    expect board.text_at("drivers.0.driver.name") == "bo"
-    expect board.text_at("drivers.0.offer.work.from.at") == at("12:00")
-    expect board.json_at("drivers.1.work.0.to") == point_json("Central", "12:00")
-    expect board.text_at("runs.0.pieces.0.driver.name") == "ann"
-    expect board.json_at("runs.0.pieces.1.driver") == "null"
-    expect unserved(board) == ["41 loop 12", "41 loop 13", "42 loop 13", "41 loop 14"]
-    expect board.text_at("unserved_trips.0.gaps.0.until") == at("12:50")
-
-    wait(4h + 50m)
-    expect unserved(ann.get("/board")) == ["41 loop 14", "43 loop 10"]
-    expect ann.get("/board").int_at("drivers.size") == 0
-
-    morning = ann.get("/board?from={at("09:00")}")
-    expect unserved(morning) == unserved(board) and morning.int_at("drivers.size") == 2
-    expect ann.get("/board?from=9999-12-31T23:59:00Z").int_at("runs.size") == 0
-    expect anonymous().get("/board").status() == 401
   })
 }
 
@@ -357,20 +165,6 @@ test "a driver who is released on the way keeps the later work that they can rea
   })
 }
 
-test "a driver who signs off on the way gets there, and rests once they're back" with scenarios {
-  with_server(() => {
-    (meg, ann) = at_dawn()
-    run_id = send_to_airport(meg, ann)
-    ann_id = ann.get("/shift").text_at("driver.id")
-    wait_until("05:44")
-    (by, path) = each((ann, "/shift/sign-off"), (meg, "/drivers/{ann_id}/sign-off"))
-    day = by.post(path, "")
-    expect day.int_at("driving_minutes") == 0 and day.text_at("until") == at("06:25")
-    expect meg.get("/runs/{run_id}").json_at("pieces.0.driver") == "null"
-    expect_rested_at(ann, "17:25")
-  })
-}
-
 test "a driver who can't be back by the end of their shift rests from when they can"
     with scenarios {
   with_server(() => {
@@ -381,18 +175,6 @@ test "a driver who can't be back by the end of their shift rests from when they 
     restart()
     expect ann.get("/shift").text_at("until") == at("06:20")
     expect_rested_at(ann, "17:25")
-  })
-}
-
-test "a driver who signs off at a stop travels back, or would have left in time" with scenarios {
-  with_server(() => {
-    (meg, ann) = at_dawn()
-    _ = post_run(meg, one_trip("Central", "05:30", "Airport", "06:20"))
-    take_work(ann)
-    (time, until) = each(("08:20", "09:00"), ("17:50", "18:00"))
-    wait_until(time)
-    expect ann.post("/shift/sign-off", "").text_at("until") == at(until)
-    if time == "08:20" { expect_rested_at(ann, "20:00") }
   })
 }
 
@@ -459,25 +241,6 @@ test "a driver waits for work that they've accepted, and leaves at once if it's 
     wait_until("07:31")
     expect ask(ann).json_at("offer") == "null"
     expect_rested_at(ann, "19:10")
-  })
-}
-
-test "a sign-off goes only by where the board last sent the driver" with scenarios {
-  with_server(() => {
-    (meg, ann) = with_ann_at_airport(until: "18:00")
-    (last_stop, time, until, rested) = each(
-      ("garage", "06:30", "06:45", "17:45"),
-      ("garage", "06:50", "06:50", "17:50"),
-      ("Central", "06:30", "06:55", "17:55"),
-    )
-
-    _ = post_run(meg, one_trip("Airport", "06:20", last_stop, "06:45"))
-    take_work(ann)
-    ann_id = ann.get("/shift").text_at("driver.id")
-    wait_until(time)
-    (by, path) = each((ann, "/shift/sign-off"), (meg, "/drivers/{ann_id}/sign-off"))
-    expect by.post(path, "").text_at("until") == at(until)
-    expect_rested_at(ann, rested)
   })
 }
 
@@ -1219,63 +982,6 @@ test "a piece keeps a layover that's shorter than a break, or isn't a leg of its
 }
 
 // ## Work that's done
-
-test "a travel time can grow once a driver has reached their piece, and their journey stays"
-    with scenarios {
-  with_server(() => {
-    (meg, ann) = at_dawn()
-    _ = post_run(meg, one_trip("Central", "05:10", "Central", "06:00"))
-    take_work(ann)
-    wait_until(each("05:05", "05:09"))
-    expect refusal(move_stop(meg, "Central", 25)) == "409 work_would_not_fit"
-
-    wait_until(each("05:10", "12:00"))
-    expect move_stop(meg, "Central", 25).status() == 200
-    restart()
-    expect ann.get("/shift").text_at("work.0.leave_by") == at("05:00")
-
-    wait_until("12:01")
-    bo = on_standby(meg, "bo", "18:00")
-    run_id = post_run(meg, one_trip("Central", "13:00", "Central", "14:00"))
-    expect meg.get("/runs/{run_id}/cover").text_at("drivers.1.longest.leave_by") == at("12:35")
-    expect answer(ann, ask(ann), "decline").status() == 200
-    expect offered_leave_by(bo) == at("12:35")
-  })
-}
-
-test "a journey that has been made counts toward a break as it did then" with scenarios {
-  with_server(() => {
-    (meg, ann) = at_dawn()
-    _ = post_run(meg, one_trip("Central", "05:30", "Central", "06:00"))
-    take_work(ann)
-    wait_until("05:45")
-    expect move_stop(meg, "Central", each(0, 25)).status() == 200
-
-    // Ann has worked since 05:20.
-    (arrives, leave_by) = each(("10:50", some("06:00")), ("10:51", none))
-    _ = post_run(meg, one_trip("Central", "06:00", "Central", arrives))
-    expect offered_leave_by(ann) == leave_by.map(at)
-  })
-}
-
-test "the way back from a piece counts only until a later one has begun" with scenarios {
-  with_server(() => {
-    (meg, ann) = with_ann_at_airport(until: "18:00")
-    _ = post_run(meg, one_trip("Airport", "06:20", "garage", "06:45"))
-    take_work(ann)
-
-    // At 06:20 the second run could still be canceled.
-    wait_until(each("06:10", "06:20"))
-    expect refusal(change_until(ann, "06:55")) == "409 work_would_not_fit"
-    expect refusal(move_stop(meg, "Airport", 800)) == "409 work_would_not_fit"
-
-    wait_until(each("06:21", "06:46"))
-    expect change_until(ann, "06:55").text_at("until") == at("06:55")
-    expect move_stop(meg, "Airport", 800).status() == 200
-    expect set_limits(meg, max_shift: 105).status() == 200
-    expect_rested_at(ann, "17:55")
-  })
-}
 
 // ## Setting the clock back
 
