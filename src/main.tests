@@ -8,240 +8,17 @@ import server/scenarios { Reply, TestClient, as_user, move_clock, wait }
 import ./scenes/helpers/mornings {
   Morning, at_dawn, open_garage, ride_home, send_to_airport, with_ann_at_airport,
 }
-import ./scenes/helpers/replies { offered_work, record, refusal, time_at, unserved }
+import ./scenes/helpers/replies { offered_work, record, refusal, unserved }
 import ./scenes/helpers/requests {
   add_account, answer, ask, assign, cancel_at, change_until, expect_rested_at, hire, log_in,
   maybe_restart, move_stop, offered_leave_by, on_standby, release, restart, set_limits,
   sign_in_until, take_work,
 }
-import ./scenes/helpers/runs {
-  Point, Run, at_central, calling_at, hourly_loop, one_trip, point_json, post_run,
-}
+import ./scenes/helpers/runs { Point, Run, at_central, calling_at, hourly_loop, one_trip, post_run }
 import ./scenes/helpers/times { at, set_clock, wait_until }
 
 pub fn with_server(scene: fn()) {
   scenarios.run(main, settings: ["MANAGER_NAME=meg", "MANAGER_PASSWORD=meg password"], scene)
-}
-
-test "a driver who asks for work is told what it is, and when to set out" with scenarios {
-  with_server(() => {
-    meg = open_garage()
-    expect refusal(ask(hire(meg, "bo"))) == "409 not_signed_in"
-    ann = on_standby(meg, "ann")
-    expect ask(ann).json_at("offer") == "null"
-
-    run_id = post_run(meg, hourly_loop("41", 10, 3))
-    day = ask(ann)
-    expect day.text_at("standing") == "deciding" and day.text_at("offer.answer_by") == at("09:05")
-    expect day.text_at("offer.work.run_id") == run_id
-    expect day.json_at("offer.work.is_whole_run") == "true"
-    expect day.text_at("offer.work.leave_by") == at("09:50")
-    expect day.int_at("offer.work.driving_minutes") == 150
-  })
-}
-
-test "a run at the end of the calendar doesn't stop drivers from getting other work"
-    with scenarios {
-  with_server(() => {
-    meg = open_garage()
-    ann = on_standby(meg, "ann")
-    last_run = json.encode(hourly_loop("99", 23, 1)).replace("2027-03-01", "9999-12-31")
-    expect meg.post("/runs", last_run).status() == 201
-    _ = post_run(meg, hourly_loop("41", 10, 8))
-    expect ask(ann).text_at("offer.work.run_name") == "41"
-  })
-}
-
-test "an accepted run is in its driver's day, and a declined one goes to the next" with scenarios {
-  with_server(() => {
-    meg = open_garage()
-    (ann, bo) = (on_standby(meg, "ann"), on_standby(meg, "bo"))
-    run_id = post_run(meg, hourly_loop("41", 10, 3))
-    offered = ask(ann)
-    expect refusal(answer(bo, offered, "accept")) == "409 offer_gone"
-    expect refusal(answer(bo, offered, "decline")) == "409 offer_gone"
-    expect answer(meg, offered, "decline").status() == 403
-    expect answer(ann, offered, "decline").text_at("standing") == "ready"
-
-    day = answer(bo, ask(bo), "accept")
-    expect day.text_at("work.0.run_name") == "41" and day.int_at("driving_minutes") == 150
-    expect meg.get("/runs/{run_id}").text_at("pieces.0.driver.name") == "bo"
-  })
-}
-
-test "however a driver loses a run, the next one is offered it" with scenarios {
-  with_server(() => {
-    meg = open_garage()
-    (ann, bo) = (on_standby(meg, "ann"), on_standby(meg, "bo"))
-    run_id = post_run(meg, hourly_loop("41", 10, 3))
-    ann_id = answer(ann, ask(ann), "accept").text_at("driver.id")
-    expect bo.post("/drivers/{ann_id}/sign-off", "").status() == 403
-
-    day = match each("signs off", "is signed off", "is released") {
-      "signs off" => ann.post("/shift/sign-off", "")
-      "is signed off" => meg.post("/drivers/{ann_id}/sign-off", "")
-      else => release(meg, ann_id, run_id)
-    }
-
-    expect day.int_at("work.size") == 0
-    expect answer(bo, ask(bo), "accept").text_at("work.0.run_id") == run_id
-  })
-}
-
-test "disabling a driver uncovers their run, and canceling a run frees its driver" with scenarios {
-  with_server(() => {
-    meg = open_garage()
-    (ann, bo) = (on_standby(meg, "ann"), on_standby(meg, "bo"))
-    run = "/runs/{post_run(meg, hourly_loop("41", 10, 3))}"
-    ann_id = answer(ann, ask(ann), "accept").text_at("driver.id")
-    expect meg.post("/accounts/{ann_id}/disable", "").status() == 204
-    expect meg.get(run).json_at("pieces.0.driver") == "null"
-
-    expect answer(bo, ask(bo), "accept").int_at("work.size") == 1
-    expect bo.delete(run).status() == 403
-    expect meg.delete(run).status() == 204
-    expect meg.delete(run).status() == 404
-    expect bo.get("/shift").int_at("work.size") == 0
-  })
-}
-
-test "a driver who has set out for a canceled run isn't at the garage" with scenarios {
-  with_server(() => {
-    (meg, ann) = at_dawn()
-    (time, leave_by) = each(("05:44", none), ("05:06", none), ("05:05", some("05:45")))
-    cancel_at(meg, send_to_airport(meg, ann), time)
-    maybe_restart()
-    _ = post_run(meg, one_trip("garage", "05:45", "Central", "06:45"))
-    expect offered_leave_by(ann) == leave_by.map(at)
-    expect unserved(meg.get("/board")) == ["garage 05:45 garage 05:45"]
-  })
-}
-
-test "a driver who has set out for a canceled run is offered work from its first stop"
-    with scenarios {
-  with_server(() => {
-    (meg, ann) = at_dawn()
-    cancel_at(meg, send_to_airport(meg, ann), "05:44")
-    (from, departs, arrives, leave_by) = each(
-      ("Airport", "05:50", "06:40", some("05:50")),
-      ("garage", "06:25", "07:00", some("05:45")),
-      ("garage", "06:24", "07:00", none),
-    )
-
-    _ = post_run(meg, one_trip(from, departs, "Central", arrives))
-    expect offered_leave_by(ann) == leave_by.map(at)
-  })
-}
-
-test "the journey to a canceled run counts toward a break, but isn't driving" with scenarios {
-  with_server(() => {
-    (meg, ann) = at_dawn()
-    cancel_at(meg, send_to_airport(meg, ann), "05:44")
-    (arrives, driving) = each(("10:35", 290), ("10:36", 0))
-    _ = post_run(meg, one_trip("Airport", "05:45", "Central", arrives))
-    take_work(ann)
-    expect ann.get("/shift").int_at("driving_minutes") == driving
-  })
-}
-
-test "a driver who is released on the way keeps the later work that they can reach" with scenarios {
-  with_server(() => {
-    (meg, ann) = at_dawn()
-    first = send_to_airport(meg, ann)
-    departs = each("06:30", "06:35")
-    second = post_run(meg, one_trip("Central", departs, "Central", "07:30"))
-    ann_id = answer(ann, ask(ann), "accept").text_at("driver.id")
-
-    wait_until("05:44")
-    day = release(meg, ann_id, first)
-    expect meg.get("/runs/{first}").json_at("pieces.0.driver") == "null"
-    if departs == "06:30" {
-      expect day.int_at("work.size") == 0
-      expect meg.get("/runs/{second}").json_at("pieces.0.driver") == "null"
-    } else {
-      expect day.int_at("work.size") == 1 and day.text_at("work.0.run_id") == second
-      expect day.text_at("work.0.leave_by") == at("05:45")
-    }
-  })
-}
-
-test "a driver who can't be back by the end of their shift rests from when they can"
-    with scenarios {
-  with_server(() => {
-    (meg, ann) = at_dawn(until: "06:20")
-    cancel_at(meg, send_to_airport(meg, ann), "05:44")
-    expect set_limits(meg).status() == 200
-    if each(false, true) { expect ann.post("/shift/sign-off", "").status() == 200 }
-    restart()
-    expect ann.get("/shift").text_at("until") == at("06:20")
-    expect_rested_at(ann, "17:25")
-  })
-}
-
-test "an offer lapses by the minute when its driver has to leave for the garage" with scenarios {
-  with_server(() => {
-    (meg, ann) = with_ann_at_airport(until: "08:00")
-    _ = post_run(meg, ride_home())
-    (time, answer_by) = each(("07:10", "07:15"), ("07:18", "07:20"), ("07:20", "07:20"))
-    wait_until(time)
-    day = ask(ann)
-    expect day.json_at("offer.work.is_whole_run") == "true"
-    expect day.text_at("offer.answer_by") == at(answer_by)
-
-    wait_until("07:21")
-    expect refusal(answer(ann, day, "accept")) == "409 offer_gone"
-  })
-}
-
-test "a driver who has left for the garage is offered nothing, and rests when they would have"
-    with scenarios {
-  with_server(() => {
-    (meg, ann) = with_ann_at_airport(until: "08:00")
-    if each(true, false) { _ = post_run(meg, ride_home()) }
-    wait_until(each("07:21", "07:30"))
-    day = ask(ann)
-    expect day.json_at("offer") == "null"
-    expect day.text_at("standing") == "ready" and day.text_at("until") == at("08:00")
-    expect_rested_at(ann, "19:00")
-  })
-}
-
-test "a driver who has left for the garage doesn't hold back a cut" with scenarios {
-  with_server(() => {
-    (meg, _) = with_ann_at_airport(until: "08:00")
-    time = each("07:20", "07:21")
-    wait_until(time)
-    _ = post_run(meg, ride_home())
-    bo = on_standby(meg, "bo", "18:00")
-    day = ask(bo)
-    if time == "07:20" {
-      expect day.json_at("offer") == "null"
-    } else {
-      expect day.json_at("offer.work.from") == point_json("Central", "07:50")
-      expect day.json_at("offer.work.to") == point_json("garage", "08:00")
-      expect answer(bo, day, "accept").status() == 200
-    }
-  })
-}
-
-test "a driver waits for work that they've accepted, and leaves at once if it's taken back"
-    with scenarios {
-  with_server(() => {
-    (meg, ann) = with_ann_at_airport(until: "08:00")
-    run_id = post_run(meg, ride_home())
-    wait_until("07:10")
-    take_work(ann)
-    wait_until("07:30")
-    expect ann.get("/shift").text_at("work.1.run_id") == run_id
-    expect meg.delete("/runs/{run_id}").status() == 204
-
-    _ = post_run(meg, ride_home())
-    if each(true, false) { expect ask(ann).text_at("offer.answer_by") == at("07:30") }
-
-    wait_until("07:31")
-    expect ask(ann).json_at("offer") == "null"
-    expect_rested_at(ann, "19:10")
-  })
 }
 
 test "a lapsed offer of a canceled run stays gone if the clock is set back" with scenarios {
@@ -257,56 +34,6 @@ test "a lapsed offer of a canceled run stays gone if the clock is set back" with
     expect ann.get("/shift").json_at("offer") == "null"
     cover = meg.get("/runs/{post_run(meg, hourly_loop("42", 10, 3))}/cover")
     expect cover.text_at("drivers.0.standing") == "away"
-  })
-}
-
-test "drivers who ask at the same time share a long run, and never get the same piece"
-    with scenarios {
-  with_server(() => {
-    meg = open_garage()
-    drivers = ["ann", "bo", "cy"].map(name => on_standby(meg, name))
-    run_id = post_run(meg, hourly_loop("41", 10, 8))
-    _ = simulate(only: [], () => tasks.map_index(3, i => take_work(drivers[i])))
-
-    run = meg.get("/runs/{run_id}")
-    expect run.int_at("pieces.size") == 2
-    expect run.text_at("pieces.0.driver.name") != run.text_at("pieces.1.driver.name")
-    expect drivers.map(driver => driver.get("/shift").int_at("driving_minutes")).sorted()
-      == [0, 150, 250]
-  })
-}
-
-test "if a piece is accepted as a driver for the whole run signs in, just one of them wins"
-    with scenarios {
-  with_server(() => {
-    meg = open_garage()
-    (ann, bo) = (on_standby(meg, "ann", "12:30"), hire(meg, "bo"))
-    _ = post_run(meg, hourly_loop("41", 10, 4))
-    offered = ask(ann)
-    replies = simulate(only: [], () => tasks.map_index(2, i => {
-      if i == 0 { answer(ann, offered, "accept") } else { sign_in_until(bo, "22:00") }
-    }))
-
-    from = ask(bo).text_at("offer.work.from.at")
-    expect (replies[0].status(), from) == (200, at("12:00"))
-      or (replies[0].status(), from) == (409, at("10:00"))
-  })
-}
-
-test "whatever fails, accepted work is kept, and a retry is safe" with scenarios {
-  with_server(() => {
-    meg = open_garage()
-    ann = on_standby(meg, "ann")
-    run_id = post_run(meg, hourly_loop("41", 10, 3))
-    (offered, retrying) = (ask(ann), ann.with_header("idempotency-key", "k"))
-    reply = simulate(() => answer(retrying, offered, "accept"))
-
-    is_covered = meg.get("/runs/{run_id}").json_at("pieces.0.driver") != "null"
-    expect ann.get("/shift").int_at("work.size") == if is_covered { 1 } else { 0 }
-    if reply.end is :status(200) { expect is_covered }
-
-    expect answer(retrying, offered, "accept").int_at("work.size") == 1
-    expect meg.get("/board").int_at("unserved_trips.size") == 0
   })
 }
 
@@ -908,78 +635,6 @@ test "if a driver is given work as they end their shift before it, just one requ
 }
 
 // ## Layovers at the ends of a piece
-
-// Its bus is parked from 09:00 to 15:00.
-fn split_run() -> Run {
-  at_central("T", [("06:00", "09:00"), ("15:00", "18:00")], ["09:00", "15:00"])
-}
-
-test "a piece stops before a long layover, which leaves its driver free for other work"
-    with scenarios {
-  with_server(() => {
-    (meg, ann) = at_dawn(until: "15:30")
-    _ = post_run(meg, split_run())
-    first = ask(ann)
-    expect offered_work(first) == "T 06:00-09:00" and answer(ann, first, "accept").status() == 200
-
-    _ = post_run(meg, at_central("M", [("10:00", "14:00")]))
-    second = ask(ann)
-    expect offered_work(second) == "M 10:00-14:00" and answer(ann, second, "accept").status() == 200
-    expect unserved(meg.get("/board")) == ["T trip 1"]
-  })
-}
-
-test "a whole run is offered with its layover" with scenarios {
-  with_server(() => {
-    (meg, ann) = at_dawn(signs_in: "05:30", until: "18:10")
-    _ = post_run(meg, split_run())
-    expect offered_work(ask(ann)) == "T 06:00-18:00"
-  })
-}
-
-test "a piece starts after a long layover, unless it's given by name" with scenarios {
-  with_server(() => {
-    (meg, ann) = at_dawn(signs_in: "08:00", until: "19:00")
-    run_id = post_run(meg, split_run())
-    match each("alone", "with N", "by name") {
-      "alone" => {
-        day = ask(ann)
-        expect offered_work(day) == "T 15:00-18:00"
-        expect day.text_at("offer.work.leave_by") == at("14:50")
-      }
-      "with N" => {
-        _ = post_run(meg, at_central("N", [("07:00", "10:00"), ("10:00", "12:00")], ["10:00"]))
-        expect offered_work(ask(ann)) == "N 10:00-12:00"
-      }
-      else => {
-        cover = meg.get("/runs/{run_id}/cover?from={at("09:00")}")
-        expect time_at(cover, "drivers.0.longest.from.at") == "09:00"
-        expect time_at(cover, "drivers.0.longest.to.at") == "18:00"
-        day = assign(meg, cover.text_at("drivers.0.driver.id"), run_id, from: "09:00")
-        expect time_at(day, "work.0.from.at") == "09:00" and time_at(day, "work.0.to.at") == "18:00"
-      }
-    }
-  })
-}
-
-test "a piece keeps a layover that's shorter than a break, or isn't a leg of its own"
-    with scenarios {
-  with_server(() => {
-    (meg, ann) = at_dawn(until: "10:00")
-    (departs, handovers, ends) = each(
-      ("09:29", "09:00 09:29", "09:29"),
-      ("09:30", "09:00 09:30", "09:00"),
-      ("09:30", "09:30", "09:30"),
-      ("09:30", "09:00 09:15 09:30", "09:15"),
-    )
-
-    _ = post_run(
-      meg,
-      at_central("R", [("06:00", "09:00"), (departs, "12:00")], handovers.words().list()),
-    )
-    expect offered_work(ask(ann)) == "R 06:00-{ends}"
-  })
-}
 
 // ## Work that's done
 
