@@ -2,10 +2,10 @@
 import json
 import server/scenarios { anonymous, wait }
 import ../main { with_server }
-import ./helpers/mornings { open_garage }
-import ./helpers/replies { unserved }
+import ./helpers/mornings { at_dawn, open_garage }
+import ./helpers/replies { held_work, unserved }
 import ./helpers/requests { answer, ask, on_standby }
-import ./helpers/runs { hourly_loop, point_json, post_run }
+import ./helpers/runs { hourly_loop, point_json, post_run, shuttle }
 import ./helpers/times { at }
 
 test "the board shows each driver's day, and the trips that will go unserved" with scenarios {
@@ -36,5 +36,17 @@ test "the board shows each driver's day, and the trips that will go unserved" wi
     expect unserved(morning) == unserved(board) and morning.int_at("drivers.size") == 2
     expect ann.get("/board?from=9999-12-31T23:59:00Z").int_at("runs.size") == 0
     expect anonymous().get("/board").status() == 401
+  })
+}
+
+test "a trip that's cut partway is unserved for the minutes that have no driver" with scenarios {
+  with_server(() => {
+    (meg, ann) = at_dawn(until: "08:00")
+    _ = post_run(meg, shuttle("R", "Airport", [("06:00", "09:00")], ["07:30"]))
+    expect held_work(answer(ann, ask(ann), "accept")) == ["R 06:00-07:30"]
+
+    board = meg.get("/board")
+    gap = json.object().put("from", at("07:30")).put("until", at("09:00")).finish()
+    expect unserved(board) == ["R trip 0"] and board.json_at("unserved_trips.0.gaps") == "[{gap}]"
   })
 }

@@ -3,7 +3,7 @@ import tasks
 import server/scenarios { Reply }
 import ../main { with_server }
 import ./helpers/mornings { Morning, at_dawn, ride_home, send_to_airport, with_ann_at_airport }
-import ./helpers/replies { offered_work, refusal }
+import ./helpers/replies { held_work, offered_work, refusal, unserved }
 import ./helpers/requests {
   answer, ask, assign, cancel_at, change_until, expect_rested_at, log_in, offered_leave_by,
   on_standby, restart, set_limits, take_work,
@@ -244,6 +244,25 @@ test "an offer of a piece holds back an earlier end, but not a later one" with s
     expect refusal(change_until(ann, "07:09")) == "409 offer_pending"
     expect change_until(ann, "18:00").json_at("offer") == "null"
     expect offered_work(ask(ann)) == "R 06:00-10:00"
+  })
+}
+
+test "a driver can shed a piece by staying on and be offered it afresh, and a cut stays"
+    with scenarios {
+  with_server(() => {
+    (meg, ann) = at_dawn(until: "07:10")
+    _ = post_run(meg, at_central("R", [("06:00", "07:00"), ("07:00", "10:00")], ["07:00"]))
+    expect offered_work(ask(ann)) == "R 06:00-07:00"
+    wait_until("05:04")
+    expect change_until(ann, "18:00").json_at("offer") == "null"
+    expect change_until(ann, "07:10").status() == 200
+
+    again = ask(ann)
+    expect offered_work(again) == "R 06:00-07:00"
+      and again.text_at("offer.answer_by") == at("05:09")
+    expect answer(ann, again, "accept").status() == 200
+    expect held_work(change_until(ann, "18:00")) == ["R 06:00-07:00"]
+    expect unserved(meg.get("/board")) == ["R trip 1"]
   })
 }
 

@@ -3,10 +3,10 @@ import json
 import tasks
 import server/scenarios
 import ../main { with_server }
-import ./helpers/mornings { Morning }
-import ./helpers/replies { record, refusal, unserved }
-import ./helpers/requests { answer, ask, assign, log_in, move_stop, restart, take_work }
-import ./helpers/runs { one_trip, post_run }
+import ./helpers/mornings { Morning, at_dawn }
+import ./helpers/replies { held_work, record, refusal, unserved }
+import ./helpers/requests { answer, ask, assign, hire, log_in, move_stop, restart, take_work }
+import ./helpers/runs { at_central, one_trip, post_run }
 import ./helpers/times { at, wait_until }
 
 fn Morning.record(self) -> List<Text> { record(@ann.get("/board")) }
@@ -103,6 +103,21 @@ test "a run that nobody can take whole is given out in pieces" with scenarios {
     expect morning.assign("bo", morning.long, "06:10", "08:10").status() == 200
     expect unserved(morning.dee.get("/board")) == []
     expect morning.record() == ["05:00 ann over nobody", "05:00 bo over nobody"]
+  })
+}
+
+test "pieces that adjoin are one item of work, but two entries" with scenarios {
+  with_server(() => {
+    (meg, ann) = at_dawn()
+    (dee, ann_id) = (hire(meg, "dee", "dispatcher"), ann.get("/shift").text_at("driver.id"))
+    times = [("06:00", "08:00"), ("08:00", "10:00"), ("10:00", "13:00")]
+    run_id = post_run(dee, at_central("R", times, ["08:00", "10:00"]))
+    expect assign(dee, ann_id, run_id, "06:00", "08:00").status() == 200
+
+    day = assign(dee, ann_id, run_id, "08:00", "10:00")
+    expect held_work(day) == ["R 06:00-10:00"] and day.int_at("work.0.driving_minutes") == 240
+    expect record(dee.get("/board")) == ["05:00 ann over nobody", "05:00 ann over nobody"]
+    expect refusal(assign(dee, ann_id, run_id, from: "10:00")) == "409 over_limits"
   })
 }
 

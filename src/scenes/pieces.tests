@@ -3,10 +3,12 @@ import tasks
 import server/scenarios
 import ../main { with_server }
 import ./helpers/mornings { at_dawn, open_garage }
-import ./helpers/replies { offered_work, time_at, unserved }
-import ./helpers/requests { answer, ask, assign, hire, on_standby, sign_in_until, take_work }
-import ./helpers/runs { Run, at_central, hourly_loop, post_run }
-import ./helpers/times { at }
+import ./helpers/replies { held_work, offered_work, time_at, unserved }
+import ./helpers/requests {
+  answer, ask, assign, hire, on_standby, set_limits, sign_in_until, take_work,
+}
+import ./helpers/runs { Run, at_central, hourly_loop, one_trip, post_run }
+import ./helpers/times { at, wait_until }
 
 test "drivers who ask at the same time share a long run, and never get the same piece"
     with scenarios {
@@ -38,6 +40,29 @@ test "if a piece is accepted as a driver for the whole run signs in, just one of
     from = ask(bo).text_at("offer.work.from.at")
     expect (replies[0].status(), from) == (200, at("12:00"))
       or (replies[0].status(), from) == (409, at("10:00"))
+  })
+}
+
+test "a driver on a bus is offered a whole run unasked, and it's cut once that lapses"
+    with scenarios {
+  with_server(() => {
+    (meg, ann) = at_dawn()
+    _ = post_run(meg, one_trip("Central", "05:30", "Central", "07:30"))
+    take_work(ann)
+    bo = on_standby(meg, "bo", "11:00")
+    _ = post_run(meg, at_central("R", [("09:00", "10:30"), ("10:30", "13:00")], ["10:30"]))
+
+    wait_until("06:00")
+    expect ask(bo).json_at("offer") == "null"
+    whole = ann.get("/shift")
+    expect whole.text_at("standing") == "deciding" and offered_work(whole) == "R 09:00-13:00"
+    expect whole.text_at("offer.answer_by") == at("06:05")
+
+    wait_until("06:06")
+    piece = ask(bo)
+    expect offered_work(piece) == "R 09:00-10:30"
+    expect piece.text_at("offer.work.leave_by") == at("08:50")
+    expect ann.get("/shift").text_at("standing") == "away"
   })
 }
 
@@ -112,5 +137,22 @@ test "a piece keeps a layover that's shorter than a break, or isn't a leg of its
       at_central("R", [("06:00", "09:00"), (departs, "12:00")], handovers.words().list()),
     )
     expect offered_work(ask(ann)) == "R 06:00-{ends}"
+  })
+}
+
+test "whether a layover is long goes by the limits when the piece is offered" with scenarios {
+  with_server(() => {
+    (meg, ann) = at_dawn(until: "10:00")
+    _ = post_run(meg, at_central("R", [("06:00", "09:00"), ("09:29", "12:00")], ["09:00", "09:29"]))
+    if each(true, false) {
+      offered = ask(ann)
+      expect offered_work(offered) == "R 06:00-09:29"
+      expect set_limits(meg, min_break: 20).status() == 200
+      day = answer(ann, offered, "accept")
+      expect held_work(day) == ["R 06:00-09:29"] and day.int_at("driving_minutes") == 180
+    } else {
+      expect set_limits(meg, min_break: 20).status() == 200
+      expect offered_work(ask(ann)) == "R 06:00-09:00"
+    }
   })
 }

@@ -2,10 +2,10 @@
 import server/scenarios
 import ../main { with_server }
 import ./helpers/mornings { at_dawn, open_garage, send_to_airport }
-import ./helpers/replies { unserved }
+import ./helpers/replies { refusal, unserved }
 import ./helpers/requests {
-  answer, ask, cancel_at, expect_rested_at, maybe_restart, offered_leave_by, on_standby, release,
-  restart, set_limits, take_work,
+  answer, ask, cancel_at, expect_rested_at, hire, maybe_restart, offered_leave_by, on_standby,
+  release, restart, set_limits, take_work,
 }
 import ./helpers/runs { hourly_loop, one_trip, post_run }
 import ./helpers/times { at, wait_until }
@@ -43,6 +43,22 @@ test "disabling a driver uncovers their run, and canceling a run frees its drive
     expect meg.delete(run).status() == 204
     expect meg.delete(run).status() == 404
     expect bo.get("/shift").int_at("work.size") == 0
+  })
+}
+
+test "a run with no handovers stays its driver's once it has begun" with scenarios {
+  with_server(() => {
+    (meg, ann) = at_dawn()
+    dee = hire(meg, "dee", "dispatcher")
+    run_id = post_run(dee, one_trip("Central", "06:00", "Central", "10:00"))
+    ann_id = answer(ann, ask(ann), "accept").text_at("driver.id")
+    wait_until("06:01")
+    expect refusal(release(dee, ann_id, run_id)) == "409 nothing_to_release"
+    expect refusal(dee.delete("/runs/{run_id}")) == "409 run_under_way"
+
+    day = dee.post("/drivers/{ann_id}/sign-off", "")
+    expect day.text_at("standing") == "off_duty" and day.text_at("until") == at("10:10")
+    expect day.int_at("driving_minutes") == 240 and unserved(dee.get("/board")) == []
   })
 }
 

@@ -6,9 +6,16 @@ pub fn refusal(reply: Reply) -> Text { "{reply.status()} {reply.text_at("error")
 pub fn time_at(reply: Reply, path: Str) -> Text { reply.text_at(path)[11..16] }
 
 // Such as "T 06:00-09:00".
-pub fn offered_work(day: Reply) -> Text {
-  (from, to) = (time_at(day, "offer.work.from.at"), time_at(day, "offer.work.to.at"))
-  "{day.text_at("offer.work.run_name")} {from}-{to}"
+pub fn offered_work(day: Reply) -> Text { work_at(day, "offer.work") }
+
+// The same for each item of the driver's `work`.
+pub fn held_work(day: Reply) -> List<Text> {
+  List.filled_by(day.int_at("work.size"), i => work_at(day, "work.{i}"))
+}
+
+fn work_at(day: Reply, path: Str) -> Text {
+  (from, to) = (time_at(day, "{path}.from.at"), time_at(day, "{path}.to.at"))
+  "{day.text_at("{path}.run_name")} {from}-{to}"
 }
 
 pub fn unserved(board: Reply) -> List<Text> {

@@ -29,11 +29,16 @@ pub fn move_stop(by: TestClient, name: Str, minutes: Int) -> Reply {
 }
 
 // Those that aren't given are the defaults.
-pub fn set_limits(by: TestClient, max_driving: Int = 540, max_shift: Int = 780) -> Reply {
+pub fn set_limits(
+  by: TestClient,
+  max_driving: Int = 540,
+  min_break: Int = 30,
+  max_shift: Int = 780,
+) -> Reply {
   limits = json.object()
     .put("max_driving_minutes", max_driving)
     .put("max_minutes_without_break", 330)
-    .put("min_break_minutes", 30)
+    .put("min_break_minutes", min_break)
     .put("max_shift_minutes", max_shift)
     .put("min_rest_minutes", 660)
   by.put("/limits", limits.finish())
