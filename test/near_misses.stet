@@ -1,47 +1,31 @@
 // A busy driver asks for more work. She could start on any leg of 199 runs, and finish on any, but
 // each piece would leave her a minute too long without a break.
-import exec
-import ./busy_driver { open_garage, run_json, take_run }
-import ./morning { Point, Timings, limits_json }
+import ./support/sample_runs { Point, short_loops, this_minute }
+import ./support/timed_server { TimedServer }
 
 fn main() {
-  var server = morning.start(), timings = Timings {}
-  now = Moment.from_ms(Clock.now().ms() / 60_000 * 60_000)
-  (meg, ann) = open_garage(edit timings, now + 780m)
-  _ = timings.call("set the limits", meg, "PUT", "/limits", limits_json(240, min_break: 120))
-  take_run(edit timings, meg, ann, run_json("late", "garage", now + 600m, 1))
+  var server = TimedServer.start()
+  now = this_minute()
+  server.add_stop("Far", 120)
+  ann = server.add_driver("ann", until: now + 780m)
+  server.set_limits(max_without_break: 240, min_break: 120)
+  server.take_run(ann, short_loops("late", "garage", now + 600m, 1))
 
   // She asks with 21 pieces, and again with 100.
   for number in 0..99 {
-    take_run(
-      edit timings,
-      meg,
-      ann,
-      run_json("held {number}", "garage", now + 10m + 1m * number, 1),
-    )
+    server.take_run(ann, short_loops("held {number}", "garage", now + 10m + 1m * number, 1))
     if number == 19 {
       for far in 0..199 {
-        _ = timings.call(
-          "post a run",
-          meg,
-          "POST",
-          "/runs",
-          run_json("{far}", "Far", now + 380m, 100),
-        )
+        _ = server.post_run(short_loops("{far}", "Far", now + 380m, 100))
       }
     }
 
-    if number is 19 | 98 {
-      idle = timings.call("ask in vain", ann, "POST", "/shift/ask")
-      if idle.at("standing").text() != "ready" { panic("nothing should fit") }
-    }
+    if number is 19 | 98 { server.ask_in_vain(ann) }
   }
 
-  _ = timings.call("set the limits", meg, "PUT", "/limits", limits_json(245, min_break: 120))
-  day = timings.call("ask", ann, "POST", "/shift/ask")
+  server.set_limits(max_without_break: 245, min_break: 120)
+  day = server.ask(ann)
   ends = ["from", "to"].map(end => day.at("offer").at("work").at(end).decode<Point>().at)
   if ends[0] != now + 476m or ends[1] != now + 480m { panic("only the last leg should fit") }
-
-  for kind, slowest in timings.slowest { Console.print("{kind}: at most {slowest}") }
-  if exec.stop(server, :term, 10s) is not :exited(0) { panic("the server didn't stop cleanly") }
+  server.finish()
 }
