@@ -13,6 +13,8 @@ import ./stops { Stop, Stops }
 import ./timetable { Legs }
 
 part state/clock, state/days, state/rules
+part state/rules/changes, state/rules/clock, state/rules/record, state/rules/roles
+part state/rules/shifts, state/rules/travel, state/rules/work
 
 pub data RunIndexes { end: store.Index<Int>, holder: store.Index<ShiftId> }
 
