@@ -51,7 +51,7 @@ fn World.new(seed: Int) -> World {
 
 // As the routes do it.
 fn perform(edit state: State, now: Int, step: Step) {
-  (state.changed_at, state.writing_at) = (now, now)
+  (state.changed_at, state.request_minute) = (now, now)
   match step {
     :post(run) => {
       timetable = Timetable(run.trips, run.points[1..run.holders.size]) catch _ {

@@ -64,10 +64,14 @@ pub type State {
   pub assignments: store.Table<Int, Assignment, store.InMemory, AssignmentIndexes> = store.Table(),
 
   pub changed_at: Minute = 0,  // the minute of the last change to any of the above
-  pub writing_at: Minute = 0,  // the minute that this write goes by, though it may change nothing
+
+  // This isn't part of the board. The store hands `State.rules` only the state and its own time, so
+  // `begin_change` leaves the request's minute here for them. It's saved because every field is,
+  // but means nothing once that request is over.
+  pub request_minute: Minute = 0,
 }
 
-pub State is store.Tables
+pub State is store.Tables { request_minute as "writing_at" }
 
 pub const database = saved_state.Database<State>.new()
 

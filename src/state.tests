@@ -37,7 +37,7 @@ fn broken_rule(role: Int, make_edit: fn(edit State)) -> Text {
 
 fn broken_rule_from(before: State, role: Int, make_edit: fn(edit State)) -> Text {
   var after = copy before, tx = saved_state.fake_tx("ann", Moment.epoch() + 5h, role)
-  after.writing_at = hour(5)
+  after.request_minute = hour(5)
   make_edit(edit after)
   saved_state.run_rules(before, after, edit tx)
   tx.broken_rule.map(rule => "{rule.text()}") else ""
@@ -57,7 +57,7 @@ test "a change to the board goes by the clock, unless that's just behind the las
 
   before = State { ..starting_state(), changed_at: last_change }
   expect broken_rule_from(before, dispatcher, state => {
-    state.writing_at = now
+    state.request_minute = now
     match each("limits", "stops", "runs", "shifts") {
       "limits" => state.limits.max_driving_minutes += 1
       "stops" => state.stops.put("Zoo", Stop { minutes_from_garage: 5 })

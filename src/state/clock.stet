@@ -10,9 +10,10 @@ pub fn State.minute_at(self, clock: Moment) -> Minute {
   if 0 < @changed_at - minute <= max_minutes_behind { @changed_at } else { minute }
 }
 
-// Returns the minute that a change to the board has to go by. This reads the clock, as a read does.
-// `tx.now` stands still when that goes back a little, so the two could disagree.
+// Returns the minute that a change to the board has to go by, and notes it for the rules. This
+// reads the clock, as a read does. `tx.now` stands still when that goes back a little, so the two
+// could disagree.
 pub fn State.begin_change(edit self) -> Minute {
-  @writing_at = @minute_at(Clock.now())
-  @writing_at
+  @request_minute = @minute_at(Clock.now())
+  @request_minute
 }

@@ -6,7 +6,7 @@ pub State is saved_state.Stored {
 
   // A request that leaves the board as it was isn't its last change.
   fn add_to_change(before: State, edit after: State, edit _tx: Tx) {
-    if not has_same_board(before, after) { after.changed_at = after.writing_at }
+    if not has_same_board(before, after) { after.changed_at = after.request_minute }
   }
 
   // This runs after every change, whichever route made it. If a rule is broken, nothing is saved.
@@ -19,7 +19,7 @@ pub State is saved_state.Stored {
       shifts: _,
       assignments: _,
       changed_at: _,
-      writing_at: now,
+      request_minute: now,
     } = after
 
     // These are proved of every route. For that, each `proved require` has to be in this function,
