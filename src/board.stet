@@ -175,7 +175,7 @@ fn Board.offered_legs(self, posted: Posted) -> List<Legs> {
   claim every legs in result { @is_on_offer(posted, legs) }
 
   @drivers.filter_map(driver => {
-    offer = try driver.shift.live_offer(@now)
+    offer = try driver.shift.unlapsed_offer(@now)
     if offer.run_id != posted.id { return none }
     if @now <= driver.shift.time_to_leave(driver.day, @garage.stops) { offer.legs } else { none }
   })

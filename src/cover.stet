@@ -81,7 +81,7 @@ fn Cover.longest_that_fits(self, driver: Standby, within: Legs) -> Legs? {
 pub fn Cover.passed_over(self, position: Size, legs: Legs) -> Size? {
   (now, drivers) = (@board.now, @board.drivers)
   for other, driver in drivers {
-    offer = driver.shift.live_offer(now) else continue
+    offer = driver.shift.unlapsed_offer(now) else continue
     if other != position and offer.run_id == @posted.id and offer.legs.overlaps(legs) {
       return other
     }

@@ -47,7 +47,7 @@ pub fn cover_view(state: State, now: Minute, wanted: Wanted) -> CoverView {
   listed = board.drivers.filter(driver => state.latest_shift(driver.shift.driver_id) == driver.id)
   drivers = listed.map(driver => CandidateView {
     driver: views.driver_view(driver.shift),
-    standing: views.standing_view(state, now, driver.shift),
+    standing: state.standing(now, driver.shift),
     refusal: cover.refusal(driver, legs),
     longest: cover.longest(driver, legs).map(piece => {
       duty = posted.duty(piece)

@@ -117,7 +117,7 @@ fn shift_end(limits: Limits, now: Minute, start: Minute, until: Minute?) -> Minu
 pub fn change_until(edit state: State, now: Minute, shift_id: Str, until: Minute?) {
   var shift = state.shift(shift_id)
   end = shift_end(state.limits, now, shift.hours.start, until)
-  must_keep_offer = end < shift.hours.end and state.pending_offer(now, shift) is not none
+  must_keep_offer = end < shift.hours.end and state.live_offer(now, shift) is not none
   if shift.move_end(state.day(now, shift_id), state.garage(), now, end) is some(reason) {
     refuse(reason)
   }
@@ -131,7 +131,9 @@ pub fn change_until(edit state: State, now: Minute, shift_id: Str, until: Minute
   review_offers(edit state, Board { ..board, drivers: [driver] }, board.drivers)
 
   // Otherwise they could get rid of an offer without declining it, and keep their turn.
-  if must_keep_offer and state.shift(shift_id).live_offer(now) is none { refuse(:offer_pending) }
+  if must_keep_offer and state.shift(shift_id).unlapsed_offer(now) is none {
+    refuse(:offer_pending)
+  }
 }
 
 // The turn of whoever is at the back of the rotation.
@@ -228,7 +230,7 @@ pub fn decline(edit state: State, now: Minute, shift_id: Str, offer_id: Str) {
 }
 
 fn find_offer(state: State, now: Minute, shift_id: Str, offer_id: Str) -> Offer {
-  offer = state.shift(shift_id).live_offer(now) else refuse(:offer_gone)
+  offer = state.shift(shift_id).unlapsed_offer(now) else refuse(:offer_gone)
   if offer.id != offer_id { refuse(:offer_gone) }
   offer
 }
@@ -243,7 +245,7 @@ fn withdraw_stale_offers(edit state: State, now: Minute) {
 // The same for these drivers' offers, where only those on `board` may take a run whole.
 fn review_offers(edit state: State, board: Board, drivers: [Standby]) {
   for driver in drivers {
-    offer = driver.shift.live_offer(board.now) else continue
+    offer = driver.shift.unlapsed_offer(board.now) else continue
     if not board.stands_by(driver, offer) {
       state.edit_shift(driver.id, shift => shift.offer = none)
       continue
@@ -264,7 +266,7 @@ fn withdraw_displaced_offers(edit state: State, before: Board, shift_id: Str) {
   taker = Standby { id: shift_id, shift: state.shift(shift_id), day: state.day(now, shift_id) }
   board = Board { ..before, drivers: [taker], runs: state.unfinished_runs(now) }
   for driver in before.drivers {
-    offer = state.shift(driver.id).live_offer(now) else continue
+    offer = state.shift(driver.id).unlapsed_offer(now) else continue
     if not board.stands_by(driver, offer) {
       state.edit_shift(driver.id, shift => shift.offer = none)
     }

@@ -41,7 +41,7 @@ fn Garage.work(edit self, name: Str) -> Text {
 
 // "41 6-9" is the trips of run 41 that leave from 06:00 up to 09:00.
 fn Garage.offer_to(self, name: Str) -> Text {
-  offer = @state.shift(name).live_offer(@now) else return "nothing"
+  offer = @state.shift(name).unlapsed_offer(@now) else return "nothing"
   span = @state.run(offer.run_id).timetable.span_of(offer.legs)
   "{offer.run_id} {span.start / 60}-{span.end.ceil_div(60)}"
 }

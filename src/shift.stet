@@ -204,6 +204,7 @@ pub spec fn Shift.is_available(self, now: Int) -> Bool {
   not @is_signed_off and now < @hours.end and if @offer is some(offer) { now <= offer.answer_by }
 }
 
+// This goes by the clock alone. Callers are shown `State.standing`, which also knows the runs.
 pub fn Shift.standing(self, now: Minute) -> Standing {
   claim (result is :ready | :deciding) == @is_available(now)
 
@@ -214,6 +215,8 @@ pub fn Shift.standing(self, now: Minute) -> Standing {
 
 pub fn Shift.is_on_duty(self, now: Minute) -> Bool { @standing(now) is not :off_duty }
 
-pub fn Shift.live_offer(self, now: Minute) -> Offer? {
+// This goes by the clock alone, so the offer's run may be gone. To show an offer or read its run,
+// call `State.live_offer`.
+pub fn Shift.unlapsed_offer(self, now: Minute) -> Offer? {
   if @standing(now) is :deciding { @offer } else { none }
 }

@@ -8,7 +8,7 @@ import ./day { Day, Duty, Garage, Journey }
 import ./limits { Hours, Limits, Stint, usual_limits }
 import ./minutes { Minute }
 import ./run { Run, RunId, ShiftId }
-import ./shift { Offer, Shift }
+import ./shift { Offer, Shift, Standing }
 import ./stops { Stop, Stops }
 import ./timetable { Legs }
 
@@ -104,11 +104,16 @@ pub fn State.current_shift(self, now: Minute, driver_id: Str) -> ShiftId? {
   if @shift(id).is_on_duty(now) { id } else { none }
 }
 
-// The offer that a driver is deciding about. A lapsed one is kept even if its run is canceled, and
-// looks live again if the clock is set back.
-pub fn State.pending_offer(self, now: Minute, shift: Shift) -> Offer? {
-  offer = try shift.live_offer(now)
-  if @runs.has(offer.run_id) { offer } else { none }
+// A lapsed offer is kept even if its run is canceled, and the clock may then be set back to before
+// it lapsed. Its driver is still `away`.
+pub fn State.standing(self, now: Minute, shift: Shift) -> Standing {
+  if shift.unlapsed_offer(now) is some(offer) and not @runs.has(offer.run_id) { return :away }
+  shift.standing(now)
+}
+
+// The offer that a driver is deciding about, whose run is sure to be stored.
+pub fn State.live_offer(self, now: Minute, shift: Shift) -> Offer? {
+  if @standing(now, shift) is :deciding { shift.offer } else { none }
 }
 
 pub fn State.unfinished_shifts(self, now: Minute) -> List<ShiftId> {

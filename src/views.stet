@@ -93,12 +93,6 @@ fn offer_view(state: State, stops: Stops, day: Day, offer: Offer) -> OfferView {
   }
 }
 
-// The driver of an offer whose run is gone is still `away`.
-pub fn standing_view(state: State, now: Minute, shift: Shift) -> Standing {
-  if shift.live_offer(now) is some(offer) and not state.runs.has(offer.run_id) { return :away }
-  shift.standing(now)
-}
-
 pub data DayView {
   driver: PersonView,
   standing: Standing,
@@ -119,10 +113,10 @@ pub fn day_view_with(state: State, stops: Stops, now: Minute, id: ShiftId) -> Da
   (shift, day) = (state.shift(id), state.day(now, id))
   work =
     List.filled_by(day.duties.size, i => work_view(state, day.duties[i], day.leave_by(stops, i)))
-  offer = state.pending_offer(now, shift).map(pending => offer_view(state, stops, day, pending))
+  offer = state.live_offer(now, shift).map(open => offer_view(state, stops, day, open))
   DayView {
     driver: driver_view(shift),
-    standing: standing_view(state, now, shift),
+    standing: state.standing(now, shift),
     from: minutes.timestamp(shift.hours.start),
     until: minutes.timestamp(shift.hours.end),
     driving_minutes: work.sum(piece => piece.driving_minutes),

@@ -38,10 +38,10 @@ fn check_shifts(before: State, after: State, edit tx: Tx, now: Minute) {
     "an earlier end never takes away a live offer, unless its driver signs off",
     after.shifts.all_changes(before.shifts, (_, old_shift, new_shift) => {
       (some(was), some(shift)) = (old_shift, new_shift) else return true
-      offer = before.pending_offer(now, was) else return true
+      offer = before.live_offer(now, was) else return true
       was.hours.end <= shift.hours.end
         or shift.is_signed_off
-        or (shift.live_offer(now) is some(kept)
+        or (shift.unlapsed_offer(now) is some(kept)
           and Offer { ..kept, answer_by: offer.answer_by } == offer)
     }),
   )

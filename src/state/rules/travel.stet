@@ -74,7 +74,7 @@ fn duties_begun(day: Day, stops: Stops, now: Minute) -> List<(RunId, Minute)> {
 
 fn has_room_for_offer(state: State, garage: Garage, now: Minute, shift_id: Str) -> Bool {
   shift = state.shifts.get(shift_id) else return true
-  offer = shift.live_offer(now) else return true
+  offer = shift.unlapsed_offer(now) else return true
   run = state.runs.get(offer.run_id) else return false
   day = state.day(now, shift_id)
   day.has_room_for(garage, offer.answer_by, Duty(offer.run_id, run.timetable, offer.legs))
