@@ -44,6 +44,13 @@ pub spec fn Board.could_go_whole(self, posted: Posted) -> Bool {
   }
 }
 
+// The same, of just these drivers.
+spec fn Board.could_go_whole_to(self, takers: [Standby], posted: Posted) -> Bool {
+  any driver in takers {
+    driver.shift.is_available(@now) and @could_work(driver, posted, posted.whole())
+  }
+}
+
 pub fn Board.can_take(self, driver: Standby, posted: Posted, legs: Legs) -> Bool {
   claim result == @could_work(driver, posted, legs)
 
@@ -57,15 +64,19 @@ fn Board.can_do(self, driver: Standby, duty: Duty) -> Bool {
     and @now <= driver.shift.time_to_leave(driver.day, @garage.stops)
 }
 
-// A driver who is deciding about other work still counts, since they may turn that down.
 pub fn Board.has_driver_for_whole(self, posted: Posted) -> Bool {
   claim result == @could_go_whole(posted)
 
+  @can_go_whole_to(@drivers, posted)
+}
+
+// A driver who is deciding about other work still counts, since they may turn that down.
+fn Board.can_go_whole_to(self, takers: [Standby], posted: Posted) -> Bool {
+  claim result == @could_go_whole_to(takers, posted)
+
   if not posted.run.is_open(posted.whole()) { return false }
   duty = posted.duty(posted.whole())
-  @drivers.any(
-    driver => driver.shift.standing(@now) is :ready | :deciding and @can_do(driver, duty)
-  )
+  takers.any(driver => driver.shift.standing(@now) is :ready | :deciding and @can_do(driver, duty))
 }
 
 // However the limits are worded, a short run is never cut while an idle driver has time for it.
@@ -314,9 +325,19 @@ pub fn Board.stands_by(self, driver: Standby, offer: Offer) -> Bool {
     result == @is_fair_to_give(driver, found, offer.legs)
   }
 
+  @stands_by_among(@drivers, driver, offer)
+}
+
+// The same, where only `takers` are tried for the whole run.
+pub fn Board.stands_by_among(self, takers: [Standby], driver: Standby, offer: Offer) -> Bool {
+  claim result
+    == (@runs.first_where(each => each.id == offer.run_id) is some(found)
+      and @could_work(driver, found, offer.legs)
+      and (offer.legs == found.whole() or not @could_go_whole_to(takers, found)))
+
   posted = @runs.first_where(each => each.id == offer.run_id) else return false
   @can_take(driver, posted, offer.legs)
-    and (offer.legs == posted.whole() or not @has_driver_for_whole(posted))
+    and (offer.legs == posted.whole() or not @can_go_whole_to(takers, posted))
 }
 
 pub fn Board.position_of(self, shift_id: Str) -> Size {

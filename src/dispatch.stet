@@ -4,7 +4,7 @@ import error
 import json { Json }
 import time { Timestamp }
 import ./assignment { Assignment, Person }
-import ./board { Board, Posted, Standby }
+import ./board { Board, Posted }
 import ./cover { Cover }
 import ./day { Duty }
 import ./limits { Hours, Limits }
@@ -58,7 +58,7 @@ fn follow_new_travel_times(edit state: State, now: Minute, old_stops: Stops) {
 
 fn apply_new_setup(edit state: State, now: Minute) {
   if not state.is_everyone_within_limits(now) { refuse(:work_would_not_fit) }
-  withdraw_stale_offers(edit state, now)
+  review_offers(edit state, state.board(now))
 }
 
 pub fn post_run(edit state: State, now: Minute, id: RunId, take run: Run) {
@@ -101,7 +101,7 @@ pub fn sign_in(
   }
 
   state.shifts.insert(id, Shift { driver_id, driver_name, hours, turn: last_turn(state, now) + 1 })
-  withdraw_stale_offers(edit state, now)
+  review_offers(edit state, state.board(now))
 }
 
 // Without `until`, the driver stays for as long as the limits allow.
@@ -123,15 +123,10 @@ pub fn change_until(edit state: State, now: Minute, shift_id: Str, until: Minute
   }
 
   state.shifts.put(shift_id, shift)
-
-  // Nobody else can have become able to take a run whole, and trying everyone for each offer is
-  // slow.
-  board = state.board(now)
-  driver = board.drivers[board.position_of(shift_id)]
-  review_offers(edit state, Board { ..board, drivers: [driver] }, board.drivers)
+  review_offers(edit state, state.board(now), :moved_end(shift_id))
 
   // Otherwise they could get rid of an offer without declining it, and keep their turn.
-  if must_keep_offer and state.shift(shift_id).unlapsed_offer(now) is none {
+  if must_keep_offer and state.live_offer(now, state.shift(shift_id)) is none {
     refuse(:offer_pending)
   }
 }
@@ -161,7 +156,7 @@ pub fn ask(edit state: State, now: Minute, shift_id: Str, offer_id: Str) {
     state.edit_shift(board.drivers[proposal.driver].id, shift => shift.offer = offer)
   }
 
-  withdraw_stale_offers(edit state, now)
+  review_offers(edit state, state.board(now))
 }
 
 pub fn accept(edit state: State, now: Minute, shift_id: Str, offer_id: Str) {
@@ -169,7 +164,7 @@ pub fn accept(edit state: State, now: Minute, shift_id: Str, offer_id: Str) {
   board = state.board(now)
   if not board.stands_by(board.drivers[board.position_of(shift_id)], offer) { refuse(:offer_gone) }
   give_work(edit state, now, shift_id, offer.run_id, offer.legs)
-  withdraw_stale_offers(edit state, now)
+  review_offers(edit state, state.board(now))
 }
 
 // The work that a dispatcher asks for. Without times, it's the whole run.
@@ -211,7 +206,7 @@ pub fn assign(
   departures = driver.day.plus_afresh(duty).departures
   state.edit_shift(shift_id, shift => shift.departures = departures)
   give_work(edit state, now, shift_id, posted.id, legs)
-  withdraw_displaced_offers(edit state, board, shift_id)
+  review_offers(edit state, state.board_after_work(board, position), :gave_work(shift_id))
   shift_id
 }
 
@@ -235,40 +230,33 @@ fn find_offer(state: State, now: Minute, shift_id: Str, offer_id: Str) -> Offer 
   offer
 }
 
-// An offer is stale if it no longer fits, or if it's of a piece and someone can now take the whole
-// run. Its driver keeps their place in the rotation. One that still fits may have to lapse sooner.
-fn withdraw_stale_offers(edit state: State, now: Minute) {
-  board = state.board(now)
-  review_offers(edit state, board, board.drivers)
-}
+// What has changed since the offers were last reviewed. Trying every driver for each offer is slow,
+// and a change to one driver's day can't have made anyone else able to take a run whole.
+type Change = anything | moved_end(ShiftId) | gave_work(ShiftId)
 
-// The same for these drivers' offers, where only those on `board` may take a run whole.
-fn review_offers(edit state: State, board: Board, drivers: [Standby]) {
-  for driver in drivers {
+// Withdraws each offer that no longer fits, or that's of a piece of a run that someone can now take
+// whole. Its driver keeps their place in the rotation. One that still fits may have to lapse
+// sooner.
+fn review_offers(edit state: State, board: Board, change: Change = :anything) {
+  takers = match change {
+    :anything => board.drivers[..]
+    :moved_end(shift_id) | :gave_work(shift_id) => board.drivers[board.position_of(shift_id)..][..1]
+  }
+
+  for driver in board.drivers {
     offer = driver.shift.unlapsed_offer(board.now) else continue
-    if not board.stands_by(driver, offer) {
+    if not board.stands_by_among(takers, driver, offer) {
       state.edit_shift(driver.id, shift => shift.offer = none)
       continue
     }
+
+    // Whoever was given work has no offer left, and nobody else has to set out any sooner.
+    if change is :gave_work(_) { continue }
 
     duty = Duty(offer.run_id, state.run(offer.run_id).timetable, offer.legs)
     answer_by = driver.last_chance(board.garage.stops, duty)
     if answer_by < offer.answer_by {
       state.edit_shift(driver.id, shift => shift.offer = Offer { ..offer, answer_by })
-    }
-  }
-}
-
-// The same, when all that has changed since `before` is that one driver has been given work. Nobody
-// else can have become able to take a run whole, and trying everyone for each offer is slow.
-fn withdraw_displaced_offers(edit state: State, before: Board, shift_id: Str) {
-  now = before.now
-  taker = Standby { id: shift_id, shift: state.shift(shift_id), day: state.day(now, shift_id) }
-  board = Board { ..before, drivers: [taker], runs: state.unfinished_runs(now) }
-  for driver in before.drivers {
-    offer = state.shift(driver.id).unlapsed_offer(now) else continue
-    if not board.stands_by(driver, offer) {
-      state.edit_shift(driver.id, shift => shift.offer = none)
     }
   }
 }
@@ -289,14 +277,14 @@ pub fn release(edit state: State, now: Minute, shift_id: Str, run_id: Str) {
   }
 
   state.edit_shift(shift_id, shift => shift.declined.add(run_id))
-  withdraw_stale_offers(edit state, now)
+  review_offers(edit state, state.board(now))
 }
 
 pub fn sign_off(edit state: State, now: Minute, shift_id: Str) {
   _ = give_up(edit state, now, shift_id, _ => true)
   (garage, day) = (state.garage(), state.day(now, shift_id))
   state.edit_shift(shift_id, shift => shift.sign_off(day, garage.stops, now))
-  withdraw_stale_offers(edit state, now)
+  review_offers(edit state, state.board(now))
 }
 
 // Once a driver has started on a run it has to stay, because it counts toward their limits.
@@ -311,7 +299,7 @@ pub fn cancel_run(edit state: State, now: Minute, run_id: Str) {
   }
 
   state.runs.remove(run_id)
-  withdraw_stale_offers(edit state, now)
+  review_offers(edit state, state.board(now))
 }
 
 // Opens what the driver can give up of the chosen duties, and whatever they lose with them. Returns

@@ -155,7 +155,16 @@ pub fn State.board(self, now: Minute) -> Board {
   Board { now, garage: @garage(), drivers, runs: @unfinished_runs(now) }
 }
 
-pub fn State.unfinished_runs(self, now: Minute) -> List<Posted> {
+// The board, if all that has happened since is that the driver at this position was given work and
+// went to the back of the rotation. This saves building everyone else's day again.
+pub fn State.board_after_work(self, take board: Board, position: Size) -> Board {
+  id = board.drivers.remove(position).id
+  board.drivers.push(Standby { id, shift: @shift(id), day: @day(board.now, id) })
+  board.runs = @unfinished_runs(board.now)
+  board
+}
+
+fn State.unfinished_runs(self, now: Minute) -> List<Posted> {
   var runs =
     @runs.all_by(it => it.end).after(now).map(row => Posted { id: row.key(), run: row.value() })
   runs.sort_by(posted => (posted.run.timetable.span().start, posted.id[..]))
