@@ -61,7 +61,7 @@ pub fn Board.can_take(self, driver: Standby, posted: Posted, legs: Legs) -> Bool
 fn Board.can_do(self, driver: Standby, duty: Duty) -> Bool {
   not driver.shift.declined.has(duty.run_id)
     and driver.day.has_room_for(@garage, @now, duty)
-    and @now <= driver.shift.time_to_leave(driver.day, @garage.stops)
+    and @now <= driver.shift.leaves_for_garage_at(driver.day, @garage.stops)
 }
 
 pub fn Board.has_driver_for_whole(self, posted: Posted) -> Bool {
@@ -188,7 +188,11 @@ fn Board.offered_legs(self, posted: Posted) -> List<Legs> {
   @drivers.filter_map(driver => {
     offer = try driver.shift.unlapsed_offer(@now)
     if offer.run_id != posted.id { return none }
-    if @now <= driver.shift.time_to_leave(driver.day, @garage.stops) { offer.legs } else { none }
+    if @now <= driver.shift.leaves_for_garage_at(driver.day, @garage.stops) {
+      offer.legs
+    } else {
+      none
+    }
   })
 }
 
@@ -234,7 +238,8 @@ fn Board.cannot_wait(self, asker: Standby, posted: Posted) -> Bool {
   claim result == (@could_work(asker, posted, posted.whole()) and @is_urgent(asker, posted))
 
   @can_take(asker, posted, posted.whole())
-    and asker.day.leave_time(@garage.stops, posted.duty(posted.whole())) <= @now + urgent_minutes
+    and asker.day.departure_for_new(@garage.stops, posted.duty(posted.whole()))
+      <= @now + urgent_minutes
 }
 
 fn Board.next_in_rotation(self, posted: Posted, is_free: [Bool]) -> Size? {
@@ -301,7 +306,7 @@ fn Board.first_piece(self, driver: Standby, room: Room, posted: Posted) -> Legs?
 pub fn Standby.last_chance(self, stops: Stops, duty: Duty) -> Minute {
   claim not @shift.has_left(@day, stops, result)
 
-  min(@day.last_chance(stops, duty), @shift.time_to_leave(@day, stops))
+  min(@day.last_chance(stops, duty), @shift.leaves_for_garage_at(@day, stops))
 }
 
 pub fn Board.answer_by(self, proposal: Proposal) -> Minute {

@@ -51,7 +51,7 @@ pub fn cover_view(state: State, now: Minute, wanted: Wanted) -> CoverView {
     refusal: cover.refusal(driver, legs),
     longest: cover.longest(driver, legs).map(piece => {
       duty = posted.duty(piece)
-      views.work_view(state, duty, driver.day.leave_time(board.garage.stops, duty))
+      views.work_view(state, duty, driver.day.departure_for_new(board.garage.stops, duty))
     }),
   })
 

@@ -1,4 +1,6 @@
-// A driver's day: the pieces that they hold, and the travel between them.
+// A driver's day: the pieces that they hold, and the travel between them. A *departure* is the
+// minute when a driver sets out for a piece, which callers see as `leave_by`. When they leave for
+// the garage depends on their rest, so that's in shift.stet.
 import ./limits {
   Hours, Limits, Stint, are_apart, follow_one_another, is_worked, same_work_same_breaks,
 }
@@ -90,7 +92,7 @@ fn Day.stint(self, stops: Stops, position: Size) -> Stint {
 
   duty = @duties[position]
   Stint {
-    leaves: @leave_by(stops, position),
+    leaves: @departure_for_held(stops, position),
     on_bus: Span { start: duty.from.at, end: duty.to.at },
     driving: duty.driving,
     back_by: @back_by(stops, duty, position + 1),
@@ -126,16 +128,21 @@ fn insert_in_order(edit stints: List<Stint>, take added: Stint) {
 
 // When the driver has to set out for the duty at this position, or did if that was earlier or
 // they've reached it.
-pub fn Day.leave_by(self, stops: Stops, position: Size) -> Minute {
+pub fn Day.departure_for_held(self, stops: Stops, position: Size) -> Minute {
   require position < @duties.size
   claim result == @sets_out(stops, position)
 
   duty = @duties[position]
-  @allow_for_departure(duty, @leave_time_at(stops, position, duty))
+  @correct_by_record(duty, @latest_departure(stops, position, duty))
 }
 
-// The same, given the last minute to leave by the current travel times.
-fn Day.allow_for_departure(self, duty: Duty, last_minute: Minute) -> Minute {
+// The last minute at which the driver could set out for a duty that they don't yet hold.
+pub fn Day.departure_for_new(self, stops: Stops, duty: Duty) -> Minute {
+  @latest_departure(stops, @position_for(duty), duty)
+}
+
+// `last_minute` goes by the current travel times, but the driver may have set out by earlier ones.
+fn Day.correct_by_record(self, duty: Duty, last_minute: Minute) -> Minute {
   if @departures.is_empty() { return last_minute }  // This only saves building the key.
   left_at = @departures.get((duty.run_id, duty.from.at)) else return last_minute
   has_reached = duty.from.at <= @as_of
@@ -148,7 +155,7 @@ pub fn Day.journey_to(self, stops: Stops, position: Size) -> Journey {
   claim result.leaves == @left_at(stops, position) and result.to == @duties[position].from
 
   duty = @duties[position]
-  leaves = @departures.get((duty.run_id, duty.from.at)) else @leave_by(stops, position)
+  leaves = @departures.get((duty.run_id, duty.from.at)) else @departure_for_held(stops, position)
   Journey { leaves, to: duty.from }
 }
 
@@ -170,29 +177,23 @@ pub fn Day.journeys_begun(self, stops: Stops, now: Minute) -> List<Journey> {
   journeys.filter(journey => journey.leaves < min(now, journey.to.at))
 }
 
-fn Day.leave_time_at(self, stops: Stops, position: Size, duty: Duty) -> Minute {
+// The last minute to set out for a duty at this position, by the current travel times alone.
+fn Day.latest_departure(self, stops: Stops, position: Size, duty: Duty) -> Minute {
   require position <= @duties.size
   claim result == @last_minute_to_leave(stops, position, duty.from)
 
   if position == 0 {
-    return @leave_time_from(stops, garage_stop, @hours.start, duty)
+    return duty.from.at - @travel_to(stops, garage_stop, @hours.start, duty)
   }
 
   previous = @duties[position - 1].to
-  @leave_time_from(stops, previous.stop, previous.at, duty)
+  duty.from.at - @travel_to(stops, previous.stop, previous.at, duty)
 }
 
-// The last minute to set out for a duty, from a stop or from wherever a later journey ended.
-fn Day.leave_time_from(
-  self,
-  stops: Stops,
-  first_stop: Str,
-  free_from: Minute,
-  duty: Duty,
-) -> Minute {
+// The minutes that it takes to get to a duty, from a stop or from wherever a later journey ended.
+fn Day.travel_to(self, stops: Stops, first_stop: Str, free_from: Minute, duty: Duty) -> Size {
   claim result
-    == duty.from.at
-      - travel_time(stops, @stop_since(first_stop, free_from, duty.from.at), duty.from.stop)
+    == travel_time(stops, @stop_since(first_stop, free_from, duty.from.at), duty.from.stop)
 
   var stop = first_stop, since = free_from
   spec var latest: Int? = none
@@ -211,7 +212,7 @@ fn Day.leave_time_from(
     if since < journey.to.at <= duty.from.at { (stop, since) = (journey.to.stop, journey.to.at) }
   }
 
-  duty.from.at - travel_minutes(stops, stop, duty.from.stop)
+  travel_minutes(stops, stop, duty.from.stop)
 }
 
 // Where the board last sent the driver, and when they get there.
@@ -282,16 +283,11 @@ pub fn Day.plus_afresh(self, duty: Duty) -> Day {
   day
 }
 
-// The last minute at which the driver could set out for a duty that they don't yet hold.
-pub fn Day.leave_time(self, stops: Stops, duty: Duty) -> Minute {
-  @leave_time_at(stops, @position_for(duty), duty)
-}
-
 // Whether the driver is already on their way to the duty at this position.
 pub fn Day.has_set_out_for(self, stops: Stops, now: Minute, position: Size) -> Bool {
   claim result == (@sets_out(stops, position) < now)
 
-  @leave_by(stops, position) < now
+  @departure_for_held(stops, position) < now
 }
 
 // Whether new travel times would make the driver late for a duty that they haven't yet reached.
@@ -315,8 +311,8 @@ pub fn Day.is_made_late(self, old_stops: Stops, new_stops: Stops, now: Minute) -
   for position, duty in @duties {
     leaves = @journey_to(old_stops, position).leaves
     has_arrived = leaves < now and duty.from.at <= now
-    last_minute = @leave_time_at(new_stops, position, duty)
-    is_longer = last_minute < @leave_time_at(old_stops, position, duty)
+    last_minute = @latest_departure(new_stops, position, duty)
+    is_longer = last_minute < @latest_departure(old_stops, position, duty)
     if is_longer and not has_arrived and last_minute < min(leaves, now) { return true }
   }
 
@@ -331,8 +327,8 @@ pub fn Day.last_chance(self, stops: Stops, duty: Duty) -> Minute {
       == (minute <= result and every journey in @journeys { journey.to.at <= duty.from.at })
   }
 
-  (position, leaves) = (@position_for(duty), @leave_time(stops, duty))
-  if position < @duties.size { min(leaves, @leave_by(stops, position)) } else { leaves }
+  (position, leaves) = (@position_for(duty), @departure_for_new(stops, duty))
+  if position < @duties.size { min(leaves, @departure_for_held(stops, position)) } else { leaves }
 }
 
 pub fn Day.is_in_reach(self, stops: Stops, now: Minute, duty: Duty) -> Bool {

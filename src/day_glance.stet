@@ -47,7 +47,7 @@ fn Day.rules_out_at_a_glance(self, garage: Garage, duty: Duty) -> Bool {
     // Other travel has been checked for clashes, and only matters here if it cuts a break short.
     is_new_travel = i - position is 0 | 1
     if is_new_travel or stretch.is_empty() or stretch.has_break_before(limits, held.from.at) {
-      leaves = @allow_for_departure(held, @leave_time_from(stops, stop, free_from, held))
+      leaves = @correct_by_record(held, held.from.at - @travel_to(stops, stop, free_from, held))
       proof same_journeys_same_stop(self, day, stop, free_from, held.from.at)
       prove leaves == day.sets_out(stops, i)
       if leaves < free_from or @journeys.any(journey => leaves < journey.to.at <= held.from.at) {

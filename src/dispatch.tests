@@ -586,7 +586,7 @@ test "a new travel time moves when a driver left only once their shift has ended
   (now, leave_by) = each((hour(10, 59), hour(6)), (hour(11), hour(8)))
   garage.now = now
   garage.move_moor(60)
-  expect garage.state.day(now, "ann").leave_by(garage.state.garage().stops, 0) == leave_by
+  expect garage.state.day(now, "ann").departure_for_held(garage.state.garage().stops, 0) == leave_by
   expect garage.rests_from("ann") == hour(11)
 }
 

@@ -55,7 +55,7 @@ fn Room.furthest_end(self, legs: [Duty], allows_long_layover: Bool) -> Size? {
   (limits, stops, hours) = (@garage.limits, @garage.stops, @day.hours)
   if not limits.is_rested(hours) { return none }
   first = try legs.first()
-  (leaves, free_from) = (@day.leave_time(stops, first), @free_from(first))
+  (leaves, free_from) = (@day.departure_for_new(stops, first), @free_from(first))
   if @day.last_chance(stops, first) < @now or leaves < free_from { return none }
 
   var stretch = Stretch {}

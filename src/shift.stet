@@ -48,7 +48,7 @@ pub spec fn Shift.has_left(self, day: Day, stops: Stops, minute: Int) -> Bool {
 
 // The last minute that gets the driver from their last stop to the garage when their rest starts.
 // If they have work left, that's after it.
-pub fn Shift.time_to_leave(self, day: Day, stops: Stops) -> Minute {
+pub fn Shift.leaves_for_garage_at(self, day: Day, stops: Stops) -> Minute {
   claim every minute: Int { @has_left(day, stops, minute) == (result < minute) }
 
   @rest_start() - travel_minutes(stops, day.last_place().stop, garage_stop)
@@ -118,7 +118,7 @@ pub fn Shift.move_end(edit self, day: Day, garage: Garage, now: Minute, end: Min
   hours = Hours { ..@hours, end }
   if not Day { ..day, hours }.is_within_limits(garage) { return :work_would_not_fit }
 
-  has_left = @time_to_leave(day, garage.stops) < now
+  has_left = @leaves_for_garage_at(day, garage.stops) < now
   back = if has_left { @rest_start() } else { day.way_back(garage.stops, now).end }
   if end < @hours.end and (has_left or end < back) { return :cannot_get_back }
 
@@ -146,7 +146,7 @@ pub fn Shift.follow_new_way_back(
 
   (old_way, new_way) = (day.way_back(old_stops, now), day.way_back(new_stops, now))
   if old_way == new_way { return }
-  leaves = min(old_way.start, @time_to_leave(day, old_stops))
+  leaves = min(old_way.start, @leaves_for_garage_at(day, old_stops))
   @expect_back(leaves + new_way.length())
 }
 
@@ -187,8 +187,8 @@ pub fn Shift.keep_departures(edit self, day: Day, old_stops: Stops, new_stops: S
       }
     }
 
-    left_at = day.leave_by(old_stops, position)
-    if left_at < now and left_at != day.leave_by(new_stops, position) {
+    left_at = day.departure_for_held(old_stops, position)
+    if left_at < now and left_at != day.departure_for_held(new_stops, position) {
       _ = @departures.get_or_insert((duty.run_id, duty.from.at), left_at)
     }
   }

@@ -89,7 +89,7 @@ fn offer_view(state: State, stops: Stops, day: Day, offer: Offer) -> OfferView {
   OfferView {
     id: offer.id,
     answer_by: minutes.timestamp(offer.answer_by),
-    work: work_view(state, duty, day.leave_time(stops, duty)),
+    work: work_view(state, duty, day.departure_for_new(stops, duty)),
   }
 }
 
@@ -111,8 +111,10 @@ pub fn day_view(state: State, now: Minute, id: ShiftId) -> DayView {
 
 pub fn day_view_with(state: State, stops: Stops, now: Minute, id: ShiftId) -> DayView {
   (shift, day) = (state.shift(id), state.day(now, id))
-  work =
-    List.filled_by(day.duties.size, i => work_view(state, day.duties[i], day.leave_by(stops, i)))
+  work = List.filled_by(
+    day.duties.size,
+    i => work_view(state, day.duties[i], day.departure_for_held(stops, i)),
+  )
   offer = state.live_offer(now, shift).map(open => offer_view(state, stops, day, open))
   DayView {
     driver: driver_view(shift),
