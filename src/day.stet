@@ -59,7 +59,11 @@ pub type Departures = Map<(RunId, Minute), Minute>
 
 // The duties are in order of their starts. The journeys are to pieces that were taken back after
 // the driver had set out. A driver waits at the garage until the first duty or journey, and after
-// that wherever the last one ended. What they've reached or begun goes by the minute `as_of`.
+// that wherever the last one ended.
+//
+// `as_of` is the request's minute, and what the driver has set out for, reached or begun goes by
+// that. A method only takes another minute to ask what would happen if the driver acted then, as
+// when a rule checks that an offer could still be accepted at its deadline.
 pub data Day {
   as_of: Minute,
   hours: Hours,
@@ -160,13 +164,13 @@ pub fn Day.journey_to(self, stops: Stops, position: Size) -> Journey {
 }
 
 // All the travel that the driver has set out on, whether or not they still hold its piece.
-pub fn Day.journeys_begun(self, stops: Stops, now: Minute) -> List<Journey> {
+pub fn Day.journeys_begun(self, stops: Stops) -> List<Journey> {
   claim every journey in @journeys {
-    if journey.leaves < min(now, journey.to.at) { result.has(journey) }
+    if journey.leaves < min(@as_of, journey.to.at) { result.has(journey) }
   }
 
   claim every i, duty in @duties {
-    if @left_at(stops, i) < min(now, duty.from.at) {
+    if @left_at(stops, i) < min(@as_of, duty.from.at) {
       any journey in result {
         journey.leaves == @left_at(stops, i) and journey.to == duty.from
       }
@@ -174,7 +178,7 @@ pub fn Day.journeys_begun(self, stops: Stops, now: Minute) -> List<Journey> {
   }
 
   journeys = @journeys + List.filled_by(@duties.size, i => @journey_to(stops, i))
-  journeys.filter(journey => journey.leaves < min(now, journey.to.at))
+  journeys.filter(journey => journey.leaves < min(@as_of, journey.to.at))
 }
 
 // The last minute to set out for a duty at this position, by the current travel times alone.
@@ -228,12 +232,13 @@ pub spec fn Day.back_at(self, stops: Stops, leaves: Int) -> Int {
   max(leaves, @last_place().at) + travel_time(stops, @last_place().stop, garage_stop)
 }
 
-// The driver's travel to the garage, if they leave as soon as they can.
-pub fn Day.way_back(self, stops: Stops, now: Minute) -> Span {
-  claim result.start == max(now, @last_place().at) and result.end == @back_at(stops, now)
+// The driver's travel to the garage, if they leave as soon as they can from this minute on.
+pub fn Day.way_back(self, stops: Stops, not_before: Minute) -> Span {
+  claim result.start == max(not_before, @last_place().at)
+    and result.end == @back_at(stops, not_before)
 
   place = @last_place()
-  start = max(now, place.at)
+  start = max(not_before, place.at)
   Span { start, end: start + travel_minutes(stops, place.stop, garage_stop) }
 }
 
@@ -284,18 +289,19 @@ pub fn Day.plus_afresh(self, duty: Duty) -> Day {
 }
 
 // Whether the driver is already on their way to the duty at this position.
-pub fn Day.has_set_out_for(self, stops: Stops, now: Minute, position: Size) -> Bool {
-  claim result == (@sets_out(stops, position) < now)
+pub fn Day.has_set_out_for(self, stops: Stops, position: Size) -> Bool {
+  claim result == (@sets_out(stops, position) < @as_of)
 
-  @departure_for_held(stops, position) < now
+  @departure_for_held(stops, position) < @as_of
 }
 
 // Whether new travel times would make the driver late for a duty that they haven't yet reached.
-pub fn Day.is_made_late(self, old_stops: Stops, new_stops: Stops, now: Minute) -> Bool {
+pub fn Day.is_made_late(self, old_stops: Stops, new_stops: Stops) -> Bool {
   claim if not result {
     every i, duty in @duties {
-      if now < duty.from.at and @is_in_time_for(old_stops, i, min(now, @left_at(old_stops, i))) {
-        @is_in_time_for(new_stops, i, min(now, @left_at(old_stops, i)))
+      if @as_of < duty.from.at
+          and @is_in_time_for(old_stops, i, min(@as_of, @left_at(old_stops, i))) {
+        @is_in_time_for(new_stops, i, min(@as_of, @left_at(old_stops, i)))
       }
     }
   }
@@ -303,17 +309,17 @@ pub fn Day.is_made_late(self, old_stops: Stops, new_stops: Stops, now: Minute) -
   // A driver who has arrived, or who would still be in time, never counts as late.
   claim if result {
     any i, duty in @duties {
-      (now < duty.from.at or now <= @left_at(old_stops, i))
-        and not @is_in_time_for(new_stops, i, min(now, @left_at(old_stops, i)))
+      (@as_of < duty.from.at or @as_of <= @left_at(old_stops, i))
+        and not @is_in_time_for(new_stops, i, min(@as_of, @left_at(old_stops, i)))
     }
   }
 
   for position, duty in @duties {
     leaves = @journey_to(old_stops, position).leaves
-    has_arrived = leaves < now and duty.from.at <= now
+    has_arrived = leaves < @as_of and duty.from.at <= @as_of
     last_minute = @latest_departure(new_stops, position, duty)
     is_longer = last_minute < @latest_departure(old_stops, position, duty)
-    if is_longer and not has_arrived and last_minute < min(leaves, now) { return true }
+    if is_longer and not has_arrived and last_minute < min(leaves, @as_of) { return true }
   }
 
   false
@@ -331,48 +337,43 @@ pub fn Day.last_chance(self, stops: Stops, duty: Duty) -> Minute {
   if position < @duties.size { min(leaves, @departure_for_held(stops, position)) } else { leaves }
 }
 
-pub fn Day.is_in_reach(self, stops: Stops, now: Minute, duty: Duty) -> Bool {
-  claim result == @can_reach(stops, now, duty)
+pub fn Day.is_in_reach(self, stops: Stops, taken_at: Minute, duty: Duty) -> Bool {
+  claim result == @can_reach(stops, taken_at, duty)
 
-  now <= @last_chance(stops, duty) and @journeys.all(journey => journey.to.at <= duty.from.at)
+  taken_at <= @last_chance(stops, duty) and @journeys.all(journey => journey.to.at <= duty.from.at)
 }
 
-pub fn Day.has_room_for(self, garage: Garage, now: Minute, duty: Duty) -> Bool {
+// Whether the driver could reach a duty that they took on at this minute, and keep to the limits.
+pub fn Day.has_room_for(self, garage: Garage, taken_at: Minute, duty: Duty) -> Bool {
   claim if result {
-    @can_reach(garage.stops, now, duty) and @plus(duty).keeps_to(garage)
+    @can_reach(garage.stops, taken_at, duty) and @plus(duty).keeps_to(garage)
   }
 
   // Nobody is turned away for any other reason.
-  claim if @can_reach(garage.stops, now, duty) and @plus(duty).keeps_to(garage) { result }
+  claim if @can_reach(garage.stops, taken_at, duty) and @plus(duty).keeps_to(garage) { result }
 
   // The first two only save time.
-  now <= duty.from.at
+  taken_at <= duty.from.at
     and not @rules_out_at_a_glance(garage, duty)
-    and @is_in_reach(garage.stops, now, duty)
+    and @is_in_reach(garage.stops, taken_at, duty)
     and @plus(duty).is_within_limits(garage)
 }
 
 // The first point at which the driver can stop doing a duty that follows this day's others. If
 // they're on the bus, that's the next handover that they can get back from in time.
-pub fn Day.first_relief(
-  self,
-  garage: Garage,
-  now: Minute,
-  duty: Duty,
-  timetable: Timetable,
-) -> Size {
+pub fn Day.first_relief(self, garage: Garage, duty: Duty, timetable: Timetable) -> Size {
   claim duty.legs.from <= result <= duty.legs.to
-  claim (result == duty.legs.from) == (now <= duty.from.at)
+  claim (result == duty.legs.from) == (@as_of <= duty.from.at)
   claim if duty.legs.from < result < duty.legs.to {
-    now <= timetable.points[result].at
+    @as_of <= timetable.points[result].at
       and @plus(Duty(duty.run_id, timetable, Legs { from: duty.legs.from, to: result }))
         .keeps_to(garage)
   }
 
-  if now <= duty.from.at { return duty.legs.from }
+  if @as_of <= duty.from.at { return duty.legs.from }
   for to in duty.legs.from + 1..duty.legs.to {
     driven = Duty(duty.run_id, timetable, Legs { from: duty.legs.from, to })
-    if now <= driven.to.at and @plus(driven).is_within_limits(garage) { return to }
+    if @as_of <= driven.to.at and @plus(driven).is_within_limits(garage) { return to }
   }
 
   duty.legs.to

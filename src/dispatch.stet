@@ -41,7 +41,7 @@ pub fn put_stop(edit state: State, now: Minute, name: Str, stop: Stop) {
 
 fn makes_someone_late(state: State, now: Minute, old_stops: Stops) -> Bool {
   new_stops = state.garage().stops
-  state.unfinished_shifts(now).any(id => state.day(now, id).is_made_late(old_stops, new_stops, now))
+  state.unfinished_shifts(now).any(id => state.day(now, id).is_made_late(old_stops, new_stops))
 }
 
 // A driver who has left, for a piece or for the garage, did so by the old travel times.
@@ -311,7 +311,7 @@ fn give_up(edit state: State, now: Minute, shift_id: Str, is_chosen: fn(Duty) ->
     is_chosen: is_chosen(duty),
   })
 
-  relief.Relief { kept, points } = relief.plan(day, garage, now, choices)
+  relief.Relief { kept, points } = relief.plan(day, garage, choices)
   var has_opened = false
   for i, duty in day.duties {
     if points[i] < duty.legs.to {

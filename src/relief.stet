@@ -1,6 +1,5 @@
 // What's left of a driver's day when work is taken back. Nothing here changes anything.
 import ./day { Day, Duty, Garage, later_work_changes_no_travel }
-import ./minutes { Minute }
 import ./timetable { Legs, Timetable }
 
 // For one of the day's duties, its run's timetable and whether it's to be taken back.
@@ -28,7 +27,8 @@ spec fn can_go_on(day: Day, garage: Garage, now: Int, after: Int) -> Bool {
 
 // Takes back what's left of the chosen duties, and any later ones that the driver could only do
 // because of them, as when one was their ride to the next.
-pub fn plan(day: Day, garage: Garage, now: Minute, choices: [Choice]) -> Relief {
+pub fn plan(day: Day, garage: Garage, choices: [Choice]) -> Relief {
+  spec now = day.as_of
   spec stops = garage.stops
   spec is_sound = day.has_no_clash(stops, day.journeys) and every i, duty in day.duties {
     choices.get(i) is some(choice) and duty.follows(choice.timetable)
@@ -65,7 +65,7 @@ pub fn plan(day: Day, garage: Garage, now: Minute, choices: [Choice]) -> Relief 
 
   var kept = Day { ..day, duties: [] }, points = List<Size>(), has_opened = false
   for position, duty in day.duties {
-    invariant points.size == position
+    invariant points.size == position and kept.as_of == now
     invariant every i in 0..position { has_part(kept.duties, day.duties[i], points[i]) }
     invariant every i in 0..position {
       if points[i] <= day.duties[i].legs.from and day.sets_out(stops, i) < now {
@@ -94,7 +94,7 @@ pub fn plan(day: Day, garage: Garage, now: Minute, choices: [Choice]) -> Relief 
       day.duties[position - 1].to.at <= day.sets_out(stops, position) <= duty.from.at
     }
 
-    point = relief_point(kept, garage, now, duty, choices[position], has_opened)
+    point = relief_point(kept, garage, duty, choices[position], has_opened)
     if point == duty.legs.to {
       prove if is_sound {
         kept.duties.count(held => held.from.at <= duty.from.at) == kept.duties.size
@@ -107,7 +107,7 @@ pub fn plan(day: Day, garage: Garage, now: Minute, choices: [Choice]) -> Relief 
         from: duty.legs.from,
         to: point,
       }))
-    } else if day.has_set_out_for(garage.stops, now, position) {
+    } else if day.has_set_out_for(garage.stops, position) {
       kept.journeys.push(day.journey_to(garage.stops, position))
     }
 
@@ -119,32 +119,23 @@ pub fn plan(day: Day, garage: Garage, now: Minute, choices: [Choice]) -> Relief 
 }
 
 // Where the driver leaves a duty that comes after all that's `kept`.
-fn relief_point(
-  kept: Day,
-  garage: Garage,
-  now: Minute,
-  duty: Duty,
-  choice: Choice,
-  has_opened: Bool,
-) -> Size {
+fn relief_point(kept: Day, garage: Garage, duty: Duty, choice: Choice, has_opened: Bool) -> Size {
   claim duty.legs.from <= result <= duty.legs.to
 
   // Once they've lost something, they keep a later duty exactly if they can still reach it and do
   // it.
   claim if has_opened and not choice.is_chosen {
     result
-      == if kept.can_reach(garage.stops, now, duty) and kept.plus(duty).keeps_to(garage) {
+      == if kept.can_reach(garage.stops, kept.as_of, duty) and kept.plus(duty).keeps_to(garage) {
         duty.legs.to
       } else {
         duty.legs.from
       }
   }
 
-  if choice.is_chosen {
-    return kept.first_relief(garage, now, duty, choice.timetable)
-  }
+  if choice.is_chosen { return kept.first_relief(garage, duty, choice.timetable) }
 
-  if has_opened and not kept.has_room_for(garage, now, duty) {
+  if has_opened and not kept.has_room_for(garage, kept.as_of, duty) {
     duty.legs.from
   } else {
     duty.legs.to

@@ -6,9 +6,7 @@ fn check_travel(before: State, after: State, edit tx: Tx, now: Minute, changed: 
   tx.guard_rule("a journey that has begun always stands", changed.days.all(((id, day)) => {
     if not before.shifts.has(id) { return true }
     stints = day.stints(garage.stops)
-    before.day(now, id)
-      .journeys_begun(old_stops, now)
-      .all(journey => counts_journey(stints, journey))
+    before.day(now, id).journeys_begun(old_stops).all(journey => counts_journey(stints, journey))
   }))
 
   tx.guard_rule(
@@ -32,13 +30,9 @@ fn check_travel(before: State, after: State, edit tx: Tx, now: Minute, changed: 
   tx.guard_rule(
     "nobody gets or keeps work that they should already have left for",
     changed.days.all(((id, day)) => {
-      begun = if before.shifts.has(id) {
-        duties_begun(before.day(now, id), old_stops, now)
-      } else {
-        []
-      }
+      begun = if before.shifts.has(id) { duties_begun(before.day(now, id), old_stops) } else { [] }
 
-      duties_begun(day, garage.stops, now).all(duty => begun.has(duty))
+      duties_begun(day, garage.stops).all(duty => begun.has(duty))
     }),
   )
 
@@ -63,10 +57,10 @@ fn soonest_start_back(before: State, stops: Stops, now: Minute, shift_id: Str) -
 }
 
 // The run and the start of each duty that the driver has set out for.
-fn duties_begun(day: Day, stops: Stops, now: Minute) -> List<(RunId, Minute)> {
+fn duties_begun(day: Day, stops: Stops) -> List<(RunId, Minute)> {
   var begun = List<(RunId, Minute)>()
   for position, duty in day.duties {
-    if day.has_set_out_for(stops, now, position) { begun.push((duty.run_id, duty.from.at)) }
+    if day.has_set_out_for(stops, position) { begun.push((duty.run_id, duty.from.at)) }
   }
 
   begun
