@@ -61,7 +61,11 @@ pub fn Board.can_take(self, driver: Standby, posted: Posted, legs: Legs) -> Bool
 fn Board.can_do(self, driver: Standby, duty: Duty) -> Bool {
   not driver.shift.declined.has(duty.run_id)
     and driver.day.has_room_for(@garage, @now, duty)
-    and @now <= driver.shift.leaves_for_garage_at(driver.day, @garage.stops)
+    and not @has_left_for_garage(driver)
+}
+
+pub fn Board.has_left_for_garage(self, driver: Standby) -> Bool {
+  driver.shift.has_left_for_garage(driver.day, @garage.stops, @now)
 }
 
 pub fn Board.has_driver_for_whole(self, posted: Posted) -> Bool {
@@ -187,12 +191,7 @@ fn Board.offered_legs(self, posted: Posted) -> List<Legs> {
 
   @drivers.filter_map(driver => {
     offer = try driver.shift.unlapsed_offer(@now)
-    if offer.run_id != posted.id { return none }
-    if @now <= driver.shift.leaves_for_garage_at(driver.day, @garage.stops) {
-      offer.legs
-    } else {
-      none
-    }
+    if offer.run_id == posted.id and not @has_left_for_garage(driver) { offer.legs } else { none }
   })
 }
 

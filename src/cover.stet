@@ -46,8 +46,7 @@ pub fn Cover.refusal(self, driver: Standby, legs: Legs) -> Refusal? {
 
   duty = @posted.duty(legs)
   day = driver.day.plus_afresh(duty)
-  has_left = driver.shift.leaves_for_garage_at(driver.day, garage.stops) < now
-  if has_left
+  if @board.has_left_for_garage(driver)
       or not driver.day.is_in_reach(garage.stops, now, duty)
       or day.has_clash(garage.stops) {
     return :cannot_reach

@@ -19,7 +19,7 @@ fn Day.rules_out_at_a_glance(self, garage: Garage, duty: Duty) -> Bool {
   (limits, stops, position) = (garage.limits, garage.stops, @position_for(duty))
   back_by = @back_by(stops, duty, position)
   prove back_by == day.is_done_by(stops, position)
-  if back_by > min(@hours.end, @hours.start + limits.max_shift_minutes) { return true }
+  if back_by > limits.latest_return(@hours) { return true }
 
   var stretch = Stretch {}, driving = 0, stop: Str = garage_stop, free_from = @hours.start
   for i in 0..@duties.size + 1 {

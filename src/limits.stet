@@ -89,20 +89,13 @@ pub fn Limits.allow(self, hours: Hours, stints: [Stint]) -> Bool {
     result == (stints.is_empty() or (fits and @has_breaks(minute => is_worked(stints, minute))))
   }
 
+  // So nobody is ever on two buses at once.
   claim if result { are_apart(stints) }
 
-  // Nobody is ever on two buses at once.
-  claim if result {
-    every j in 0..stints.size {
-      every i in 0..j { stints[i].on_bus.end <= stints[j].on_bus.start }
-    }
-  }
-
   if stints.is_empty() { return true }
-  back_by = min(hours.end, hours.start + @max_shift_minutes)
   @is_rested(hours)
     and follow_one_another(stints, hours.start)
-    and stints.all(stint => stint.back_by <= back_by)
+    and stints.all(stint => stint.back_by <= @latest_return(hours))
     and stints.sum(stint => stint.driving_minutes()) <= @max_driving_minutes
     and @allow_breaks(stints)
 }
@@ -123,6 +116,12 @@ fn Limits.allow_breaks(self, stints: [Stint]) -> Bool {
   }
 
   @allow_spells(spells)
+}
+
+// The latest minute to be back at the garage. The longest shift may have been lowered since the
+// driver chose when theirs ends.
+pub fn Limits.latest_return(self, hours: Hours) -> Int {
+  min(hours.end, hours.start + @max_shift_minutes)
 }
 
 pub fn Limits.is_rested(self, hours: Hours) -> Bool {

@@ -66,7 +66,7 @@ fn Room.furthest_end(self, legs: [Duty], allows_long_layover: Bool) -> Size? {
   stretch.add(limits, leaves, first.from.at)
   next = @day.duties.first_where(held => first.from.at < held.from.at)
   to_come = if next is some(duty) { @first_stretch_from(duty.from.at) } else { Stretch {} }
-  back_by = min(hours.end, hours.start + limits.max_shift_minutes)
+  back_by = limits.latest_return(hours)
 
   var furthest: Size? = none, driving = 0, layover = 0
   for leg in legs {

@@ -54,6 +54,12 @@ pub fn Shift.leaves_for_garage_at(self, day: Day, stops: Stops) -> Minute {
   @rest_start() - travel_minutes(stops, day.last_place().stop, garage_stop)
 }
 
+pub fn Shift.has_left_for_garage(self, day: Day, stops: Stops, now: Minute) -> Bool {
+  claim result == @has_left(day, stops, now)
+
+  @leaves_for_garage_at(day, stops) < now
+}
+
 pub fn Shift.expect_back(edit self, minute: Minute) {
   claim @rest_start() == max(minute, old @hours.end)
 
@@ -118,7 +124,7 @@ pub fn Shift.move_end(edit self, day: Day, garage: Garage, now: Minute, end: Min
   hours = Hours { ..@hours, end }
   if not Day { ..day, hours }.is_within_limits(garage) { return :work_would_not_fit }
 
-  has_left = @leaves_for_garage_at(day, garage.stops) < now
+  has_left = @has_left_for_garage(day, garage.stops, now)
   back = if has_left { @rest_start() } else { day.way_back(garage.stops, now).end }
   if end < @hours.end and (has_left or end < back) { return :cannot_get_back }
 
