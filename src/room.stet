@@ -1,11 +1,11 @@
 // The search for a piece that fits into a driver's day. `Day.has_room_for` has the last word, but
 // goes through the whole day each time. This has to agree with it, in a few steps for each piece.
 import ./day { Day, Duty, Garage }
-import ./limits { spells_of_work }
+import ./limits { Limits, spells_of_work }
 import ./minutes { Minute, Span }
 import ./stops { garage_stop, travel_minutes }
 import ./stretch { Stretch }
-import ./timetable { Legs, Timetable }
+import ./timetable { Legs, Point, Timetable }
 
 // What a day leaves for one more piece. `spells` is its work, in order.
 pub type Room {
@@ -48,13 +48,51 @@ fn each_leg(run_id: Str, timetable: Timetable, from: Size, to: Size) -> List<Dut
   List.filled_by(to - from, i => Duty(run_id, timetable, Legs { from: from + i, to: from + i + 1 }))
 }
 
+// A piece, as its legs are added. `stretch` takes in the day's earlier work, and `layover` is the
+// minutes of the legs at its end that have no driving.
+type Draft { stretch: Stretch, driving: Int = 0, layover: Int = 0 }
+
+fn Draft.add(edit self, limits: Limits, leg: Duty) {
+  for span in leg.driving {
+    @stretch.add(limits, span.start, span.end)
+    @driving += span.length()
+  }
+
+  @layover = if leg.driving.is_empty() { @layover + leg.to.at - leg.from.at } else { 0 }
+}
+
+fn Draft.is_all_layover(self) -> Bool { @driving == 0 }
+
+// A layover is long if it lasts as long as a break.
+fn Draft.ends_in_long_layover(self, limits: Limits) -> Bool { @layover >= limits.min_break_minutes }
+
 // The last point at which the driver could leave these legs, having started with the first. A
-// longer piece may fit where a shorter one doesn't, by ending nearer the garage. A long layover is
-// whole legs without driving, at either end of the piece, that together last as long as a break.
+// longer piece may fit where a shorter one doesn't, by ending nearer the garage.
 fn Room.furthest_end(self, legs: [Duty], allows_long_layover: Bool) -> Size? {
-  (limits, stops, hours) = (@garage.limits, @garage.stops, @day.hours)
-  if not limits.is_rested(hours) { return none }
   first = try legs.first()
+  var draft = Draft { stretch: try @stretch_on_reaching(first) }, furthest: Size? = none
+  next = @next_after(first)
+  for leg in legs {
+    draft.add(@garage.limits, leg)
+    if @is_too_much_work(draft) { break }
+    if not allows_long_layover and draft.ends_in_long_layover(@garage.limits) {
+      if draft.is_all_layover() { break }  // Every piece from here would begin with it.
+      continue
+    }
+
+    if draft.is_all_layover() or not @can_get_back_from(leg.to) { continue }
+    if next is some(later) and not @can_go_on_to(later, leg.to, draft.stretch) { continue }
+    furthest = leg.legs.to
+  }
+
+  furthest
+}
+
+// The driver's work since their last break when they reach this leg, or none if they can't start
+// it.
+fn Room.stretch_on_reaching(self, first: Duty) -> Stretch? {
+  (limits, stops) = (@garage.limits, @garage.stops)
+  if not limits.is_rested(@day.hours) { return none }
   (leaves, free_from) = (@day.departure_for_new(stops, first), @free_from(first))
   if @day.last_chance(stops, first) < @now or leaves < free_from { return none }
 
@@ -64,38 +102,36 @@ fn Room.furthest_end(self, legs: [Duty], allows_long_layover: Bool) -> Size? {
   }
 
   stretch.add(limits, leaves, first.from.at)
-  next = @day.duties.first_where(held => first.from.at < held.from.at)
-  to_come = if next is some(duty) { @first_stretch_from(duty.from.at) } else { Stretch {} }
-  back_by = limits.latest_return(hours)
+  stretch
+}
 
-  var furthest: Size? = none, driving = 0, layover = 0
-  for leg in legs {
-    for span in leg.driving {
-      stretch.add(limits, span.start, span.end)
-      driving += span.length()
-    }
+// No more legs can mend this.
+fn Room.is_too_much_work(self, draft: Draft) -> Bool {
+  draft.stretch.is_too_long or draft.driving > @driving_left
+}
 
-    if stretch.is_too_long or driving > @driving_left { break }
-    layover = if leg.driving.is_empty() { layover + leg.to.at - leg.from.at } else { 0 }
-    if layover >= limits.min_break_minutes and not allows_long_layover {
-      if driving == 0 { break }  // Every piece from here would begin with it.
-      continue
-    }
+fn Room.can_get_back_from(self, end: Point) -> Bool {
+  end.at + travel_minutes(@garage.stops, end.stop, garage_stop)
+    <= @garage.limits.latest_return(@day.hours)
+}
 
-    if driving == 0 { continue }
-    if leg.to.at + travel_minutes(stops, leg.to.stop, garage_stop) > back_by { continue }
-    if next is some(duty) {
-      moves_on = duty.from.at - travel_minutes(stops, leg.to.stop, duty.from.stop)
-      var onward = copy stretch
-      onward.add(limits, moves_on, duty.from.at)
-      onward.add(limits, to_come.start, to_come.end)
-      if moves_on < leg.to.at or onward.is_too_long { continue }
-    }
+// Where the driver's next duty starts, and their work from there up to a break.
+type NextWork { start: read Point, stretch: Stretch }
 
-    furthest = leg.legs.to
-  }
+fn Room.next_after(self, first: Duty) -> NextWork? {
+  from self
 
-  furthest
+  next = try @day.duties.first_where(held => first.from.at < held.from.at)
+  NextWork { start: next.from, stretch: @first_stretch_from(next.from.at) }
+}
+
+// Whether a driver who ends a piece here is in time for their next duty, and still gets a break.
+fn Room.can_go_on_to(self, next: NextWork, end: Point, stretch: Stretch) -> Bool {
+  moves_on = next.start.at - travel_minutes(@garage.stops, end.stop, next.start.stop)
+  var onward = copy stretch
+  onward.add(@garage.limits, moves_on, next.start.at)
+  onward.add(@garage.limits, next.stretch.start, next.stretch.end)
+  end.at <= moves_on and not onward.is_too_long
 }
 
 // When the driver is done with all that has to come before this duty.
