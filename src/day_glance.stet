@@ -7,7 +7,6 @@ fn Day.rules_out_at_a_glance(self, garage: Garage, duty: Duty) -> Bool {
   require @duties.size < 1 << 48  // A list can't hold more, so `plus` couldn't return.
   claim if result { not @plus(duty).keeps_to(garage) }
 
-  // This goes through that day's duties, without building it.
   spec day = @plus(duty)
   prove day.duties[@position_for(duty)] == duty
 
@@ -16,54 +15,110 @@ fn Day.rules_out_at_a_glance(self, garage: Garage, duty: Duty) -> Bool {
   add_driving(edit alone, garage, duty, proof_only(day))
   if alone.is_too_long { return true }
 
-  (limits, stops, position) = (garage.limits, garage.stops, @position_for(duty))
-  back_by = @back_by(stops, duty, position)
-  prove back_by == day.is_done_by(stops, position)
-  if back_by > limits.latest_return(@hours) { return true }
+  glance = Glance { day: self, garage, added: duty, position: @position_for(duty) }
+  glance.has_no_way_back() or glance.has_clash() or glance.lacks_break() or glance.drives_too_much()
+}
 
-  var stretch = Stretch {}, driving = 0, stop: Str = garage_stop, free_from = @hours.start
-  for i in 0..@duties.size + 1 {
-    invariant day.has_stretch(garage, stretch)
-    invariant driving
-      == day.duties[..i].sum(each => each.driving.sum(span => span.end - span.start))
-    invariant stop == if i == 0 { garage_stop } else { day.duties[i - 1].to.stop }
-    invariant free_from == if i == 0 { @hours.start } else { day.duties[i - 1].to.at }
+// A day with one more duty, at this position.
+type Glance { day: read Day, garage: read Garage, added: read Duty, position: Size }
+  claim @day.duties.size < 1 << 48 and @position == @day.position_for(@added)
 
-    held = if i == position {
-      duty
-    } else {
-      @duties[if i < position { i } else { i - 1 }]
-    }
+// The day that's never built.
+spec fn Glance.new_day(self) -> Day { @day.plus(@added) }
 
-    prove held == day.duties[i]
-    for journey in @journeys {
-      invariant day.has_stretch(garage, stretch)
+fn Glance.size(self) -> Size { @day.duties.size + 1 }
 
-      if free_from <= journey.leaves < journey.to.at <= held.from.at {
-        add_work(edit stretch, garage, journey.leaves, journey.to.at, proof_only(day))
+fn Glance.duty(self, i: Size) -> read Duty {
+  require i < @size()
+  claim result == @new_day().duties[i]
+
+  if i == @position {
+    @added
+  } else {
+    @day.duties[if i < @position { i } else { i - 1 }]
+  }
+}
+
+// When the driver is done with the duties before this one.
+fn Glance.free_from(self, i: Size) -> Minute {
+  if i == 0 { @day.hours.start } else { @duty(i - 1).to.at }
+}
+
+fn Glance.departure(self, i: Size) -> Minute {
+  require i < @size()
+  claim result == @new_day().sets_out(@garage.stops, i)
+
+  stop: Str = if i == 0 { garage_stop } else { @duty(i - 1).to.stop }
+  (duty, free_from) = (@duty(i), @free_from(i))
+  proof same_journeys_same_stop(@day, @new_day(), stop, free_from, duty.from.at)
+  @day.correct_by_record(duty, duty.from.at - @day.travel_to(@garage.stops, stop, free_from, duty))
+}
+
+// ## The checks
+
+fn Glance.has_no_way_back(self) -> Bool {
+  claim if result { not @new_day().keeps_to(@garage) }
+
+  back_by = @day.back_by(@garage.stops, @added, @position)
+  prove back_by == @new_day().is_done_by(@garage.stops, @position)
+  back_by > @garage.limits.latest_return(@day.hours)
+}
+
+// Only the travel to the added duty and on to the next is new, so only that can clash.
+fn Glance.has_clash(self) -> Bool {
+  claim if result { not @new_day().keeps_to(@garage) }
+
+  @is_busy_at_departure(@position)
+    or (@position + 1 < @size() and @is_busy_at_departure(@position + 1))
+}
+
+fn Glance.is_busy_at_departure(self, i: Size) -> Bool {
+  require i < @size()
+  claim if result { not @new_day().keeps_to(@garage) }
+
+  (leaves, starts) = (@departure(i), @duty(i).from.at)
+  leaves < @free_from(i) or @day.journeys.any(journey => leaves < journey.to.at <= starts)
+}
+
+fn Glance.lacks_break(self) -> Bool {
+  claim if result { not @new_day().keeps_to(@garage) }
+
+  spec day = @day.plus(@added)
+  var stretch = Stretch {}
+  for i in 0..@size() {
+    invariant day.has_stretch(@garage, stretch)
+
+    duty = @duty(i)
+    for journey in @day.journeys {
+      invariant day.has_stretch(@garage, stretch)
+
+      if @free_from(i) <= journey.leaves < journey.to.at <= duty.from.at {
+        add_work(edit stretch, @garage, journey.leaves, journey.to.at, proof_only(day))
       }
     }
 
-    // Other travel has been checked for clashes, and only matters here if it cuts a break short.
-    is_new_travel = i - position is 0 | 1
-    if is_new_travel or stretch.is_empty() or stretch.has_break_before(limits, held.from.at) {
-      leaves = @correct_by_record(held, held.from.at - @travel_to(stops, stop, free_from, held))
-      proof same_journeys_same_stop(self, day, stop, free_from, held.from.at)
-      prove leaves == day.sets_out(stops, i)
-      if leaves < free_from or @journeys.any(journey => leaves < journey.to.at <= held.from.at) {
-        return true
-      }
-
-      add_work(edit stretch, garage, leaves, held.from.at, proof_only(day))
+    if travel_matters(stretch, @garage.limits, duty) {
+      add_work(edit stretch, @garage, @departure(i), duty.from.at, proof_only(day))
     }
 
-    add_driving(edit stretch, garage, held, proof_only(day))
-    driving += held.driving.sum(span => span.end - span.start)
+    add_driving(edit stretch, @garage, duty, proof_only(day))
     if stretch.is_too_long { return true }
-    (stop, free_from) = (held.to.stop, held.to.at)
   }
 
-  driving > limits.max_driving_minutes
+  false
+}
+
+// Travel is slow to work out, and only counts where it starts a stretch or cuts a break short.
+fn travel_matters(stretch: Stretch, limits: Limits, duty: Duty) -> Bool {
+  first_span = duty.driving.first() else return true
+  stretch.is_empty() or stretch.has_break_before(limits, first_span.start)
+}
+
+fn Glance.drives_too_much(self) -> Bool {
+  claim if result { not @new_day().keeps_to(@garage) }
+
+  driving = @day.duties.sum(duty => duty.driving.sum(span => span.end - span.start))
+  driving + @added.driving.sum(span => span.end - span.start) > @garage.limits.max_driving_minutes
 }
 
 // Here and below, only the proof reads `day`.
