@@ -7,12 +7,9 @@ fn Day.rules_out_at_a_glance(self, garage: Garage, duty: Duty) -> Bool {
   require @duties.size < 1 << 48  // A list can't hold more, so `plus` couldn't return.
   claim if result { not @plus(duty).keeps_to(garage) }
 
-  spec day = @plus(duty)
-  prove day.duties[@position_for(duty)] == duty
-
   // The usual reason needs nothing from the day.
   var alone = Stretch {}
-  add_driving(edit alone, garage, duty, proof_only(day))
+  add_driving(edit alone, garage, duty, proof_only(@plus(duty)))
   if alone.is_too_long { return true }
 
   glance = Glance { day: self, garage, added: duty, position: @position_for(duty) }
@@ -90,8 +87,6 @@ fn Glance.lacks_break(self) -> Bool {
 
     duty = @duty(i)
     for journey in @day.journeys {
-      invariant day.has_stretch(@garage, stretch)
-
       if @free_from(i) <= journey.leaves < journey.to.at <= duty.from.at {
         add_work(edit stretch, @garage, journey.leaves, journey.to.at, proof_only(day))
       }

@@ -134,6 +134,7 @@ pub fn follow_one_another(stints: [Stint], start: Minute) -> Bool {
 
   var free_from = start
   for at, stint in stints {
+    // `free_from` never goes back, so a stint that follows the last one follows them all.
     invariant free_from == if at == 0 { start } else { stints[at - 1].on_bus.end }
     invariant start <= free_from
     invariant every i in 0..at {
