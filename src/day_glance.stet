@@ -2,23 +2,57 @@
 // those answers without copying the day, or working out travel that makes no difference.
 part of day
 
-// Whether the day plainly couldn't keep to the limits with this duty too.
+// Whether the day plainly couldn't keep to the limits with this duty too. The cheapest checks come
+// first.
 fn Day.rules_out_at_a_glance(self, garage: Garage, duty: Duty) -> Bool {
   require @duties.size < 1 << 48  // A list can't hold more, so `plus` couldn't return.
   claim if result { not @plus(duty).keeps_to(garage) }
 
   // The usual reason needs nothing from the day.
-  var alone = Stretch {}
-  add_driving(edit alone, garage, duty, proof_only(@plus(duty)))
-  if alone.is_too_long { return true }
+  if @is_too_long_by_itself(garage, duty) { return true }
 
-  glance = Glance { day: self, garage, added: duty, position: @position_for(duty) }
-  glance.has_no_way_back() or glance.has_clash() or glance.lacks_break() or glance.drives_too_much()
+  position = @position_for(duty)
+  if @has_no_way_back(garage, duty, position) { return true }
+
+  glance = Glance(self, garage, duty, position)
+  glance.has_clash() or glance.drives_too_much() or glance.lacks_break()
 }
 
-// A day with one more duty, at this position.
-type Glance { day: read Day, garage: read Garage, added: read Duty, position: Size }
+fn Day.is_too_long_by_itself(self, garage: Garage, duty: Duty) -> Bool {
+  require @duties.size < 1 << 48
+  claim if result { not @plus(duty).keeps_to(garage) }
+
+  // This only saves time.
+  if duty.to.at - duty.from.at <= garage.limits.max_minutes_without_break { return false }
+
+  var stretch = Stretch {}
+  add_driving(edit stretch, garage, duty, proof_only(@plus(duty)))
+  stretch.is_too_long
+}
+
+fn Day.has_no_way_back(self, garage: Garage, duty: Duty, position: Size) -> Bool {
+  proved require position == @position_for(duty)
+  claim if result { not @plus(duty).keeps_to(garage) }
+
+  back_by = @back_by(garage.stops, duty, position)
+  prove back_by == @plus(duty).is_done_by(garage.stops, position)
+  back_by > garage.limits.latest_return(@hours)
+}
+
+// ## The checks that go through the day
+
+// A day with one more duty, at this position, which the driver `leaves` for at this minute.
+type Glance { day: read Day, garage: read Garage, added: read Duty, position: Size, leaves: Minute }
   claim @day.duties.size < 1 << 48 and @position == @day.position_for(@added)
+  claim @leaves == @day.plus(@added).sets_out(@garage.stops, @position)
+
+fn Glance.new(day: Day, garage: Garage, added: Duty, position: Size) -> Glance {
+  require day.duties.size < 1 << 48
+  proved require position == day.position_for(added)
+
+  leaves = day.correct_by_record(added, day.latest_departure(garage.stops, position, added))
+  Glance { day, garage, added, position, leaves }
+}
 
 // The day that's never built.
 spec fn Glance.new_day(self) -> Day { @day.plus(@added) }
@@ -45,20 +79,11 @@ fn Glance.departure(self, i: Size) -> Minute {
   require i < @size()
   claim result == @new_day().sets_out(@garage.stops, i)
 
+  if i == @position { return @leaves }
   stop: Str = if i == 0 { garage_stop } else { @duty(i - 1).to.stop }
   (duty, free_from) = (@duty(i), @free_from(i))
   proof same_journeys_same_stop(@day, @new_day(), stop, free_from, duty.from.at)
   @day.correct_by_record(duty, duty.from.at - @day.travel_to(@garage.stops, stop, free_from, duty))
-}
-
-// ## The checks
-
-fn Glance.has_no_way_back(self) -> Bool {
-  claim if result { not @new_day().keeps_to(@garage) }
-
-  back_by = @day.back_by(@garage.stops, @added, @position)
-  prove back_by == @new_day().is_done_by(@garage.stops, @position)
-  back_by > @garage.limits.latest_return(@day.hours)
 }
 
 // Only the travel to the added duty and on to the next is new, so only that can clash.
@@ -75,6 +100,13 @@ fn Glance.is_busy_at_departure(self, i: Size) -> Bool {
 
   (leaves, starts) = (@departure(i), @duty(i).from.at)
   leaves < @free_from(i) or @day.journeys.any(journey => leaves < journey.to.at <= starts)
+}
+
+fn Glance.drives_too_much(self) -> Bool {
+  claim if result { not @new_day().keeps_to(@garage) }
+
+  driving = @day.duties.sum(duty => duty.driving.sum(span => span.end - span.start))
+  driving + @added.driving.sum(span => span.end - span.start) > @garage.limits.max_driving_minutes
 }
 
 fn Glance.lacks_break(self) -> Bool {
@@ -109,19 +141,15 @@ fn travel_matters(stretch: Stretch, limits: Limits, duty: Duty) -> Bool {
   stretch.is_empty() or stretch.has_break_before(limits, first_span.start)
 }
 
-fn Glance.drives_too_much(self) -> Bool {
-  claim if result { not @new_day().keeps_to(@garage) }
-
-  driving = @day.duties.sum(duty => duty.driving.sum(span => span.end - span.start))
-  driving + @added.driving.sum(span => span.end - span.start) > @garage.limits.max_driving_minutes
-}
-
 // Here and below, only the proof reads `day`.
 fn add_driving(edit stretch: Stretch, garage: Garage, duty: Duty, day: ProofOnly<Day>) {
   spec is_sound = day.has_stretch(garage, old stretch) and day.duties.has(duty)
   claim if is_sound { day.has_stretch(garage, stretch) }
 
-  for span in duty.driving { add_work(edit stretch, garage, span.start, span.end, day) }
+  for span in duty.driving {
+    add_work(edit stretch, garage, span.start, span.end, day)
+    if stretch.is_too_long { return }
+  }
 }
 
 fn add_work(
